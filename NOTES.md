@@ -1,0 +1,41 @@
+# Notes
+
+## Open questions
+The brief leaves these open. Each says what the app does today.
+
+1. **What if a day is handed in after later days were accepted?** The brief wants units in work-date order, and accepted work left alone. So the late day takes its place in date order, the later sheets stay as they were accepted, and the difference that it makes to them is a correction on the late sheet. If the late day shows that a break never happened, the correction can be more than the day's pay, and the sheet's total is then below zero. Should the factory forgive that?
+2. **Which rates price a sheet that's waiting when the rates change?** Those in force when it's accepted. A supervisor can therefore cut the rate for work that's done but not accepted, and is told how many sheets a change will reach.
+3. **Where does "back one step" land?** On the first unit of the step before the one that the next unit would have been on. Someone who is still on the first step starts it again.
+4. **Can an acceptance be undone?** No. A sheet that was accepted by mistake has to be put right outside the app.
+5. **Does practice from before the app count?** No. Everyone starts at the top of every ladder.
+
+## Rules that always hold
+Who may do what:
+- Nobody gets in without an invitation.
+- An assembler hands in, changes and withdraws only their own sheets.
+- An assembler sees every model's rates, but only their own sheets, places on the ladders and earnings.
+- Only a supervisor sets rates, accepts or returns sheets, compares assemblers for an order, or sees someone else's pay. An admin is a supervisor who can also give out roles.
+- Nobody accepts or returns their own sheet.
+- A supervisor never changes what an assembler wrote, and never decides on figures that they haven't seen.
+
+Pay:
+- Every ladder starts high, and each step pays less than the one before.
+- Units climb the ladder in work-date order, whatever order the sheets arrive in.
+- A day that crosses a step is split at the exact unit. Every unit is paid once.
+- A long spell away from a model moves the worker back one step on that model, and only one, however long it was.
+- An accepted sheet never changes, so a change of rates never alters it.
+- Nobody is paid twice for one day, or for a day that hasn't come yet.
+
+## Other rules
+- Money is in yuan, to the fen. A day is a calendar day in Shenzhen.
+- A ladder has one to six learning steps, and then a standard rate for every later unit.
+- Each model has its own length of break. With 30 days, someone who last built it on 1 March moves back if they next build it on 31 March or later.
+- When a ladder's steps change, each worker keeps their count of units, and stands wherever that falls on the new ladder.
+- Two models can't share a name. A model is never deleted, but it can be retired, and then it can't be added to a sheet.
+- There's one sheet for each assembler and day, with up to 9,999 units of each model. A new sheet can be up to 365 days late.
+- Supervisors don't hand in sheets.
+- A sheet is returned with a reason. Its units count for nothing until it's handed in again.
+- Each assembler's waiting sheets are accepted oldest first. A returned sheet doesn't hold up later ones.
+- The price of a waiting sheet is an estimate, which assumes that the waiting sheets before it are accepted. Places on the ladders and the cost of an order assume the same.
+- An order is priced as one unbroken run from its start date, for each assembler whose account isn't disabled.
+- Earnings belong to the month of the work date, so a late sheet adds to a month that has ended.
