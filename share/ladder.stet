@@ -21,3 +21,83 @@ fn steps_down(steps: [Step], standard_rate: Rate) -> Bool {
   steps.all(step => step.rate > standard_rate)
     and every i in 1..steps.size { steps[i].rate < steps[i - 1].rate }
 }
+
+// ## Climbing
+// A worker's place on a ladder is their *practice*, which is how many units they have behind them.
+// Steps are numbered from 0, and the standard rate is the one after the last learning step.
+
+// The units of one day or one order that fall on one step.
+pub data Part { step: Size, units: Int, rate: Rate }
+
+pub fn Part.pay(self) -> Yuan { @rate * @units }
+
+// The practice that it takes to reach a step.
+pub fn Ladder.start_of(self, step: Size) -> Int {
+  require step <= @steps.size
+
+  @steps[..step].sum(passed => passed.units)
+}
+
+pub fn Ladder.rate_of(self, step: Size) -> Rate { @steps.get(step)?.rate else @standard_rate }
+
+// The step that the next unit is on.
+pub fn Ladder.step_at(self, practice: Size) -> Size {
+  claim result <= @steps.size and @start_of(result) <= practice
+  claim result == @steps.size or practice < @start_of(result + 1)
+
+  for step in 0..@steps.size {
+    invariant @start_of(step) <= practice
+
+    if practice < @start_of(step + 1) { return step }
+  }
+
+  @steps.size
+}
+
+// Divides a run of units among the steps that they fall on.
+pub fn Ladder.split(self, practice: Size, units: Units) -> List<Part> {
+  // Every unit is paid once.
+  claim result.sum(part => part.units) == units
+
+  // The parts follow one another, and each lies wholly on its step and has that step's rate.
+  claim every i, part in result {
+    @holds(part, practice + result[..i].sum(earlier => earlier.units))
+  }
+
+  // No unit pays less than the standard rate, or more than the top of the ladder.
+  claim every part in result { @standard_rate <= part.rate <= @steps[0].rate }
+
+  var parts = List<Part>(), reached = practice
+  end = practice + units
+  while reached < end {
+    step = @step_at(reached)
+    part_end = if step < @steps.size { min(end, @start_of(step + 1)) } else { end }
+    parts.push(Part { step, units: part_end - reached, rate: @rate_of(step) })
+    reached = part_end
+  }
+
+  parts
+}
+
+spec fn Ladder.holds(self, part: Part, practice: Int) -> Bool {
+  part.units >= 1
+    and part.step <= @steps.size
+    and @start_of(part.step) <= practice
+    and if part.step < @steps.size {
+      practice + part.units <= @start_of(part.step + 1) and part.rate == @steps[part.step].rate
+    } else {
+      part.rate == @standard_rate
+    }
+}
+
+// The practice that's left after a long break. Someone on the first step starts that step again.
+pub fn Ladder.step_back(self, practice: Size) -> Size {
+  claim @step_at(result) == max(@step_at(practice) - 1, 0)
+  claim result == @start_of(@step_at(result))
+
+  // A break never costs a worker anything: it doesn't move them on, or lower their rate.
+  claim result <= practice
+  claim @rate_of(@step_at(result)) >= @rate_of(@step_at(practice))
+
+  @start_of(max(@step_at(practice) - 1, 0))
+}

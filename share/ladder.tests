@@ -16,3 +16,22 @@ test "each step has to pay less than the one before it" {
   expect not steps_down([low, high], 10)
   expect not steps_down([high, high], 10)
 }
+
+fn runs(practice: Size, units: Units) -> List<(Int, Yuan)> {
+  usual_ladder().split(practice, units).map(part => (part.units, part.rate))
+}
+
+test "a run that crosses a step is split at the exact unit" {
+  expect runs(0, 10) == [(10, 30)]
+  expect runs(0, 11) == [(10, 30), (1, 24)]
+  expect runs(9, 2) == [(1, 30), (1, 24)]
+  expect runs(10, 20) == [(20, 24)]
+  expect runs(7, 40) == [(3, 30), (20, 24), (17, 18.50)]
+  expect runs(5_000, 3) == [(3, 18.50)]
+}
+
+test "a break goes back to the start of the step before" {
+  ladder = usual_ladder()
+  expect ladder.step_back(each(0, 9, 10, 29)) == 0
+  expect ladder.step_back(each(30, 5_000)) == 10
+}
