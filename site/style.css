@@ -15,3 +15,10 @@ fieldset[name=code] { display: contents }
 .lobby .brand { display: flex; gap: 0.5rem; justify-content: center; align-items: center; font-size: 1.25rem; font-weight: 650; color: var(--primary-text); text-decoration: none }
 .me { display: flex; gap: 0.5rem; align-items: center; min-width: 0; color: inherit; text-decoration: none }
 .cards { display: grid; gap: 1rem; grid-template-columns: repeat(auto-fill, minmax(min(100%, 24rem), 1fr)) }
+
+/* Everywhere in the app, blue is pay at the standard rate and amber is the extra for learning. */
+:root {
+  --standard-pay: light-dark(#9db8e4, #3d5f9c);
+  --extra-pay: light-dark(#f2a93b, #d9922a);
+  --extra-text: light-dark(#8f5400, #f2b65c);
+}

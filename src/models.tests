@@ -28,7 +28,7 @@ test "only a supervisor adds a model" {
   })
 }
 
-test "the models are listed by name, with their rates" with test_tabs {
+test "the models are listed by name" with test_tabs {
   play(() => {
     admin = signed_in("admin")
     tab = admin.open_tab("/models")
@@ -36,6 +36,32 @@ test "the models are listed by name, with their rates" with test_tabs {
     for name in ["K2", "K1"] { _ = add_model(admin, name) }
     tab.reload()
     expect tab.texts(css(".card h2")) == ["K1", "K2"]
-    expect tab.texts(css(".card p"))[0] == "CN¥30.00 → CN¥24.00 → CN¥18.50"
+  })
+}
+
+test "a supervisor types a ladder, is told if it doesn't step down, and sees it drawn"
+    with test_tabs {
+  play(() => {
+    tab = signed_in("admin").open_tab("/models")
+    tab.click("New model")
+    tab.type("Name", "K1")
+    tab.type("Units on step 1", "10")
+    tab.type("Rate on step 1 (¥)", "40")
+    tab.click("Add a step")
+    tab.type("Units on step 2", "25")
+    tab.type("Rate on step 2 (¥)", "45")
+    tab.type("Standard rate (¥)", "10")
+    tab.click("Add this model")
+    expect tab.is_visible("Each step has to pay less than the one before it.")
+
+    tab.type("Rate on step 2 (¥)", "20.5")
+    tab.click("Add a step")
+    tab.click("Remove the last step")
+    tab.click("Add this model")
+    expect tab.address() == "/models" and tab.is_visible("Back one step after 30 days away")
+    expect tab.texts(css(".staircase .rate")) == ["¥40.00", "¥20.50", "¥10.00"]
+    expect tab.texts(css(".staircase .range")) == ["1–10", "11–35", "36+"]
+    expect tab.has_text(css("li:nth-child(3) .bar[style*='25%']"), "¥10.00")
+    expect tab.count(css("li:nth-child(1) .extra[style*='75%']")) == 1
   })
 }

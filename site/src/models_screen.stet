@@ -1,13 +1,21 @@
-// The supervisor's list of models.
-import locale
+// The supervisor's list of models, and the form that adds one.
+import editing { Draft }
+import icons { Icon }
 import messages
-import ../../src/models { Model }
+import router
+import ../../src/models { Details, Model }
 import ./layout { Shell }
+import ./model_fields { ModelFields }
+import ./staircase { Staircase }
 
-table Say   | text: Literal? {
-  title     | `Models`
-  intro     | `Each model has a ladder of rates, which steps down as a worker gains practice.`
-  no_models | `There are no models yet. Add one, and assemblers can hand in their sheets.`
+table Say               | text: Literal? {
+  title                 | `Models`
+  intro                 | `Each model has a ladder of rates, which steps down as a worker gains practice.`
+  no_models             | `There are no models yet. Add one, and assemblers can hand in their sheets.`
+  new_model             | `New model`
+  add                   | `Add this model`
+  cancel                | `Cancel`
+  break_rule(days: Int) | `Back one step after {days} days away`
 }
 
 Say is translated
@@ -16,7 +24,10 @@ view ModelsScreen() at "/models" in Shell {
   live all_models = await Server.models.list()
 
   <title>{say(:title)}</title>
-  <header><hgroup><h1>{say(:title)}</h1><p>{say(:intro)}</p></hgroup></header>
+  <header>
+    <hgroup><h1>{say(:title)}</h1><p>{say(:intro)}</p></hgroup>
+    <a class="button primary" href="/models/new"><Icon name={icons.plus}/>{say(:new_model)}</a>
+  </header>
   if @all_models.is_empty() { <p class="empty">{say(:no_models)}</p> }
   <div class="cards">
     for model in @all_models { <ModelCard model={model}/> }
@@ -24,11 +35,34 @@ view ModelsScreen() at "/models" in Shell {
 }
 
 view ModelCard(model: Model) {
-  live ladder = model.details.ladder
-  live rates = @ladder.steps.map(step => step.rate) + [@ladder.standard_rate]
-
   <article class="card stack">
     <h2>{model.details.name}</h2>
-    <p>{@rates.map(rate => locale.money(rate, "CNY")).join(" → ")}</p>
+    <Staircase ladder={model.details.ladder}/>
+    <small class="muted">{say(:break_rule(model.details.ladder.break_days))}</small>
   </article>
+}
+
+view NewModelScreen() at "/models/new" in Shell {
+  var draft = Draft<Details>.blank().preset((edit new) => {
+    _ = new.ladder.steps.add()
+    new.ladder.break_days.set(30)
+  })
+
+  <title>{say(:new_model)}</title>
+  <h1>{say(:new_model)}</h1>
+  <form
+    class="card"
+    edits={edit @draft}
+    key={1}
+    on.submit={
+      _ = await Server.models.add(form)
+      router.push("/models")
+    }
+  >
+    <ModelFields details={edit @draft}/>
+    <footer>
+      <button class="primary">{say(:add)}</button>
+      <button type="button" on.click={router.push("/models")}>{say(:cancel)}</button>
+    </footer>
+  </form>
 }

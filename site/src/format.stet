@@ -1,0 +1,11 @@
+// How the screens write amounts and days.
+import locale
+import time
+import ../../share/ladder { Yuan }
+
+// The locale's own format would put "CN" before every amount in English.
+pub fn yuan(amount: Yuan) -> Text {
+  "{if amount < 0 { "−" } else { "" }}¥{locale.number(amount.abs(), decimals: 2)}"
+}
+
+pub fn short_day(date: time.Date) -> Text { locale.date(date, :month_and_day) }

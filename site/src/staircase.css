@@ -1,0 +1,10 @@
+.staircase { display: flex; gap: 3px; margin: 0; padding: 0; list-style: none }
+li { flex: 1 1 0; min-width: 0; margin: 0; text-align: center; font-variant-numeric: tabular-nums }
+.well { display: flex; align-items: end; height: 8rem; padding-top: 1.6rem }
+.bar { position: relative; width: 100%; border-radius: 4px 4px 0 0; background: var(--standard-pay) }
+.extra { border-radius: inherit; background: var(--extra-pay) }
+.rate { position: absolute; inset: auto 0 100%; font-size: 0.875rem; font-weight: 600 }
+.range { display: block; padding-top: 0.25rem; color: var(--muted-foreground) }
+
+/* Seven steps have to fit on a phone. */
+.staircase:has(li:nth-child(6)) :is(.rate, .range) { font-size: 0.7rem }
