@@ -22,3 +22,4 @@ fieldset[name=code] { display: contents }
   --extra-pay: light-dark(#f2a93b, #d9922a);
   --extra-text: light-dark(#8f5400, #f2b65c);
 }
+form.full { max-width: none }

@@ -1,6 +1,6 @@
 import test_tabs { css }
 import server/scenarios { TestClient, anonymous }
-import ../share/ladder { usual_ladder }
+import ../share/ladder { ladder_of, usual_ladder }
 import ./account { signed_in }
 import ./main { play }
 import ./people { invited }
@@ -12,11 +12,22 @@ pub fn add_model(supervisor: TestClient, name: ModelName, ladder: Ladder = usual
   supervisor.send(Server.models.add(Details { name, ladder }))
 }
 
+pub fn change_model(supervisor: TestClient, id: Str, change: fn(edit Details)) {
+  saved = supervisor.send(Server.models.one(id)).details
+  var changed = copy saved
+  change(edit changed)
+  _ = supervisor.send(Server.models.update(id, Edit.of(saved, changed)))
+}
+
 test "two models can't share a name, however it's spaced or capitalized" {
   play(() => {
     admin = signed_in("admin")
     _ = add_model(admin, "Falcon 10W")
     expect add_model(admin, " falcon 10w") fails e and e.message == "Another model has that name."
+    k1 = add_model(admin, "K1")
+    expect change_model(admin, k1, model => model.name = "FALCON 10W") fails e
+      and e.kind is :invalid
+    change_model(admin, k1, model => model.name = "k1")
   })
 }
 
@@ -63,5 +74,35 @@ test "a supervisor types a ladder, is told if it doesn't step down, and sees it 
     expect tab.texts(css(".staircase .range")) == ["1–10", "11–35", "36+"]
     expect tab.has_text(css("li:nth-child(3) .bar[style*='25%']"), "¥10.00")
     expect tab.count(css("li:nth-child(1) .extra[style*='75%']")) == 1
+  })
+}
+
+test "a change of rates is on record, and retiring a model isn't one" with test_tabs {
+  play(() => {
+    k1 = add_model(signed_in("admin"), "K1")
+    tab = invited("sue", :supervisor).0.open_tab("/models")
+    tab.click("K1")
+    tab.type("Standard rate (¥)", "20")
+    tab.click("Save changes")
+    tab.click("Retired: no longer offered on sheets")
+    tab.click("Save changes")
+    expect tab.address() == "/models/{k1}"
+    expect tab.texts(css(".history li")) == [
+      "10 × ¥30.00 → 20 × ¥24.00 → ¥20.00 sue, Mar 1, 2027, 5:00 PM Long break: 30 days",
+      "10 × ¥30.00 → 20 × ¥24.00 → ¥18.50 Admin, Mar 1, 2027, 5:00 PM Long break: 30 days",
+    ]
+    tab.click("Models")
+    expect tab.is_visible("Retired")
+  })
+}
+
+test "one supervisor's rates don't overwrite another's unseen" {
+  play(() => {
+    (admin, (sue, _)) = (signed_in("admin"), invited("sue", :supervisor))
+    k1 = add_model(admin, "K1")
+    seen = sue.send(Server.models.one(k1)).details
+    change_model(admin, k1, model => model.ladder = ladder_of([(5, 50)], 40))
+    late_save = Server.models.update(k1, Edit.of(seen, Details { ..seen, name: "K1 Pro" }))
+    expect sue.send(late_save) fails e and e.code == "changed_elsewhere"
   })
 }

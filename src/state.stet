@@ -14,7 +14,10 @@ pub type UserName = Text
 pub type ModelName = Text
   where not it.is_blank() and it.char_count() <= 60, "Enter a name of up to 60 characters."
 
-pub data Model { name: ModelName, ladder: Ladder }
+pub data Model { name: ModelName, ladder: Ladder, is_retired: Bool = false }
+
+// Who gave a model this ladder, and when.
+pub data RateChange { ladder: Ladder, by: Text, at: Moment }
 
 pub data ModelIndexes { name: store.Index<Text> }
 
@@ -26,6 +29,7 @@ pub type State {
   // By user id. Show these to others, and not email addresses.
   pub names: store.Table<Text, UserName> = store.Table(),
   pub models: store.Table<Text, Model, store.InMemory, ModelIndexes> = store.Table(),  // by id
+  pub rate_changes: store.Table<(Text, Text), RateChange> = store.Table(),  // by model and id
 }
 
 pub State is store.Tables
@@ -49,7 +53,7 @@ pub State is saved_state.Stored {
   // This runs after every change, whichever mutation made it. If a rule is broken, nothing is
   // saved. Each `proved require` has `stet prove` show that no mutation can break that rule.
   fn rules(before: State, after: State, edit tx: saved_state.Tx) {
-    State { names, models } = after
+    State { names, models, rate_changes } = after
     is_supervisor = tx.role >= Role.supervisor.rank()
 
     only_own_name = names.all_changes(before.names, (member_id, _, _) => member_id == tx.user_id)
@@ -58,5 +62,19 @@ pub State is saved_state.Stored {
     models_by_supervisor = models.all_changes(before.models, (_, _, _) => is_supervisor)
     kept_models = tx.keeps_rule("only a supervisor changes a model", models_by_supervisor)
     proved require kept_models
+
+    none_removed = models.all_changes(before.models, (_, _, model) => model is not none)
+    kept_every_model = tx.keeps_rule("a model is never deleted", none_removed)
+    proved require kept_every_model
+
+    is_recorded = models.all_changes(before.models, (id, old_model, new_model) => {
+      old_model?.ladder == new_model?.ladder
+        or rate_changes.count_under(id) > before.rate_changes.count_under(id)
+    })
+
+    history_is_fixed = rate_changes.all_old_rows(before.rate_changes, _ => false)
+    kept_history =
+      tx.keeps_rule("every change of rates stays on record", is_recorded and history_is_fixed)
+    proved require kept_history
   }
 }

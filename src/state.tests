@@ -1,6 +1,6 @@
 // These tests break each rule in `State.rules` on purpose. The mutations never do, so nothing else
 // would notice if a rule were weakened or removed.
-import ../share/ladder { usual_ladder }
+import ../share/ladder { ladder_of, usual_ladder }
 
 // Returns whether the rules let `user_id` make this edit. Sue is the only supervisor.
 fn is_allowed(user_id: Str, make_edit: fn(edit State)) -> Bool {
@@ -14,8 +14,16 @@ fn is_allowed(user_id: Str, make_edit: fn(edit State)) -> Bool {
 
 fn sample_state() -> State {
   var sample = State {}
-  sample.models.insert("k1", Model { name: "K1", ladder: usual_ladder() })
+  set_ladder(edit sample, "k1", usual_ladder())
   sample
+}
+
+fn flat_ladder() -> Ladder { ladder_of([(1, 11)], 10) }
+
+fn set_ladder(edit current: State, id: Str, ladder: Ladder) {
+  current.models.put(id, Model { name: id, ladder })
+  change = RateChange { ladder, by: "sue", at: Moment.epoch() }
+  current.rate_changes.insert((id, "{current.rate_changes.size()}"), change)
 }
 
 test "only a supervisor can set someone else's name" {
@@ -24,7 +32,20 @@ test "only a supervisor can set someone else's name" {
 }
 
 test "only a supervisor changes a model" {
-  (id, model) = (each("k1", "k2"), Model { name: "K2", ladder: usual_ladder() })
-  expect is_allowed("sue", current => current.models.put(id, model))
-  expect not is_allowed("ann", current => current.models.put(id, model))
+  id = each("k1", "k2")
+  expect is_allowed("sue", current => set_ladder(edit current, id, flat_ladder()))
+  expect not is_allowed("ann", current => set_ladder(edit current, id, flat_ladder()))
+}
+
+test "a model is never deleted" {
+  expect not is_allowed("sue", current => {
+    set_ladder(edit current, "k1", flat_ladder())
+    current.models.remove("k1")
+  })
+}
+
+test "every change of rates stays on record" {
+  unrecorded = Model { name: "k1", ladder: flat_ladder() }
+  expect not is_allowed("sue", current => current.models.put("k1", unrecorded))
+  expect not is_allowed("sue", current => current.rate_changes.remove(("k1", "0")))
 }

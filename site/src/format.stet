@@ -9,3 +9,10 @@ pub fn yuan(amount: Yuan) -> Text {
 }
 
 pub fn short_day(date: time.Date) -> Text { locale.date(date, :month_and_day) }
+
+pub fn factory_time(at: Moment) -> Text { locale.date_time(at, zone: "Asia/Shanghai") }
+
+// For the size of a bar in a drawing.
+pub fn percent(part: Yuan, whole: Yuan) -> F64 {
+  100.0 * F64(part.units) / F64(max(whole.units, 1))
+}

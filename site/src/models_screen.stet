@@ -14,6 +14,7 @@ table Say               | text: Literal? {
   no_models             | `There are no models yet. Add one, and assemblers can hand in their sheets.`
   new_model             | `New model`
   add                   | `Add this model`
+  retired               | `Retired`
   cancel                | `Cancel`
   break_rule(days: Int) | `Back one step after {days} days away`
 }
@@ -30,13 +31,16 @@ view ModelsScreen() at "/models" in Shell {
   </header>
   if @all_models.is_empty() { <p class="empty">{say(:no_models)}</p> }
   <div class="cards">
-    for model in @all_models { <ModelCard model={model}/> }
+    for model in @all_models.sorted_by(it => it.details.is_retired) { <ModelCard model={model}/> }
   </div>
 }
 
 view ModelCard(model: Model) {
   <article class="card stack">
-    <h2>{model.details.name}</h2>
+    <div class="row">
+      <h2><a href="/models/{model.id}">{model.details.name}</a></h2>
+      if model.details.is_retired { <span class="badge end">{say(:retired)}</span> }
+    </div>
     <Staircase ladder={model.details.ladder}/>
     <small class="muted">{say(:break_rule(model.details.ladder.break_days))}</small>
   </article>
@@ -51,7 +55,7 @@ view NewModelScreen() at "/models/new" in Shell {
   <title>{say(:new_model)}</title>
   <h1>{say(:new_model)}</h1>
   <form
-    class="card"
+    class="card full"
     edits={edit @draft}
     key={1}
     on.submit={

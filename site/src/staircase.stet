@@ -2,7 +2,7 @@
 // standard rate has a color of its own.
 import messages
 import ../../share/ladder { Ladder }
-import ./format { yuan }
+import ./format { percent, yuan }
 
 table Say                        | text: Literal? {
   ladder                         | `Ladder of rates`
@@ -18,12 +18,9 @@ pub view Staircase(ladder: Ladder) {
       rate = ladder.rate_of(step)
       <li>
         <div class="well">
-          <div class="bar" style.height="{100 * rate.units / ladder.rate_of(0).units}%">
+          <div class="bar" style.height="{percent(rate, ladder.rate_of(0))}%">
             <b class="rate">{yuan(rate)}</b>
-            <div
-              class="extra"
-              style.height="{100 * (rate - ladder.standard_rate).units / rate.units}%"
-            ></div>
+            <div class="extra" style.height="{percent(rate - ladder.standard_rate, rate)}%"></div>
           </div>
         </div>
         <small class="range">{unit_range(ladder, step)}</small>
