@@ -26,10 +26,16 @@ fn steps_down(steps: [Step], standard_rate: Rate) -> Bool {
 // A worker's place on a ladder is their *practice*, which is how many units they have behind them.
 // Steps are numbered from 0, and the standard rate is the one after the last learning step.
 
+// No ladder is longer than this, so there's no need to count further.
+pub const full_practice = max_steps * 9_999
+
+pub type Practice = Int where 0 <= it <= full_practice
+
 // The units of one day or one order that fall on one step.
-pub data Part { step: Size, units: Int, rate: Rate }
+pub data Part { step: Size, units: Units, rate: Rate }
 
 pub fn Part.pay(self) -> Yuan { @rate * @units }
+pub fn pay_of(parts: [Part]) -> Yuan { parts.sum(part => part.pay()) }
 
 // The practice that it takes to reach a step.
 pub fn Ladder.start_of(self, step: Size) -> Int {
@@ -55,7 +61,9 @@ pub fn Ladder.step_at(self, practice: Size) -> Size {
 }
 
 // Divides a run of units among the steps that they fall on.
-pub fn Ladder.split(self, practice: Size, units: Units) -> List<Part> {
+pub fn Ladder.split(self, practice: Practice, units: Units) -> List<Part> {
+  claim never panics
+
   // Every unit is paid once.
   claim result.sum(part => part.units) == units
 
@@ -91,7 +99,8 @@ spec fn Ladder.holds(self, part: Part, practice: Int) -> Bool {
 }
 
 // The practice that's left after a long break. Someone on the first step starts that step again.
-pub fn Ladder.step_back(self, practice: Size) -> Size {
+pub fn Ladder.step_back(self, practice: Practice) -> Practice {
+  claim never panics
   claim @step_at(result) == max(@step_at(practice) - 1, 0)
   claim result == @start_of(@step_at(result))
 

@@ -17,7 +17,7 @@ test "each step has to pay less than the one before it" {
   expect not steps_down([high, high], 10)
 }
 
-fn runs(practice: Size, units: Units) -> List<(Int, Yuan)> {
+fn runs(practice: Practice, units: Units) -> List<(Int, Yuan)> {
   usual_ladder().split(practice, units).map(part => (part.units, part.rate))
 }
 

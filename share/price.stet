@@ -1,0 +1,32 @@
+// What one day's units of one model pay, with all that it takes to explain the figure.
+import time
+import ./ladder { Ladder, Part, Yuan, pay_of }
+
+// A day that's accepted late moves the units of later days along the ladder. Those days stay as
+// they were accepted, and the late day carries the difference.
+pub data Correction { date: time.Date, amount: Yuan }
+
+pub fn total_of(corrections: [Correction]) -> Yuan {
+  claim result.units == fen_in(corrections)
+
+  corrections.sum(correction => correction.amount)
+}
+
+// The same sum for claims, where it can't overflow.
+pub spec fn fen_in(corrections: [Correction]) -> Int {
+  corrections.sum(correction => correction.amount.units)
+}
+
+pub data Price {
+  ladder: Ladder,
+  days_away: Int?,  // This is there if the day ended a long break, and so began a step back.
+  parts: List<Part>,
+  corrections: List<Correction>,
+}
+
+pub fn Price.units(self) -> Int { @parts.sum(part => part.units) }
+
+pub fn Price.pay(self) -> Yuan { pay_of(@parts) + total_of(@corrections) }
+
+// How much of the pay is help with learning.
+pub fn Price.extra(self) -> Yuan { @pay() - @ladder.standard_rate * @units() }

@@ -1,0 +1,143 @@
+// One worker's days on one model, and how they climb its ladder in work-date order.
+import time { Date }
+import ../share/ladder { Ladder, Part, Practice, Units, Yuan, full_practice, pay_of }
+import ../share/price { Correction, Price, fen_in }
+
+// Each day keeps the ladder that it was priced by, so later rates can't reach it.
+pub data Work { date: Date, units: Units, ladder: Ladder }
+
+// Where a worker stands after some days of work.
+pub data Standing { practice: Practice = 0, last_built: Date? = none }
+
+// How long the worker will have been away by `date`, if that's long enough to move them back.
+pub fn Standing.long_break(self, date: Date, ladder: Ladder) -> Int? {
+  days_away = time.days_between(try @last_built, date)
+  if days_away >= ladder.break_days { days_away } else { none }
+}
+
+pub fn Standing.practice_on(self, date: Date, ladder: Ladder) -> Practice {
+  spec is_back_from_break =
+    @last_built is some(last) and date.day_number() - last.day_number() >= ladder.break_days
+  claim result == if is_back_from_break { ladder.step_back(@practice) } else { @practice }
+
+  if @long_break(date, ladder) is none { @practice } else { ladder.step_back(@practice) }
+}
+
+fn Standing.parts_of(self, work: Work) -> List<Part> {
+  work.ladder.split(@practice_on(work.date, work.ladder), work.units)
+}
+
+fn Standing.pay_for(self, work: Work) -> Yuan {
+  claim result.units == due(self, work)
+
+  pay_of(@parts_of(work))
+}
+
+fn Standing.after(self, work: Work) -> Standing {
+  practice = @practice_on(work.date, work.ladder) + work.units
+  Standing { practice: min(practice, full_practice), last_built: work.date }
+}
+
+pub type History { days: List<Work> = [] }
+  claim every i in 1..@days.size { @days[i - 1].date <= @days[i].date }
+
+pub fn History.new() -> History { History {} }
+
+// Where the worker stands after the last of these days.
+pub fn History.standing(self) -> Standing { climb(@days) }
+
+// Puts a day that already has its price among the others.
+pub fn History.remember(edit self, take work: Work) { @days.insert(@place_of(work.date), work) }
+
+// Puts a new day among the others, and returns its price.
+pub fn History.add(edit self, work: Work) -> Price {
+  // In whatever order the days come, their prices add up to what they'd earn in work-date order.
+  claim earned(Standing {}, @days) == earned(Standing {}, old @days) + result.pay().units
+  claim is_permutation(@days, old @days + [work])
+  claim result.units() == work.units
+
+  // A day that's on time has no corrections.
+  claim if every day in old @days { day.date <= work.date } { result.corrections.is_empty() }
+
+  place = @place_of(work.date)
+  standing = climb(@days[..place])
+  price = Price {
+    ladder: work.ladder,
+    days_away: standing.long_break(work.date, work.ladder),
+    parts: standing.parts_of(work),
+    corrections: corrections(@days[place..], standing, standing.after(work)),
+  }
+
+  proof earned_in_two(Standing {}, @days, place)
+  @days.insert(place, work)
+  prove @days[..place] == (old @days)[..place] and @days[place..][1..] == (old @days)[place..]
+  prove earned(standing, @days[place..])
+    == due(standing, work) + earned(standing.after(work), (old @days)[place..])
+  proof earned_in_two(Standing {}, @days, place)
+  price
+}
+
+// Most days come after all the others, so this looks from the end.
+fn History.place_of(self, date: Date) -> Size {
+  last_before = @days.find_last_where(day => day.date <= date) else return 0
+  last_before + 1
+}
+
+fn climb(days: [Work]) -> Standing {
+  claim result == reached(Standing {}, days)
+
+  var standing = Standing {}
+  for done, work in days {
+    invariant reached(standing, days[done..]) == reached(Standing {}, days)
+
+    standing = standing.after(work)
+  }
+
+  standing
+}
+
+// How the pay of each `later` day differs if they begin from `now`, and not from `was`.
+fn corrections(later: [Work], was: Standing, now: Standing) -> List<Correction> {
+  claim fen_in(result) == earned(now, later) - earned(was, later)
+  claim result.size <= later.size
+
+  var found = List<Correction>(), without = was, with_late_day = now
+  for done, work in later {
+    invariant found.size <= done
+    invariant fen_in(found) + earned(with_late_day, later[done..]) - earned(without, later[done..])
+      == earned(now, later) - earned(was, later)
+
+    amount = with_late_day.pay_for(work) - without.pay_for(work)
+    if amount != 0 { found.push(Correction { date: work.date, amount }) }
+    without = without.after(work)
+    with_late_day = with_late_day.after(work)
+  }
+
+  found
+}
+
+// ## What the claims mean by work-date order
+
+// What one day earns, in fen.
+spec fn due(start: Standing, work: Work) -> Int {
+  start.parts_of(work).sum(part => part.rate.units * part.units)
+}
+
+// What the days earn if each is priced from where the one before it ended.
+spec fn earned(start: Standing, days: [Work]) -> Int {
+  first = days.first() else return 0
+  due(start, first) + earned(start.after(first), days[1..])
+}
+
+spec fn reached(start: Standing, days: [Work]) -> Standing {
+  first = days.first() else return start
+  reached(start.after(first), days[1..])
+}
+
+proof fn earned_in_two(start: Standing, days: [Work], place: Int) {
+  require 0 <= place <= days.size
+  claim earned(start, days)
+    == earned(start, days[..place]) + earned(reached(start, days[..place]), days[place..])
+
+  if place > 0 { earned_in_two(start.after(days[0]), days[1..], place - 1) }
+}

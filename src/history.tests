@@ -1,0 +1,112 @@
+import ../share/ladder { ladder_of, usual_ladder }
+
+// Day 1 is 1 March 2027.
+fn day(number: Int) -> Date {
+  Date { year: 2027, month: 2, day: 28 }.plus_days(number) else never
+}
+
+fn build(
+  edit history: History,
+  number: Int,
+  units: Units,
+  ladder: Ladder = usual_ladder(),
+) -> Price {
+  history.add(Work { date: day(number), units, ladder })
+}
+
+test "each day goes on from the one before" {
+  var history = History()
+  expect build(edit history, 1, 8).pay() == 240
+  second = build(edit history, 2, 25)
+  expect second.pay() == 595.50  // 2 × 30 + 20 × 24 + 3 × 18.50
+  expect second.extra() == 133 and second.days_away is none
+}
+
+test "a break of 30 days moves a worker back, and one of 29 doesn't" {
+  var history = History()
+  _ = build(edit history, 1, 100)
+  expect build(edit history, 30, 1).pay() == 18.50
+  after_break = build(edit history, 60, 21)
+  expect after_break.pay() == 498.50 and after_break.days_away == 30  // 20 × 24 + 18.50
+}
+
+test "a break of years is still one step" {
+  var history = History()
+  _ = build(edit history, 1, 100)
+  expect build(edit history, 5_000, 1).pay() == 24
+}
+
+test "a late day takes the first units, and carries what that does to later days" {
+  var history = History()
+  _ = build(edit history, 2, 12)
+  _ = build(edit history, 3, 5)
+  late = build(edit history, 1, 4)
+  expect late.parts == [Part { step: 0, units: 4, rate: 30 }]
+  expect late.corrections == [Correction { date: day(2), amount: -24 }]
+  expect late.pay() == 96
+}
+
+test "a late day's corrections use the rates that the later days were accepted at" {
+  var history = History()
+  _ = build(edit history, 2, 12)
+  late = build(edit history, 1, 4, ladder_of([(10, 90)], 50))
+  expect late.corrections == [Correction { date: day(2), amount: -24 }]
+}
+
+test "a late day can show that a break never happened" {
+  var history = History()
+  _ = build(edit history, 1, 100)
+  _ = build(edit history, 41, 20)
+  expect build(edit history, 21, 1).pay() == -91.50  // 18.50 − 20 × (24 − 18.50)
+}
+
+// ## Against a plain model
+
+type DayNumber = Int where 1 <= it <= 40
+type FewUnits = Int where 1 <= it <= 9
+data Drawn { number: DayNumber, units: FewUnits, has_new_rates: Bool }
+
+fn Drawn.ladder(self) -> Ladder {
+  if @has_new_rates {
+    ladder_of([(2, 50), (9, 7.25)], 7, 4)
+  } else {
+    ladder_of([(5, 30), (3, 24), (6, 20)], 18.50, 6)
+  }
+}
+
+// Lists the step of every unit that has a learning rate, and pays one unit at a time.
+fn unit_by_unit(days: [Drawn]) -> Yuan {
+  var total: Yuan = 0, built = 0, last: Int? = none
+  for drawn in days.sorted_by(it => it.number) {
+    ladder = drawn.ladder()
+    var steps = List<Int>()
+    for step, learning in ladder.steps { steps.grow_by(learning.units, step) }
+    if last is some(before) and drawn.number - before >= ladder.break_days {
+      step = steps.get(built) else ladder.steps.size
+      built = steps.find(step - 1) else 0
+    }
+
+    for _ in 0..drawn.units {
+      total += if steps.get(built) is some(step) {
+        ladder.steps[step].rate
+      } else {
+        ladder.standard_rate
+      }
+
+      built += 1
+    }
+
+    last = drawn.number
+  }
+
+  total
+}
+
+test "days that come in any order pay what a count of each unit does" (days: List<Drawn>) {
+  var history = History(), total: Yuan = 0
+  for drawn in days {
+    total += build(edit history, drawn.number, drawn.units, drawn.ladder()).pay()
+  }
+
+  expect total == unit_by_unit(days)
+}
