@@ -2,6 +2,7 @@
 import calls
 import server/backend { Password, Session, User }
 import ../share/joining { anyone_may_join }
+import ./access
 import ./account_mail
 import ./roles { Role }
 import ./state { database, State }
@@ -15,7 +16,7 @@ pub data Me { name: Text, is_supervisor: Bool, is_admin: Bool }
 export query me(user: User, db: State) -> Me {
   Me {
     name: name_of(db, user.id),
-    is_supervisor: user.role >= Role.supervisor.rank(),
+    is_supervisor: access.is_supervisor(user),
     is_admin: user.role >= Role.admin.rank(),
   }
 }

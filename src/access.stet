@@ -1,0 +1,42 @@
+// Who may see and do what. Queries and mutations get their sheets from these functions, and don't
+// test the user themselves. An export that takes `Staff` is only for supervisors.
+import calls
+import time { Date }
+import server/backend { User }
+import server/private_rows { Private }
+import ./roles { Role }
+import ./sheet { Sheet }
+import ./state { State }
+
+pub fn is_supervisor(user: User) -> Bool { user.role >= Role.supervisor.rank() }
+
+// This is the only way for a query or a mutation to look inside a sheet (see main.stet).
+pub fn open(user: User, stored: Private<Sheet>) -> Sheet {
+  claim succeeds == (stored.owner == user.id or user.role >= Role.supervisor.rank())
+
+  check_may_see(user, stored.owner)
+  stored.read(private_rows.read_as(stored.owner)) else never
+}
+
+// This doesn't depend on what's saved, so a refusal gives nothing away.
+fn check_may_see(user: User, worker_id: Str) {
+  if worker_id != user.id and not is_supervisor(user) {
+    fail calls.forbidden("You can only see your own ladders and earnings.")
+  }
+}
+
+pub fn own_sheet(db: State, user: User, date: Date) -> Sheet? {
+  open(user, try db.sheets.get((user.id, date)))
+}
+
+// In work-date order.
+pub fn sheets_of(db: State, user: User, worker_id: Str) -> Map<Date, Sheet> {
+  check_may_see(user, worker_id)
+  var sheets = Map<Date, Sheet>()
+  for row in db.sheets.all().under(worker_id) { sheets[row.key().1] = open(user, row.value()) }
+  sheets
+}
+
+pub fn check_may_hand_in(user: User) {
+  if is_supervisor(user) { fail calls.forbidden("Supervisors don't hand in sheets.") }
+}

@@ -1,0 +1,80 @@
+// The rules that every change to the saved data has to follow.
+part of state
+
+pub State is saved_state.Stored {
+  keeps_members = true
+  keeps_jobs = true
+  staff_role = Role.supervisor.rank()  // The lowest rank for an export that takes `Staff`.
+
+  // This runs after every change, whichever mutation made it. If a rule is broken, nothing is
+  // saved. Each `proved require` has `stet prove` show that no mutation can break that rule.
+  fn rules(before: State, after: State, edit tx: saved_state.Tx) {
+    State { names, models, rate_changes, sheets } = after
+    is_supervisor = tx.role >= Role.supervisor.rank()
+
+    only_own_name = names.all_changes(before.names, (member_id, _, _) => member_id == tx.user_id)
+    tx.guard_rule("only a supervisor can set someone else's name", only_own_name or is_supervisor)
+
+    models_by_supervisor = models.all_changes(before.models, (_, _, _) => is_supervisor)
+    kept_models = tx.keeps_rule("only a supervisor changes a model", models_by_supervisor)
+    proved require kept_models
+
+    none_removed = models.all_changes(before.models, (_, _, model) => model is not none)
+    kept_every_model = tx.keeps_rule("a model is never deleted", none_removed)
+    proved require kept_every_model
+
+    is_recorded = models.all_changes(before.models, (id, old_model, new_model) => {
+      old_model?.ladder == new_model?.ladder
+        or rate_changes.count_under(id) > before.rate_changes.count_under(id)
+    })
+
+    history_is_fixed = rate_changes.all_old_rows(before.rate_changes, _ => false)
+    kept_history =
+      tx.keeps_rule("every change of rates stays on record", is_recorded and history_is_fixed)
+    proved require kept_history
+
+    is_filed_rightly = sheets.all_changes(before.sheets, ((worker_id, date), old_row, new_row) => {
+      row = new_row else return true
+      row.owner == worker_id and (old_row is not none or date <= calendar.today(tx.now))
+    })
+
+    kept_filing =
+      tx.keeps_rule("a sheet is in its worker's name, for a day that has come", is_filed_rightly)
+    proved require kept_filing
+
+    accepted_is_final =
+      sheets.all_old_rows(before.sheets, row => inside(row).status is not :accepted(_))
+    kept_accepted = tx.keeps_rule("an accepted sheet never changes", accepted_is_final)
+    proved require kept_accepted
+
+    no_own_decision = sheets.all_changes(before.sheets, ((worker_id, _), _, new_row) => {
+      row = new_row else return true
+      worker_id != tx.user_id or inside(row).status is :waiting
+    })
+
+    kept_decisions = tx.keeps_rule("nobody accepts or returns their own sheet", no_own_decision)
+    proved require kept_decisions
+
+    others_only_decide = sheets.all_changes(before.sheets, ((worker_id, _), old_row, new_row) => {
+      worker_id == tx.user_id or (is_supervisor and is_decision(old_row, new_row))
+    })
+
+    kept_authors = tx.keeps_rule(
+      "only its worker writes a sheet, and only a supervisor decides on it",
+      others_only_decide,
+    )
+    proved require kept_authors
+  }
+}
+
+// The rules have to read everyone's sheets. Nothing else can call this.
+fn inside(row: Private<Sheet>) -> Sheet { row.read(private_rows.read_as(row.owner)) else never }
+
+// Whether a waiting sheet was accepted or returned, with what its worker wrote left alone.
+fn is_decision(old_row: Private<Sheet>?, new_row: Private<Sheet>?) -> Bool {
+  (was, now) = (inside(old_row else return false), inside(new_row else return false))
+  was.status is :waiting
+    and now.status is not :waiting
+    and now.lines == was.lines
+    and now.note == was.note
+}
