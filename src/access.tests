@@ -3,7 +3,9 @@ import server/scenarios { anonymous }
 import server/two_worlds
 import ./account { joined, signed_in }
 import ./main { play }
+import ./models { add_model }
 import ./people { invited }
+import ./sheets { Count, february, handing_in }
 
 // This fails if a user can see or change what's another's, or use what's only for staff. It finds
 // each export by itself. What the app is meant to share is listed here.
@@ -43,6 +45,12 @@ fn set_up_users(name: Str) -> Customer {
   expect signed_out.post("/_calls/sign_out", "").status() == 204
   ((clerk, _), (leaver, leaver_id)) =
     (invited("clerk-{name}", :supervisor), invited("left-{name}", :supervisor))
+  model_id = add_model(admin, "K{admin.send(Server.models.list()).size}")
+  for day in 25..=27 {
+    _ = user.send(handing_in(user, february(day), [(model_id, 4)], note: "from {name}"))
+  }
+
+  _ = user.send(Server.sheets.estimate(february(28), [Count { model_id, units: 5 }]))
   Customer {
     people: [user],
     staff: [copy admin, copy clerk],  // They may see every user's data.

@@ -6,6 +6,7 @@ import ./account_mail
 import ./models
 import ./people
 import ./reset
+import ./sheets
 import ./state { database }
 
 // To keep one user from filling the server, add `calls_per_tenant` (`stet doc OVERLOAD`).
@@ -21,6 +22,7 @@ pub fn add(edit router: backend.Router) {
   models.add_routes(edit router)
   people.add_routes(edit router)
   reset.add_routes(edit router)
+  sheets.add_routes(edit router)
   backend.add_sign_out(edit router, database)
   router.background(() => account_mail.send_codes(database))
   router.background(() => account_mail.send_links(database))

@@ -1,0 +1,120 @@
+// An assembler's own sheets: filling one in, handing it in and withdrawing it.
+import calls { Edit, Seen }
+import time { Date }
+import server/backend { Now, Tx, User }
+import server/private_rows { Private }
+import ../share/calendar { max_days_late, today }
+import ../share/ladder { Units }
+import ./access
+import ./book { Book, PricedSheet }
+import ./sheet { Line, Lines, Note, Sheet }
+import ./state { State }
+
+// The form has a count for each model on offer, which is blank if none were built.
+pub data Count { key model_id: Text, units: Units? }
+pub data Entry { counts: List<Count>, note: Note }
+
+pub data Day {
+  date: Date,
+  today: Date,
+  sheet: PricedSheet?,
+  entry: Entry,
+  model_names: Map<Text, Text>,
+  closed_because: Text?,  // If there's a reason, no sheet can be handed in for this day.
+}
+
+// With no date, this is today.
+export query day(user: User, db: State, now: Now, date: Date?) -> Day {
+  access.check_may_hand_in(user)
+  chosen = date else today(now)
+  saved = access.own_sheet(db, user, chosen)
+  Day {
+    date: chosen,
+    today: today(now),
+    sheet: Book(db, access.sheets_of(db, user, user.id)).priced(db, chosen),
+    entry: entry_for(db, saved),
+    model_names: on_offer(db, saved),
+    closed_because: why_closed(saved, chosen, today(now)),
+  }
+}
+
+// What the day would pay if it were handed in as it's typed. That's none while it's blank.
+export query estimate(user: User, db: State, date: Date, counts: List<Count>) -> PricedSheet? {
+  var sheets = access.sheets_of(db, user, user.id)
+  sheets[date] = Sheet {
+    lines: try lines_of(counts, on_offer(db, access.own_sheet(db, user, date))),
+  }
+
+  Book(db, sheets).priced(db, date)
+}
+
+export mutation hand_in(
+  user: User,
+  edit db: State,
+  edit tx: Tx,
+  date: Date,
+  change: Edit<Entry>,
+) -> Entry {
+  access.check_may_hand_in(user)
+  saved = access.own_sheet(db, user, date)
+  if why_closed(saved, date, today(tx.now)) is some(reason) { fail calls.forbidden(reason) }
+
+  typed = change.over(entry_for(db, saved))
+  lines = lines_of(typed.counts, on_offer(db, saved))
+    else fail calls.invalid("Enter how many you built of at least one model.")
+  handed_in = Sheet { lines, note: typed.note, last_return: saved?.last_return }
+  db.sheets.put((tx.user_id, date), Private(tx.user_id, handed_in))
+  entry_for(db, handed_in)
+}
+
+export mutation withdraw(user: User, edit db: State, edit tx: Tx, date: Date, seen: Seen<Entry>) {
+  saved = access.own_sheet(db, user, date) else return
+  if saved.status is :accepted(_) { fail calls.forbidden(already_accepted) }
+  seen.check_unchanged(entry_for(db, saved))
+  db.sheets.remove((tx.user_id, date))
+}
+
+const already_accepted = "This sheet has been accepted, so it can't be changed."
+
+// A sheet that's already there can be put right however old it has become.
+fn why_closed(saved: Sheet?, date: Date, current_date: Date) -> Str? {
+  if saved is some(existing) {
+    return if existing.status is :accepted(_) { already_accepted } else { none }
+  }
+
+  if date > current_date { return "That day hasn't come yet." }
+  if time.days_between(date, current_date) > max_days_late { return "That day is over a year ago." }
+  none
+}
+
+// The names of the models that may be on this sheet, by id. A retired one stays if it's there.
+fn on_offer(db: State, saved: Sheet?) -> Map<Text, Text> {
+  var names = Map<Text, Text>()
+  for (id, model) in db.models.all_by(it => it.name).to_list() {
+    if not model.is_retired or units_of(saved, id) is not none { names[id] = model.name }
+  }
+
+  names
+}
+
+fn units_of(saved: Sheet?, model_id: Str) -> Units? {
+  (try saved).lines.first_where(line => line.model_id == model_id)?.units
+}
+
+fn entry_for(db: State, saved: Sheet?) -> Entry {
+  counts =
+    on_offer(db, saved).keys().map(model_id => Count { model_id, units: units_of(saved, model_id) })
+  Entry { counts, note: saved?.note else "" }
+}
+
+// Returns none if every count is blank.
+fn lines_of(counts: [Count], offered: Map<Text, Text>) -> Lines? {
+  lines =
+    counts.filter_map(count => count.units.map(units => Line { model_id: count.model_id, units }))
+  if lines.is_empty() { return none }
+  if not lines.all(line => offered.has(line.model_id)) {
+    fail calls.invalid("One of those models is no longer on offer.")
+  }
+
+  Lines.of(lines) else fail calls.invalid("A sheet can list each model only once.")
+}

@@ -1,0 +1,127 @@
+import server/scenarios { TestClient, kill, move_clock, start }
+import ./account { joined, signed_in }
+import ./main { play }
+import ./models { add_model, change_model }
+import ./state { march }
+
+with scenarios
+
+// A scene starts on 1 March 2027.
+pub fn february(day: Int) -> Date { Date { year: 2027, month: 2, day } }
+
+pub fn handing_in(
+  worker: TestClient,
+  date: Date,
+  built: [(Text, Int)],
+  note: Note = "",
+) -> calls.ExportCall<Entry> {
+  counts = built.map(((model_id, units)) => Count { model_id, units: Units.of(units) })
+  Server.sheets.hand_in(date, Edit.of(worker.send(Server.sheets.day(date)).entry, Entry {
+    counts,
+    note,
+  }))
+}
+
+pub fn build(worker: TestClient, date: Date, model_id: Str, units: Int) {
+  _ = worker.send(handing_in(worker, date, [(Text(model_id), units)]))
+}
+
+pub fn sheet_on(worker: TestClient, date: Date) -> PricedSheet {
+  worker.send(Server.sheets.day(date)).sheet else panic("there's no sheet for that day")
+}
+
+pub fn withdrawing(worker: TestClient, date: Date) -> calls.ExportCall<()> {
+  Server.sheets.withdraw(date, Seen.of(worker.send(Server.sheets.day(date)).entry))
+}
+
+test "waiting sheets are priced in work-date order, however they were handed in" {
+  play(() => {
+    (ann, k1) = (joined("ann"), add_model(signed_in("admin"), "K1"))
+    build(ann, february(26), k1, 10)
+    expect sheet_on(ann, february(26)).pay == 300
+    build(ann, february(25), k1, 4)
+    expect sheet_on(ann, february(25)).pay == 120 and sheet_on(ann, february(26)).pay == 276
+    ann.send(withdrawing(ann, february(25)))
+    expect sheet_on(ann, february(26)).pay == 300
+  })
+}
+
+test "each worker climbs each model's ladder by themselves" {
+  play(() => {
+    (admin, ann, bo) = (signed_in("admin"), joined("ann"), joined("bo"))
+    (k1, k2) = (add_model(admin, "K1"), add_model(admin, "K2"))
+    build(bo, february(25), k2, 50)
+    build(ann, february(25), k1, 50)
+    _ = ann.send(handing_in(ann, february(26), [(k1, 2), (k2, 3)]))
+    expect sheet_on(ann, february(26)).pay == 127  // 2 × 18.50 + 3 × 30
+  })
+}
+
+test "a day can be handed in from midnight in Shenzhen until a year later" {
+  play(() => {
+    (ann, k1) = (joined("ann"), add_model(signed_in("admin"), "K1"))
+    build(ann, Date { year: 2026, month: 3, day: 1 }, k1, 1)
+    expect build(ann, Date { year: 2026, month: 2, day: 28 }, k1, 1) fails e
+      and e.message == "That day is over a year ago."
+    move_clock(6h + 50m)
+    expect build(ann, march(2), k1, 1) fails e and e.message == "That day hasn't come yet."
+    move_clock(10m)
+    build(ann, march(2), k1, 1)
+    build(ann, Date { year: 2026, month: 3, day: 1 }, k1, 2)
+  })
+}
+
+test "a sheet that's blank, repeats a model or names an unknown one is refused" {
+  play(() => {
+    (ann, k1) = (joined("ann"), add_model(signed_in("admin"), "K1"))
+    for built in [List<(Text, Int)>(), [(k1, 1), (k1, 2)], [("k9", 1)]] {
+      expect ann.send(handing_in(ann, march(1), built)) fails e and e.kind is :invalid
+    }
+
+    expect ann.send(Server.sheets.day(none)).sheet is none
+  })
+}
+
+test "a retired model can't be added to a sheet, but can be put right on one" {
+  play(() => {
+    (admin, ann) = (signed_in("admin"), joined("ann"))
+    k1 = add_model(admin, "K1")
+    build(ann, february(26), k1, 5)
+    change_model(admin, k1, model => model.is_retired = true)
+    build(ann, february(26), k1, 6)
+    expect build(ann, march(1), k1, 1) fails e and e.message.contains("no longer on offer")
+  })
+}
+
+test "a supervisor can't hand in a sheet" {
+  play(() => {
+    (admin, ann) = (signed_in("admin"), joined("ann"))
+    k1 = add_model(admin, "K1")
+    expect admin.send(handing_in(ann, march(1), [(k1, 1)])) fails e and e.kind is :forbidden
+  })
+}
+
+test "a screen that's out of date can't overwrite or withdraw a newer sheet" {
+  play(() => {
+    (ann, k1) = (joined("ann"), add_model(signed_in("admin"), "K1"))
+    build(ann, march(1), k1, 5)
+    (late_save, late_withdrawal) =
+      (handing_in(ann, march(1), [(k1, 7)]), withdrawing(ann, march(1)))
+    build(ann, march(1), k1, 6)
+    expect ann.send(late_save) fails e and e.code == "changed_elsewhere"
+    expect ann.send(late_withdrawal) fails e and e.code == "changed_elsewhere"
+  })
+}
+
+test "a sheet outlasts a crash, and sending it again changes nothing" {
+  play(() => {
+    (ann, k1) = (joined("ann"), add_model(signed_in("admin"), "K1"))
+    (same_call, call) =
+      (ann.with_header("idempotency-key", "one"), handing_in(ann, march(1), [(k1, 5)]))
+    _ = same_call.send(call)
+    kill()
+    start([])
+    _ = same_call.send(call)
+    expect sheet_on(ann, march(1)).units == 5
+  })
+}
