@@ -23,3 +23,4 @@ fieldset[name=code] { display: contents }
   --extra-text: light-dark(#8f5400, #f2b65c);
 }
 form.full { max-width: none }
+.extra-pay { color: var(--extra-text) }

@@ -6,13 +6,16 @@ import server/private_rows { Private }
 import ../share/calendar { max_days_late, today }
 import ../share/ladder { Units }
 import ./access
-import ./book { Book, PricedSheet }
+import ./book { Book, PricedSheet, Stage, stage_of }
 import ./sheet { Line, Lines, Note, Sheet }
 import ./state { State }
 
 // The form has a count for each model on offer, which is blank if none were built.
 pub data Count { key model_id: Text, units: Units? }
 pub data Entry { counts: List<Count>, note: Note }
+
+// One of the last seven days, and what became of its sheet.
+pub data RecentDay { key date: Date, stage: Stage? }
 
 pub data Day {
   date: Date,
@@ -21,20 +24,26 @@ pub data Day {
   entry: Entry,
   model_names: Map<Text, Text>,
   closed_because: Text?,  // If there's a reason, no sheet can be handed in for this day.
+  week: List<RecentDay>,
+  to_put_right: List<Date>,  // The other days whose sheets have been returned.
 }
 
 // With no date, this is today.
 export query day(user: User, db: State, now: Now, date: Date?) -> Day {
   access.check_may_hand_in(user)
   chosen = date else today(now)
-  saved = access.own_sheet(db, user, chosen)
+  sheets = access.sheets_of(db, user, user.id)
+  saved = sheets.get(chosen)
+  week = (today(now).plus_days(-6) else never).through(today(now))
   Day {
     date: chosen,
     today: today(now),
-    sheet: Book(db, access.sheets_of(db, user, user.id)).priced(db, chosen),
+    sheet: Book(db, sheets).priced(db, chosen),
     entry: entry_for(db, saved),
     model_names: on_offer(db, saved),
     closed_because: why_closed(saved, chosen, today(now)),
+    week: week.map(recent => RecentDay { date: recent, stage: sheets.get(recent).map(stage_of) }),
+    to_put_right: sheets.filter((other, it) => other != chosen and it.status is :returned).keys(),
   }
 }
 

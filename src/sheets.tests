@@ -1,4 +1,5 @@
-import server/scenarios { TestClient, kill, move_clock, start }
+import test_tabs { css }
+import server/scenarios { TestClient, kill, move_clock, start, wait }
 import ./account { joined, signed_in }
 import ./main { play }
 import ./models { add_model, change_model }
@@ -123,5 +124,69 @@ test "a sheet outlasts a crash, and sending it again changes nothing" {
     start([])
     _ = same_call.send(call)
     expect sheet_on(ann, march(1)).units == 5
+  })
+}
+
+// ## Through the page
+
+test "an assembler sees the day split as they type, and hands it in" with test_tabs {
+  play(() => {
+    (admin, ann) = (signed_in("admin"), joined("ann"))
+    (k1, _, _) = (add_model(admin, "K1"), add_model(admin, "K2"), add_model(admin, "K3"))
+    build(ann, february(26), k1, 8)
+    tab = ann.open_tab("/")
+    tab.type("K1", "25")
+    tab.type("K3", "1")
+    expect tab.texts(css(".receipt p")) == [
+      "K1 25 units",
+      "Step 1 2 × ¥30.00 ¥60.00",
+      "Step 2 20 × ¥24.00 ¥480.00",
+      "Standard 3 × ¥18.50 ¥55.50",
+      "K3 1 unit",
+      "Step 1 1 × ¥30.00 ¥30.00",
+      "Estimated total ¥625.50",
+    ]
+    expect tab.is_visible("¥144.50 of it is extra for learning")
+      and tab.is_visible("Mar 1: No sheet")
+
+    tab.click("Hand in")
+    expect tab.is_visible("Mar 1: Waiting") and sheet_on(ann, march(1)).units == 26
+    tab.click("Feb 26: Waiting")
+    expect tab.value("K1") == "8" and tab.value("K3") == ""
+  })
+}
+
+test "an assembler's mistakes are explained, and they can withdraw a sheet" with test_tabs {
+  play(() => {
+    tab = joined("ann").open_tab("/")
+    expect tab.has_text(css(".empty"), "There are no models yet")
+    _ = add_model(signed_in("admin"), "K1")
+    tab.reload()
+    tab.click("Hand in")
+    expect tab.is_visible("Enter how many you built of at least one model.")
+    tab.type("K1", "10000")
+    tab.click("Hand in")
+    expect tab.is_visible("Enter a whole number from 1 to 9,999.")
+    tab.type("K1", "4")
+    tab.click("Hand in")
+    tab.click("Withdraw")
+    tab.click(css("dialog button", text: "Withdraw"))
+    expect tab.is_visible("Mar 1: No sheet") and tab.value("K1") == ""
+
+    tab.visit("/sheet?date=2027-03-02")
+    expect tab.is_visible("That day hasn't come yet.") and not tab.is_visible("Hand in")
+  })
+}
+
+test "a sheet for another day is handed in, whatever the network does" with test_tabs {
+  play(() => {
+    (ann, _) = (joined("ann"), add_model(signed_in("admin"), "K1"))
+    tab = ann.open_tab("/sheet")
+    tab.type("Work date", "2027-02-10")
+    tab.type("K1", "4")
+    tab.set_network(each(:lost_request(1), :lost_reply(1), :repeat(5s)))
+    tab.click("Hand in")
+    wait(45s)
+    expect tab.is_visible("Hand in again") and sheet_on(ann, february(10)).units == 4
   })
 }

@@ -12,6 +12,7 @@ table Say       | text: Literal? {
   app_name      | `Learning a New Model`
   sign_in_again | `Sign in again`
   sign_out      | `Sign out`
+  my_sheet      | `Sheet`
   models        | `Models`
   people        | `People`
 }
@@ -53,6 +54,8 @@ pub view Shell(children: view()) in Layout {
         if @me.is_supervisor {
           <NavLink section="models"><Icon name={icons.boxes}/>{say(:models)}</NavLink>
           <NavLink section="people"><Icon name={icons.users}/>{say(:people)}</NavLink>
+        } else {
+          <NavLink section="sheet"><Icon name={icons.clipboard_pen}/>{say(:my_sheet)}</NavLink>
         }
       </nav>
       <div class="row">

@@ -1,0 +1,102 @@
+// An assembler's sheet for one day, which is today unless they choose another.
+import icons { Icon }
+import locale
+import messages
+import router
+import time { Date }
+import ../../src/book { PricedSheet }
+import ../../src/sheets { RecentDay }
+import ./format { factory_time, short_day }
+import ./layout { Shell }
+import ./receipt { Receipt, StageBadge, stage_name, tone }
+import ./sheet_form { SheetForm }
+
+table Say                               | text: Literal? {
+  today                                 | `Today's sheet`
+  other_day(day: Text)                  | `Sheet for {day}`
+  choose_day                            | `Work date`
+  week                                  | `The last seven days`
+  no_sheet                              | `No sheet`
+  put_right(day: Text)                  | `Your sheet for {day} was returned. Put it right`
+  returned_by(name: Text, reason: Text) | `{name} returned this sheet: {reason}`
+  accepted_by(name: Text, time: Text)   | `Accepted by {name}, {time}. This pay is final.`
+  no_models                             | `There are no models yet. Ask your supervisor to add them.`
+}
+
+Say is translated
+
+view SheetScreen(date: Date? = none) at "/sheet" in Shell {
+  live day = await Server.sheets.day(date)
+  live title = if @day.date == @day.today {
+    say(:today)
+  } else {
+    say(:other_day(short_day(@day.date)))
+  }
+
+  <title>{@title}</title>
+  <header>
+    <hgroup><h1>{@title}</h1><p>{locale.date(@day.date, :full)}</p></hgroup>
+    <input
+      type="date"
+      aria-label={say(:choose_day)}
+      max="{@day.today}"
+      value={@day.date}
+      on.change={router.replace("/sheet?date={value}")}
+    />
+  </header>
+  <nav class="week" aria-label={say(:week)}>
+    for recent in @day.week {
+      <DayLink day={recent} is_current={recent.date == @day.date}/>
+    }
+  </nav>
+  for returned in @day.to_put_right key returned {
+    <p class="alert danger">
+      <a href="/sheet?date={returned}">{say(:put_right(short_day(returned)))}</a>
+    </p>
+  }
+  if @day.sheet is some(sheet) and sheet.stage is :accepted {
+    <AcceptedSheet sheet={sheet}/>
+  } else if @day.closed_because is some(reason) {
+    <p class="empty">{messages.translate(reason)}</p>
+  } else if @day.model_names.is_empty() {
+    <p class="empty">{say(:no_models)}</p>
+  } else {
+    if @day.sheet is some(sheet) and sheet.decision is some(decision) {
+      <p class="alert danger">{say(:returned_by(decision.by, sheet.returned_for else ""))}</p>
+    }
+    <SheetForm key={@day.date} day={@day}/>
+  }
+}
+
+view DayLink(day: RecentDay, is_current: Bool) {
+  live state = day.stage.map(stage_name) else say(:no_sheet)
+
+  <a
+    href="/sheet?date={day.date}"
+    aria-label="{short_day(day.date)}: {@state}"
+    aria-current={if is_current { "date" }}
+  >
+    <small>{locale.date(day.date, :short_weekday)}</small>
+    <b>"{day.date.day}"</b>
+    <small class="state {day.stage.map(tone) else "muted"}">
+      match day.stage {
+        none => <Icon name={icons.minus}/>
+        some(:waiting) => <Icon name={icons.clock}/>
+        some(:returned) => <Icon name={icons.circle_alert}/>
+        some(:accepted) => <Icon name={icons.circle_check}/>
+      }
+      <span class="wide-only">{@state}</span>
+    </small>
+  </a>
+}
+
+view AcceptedSheet(sheet: PricedSheet) {
+  <article class="card stack accepted">
+    <div><StageBadge stage={sheet.stage}/></div>
+    <Receipt sheet={sheet}/>
+    if not sheet.note.is_blank() { <blockquote>{sheet.note}</blockquote> }
+    if sheet.decision is some(decision) {
+      <small class="muted">{say(:accepted_by(decision.by, factory_time(decision.at)))}</small>
+    }
+  </article>
+}
