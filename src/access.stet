@@ -2,8 +2,9 @@
 // test the user themselves. An export that takes `Staff` is only for supervisors.
 import calls
 import time { Date }
-import server/backend { User }
+import server/backend { Staff, Tx, User }
 import server/private_rows { Private }
+import ./book { Book }
 import ./roles { Role }
 import ./sheet { Sheet }
 import ./state { State }
@@ -37,6 +38,23 @@ pub fn sheets_of(db: State, user: User, worker_id: Str) -> Map<Date, Sheet> {
   sheets
 }
 
+pub fn book_of(db: State, user: User, worker_id: Str) -> Book {
+  Book(db, sheets_of(db, user, worker_id))
+}
+
 pub fn check_may_hand_in(user: User) {
   if is_supervisor(user) { fail calls.forbidden("Supervisors don't hand in sheets.") }
+}
+
+// An assembler who has been promoted may still have sheets waiting.
+pub fn may_decide(supervisor_id: Str, worker_id: Str) -> Bool { worker_id != supervisor_id }
+
+pub fn sheet_to_decide(db: State, staff: Staff, tx: Tx, worker_id: Str, date: Date) -> Sheet {
+  if not may_decide(tx.user_id, worker_id) {
+    fail calls.forbidden("Another supervisor has to decide on your own sheets.")
+  }
+
+  stored =
+    db.sheets.get((worker_id, date)) else fail calls.not_found("That sheet has been withdrawn.")
+  open(User.of_staff(staff), stored)
 }

@@ -4,7 +4,6 @@ import ../share/ladder { Ladder, Yuan }
 import ../share/price { Price }
 import ./account
 import ./history { History, Standing, Work }
-import ./models
 import ./sheet { Line, Sheet }
 import ./state { State }
 
@@ -45,9 +44,9 @@ pub fn Book.new(db: State, take sheets: Map<Date, Sheet>) -> Book {
     }
   }
 
-  for date in sheets.filter((_, saved) => saved.status is :waiting).keys().sorted() {
+  for date in waiting_in(sheets) {
     for line in sheets[date].lines {
-      work = Work { date, units: line.units, ladder: models.find(db, line.model_id).ladder }
+      work = Work { date, units: line.units, ladder: db.model(line.model_id).ladder }
       price = histories.get_or_insert(line.model_id, History()).add(work)
       estimates.get_or_insert(date, []).push(price)
     }
@@ -55,6 +54,13 @@ pub fn Book.new(db: State, take sheets: Map<Date, Sheet>) -> Book {
 
   Book { sheets, estimates, histories }
 }
+
+fn waiting_in(sheets: Map<Date, Sheet>) -> List<Date> {
+  sheets.filter((_, saved) => saved.status is :waiting).keys().sorted()
+}
+
+// Oldest first.
+pub fn Book.waiting_dates(self) -> List<Date> { waiting_in(@sheets) }
 
 // One for each line of that day's sheet, unless it has been returned.
 pub fn Book.prices(self, date: Date) -> List<Price> {
@@ -67,12 +73,7 @@ pub fn Book.priced(self, db: State, date: Date) -> PricedSheet? {
   prices = @prices(date)
   var lines = List<PricedLine>()
   for i, Line { model_id, units } in saved.lines {
-    lines.push(PricedLine {
-      model_id,
-      model: models.find(db, model_id).name,
-      units,
-      price: prices.get(i),
-    })
+    lines.push(PricedLine { model_id, model: db.model(model_id).name, units, price: prices.get(i) })
   }
 
   PricedSheet {

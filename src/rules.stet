@@ -64,11 +64,31 @@ pub State is saved_state.Stored {
       others_only_decide,
     )
     proved require kept_authors
+
+    models_exist = sheets.all_new_values(
+      before.sheets,
+      row => inside(row).lines,
+      lines => lines.all(line => models.has(line.model_id)),
+    )
+    tx.guard_rule("a sheet's models exist", models_exist)
+
+    is_priced_rightly = sheets.all_changes(before.sheets, ((worker_id, date), _, new_row) => {
+      :accepted(acceptance) = inside(new_row else return true).status else return true
+      book = book_for_rules(before, worker_id)
+      book.waiting_dates().first() == date and acceptance.prices == book.prices(date)
+    })
+
+    tx.guard_rule("sheets are accepted oldest first, at what their ladders pay", is_priced_rightly)
   }
 }
 
 // The rules have to read everyone's sheets. Nothing else can call this.
 fn inside(row: Private<Sheet>) -> Sheet { row.read(private_rows.read_as(row.owner)) else never }
+
+fn book_for_rules(db: State, worker_id: Str) -> Book {
+  rows = db.sheets.all().under(worker_id).to_list()
+  Book(db, Map.of(rows, (((_, date), row)) => (date, inside(row))))
+}
 
 // Whether a waiting sheet was accepted or returned, with what its worker wrote left alone.
 fn is_decision(old_row: Private<Sheet>?, new_row: Private<Sheet>?) -> Bool {

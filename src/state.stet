@@ -10,6 +10,7 @@ import server/saved_state
 import server/store
 import ../share/calendar
 import ../share/ladder { Ladder }
+import ./book { Book }
 import ./roles { Role }
 import ./sheet { Sheet }
 
@@ -31,6 +32,16 @@ pub ModelIndexes is store.Indexes<Text, Model> {
   fn add_keys(edit self, _id: Text, model: Model) { @name.add_unique(unicode.name_key(model.name)) }
 }
 
+// Each is by work date.
+pub data SheetIndexes { waiting: store.Index<Date>, returned: store.Index<Date> }
+
+pub SheetIndexes is store.Indexes<(Text, Date), Private<Sheet>> {
+  fn add_keys(edit self, key: (Text, Date), row: Private<Sheet>) {
+    if row.read_for_index(@waiting).status is :waiting { @waiting.add(key.1) }
+    if row.read_for_index(@returned).status is :returned { @returned.add(key.1) }
+  }
+}
+
 pub type State {
   // By user id. Show these to others, and not email addresses.
   pub names: store.Table<Text, UserName> = store.Table(),
@@ -38,10 +49,16 @@ pub type State {
   pub rate_changes: store.Table<(Text, Text), RateChange> = store.Table(),  // by model and id
 
   // By worker and work date, so nobody has two sheets for one day, and each worker's are in order.
-  pub sheets: store.Table<(Text, Date), Private<Sheet>> = store.Table(),
+  pub sheets: store.Table<(Text, Date), Private<Sheet>, store.InMemory, SheetIndexes> =
+    store.Table(),
 }
 
 pub State is store.Tables
+
+// For an id that's on a sheet.
+pub fn State.model(self, id: Str) -> Model {
+  @models.get(id) else panic("a model is never deleted")
+}
 
 pub const database = saved_state.Database<State>.new()
 

@@ -14,12 +14,13 @@ fn is_allowed(user_id: Str, make_edit: fn(edit State)) -> Bool {
   tx.broken_rule is none
 }
 
-// Ann has an accepted sheet for 1 March, and a waiting one for the 2nd. Today is the 5th.
+// Ann has an accepted sheet for 1 March, and waiting ones for the 2nd and 4th. Today is the 5th.
 fn sample_state() -> State {
   var sample = State {}
   set_ladder(edit sample, "k1", usual_ladder())
   put_sheet(edit sample, 1, accepted(sheet_of(5), top_price(5)))
   put_sheet(edit sample, 2, sheet_of(3))
+  put_sheet(edit sample, 4, sheet_of(1))
   sample
 }
 
@@ -114,5 +115,21 @@ test "only its worker writes a sheet" {
   expect not is_allowed(
     user_id,
     current => put_sheet(edit current, 2, accepted(sheet_of(2), top_price(2))),
+  )
+}
+
+test "a sheet's models exist" {
+  unknown = Sheet { lines: [Line { model_id: "k9", units: 1 }] }
+  expect not is_allowed("ann", current => put_sheet(edit current, 3, unknown))
+}
+
+test "sheets are accepted oldest first, at what their ladders pay" {
+  expect not is_allowed(
+    "sue",
+    current => put_sheet(edit current, 2, accepted(sheet_of(3), top_price(4))),
+  )
+  expect not is_allowed(
+    "sue",
+    current => put_sheet(edit current, 4, accepted(sheet_of(1), top_price(1))),
   )
 }

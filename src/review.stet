@@ -1,0 +1,112 @@
+// The supervisor's queue, and accepting or returning a sheet.
+import calls { Seen }
+import time { Date }
+import server/backend { Staff, Tx, User }
+import server/private_rows { Private }
+import ./access
+import ./account
+import ./book { Book, PricedSheet }
+import ./sheet { Acceptance, Reason, Return, Sheet, Status }
+import ./state { State }
+
+// One worker's waiting sheets, oldest first.
+pub data Pile { key worker_id: Text, worker: Text, sheets: List<PricedSheet>, may_decide: Bool }
+
+pub data Returned { worker_id: Text, worker: Text, date: Date, reason: Text }
+
+pub data Queue { piles: List<Pile>, returned: List<Returned> }
+
+// The worker with the oldest sheet comes first.
+export query queue(staff: Staff, db: State) -> Queue {
+  user = User.of_staff(staff)
+  var piles = List<Pile>()
+  for worker_id in workers_waiting(db) {
+    book = access.book_of(db, user, worker_id)
+    piles.push(Pile {
+      worker_id,
+      worker: account.name_of(db, worker_id),
+      sheets: book.waiting_dates().filter_map(date => book.priced(db, date)),
+      may_decide: access.may_decide(user.id, worker_id),
+    })
+  }
+
+  var returned = List<Returned>()
+  for row in db.sheets.all_by(it => it.returned) {
+    (worker_id, date) = row.key()
+    reason = access.open(user, row.value()).last_return?.reason else ""
+    returned.push(Returned { worker_id, worker: account.name_of(db, worker_id), date, reason })
+  }
+
+  Queue { piles, returned }
+}
+
+fn workers_waiting(db: State) -> Set<Text> {
+  Set.of(db.sheets.all_by(it => it.waiting).map(row => row.key().0))
+}
+
+export query waiting_count(_: Staff, db: State) -> Int {
+  db.sheets.all_by(it => it.waiting).count()
+}
+
+// How many waiting sheets a change to this model's rates would reach.
+export query waiting_with_model(staff: Staff, db: State, model_id: Text) -> Int {
+  db.sheets.all_by(it => it.waiting).values().count(stored => {
+    access.open(User.of_staff(staff), stored).lines.any(line => line.model_id == model_id)
+  })
+}
+
+// The supervisor accepts the figures that they saw. If the sheet, the rates or the worker's other
+// sheets have changed those, nothing is saved.
+export mutation accept(
+  staff: Staff,
+  edit db: State,
+  edit tx: Tx,
+  worker_id: Text,
+  seen: Seen<PricedSheet>,
+) {
+  (book, saved) = open_to_decide(db, staff, tx, worker_id, seen)
+  date = seen.value.date
+  if book.waiting_dates().first() != date {
+    fail calls.invalid("An earlier sheet of theirs is waiting. Accept or return that one first.")
+  }
+
+  status = Status.accepted(Acceptance { prices: book.prices(date), by: tx.user_id, at: tx.now })
+  db.sheets.put((worker_id, date), Private(worker_id, Sheet { ..saved, status }))
+}
+
+export mutation send_back(
+  staff: Staff,
+  edit db: State,
+  edit tx: Tx,
+  worker_id: Text,
+  seen: Seen<PricedSheet>,
+  reason: Reason,
+) {
+  (_, saved) = open_to_decide(db, staff, tx, worker_id, seen)
+  returned = Sheet {
+    ..saved,
+    status: :returned,
+    last_return: Return { reason, by: tx.user_id, at: tx.now },
+  }
+
+  db.sheets.put((worker_id, seen.value.date), Private(worker_id, returned))
+}
+
+fn open_to_decide(
+  db: State,
+  staff: Staff,
+  tx: Tx,
+  worker_id: Str,
+  seen: Seen<PricedSheet>,
+) -> (Book, Sheet) {
+  saved = access.sheet_to_decide(db, staff, tx, worker_id, seen.value.date)
+  match saved.status {
+    :accepted(_) => fail calls.invalid("That sheet has already been accepted.")
+    :returned => fail calls.invalid("That sheet has already been returned.")
+    :waiting => {}
+  }
+
+  book = access.book_of(db, User.of_staff(staff), worker_id)
+  seen.check_unchanged(book.priced(db, seen.value.date) else never)
+  (book, saved)
+}

@@ -1,0 +1,153 @@
+import tasks
+import server/scenarios { TestClient }
+import ../share/ladder { ladder_of }
+import ./account { joined, signed_in }
+import ./main { play }
+import ./models { add_model, change_model }
+import ./people { invited }
+import ./sheets { build, february, sheet_on, withdrawing }
+
+with scenarios
+
+fn find(supervisor: TestClient, worker: Str, date: Date) -> (Text, Seen<PricedSheet>) {
+  piles = supervisor.send(Server.review.queue()).piles
+  pile = piles.first_where(it => it.worker == worker) else panic("they have no sheets waiting")
+  (
+    pile.worker_id,
+    Seen.of(pile.sheets.first_where(it => it.date == date) else panic("that isn't waiting")),
+  )
+}
+
+pub fn accepting(supervisor: TestClient, worker: Str, date: Date) -> calls.ExportCall<()> {
+  (worker_id, seen) = find(supervisor, worker, date)
+  Server.review.accept(worker_id, seen)
+}
+
+pub fn returning(supervisor: TestClient, worker: Str, date: Date) -> calls.ExportCall<()> {
+  (worker_id, seen) = find(supervisor, worker, date)
+  Server.review.send_back(worker_id, seen, "Count again.")
+}
+
+pub fn accept_all(supervisor: TestClient) {
+  for pile in supervisor.send(Server.review.queue()).piles {
+    for waiting in pile.sheets {
+      supervisor.send(Server.review.accept(pile.worker_id, Seen.of(waiting)))
+    }
+  }
+}
+
+// Returns the admin, Ann and the id of K1, which has the usual ladder.
+pub fn small_factory() -> (TestClient, TestClient, Text) {
+  admin = signed_in("admin")
+  (admin, joined("ann"), add_model(admin, "K1"))
+}
+
+test "a change of rates reaches waiting work, and not accepted work" {
+  play(() => {
+    (admin, ann, k1) = small_factory()
+    build(ann, february(24), k1, 12)
+    accept_all(admin)
+    as_accepted = sheet_on(ann, february(24))
+    build(ann, february(25), k1, 5)
+    change_model(admin, k1, model => model.ladder = ladder_of([(15, 100)], 1, 2))
+    expect sheet_on(ann, february(24)) == as_accepted and as_accepted.pay == 348
+    expect sheet_on(ann, february(25)).pay == 302  // Units 13 to 15 pay 100, and two more pay 1.
+  })
+}
+
+test "an accepted sheet can't be changed, withdrawn, returned or accepted again" {
+  play(() => {
+    (admin, ann, k1) = small_factory()
+    build(ann, february(24), k1, 12)
+    decisions = [accepting(admin, "ann", february(24)), returning(admin, "ann", february(24))]
+    accept_all(admin)
+    expect build(ann, february(24), k1, 13) fails e
+      and e.message == "This sheet has been accepted, so it can't be changed."
+    expect ann.send(withdrawing(ann, february(24))) fails e and e.kind is :forbidden
+    for decision in decisions {
+      expect admin.send(decision) fails e and e.message == "That sheet has already been accepted."
+    }
+  })
+}
+
+test "a later sheet waits for an earlier one, unless that's returned" {
+  play(() => {
+    (admin, ann, k1) = small_factory()
+    build(ann, february(24), k1, 4)
+    build(ann, february(25), k1, 12)
+    expect admin.send(accepting(admin, "ann", february(25))) fails e
+      and e.message.starts_with("An earlier sheet")
+    admin.send(returning(admin, "ann", february(24)))
+    admin.send(accepting(admin, "ann", february(25)))
+    expect sheet_on(ann, february(24)).pay == 0 and sheet_on(ann, february(25)).pay == 348
+
+    // The two days then pay what 15 units in a row do: 10 × 30 + 5 × 24.
+    build(ann, february(24), k1, 3)
+    accept_all(admin)
+    expect sheet_on(ann, february(24)).pay == 72 and sheet_on(ann, february(25)).pay == 348
+  })
+}
+
+test "nothing is accepted if its figures have changed since the supervisor saw them" {
+  play(() => {
+    (admin, ann, k1) = small_factory()
+    build(ann, february(24), k1, 4)
+    build(ann, february(25), k1, 8)
+    seen_first = accepting(admin, "ann", february(24))
+    seen_second = accepting(admin, "ann", february(25))
+    build(ann, february(24), k1, 40)
+    expect admin.send(seen_first) fails e and e.code == "changed_elsewhere"
+    ann.send(withdrawing(ann, february(24)))
+    expect admin.send(seen_first) fails e and e.message == "That sheet has been withdrawn."
+    expect admin.send(seen_second) fails e and e.code == "changed_elsewhere"
+
+    at_old_rates = accepting(admin, "ann", february(25))
+    change_model(admin, k1, model => model.ladder = ladder_of([(15, 100)], 1))
+    expect admin.send(at_old_rates) fails e and e.code == "changed_elsewhere"
+  })
+}
+
+test "nobody decides on their own sheet, even after a promotion" {
+  play(() => {
+    (admin, (ann, ann_id)) = (signed_in("admin"), invited("ann"))
+    build(ann, february(24), add_model(admin, "K1"), 4)
+    decisions = [accepting(admin, "ann", february(24)), returning(admin, "ann", february(24))]
+    for decision in decisions { expect ann.send(decision) fails e and e.kind is :forbidden }
+    admin.send(Server.people.set_role(ann_id, :supervisor))
+    for decision in decisions {
+      expect ann.send(decision) fails e and e.message.starts_with("Another supervisor")
+    }
+
+    expect not ann.send(Server.review.queue()).piles[0].may_decide
+  })
+}
+
+test "of two supervisors and a worker who act on one sheet at once, just one succeeds" {
+  play(() => {
+    simulate(only: [], () => {
+      (admin, ann, k1) = small_factory()
+      (sue, _) = invited("sue", :supervisor)
+      build(ann, february(24), k1, 4)
+      racers = [
+        (admin, accepting(admin, "ann", february(24))),
+        (sue, accepting(sue, "ann", february(24))),
+        (ann, withdrawing(ann, february(24))),
+      ]
+      replies = tasks.map_index(racers.size, i => racers[i].0.post_call(racers[i].1))
+      expect replies.count(reply => reply.status() < 300) == 1
+    })
+  })
+}
+
+test "a sheet is accepted once, even if the server crashes or its disk fails" {
+  play(() => {
+    (admin, ann, k1) = small_factory()
+    build(ann, february(24), k1, 8)
+    (same_call, call) =
+      (admin.with_header("idempotency-key", "one"), accepting(admin, "ann", february(24)))
+    _ = simulate(() => same_call.post_call(call))
+    same_call.send(call)
+    build(ann, february(25), k1, 3)
+    expect sheet_on(ann, february(24)).stage is :accepted and sheet_on(ann, february(25)).pay == 84
+  })
+}
