@@ -1,11 +1,12 @@
 import tasks
-import server/scenarios { TestClient }
+import test_tabs { css }
+import server/scenarios { TestClient, becomes_true, wait }
 import ../share/ladder { ladder_of }
 import ./account { joined, signed_in }
 import ./main { play }
 import ./models { add_model, change_model }
 import ./people { invited }
-import ./sheets { build, february, sheet_on, withdrawing }
+import ./sheets { build, february, handing_in, sheet_on, withdrawing }
 
 with scenarios
 
@@ -149,5 +150,75 @@ test "a sheet is accepted once, even if the server crashes or its disk fails" {
     same_call.send(call)
     build(ann, february(25), k1, 3)
     expect sheet_on(ann, february(24)).stage is :accepted and sheet_on(ann, february(25)).pay == 84
+  })
+}
+
+// ## Through the page
+
+test "a sheet goes to the supervisor, back to its worker, and is then accepted" with test_tabs {
+  play(() => {
+    (admin, ann, k1) = small_factory()
+    (office, bench) = (admin.open_tab("/"), ann.open_tab("/"))
+    expect office.has_text(css(".empty"), "Nothing is waiting.")
+    _ = ann.send(handing_in(ann, february(26), [(k1, 21)], note: "Line 2"))
+    expect becomes_true(15s, () => office.is_visible("1 sheet is waiting, for ¥564.00 in all."))
+    expect office.is_visible("Line 2")
+    office.click("Return ann's sheet for Feb 26")
+    office.type("What should they put right?", "I count 12.")
+    office.click("Return it")
+    expect office.texts(css(".returned li")) == ["ann, Feb 26 I count 12."]
+
+    wait(15s)
+    bench.click("Your sheet for Feb 26 was returned. Put it right")
+    expect bench.is_visible("Admin returned this sheet: I count 12.")
+    bench.type("K1", "12")
+    bench.click("Hand in again")
+    expect becomes_true(15s, () => office.is_visible("Returned earlier: I count 12."))
+    office.click("Accept ann's sheet for Feb 26")
+    expect office.is_visible("It pays ¥348.00, and can't be changed afterward.")
+    office.click(css("dialog button", text: "Accept"))
+    expect becomes_true(15s, () => bench.is_visible("Feb 26: Accepted"))
+    expect bench.texts(css(".total")) == ["Total ¥348.00"] and not bench.is_visible("Hand in again")
+  })
+}
+
+test "the queue puts the oldest first, and explains a break and a correction" with test_tabs {
+  play(() => {
+    (admin, ann, k1) = small_factory()
+    bo = joined("bo")
+    build(bo, Date { year: 2027, month: 1, day: 4 }, k1, 90)
+    build(ann, february(24), k1, 12)
+    accept_all(admin)
+    build(ann, february(23), k1, 4)
+    build(ann, february(25), k1, 1)
+    build(bo, february(22), k1, 2)
+    tab = admin.open_tab("/review")
+    expect tab.texts(css(".pile h2 > :last-child")) == ["bo", "ann"]
+    expect tab.texts(css(".total b")) == ["¥48.00", "¥96.00", "¥24.00"]
+    expect tab.is_visible("3 sheets are waiting, for ¥168.00 in all.")
+    expect tab.texts(css(".waiting-count")) == ["3"]
+    expect tab.texts(css(".break")) == ["Back one step after 49 days away"]
+    expect tab.texts(css(".correction"))
+      == ["Correction to Feb 24, accepted before this day −¥24.00"]
+    expect not tab.is_visible("Accept ann's sheet for Feb 25")
+
+    tab.visit("/models/{k1}")
+    expect tab.has_text(css(".alert"), "3 sheets that are waiting")
+    tab.visit("/models/{add_model(admin, "K2")}")
+    expect tab.count(css(".alert")) == 0
+  })
+}
+
+test "a sheet that changes while the supervisor is being asked isn't accepted" with test_tabs {
+  play(() => {
+    (admin, ann, k1) = small_factory()
+    build(ann, february(26), k1, 8)
+    tab = admin.open_tab("/review")
+    tab.click("Accept ann's sheet for Feb 26")
+    build(ann, february(26), k1, 800)
+    wait(each(0s, 15s))
+    tab.click(css("dialog button", text: "Accept"))
+    expect tab.has_text(css("body"), "changed since")
+    expect sheet_on(ann, february(26)).stage is :waiting
   })
 }

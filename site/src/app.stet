@@ -9,6 +9,7 @@ import ./model_screen
 import ./models_screen
 import ./people_screen
 import ./reset_screens
+import ./review_screen
 import ./sheet_screen
 import ./sign_in { SignInForm }
 import ../../src/account
@@ -26,7 +27,7 @@ view Home() at "/" in Shell {
   live me = await Server.account.me()
 
   task go {
-    if @me.is_supervisor { router.replace("/models") } else { router.replace("/sheet") }
+    if @me.is_supervisor { router.replace("/review") } else { router.replace("/sheet") }
   }
 }
 

@@ -12,6 +12,10 @@ pub fn short_day(date: time.Date) -> Text { locale.date(date, :month_and_day) }
 
 pub fn factory_time(at: Moment) -> Text { locale.date_time(at, zone: "Asia/Shanghai") }
 
+pub fn weekday_and_day(date: time.Date) -> Text {
+  "{locale.date(date, :short_weekday)} · {locale.date(date)}"
+}
+
 // For the size of a bar in a drawing.
 pub fn percent(part: Yuan, whole: Yuan) -> F64 {
   100.0 * F64(part.units) / F64(max(whole.units, 1))

@@ -6,6 +6,7 @@ import router
 import widgets/dialog
 import widgets/toasts
 import ../../src/account
+import ../../src/review
 import ./sign_in { SignInAgain }
 
 table Say       | text: Literal? {
@@ -13,6 +14,7 @@ table Say       | text: Literal? {
   sign_in_again | `Sign in again`
   sign_out      | `Sign out`
   my_sheet      | `Sheet`
+  review        | `Review`
   models        | `Models`
   people        | `People`
 }
@@ -52,6 +54,9 @@ pub view Shell(children: view()) in Layout {
       <Brand/>
       <nav>
         if @me.is_supervisor {
+          <NavLink section="review">
+            <Icon name={icons.inbox}/>{say(:review)}<WaitingCount/>
+          </NavLink>
           <NavLink section="models"><Icon name={icons.boxes}/>{say(:models)}</NavLink>
           <NavLink section="people"><Icon name={icons.users}/>{say(:people)}</NavLink>
         } else {
@@ -70,6 +75,14 @@ pub view Shell(children: view()) in Layout {
     </header>
     <main class="flow">children()</main>
   </div>
+}
+
+view WaitingCount() {
+  live count = Server.review.waiting_count()
+
+  if @count is some(waiting) and waiting > 0 {
+    <span class="badge primary waiting-count">"{waiting}"</span>
+  }
 }
 
 view Brand() {

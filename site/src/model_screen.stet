@@ -4,12 +4,14 @@ import messages
 import widgets/toasts
 import ../../share/ladder { Ladder }
 import ../../src/models { RateChange }
+import ../../src/review
 import ./format { factory_time, yuan }
 import ./layout { Shell }
 import ./model_fields { ModelFields }
 
 table Say               | text: Literal? {
   intro                 | `A change of rates never alters work that has already been accepted.`
+  reaches(count: Int)   | `New rates will also apply to {count, plural, one {# sheet that is} other {# sheets that are}} waiting. To pay the old rates, accept first.`
   retired               | `Retired: no longer offered on sheets`
   save                  | `Save changes`
   saved                 | `The changes are saved.`
@@ -22,6 +24,7 @@ Say is translated
 view ModelScreen(id: Text) at "/models/{id}" in Shell {
   live model = await Server.models.one(id)
   live changes = await Server.models.rate_changes(id)
+  live waiting = await Server.review.waiting_with_model(id)
   var draft = Draft.of(@model.details)
 
   <title>{@model.details.name}</title>
@@ -37,6 +40,7 @@ view ModelScreen(id: Text) at "/models/{id}" in Shell {
   >
     <ModelFields details={edit @draft}/>
     <label><input type="checkbox" checked={edit @draft.is_retired}/> {say(:retired)}</label>
+    if @waiting > 0 { <p class="alert">{say(:reaches(@waiting))}</p> }
     <footer><button class="primary">{say(:save)}</button></footer>
   </form>
   <section>

@@ -1,0 +1,84 @@
+// The supervisor's queue of sheets, with a card for each worker.
+import avatar { Avatar }
+import icons { Icon }
+import messages
+import ../../src/book { PricedSheet }
+import ../../src/review { Pile, Returned }
+import ./decision { DecisionButtons }
+import ./format { short_day, weekday_and_day, yuan }
+import ./layout { Shell }
+import ./receipt { Receipt }
+
+table Say                           | text: Literal? {
+  title                             | `Sheets to review`
+  summary(count: Int, amount: Text) | `{count, plural, one {# sheet is} other {# sheets are}} waiting, for {amount} in all.`
+  all_done                          | `Nothing is waiting. New sheets appear here as they're handed in.`
+  second_try(reason: Text)          | `Returned earlier: {reason}`
+  your_own                          | `Another supervisor has to decide on your own sheets.`
+  returned                          | `Returned, and not yet handed in again`
+}
+
+Say is translated
+
+view ReviewScreen() at "/review" in Shell {
+  live queue = await Server.review.queue()
+  live waiting = @queue.piles.flat_map(pile => pile.sheets)
+
+  <title>{say(:title)}</title>
+  <header>
+    <hgroup>
+      <h1>{say(:title)}</h1>
+      if not @waiting.is_empty() {
+        <p>{say(:summary(@waiting.size, yuan(@waiting.sum(sheet => sheet.pay))))}</p>
+      }
+    </hgroup>
+  </header>
+  if @waiting.is_empty() {
+    <p class="empty"><Icon name={icons.clipboard_check}/>{say(:all_done)}</p>
+  }
+  <div class="cards">
+    for pile in @queue.piles { <PileCard pile={pile}/> }
+  </div>
+  if not @queue.returned.is_empty() {
+    <section>
+      <h2>{say(:returned)}</h2>
+      <ul class="list returned">
+        for sheet in @queue.returned key (sheet.worker_id, sheet.date) {
+          <ReturnedRow sheet={sheet}/>
+        }
+      </ul>
+    </section>
+  }
+}
+
+view PileCard(pile: Pile) {
+  <article class="card stack pile">
+    <h2 class="row"><Avatar name={pile.worker} aria-hidden="true"/><span>{pile.worker}</span></h2>
+    for i, sheet in pile.sheets {
+      <div class="stack sheet">
+        <SheetDetails sheet={sheet}/>
+        if pile.may_decide {
+          <DecisionButtons
+            worker_id={pile.worker_id}
+            worker={pile.worker}
+            sheet={sheet}
+            is_oldest={i == 0}
+          />
+        } else {
+          <p class="muted">{say(:your_own)}</p>
+        }
+      </div>
+    }
+  </article>
+}
+
+view SheetDetails(sheet: PricedSheet) {
+  <h3>{weekday_and_day(sheet.date)}</h3>
+  if sheet.returned_for is some(reason) { <p class="alert warning">{say(:second_try(reason))}</p> }
+  if not sheet.note.is_blank() { <blockquote>{sheet.note}</blockquote> }
+  <Receipt sheet={sheet}/>
+}
+
+view ReturnedRow(sheet: Returned) {
+  <li><div>"{sheet.worker}, {short_day(sheet.date)}" <small>{sheet.reason}</small></div></li>
+}
