@@ -5,13 +5,15 @@ import ./account { joined, signed_in }
 import ./main { play }
 import ./models { add_model }
 import ./people { invited }
-import ./sheets { Count, february, handing_in }
+import ./review { accepting, small_factory }
+import ./sheets { Count, build, february, handing_in }
+import ./places
 
 // This fails if a user can see or change what's another's, or use what's only for staff. It finds
 // each export by itself. What the app is meant to share is listed here.
 test "each route keeps users apart" with scenarios {
   set_time_limit(5m)
-  access_test.run(play, set_up_users, [
+  access_test.run(play_with_a_model, set_up_users, [
     :shared("/_calls/account/join"),
     :shared("/_calls/reset/*"),
   ])
@@ -32,11 +34,35 @@ test "only staff can tell what a member's email address is" with scenarios {
   })
 }
 
+test "an assembler can't tell whether another has handed in work, or been paid" with scenarios {
+  set_time_limit(5m)
+  two_worlds.run(play, worlds => {
+    (admin, ann, k1) = small_factory()
+    (bo, bo_id) = invited("bo")
+    build(ann, february(25), k1, 4)
+    _ = worlds.secretly(owner: bo, outsiders: [copy ann, anonymous()], () => {
+      build(bo, february(24), k1, 12)
+      admin.send(accepting(admin, "bo", february(24)))
+      bo.post_call(handing_in(bo, february(25), [(k1, 7)]))
+    })
+
+    expect ann.send(Server.places.list(bo_id)) fails e and e.kind is :forbidden
+  })
+}
+
 // List what a lower role may use after `except`, so that a route that's added later is refused too.
 const only_for_admins = """
   /_calls/people/* except /_calls/people/list /_calls/people/invite /_calls/people/withdraw
   /_calls/people/set_disabled
   """
+
+// Both users work on this model, so a figure that mixed their units would show.
+fn play_with_a_model(scene: fn()) {
+  play(() => {
+    _ = add_model(signed_in("admin"), "K1")
+    scene()
+  })
+}
 
 // This is called for each of two users, on one server. If the test can't make an export work, it
 // prints a line to add here, and a release waits for that.
@@ -45,7 +71,7 @@ fn set_up_users(name: Str) -> Customer {
   expect signed_out.post("/_calls/sign_out", "").status() == 204
   ((clerk, _), (leaver, leaver_id)) =
     (invited("clerk-{name}", :supervisor), invited("left-{name}", :supervisor))
-  model_id = add_model(admin, "K{admin.send(Server.models.list()).size}")
+  model_id = admin.send(Server.models.list())[0].id
   for day in 25..=27 {
     _ = user.send(handing_in(user, february(day), [(model_id, 4)], note: "from {name}"))
   }

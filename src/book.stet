@@ -1,9 +1,9 @@
 // One worker's sheets, each with its price. Nothing here is saved: it's worked out from the sheets.
 import time { Date }
-import ../share/ladder { Ladder, Yuan }
+import ../share/ladder { Yuan }
 import ../share/price { Price }
 import ./account
-import ./history { History, Standing, Work }
+import ./history { History, Work }
 import ./sheet { Line, Sheet }
 import ./state { State }
 
@@ -61,6 +61,9 @@ fn waiting_in(sheets: Map<Date, Sheet>) -> List<Date> {
 
 // Oldest first.
 pub fn Book.waiting_dates(self) -> List<Date> { waiting_in(@sheets) }
+
+// The accepted and waiting days on one model.
+pub fn Book.history(self, model_id: Str) -> History { @histories.get(model_id) else History() }
 
 // One for each line of that day's sheet, unless it has been returned.
 pub fn Book.prices(self, date: Date) -> List<Price> {

@@ -46,6 +46,8 @@ pub fn History.new() -> History { History {} }
 // Where the worker stands after the last of these days.
 pub fn History.standing(self) -> Standing { climb(@days) }
 
+pub fn History.units_built(self) -> Int { @days.sum(day => day.units) }
+
 // Puts a day that already has its price among the others.
 pub fn History.remember(edit self, take work: Work) { @days.insert(@place_of(work.date), work) }
 

@@ -5,6 +5,7 @@ import ./account
 import ./account_mail
 import ./models
 import ./people
+import ./places
 import ./reset
 import ./review
 import ./sheets
@@ -22,6 +23,7 @@ pub fn add(edit router: backend.Router) {
   account.add_routes(edit router)
   models.add_routes(edit router)
   people.add_routes(edit router)
+  places.add_routes(edit router)
   reset.add_routes(edit router)
   review.add_routes(edit router)
   sheets.add_routes(edit router)

@@ -15,6 +15,7 @@ table Say       | text: Literal? {
   sign_out      | `Sign out`
   my_sheet      | `Sheet`
   review        | `Review`
+  ladders       | `Ladders`
   models        | `Models`
   people        | `People`
 }
@@ -61,6 +62,9 @@ pub view Shell(children: view()) in Layout {
           <NavLink section="people"><Icon name={icons.users}/>{say(:people)}</NavLink>
         } else {
           <NavLink section="sheet"><Icon name={icons.clipboard_pen}/>{say(:my_sheet)}</NavLink>
+          <NavLink section="ladders">
+            <Icon name={icons.chart_no_axes_column_decreasing}/>{say(:ladders)}
+          </NavLink>
         }
       </nav>
       <div class="row">

@@ -6,5 +6,10 @@ li { flex: 1 1 0; min-width: 0; margin: 0; text-align: center; font-variant-nume
 .rate { position: absolute; inset: auto 0 100%; font-size: 0.875rem; font-weight: 600 }
 .range { display: block; padding-top: 0.25rem; color: var(--muted-foreground) }
 
+.done { position: absolute; inset: 0 auto 0 0; background: color-mix(in srgb, var(--card) 72%, transparent) }
+.staircase:has([aria-current]) li:not([aria-current]) .rate { color: var(--muted-foreground); font-weight: 400 }
+[aria-current] .range { color: var(--foreground); font-weight: 600 }
+[aria-current] .done::after { content: ""; position: absolute; inset: 0 -3px 0 auto; width: 3px; border-radius: 2px; background: var(--foreground) }
+
 /* Seven steps have to fit on a phone. */
 .staircase:has(li:nth-child(6)) :is(.rate, .range) { font-size: 0.7rem }

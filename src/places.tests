@@ -1,0 +1,62 @@
+import test_tabs { css }
+import server/scenarios
+import ./main { play }
+import ./models { add_model, change_model }
+import ./people { invited }
+import ./review { accept_all, returning, small_factory }
+import ./sheets { build, february }
+
+with scenarios
+
+test "an assembler sees their next rate on each model, and what a break does to it" with test_tabs {
+  play(() => {
+    (admin, ann, k1) = small_factory()
+    (k2, k3, _) = (add_model(admin, "K2"), add_model(admin, "K3"), add_model(admin, "K0"))
+    change_model(admin, add_model(admin, "Old"), model => model.is_retired = true)
+    build(ann, Date { year: 2027, month: 1, day: 30 }, k1, 90)
+    build(ann, february(22), k2, 30)
+    build(ann, february(23), k3, 12)
+    accept_all(admin)
+    build(ann, february(24), k3, 3)
+    build(ann, february(25), k3, 50)
+    admin.send(returning(admin, "ann", february(25)))
+
+    tab = ann.open_tab("/ladders")
+    expect tab.texts(css(".place h2")) == ["K3", "K2", "K1", "K0"]
+    expect tab.texts(css(".next b")) == ["¥24.00", "¥18.50", "¥24.00", "¥30.00"]
+    expect tab.texts(css(".record")) == [
+      "15 built, most recently on Feb 24",
+      "30 built, most recently on Feb 22",
+      "90 built, most recently on Jan 30",
+      "Not built yet",
+    ]
+    expect tab.texts(css(".outlook")) == [
+      "15 more at this rate, and then ¥18.50.",
+      "This is the standard rate.",
+      "20 more at this rate, and then ¥18.50.",
+      "10 more at this rate, and then ¥24.00.",
+    ]
+    expect tab.texts(css(".break")) == [
+      "A break until Mar 26 goes back a step",
+      "A break until Mar 24 goes back a step",
+      "Back one step after 30 days away",
+    ]
+    expect tab.texts(css("[aria-current=step] .range")) == ["11–30", "31+", "11–30", "1–10"]
+
+    // Five of that step's twenty units are done.
+    bar = tab.bounding_box(css(".place:first-child [aria-current=step] .bar"))
+    done = tab.bounding_box(css(".place:first-child [aria-current=step] .done"))
+    expect (done.width - bar.width / 4.0).abs() < 1.0
+  })
+}
+
+test "only a supervisor sees someone else's ladders" {
+  play(() => {
+    (admin, ann, k1) = small_factory()
+    (bo, bo_id) = invited("bo")
+    build(bo, february(24), k1, 7)
+    expect ann.send(Server.places.list(bo_id)) fails e and e.kind is :forbidden
+    expect ann.send(Server.places.list(none))[0].practice == 0
+    expect admin.send(Server.places.list(bo_id))[0].practice == 7
+  })
+}
