@@ -8,6 +8,7 @@ import ./people { invited }
 import ./review { accepting, small_factory }
 import ./sheets { Count, build, february, handing_in }
 import ./places
+import ./earnings
 
 // This fails if a user can see or change what's another's, or use what's only for staff. It finds
 // each export by itself. What the app is meant to share is listed here.
@@ -67,7 +68,7 @@ fn play_with_a_model(scene: fn()) {
 // This is called for each of two users, on one server. If the test can't make an export work, it
 // prints a line to add here, and a release waits for that.
 fn set_up_users(name: Str) -> Customer {
-  (user, signed_out, admin) = (joined(name), joined("old-{name}"), signed_in("admin"))
+  ((user, user_id), signed_out, admin) = (invited(name), joined("old-{name}"), signed_in("admin"))
   expect signed_out.post("/_calls/sign_out", "").status() == 204
   ((clerk, _), (leaver, leaver_id)) =
     (invited("clerk-{name}", :supervisor), invited("left-{name}", :supervisor))
@@ -77,6 +78,8 @@ fn set_up_users(name: Str) -> Customer {
   }
 
   _ = user.send(Server.sheets.estimate(february(28), [Count { model_id, units: 5 }]))
+  _ = user.send(Server.places.list(user_id))
+  _ = user.send(Server.earnings.statement(user_id, february(1).year_month()))
   Customer {
     people: [user],
     staff: [copy admin, copy clerk],  // They may see every user's data.

@@ -1,5 +1,5 @@
 // One worker's sheets, each with its price. Nothing here is saved: it's worked out from the sheets.
-import time { Date }
+import time { Date, YearMonth }
 import ../share/ladder { Yuan }
 import ../share/price { Price }
 import ./account
@@ -90,6 +90,10 @@ pub fn Book.priced(self, db: State, date: Date) -> PricedSheet? {
     returned_for: saved.last_return?.reason,
     decision: decision_on(db, saved),
   }
+}
+
+pub fn Book.month(self, db: State, month: YearMonth) -> List<PricedSheet> {
+  month.first_day().through(month.last_day()).filter_map(date => @priced(db, date))
 }
 
 pub fn stage_of(saved: Sheet) -> Stage {

@@ -5,6 +5,7 @@ import router
 import site
 import ./layout { Lobby, Shell }
 import ./account_screen
+import ./earnings_screen
 import ./ladders_screen
 import ./model_screen
 import ./models_screen

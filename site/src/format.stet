@@ -8,6 +8,10 @@ pub fn yuan(amount: Yuan) -> Text {
   "{if amount < 0 { "−" } else { "" }}¥{locale.number(amount.abs(), decimals: 2)}"
 }
 
+pub fn yuan_or_dash(amount: Yuan) -> Text {
+  if amount == 0 { "–" } else { yuan(amount) }
+}
+
 pub fn short_day(date: time.Date) -> Text { locale.date(date, :month_and_day) }
 
 pub fn factory_time(at: Moment) -> Text { locale.date_time(at, zone: "Asia/Shanghai") }

@@ -16,6 +16,7 @@ table Say       | text: Literal? {
   my_sheet      | `Sheet`
   review        | `Review`
   ladders       | `Ladders`
+  earnings      | `Earnings`
   models        | `Models`
   people        | `People`
 }
@@ -65,6 +66,7 @@ pub view Shell(children: view()) in Layout {
           <NavLink section="ladders">
             <Icon name={icons.chart_no_axes_column_decreasing}/>{say(:ladders)}
           </NavLink>
+          <NavLink section="earnings"><Icon name={icons.wallet}/>{say(:earnings)}</NavLink>
         }
       </nav>
       <div class="row">

@@ -1,0 +1,44 @@
+// A worker's pay for a month.
+import locale
+import messages
+import time { YearMonth }
+import ../../src/earnings { Statement, Totals }
+import ./format { yuan }
+import ./layout { Shell }
+import ./month_picker { MonthPicker }
+import ./sheet_table { SheetTable }
+
+table Say | text: Literal? {
+  title   | `My earnings`
+  pay     | `Accepted pay`
+  extra   | `Of that, for learning`
+  waiting | `Waiting (estimate)`
+  units   | `Units accepted`
+}
+
+Say is translated
+
+view EarningsScreen(edit month: YearMonth? = none) at "/earnings" in Shell {
+  live statement = await Server.earnings.statement(none, @month)
+
+  <title>{say(:title)}</title>
+  <header>
+    <h1>{say(:title)}</h1>
+    <MonthPicker month={@statement.month} today={@statement.today} on.change={@month = value}/>
+  </header>
+  <MonthOfWork statement={@statement}/>
+}
+
+pub view MonthOfWork(statement: Statement) {
+  <Figures totals={statement.totals}/>
+  <SheetTable sheets={statement.sheets}/>
+}
+
+pub view Figures(totals: Totals) {
+  <dl class="stats">
+    <div><dt>{say(:pay)}</dt><dd>{yuan(totals.pay)}</dd></div>
+    <div><dt>{say(:extra)}</dt><dd class="extra-pay">{yuan(totals.extra)}</dd></div>
+    <div><dt>{say(:waiting)}</dt><dd>{yuan(totals.waiting)}</dd></div>
+    <div><dt>{say(:units)}</dt><dd>{locale.number(totals.units)}</dd></div>
+  </dl>
+}
