@@ -46,6 +46,7 @@ pub fn History.new() -> History { History {} }
 // Where the worker stands after the last of these days.
 pub fn History.standing(self) -> Standing { climb(@days) }
 
+pub fn History.days_worked(self) -> Int { @days.size }
 pub fn History.units_built(self) -> Int { @days.sum(day => day.units) }
 
 // Puts a day that already has its price among the others.

@@ -49,6 +49,14 @@ export query list(staff: Staff) -> List<Person> {
   })
 }
 
+// Those who could be given work, which leaves out anyone who has been disabled.
+pub fn assembler_ids(_: Staff) -> List<Text> {
+  database.members()
+    .list().items
+    .filter(member => roles.with_rank(member.role) is :assembler and not member.disabled)
+    .map(member => member.id)
+}
+
 // Adds a member, and mails them a link. Until they've used it, inviting them again sends a new one.
 // Checking the mail settings needs a port, which a transaction can't use. So this returns `After`,
 // and Invitation's `save` is the transaction.

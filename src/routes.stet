@@ -5,6 +5,7 @@ import ./account
 import ./account_mail
 import ./earnings
 import ./models
+import ./orders
 import ./people
 import ./places
 import ./reset
@@ -24,6 +25,7 @@ pub fn add(edit router: backend.Router) {
   account.add_routes(edit router)
   earnings.add_routes(edit router)
   models.add_routes(edit router)
+  orders.add_routes(edit router)
   people.add_routes(edit router)
   places.add_routes(edit router)
   reset.add_routes(edit router)

@@ -9,6 +9,7 @@ import ./earnings_screen
 import ./ladders_screen
 import ./model_screen
 import ./models_screen
+import ./orders_screen
 import ./people_screen
 import ./reset_screens
 import ./review_screen

@@ -17,6 +17,7 @@ table Say       | text: Literal? {
   review        | `Review`
   ladders       | `Ladders`
   earnings      | `Earnings`
+  orders        | `Orders`
   models        | `Models`
   people        | `People`
 }
@@ -59,6 +60,7 @@ pub view Shell(children: view()) in Layout {
           <NavLink section="review">
             <Icon name={icons.inbox}/>{say(:review)}<WaitingCount/>
           </NavLink>
+          <NavLink section="orders"><Icon name={icons.calculator}/>{say(:orders)}</NavLink>
           <NavLink section="models"><Icon name={icons.boxes}/>{say(:models)}</NavLink>
           <NavLink section="people"><Icon name={icons.users}/>{say(:people)}</NavLink>
         } else {

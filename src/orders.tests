@@ -1,0 +1,65 @@
+import test_tabs { css }
+import server/scenarios
+import ./account { joined, signed_in }
+import ./main { play }
+import ./models { add_model }
+import ./people { invited }
+import ./review { accept_all, small_factory }
+import ./sheets { build, february }
+
+with scenarios
+
+test "an order is priced for each assembler, cheapest first" with test_tabs {
+  play(() => {
+    (admin, ann, k1) = small_factory()
+    (bo, _, (di, di_id)) = (joined("bo"), joined("cy"), invited("di"))
+    _ = (add_model(admin, "A0"), invited("sue", :supervisor))
+    build(ann, february(5), k1, 100)
+    build(bo, february(25), k1, 12)
+    build(di, february(25), k1, 500)
+    accept_all(admin)
+    build(bo, february(26), k1, 13)
+    admin.send(Server.people.set_disabled(di_id, true))
+
+    tab = admin.open_tab("/orders")
+    tab.type("Model", "K1")
+    tab.type("Units", "40")
+    expect tab.texts(css("tbody tr")) == [
+      "ann ¥740.00 – 100 1",     // 40 × 18.50
+      "bo ¥767.50 ¥27.50 25 4",  // 5 × 24 + 35 × 18.50
+      "cy ¥965.00 ¥225.00 0 –",  // 10 × 30 + 20 × 24 + 10 × 18.50
+    ]
+    expect tab.is_visible("ann · ¥740.00")
+      and tab.is_visible("That's ¥225.00 less than the dearest.")
+
+    // By then Ann will have been away for 30 days.
+    tab.type("Start date (today if blank)", "2027-03-07")
+    expect tab.texts(css("tbody tr"))[1] == "ann After a break ¥850.00 ¥82.50 100 1"
+    expect tab.is_visible("bo · ¥767.50")
+
+    tab.type("Model", "A0")
+    expect tab.is_visible("2 others cost the same.")
+  })
+}
+
+test "an order that can't be priced says why" with test_tabs {
+  play(() => {
+    admin = signed_in("admin")
+    tab = admin.open_tab("/orders")
+    expect tab.is_visible("Add a model first.")
+    _ = add_model(admin, "K1")
+    tab.reload()
+    expect tab.has_text(css(".empty"), "There are no assemblers yet.")
+    tab.type("Start date (today if blank)", "2027-02-28")
+    expect tab.is_visible("That start date has already passed.")
+    tab.type("Units", "0")
+    expect tab.is_visible("Enter a whole number from 1 to 9,999.")
+  })
+}
+
+test "an assembler can't compare costs" {
+  play(() => {
+    (_, ann, k1) = small_factory()
+    expect ann.send(Server.orders.quotes(k1, 40, none)) fails e and e.kind is :forbidden
+  })
+}
