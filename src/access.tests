@@ -83,7 +83,10 @@ fn set_up_users(name: Str) -> Customer {
   Customer {
     people: [user],
     staff: [copy admin, copy clerk],  // They may see every user's data.
-    staff_only: ["/_calls/people/*", "/_calls/models/*", "/_calls/orders/*", "/_calls/review/*"],
+    staff_only: [
+      "/_calls/people/*", "/_calls/models/*", "/_calls/orders/*", "/_calls/payroll/*",
+      "/_calls/review/*",
+    ],
     refused: [(signed_out, "/_calls/account/me"), (clerk, only_for_admins)],
     leavers: [(leaver, admin.new_call(Server.people.set_disabled(leaver_id, true)))],
   }

@@ -6,6 +6,7 @@ import ./account_mail
 import ./earnings
 import ./models
 import ./orders
+import ./payroll
 import ./people
 import ./places
 import ./reset
@@ -26,6 +27,7 @@ pub fn add(edit router: backend.Router) {
   earnings.add_routes(edit router)
   models.add_routes(edit router)
   orders.add_routes(edit router)
+  payroll.add_routes(edit router)
   people.add_routes(edit router)
   places.add_routes(edit router)
   reset.add_routes(edit router)

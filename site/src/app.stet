@@ -10,6 +10,7 @@ import ./ladders_screen
 import ./model_screen
 import ./models_screen
 import ./orders_screen
+import ./payroll_screen
 import ./people_screen
 import ./reset_screens
 import ./review_screen

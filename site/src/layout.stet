@@ -18,6 +18,7 @@ table Say       | text: Literal? {
   ladders       | `Ladders`
   earnings      | `Earnings`
   orders        | `Orders`
+  payroll       | `Payroll`
   models        | `Models`
   people        | `People`
 }
@@ -61,6 +62,7 @@ pub view Shell(children: view()) in Layout {
             <Icon name={icons.inbox}/>{say(:review)}<WaitingCount/>
           </NavLink>
           <NavLink section="orders"><Icon name={icons.calculator}/>{say(:orders)}</NavLink>
+          <NavLink section="payroll"><Icon name={icons.wallet}/>{say(:payroll)}</NavLink>
           <NavLink section="models"><Icon name={icons.boxes}/>{say(:models)}</NavLink>
           <NavLink section="people"><Icon name={icons.users}/>{say(:people)}</NavLink>
         } else {

@@ -1,0 +1,101 @@
+// Everyone's pay for a month, and one worker's in detail.
+import browser
+import csv
+import icons { Icon }
+import locale
+import messages
+import time { YearMonth }
+import extra/data_table
+import ../../src/earnings
+import ../../src/payroll { Payroll, Payslip }
+import ../../src/places
+import ./earnings_screen { Figures, MonthOfWork }
+import ./format { yuan, yuan_or_dash }
+import ./ladders_screen { PlaceCards }
+import ./layout { Shell }
+import ./month_picker { MonthPicker }
+
+table Say       | text: Literal? {
+  title         | `Payroll`
+  download      | `Download CSV`
+  worker        | `Assembler`
+  days          | `Days`
+  units         | `Units`
+  waiting       | `Waiting (estimate)`
+  extra         | `Extra for learning`
+  pay           | `Accepted pay`
+  no_assemblers | `There are no assemblers yet. Invite them on the People screen.`
+  ladders       | `Ladders today`
+}
+
+Say is translated
+
+view PayrollScreen(edit month: YearMonth? = none) at "/payroll" in Shell {
+  live pay = await Server.payroll.for_month(@month)
+  live columns = [
+    data_table.column("worker", say(:worker)),
+    data_table.column("totals.days", say(:days), searchable: false),
+    data_table.column("totals.units", say(:units), searchable: false),
+    data_table.column("totals.waiting", say(:waiting), searchable: false),
+    data_table.column("totals.extra", say(:extra), searchable: false),
+    data_table.column("totals.pay", say(:pay), searchable: false),
+  ]
+  live table =
+    data_table.table(@pay.payslips, slip => slip.worker_id, @columns, default_sort: "worker")
+
+  <title>{say(:title)}</title>
+  <header>
+    <h1>{say(:title)}</h1>
+    <MonthPicker month={@pay.month} today={@pay.today} on.change={@month = value}/>
+  </header>
+  <Figures totals={@pay.totals}/>
+  <div class="row">
+    <data_table.Search table={@table}/>
+    <button class="end" on.click={download(@pay)}>
+      <Icon name={icons.download}/>{say(:download)}
+    </button>
+  </div>
+  <data_table.Table table={@table} label={say(:title)} empty={say(:no_assemblers)}>
+    view cell(slip, field) {
+      match field {
+        "worker" => <a class="row-link" href="/payroll/{slip.worker_id}?month={@pay.month}">
+          {slip.worker}
+        </a>
+        "totals.days" => "{slip.totals.days}"
+        "totals.units" => "{locale.number(slip.totals.units)}"
+        "totals.waiting" => "{yuan_or_dash(slip.totals.waiting)}"
+        "totals.extra" => "{yuan_or_dash(slip.totals.extra)}"
+        else => <b>{yuan(slip.totals.pay)}</b>
+      }
+    }
+  </data_table.Table>
+  if @table.page_count > 1 { <data_table.Footer table={@table}/> }
+}
+
+// The file has only accepted work, since it's what people are paid from.
+fn download(pay: Payroll) {
+  var file = csv.Writer.for_people(',', [:words])
+  file.write_row([say(:worker), say(:days), say(:units), say(:extra), say(:pay)])
+  for Payslip { worker, totals, .. } in pay.payslips {
+    file.write_row([worker, "{totals.days}", "{totals.units}", "{totals.extra}", "{totals.pay}"])
+  }
+
+  // Excel needs the byte-order mark to read Chinese names.
+  Files.download(File(["\u{feff}{file.take_text()}"], "payroll-{pay.month}.csv"))
+}
+
+view WorkerScreen(id: Text, edit month: YearMonth? = none) at "/payroll/{id}" in Shell {
+  live statement = await Server.earnings.statement(id, @month)
+  live their_places = await Server.places.list(id)
+
+  <title>{@statement.worker}</title>
+  <header>
+    <h1>{@statement.worker}</h1>
+    <MonthPicker month={@statement.month} today={@statement.today} on.change={@month = value}/>
+  </header>
+  <MonthOfWork statement={@statement}/>
+  <section>
+    <h2>{say(:ladders)}</h2>
+    <PlaceCards all_places={@their_places}/>
+  </section>
+}
