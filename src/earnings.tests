@@ -45,6 +45,23 @@ test "a month adds up its accepted sheets, and keeps waiting ones apart" with te
   })
 }
 
+test "each day's column is as tall as its pay, with its extra on top" with test_tabs {
+  play(() => {
+    (admin, ann, k1) = small_factory()
+    work_through_february(admin, ann, k1)
+    tab = ann.open_tab("/earnings?month=2027-02")
+    expect tab.count(css(".day")) == 28 and tab.texts(css(".day.waiting")) == ["28"]
+
+    full_height = tab.bounding_box(css(".day:nth-child(2) .pay-bar")).height
+    for (day, part, amount) in [
+      (1, "standard", 185.0), (1, "extra", 91.0), (2, "standard", 370.0), (28, "standard", 37.0),
+    ] {
+      height = tab.bounding_box(css(".day:nth-child({day}) .{part}")).height
+      expect (height - full_height * amount / 458.0).abs() < 1.0
+    }
+  })
+}
+
 test "an assembler is refused anyone else's earnings, whether or not they exist" {
   play(() => {
     (admin, ann, _) = small_factory()

@@ -5,6 +5,7 @@ import time { YearMonth }
 import ../../src/earnings { Statement, Totals }
 import ./format { yuan }
 import ./layout { Shell }
+import ./month_chart { MonthChart }
 import ./month_picker { MonthPicker }
 import ./sheet_table { SheetTable }
 
@@ -31,6 +32,7 @@ view EarningsScreen(edit month: YearMonth? = none) at "/earnings" in Shell {
 
 pub view MonthOfWork(statement: Statement) {
   <Figures totals={statement.totals}/>
+  <MonthChart month={statement.month} sheets={statement.sheets}/>
   <SheetTable sheets={statement.sheets}/>
 }
 

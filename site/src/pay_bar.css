@@ -1,4 +1,5 @@
 .pay-bar { display: flex; width: 100%; height: 0.75rem }
+.upright { flex-direction: column-reverse; height: 100% }
 .standard { background: var(--standard-pay) }
 .extra { background: var(--extra-pay) }
 .legend { display: flex; flex-wrap: wrap; gap: 0.25rem 1rem; margin: 0; font-size: 0.8rem }

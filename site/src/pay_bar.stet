@@ -12,10 +12,10 @@ Say is translated
 
 // `most` is the pay that fills the whole length. Corrections can make pay or its extra negative,
 // and then that isn't drawn.
-pub view PayBar(pay: Yuan, extra: Yuan, most: Yuan) {
+pub view PayBar(pay: Yuan, extra: Yuan, most: Yuan, is_upright: Bool = false) {
   live drawn_extra = max(extra, 0)
 
-  <span class="pay-bar" aria-hidden="true">
+  <span class="pay-bar" class.upright={is_upright} aria-hidden="true">
     <span class="standard" style.flex-basis="{percent(max(pay - @drawn_extra, 0), most)}%"></span>
     <span class="extra" style.flex-basis="{percent(@drawn_extra, most)}%"></span>
   </span>
