@@ -24,3 +24,7 @@ fieldset[name=code] { display: contents }
 }
 form.full { max-width: none }
 .extra-pay { color: var(--extra-text) }
+.alert { max-width: none }
+.alert a { color: inherit }
+.stats { margin-block-end: 2rem }
+blockquote { margin: 0; padding-inline-start: 0.75rem; border-inline-start: 3px solid var(--border); overflow-wrap: anywhere }

@@ -30,7 +30,7 @@ test "an order is priced for each assembler, cheapest first" with test_tabs {
       "cy ¥965.00 ¥225.00 0 –",  // 10 × 30 + 20 × 24 + 10 × 18.50
     ]
     expect tab.is_visible("ann · ¥740.00")
-      and tab.is_visible("That's ¥225.00 less than the dearest.")
+      and tab.is_visible("That's ¥225.00 less than the most expensive.")
 
     // By then Ann will have been away for 30 days.
     tab.type("Start date (today if blank)", "2027-03-07")

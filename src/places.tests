@@ -37,8 +37,8 @@ test "an assembler sees their next rate on each model, and what a break does to 
       "10 more at this rate, and then ¥24.00.",
     ]
     expect tab.texts(css(".break")) == [
-      "A break until Mar 26 goes back a step",
-      "A break until Mar 24 goes back a step",
+      "Moves back a step if not built again before Mar 26.",
+      "Moves back a step if not built again before Mar 24.",
       "Back one step after 30 days away",
     ]
     expect tab.texts(css("[aria-current=step] .range")) == ["11–30", "31+", "11–30", "1–10"]

@@ -198,8 +198,7 @@ test "the queue puts the oldest first, and explains a break and a correction" wi
     expect tab.is_visible("3 sheets are waiting, for ¥168.00 in all.")
     expect tab.texts(css(".waiting-count")) == ["3"]
     expect tab.texts(css(".break")) == ["Back one step after 49 days away"]
-    expect tab.texts(css(".correction"))
-      == ["Correction to Feb 24, accepted before this day −¥24.00"]
+    expect tab.texts(css(".correction")) == ["Correction to Feb 24 −¥24.00"]
     expect not tab.is_visible("Accept ann's sheet for Feb 25")
 
     tab.visit("/models/{k1}")

@@ -1,4 +1,4 @@
-p { margin: 0 }
+.place p { margin: 0 }
 .heading { display: flex; gap: 1rem; justify-content: space-between }
 .next { display: grid; align-content: start; text-align: end; white-space: nowrap }
 .next b { font-size: 1.5rem; line-height: 1.15 }

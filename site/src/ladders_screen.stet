@@ -16,7 +16,7 @@ table Say                              | text: Literal? {
   never_built                          | `Not built yet`
   built(count: Int, day: Text)         | `{count, number} built, most recently on {day}`
   moved_back(days: Int)                | `Back one step after {days} days away`
-  moves_back(day: Text)                | `A break until {day} goes back a step`
+  moves_back(day: Text)                | `Moves back a step if not built again before {day}.`
 }
 
 Say is translated

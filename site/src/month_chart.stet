@@ -5,8 +5,8 @@ import ../../src/book { PricedSheet }
 import ./format { short_day, yuan }
 import ./pay_bar { Legend, PayBar }
 
-table Say | text: Literal? {
-  chart | `Pay for each day. The table below has the same figures.`
+table Say                | text: Literal? {
+  chart                  | `Pay for each day. The table below has the same figures.`
   best_day(amount: Text) | `Best day {amount}. Days that are waiting are paler.`
 }
 
@@ -20,13 +20,24 @@ pub view MonthChart(month: YearMonth, sheets: List<PricedSheet>) {
       <div class="month-chart" role="img" aria-label={say(:chart)}>
         for date in month.first_day().through(month.last_day()) key date {
           sheet = sheets.first_where(it => it.date == date)
-          <div class="day" class.waiting={sheet?.stage == :waiting} data-tip={sheet.map(it => "{short_day(date)}: {yuan(it.pay)}")}>
-            <PayBar pay={sheet?.pay else 0} extra={sheet?.extra else 0} most={@most} is_upright={true}/>
+          <div
+            class="day"
+            class.waiting={sheet?.stage == :waiting}
+            data-tip={sheet.map(it => "{short_day(date)}: {yuan(it.pay)}")}
+          >
+            <PayBar
+              pay={sheet?.pay else 0}
+              extra={sheet?.extra else 0}
+              most={@most}
+              is_upright={true}
+            />
             <small>"{date.day}"</small>
           </div>
         }
       </div>
-      <figcaption class="row"><Legend/><small class="muted end">{say(:best_day(yuan(@most)))}</small></figcaption>
+      <figcaption class="row">
+        <Legend/><small class="muted end">{say(:best_day(yuan(@most)))}</small>
+      </figcaption>
     </figure>
   }
 }

@@ -12,7 +12,7 @@ import ./receipt { Workings }
 table Say              | text: Literal? {
   cheapest             | `Cheapest`
   tied(count: Int)     | `{count, plural, one {# other costs} other {# others cost}} the same.`
-  saving(amount: Text) | `That's {amount} less than the dearest.`
+  saving(amount: Text) | `That's {amount} less than the most expensive.`
   assemblers           | `Assemblers`
   no_assemblers        | `There are no assemblers yet. Invite them on the People screen.`
   worker               | `Assembler`

@@ -11,7 +11,8 @@ table Say                | text: Literal? {
   step(number: Int)      | `Step {number}`
   standard               | `Standard`
   after_break(days: Int) | `Back one step after {days} days away`
-  correction(day: Text)  | `Correction to {day}, accepted before this day`
+  correction(day: Text)  | `Correction to {day}`
+  late                   | `Later days were accepted first, and this day moves their units along the ladder.`
   total                  | `Total`
   estimate               | `Estimated total`
   extra(amount: Text)    | `{amount} of it is extra for learning`
@@ -57,6 +58,7 @@ pub view Workings(price: Price) {
       <span>{yuan(part.pay())}</span>
     </p>
   }
+  if not price.corrections.is_empty() { <small class="muted">{say(:late)}</small> }
   for correction in price.corrections key correction.date {
     <p class="sum correction">
       <span class="muted">{say(:correction(short_day(correction.date)))}</span>

@@ -42,14 +42,16 @@ pub view SheetForm(day: Day) {
         <h2>{say(:question)}</h2>
         if day.sheet is some(sheet) { <span class="end"><StageBadge stage={sheet.stage}/></span> }
       </div>
-      for i, count in @draft.counts {
-        <div>
-          <label class="count">
-            <span>{day.model_names.get(count.model_id.text()) else ""}</span>
-            <input inputmode="numeric" autocomplete="off" value={edit @draft.counts[i].units}/>
-          </label>
-        </div>
-      }
+      <div class="stack counts">
+        for i, count in @draft.counts {
+          <div>
+            <label class="count">
+              <span>{day.model_names.get(count.model_id.text()) else ""}</span>
+              <input inputmode="numeric" autocomplete="off" value={edit @draft.counts[i].units}/>
+            </label>
+          </div>
+        }
+      </div>
       <label>{say(:note)} <textarea rows="1" value={edit @draft.note}></textarea></label>
       <footer>
         if day.sheet is not none { <WithdrawButton day={day}/> }
@@ -60,7 +62,9 @@ pub view SheetForm(day: Day) {
     </form>
     <aside class="card stack pay" aria-label={say(:pay)} aria-busy={@estimate.is_stale}>
       <h2>{say(:pay)}</h2>
-      if @estimate.value is some(some(priced)) {
+      if @latest.failure is some(refusal) {
+        <p class="muted">{refusal.message}</p>
+      } else if @estimate.value is some(some(priced)) {
         <Receipt sheet={priced}/>
       } else {
         <p class="muted">{say(:no_counts)}</p>
