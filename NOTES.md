@@ -33,7 +33,7 @@ Pay:
 - When a ladder's steps change, each worker keeps their count of units, and stands wherever that falls on the new ladder.
 - Two models can't share a name. A model is never deleted, but it can be retired, and then it can't be added to a sheet.
 - There's one sheet for each assembler and day, with up to 9,999 units of each model. A new sheet can be up to 365 days late.
-- Supervisors don't hand in sheets.
+- Supervisors don't hand in sheets, but someone who has been promoted can still put right one from before.
 - A sheet is returned with a reason. Its units count for nothing until it's handed in again.
 - Each assembler's waiting sheets are accepted oldest first. A returned sheet doesn't hold up later ones.
 - The price of a waiting sheet is an estimate, which assumes that the waiting sheets before it are accepted. Places on the ladders and the cost of an order assume the same.

@@ -42,8 +42,11 @@ pub fn book_of(db: State, user: User, worker_id: Str) -> Book {
   Book(db, sheets_of(db, user, worker_id))
 }
 
-pub fn check_may_hand_in(user: User) {
-  if is_supervisor(user) { fail calls.forbidden("Supervisors don't hand in sheets.") }
+// An assembler who has been promoted may still put right a sheet from before.
+pub fn check_may_hand_in(db: State, user: User, date: Date) {
+  if is_supervisor(user) and not db.sheets.has((user.id, date)) {
+    fail calls.forbidden("Supervisors don't hand in sheets.")
+  }
 }
 
 // An assembler who has been promoted may still have sheets waiting.

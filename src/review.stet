@@ -12,7 +12,7 @@ import ./state { State }
 // One worker's waiting sheets, oldest first.
 pub data Pile { key worker_id: Text, worker: Text, sheets: List<PricedSheet>, may_decide: Bool }
 
-pub data Returned { worker_id: Text, worker: Text, date: Date, reason: Text }
+pub data Returned { worker_id: Text, worker: Text, date: Date, reason: Text, is_mine: Bool }
 
 pub data Queue { piles: List<Pile>, returned: List<Returned> }
 
@@ -34,7 +34,13 @@ export query queue(staff: Staff, db: State) -> Queue {
   for row in db.sheets.all_by(it => it.returned) {
     (worker_id, date) = row.key()
     reason = access.open(user, row.value()).last_return?.reason else ""
-    returned.push(Returned { worker_id, worker: account.name_of(db, worker_id), date, reason })
+    returned.push(Returned {
+      worker_id,
+      worker: account.name_of(db, worker_id),
+      date,
+      reason,
+      is_mine: worker_id == user.id,
+    })
   }
 
   Queue { piles, returned }

@@ -221,3 +221,18 @@ test "a sheet that changes while the supervisor is being asked isn't accepted" w
     expect sheet_on(ann, february(26)).stage is :waiting
   })
 }
+
+test "someone who has been promoted can put right a sheet that was returned" with test_tabs {
+  play(() => {
+    (admin, (ann, ann_id)) = (signed_in("admin"), invited("ann"))
+    build(ann, february(24), add_model(admin, "K1"), 4)
+    admin.send(returning(admin, "ann", february(24)))
+    admin.send(Server.people.set_role(ann_id, :supervisor))
+    tab = ann.open_tab("/")
+    tab.click("Put it right")
+    tab.type("K1", "3")
+    tab.click("Hand in again")
+    accept_all(admin)
+    expect sheet_on(ann, february(24)).pay == 90
+  })
+}

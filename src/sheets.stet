@@ -10,8 +10,10 @@ import ./book { Book, PricedSheet, Stage, stage_of }
 import ./sheet { Line, Lines, Note, Sheet }
 import ./state { State }
 
-// The form has a count for each model on offer, which is blank if none were built.
-pub data Count { key model_id: Text, units: Units? }
+pub type Built = Int where 0 <= it <= 9_999, "Enter a whole number from 0 to 9,999."
+
+// The form has a count for each model on offer, which is blank or 0 if none were built.
+pub data Count { key model_id: Text, units: Built? }
 pub data Entry { counts: List<Count>, note: Note }
 
 // One of the last seven days, and what became of its sheet.
@@ -30,8 +32,8 @@ pub data Day {
 
 // With no date, this is today.
 export query day(user: User, db: State, now: Now, date: Date?) -> Day {
-  access.check_may_hand_in(user)
   chosen = date else today(now)
+  access.check_may_hand_in(db, user, chosen)
   sheets = access.sheets_of(db, user, user.id)
   saved = sheets.get(chosen)
   week = (today(now).plus_days(-6) else never).through(today(now))
@@ -64,7 +66,7 @@ export mutation hand_in(
   date: Date,
   change: Edit<Entry>,
 ) -> Entry {
-  access.check_may_hand_in(user)
+  access.check_may_hand_in(db, user, date)
   saved = access.own_sheet(db, user, date)
   if why_closed(saved, date, today(tx.now)) is some(reason) { fail calls.forbidden(reason) }
 
@@ -116,10 +118,10 @@ fn entry_for(db: State, saved: Sheet?) -> Entry {
   Entry { counts, note: saved?.note else "" }
 }
 
-// Returns none if every count is blank.
+// Returns none if nothing was built.
 fn lines_of(counts: [Count], offered: Map<Text, Text>) -> Lines? {
-  lines =
-    counts.filter_map(count => count.units.map(units => Line { model_id: count.model_id, units }))
+  lines = counts.filter_map(count => Units.of(count.units else 0)
+    .map(units => Line { model_id: count.model_id, units }))
   if lines.is_empty() { return none }
   if not lines.all(line => offered.has(line.model_id)) {
     fail calls.invalid("One of those models is no longer on offer.")

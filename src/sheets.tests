@@ -16,7 +16,7 @@ pub fn handing_in(
   built: [(Text, Int)],
   note: Note = "",
 ) -> calls.ExportCall<Entry> {
-  counts = built.map(((model_id, units)) => Count { model_id, units: Units.of(units) })
+  counts = built.map(((model_id, units)) => Count { model_id, units: Built.of(units) })
   Server.sheets.hand_in(date, Edit.of(worker.send(Server.sheets.day(date)).entry, Entry {
     counts,
     note,
@@ -75,7 +75,7 @@ test "a day can be handed in from midnight in Shenzhen until a year later" {
 test "a sheet that's blank, repeats a model or names an unknown one is refused" {
   play(() => {
     (ann, k1) = (joined("ann"), add_model(signed_in("admin"), "K1"))
-    for built in [List<(Text, Int)>(), [(k1, 1), (k1, 2)], [("k9", 1)]] {
+    for built in [List<(Text, Int)>(), [(k1, 0)], [(k1, 1), (k1, 2)], [("k9", 1)]] {
       expect ann.send(handing_in(ann, march(1), built)) fails e and e.kind is :invalid
     }
 
@@ -136,6 +136,7 @@ test "an assembler sees the day split as they type, and hands it in" with test_t
     build(ann, february(26), k1, 8)
     tab = ann.open_tab("/")
     tab.type("K1", "25")
+    tab.type("K2", "0")
     tab.type("K3", "1")
     expect tab.texts(css(".receipt p")) == [
       "K1 25 units",
@@ -166,7 +167,7 @@ test "an assembler's mistakes are explained, and they can withdraw a sheet" with
     expect tab.is_visible("Enter how many you built of at least one model.")
     tab.type("K1", "10000")
     tab.click("Hand in")
-    expect tab.is_visible("Enter a whole number from 1 to 9,999.")
+    expect tab.is_visible("Enter a whole number from 0 to 9,999.")
     tab.type("K1", "4")
     tab.click("Hand in")
     tab.click("Withdraw")

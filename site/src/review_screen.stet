@@ -14,6 +14,7 @@ table Say                           | text: Literal? {
   summary(count: Int, amount: Text) | `{count, plural, one {# sheet is} other {# sheets are}} waiting, for {amount} in all.`
   all_done                          | `Nothing is waiting. New sheets appear here as they're handed in.`
   second_try(reason: Text)          | `Returned earlier: {reason}`
+  put_right                         | `Put it right`
   your_own                          | `Another supervisor has to decide on your own sheets.`
   returned                          | `Returned, and not yet handed in again`
 }
@@ -80,5 +81,8 @@ view SheetDetails(sheet: PricedSheet) {
 }
 
 view ReturnedRow(sheet: Returned) {
-  <li><div>"{sheet.worker}, {short_day(sheet.date)}" <small>{sheet.reason}</small></div></li>
+  <li>
+    <div>"{sheet.worker}, {short_day(sheet.date)}" <small>{sheet.reason}</small></div>
+    if sheet.is_mine { <a href="/sheet?date={sheet.date}">{say(:put_right)}</a> }
+  </li>
 }
