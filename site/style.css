@@ -9,7 +9,6 @@
 .sign-in-again[open] { display: grid; gap: 1rem }
 .sign-in-again > .row { order: -1 }
 .sign-in-again::backdrop { background: var(--background) }
-fieldset[name=code] { display: contents }
 
 .lobby { padding-block-start: 12vh }
 .lobby .brand { display: flex; gap: 0.5rem; justify-content: center; align-items: center; font-size: 1.25rem; font-weight: 650; color: var(--primary-text); text-decoration: none }

@@ -1,12 +1,23 @@
 // A user's own account.
+import messages
 import ../../src/account
 import ./layout { Field, Shell }
+
+table Say      | text: Literal? {
+  title        | `Your account`
+  old_password | `Current password`
+  new_password | `New password`
+  change       | `Change password`
+  changed      | `Your password has been changed.`
+}
+
+Say is translated
 
 view AccountScreen() at "/account" in Shell {
   var is_changed = false
 
-  <title>"Your account"</title>
-  <h1>"Your account"</h1>
+  <title>{say(:title)}</title>
+  <h1>{say(:title)}</h1>
   <form
     class="card"
     on.submit={
@@ -17,22 +28,22 @@ view AccountScreen() at "/account" in Shell {
     }
   >
     <Field
-      label="Current password"
+      label={say(:old_password)}
       name="old_password"
       type="password"
       required
       autocomplete="current-password"
     />
     <Field
-      label="New password"
+      label={say(:new_password)}
       name="new_password"
       type="password"
       required
       autocomplete="new-password"
     />
-    <button class="primary">"Change password"</button>
+    <button class="primary">{say(:change)}</button>
     <p role="status">
-      if @is_changed { "Your password has been changed." }
+      if @is_changed { "{say(:changed)}" }
     </p>
   </form>
 }
