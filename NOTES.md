@@ -31,6 +31,7 @@ Pay:
 - A ladder has one to six learning steps, and then a standard rate for every later unit.
 - Each model has its own length of break. With 30 days, someone who last built it on 1 March moves back if they next build it on 31 March or later.
 - When a ladder's steps change, each worker keeps their count of units, and stands wherever that falls on the new ladder.
+- Two people can't be given the same name. Supervisors put names right, and assemblers can't change their own.
 - Two models can't share a name. A model is never deleted, but it can be retired, and then it can't be added to a sheet.
 - There's one sheet for each assembler and day, with up to 9,999 units of each model. A new sheet can be up to 365 days late.
 - Supervisors don't hand in sheets, but someone who has been promoted can still put right one from before.

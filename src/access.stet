@@ -3,6 +3,7 @@
 import calls
 import time { Date }
 import server/backend { Staff, Tx, User }
+import server/members { Member }
 import server/private_rows { Private }
 import ./book { Book }
 import ./roles { Role }
@@ -60,4 +61,15 @@ pub fn sheet_to_decide(db: State, staff: Staff, tx: Tx, worker_id: Str, date: Da
   stored =
     db.sheets.get((worker_id, date)) else fail calls.not_found("That sheet has been withdrawn.")
   open(User.of_staff(staff), stored)
+}
+
+// Whether a supervisor may disable this account, or an admin change its role. server/members
+// enforces that, and this tells the page.
+pub fn may_manage(staff: Staff, member: Member) -> Bool {
+  member.id != staff.id and (member.role < staff.role or staff.role >= Role.admin.rank())
+}
+
+// Assemblers can't rename themselves, since the payroll goes by their names.
+pub fn may_rename(staff: Staff, member: Member) -> Bool {
+  member.id == staff.id or may_manage(staff, member)
 }

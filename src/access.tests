@@ -51,7 +51,7 @@ test "an assembler can't tell whether another has handed in work, or been paid" 
 // List what a lower role may use after `except`, so that a route that's added later is refused too.
 const only_for_admins = """
   /_calls/people/* except /_calls/people/list /_calls/people/invite /_calls/people/withdraw
-  /_calls/people/set_disabled
+  /_calls/people/set_disabled /_calls/people/rename
   """
 
 // Both users work on this model, so a figure that mixed their units would show.

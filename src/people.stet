@@ -1,13 +1,16 @@
-// What staff and admins do to other people's accounts. Each can change those of a lower rank, and
-// admins can also demote or disable each other. Nobody can change their own, so an admin is always
-// left.
+// What supervisors and admins do to other people's accounts. Each can change those of a lower rank,
+// and admins can also demote or disable each other. Nobody can change their own, so an admin is
+// always left.
 //
 // Nothing here sets a password or an address, since whoever can do that can sign in as anyone, and
 // read what's private to them. People choose their own passwords, by a link that's mailed to them.
+import calls { Edit }
+import fields
+import unicode
 import server/backend { After, Staff, Tx }
 import server/members
 import server/password_reset
-import ./account
+import ./access
 import ./account { UserName }
 import ./account_mail
 import ./roles
@@ -28,24 +31,27 @@ pub fn add_first_admin() {
 
 pub data Person {
   key id: Text,
-  name: Text,
+  name: UserName,
   email: Text,
   role: Role,
   is_invited: Bool,
   is_disabled: Bool,
   may_change: Bool,
+  may_rename: Bool,
 }
+
+pub Person is fields.Fields  // for the page's table
 
 export query list(staff: Staff) -> List<Person> {
   database.members().list().items.map(member => Person {
     id: member.id,
-    name: account.name_of(database.state(), member.id),
+    name: database.state().names.get(member.id) else panic("every account is given a name"),
     email: member.name,
     role: roles.with_rank(member.role),
     is_invited: member.invited,
     is_disabled: member.disabled,
-    may_change: member.role < staff.role
-      or (member.role == staff.role and staff.role >= Role.admin.rank() and member.id != staff.id),
+    may_change: access.may_manage(staff, member),
+    may_rename: access.may_rename(staff, member),
   })
 }
 
@@ -72,8 +78,37 @@ Invitation is backend.Change {
     if @role is not :assembler { roles.check_at_least(staff.role, :admin) }
     member = password_reset.invite(edit tx, @email, members.as_staff(staff), database)
     members.set_role(edit tx, member.id, @role.rank(), members.as_staff(staff), database)
-    db.names.put(member.id, @name)
+    set_name(edit db, member.id, @name)
   }
+}
+
+export mutation rename(
+  staff: Staff,
+  edit db: State,
+  edit tx: Tx,
+  id: Text,
+  change: Edit<UserName>,
+) -> UserName {
+  member = tx.members.get(id) else fail calls.not_found("There's no such person.")
+  if not access.may_rename(staff, member) { fail calls.forbidden("You aren't allowed to do that.") }
+  name = change.over(db.names.get(id) else panic("every account is given a name"))
+  set_name(edit db, id, name)
+  name
+}
+
+// The queue and the payroll show only names, so two that are alike could get the wrong person paid.
+fn set_name(edit db: State, id: Str, name: UserName) {
+  wanted = unicode.name_key(name)
+  if db.names.all()
+      .to_list()
+      .any(((other_id, other)) => other_id != id and unicode.name_key(other) == wanted) {
+    fail calls.invalid(
+      "Someone already has that name. Add a staff number to tell them apart.",
+      field: "name",
+    )
+  }
+
+  db.names.put(id, name)
 }
 
 // Removes someone who hasn't accepted, which ends their link and frees their address.

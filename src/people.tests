@@ -1,4 +1,4 @@
-import test_tabs { open_tab }
+import test_tabs { css }
 import server/scenarios { TestClient, anonymous, checkpoint }
 import ./account { mailed_code, signed_in }
 import ./main { play }
@@ -24,6 +24,7 @@ test "an admin invites someone as a supervisor, demotes them, and disables them"
   play(() => {
     (office, since) = (signed_in("admin").open_tab("/account"), checkpoint())
     office.click("People")
+    office.click("Invite someone")
     office.type("Their name", "ann")
     office.type("Their email", "ann@example.com")
     office.type("Their role", "supervisor")
@@ -32,9 +33,11 @@ test "an admin invites someone as a supervisor, demotes them, and disables them"
 
     ann = signed_in("ann")
     expect ann.send(Server.people.list()).size == 2
-    office.click("Make ann@example.com assembler")
+    office.click("Manage ann")
+    office.click("Make Assembler")
     expect ann.send(Server.people.list()) fails e and e.kind is :forbidden
-    office.click("Disable ann@example.com")
+    office.click("Manage ann")
+    office.click("Disable")
     expect ann.send(Server.people.list()) fails e and e.kind is :signed_out
   })
 }
@@ -56,5 +59,26 @@ test "an admin can disable another, even the first, but not themselves" with sce
     ann.send(Server.people.set_disabled(id_of(ann, "admin"), true))
     expect first.send(Server.people.list()) fails e and e.kind is :signed_out
     expect ann.send(Server.people.set_disabled(ann_id, true)) fails e and e.kind is :forbidden
+  })
+}
+
+test "a supervisor puts a name right, but can't make it someone else's" with scenarios, test_tabs {
+  play(() => {
+    ((sue, _), _, _) = (invited("sue", :supervisor), invited("ann"), invited("bo"))
+    tab = sue.open_tab("/people")
+    tab.click("Manage ann")
+    tab.click("Rename")
+    tab.type("Their name", "BO")
+    tab.click("Save")
+    expect tab.has_text(css("dialog"), "Someone already has that name.")
+    tab.type("Their name", "李伟")
+    tab.click("Save")
+    expect tab.is_visible("Manage 李伟") and not tab.is_visible("Manage Admin")
+
+    expect sue.send(Server.people.invite("李伟", "li@example.com", :assembler)) fails e
+      and e.kind is :invalid
+    expect sue.send(Server.people.list()).size == 4
+    expect sue.send(Server.people.rename(id_of(sue, "admin"), Edit.of("Admin", "Boss"))) fails e
+      and e.kind is :forbidden
   })
 }
