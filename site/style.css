@@ -27,3 +27,4 @@ form.full { max-width: none }
 .alert a { color: inherit }
 .stats { margin-block-end: 2rem }
 blockquote { margin: 0; padding-inline-start: 0.75rem; border-inline-start: 3px solid var(--border); overflow-wrap: anywhere }
+.language { max-width: none; text-align: center }

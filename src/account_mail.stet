@@ -24,18 +24,23 @@ pub fn send_links<D: members.Database>(database: D) {
     password_reset.mail_codes(
       mailer.sender.as_str(),
       database,
-      code => link_text(site_url, code, "an hour"),
-      subject: "Reset your password",
-      invitation_text: code => link_text(site_url, code, "a week of being invited"),
-      invitation_subject: "You're invited",
+      code => link_text(site_url, code, "一小时内", "an hour"),
+      subject: "重设密码 / Reset your password",
+      invitation_text: code => link_text(site_url, code, "受邀后一周内", "a week of being invited"),
+      invitation_subject: "邀请你使用新机型计件 / You're invited",
     )
   }
 }
 
 // A browser doesn't send what follows the # to any server, so the code stays out of access logs.
-fn link_text(site_url: Href, code: Str, limit: Str) -> Text {
+fn link_text(site_url: Href, code: Str, chinese_limit: Str, limit: Str) -> Text {
   link: Href = "{site_url}/reset#{code}"
-  "{link}\n\nTo choose a password, open that link within {limit}. {closing}"
-}
+  """
+    {link}
 
-const closing = "If you didn't expect this email, ignore it.\n"
+    请在{chinese_limit}打开此链接设置密码。如果你没有预期收到这封邮件，请忽略。
+
+    To choose a password, open that link within {limit}. If you didn't expect this email, ignore it.
+
+    """
+}

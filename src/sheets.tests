@@ -191,3 +191,18 @@ test "a sheet for another day is handed in, whatever the network does" with test
     expect tab.is_visible("Hand in again") and sheet_on(ann, february(10)).units == 4
   })
 }
+
+test "an assembler can work in Chinese, refusals included" with test_tabs {
+  play(() => {
+    (ann, _) = (joined("ann"), add_model(signed_in("admin"), "K1"))
+    tab = ann.open_tab("/account")
+    tab.click("中文")
+    tab.click("计件单")
+    tab.click("提交")
+    expect tab.is_visible("请至少填写一个机型的台数。")
+    tab.type("K1", "11")
+    expect tab.texts(css(".part")) == ["第 1 档 10 × ¥30.00 ¥300.00", "第 2 档 1 × ¥24.00 ¥24.00"]
+    tab.visit("/sheet?date=2027-03-02")
+    expect tab.is_visible("这一天还没到。")
+  })
+}

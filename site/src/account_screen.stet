@@ -1,7 +1,7 @@
 // A user's own account.
 import messages
 import ../../src/account
-import ./layout { Field, Shell }
+import ./layout { Field, LanguageLink, Shell }
 
 table Say      | text: Literal? {
   title        | `Your account`
@@ -17,7 +17,7 @@ view AccountScreen() at "/account" in Shell {
   var is_changed = false
 
   <title>{say(:title)}</title>
-  <h1>{say(:title)}</h1>
+  <header><h1>{say(:title)}</h1><LanguageLink/></header>
   <form
     class="card"
     on.submit={

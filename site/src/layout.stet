@@ -1,6 +1,7 @@
 // What goes around the screens.
 import avatar { Avatar }
 import icons { Icon }
+import locale
 import messages
 import router
 import widgets/dialog
@@ -46,6 +47,7 @@ pub view Lobby(children: view()) in Layout {
   <main class="flow narrow lobby">
     <Brand/>
     children()
+    <p class="language"><LanguageLink/></p>
   </main>
 }
 
@@ -87,6 +89,15 @@ pub view Shell(children: view()) in Layout {
     </header>
     <main class="flow">children()</main>
   </div>
+}
+
+// Each language is named in itself, so that someone who can't read the other can find it.
+pub view LanguageLink() {
+  if locale.language().starts_with("zh") {
+    <a href="?lang=en" lang="en">"English"</a>
+  } else {
+    <a href="?lang=zh" lang="zh">"中文"</a>
+  }
 }
 
 view WaitingCount() {
