@@ -28,3 +28,10 @@ form.full { max-width: none }
 .stats { margin-block-end: 2rem }
 blockquote { margin: 0; padding-inline-start: 0.75rem; border-inline-start: 3px solid var(--border); overflow-wrap: anywhere }
 .language { max-width: none; text-align: center }
+.toolbar { flex-wrap: nowrap }
+.toolbar > button { flex: none }
+
+/* A whole factory's pay for a month has to fit in half of a phone's width. */
+@media (width < 48rem) {
+  .stats dd { font-size: 1.4rem }
+}

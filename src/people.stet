@@ -43,9 +43,9 @@ pub data Person {
 pub Person is fields.Fields  // for the page's table
 
 export query list(staff: Staff) -> List<Person> {
-  database.members().list().items.map(member => Person {
+  database.members().list().items.filter_map(member => Person {
     id: member.id,
-    name: database.state().names.get(member.id) else panic("every account is given a name"),
+    name: try database.state().names.get(member.id),  // It has gone if they were just removed.
     email: member.name,
     role: roles.with_rank(member.role),
     is_invited: member.invited,

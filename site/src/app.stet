@@ -3,7 +3,7 @@ import calls { CallError }
 import messages
 import router
 import site
-import ./layout { Lobby, Shell }
+import ./layout { Layout, Lobby, Shell }
 import ./account_screen
 import ./earnings_screen
 import ./ladders_screen
@@ -37,12 +37,14 @@ view Home() at "/" in Shell {
 
 // This takes a screen's place if there's no such address, or if a query that the screen awaits is
 // refused.
-view ErrorPage(error: CallError) at else in Lobby {
-  // If a session has just ended, the layout is already offering a sign-in.
-  if error.kind is :signed_out and not Server.session_ended {
-    <SignInForm/>
-  } else {
-    <h1>{error.message}</h1>
-    <a href="/">{say(:go_home)}</a>
-  }
+view ErrorPage(error: CallError) at else in Layout {
+  <Lobby>
+    // If a session has just ended, the layout is already offering a sign-in.
+    if error.kind is :signed_out and not Server.session_ended {
+      <SignInForm/>
+    } else {
+      <h1>{error.message}</h1>
+      <a href="/">{say(:go_home)}</a>
+    }
+  </Lobby>
 }

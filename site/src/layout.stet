@@ -42,8 +42,8 @@ pub view Layout(children: view()) {
   if Server.session_ended { <title>{say(:sign_in_again)}</title> }
 }
 
-// Goes around the screens that need no account.
-pub view Lobby(children: view()) in Layout {
+// The frame of a screen that needs no account.
+pub view Lobby(children: view()) {
   <main class="flow narrow lobby">
     <Brand/>
     children()

@@ -38,7 +38,7 @@ view PayrollScreen(edit month: YearMonth? = none) at "/payroll" in Shell {
     data_table.column("totals.units", say(:units), searchable: false),
     data_table.column("totals.waiting", say(:waiting), searchable: false),
     data_table.column("totals.extra", say(:extra), searchable: false),
-    data_table.column("totals.pay", say(:pay), searchable: false),
+    data_table.column("totals.pay", say(:pay), cell_class: "card-top", searchable: false),
   ]
   live table =
     data_table.table(@pay.payslips, slip => slip.worker_id, @columns, default_sort: "worker")
@@ -49,7 +49,7 @@ view PayrollScreen(edit month: YearMonth? = none) at "/payroll" in Shell {
     <MonthPicker month={@pay.month} today={@pay.today} on.change={@month = value}/>
   </header>
   <Figures totals={@pay.totals}/>
-  <div class="row">
+  <div class="row toolbar">
     <data_table.Search table={@table}/>
     <button class="end" on.click={download(@pay)}>
       <Icon name={icons.download}/>{say(:download)}

@@ -39,8 +39,7 @@ view PeopleScreen() at "/people" in Shell {
     data_table.column("role", say(:role)),
     data_table.actions_column(say(:actions)),
   ]
-  live table =
-    data_table.table(@everyone, person => person.id, @columns, default_sort: "-role,name")
+  live table = data_table.table(@everyone, person => person.id, @columns, default_sort: "name")
 
   <title>{say(:title)}</title>
   <header>

@@ -2,7 +2,7 @@
 import messages
 import router
 import ../../src/reset
-import ./layout { Field, Lobby }
+import ./layout { Field, Layout, Lobby }
 
 table Say  | text: Literal? {
   forgot   | `Forgot your password?`
@@ -20,56 +20,60 @@ table Say  | text: Literal? {
 
 Say is translated
 
-view ForgotPassword() at "/forgot-password" in Lobby {
+view ForgotPassword() at "/forgot-password" in Layout {
   var is_sent = false
 
   <title>{say(:forgot)}</title>
-  <h1>{say(:forgot)}</h1>
-  <form
-    class="card"
-    on.submit={
-      @is_sent = false
-      await Server.reset.send_link(form)
-      @is_sent = true
-    }
-  >
-    <Field label={say(:email)} name="email" type="email" required autocomplete="email" autofocus/>
-    <button class="primary">{say(:send)}</button>
-    <p role="status">
-      if @is_sent { {say(:sent)} }
-    </p>
-    <a href="/">{say(:back)}</a>
-  </form>
-}
-
-// The mailed link is /reset#CODE. Opening a second one in the same tab changes only the code.
-view ChoosePassword() at "/reset" in Lobby {
-  var is_set = false
-
-  <title>{say(:choose)}</title>
-  <h1>{say(:choose)}</h1>
-  if @is_set and router.fragment().is_empty() {
-    <p role="status">{say(:is_set)}</p>
-    // Someone else may be signed in on this browser.
-    <button class="primary" autofocus on.click={Server.sign_out("/")}>{say(:sign_in)}</button>
-  } else {
+  <Lobby>
+    <h1>{say(:forgot)}</h1>
     <form
       class="card"
       on.submit={
-        await Server.reset.set_password(router.fragment(), form)
-        @is_set = true
-        router.replace("/reset")
+        @is_sent = false
+        await Server.reset.send_link(form)
+        @is_sent = true
       }
     >
-      <Field
-        label={say(:password)}
-        name="password"
-        type="password"
-        required
-        autocomplete="new-password"
-      />
-      <button class="primary">{say(:set)}</button>
-      <a href="/forgot-password">{say(:new_link)}</a>
+      <Field label={say(:email)} name="email" type="email" required autocomplete="email" autofocus/>
+      <button class="primary">{say(:send)}</button>
+      <p role="status">
+        if @is_sent { {say(:sent)} }
+      </p>
+      <a href="/">{say(:back)}</a>
     </form>
-  }
+  </Lobby>
+}
+
+// The mailed link is /reset#CODE. Opening a second one in the same tab changes only the code.
+view ChoosePassword() at "/reset" in Layout {
+  var is_set = false
+
+  <title>{say(:choose)}</title>
+  <Lobby>
+    <h1>{say(:choose)}</h1>
+    if @is_set and router.fragment().is_empty() {
+      <p role="status">{say(:is_set)}</p>
+      // Someone else may be signed in on this browser.
+      <button class="primary" autofocus on.click={Server.sign_out("/")}>{say(:sign_in)}</button>
+    } else {
+      <form
+        class="card"
+        on.submit={
+          await Server.reset.set_password(router.fragment(), form)
+          @is_set = true
+          router.replace("/reset")
+        }
+      >
+        <Field
+          label={say(:password)}
+          name="password"
+          type="password"
+          required
+          autocomplete="new-password"
+        />
+        <button class="primary">{say(:set)}</button>
+        <a href="/forgot-password">{say(:new_link)}</a>
+      </form>
+    }
+  </Lobby>
 }

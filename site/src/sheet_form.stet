@@ -5,6 +5,7 @@ import messages
 import widgets/dialog
 import widgets/toasts
 import ../../src/sheets { Count, Day }
+import ./format { yuan }
 import ./receipt { Receipt, StageBadge }
 
 table Say            | text: Literal? {
@@ -52,6 +53,10 @@ pub view SheetForm(day: Day) {
           </div>
         }
       </div>
+      // On a phone the workings are out of sight, below the form.
+      if @estimate.value is some(some(priced)) {
+        <p class="row narrow-only">{say(:pay)} <b class="end">{yuan(priced.pay)}</b></p>
+      }
       <label>{say(:note)} <textarea rows="1" value={edit @draft.note}></textarea></label>
       <footer>
         if day.sheet is not none { <WithdrawButton day={day}/> }
