@@ -44,6 +44,8 @@ test "an assembler can't tell whether another has handed in work, or been paid" 
       bo.post_call(handing_in(bo, february(25), [(k1, 7)]))
     })
 
+    estimating = Server.sheets.estimate(february(26), [Count { model_id: k1, units: 7 }])
+    expect ann.send(estimating)?.pay == 204  // 6 × 30 + 24, from her own four units alone
     expect ann.send(Server.places.list(bo_id)) fails e and e.kind is :forbidden
   })
 }
