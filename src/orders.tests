@@ -32,6 +32,10 @@ test "an order is priced for each assembler, cheapest first" with test_tabs {
     expect tab.is_visible("ann · ¥740.00")
       and tab.is_visible("That's ¥225.00 less than the most expensive.")
 
+    standard = tab.bounding_box(css("tbody tr:last-child .standard")).width
+    extra = tab.bounding_box(css("tbody tr:last-child .extra")).width
+    expect (extra / standard - 225.0 / 740.0).abs() < 0.01
+
     // By then Ann will have been away for 30 days.
     tab.type("Start date (today if blank)", "2027-03-07")
     expect tab.texts(css("tbody tr"))[1] == "ann After a break ¥850.00 ¥82.50 100 1"
@@ -39,6 +43,15 @@ test "an order is priced for each assembler, cheapest first" with test_tabs {
 
     tab.type("Model", "A0")
     expect tab.is_visible("2 others cost the same.")
+  })
+}
+
+test "of two who cost the same, the one who has built more comes first" {
+  play(() => {
+    (admin, ann, k1) = small_factory()
+    build(ann, february(25), k1, 40)
+    build(joined("bo"), february(25), k1, 60)
+    expect admin.send(Server.orders.quotes(k1, 10, none)).map(it => it.worker) == ["bo", "ann"]
   })
 }
 

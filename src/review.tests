@@ -56,6 +56,20 @@ test "a change of rates reaches waiting work, and not accepted work" {
   })
 }
 
+test "a late day corrects each accepted line at the rates that it was accepted at" {
+  play(() => {
+    (admin, ann, k1) = small_factory()
+    k2 = add_model(admin, "K2", ladder_of([(5, 50)], 40))
+    _ = ann.send(handing_in(ann, february(24), [(k1, 10), (k2, 5)]))
+    accept_all(admin)
+    change_model(admin, k2, model => model.ladder = ladder_of([(5, 100)], 1))
+    build(ann, february(23), k2, 2)
+    accept_all(admin)
+    expect sheet_on(ann, february(23)).pay == 180  // 2 × 100 − 2 × (50 − 40)
+    expect sheet_on(ann, february(24)).pay == 550
+  })
+}
+
 test "an accepted sheet can't be changed, withdrawn, returned or accepted again" {
   play(() => {
     (admin, ann, k1) = small_factory()
@@ -171,6 +185,7 @@ test "a sheet goes to the supervisor, back to its worker, and is then accepted" 
     wait(15s)
     bench.click("Your sheet for Feb 26 was returned. Put it right")
     expect bench.is_visible("Admin returned this sheet: I count 12.")
+      and bench.count(css(".alert")) == 1
     bench.type("K1", "12")
     bench.click("Hand in again")
     expect becomes_true(15s, () => office.is_visible("Returned earlier: I count 12."))

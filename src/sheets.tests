@@ -152,6 +152,7 @@ test "an assembler sees the day split as they type, and hands it in" with test_t
 
     tab.click("Hand in")
     expect tab.is_visible("Mar 1: Waiting") and sheet_on(ann, march(1)).units == 26
+    expect tab.texts(css(".week b")) == ["23", "24", "25", "26", "27", "28", "1"]
     tab.click("Feb 26: Waiting")
     expect tab.value("K1") == "8" and tab.value("K3") == ""
   })
