@@ -30,6 +30,7 @@ Pay:
 - Money is in yuan, to the fen. A day is a calendar day in Shenzhen.
 - A ladder has one to six learning steps, and then a standard rate for every later unit.
 - Each model has its own length of break. With 30 days, someone who last built it on 1 March moves back if they next build it on 31 March or later.
+- A late day is priced at the rates in force when it's accepted. Its corrections use the rates that each later day was accepted at.
 - When a ladder's steps change, each worker keeps their count of units, and stands wherever that falls on the new ladder.
 - Two people can't be given the same name. Supervisors put names right, and assemblers can't change their own.
 - Two models can't share a name. A model is never deleted, but it can be retired, and then it can't be added to a sheet.
