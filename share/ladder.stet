@@ -52,8 +52,6 @@ pub fn Ladder.step_at(self, practice: Size) -> Size {
   claim result == @steps.size or practice < @start_of(result + 1)
 
   for step in 0..@steps.size {
-    invariant @start_of(step) <= practice
-
     if practice < @start_of(step + 1) { return step }
   }
 

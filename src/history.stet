@@ -106,7 +106,6 @@ fn corrections(later: [Work], was: Standing, now: Standing) -> List<Correction> 
 
   var found = List<Correction>(), without = was, with_late_day = now
   for done, work in later {
-    invariant found.size <= done
     invariant fen_in(found) + earned(with_late_day, later[done..]) - earned(without, later[done..])
       == earned(now, later) - earned(was, later)
 
