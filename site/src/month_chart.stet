@@ -19,7 +19,7 @@ pub view MonthChart(month: YearMonth, sheets: List<PricedSheet>) {
     <figure class="stack">
       <div class="month-chart" role="img" aria-label={say(:chart)}>
         for date in month.first_day().through(month.last_day()) key date {
-          sheet = sheets.first_where(it => it.date == date)
+          sheet: read PricedSheet? = sheets.first_where(it => it.date == date)
           <div
             class="day"
             class.waiting={sheet?.stage == :waiting}
