@@ -139,15 +139,16 @@ test "nobody decides on their own sheet, even after a promotion" {
 
 test "of two supervisors and a worker who act on one sheet at once, just one succeeds" {
   play(() => {
+    (admin, ann, k1) = small_factory()
+    (sue, _) = invited("sue", :supervisor)
+    build(ann, february(24), k1, 4)
+    racers = [
+      (admin, accepting(admin, "ann", february(24))),
+      (sue, accepting(sue, "ann", february(24))),
+      (ann, withdrawing(ann, february(24))),
+    ]
+
     simulate(only: [], () => {
-      (admin, ann, k1) = small_factory()
-      (sue, _) = invited("sue", :supervisor)
-      build(ann, february(24), k1, 4)
-      racers = [
-        (admin, accepting(admin, "ann", february(24))),
-        (sue, accepting(sue, "ann", february(24))),
-        (ann, withdrawing(ann, february(24))),
-      ]
       replies = tasks.map_index(racers.size, i => racers[i].0.post_call(racers[i].1))
       expect replies.count(reply => reply.status() < 300) == 1
     })
