@@ -1,0 +1,262 @@
+// Takes the server and a plain factory through the same drawn actions, and compares every figure
+// that the server reports after each one.
+import time { Date, YearMonth }
+import server/scenarios { TestClient, kill, move_clock, start }
+import ../share/ladder { Ladder, ladder_of }
+import ./account { signed_in }
+import ./book { PricedSheet }
+import ./earnings { Totals }
+import ./main { play }
+import ./models { add_model, change_model }
+import ./people { invited }
+import ./plain_factory { Machine, PlainFactory, PlainLine, PlainSheet, Run, Worker }
+import ./review { accepting, returning }
+import ./sheets { Count, february, handing_in, withdrawing }
+import ./state { march }
+import ./payroll
+import ./places
+
+with scenarios
+
+// The ladders and the breaks are short, so that a few days cross steps and move workers back.
+type Rates = long | steep | flat
+
+table Rates.ladder(self) -> Ladder {
+  :long  => ladder_of([(5, 30), (3, 24), (6, 20)], 18.50, 3)
+  :steep => ladder_of([(2, 50), (9, 7.25)], 7, 2)
+  :flat  => ladder_of([(7, 12.01)], 12, 4)
+}
+
+table Supervisor | shown_name: Str {
+  admin          | "Admin"
+  sue            | "sue"
+}
+
+type DaysAgo = Int where 0 <= it <= 8
+type FewUnits = Int where 1 <= it <= 9
+type Built = one(Machine, FewUnits) | both(FewUnits, FewUnits) | both_reversed(FewUnits, FewUnits)
+
+// A u8 picks one of the sheets that there are.
+type Action =
+  | hand_in(Worker, DaysAgo, Built)
+  | put_right(u8, Built)
+  | withdraw(u8)
+  | accept(u8, Supervisor)
+  | accept_oldest(Worker, Supervisor)
+  | send_back(u8, Supervisor)
+  | set_rates(Machine, Rates, Supervisor)
+  | next_day
+  | crash
+
+// Every round adds work, since the other actions would otherwise have little to act on.
+data Round { worker: Worker, days_ago: DaysAgo, built: Built, then: Action }
+type Rounds = List<Round> where 12 <= it.size <= 16
+
+test "the server agrees with a plain factory" (rounds: Rounds) {
+  set_time_limit(5m)
+  play(() => {
+    var factory = open_factory()
+    for round in rounds {
+      factory.act(:hand_in(round.worker, round.days_ago, round.built))
+      factory.act(round.then)
+      factory.compare()
+    }
+
+    for worker in Worker.all { factory.accept_all(worker) }
+    factory.compare()
+  })
+}
+
+data Factory {
+  plain: PlainFactory,
+  workers: Map<Worker, TestClient>,
+  worker_ids: Map<Worker, Text>,
+  supervisors: Map<Supervisor, TestClient>,
+  model_ids: Map<Machine, Text>,
+}
+
+fn open_factory() -> Factory {
+  (admin, (ann, ann_id), (bo, bo_id)) = (signed_in("admin"), invited("ann"), invited("bo"))
+  ladders =
+    Map.of([(Machine.k1, Rates.long), (Machine.k2, Rates.steep)], it => (it.0, it.1.ladder()))
+  Factory {
+    model_ids: Map.of(Machine.all, it => (it, add_model(admin, it.name, ladders[it]))),
+    plain: PlainFactory { today: march(1), ladders },
+    workers: Map.of([(Worker.ann, ann), (Worker.bo, bo)], it => it),
+    worker_ids: Map.of([(Worker.ann, ann_id), (Worker.bo, bo_id)], it => it),
+    supervisors: Map.of(
+      [(Supervisor.admin, admin), (Supervisor.sue, invited("sue", :supervisor).0)],
+      it => it,
+    ),
+  }
+}
+
+// ## Acting
+
+fn Factory.act(edit self, action: Action) {
+  match action {
+    :hand_in(worker, days_ago, built) =>
+      @hand_in(worker, @plain.today.plus_days(-days_ago) else never, built)
+    :put_right(pick, built) => if picked(@plain.sheets, pick) is some(sheet) {
+      @hand_in(sheet.worker, sheet.date, built)
+    }
+    :withdraw(pick) => if picked(@plain.sheets, pick) is some(sheet) { @withdraw(sheet) }
+    :accept(pick, by) => if @picked_waiting(pick) is some(sheet) { @accept(sheet, by) }
+    :accept_oldest(worker, by) => if @plain.waiting(worker).first() is some(sheet) {
+      @accept(sheet, by)
+    }
+    :send_back(pick, by) => if @picked_waiting(pick) is some(sheet) {
+      @supervisors[by].send(returning(@supervisors[by], sheet.worker.name, sheet.date))
+      @plain.put(PlainSheet { ..sheet, stage: :returned, decided_by: Text(by.shown_name) })
+    }
+    :set_rates(machine, rates, by) => {
+      change_model(@supervisors[by], @model_ids[machine], model => model.ladder = rates.ladder())
+      @plain.ladders[machine] = rates.ladder()
+    }
+    :next_day => {
+      move_clock(24h)
+      @plain.today = @plain.today.plus_days(1) else never
+    }
+    :crash => {
+      kill()
+      start([])
+    }
+  }
+}
+
+fn picked(sheets: [PlainSheet], pick: u8) -> PlainSheet? {
+  if sheets.is_empty() { none } else { sheets[Int(pick) % sheets.size] }
+}
+
+fn Factory.picked_waiting(self, pick: u8) -> PlainSheet? {
+  picked(@plain.sheets.filter(it => it.stage is :waiting), pick)
+}
+
+fn lines_of(built: Built) -> List<PlainLine> {
+  match built {
+    :one(machine, units) => [PlainLine { machine, units }]
+    :both(a, b) => [PlainLine { machine: :k1, units: a }, PlainLine { machine: :k2, units: b }]
+    :both_reversed(a, b) => lines_of(:both(a, b)).reversed()
+  }
+}
+
+fn Factory.hand_in(edit self, worker: Worker, date: Date, built: Built) {
+  (client, sheet) = (@workers[worker], PlainSheet { worker, date, lines: lines_of(built) })
+  call = handing_in(client, date, sheet.lines.map(it => (@model_ids[it.machine], Int(it.units))))
+  if @plain.sheet(worker, date)?.stage == some(:accepted) {
+    expect client.send(call) fails e and e.kind is :forbidden
+    return
+  }
+
+  counts = sheet.lines.map(it => Count { model_id: @model_ids[it.machine], units: it.units })
+  estimate = client.send(Server.sheets.estimate(date, counts)) else panic("it isn't blank")
+  _ = client.send(call)
+  @plain.put(sheet)
+  @compare_sheet(estimate, sheet)
+}
+
+fn Factory.withdraw(edit self, sheet: PlainSheet) {
+  client = @workers[sheet.worker]
+  if sheet.stage is :accepted {
+    expect client.send(withdrawing(client, sheet.date)) fails e and e.kind is :forbidden
+  } else {
+    client.send(withdrawing(client, sheet.date))
+    @plain.remove(sheet.worker, sheet.date)
+  }
+}
+
+fn Factory.accept(edit self, sheet: PlainSheet, by: Supervisor) {
+  call = accepting(@supervisors[by], sheet.worker.name, sheet.date)
+  if @plain.waiting(sheet.worker)[0].date == sheet.date {
+    @supervisors[by].send(call)
+    @plain.accept(sheet, by.shown_name)
+  } else {
+    expect @supervisors[by].send(call) fails e and e.message.starts_with("An earlier sheet")
+  }
+}
+
+fn Factory.accept_all(edit self, worker: Worker) {
+  for sheet in @plain.waiting(worker) { @accept(sheet, :sue) }
+}
+
+// ## Comparing
+
+fn Factory.compare(self) {
+  for month in [february(1).year_month(), march(1).year_month()] {
+    for worker in Worker.all { @compare_earnings(worker, month) }
+    @compare_payroll(month)
+  }
+
+  for worker in Worker.all { @compare_places(worker) }
+  @compare_queue()
+}
+
+fn Factory.compare_sheet(self, shown: PricedSheet, sheet: PlainSheet) {
+  expect shown.date == sheet.date and shown.stage == sheet.stage
+  expect shown.decision?.by == sheet.decided_by
+  expect shown.lines.map(it => (it.model, it.units, it.price))
+    == sheet.lines.map(it => (Text(it.machine.name), Int(it.units), @plain.price(sheet, it)))
+  expect shown.pay == @plain.pay(sheet) and shown.extra == @plain.extra(sheet)
+}
+
+fn Factory.compare_sheets(self, shown: [PricedSheet], sheets: [PlainSheet]) {
+  expect shown.size == sheets.size
+  for i, sheet in sheets { @compare_sheet(shown[i], sheet) }
+}
+
+fn Factory.sheets_in(self, month: YearMonth, workers: [Worker]) -> List<PlainSheet> {
+  @plain.sheets.filter(it => workers.has(it.worker) and it.date.year_month() == month)
+}
+
+fn Factory.totals_of(self, sheets: [PlainSheet]) -> Totals {
+  var totals = Totals { days: 0, units: 0, pay: 0, extra: 0, waiting: 0 }
+  for sheet in sheets {
+    if sheet.stage is :waiting { totals.waiting += @plain.pay(sheet) }
+    if sheet.stage is not :accepted { continue }
+    totals.days += 1
+    totals.units += sheet.lines.sum(line => line.units)
+    totals.pay += @plain.pay(sheet)
+    totals.extra += @plain.extra(sheet)
+  }
+
+  totals
+}
+
+fn Factory.compare_earnings(self, worker: Worker, month: YearMonth) {
+  statement = @workers[worker].send(Server.earnings.statement(none, month))
+  @compare_sheets(statement.sheets, @sheets_in(month, [worker]))
+  expect statement.totals == @totals_of(@sheets_in(month, [worker]))
+}
+
+fn Factory.compare_payroll(self, month: YearMonth) {
+  payroll = @supervisors[:sue].send(Server.payroll.for_month(month))
+  expect payroll.totals == @totals_of(@sheets_in(month, Worker.all))
+  payslips = payroll.payslips.sorted_by(it => it.worker[..])
+  expect payslips.map(it => (it.worker_id, it.totals))
+    == Worker.all.map(it => (@worker_ids[it], @totals_of(@sheets_in(month, [it]))))
+}
+
+fn Factory.compare_places(self, worker: Worker) {
+  places = @workers[worker].send(Server.places.list(none))
+  for machine in Machine.all {
+    place = places.first_where(it => it.model == machine.name) else panic("it isn't retired")
+    (runs, ladder) = (@plain.runs(worker, machine, _ => true), @plain.ladders[machine])
+    counted = plain_factory.count_each_unit(runs + [Run { date: @plain.today, units: 1, ladder }])
+    next = counted[runs.size]
+    expect place.practice == next.began_at and place.days_away == next.days_away
+    expect place.units_built == runs.sum(it => it.units) and place.last_built == runs.last()?.date
+    expect place.ladder == ladder
+  }
+}
+
+fn Factory.compare_queue(self) {
+  queue = @supervisors[:sue].send(Server.review.queue())
+  for worker in Worker.all {
+    shown = queue.piles.filter(it => it.worker == worker.name).flat_map(it => it.sheets)
+    @compare_sheets(shown, @plain.waiting(worker))
+    expect queue.returned.filter(it => it.worker == worker.name).map(it => it.date)
+      == @plain.sheets
+        .filter(it => it.worker == worker and it.stage is :returned)
+        .map(it => it.date)
+  }
+}

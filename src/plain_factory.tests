@@ -1,0 +1,140 @@
+// A slow, plain factory, written from NOTES.md, for factory.tests to compare the server with. It
+// shares the server's types and none of its functions, so don't call those here.
+import time { Date }
+import ../share/ladder { Ladder, Part, Units, Yuan }
+import ../share/price { Correction, Price }
+import ./book { Stage }
+
+pub type Worker = ann | bo
+pub type Machine = k1 | k2
+
+// `price` is there once the sheet has been accepted.
+pub data PlainLine { machine: Machine, units: Units, price: Price? = none }
+
+pub data PlainSheet {
+  worker: Worker,
+  date: Date,
+  lines: List<PlainLine>,
+  stage: Stage = :waiting,
+  decided_by: Text? = none,
+}
+
+// The sheets are in work-date order.
+pub data PlainFactory { today: Date, ladders: Map<Machine, Ladder>, sheets: List<PlainSheet> = [] }
+
+pub fn PlainFactory.sheet(self, worker: Worker, date: Date) -> PlainSheet? {
+  @sheets.first_where(it => it.worker == worker and it.date == date)
+}
+
+pub fn PlainFactory.remove(edit self, worker: Worker, date: Date) {
+  @sheets.retain(it => it.worker != worker or it.date != date)
+}
+
+pub fn PlainFactory.put(edit self, take sheet: PlainSheet) {
+  @remove(sheet.worker, sheet.date)
+  @sheets.push(sheet)
+  @sheets.sort_by(it => it.date)
+}
+
+pub fn PlainFactory.waiting(self, worker: Worker) -> List<PlainSheet> {
+  @sheets.filter(it => it.worker == worker and it.stage is :waiting)
+}
+
+pub fn PlainFactory.accept(edit self, sheet: PlainSheet, by: Str) {
+  lines = sheet.lines.map(line => PlainLine { ..line, price: @price(sheet, line) })
+  @put(PlainSheet { ..sheet, lines, stage: :accepted, decided_by: Text(by) })
+}
+
+// ## Pay
+
+pub data Run { date: Date, units: Units, ladder: Ladder }
+
+// The worker's accepted days on a machine, and the waiting ones that `counts` picks.
+pub fn PlainFactory.runs(
+  self,
+  worker: Worker,
+  machine: Machine,
+  counts: fn(Date) -> Bool,
+) -> List<Run> {
+  var runs = List<Run>()
+  for sheet in @sheets {
+    line = sheet.lines.first_where(it => it.machine == machine) else continue
+    is_counted = sheet.stage is :accepted or (sheet.stage is :waiting and counts(sheet.date))
+    if sheet.worker == worker and is_counted {
+      ladder = line.price?.ladder else @ladders[machine]
+      runs.push(Run { date: sheet.date, units: line.units, ladder })
+    }
+  }
+
+  runs
+}
+
+pub fn PlainFactory.price(self, sheet: PlainSheet, line: PlainLine) -> Price? {
+  if sheet.stage is not :waiting { return line.price }
+  others = @runs(sheet.worker, line.machine, date => date < sheet.date)
+  price_among(others, Run { date: sheet.date, units: line.units, ladder: @ladders[line.machine] })
+}
+
+pub fn price_among(others: [Run], run: Run) -> Price {
+  place = others.count(other => other.date <= run.date)
+  var all = others.map(other => other)
+  all.insert(place, run)
+  (was, now) = (count_each_unit(others), count_each_unit(all))
+  var corrections = List<Correction>()
+  for i in place..others.size {
+    amount = pay_for(now[i + 1].parts) - pay_for(was[i].parts)
+    if amount != 0 { corrections.push(Correction { date: others[i].date, amount }) }
+  }
+
+  Counted { days_away, parts, .. } = now[place]
+  Price { ladder: run.ladder, days_away, parts, corrections }
+}
+
+pub data Counted { began_at: Int, days_away: Int?, parts: List<Part> }
+
+// Lists the step of every unit that has a learning rate, and goes along that one unit at a time.
+pub fn count_each_unit(runs: [Run]) -> List<Counted> {
+  var counted = List<Counted>(), built = 0
+  for i, Run { date, units, ladder } in runs {
+    var steps = List<Size>()
+    for step, learning in ladder.steps { steps.grow_by(learning.units, step) }
+    gap = if i > 0 { date.day_number() - runs[i - 1].date.day_number() } else { 0 }
+    days_away = if gap >= ladder.break_days { some(gap) } else { none }
+    if days_away is not none {
+      reached = steps.get(built) else ladder.steps.size
+      built = if reached == 0 { 0 } else { steps.find(reached - 1) else never }
+    }
+
+    var parts = List<Part>()
+    for unit in built..built + units {
+      step = steps.get(unit) else ladder.steps.size
+      if parts.last()?.step == step {
+        parts[parts.size - 1].units += 1
+      } else {
+        rate = ladder.steps.get(step)?.rate else ladder.standard_rate
+        parts.push(Part { step, units: 1, rate })
+      }
+    }
+
+    counted.push(Counted { began_at: built, days_away, parts })
+    built += units
+  }
+
+  counted
+}
+
+pub fn pay_for(parts: [Part]) -> Yuan { parts.sum(part => part.rate * part.units) }
+
+pub fn total_for(price: Price) -> Yuan {
+  pay_for(price.parts) + price.corrections.sum(correction => correction.amount)
+}
+
+pub fn PlainFactory.pay(self, sheet: PlainSheet) -> Yuan {
+  sheet.lines.filter_map(line => @price(sheet, line)).sum(total_for)
+}
+
+pub fn PlainFactory.extra(self, sheet: PlainSheet) -> Yuan {
+  standard_pay =
+    sheet.lines.filter_map(line => (try @price(sheet, line)).ladder.standard_rate * line.units)
+  @pay(sheet) - standard_pay.sum()
+}
