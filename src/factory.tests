@@ -2,7 +2,7 @@
 // that the server reports after each one.
 import time { Date, YearMonth }
 import server/scenarios { TestClient, kill, move_clock, start }
-import ../share/ladder { Ladder, ladder_of }
+import ../share/ladder { Ladder, Yuan, ladder_of }
 import ./account { signed_in }
 import ./book { PricedSheet }
 import ./earnings { Totals }
@@ -15,6 +15,7 @@ import ./sheets { Count, february, handing_in, withdrawing }
 import ./state { march }
 import ./payroll
 import ./places
+import ./orders
 
 with scenarios
 
@@ -33,6 +34,7 @@ table Supervisor | shown_name: Str {
 }
 
 type DaysAgo = Int where 0 <= it <= 8
+type DaysAhead = Int where 0 <= it <= 3
 type FewUnits = Int where 1 <= it <= 9
 type Built = one(Machine, FewUnits) | both(FewUnits, FewUnits) | both_reversed(FewUnits, FewUnits)
 
@@ -45,6 +47,7 @@ type Action =
   | accept_oldest(Worker, Supervisor)
   | send_back(u8, Supervisor)
   | set_rates(Machine, Rates, Supervisor)
+  | order(Worker, Machine, FewUnits, DaysAhead)
   | next_day
   | crash
 
@@ -64,6 +67,15 @@ test "the server agrees with a plain factory" (rounds: Rounds) {
 
     for worker in Worker.all { factory.accept_all(worker) }
     factory.compare()
+
+    // Someone who has been promoted or has left is still owed for the months that they worked.
+    admin = factory.supervisors[:admin]
+    admin.send(Server.people.set_role(factory.worker_ids[:ann], :supervisor))
+    admin.send(Server.people.set_disabled(factory.worker_ids[:bo], true))
+    for month in factory.months() {
+      owed = Worker.all.filter(it => not factory.sheets_in(month, [it]).is_empty())
+      factory.compare_payroll(month, owed)
+    }
   })
 }
 
@@ -96,9 +108,9 @@ fn open_factory() -> Factory {
 fn Factory.act(edit self, action: Action) {
   match action {
     :hand_in(worker, days_ago, built) =>
-      @hand_in(worker, @plain.today.plus_days(-days_ago) else never, built)
+      @hand_in(worker, @plain.today.plus_days(-days_ago) else never, lines_of(built))
     :put_right(pick, built) => if picked(@plain.sheets, pick) is some(sheet) {
-      @hand_in(sheet.worker, sheet.date, built)
+      @hand_in(sheet.worker, sheet.date, lines_of(built))
     }
     :withdraw(pick) => if picked(@plain.sheets, pick) is some(sheet) { @withdraw(sheet) }
     :accept(pick, by) => if @picked_waiting(pick) is some(sheet) { @accept(sheet, by) }
@@ -113,10 +125,8 @@ fn Factory.act(edit self, action: Action) {
       change_model(@supervisors[by], @model_ids[machine], model => model.ladder = rates.ladder())
       @plain.ladders[machine] = rates.ladder()
     }
-    :next_day => {
-      move_clock(24h)
-      @plain.today = @plain.today.plus_days(1) else never
-    }
+    :order(worker, machine, units, days_ahead) => @order(worker, machine, units, days_ahead)
+    :next_day => @pass_days(1)
     :crash => {
       kill()
       start([])
@@ -140,8 +150,8 @@ fn lines_of(built: Built) -> List<PlainLine> {
   }
 }
 
-fn Factory.hand_in(edit self, worker: Worker, date: Date, built: Built) {
-  (client, sheet) = (@workers[worker], PlainSheet { worker, date, lines: lines_of(built) })
+fn Factory.hand_in(edit self, worker: Worker, date: Date, lines: List<PlainLine>) {
+  (client, sheet) = (@workers[worker], PlainSheet { worker, date, lines })
   call = handing_in(client, date, sheet.lines.map(it => (@model_ids[it.machine], Int(it.units))))
   if @plain.sheet(worker, date)?.stage == some(:accepted) {
     expect client.send(call) fails e and e.kind is :forbidden
@@ -179,15 +189,65 @@ fn Factory.accept_all(edit self, worker: Worker) {
   for sheet in @plain.waiting(worker) { @accept(sheet, :sue) }
 }
 
+// Everyone signs in again, since a long run would outlast their sessions.
+fn Factory.pass_days(edit self, days: Int) {
+  if days == 0 { return }
+  move_clock(24h * days)
+  for worker in Worker.all { @workers[worker] = signed_in(worker.name) }
+  for supervisor in Supervisor.all { @supervisors[supervisor] = signed_in(supervisor.name) }
+  @plain.today = @plain.today.plus_days(days) else never
+}
+
+// Gets a quote, has the work done and accepted, and expects the worker's pay to go up by as much.
+fn Factory.order(edit self, worker: Worker, machine: Machine, units: FewUnits, days_ahead: Int) {
+  date = @plain.today.plus_days(days_ahead) else never
+  quotes = @supervisors[:sue].send(Server.orders.quotes(@model_ids[machine], units, date))
+  quote = quotes.first_where(it => it.worker == worker.name) else panic("they weren't quoted")
+  @pass_days(days_ahead)
+
+  // The order is added to any work that's already waiting for that day.
+  var lines = List<PlainLine>()
+  if @plain.sheet(worker, date) is some(sheet) {
+    if sheet.stage is :accepted { return }
+    if sheet.stage is :waiting { lines = copy sheet.lines }
+  }
+
+  already_built = lines.first_where(it => it.machine == machine)?.units else 0
+  lines.retain(it => it.machine != machine)
+  lines.push(PlainLine { machine, units: already_built + units })
+
+  before = @totals_in_all(worker)
+  @hand_in(worker, date, lines)
+  @accept_all(worker)
+  expect @totals_in_all(worker).0 == before.0 + before.1 + quote.cost
+}
+
+// What the server says that the worker has been paid, and what's waiting.
+fn Factory.totals_in_all(self, worker: Worker) -> (Yuan, Yuan) {
+  var paid: Yuan = 0, waiting: Yuan = 0
+  for month in @months() {
+    totals = @workers[worker].send(Server.earnings.statement(none, month)).totals
+    paid += totals.pay
+    waiting += totals.waiting
+  }
+
+  (paid, waiting)
+}
+
+fn Factory.months(self) -> List<YearMonth> {
+  february(1).year_month().through(@plain.today.year_month())
+}
+
 // ## Comparing
 
 fn Factory.compare(self) {
-  for month in [february(1).year_month(), march(1).year_month()] {
+  for month in @months() {
     for worker in Worker.all { @compare_earnings(worker, month) }
-    @compare_payroll(month)
+    @compare_payroll(month, Worker.all)
   }
 
   for worker in Worker.all { @compare_places(worker) }
+  for machine in Machine.all { @compare_quotes(machine) }
   @compare_queue()
 }
 
@@ -228,12 +288,12 @@ fn Factory.compare_earnings(self, worker: Worker, month: YearMonth) {
   expect statement.totals == @totals_of(@sheets_in(month, [worker]))
 }
 
-fn Factory.compare_payroll(self, month: YearMonth) {
+fn Factory.compare_payroll(self, month: YearMonth, listed: [Worker]) {
   payroll = @supervisors[:sue].send(Server.payroll.for_month(month))
   expect payroll.totals == @totals_of(@sheets_in(month, Worker.all))
   payslips = payroll.payslips.sorted_by(it => it.worker[..])
   expect payslips.map(it => (it.worker_id, it.totals))
-    == Worker.all.map(it => (@worker_ids[it], @totals_of(@sheets_in(month, [it]))))
+    == listed.map(it => (@worker_ids[it], @totals_of(@sheets_in(month, [it]))))
 }
 
 fn Factory.compare_places(self, worker: Worker) {
@@ -246,6 +306,17 @@ fn Factory.compare_places(self, worker: Worker) {
     expect place.practice == next.began_at and place.days_away == next.days_away
     expect place.units_built == runs.sum(it => it.units) and place.last_built == runs.last()?.date
     expect place.ladder == ladder
+  }
+}
+
+fn Factory.compare_quotes(self, machine: Machine) {
+  order = Run { date: @plain.today, units: 6, ladder: @plain.ladders[machine] }
+  quotes = @supervisors[:sue].send(Server.orders.quotes(@model_ids[machine], order.units, none))
+  expect quotes.size == 2 and quotes[0].cost <= quotes[1].cost
+  for worker in Worker.all {
+    quote = quotes.first_where(it => it.worker == worker.name) else panic("they weren't quoted")
+    price = plain_factory.price_among(@plain.runs(worker, machine, _ => true), order)
+    expect quote.price == price and quote.cost == plain_factory.total_for(price)
   }
 }
 
