@@ -83,7 +83,9 @@ pub fn price_among(others: [Run], run: Run) -> Price {
   var corrections = List<Correction>()
   for i in place..others.size {
     amount = pay_for(now[i + 1].parts) - pay_for(was[i].parts)
-    if amount != 0 { corrections.push(Correction { date: others[i].date, amount }) }
+    if amount != 0 {
+      corrections.push(Correction { date: others[i].date, amount })
+    }
   }
 
   Counted { days_away, parts, .. } = now[place]

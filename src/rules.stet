@@ -25,13 +25,25 @@ pub State is saved_state.Stored {
 
     is_recorded = models.all_changes(before.models, (id, old_model, new_model) => {
       old_model?.ladder == new_model?.ladder
-        or rate_changes.count_under(id) > before.rate_changes.count_under(id)
+        or rate_changes.count_under(id) == before.rate_changes.count_under(id) + 1
     })
 
     history_is_fixed = rate_changes.all_old_rows(before.rate_changes, _ => false)
     kept_history =
       tx.keeps_rule("every change of rates stays on record", is_recorded and history_is_fixed)
     proved require kept_history
+
+    records_are_true = rate_changes.all_changes(before.rate_changes, ((id, _), _, new_record) => {
+      record = new_record else return true
+      record.by == tx.user_id
+        and record.at == tx.now
+        and models.get(id)?.ladder == record.ladder
+        and before.models.get(id)?.ladder != record.ladder
+    })
+
+    kept_records =
+      tx.keeps_rule("a record of rates has the new ladder, who set it and when", records_are_true)
+    proved require kept_records
 
     is_filed_rightly = sheets.all_changes(before.sheets, ((worker_id, date), old_row, new_row) => {
       row = new_row else return true
@@ -65,6 +77,14 @@ pub State is saved_state.Stored {
     )
     proved require kept_authors
 
+    signed_truly = sheets.all_changes(before.sheets, (_, old_row, new_row) => {
+      earlier_return = if old_row is some(row) { inside(row).last_return } else { none }
+      is_signed_truly(inside(new_row else return true), earlier_return, tx.user_id, tx.now)
+    })
+
+    kept_signatures = tx.keeps_rule("a decision says who made it, and when", signed_truly)
+    proved require kept_signatures
+
     models_exist = sheets.all_new_values(
       before.sheets,
       row => inside(row).lines,
@@ -97,4 +117,14 @@ fn is_decision(old_row: Private<Sheet>?, new_row: Private<Sheet>?) -> Bool {
     and now.status is not :waiting
     and now.lines == was.lines
     and now.note == was.note
+}
+
+// A return is signed anew. Any other change has to leave the last one as it was, so a worker can't
+// make one up or wipe one out.
+fn is_signed_truly(sheet: Sheet, earlier_return: Return?, user_id: Str, now: Moment) -> Bool {
+  match sheet.status {
+    :waiting => sheet.last_return == earlier_return
+    :returned => sheet.last_return is some(it) and it.by == user_id and it.at == now
+    :accepted(it) => sheet.last_return == earlier_return and it.by == user_id and it.at == now
+  }
 }

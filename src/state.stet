@@ -12,7 +12,7 @@ import ../share/calendar
 import ../share/ladder { Ladder }
 import ./book { Book }
 import ./roles { Role }
-import ./sheet { Sheet }
+import ./sheet { Return, Sheet }
 
 // A form shows the message that follows each `where`.
 pub type UserName = Text

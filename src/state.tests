@@ -4,23 +4,27 @@ import ../share/ladder { Part, Units, ladder_of, usual_ladder }
 import ../share/price { Price }
 import ./sheet { Acceptance, Line }
 
-// Returns whether the rules let `user_id` make this edit. Sue is the only supervisor.
-fn is_allowed(user_id: Str, make_edit: fn(edit State)) -> Bool {
+// Returns the first rule that `user_id` would break by this edit. Tests name the rule that they
+// expect, since another could otherwise hide its loss. Sue is the only supervisor.
+fn broken_by(user_id: Str, make_edit: fn(edit State)) -> Text? {
   role: Role = if user_id == "sue" { :supervisor } else { :assembler }
   before = sample_state()
-  var after = copy before, tx = saved_state.fake_tx(user_id, march(5).start_of_day(), role.rank())
+  var after = copy before, tx = saved_state.fake_tx(user_id, now(), role.rank())
   make_edit(edit after)
   saved_state.run_rules(before, after, edit tx)
-  tx.broken_rule is none
+  tx.broken_rule.map(it => Text(it.text()))
 }
 
-// Ann has an accepted sheet for 1 March, and waiting ones for the 2nd and 4th. Today is the 5th.
+fn now() -> Moment { march(5).start_of_day() }
+
+// Ann has an accepted sheet for 1 March, and waiting ones for the 2nd and 4th. The 4th's was
+// returned once. Today is the 5th.
 fn sample_state() -> State {
   var sample = State {}
   set_ladder(edit sample, "k1", usual_ladder())
   put_sheet(edit sample, 1, accepted(sheet_of(5), top_price(5)))
   put_sheet(edit sample, 2, sheet_of(3))
-  put_sheet(edit sample, 4, sheet_of(1))
+  put_sheet(edit sample, 4, handed_in_again())
   sample
 }
 
@@ -28,7 +32,10 @@ fn flat_ladder() -> Ladder { ladder_of([(1, 11)], 10) }
 
 fn set_ladder(edit current: State, id: Str, ladder: Ladder) {
   current.models.put(id, Model { name: id, ladder })
-  change = RateChange { ladder, by: "sue", at: Moment.epoch() }
+  record(edit current, id, RateChange { ladder, by: "sue", at: now() })
+}
+
+fn record(edit current: State, id: Str, change: RateChange) {
   current.rate_changes.insert((id, "{current.rate_changes.size()}"), change)
 }
 
@@ -46,11 +53,16 @@ fn top_price(units: Units) -> Price {
   }
 }
 
-fn accepted(sheet: Sheet, price: Price) -> Sheet {
-  Sheet {
-    ..sheet,
-    status: :accepted(Acceptance { prices: [price], by: "sue", at: Moment.epoch() }),
-  }
+fn accepted(sheet: Sheet, price: Price, by: Str = "sue", at: Moment = now()) -> Sheet {
+  Sheet { ..sheet, status: :accepted(Acceptance { prices: [price], by, at }) }
+}
+
+fn returned(sheet: Sheet, by: Str = "sue", at: Moment = now()) -> Sheet {
+  Sheet { ..sheet, status: :returned, last_return: Return { reason: "Count again.", by, at } }
+}
+
+fn handed_in_again() -> Sheet {
+  Sheet { ..returned(sheet_of(1), at: now() - 1h), status: :waiting }
 }
 
 fn put_sheet(edit current: State, day: Int, sheet: Sheet) {
@@ -58,78 +70,138 @@ fn put_sheet(edit current: State, day: Int, sheet: Sheet) {
 }
 
 test "only a supervisor can set someone else's name" {
-  expect is_allowed(each("ann", "sue"), current => current.names.put("ann", "Ann"))
-  expect not is_allowed("bo", current => current.names.put("ann", "Ann"))
+  expect broken_by(each("ann", "sue"), current => current.names.put("ann", "Ann")) is none
+  expect broken_by("bo", current => current.names.put("ann", "Ann"))
+    == "only a supervisor can set someone else's name"
 }
 
 test "only a supervisor changes a model" {
   id = each("k1", "k2")
-  expect is_allowed("sue", current => set_ladder(edit current, id, flat_ladder()))
-  expect not is_allowed("ann", current => set_ladder(edit current, id, flat_ladder()))
+  expect broken_by("sue", current => set_ladder(edit current, id, flat_ladder())) is none
+  expect broken_by("ann", current => set_ladder(edit current, id, flat_ladder()))
+    == "only a supervisor changes a model"
 }
 
 test "a model is never deleted" {
-  expect not is_allowed("sue", current => {
+  broken = broken_by("sue", current => {
     set_ladder(edit current, "k1", flat_ladder())
     current.models.remove("k1")
   })
+
+  expect broken == "a model is never deleted"
 }
 
 test "every change of rates stays on record" {
+  rule = "every change of rates stays on record"
   unrecorded = Model { name: "k1", ladder: flat_ladder() }
-  expect not is_allowed("sue", current => current.models.put("k1", unrecorded))
-  expect not is_allowed("sue", current => current.rate_changes.remove(("k1", "0")))
+  expect broken_by("sue", current => current.models.put("k1", unrecorded)) == rule
+  expect broken_by("sue", current => current.rate_changes.remove(("k1", "0"))) == rule
+
+  recorded_twice = broken_by("sue", current => {
+    for _ in 0..2 { set_ladder(edit current, "k1", flat_ladder()) }
+  })
+
+  expect recorded_twice == rule
+}
+
+test "a record of rates has the new ladder, who set it and when" {
+  rule = "a record of rates has the new ladder, who set it and when"
+  truthful = RateChange { ladder: flat_ladder(), by: "sue", at: now() }
+  untrue = each(
+    RateChange { ..truthful, ladder: usual_ladder() },
+    RateChange { ..truthful, by: "bo" },
+    RateChange { ..truthful, at: now() - 1s },
+  )
+
+  broken = broken_by("sue", current => {
+    current.models.put("k1", Model { name: "k1", ladder: flat_ladder() })
+    record(edit current, "k1", untrue)
+  })
+
+  expect broken == rule
+
+  // Nor is there a record of a change that wasn't made.
+  expect broken_by("sue", current => record(edit current, each("k1", "k9"), truthful)) == rule
+  expect broken_by("sue", current => set_ladder(edit current, "k1", usual_ladder())) == rule
 }
 
 test "a sheet is in its worker's name, for a day that has come" {
-  expect is_allowed("ann", current => put_sheet(edit current, 5, sheet_of(1)))
-  expect not is_allowed("ann", current => put_sheet(edit current, 6, sheet_of(1)))
-  expect not is_allowed(
-    "ann",
-    current => current.sheets.put(("ann", march(5)), Private("bo", sheet_of(1))),
-  )
+  rule = "a sheet is in its worker's name, for a day that has come"
+  expect broken_by("ann", current => put_sheet(edit current, 5, sheet_of(1))) is none
+  expect broken_by("ann", current => put_sheet(edit current, 6, sheet_of(1))) == rule
+  misfiled = Private("bo", sheet_of(1))
+  expect broken_by("ann", current => current.sheets.put(("ann", march(5)), misfiled)) == rule
 }
 
 test "an accepted sheet never changes" {
-  user_id = each("ann", "sue")
-  expect not is_allowed(user_id, current => current.sheets.remove(("ann", march(1))))
-  expect not is_allowed(user_id, current => put_sheet(edit current, 1, sheet_of(5)))
-  expect not is_allowed(
-    user_id,
-    current => put_sheet(edit current, 1, accepted(sheet_of(5), top_price(4))),
-  )
+  (rule, user_id) = ("an accepted sheet never changes", each("ann", "sue"))
+  expect broken_by(user_id, current => current.sheets.remove(("ann", march(1)))) == rule
+  changed = each(sheet_of(5), accepted(sheet_of(5), top_price(4)))
+  expect broken_by(user_id, current => put_sheet(edit current, 1, changed)) == rule
 }
 
+const authors_rule = "only its worker writes a sheet, and only a supervisor decides on it"
+
 test "only a supervisor decides on a sheet, and never its own worker" {
-  decided = each(accepted(sheet_of(3), top_price(3)), Sheet { ..sheet_of(3), status: :returned })
-  expect is_allowed("sue", current => put_sheet(edit current, 2, decided))
-  expect not is_allowed(each("ann", "bo"), current => put_sheet(edit current, 2, decided))
+  user_id = each("ann", "bo", "sue")
+  decided =
+    each(accepted(sheet_of(3), top_price(3), by: user_id), returned(sheet_of(3), by: user_id))
+  broken = broken_by(user_id, current => put_sheet(edit current, 2, decided))
+  match user_id {
+    "ann" => expect broken == "nobody accepts or returns their own sheet"
+    "bo" => expect broken == authors_rule
+    else => expect broken is none
+  }
 }
 
 test "only its worker writes a sheet" {
   user_id = each("ann", "bo", "sue")
-  expect is_allowed(user_id, current => put_sheet(edit current, each(2, 3), sheet_of(9)))
-    == (user_id == "ann")
-  expect is_allowed(user_id, current => current.sheets.remove(("ann", march(2))))
-    == (user_id == "ann")
-  expect not is_allowed(
-    user_id,
-    current => put_sheet(edit current, 2, accepted(sheet_of(2), top_price(2))),
+  expected: Text? = if user_id == "ann" { none } else { authors_rule }
+  expect broken_by(user_id, current => put_sheet(edit current, each(2, 3), sheet_of(9))) == expected
+  expect broken_by(user_id, current => current.sheets.remove(("ann", march(2)))) == expected
+
+  rewritten = each(
+    accepted(sheet_of(2), top_price(2)),
+    accepted(Sheet { ..sheet_of(3), note: "I agree." }, top_price(3)),
   )
+
+  expect broken_by(user_id, current => put_sheet(edit current, 2, rewritten))
+    == (expected else "nobody accepts or returns their own sheet")
+}
+
+const signing_rule = "a decision says who made it, and when"
+
+test "a decision can't be in someone else's name, or for another time" {
+  decided = each(
+    accepted(sheet_of(3), top_price(3), by: "admin"),
+    accepted(sheet_of(3), top_price(3), at: now() - 1s),
+    accepted(returned(sheet_of(3), by: "admin"), top_price(3)),
+    returned(sheet_of(3), by: "admin"),
+    returned(sheet_of(3), at: now() - 1s),
+    Sheet { ..sheet_of(3), status: :returned },
+  )
+
+  expect broken_by("sue", current => put_sheet(edit current, 2, decided)) == signing_rule
+}
+
+test "a worker can't make up a return, or rub one out" {
+  expect broken_by("ann", current => put_sheet(edit current, each(2, 3), handed_in_again()))
+    == signing_rule
+  expect broken_by("ann", current => put_sheet(edit current, 4, sheet_of(1))) == signing_rule
+  put_right = Sheet { ..handed_in_again(), lines: sheet_of(2).lines }
+  expect broken_by("ann", current => put_sheet(edit current, 4, put_right)) is none
 }
 
 test "a sheet's models exist" {
   unknown = Sheet { lines: [Line { model_id: "k9", units: 1 }] }
-  expect not is_allowed("ann", current => put_sheet(edit current, 3, unknown))
+  expect broken_by("ann", current => put_sheet(edit current, 3, unknown))
+    == "a sheet's models exist"
 }
 
 test "sheets are accepted oldest first, at what their ladders pay" {
-  expect not is_allowed(
-    "sue",
-    current => put_sheet(edit current, 2, accepted(sheet_of(3), top_price(4))),
-  )
-  expect not is_allowed(
-    "sue",
-    current => put_sheet(edit current, 4, accepted(sheet_of(1), top_price(1))),
-  )
+  rule = "sheets are accepted oldest first, at what their ladders pay"
+  mispriced = accepted(sheet_of(3), top_price(4))
+  expect broken_by("sue", current => put_sheet(edit current, 2, mispriced)) == rule
+  out_of_turn = accepted(handed_in_again(), top_price(1))
+  expect broken_by("sue", current => put_sheet(edit current, 4, out_of_turn)) == rule
 }
