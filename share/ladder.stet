@@ -44,6 +44,15 @@ pub fn Ladder.start_of(self, step: Size) -> Int {
   @steps[..step].sum(passed => passed.units)
 }
 
+// The other claims go by `start_of`, so this says what it has to be.
+pub proof fn each_step_is_as_long_as_it_says(ladder: Ladder) {
+  claim ladder.start_of(0) == 0
+  claim every i, step in ladder.steps { ladder.start_of(i + 1) == ladder.start_of(i) + step.units }
+
+  // Counting no further than `full_practice` never keeps anyone on a learning step.
+  claim ladder.start_of(ladder.steps.size) <= full_practice
+}
+
 pub fn Ladder.rate_of(self, step: Size) -> Rate { @steps.get(step)?.rate else @standard_rate }
 
 // The step that the next unit is on.

@@ -26,7 +26,15 @@ pub data Price {
 
 pub fn Price.units(self) -> Int { @parts.sum(part => part.units) }
 
-pub fn Price.pay(self) -> Yuan { pay_of(@parts) + total_of(@corrections) }
+pub fn Price.pay(self) -> Yuan {
+  claim result.units == @fen()
+
+  pay_of(@parts) + total_of(@corrections)
+}
+
+pub spec fn Price.fen(self) -> Int {
+  @parts.sum(part => part.rate.units * part.units) + fen_in(@corrections)
+}
 
 // How much of the pay is help with learning.
 pub fn Price.extra(self) -> Yuan { @pay() - @ladder.standard_rate * @units() }

@@ -11,6 +11,9 @@ pub data Standing { practice: Practice = 0, last_built: Date? = none }
 
 // How long the worker will have been away by `date`, if that's long enough to move them back.
 pub fn Standing.long_break(self, date: Date, ladder: Ladder) -> Int? {
+  spec gap = date.day_number() - (@last_built else date).day_number()
+  claim result == if gap >= ladder.break_days { some(gap) } else { none }
+
   days_away = time.days_between(try @last_built, date)
   if days_away >= ladder.break_days { days_away } else { none }
 }
@@ -34,28 +37,43 @@ fn Standing.pay_for(self, work: Work) -> Yuan {
 }
 
 fn Standing.after(self, work: Work) -> Standing {
+  // Every unit counts as practice, until there's more than any ladder has room for.
+  claim result.practice == min(@practice_on(work.date, work.ladder) + work.units, full_practice)
+  claim result.last_built == work.date
+
   practice = @practice_on(work.date, work.ladder) + work.units
   Standing { practice: min(practice, full_practice), last_built: work.date }
 }
 
-pub type History { days: List<Work> = [] }
+pub type History { pub readonly days: List<Work> = [] }
   claim every i in 1..@days.size { @days[i - 1].date <= @days[i].date }
 
 pub fn History.new() -> History { History {} }
 
 // Where the worker stands after the last of these days.
-pub fn History.standing(self) -> Standing { climb(@days) }
+pub fn History.standing(self) -> Standing {
+  claim result == reached(Standing {}, @days)
+
+  climb(@days)
+}
 
 pub fn History.days_worked(self) -> Int { @days.size }
 pub fn History.units_built(self) -> Int { @days.sum(day => day.units) }
 
 // Puts a day that already has its price among the others.
-pub fn History.remember(edit self, take work: Work) { @days.insert(@place_of(work.date), work) }
+pub fn History.remember(edit self, take work: Work) {
+  claim @days == up_to(old @days, work.date) + [work] + later_than(old @days, work.date)
+
+  @days.insert(@place_of(work.date), work)
+}
 
 // Puts a new day among the others, and returns its price.
 pub fn History.add(edit self, work: Work) -> Price {
+  claim is_price_of(result, work, old @days)
+  claim @days == up_to(old @days, work.date) + [work] + later_than(old @days, work.date)
+
   // In whatever order the days come, their prices add up to what they'd earn in work-date order.
-  claim earned(Standing {}, @days) == earned(Standing {}, old @days) + result.pay().units
+  claim earned(Standing {}, @days) == earned(Standing {}, old @days) + result.fen()
   claim is_permutation(@days, old @days + [work])
   claim result.units() == work.units
 
@@ -82,7 +100,11 @@ pub fn History.add(edit self, work: Work) -> Price {
 
 // Most days come after all the others, so this looks from the end.
 fn History.place_of(self, date: Date) -> Size {
+  claim result <= @days.size
+  claim @days[..result] == up_to(@days, date) and @days[result..] == later_than(@days, date)
+
   last_before = @days.find_last_where(day => day.date <= date) else return 0
+  proof divides_at(@days, last_before + 1, date)
   last_before + 1
 }
 
@@ -103,11 +125,14 @@ fn climb(days: [Work]) -> Standing {
 fn corrections(later: [Work], was: Standing, now: Standing) -> List<Correction> {
   claim fen_in(result) == earned(now, later) - earned(was, later)
   claim result.size <= later.size
+  claim in_fen(result) == differences(later, was, now)
 
   var found = List<Correction>(), without = was, with_late_day = now
   for done, work in later {
     invariant fen_in(found) + earned(with_late_day, later[done..]) - earned(without, later[done..])
       == earned(now, later) - earned(was, later)
+    invariant in_fen(found) + differences(later[done..], without, with_late_day)
+      == differences(later, was, now)
 
     amount = with_late_day.pay_for(work) - without.pay_for(work)
     if amount != 0 { found.push(Correction { date: work.date, amount }) }
@@ -119,6 +144,33 @@ fn corrections(later: [Work], was: Standing, now: Standing) -> List<Correction> 
 }
 
 // ## What the claims mean by work-date order
+
+// A day's own units go on from the days before it. Each later day whose pay that changes has one
+// correction, for just that amount.
+pub spec fn is_price_of(price: Price, work: Work, others: [Work]) -> Bool {
+  start = reached(Standing {}, up_to(others, work.date))
+  price.ladder == work.ladder
+    and price.days_away == start.long_break(work.date, work.ladder)
+    and price.parts == work.ladder.split(start.practice_on(work.date, work.ladder), work.units)
+    and in_fen(price.corrections)
+      == differences(later_than(others, work.date), start, start.after(work))
+}
+
+pub spec fn up_to(days: [Work], date: Date) -> [Work] { days.filter(day => day.date <= date) }
+pub spec fn later_than(days: [Work], date: Date) -> [Work] { days.filter(day => day.date > date) }
+
+spec data Difference { date: Date, fen: Int }
+
+spec fn in_fen(corrections: [Correction]) -> [Difference] {
+  corrections.map(it => Difference { date: it.date, fen: it.amount.units })
+}
+
+spec fn differences(days: [Work], was: Standing, now: Standing) -> [Difference] {
+  first = days.first() else return []
+  fen = due(now, first) - due(was, first)
+  rest = differences(days[1..], was.after(first), now.after(first))
+  if fen == 0 { rest } else { [Difference { date: first.date, fen }] + rest }
+}
 
 // What one day earns, in fen.
 spec fn due(start: Standing, work: Work) -> Int {
@@ -142,4 +194,12 @@ proof fn earned_in_two(start: Standing, days: [Work], place: Int) {
     == earned(start, days[..place]) + earned(reached(start, days[..place]), days[place..])
 
   if place > 0 { earned_in_two(start.after(days[0]), days[1..], place - 1) }
+}
+
+proof fn divides_at(days: [Work], place: Int, date: Date) {
+  require 0 <= place <= days.size
+  require every i, day in days { (day.date <= date) == (i < place) }
+  claim days[..place] == up_to(days, date) and days[place..] == later_than(days, date)
+
+  if place > 0 { divides_at(days[1..], place - 1, date) }
 }

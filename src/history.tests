@@ -46,6 +46,22 @@ test "a late day takes the first units, and carries what that does to later days
   expect late.pay() == 96
 }
 
+test "each later day whose pay changes has its own correction, and no other day has" {
+  var history = History()
+  for (number, units) in [(2, 9), (3, 10), (4, 10), (5, 10)] {
+    _ = build(edit history, number, units)
+  }
+
+  // They ended on units 9, 19, 29 and 39, and now end on 12, 22, 32 and 42.
+  expect build(edit history, 1, 3).corrections == [
+    Correction { date: day(2), amount: -12 },
+    Correction { date: day(3), amount: -6 },
+    Correction { date: day(4), amount: -11 },
+    Correction { date: day(5), amount: -5.50 },
+  ]
+  expect build(edit history, 0, 1).corrections.map(it => it.date) == [day(2), day(4)]
+}
+
 test "a late day's corrections use the rates that the later days were accepted at" {
   var history = History()
   _ = build(edit history, 2, 12)
