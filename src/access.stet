@@ -8,7 +8,7 @@ import server/private_rows { Private }
 import ./book { Book }
 import ./roles { Role }
 import ./sheet { Sheet }
-import ./state { State }
+import ./state { SheetRow, State }
 
 pub fn is_supervisor(user: User) -> Bool { user.role >= Role.supervisor.rank() }
 
@@ -34,13 +34,17 @@ pub fn own_sheet(db: State, user: User, date: Date) -> Sheet? {
 // In work-date order.
 pub fn sheets_of(db: State, user: User, worker_id: Str) -> Map<Date, Sheet> {
   check_may_see(user, worker_id)
+  open_all(user, db.rows_of(worker_id))
+}
+
+fn open_all(user: User, rows: [SheetRow]) -> Map<Date, Sheet> {
   var sheets = Map<Date, Sheet>()
-  for row in db.sheets.all().under(worker_id) { sheets[row.key().1] = open(user, row.value()) }
+  for ((_, date), stored) in rows { sheets[date] = open(user, stored) }
   sheets
 }
 
 pub fn book_of(db: State, user: User, worker_id: Str) -> Book {
-  Book(db, sheets_of(db, user, worker_id))
+  Book(db.directory(), sheets_of(db, user, worker_id))
 }
 
 // An assembler who has been promoted may still put right a sheet from before.

@@ -50,6 +50,29 @@ test "an assembler can't tell whether another has handed in work, or been paid" 
   })
 }
 
+// A new export fails this, until it's listed here and has its proof in privacy.stet.
+test "each export that shows an assembler the saved data has a proof of privacy" with scenarios {
+  play(() => {
+    others = files_for_staff + ["/_calls/reset/*"]
+    exports = scenarios.served_routes().filter_map(((_, path)) => {
+      if others.any(it => path.starts_with(it.replace("*", ""))) { return none }
+      Text(try path.strip_prefix("/_calls/"))
+    })
+
+    // These are the library's work, and aren't given the sheets.
+    left_out = ["account/change_password", "account/sign_in", "live", "session", "sign_out"]
+    expect exports.filter(it => not left_out.has(it)).sorted() == [
+      "account/me", "earnings/statement", "places/list", "sheets/day", "sheets/estimate",
+      "sheets/hand_in", "sheets/withdraw",
+    ]
+  })
+}
+
+const files_for_staff: List<Text> = [
+  "/_calls/people/*", "/_calls/models/*", "/_calls/orders/*", "/_calls/payroll/*",
+  "/_calls/review/*",
+]
+
 // List what a lower role may use after `except`, so that a route that's added later is refused too.
 const only_for_admins = """
   /_calls/people/* except /_calls/people/list /_calls/people/invite /_calls/people/withdraw
@@ -82,10 +105,7 @@ fn set_up_users(name: Str) -> Customer {
   Customer {
     people: [user],
     staff: [copy admin, copy clerk],  // They may see every user's data.
-    staff_only: [
-      "/_calls/people/*", "/_calls/models/*", "/_calls/orders/*", "/_calls/payroll/*",
-      "/_calls/review/*",
-    ],
+    staff_only: files_for_staff,
     refused: [(signed_out, "/_calls/account/me"), (clerk, only_for_admins)],
     leavers: [(leaver, admin.new_call(Server.people.set_disabled(leaver_id, true)))],
   }

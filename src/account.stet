@@ -6,7 +6,7 @@ import ./state { database, State }
 
 pub type UserName = state.UserName
 
-pub fn name_of(db: State, user_id: Str) -> Text { db.names.get(user_id) else "" }
+pub fn name_of(db: State, user_id: Str) -> Text { db.directory().name_of(user_id) }
 
 pub data Me { name: Text, is_supervisor: Bool, is_admin: Bool }
 

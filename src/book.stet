@@ -2,10 +2,9 @@
 import time { Date, YearMonth }
 import ../share/ladder { Yuan }
 import ../share/price { Price }
-import ./account
 import ./history { History, Work }
 import ./sheet { Line, Sheet }
-import ./state { State }
+import ./state { Directory }
 
 pub type Stage = waiting | returned | accepted
 
@@ -34,7 +33,7 @@ pub type Book {
 }
 
 // Each waiting sheet is priced as it will be if they're accepted oldest first at today's rates.
-pub fn Book.new(db: State, take sheets: Map<Date, Sheet>) -> Book {
+pub fn Book.new(directory: Directory, take sheets: Map<Date, Sheet>) -> Book {
   var histories = Map<Text, History>(), estimates = Map<Date, List<Price>>()
   for date, saved in sheets {
     :accepted(acceptance) = saved.status else continue
@@ -46,7 +45,7 @@ pub fn Book.new(db: State, take sheets: Map<Date, Sheet>) -> Book {
 
   for date in waiting_in(sheets) {
     for line in sheets[date].lines {
-      work = Work { date, units: line.units, ladder: db.model(line.model_id).ladder }
+      work = Work { date, units: line.units, ladder: directory.model(line.model_id).ladder }
       price = histories.get_or_insert(line.model_id, History()).add(work)
       estimates.get_or_insert(date, []).push(price)
     }
@@ -71,12 +70,17 @@ pub fn Book.prices(self, date: Date) -> List<Price> {
   @estimates.get(date) else []
 }
 
-pub fn Book.priced(self, db: State, date: Date) -> PricedSheet? {
+pub fn Book.priced(self, directory: Directory, date: Date) -> PricedSheet? {
   saved = try @sheets.get(date)
   prices = @prices(date)
   var lines = List<PricedLine>()
   for i, Line { model_id, units } in saved.lines {
-    lines.push(PricedLine { model_id, model: db.model(model_id).name, units, price: prices.get(i) })
+    lines.push(PricedLine {
+      model_id,
+      model: directory.model(model_id).name,
+      units,
+      price: prices.get(i),
+    })
   }
 
   PricedSheet {
@@ -88,12 +92,12 @@ pub fn Book.priced(self, db: State, date: Date) -> PricedSheet? {
     extra: prices.sum(price => price.extra()),
     note: saved.note,
     returned_for: saved.last_return?.reason,
-    decision: decision_on(db, saved),
+    decision: decision_on(directory, saved),
   }
 }
 
-pub fn Book.month(self, db: State, month: YearMonth) -> List<PricedSheet> {
-  month.first_day().through(month.last_day()).filter_map(date => @priced(db, date))
+pub fn Book.month(self, directory: Directory, month: YearMonth) -> List<PricedSheet> {
+  month.first_day().through(month.last_day()).filter_map(date => @priced(directory, date))
 }
 
 pub fn stage_of(saved: Sheet) -> Stage {
@@ -104,10 +108,10 @@ pub fn stage_of(saved: Sheet) -> Stage {
   }
 }
 
-fn decision_on(db: State, saved: Sheet) -> Decision? {
+fn decision_on(directory: Directory, saved: Sheet) -> Decision? {
   match saved.status {
     :waiting => none
-    :returned => saved.last_return.map(it => Decision { by: account.name_of(db, it.by), at: it.at })
-    :accepted(it) => Decision { by: account.name_of(db, it.by), at: it.at }
+    :returned => saved.last_return.map(it => Decision { by: directory.name_of(it.by), at: it.at })
+    :accepted(it) => Decision { by: directory.name_of(it.by), at: it.at }
   }
 }

@@ -40,7 +40,7 @@ export query statement(
 ) -> Statement {
   id = worker_id else user.id
   chosen = month else today(now).year_month()
-  sheets = access.book_of(db, user, id).month(db, chosen)
+  sheets = access.book_of(db, user, id).month(db.directory(), chosen)
   worker = db.names.get(id) else fail calls.not_found("There's no such person.")
   Statement { worker, month: chosen, today: today(now), totals: Totals(sheets), sheets }
 }

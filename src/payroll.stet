@@ -23,7 +23,7 @@ export query for_month(staff: Staff, request: Request, now: Now, month: YearMont
   database.read(request, db => {
     var payslips = List<Payslip>(), all_sheets = List<PricedSheet>()
     for (worker_id, worker) in db.names.all().to_list() {
-      sheets = access.book_of(db, User.of_staff(staff), worker_id).month(db, chosen)
+      sheets = access.book_of(db, User.of_staff(staff), worker_id).month(db.directory(), chosen)
       if sheets.is_empty() and not assemblers.has(worker_id) { continue }
       payslips.push(Payslip { worker_id, worker, totals: Totals(sheets) })
       all_sheets.append(sheets)

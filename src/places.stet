@@ -4,7 +4,8 @@ import server/backend { Now, User }
 import ../share/calendar { today }
 import ../share/ladder { Ladder, Practice }
 import ./access
-import ./state { State }
+import ./book { Book }
+import ./state { Directory, State }
 
 pub data Place {
   key model_id: Text,
@@ -18,9 +19,12 @@ pub data Place {
 
 // With no `worker_id`, these are the user's own. The model that they built last comes first.
 export query list(user: User, db: State, now: Now, worker_id: Text?) -> List<Place> {
-  book = access.book_of(db, user, worker_id else user.id)
+  places_in(access.book_of(db, user, worker_id else user.id), db.directory(), today(now))
+}
+
+fn places_in(book: Book, directory: Directory, date: Date) -> List<Place> {
   var places = List<Place>()
-  for (model_id, model) in db.models.all_by(it => it.name).to_list() {
+  for (model_id, model) in directory.models.all_by(it => it.name).to_list() {
     if model.is_retired { continue }
     history = book.history(model_id)
     standing = history.standing()
@@ -28,10 +32,10 @@ export query list(user: User, db: State, now: Now, worker_id: Text?) -> List<Pla
       model_id,
       model: model.name,
       ladder: model.ladder,
-      practice: standing.practice_on(today(now), model.ladder),
+      practice: standing.practice_on(date, model.ladder),
       units_built: history.units_built(),
       last_built: standing.last_built,
-      days_away: standing.long_break(today(now), model.ladder),
+      days_away: standing.long_break(date, model.ladder),
     })
   }
 

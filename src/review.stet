@@ -25,7 +25,7 @@ export query queue(staff: Staff, db: State) -> Queue {
     piles.push(Pile {
       worker_id,
       worker: account.name_of(db, worker_id),
-      sheets: book.waiting_dates().filter_map(date => book.priced(db, date)),
+      sheets: book.waiting_dates().filter_map(date => book.priced(db.directory(), date)),
       may_decide: access.may_decide(user.id, worker_id),
     })
   }
@@ -113,6 +113,6 @@ fn open_to_decide(
   }
 
   book = access.book_of(db, User.of_staff(staff), worker_id)
-  seen.check_unchanged(book.priced(db, seen.value.date) else never)
+  seen.check_unchanged(book.priced(db.directory(), seen.value.date) else never)
   (book, saved)
 }

@@ -106,8 +106,7 @@ pub State is saved_state.Stored {
 fn inside(row: Private<Sheet>) -> Sheet { row.read(private_rows.read_as(row.owner)) else never }
 
 fn book_for_rules(db: State, worker_id: Str) -> Book {
-  rows = db.sheets.all().under(worker_id).to_list()
-  Book(db, Map.of(rows, (((_, date), row)) => (date, inside(row))))
+  Book(db.directory(), Map.of(db.rows_of(worker_id), (((_, date), row)) => (date, inside(row))))
 }
 
 // Whether a waiting sheet was accepted or returned, with what its worker wrote left alone.

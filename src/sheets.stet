@@ -8,7 +8,7 @@ import ../share/ladder { Units }
 import ./access
 import ./book { Book, PricedSheet, Stage, stage_of }
 import ./sheet { Line, Lines, Note, Sheet }
-import ./state { State }
+import ./state { Directory, State }
 
 pub type Built = Int where 0 <= it <= 9_999, "Enter a whole number from 0 to 9,999."
 
@@ -34,18 +34,21 @@ pub data Day {
 export query day(user: User, db: State, now: Now, date: Date?) -> Day {
   chosen = date else today(now)
   access.check_may_hand_in(db, user, chosen)
-  sheets = access.sheets_of(db, user, user.id)
-  saved = sheets.get(chosen)
-  week = (today(now).plus_days(-6) else never).through(today(now))
+  day_in(db.directory(), access.sheets_of(db, user, user.id), chosen, today(now))
+}
+
+fn day_in(directory: Directory, sheets: Map<Date, Sheet>, date: Date, current_date: Date) -> Day {
+  saved = sheets.get(date)
+  week = (current_date.plus_days(-6) else never).through(current_date)
   Day {
-    date: chosen,
-    today: today(now),
-    sheet: Book(db, sheets).priced(db, chosen),
-    entry: entry_for(db, saved),
-    model_names: on_offer(db, saved),
-    closed_because: why_closed(saved, chosen, today(now)),
+    date,
+    today: current_date,
+    sheet: Book(directory, sheets).priced(directory, date),
+    entry: entry_for(directory, saved),
+    model_names: on_offer(directory, saved),
+    closed_because: why_closed(saved, date, current_date),
     week: week.map(recent => RecentDay { date: recent, stage: sheets.get(recent).map(stage_of) }),
-    to_put_right: sheets.filter((other, it) => other != chosen and it.status is :returned).keys(),
+    to_put_right: sheets.filter((other, it) => other != date and it.status is :returned).keys(),
   }
 }
 
@@ -53,10 +56,10 @@ export query day(user: User, db: State, now: Now, date: Date?) -> Day {
 export query estimate(user: User, db: State, date: Date, counts: List<Count>) -> PricedSheet? {
   var sheets = access.sheets_of(db, user, user.id)
   sheets[date] = Sheet {
-    lines: try lines_of(counts, on_offer(db, access.own_sheet(db, user, date))),
+    lines: try lines_of(counts, on_offer(db.directory(), access.own_sheet(db, user, date))),
   }
 
-  Book(db, sheets).priced(db, date)
+  Book(db.directory(), sheets).priced(db.directory(), date)
 }
 
 export mutation hand_in(
@@ -70,18 +73,22 @@ export mutation hand_in(
   saved = access.own_sheet(db, user, date)
   if why_closed(saved, date, today(tx.now)) is some(reason) { fail calls.forbidden(reason) }
 
-  typed = change.over(entry_for(db, saved))
-  lines = lines_of(typed.counts, on_offer(db, saved))
-    else fail calls.invalid("Enter how many you built of at least one model.")
-  handed_in = Sheet { lines, note: typed.note, last_return: saved?.last_return }
+  handed_in = sheet_from(db.directory(), saved, change)
   db.sheets.put((tx.user_id, date), Private(tx.user_id, handed_in))
-  entry_for(db, handed_in)
+  entry_for(db.directory(), handed_in)
+}
+
+fn sheet_from(directory: Directory, saved: Sheet?, change: Edit<Entry>) -> Sheet {
+  typed = change.over(entry_for(directory, saved))
+  lines = lines_of(typed.counts, on_offer(directory, saved))
+    else fail calls.invalid("Enter how many you built of at least one model.")
+  Sheet { lines, note: typed.note, last_return: saved?.last_return }
 }
 
 export mutation withdraw(user: User, edit db: State, edit tx: Tx, date: Date, seen: Seen<Entry>) {
   saved = access.own_sheet(db, user, date) else return
   if saved.status is :accepted(_) { fail calls.forbidden(already_accepted) }
-  seen.check_unchanged(entry_for(db, saved))
+  seen.check_unchanged(entry_for(db.directory(), saved))
   db.sheets.remove((tx.user_id, date))
 }
 
@@ -99,9 +106,9 @@ fn why_closed(saved: Sheet?, date: Date, current_date: Date) -> Str? {
 }
 
 // The names of the models that may be on this sheet, by id. A retired one stays if it's there.
-fn on_offer(db: State, saved: Sheet?) -> Map<Text, Text> {
+fn on_offer(directory: Directory, saved: Sheet?) -> Map<Text, Text> {
   var names = Map<Text, Text>()
-  for (id, model) in db.models.all_by(it => it.name).to_list() {
+  for (id, model) in directory.models.all_by(it => it.name).to_list() {
     if not model.is_retired or units_of(saved, id) is not none { names[id] = model.name }
   }
 
@@ -112,9 +119,10 @@ fn units_of(saved: Sheet?, model_id: Str) -> Units? {
   (try saved).lines.first_where(line => line.model_id == model_id)?.units
 }
 
-fn entry_for(db: State, saved: Sheet?) -> Entry {
-  counts =
-    on_offer(db, saved).keys().map(model_id => Count { model_id, units: units_of(saved, model_id) })
+fn entry_for(directory: Directory, saved: Sheet?) -> Entry {
+  counts = on_offer(directory, saved)
+    .keys()
+    .map(model_id => Count { model_id, units: units_of(saved, model_id) })
   Entry { counts, note: saved?.note else "" }
 }
 

@@ -55,8 +55,46 @@ pub type State {
 
 pub State is store.Tables
 
+pub type SheetRow = ((Text, Date), Private<Sheet>)
+
+// One worker's rows, in work-date order.
+pub fn State.rows_of(self, worker_id: Str) -> List<SheetRow> {
+  claim identical(result, @rows_under(worker_id))
+
+  rows = @sheets.all().under(worker_id).to_list()
+  proof same_members_sorted(rows, @rows_under(worker_id), (a, b) => a.0.1 < b.0.1)
+  rows
+}
+
+pub spec fn State.rows_under(self, worker_id: Str) -> [SheetRow] {
+  claim every (key, row) in result {
+    key.0 == worker_id and identical(@sheets.row(key), some(row))
+  }
+
+  claim every date: Date {
+    if @sheets.row((worker_id, date)) is some(row) { result.has(((worker_id, date), row)) }
+  }
+
+  claim every j in 0..result.size {
+    every i in 0..j { result[i].0.1 < result[j].0.1 }
+  }
+
+  @sheets.entries().filter(row => row.0.0 == worker_id)
+}
+
+// The people and the models, without anyone's sheets. Replies are put together from this, so that
+// privacy.stet has no need to look inside that code.
+pub data Directory {
+  names: read store.Table<Text, UserName>,
+  models: read store.Table<Text, Model, store.InMemory, ModelIndexes>,
+}
+
+pub fn State.directory(self) -> Directory { Directory { names: @names, models: @models } }
+
+pub fn Directory.name_of(self, user_id: Str) -> Text { @names.get(user_id) else "" }
+
 // For an id that's on a sheet.
-pub fn State.model(self, id: Str) -> Model {
+pub fn Directory.model(self, id: Str) -> Model {
   @models.get(id) else panic("a model is never deleted")
 }
 
