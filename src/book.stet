@@ -2,7 +2,9 @@
 import time { Date, YearMonth }
 import ../share/ladder { Yuan }
 import ../share/price { Price }
-import ./history { History, Work }
+import ./histories { Histories }
+import ./history { History }
+import ./ledger { Ledger }
 import ./sheet { Line, Sheet }
 import ./state { Directory }
 
@@ -27,34 +29,78 @@ pub data PricedSheet {
 }
 
 pub type Book {
-  sheets: Map<Date, Sheet>,
-  estimates: Map<Date, List<Price>> = Map(),
-  histories: Map<Text, History> = Map(),  // by model
+  pub readonly sheets: Map<Date, Sheet>,
+  estimates: Map<Date, List<Price>>,
+  histories: Histories,
 }
 
 // Each waiting sheet is priced as it will be if they're accepted oldest first at today's rates.
 pub fn Book.new(directory: Directory, take sheets: Map<Date, Sheet>) -> Book {
-  var histories = Map<Text, History>(), estimates = Map<Date, List<Price>>()
+  spec ledger = Ledger.of(old sheets, directory)
+  claim identical(result.sheets, old sheets) and result.follows(ledger)
+
+  var histories = Histories(), estimates = Map<Date, List<Price>>()
+  spec var done = SpecSet<Date>()
+  proof ledger.no_dates()
   for date, saved in sheets {
-    :accepted(acceptance) = saved.status else continue
-    for i, line in saved.lines {
-      work = Work { date, units: line.units, ladder: acceptance.prices[i].ladder }
-      histories.get_or_insert(line.model_id, History()).remember(work)
+    invariant every other: Date {
+      done.has(other) == (sheets.get(other)?.status is some(:accepted(_)) and not _rest.has(other))
     }
+
+    invariant every id: Text { histories.days_on(id) == ledger.days_among(done, id) }
+
+    if saved.status is not :accepted(_) { continue }
+    histories.remember(date, saved, directory)
+    proof ledger.one_more_date(done, date, saved)
+    spec done = done.with_key(date)
   }
 
-  for date in waiting_in(sheets) {
-    for line in sheets[date].lines {
-      work = Work { date, units: line.units, ladder: directory.model(line.model_id).ladder }
-      price = histories.get_or_insert(line.model_id, History()).add(work)
-      estimates.get_or_insert(date, []).push(price)
+  waiting = waiting_in(sheets)
+  for at, date in waiting {
+    invariant every other: Date {
+      done.has(other)
+        == (sheets.get(other)?.status is some(:accepted(_)) or waiting[..at].has(other))
     }
+
+    invariant every id: Text { histories.days_on(id) == ledger.days_among(done, id) }
+    invariant every other: Date { estimates.has(other) == waiting[..at].has(other) }
+    invariant every other, prices in estimates {
+      ledger.are_prices_of(prices, other, sheets[other].lines)
+    }
+
+    proof ledger.dates_counted_for(date, done)
+    estimates[date] = histories.add(date, sheets[date], directory)
+    proof ledger.one_more_date(done, date, sheets[date])
+    spec done = done.with_key(date)
   }
 
+  proof ledger.all_dates(done)
   Book { sheets, estimates, histories }
 }
 
+// Each model's history has just the accepted and waiting days, each with the right ladder. An
+// accepted sheet has the prices that were saved, a waiting one the right ones, and a returned one
+// has none.
+pub spec fn Book.follows(self, ledger: Ledger) -> Bool {
+  (every model_id: Text { @history(model_id).days == ledger.days_on(model_id) })
+    and every date, saved in @sheets {
+      match saved.status {
+        :accepted(acceptance) => @prices(date) == acceptance.prices
+        :waiting => ledger.are_prices_of(@prices(date), date, saved.lines)
+        :returned => @prices(date).is_empty()
+      }
+    }
+}
+
 fn waiting_in(sheets: Map<Date, Sheet>) -> List<Date> {
+  claim every date: Date {
+    result.has(date) == (sheets.get(date)?.status == some(:waiting))
+  }
+
+  claim every j in 0..result.size {
+    every i in 0..j { result[i] < result[j] }
+  }
+
   sheets.filter((_, saved) => saved.status is :waiting).keys().sorted()
 }
 
@@ -62,7 +108,7 @@ fn waiting_in(sheets: Map<Date, Sheet>) -> List<Date> {
 pub fn Book.waiting_dates(self) -> List<Date> { waiting_in(@sheets) }
 
 // The accepted and waiting days on one model.
-pub fn Book.history(self, model_id: Str) -> History { @histories.get(model_id) else History() }
+pub fn Book.history(self, model_id: Str) -> History { @histories.on(model_id) }
 
 // One for each line of that day's sheet, unless it has been returned.
 pub fn Book.prices(self, date: Date) -> List<Price> {

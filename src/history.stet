@@ -62,7 +62,7 @@ pub fn History.units_built(self) -> Int { @days.sum(day => day.units) }
 
 // Puts a day that already has its price among the others.
 pub fn History.remember(edit self, take work: Work) {
-  claim @days == up_to(old @days, work.date) + [work] + later_than(old @days, work.date)
+  claim @days == with_day(old @days, work)
 
   @days.insert(@place_of(work.date), work)
 }
@@ -70,7 +70,7 @@ pub fn History.remember(edit self, take work: Work) {
 // Puts a new day among the others, and returns its price.
 pub fn History.add(edit self, work: Work) -> Price {
   claim is_price_of(result, work, old @days)
-  claim @days == up_to(old @days, work.date) + [work] + later_than(old @days, work.date)
+  claim @days == with_day(old @days, work)
 
   // In whatever order the days come, their prices add up to what they'd earn in work-date order.
   claim earned(Standing {}, @days) == earned(Standing {}, old @days) + result.fen()
@@ -156,6 +156,10 @@ pub spec fn is_price_of(price: Price, work: Work, others: [Work]) -> Bool {
       == differences(later_than(others, work.date), start, start.after(work))
 }
 
+pub spec fn with_day(days: [Work], work: Work) -> [Work] {
+  up_to(days, work.date) + [work] + later_than(days, work.date)
+}
+
 pub spec fn up_to(days: [Work], date: Date) -> [Work] { days.filter(day => day.date <= date) }
 pub spec fn later_than(days: [Work], date: Date) -> [Work] { days.filter(day => day.date > date) }
 
@@ -202,4 +206,11 @@ proof fn divides_at(days: [Work], place: Int, date: Date) {
   claim days[..place] == up_to(days, date) and days[place..] == later_than(days, date)
 
   if place > 0 { divides_at(days[1..], place - 1, date) }
+}
+
+pub proof fn goes_between(earlier: [Work], work: Work, later: [Work]) {
+  require every day in earlier { day.date < work.date }, every day in later { day.date > work.date }
+  claim with_day(earlier + later, work) == earlier + [work] + later
+
+  divides_at(earlier + later, earlier.size, work.date)
 }

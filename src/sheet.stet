@@ -13,6 +13,8 @@ pub data Line { model_id: Text, units: Units }
 pub type Lines = List<Line>
   where not it.is_empty() and Set.of(it.map(line => line.model_id)).size == it.size
 
+pub proof fn models_differ(lines: Lines) { claim lines.all_distinct(line => line.model_id) }
+
 pub data Return { reason: Reason, by: Text, at: Moment }
 
 // There's a price for each of the sheet's lines, in the same order.

@@ -1,0 +1,72 @@
+// What the claims mean by the right price for a sheet. None of this is built, and it mustn't be
+// merged with book.stet, which is proved against it.
+part proofs/ledger
+
+import time { Date }
+import ../share/price { Price }
+import ./history { Work, is_price_of, with_day }
+import ./sheet { Line, Sheet }
+import ./state { Directory }
+
+// One worker's sheets in work-date order, and the models as they are now.
+pub spec data Ledger { sheets: [(Date, Sheet)], directory: Directory }
+
+pub spec fn Ledger.of(sheets: Map<Date, Sheet>, directory: Directory) -> Ledger {
+  opaque
+
+  claim result.is_in_order() and identical(result.directory, directory)
+  claim every (date, saved) in result.sheets { identical(sheets.get(date), some(saved)) }
+  claim every date, saved in sheets { result.sheets.has((date, saved)) }
+
+  Ledger { sheets: sheets.keys().sorted().map(date => (date, sheets[date])), directory }
+}
+
+pub spec fn Ledger.is_in_order(self) -> Bool {
+  every j in 0..@sheets.size {
+    every i in 0..j { @sheets[i].0 < @sheets[j].0 }
+  }
+}
+
+// Accepted work keeps its own ladder, waiting work has today's, and returned work doesn't count.
+pub spec fn work_on(date: Date, saved: Sheet, model_id: Str, directory: Directory) -> Work? {
+  i = try saved.lines.find_where(line => line.model_id == model_id)
+  ladder = match saved.status {
+    :accepted(acceptance) => (try acceptance.prices.get(i)).ladder
+    :waiting => (try directory.models.row(model_id)).ladder
+    :returned => return none
+  }
+
+  Work { date, units: saved.lines[i].units, ladder }
+}
+
+pub spec fn Ledger.days_on(self, model_id: Str) -> [Work] {
+  @sheets.filter_map(((date, saved)) => work_on(date, saved, model_id, @directory))
+}
+
+// A waiting sheet is priced among all the accepted ones, and the waiting ones before it.
+pub spec fn Ledger.counted_for(self, date: Date) -> Ledger {
+  Ledger { ..self, sheets: @sheets.filter(((other, saved)) => counts_for(date, other, saved)) }
+}
+
+spec fn counts_for(date: Date, other: Date, saved: Sheet) -> Bool {
+  saved.status is :accepted(_) or (saved.status is :waiting and other < date)
+}
+
+// There's a price for each line, in order, for that line's units on its model's ladder.
+pub spec fn Ledger.are_prices_of(self, prices: [Price], date: Date, lines: [Line]) -> Bool {
+  prices.size == lines.size and every i, line in lines {
+    is_line_price(prices[i], date, line, @counted_for(date).days_on(line.model_id), @directory)
+  }
+}
+
+pub spec fn is_line_price(
+  price: Price,
+  date: Date,
+  line: Line,
+  others: [Work],
+  directory: Directory,
+) -> Bool {
+  opaque
+  directory.models.row(line.model_id) is some(model)
+    and is_price_of(price, Work { date, units: line.units, ladder: model.ladder }, others)
+}
