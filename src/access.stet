@@ -6,15 +6,17 @@ import server/backend { Staff, Tx, User }
 import server/members { Member }
 import server/private_rows { Private }
 import ./book { Book }
+import ./ledger { Ledger }
 import ./roles { Role }
 import ./sheet { Sheet }
-import ./state { SheetRow, State }
+import ./state { SheetRow, State, sheet_in }
 
 pub fn is_supervisor(user: User) -> Bool { user.role >= Role.supervisor.rank() }
 
 // This is the only way for a query or a mutation to look inside a sheet (see main.stet).
 pub fn open(user: User, stored: Private<Sheet>) -> Sheet {
   claim succeeds == (stored.owner == user.id or user.role >= Role.supervisor.rank())
+  claim if succeeds { identical(result, sheet_in(stored)) }
 
   check_may_see(user, stored.owner)
   stored.read(private_rows.read_as(stored.owner)) else never
@@ -33,18 +35,40 @@ pub fn own_sheet(db: State, user: User, date: Date) -> Sheet? {
 
 // In work-date order.
 pub fn sheets_of(db: State, user: User, worker_id: Str) -> Map<Date, Sheet> {
+  claim if succeeds {
+    every date: Date { identical(result.get(date), db.sheet_on(worker_id, date)) }
+  }
+
   check_may_see(user, worker_id)
   open_all(user, db.rows_of(worker_id))
 }
 
 fn open_all(user: User, rows: [SheetRow]) -> Map<Date, Sheet> {
+  proved require every j in 0..rows.size {
+    every i in 0..j { rows[i].0.1 < rows[j].0.1 }
+  }
+
+  claim if succeeds {
+    every ((_, date), row) in rows { identical(result.get(date), some(sheet_in(row))) }
+  }
+
+  claim if succeeds {
+    every date, _ in result {
+      any row in rows { row.0.1 == date }
+    }
+  }
+
   var sheets = Map<Date, Sheet>()
   for ((_, date), stored) in rows { sheets[date] = open(user, stored) }
   sheets
 }
 
 pub fn book_of(db: State, user: User, worker_id: Str) -> Book {
-  Book(db.directory(), sheets_of(db, user, worker_id))
+  claim if succeeds { result.is_book_of(db, worker_id) }
+
+  sheets = sheets_of(db, user, worker_id)
+  proof Ledger.of(sheets, db.directory()).is_same_as(db.ledger_of(worker_id))
+  Book(db.directory(), sheets)
 }
 
 // An assembler who has been promoted may still put right a sheet from before.

@@ -6,7 +6,7 @@ import ./histories { Histories }
 import ./history { History }
 import ./ledger { Ledger }
 import ./sheet { Line, Sheet }
-import ./state { Directory }
+import ./state { Directory, State }
 
 pub type Stage = waiting | returned | accepted
 
@@ -26,6 +26,22 @@ pub data PricedSheet {
   note: Text,
   returned_for: Text?,
   decision: Decision?,
+}
+
+// Whether this has what the worker wrote.
+pub spec fn PricedSheet.has_entries_of(self, sheet: Sheet) -> Bool {
+  @note == sheet.note
+    and @units == sheet.lines.sum(line => line.units)
+    and @lines.size == sheet.lines.size
+    and every i, line in sheet.lines {
+      @lines[i].model_id == line.model_id and @lines[i].units == line.units
+    }
+}
+
+pub spec fn PricedSheet.shows(self, sheet: Sheet, prices: [Price]) -> Bool {
+  @has_entries_of(sheet)
+    and (every i, line in @lines { line.price == prices.get(i) })
+    and @pay.units == prices.sum(price => price.fen())
 }
 
 pub type Book {
@@ -92,6 +108,12 @@ pub spec fn Book.follows(self, ledger: Ledger) -> Bool {
     }
 }
 
+pub spec fn Book.is_book_of(self, db: State, worker_id: Str) -> Bool {
+  opaque
+  @follows(db.ledger_of(worker_id))
+    and every date: Date { identical(@sheets.get(date), db.sheet_on(worker_id, date)) }
+}
+
 fn waiting_in(sheets: Map<Date, Sheet>) -> List<Date> {
   claim every date: Date {
     result.has(date) == (sheets.get(date)?.status == some(:waiting))
@@ -117,6 +139,14 @@ pub fn Book.prices(self, date: Date) -> List<Price> {
 }
 
 pub fn Book.priced(self, directory: Directory, date: Date) -> PricedSheet? {
+  claim match @sheets.get(date) {
+    some(sheet) => result is some(shown)
+      and shown.date == date
+      and shown.stage == stage_of(sheet)
+      and shown.shows(sheet, @prices(date))
+    none => result is none
+  }
+
   saved = try @sheets.get(date)
   prices = @prices(date)
   var lines = List<PricedLine>()

@@ -67,6 +67,9 @@ pub spec fn is_line_price(
   directory: Directory,
 ) -> Bool {
   opaque
+
+  claim if result { price.units() == line.units }
+
   directory.models.row(line.model_id) is some(model)
     and is_price_of(price, Work { date, units: line.units, ladder: model.ladder }, others)
 }

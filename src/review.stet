@@ -2,12 +2,11 @@
 import calls { Seen }
 import time { Date }
 import server/backend { Staff, Tx, User }
-import server/private_rows { Private }
 import ./access
 import ./account
 import ./book { Book, PricedSheet }
 import ./sheet { Acceptance, Reason, Return, Sheet, Status }
-import ./state { State }
+import ./state { State, filed, sheet_in }
 
 // One worker's waiting sheets, oldest first.
 pub data Pile { key worker_id: Text, worker: Text, sheets: List<PricedSheet>, may_decide: Bool }
@@ -70,14 +69,25 @@ export mutation accept(
   worker_id: Text,
   seen: Seen<PricedSheet>,
 ) {
+  claim if succeeds {
+    db.sheet_on(worker_id, seen.value.date) is some(sheet)
+      and sheet.status is :accepted(acceptance)
+      and seen.value.shows(sheet, acceptance.prices)
+  }
+
   (book, saved) = open_to_decide(db, staff, tx, worker_id, seen)
   date = seen.value.date
   if book.waiting_dates().first() != date {
     fail calls.invalid("An earlier sheet of theirs is waiting. Accept or return that one first.")
   }
 
+  prove every earlier: Date {
+    earlier >= date or db.sheet_on(worker_id, earlier)?.status != some(:waiting)
+  }
+
+  prove db.ledger_of(worker_id).are_prices_of(book.prices(date), date, saved.lines)
   status = Status.accepted(Acceptance { prices: book.prices(date), by: tx.user_id, at: tx.now })
-  db.sheets.put((worker_id, date), Private(worker_id, Sheet { ..saved, status }))
+  db.sheets.put((worker_id, date), filed(worker_id, Sheet { ..saved, status }))
 }
 
 export mutation send_back(
@@ -88,6 +98,13 @@ export mutation send_back(
   seen: Seen<PricedSheet>,
   reason: Reason,
 ) {
+  claim if succeeds {
+    db.sheet_on(worker_id, seen.value.date) is some(sheet)
+      and sheet.status is :returned
+      and sheet.last_return?.reason == reason
+      and seen.value.has_entries_of(sheet)
+  }
+
   (_, saved) = open_to_decide(db, staff, tx, worker_id, seen)
   returned = Sheet {
     ..saved,
@@ -95,7 +112,7 @@ export mutation send_back(
     last_return: Return { reason, by: tx.user_id, at: tx.now },
   }
 
-  db.sheets.put((worker_id, seen.value.date), Private(worker_id, returned))
+  db.sheets.put((worker_id, seen.value.date), filed(worker_id, returned))
 }
 
 fn open_to_decide(
@@ -105,6 +122,14 @@ fn open_to_decide(
   worker_id: Str,
   seen: Seen<PricedSheet>,
 ) -> (Book, Sheet) {
+  claim if succeeds { worker_id != tx.user_id and result.1.status is :waiting }
+  claim if succeeds {
+    db.sheets.row((worker_id, seen.value.date)) is some(row) and identical(result.1, sheet_in(row))
+  }
+
+  claim if succeeds { result.0.is_book_of(db, worker_id) }
+  claim if succeeds { seen.value.shows(result.1, result.0.prices(seen.value.date)) }
+
   saved = access.sheet_to_decide(db, staff, tx, worker_id, seen.value.date)
   match saved.status {
     :accepted(_) => fail calls.invalid("That sheet has already been accepted.")

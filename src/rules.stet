@@ -99,11 +99,53 @@ pub State is saved_state.Stored {
     })
 
     tx.guard_rule("sheets are accepted oldest first, at what their ladders pay", is_priced_rightly)
+
+    // That check uses the same Book as the route does. The proof goes by ledger.stet instead.
+    if not tx.skips_proof {
+      proved require every worker_id: Text {
+        every date: Date { is_rightly_accepted(before, after, worker_id, date) }
+      }
+    }
+  }
+
+  // These are true of every row, so a new release also tests them on the rows that it finds.
+  fn invariants(before: State, after: State, edit checks: saved_state.Checks) {
+    prices_match = after.sheets.all_changes(before.sheets, (_, _, new_row) => {
+      has_a_price_for_each_line(inside(new_row else return true))
+    })
+
+    kept_prices = checks.keeps_rule(
+      "an accepted sheet has a price for each line, for that line's units",
+      prices_match,
+    )
+    proved require kept_prices
   }
 }
 
+fn has_a_price_for_each_line(sheet: Sheet) -> Bool {
+  :accepted(Acceptance { prices, .. }) = sheet.status else return true
+  prices.size == sheet.lines.size
+    and every i, line in sheet.lines { prices[i].units() == line.units }
+}
+
+// If this change accepted the sheet, it was the worker's oldest waiting one, and has the right
+// prices.
+pub spec fn is_rightly_accepted(before: State, after: State, worker_id: Str, date: Date) -> Bool {
+  saved = after.sheet_on(worker_id, date) else return true
+  :accepted(acceptance) = saved.status else return true
+  if before.sheet_on(worker_id, date)?.status is some(:accepted(_)) { return true }
+  before.ledger_of(worker_id).are_prices_of(acceptance.prices, date, saved.lines)
+    and every earlier: Date {
+      earlier >= date or before.sheet_on(worker_id, earlier)?.status != some(:waiting)
+    }
+}
+
 // The rules have to read everyone's sheets. Nothing else can call this.
-fn inside(row: Private<Sheet>) -> Sheet { row.read(private_rows.read_as(row.owner)) else never }
+fn inside(row: Private<Sheet>) -> Sheet {
+  claim identical(result, sheet_in(row))
+
+  row.read(private_rows.read_as(row.owner)) else never
+}
 
 fn book_for_rules(db: State, worker_id: Str) -> Book {
   Book(db.directory(), Map.of(db.rows_of(worker_id), (((_, date), row)) => (date, inside(row))))

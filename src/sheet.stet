@@ -17,7 +17,7 @@ pub proof fn models_differ(lines: Lines) { claim lines.all_distinct(line => line
 
 pub data Return { reason: Reason, by: Text, at: Moment }
 
-// There's a price for each of the sheet's lines, in the same order.
+// There's a price for each of the sheet's lines, in the same order (see `State.invariants`).
 pub data Acceptance { prices: List<Price>, by: Text, at: Moment }
 
 pub type Status = waiting | returned | accepted(Acceptance)

@@ -11,8 +11,9 @@ import server/store
 import ../share/calendar
 import ../share/ladder { Ladder }
 import ./book { Book }
+import ./ledger { Ledger }
 import ./roles { Role }
-import ./sheet { Return, Sheet }
+import ./sheet { Acceptance, Return, Sheet }
 
 // A form shows the message that follows each `where`.
 pub type UserName = Text
@@ -55,6 +56,17 @@ pub type State {
 
 pub State is store.Tables
 
+// For claims. Code has to go through access.open.
+pub spec fn sheet_in(row: Private<Sheet>) -> Sheet {
+  row.read(private_rows.read_as(row.owner)) else never
+}
+
+pub fn filed(worker_id: Str, take sheet: Sheet) -> Private<Sheet> {
+  claim result.owner == worker_id and identical(sheet_in(result), old sheet)
+
+  Private(worker_id, sheet)
+}
+
 pub type SheetRow = ((Text, Date), Private<Sheet>)
 
 // One worker's rows, in work-date order.
@@ -80,6 +92,23 @@ pub spec fn State.rows_under(self, worker_id: Str) -> [SheetRow] {
   }
 
   @sheets.entries().filter(row => row.0.0 == worker_id)
+}
+
+pub spec fn State.ledger_of(self, worker_id: Str) -> Ledger {
+  opaque
+
+  claim result.is_in_order() and identical(result.directory, @directory())
+  claim every (date, saved) in result.sheets { identical(@sheet_on(worker_id, date), some(saved)) }
+  claim every date: Date {
+    if @sheet_on(worker_id, date) is some(saved) { result.sheets.has((date, saved)) }
+  }
+
+  sheets = @rows_under(worker_id).map((((_, date), row)) => (date, sheet_in(row)))
+  Ledger { sheets, directory: @directory() }
+}
+
+pub spec fn State.sheet_on(self, worker_id: Str, date: Date) -> Sheet? {
+  sheet_in(try @sheets.row((worker_id, date)))
 }
 
 // The people and the models, without anyone's sheets. Replies are put together from this, so that

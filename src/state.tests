@@ -205,3 +205,17 @@ test "sheets are accepted oldest first, at what their ladders pay" {
   out_of_turn = accepted(handed_in_again(), top_price(1))
   expect broken_by("sue", current => put_sheet(edit current, 4, out_of_turn)) == rule
 }
+
+fn fits_three_and_four(priced_units: [Units]) -> Bool {
+  has_a_price_for_each_line(Sheet {
+    lines: [Line { model_id: "k1", units: 3 }, Line { model_id: "k2", units: 4 }],
+    status: :accepted(Acceptance { prices: priced_units.map(top_price), by: "sue", at: now() }),
+  })
+}
+
+// The rule above would refuse these first, so this calls the invariant's own test.
+test "an accepted sheet has a price for each line, for that line's units" {
+  expect fits_three_and_four([3, 4])
+  expect not fits_three_and_four([4, 3]) and not fits_three_and_four([3, 5])
+  expect not fits_three_and_four([3]) and not fits_three_and_four([3, 4, 4])
+}

@@ -102,3 +102,11 @@ proof fn Ledger.all_dates_on(self, dates: SpecSet<Date>, model_id: Str) {
     Ledger { ..self, sheets: @sheets[1..] }.all_dates_on(dates, model_id)
   }
 }
+
+pub proof fn Ledger.is_same_as(self, other: Ledger) {
+  require @is_in_order(), other.is_in_order(), identical(@directory, other.directory)
+  require every it in @sheets { other.sheets.has(it) }, every it in other.sheets { @sheets.has(it) }
+  claim identical(self, other)
+
+  same_members_sorted(@sheets, other.sheets, (a, b) => a.0 < b.0)
+}
