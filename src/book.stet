@@ -1,10 +1,11 @@
 // One worker's sheets, each with its price. Nothing here is saved: it's worked out from the sheets.
 import time { Date, YearMonth }
+import ../share/calendar { days_of }
 import ../share/ladder { Yuan }
 import ../share/price { Price }
 import ./histories { Histories }
 import ./history { History }
-import ./ledger { Ledger }
+import ./ledger { Ledger, PaidDay, paid_day }
 import ./sheet { Line, Sheet }
 import ./state { Directory, State }
 
@@ -173,7 +174,23 @@ pub fn Book.priced(self, directory: Directory, date: Date) -> PricedSheet? {
 }
 
 pub fn Book.month(self, directory: Directory, month: YearMonth) -> List<PricedSheet> {
-  month.first_day().through(month.last_day()).filter_map(date => @priced(directory, date))
+  claim paid_days(result) == days_of(month).filter_map(date => paid_day(date, @sheets.get(date)))
+
+  var found = List<PricedSheet>()
+  dates = days_of(month)
+  for at, date in dates {
+    invariant paid_days(found) == dates[..at].filter_map(done => paid_day(done, @sheets.get(done)))
+
+    found.push(@priced(directory, date) else continue)
+  }
+
+  found
+}
+
+pub spec fn paid_days(sheets: [PricedSheet]) -> [PaidDay] {
+  sheets
+    .filter(it => it.stage is :accepted)
+    .map(it => PaidDay { date: it.date, units: it.units, fen: it.pay.units })
 }
 
 pub fn stage_of(saved: Sheet) -> Stage {

@@ -5,13 +5,16 @@ import server/backend { Now, User }
 import ../share/calendar { today }
 import ../share/ladder { Yuan }
 import ./access
-import ./book { PricedSheet }
+import ./book { PricedSheet, paid_days }
+import ./ledger { PaidDay }
 import ./state { State }
 
 // All but `waiting` count only accepted sheets.
 pub data Totals { days: Int, units: Int, pay: Yuan, extra: Yuan, waiting: Yuan }
 
 pub fn Totals.new(sheets: [PricedSheet]) -> Totals {
+  claim result.are_for(paid_days(sheets))
+
   accepted = sheets.filter(sheet => sheet.stage is :accepted)
   Totals {
     days: accepted.size,
@@ -20,6 +23,19 @@ pub fn Totals.new(sheets: [PricedSheet]) -> Totals {
     extra: accepted.sum(sheet => sheet.extra),
     waiting: sheets.filter(sheet => sheet.stage is :waiting).sum(sheet => sheet.pay),
   }
+}
+
+pub spec fn Totals.are_for(self, paid: [PaidDay]) -> Bool {
+  @days == paid.size
+    and @units == paid.sum(day => day.units)
+    and @pay.units == paid.sum(day => day.fen)
+}
+
+// A statement and the payroll both come from this.
+pub fn sheets_in(db: State, user: User, worker_id: Str, month: YearMonth) -> List<PricedSheet> {
+  claim if succeeds { paid_days(result) == db.paid_in(worker_id, month) }
+
+  access.book_of(db, user, worker_id).month(db.directory(), month)
 }
 
 pub data Statement {
@@ -38,9 +54,15 @@ export query statement(
   worker_id: Text?,
   month: YearMonth?,
 ) -> Statement {
+  claim if succeeds {
+    result.month == (month else today(now).year_month())
+      and paid_days(result.sheets) == db.paid_in(worker_id else user.id, result.month)
+      and result.totals.are_for(db.paid_in(worker_id else user.id, result.month))
+  }
+
   id = worker_id else user.id
   chosen = month else today(now).year_month()
-  sheets = access.book_of(db, user, id).month(db.directory(), chosen)
+  sheets = sheets_in(db, user, id, chosen)
   worker = db.names.get(id) else fail calls.not_found("There's no such person.")
   Statement { worker, month: chosen, today: today(now), totals: Totals(sheets), sheets }
 }

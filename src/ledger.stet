@@ -73,3 +73,18 @@ pub spec fn is_line_price(
   directory.models.row(line.model_id) is some(model)
     and is_price_of(price, Work { date, units: line.units, ladder: model.ladder }, others)
 }
+
+// ## What's owed
+
+pub spec data PaidDay { date: Date, units: Int, fen: Int }
+
+// Only an accepted sheet is paid, and at the prices that were saved with it.
+pub spec fn paid_day(date: Date, saved: Sheet?) -> PaidDay? {
+  Sheet { lines, status, .. } = try saved
+  :accepted(acceptance) = status else return none
+  PaidDay {
+    date,
+    units: lines.sum(line => line.units),
+    fen: acceptance.prices.sum(price => price.fen()),
+  }
+}

@@ -3,11 +3,10 @@ import fields
 import time { Date, YearMonth }
 import server/backend { Now, Request, Staff, User }
 import ../share/calendar { today }
-import ./access
-import ./book { PricedSheet }
+import ./book { PricedSheet, paid_days }
 import ./earnings { Totals }
 import ./people
-import ./state { database }
+import ./state { database, State }
 
 pub data Payslip { key worker_id: Text, worker: Text, totals: Totals }
 
@@ -20,15 +19,63 @@ pub data Payroll { month: YearMonth, today: Date, payslips: List<Payslip>, total
 export query for_month(staff: Staff, request: Request, now: Now, month: YearMonth?) -> Payroll {
   chosen = month else today(now).year_month()
   assemblers = Set.of(people.assembler_ids(staff))
-  database.read(request, db => {
-    var payslips = List<Payslip>(), all_sheets = List<PricedSheet>()
-    for (worker_id, worker) in db.names.all().to_list() {
-      sheets = access.book_of(db, User.of_staff(staff), worker_id).month(db.directory(), chosen)
-      if sheets.is_empty() and not assemblers.has(worker_id) { continue }
-      payslips.push(Payslip { worker_id, worker, totals: Totals(sheets) })
-      all_sheets.append(sheets)
+  database.read(request, db => payroll_of(db, User.of_staff(staff), assemblers, chosen, today(now)))
+}
+
+fn payroll_of(
+  db: State,
+  user: User,
+  assemblers: Set<Text>,
+  month: YearMonth,
+  current_date: Date,
+) -> Payroll {
+  // Each payslip has what's on that worker's own statement.
+  claim if succeeds {
+    every slip in result.payslips { slip.totals.are_for(db.paid_in(slip.worker_id, month)) }
+  }
+
+  claim if succeeds {
+    every slip in result.payslips { db.names.row(slip.worker_id) == slip.worker }
+  }
+
+  // Nobody is paid twice, and nobody who has a name is left unpaid.
+  claim if succeeds { result.payslips.all_distinct(slip => slip.worker_id) }
+  claim if succeeds {
+    every (id, _) in db.names.entries() {
+      db.paid_in(id, month).is_empty() or result.payslips.any(slip => slip.worker_id == id)
+    }
+  }
+
+  claim if succeeds {
+    result.totals.pay.units == result.payslips.sum(slip => slip.totals.pay.units)
+  }
+
+  var payslips = List<Payslip>(), all_sheets = List<PricedSheet>()
+  everyone = db.names.all().to_list()
+  for at, (worker_id, worker) in everyone {
+    invariant every slip in payslips {
+      slip.totals.are_for(db.paid_in(slip.worker_id, month))
+        and db.names.row(slip.worker_id) == slip.worker
     }
 
-    Payroll { month: chosen, today: today(now), payslips, totals: Totals(all_sheets) }
-  })
+    invariant payslips.all_distinct(slip => slip.worker_id)
+    invariant every slip in payslips {
+      every i in at..everyone.size { everyone[i].0 != slip.worker_id }
+    }
+
+    invariant every i in 0..at {
+      db.paid_in(everyone[i].0, month).is_empty()
+        or payslips.any(slip => slip.worker_id == everyone[i].0)
+    }
+
+    invariant paid_days(all_sheets).sum(day => day.fen)
+      == payslips.sum(slip => slip.totals.pay.units)
+
+    sheets = earnings.sheets_in(db, user, worker_id, month)
+    if sheets.is_empty() and not assemblers.has(worker_id) { continue }
+    payslips.push(Payslip { worker_id, worker, totals: Totals(sheets) })
+    all_sheets.append(sheets)
+  }
+
+  Payroll { month, today: current_date, payslips, totals: Totals(all_sheets) }
 }

@@ -2,7 +2,7 @@
 // the reply is sent.
 part rules
 
-import time { Date }
+import time { Date, YearMonth }
 import unicode
 import server/members
 import server/private_rows { Private }
@@ -11,7 +11,7 @@ import server/store
 import ../share/calendar
 import ../share/ladder { Ladder }
 import ./book { Book }
-import ./ledger { Ledger }
+import ./ledger { Ledger, PaidDay, paid_day }
 import ./roles { Role }
 import ./sheet { Acceptance, Return, Sheet }
 
@@ -109,6 +109,11 @@ pub spec fn State.ledger_of(self, worker_id: Str) -> Ledger {
 
 pub spec fn State.sheet_on(self, worker_id: Str, date: Date) -> Sheet? {
   sheet_in(try @sheets.row((worker_id, date)))
+}
+
+pub spec fn State.paid_in(self, worker_id: Str, month: YearMonth) -> [PaidDay] {
+  opaque
+  calendar.days_of(month).filter_map(date => paid_day(date, @sheet_on(worker_id, date)))
 }
 
 // The people and the models, without anyone's sheets. Replies are put together from this, so that
