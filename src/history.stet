@@ -214,3 +214,7 @@ pub proof fn goes_between(earlier: [Work], work: Work, later: [Work]) {
 
   divides_at(earlier + later, earlier.size, work.date)
 }
+
+pub proof fn same_amounts(a: [Correction], b: [Correction]) {
+  claim if in_fen(a) == in_fen(b) { fen_in(a) == fen_in(b) }
+}

@@ -74,6 +74,25 @@ pub spec fn is_line_price(
     and is_price_of(price, Work { date, units: line.units, ladder: model.ladder }, others)
 }
 
+// A quote counts every waiting sheet. So it's what a new sheet for that day would be paid, if no
+// sheet for that day or a later one is waiting, and the rates and the other sheets stay as they
+// are.
+pub proof fn Ledger.a_quote_is_what_would_be_paid(
+  self,
+  quoted: Price,
+  paid: Price,
+  date: Date,
+  line: Line,
+) {
+  require every (other, saved) in @sheets { other < date or saved.status is not :waiting }
+  require is_line_price(quoted, date, line, @days_on(line.model_id), @directory)
+  require is_line_price(paid, date, line, @counted_for(date).days_on(line.model_id), @directory)
+  claim quoted.fen() == paid.fen()
+
+  @all_count_for(date, line.model_id)
+  history.same_amounts(quoted.corrections, paid.corrections)
+}
+
 // ## What's owed
 
 pub spec data PaidDay { date: Date, units: Int, fen: Int }

@@ -7,10 +7,10 @@ import ../share/ladder { Units, Yuan }
 import ../share/price { Price }
 import ./access
 import ./account
-import ./history { History, Work }
+import ./history { History, Work, is_price_of }
 import ./models
 import ./people
-import ./state { database }
+import ./state { database, State }
 
 pub data Quote {
   key worker_id: Text,
@@ -37,17 +37,45 @@ export query quotes(
   worker_ids = people.assembler_ids(staff)
   database.read(request, db => {
     order = Work { date, units, ladder: models.find(db, model_id).ladder }
-    var all_quotes = List<Quote>()
-    for worker_id in worker_ids {
-      history = access.book_of(db, User.of_staff(staff), worker_id).history(model_id)
-      all_quotes.push(quote(worker_id, account.name_of(db, worker_id), history, order))
-    }
-
-    cheapest_first(all_quotes)
+    quotes_for(db, User.of_staff(staff), worker_ids, model_id, order)
   })
 }
 
+fn quotes_for(
+  db: State,
+  user: User,
+  worker_ids: [Text],
+  model_id: Str,
+  order: Work,
+) -> List<Quote> {
+  claim if succeeds { is_permutation(result.map(it => it.worker_id), worker_ids) }
+  claim if succeeds {
+    every it in result { it.is_for(order, model_id, db) }
+  }
+
+  claim if succeeds {
+    every i in 1..result.size { result[i - 1].cost <= result[i].cost }
+  }
+
+  var all_quotes = List<Quote>()
+  for worker_id in worker_ids {
+    history = access.book_of(db, user, worker_id).history(model_id)
+    all_quotes.push(quote(worker_id, account.name_of(db, worker_id), history, order))
+  }
+
+  cheapest_first(all_quotes)
+}
+
+// The order is priced by the same rule as a sheet, among that worker's accepted and waiting days.
+spec fn Quote.is_for(self, order: Work, model_id: Str, db: State) -> Bool {
+  is_price_of(@price, order, db.ledger_of(@worker_id).days_on(model_id))
+    and @cost.units == @price.fen()
+}
+
 fn quote(worker_id: Str, worker: Str, take history: History, order: Work) -> Quote {
+  claim result.worker_id == worker_id and result.cost.units == result.price.fen()
+  claim is_price_of(result.price, order, (old history).days)
+
   (units_built, days_worked) = (history.units_built(), history.days_worked())
   price = history.add(order)
   days_needed = if units_built > 0 {

@@ -110,3 +110,13 @@ pub proof fn Ledger.is_same_as(self, other: Ledger) {
 
   same_members_sorted(@sheets, other.sheets, (a, b) => a.0 < b.0)
 }
+
+proof fn Ledger.all_count_for(self, date: Date, model_id: Str) {
+  require every (other, saved) in @sheets { other < date or saved.status is not :waiting }
+  claim @counted_for(date).days_on(model_id) == @days_on(model_id)
+  decreases @sheets.size
+
+  if @sheets.size > 0 {
+    Ledger { ..self, sheets: @sheets[1..] }.all_count_for(date, model_id)
+  }
+}
