@@ -6,7 +6,6 @@
 // read what's private to them. People choose their own passwords, by a link that's mailed to them.
 import calls { Edit }
 import fields
-import unicode
 import server/backend { After, Staff, Tx }
 import server/members
 import server/password_reset
@@ -25,8 +24,20 @@ pub fn add_first_admin() {
     "ADMIN_PASSWORD",
     database,
     Role.admin.rank(),
-    (draft, admin) => { draft.state.names.insert(admin.id, "Admin") },
+    (draft, admin) => {
+      draft.state.names.insert(admin.id, name_for_new_admin(draft.state))
+    },
   )
+}
+
+fn name_for_new_admin(db: State) -> UserName {
+  var name: Text = "Admin", number = 1
+  while not db.called(name).is_empty() {
+    number += 1
+    name = "Admin {number}"
+  }
+
+  UserName.of(name) else never
 }
 
 pub data Person {
@@ -98,10 +109,7 @@ export mutation rename(
 
 // The queue and the payroll show only names, so two that are alike could get the wrong person paid.
 fn set_name(edit db: State, id: Str, name: UserName) {
-  wanted = unicode.name_key(name)
-  if db.names.all()
-      .to_list()
-      .any(((other_id, other)) => other_id != id and unicode.name_key(other) == wanted) {
+  if db.called(name).any(other_id => other_id != id) {
     fail calls.invalid(
       "Someone already has that name. Add a staff number to tell them apart.",
       field: "name",

@@ -82,3 +82,25 @@ test "a supervisor puts a name right, but can't make it someone else's" with sce
       and e.kind is :forbidden
   })
 }
+
+test "an invitation can be withdrawn, but not once it's used" with scenarios {
+  play(() => {
+    (admin, (_, ann_id)) = (signed_in("admin"), invited("ann"))
+    admin.send(Server.people.invite("bo", "bo@example.com", :assembler))
+    admin.send(Server.people.withdraw(id_of(admin, "bo")))
+    expect admin.send(Server.people.withdraw(ann_id)) fails e and e.code == "in_use"
+    expect admin.send(Server.people.list()).map(it => Text(it.name)) == ["Admin", "ann"]
+  })
+}
+
+test "each admin that's added by the settings gets a name of their own" with scenarios {
+  play(() => {
+    for name in ["ann", "bo"] {
+      scenarios.kill()
+      scenarios.start(["ADMIN_EMAIL={name}@example.com"])
+    }
+
+    names = signed_in("bo").send(Server.people.list()).map(it => Text(it.name))
+    expect names == ["Admin", "Admin 2", "Admin 3"]
+  })
+}

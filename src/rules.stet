@@ -12,8 +12,13 @@ pub State is saved_state.Stored {
     State { names, models, rate_changes, sheets } = after
     is_supervisor = tx.role >= Role.supervisor.rank()
 
-    only_own_name = names.all_changes(before.names, (member_id, _, _) => member_id == tx.user_id)
-    tx.guard_rule("only a supervisor can set someone else's name", only_own_name or is_supervisor)
+    names_by_supervisor = names.all_changes(before.names, (_, _, _) => is_supervisor)
+    kept_names = tx.keeps_rule("only a supervisor sets a name", names_by_supervisor)
+    proved require kept_names
+
+    names_differ =
+      names.all_new_values(before.names, name => name, name => after.called(name).size == 1)
+    tx.guard_rule("nobody is given a name that someone else has", names_differ)
 
     models_by_supervisor = models.all_changes(before.models, (_, _, _) => is_supervisor)
     kept_models = tx.keeps_rule("only a supervisor changes a model", models_by_supervisor)
@@ -119,6 +124,17 @@ pub State is saved_state.Stored {
       prices_match,
     )
     proved require kept_prices
+
+    // The payroll goes through the names, so it would miss a worker who had none.
+    workers_have_names = after.sheets.all_changes(
+      before.sheets,
+      ((worker_id, _), _, _) => after.names.has(worker_id),
+    )
+      and after.names.all_changes(
+        before.names,
+        (id, _, name) => name is not none or after.sheets.count_under(id) == 0,
+      )
+    checks.guard_rule("everyone who has a sheet has a name", workers_have_names)
   }
 }
 

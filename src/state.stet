@@ -56,6 +56,12 @@ pub type State {
 
 pub State is store.Tables
 
+// The ids of those who have this name, however it's spaced or capitalized.
+pub fn State.called(self, name: Str) -> List<Text> {
+  wanted = unicode.name_key(name)
+  @names.all().to_list().filter(((_, other)) => unicode.name_key(other) == wanted).map(it => it.0)
+}
+
 // For claims. Code has to go through access.open.
 pub spec fn sheet_in(row: Private<Sheet>) -> Sheet {
   row.read(private_rows.read_as(row.owner)) else never

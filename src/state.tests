@@ -21,6 +21,7 @@ fn now() -> Moment { march(5).start_of_day() }
 // returned once. Today is the 5th.
 fn sample_state() -> State {
   var sample = State {}
+  sample.names.put("ann", "Ann")
   set_ladder(edit sample, "k1", usual_ladder())
   put_sheet(edit sample, 1, accepted(sheet_of(5), top_price(5)))
   put_sheet(edit sample, 2, sheet_of(3))
@@ -69,10 +70,23 @@ fn put_sheet(edit current: State, day: Int, sheet: Sheet) {
   current.sheets.put(("ann", march(day)), Private("ann", sheet))
 }
 
-test "only a supervisor can set someone else's name" {
-  expect broken_by(each("ann", "sue"), current => current.names.put("ann", "Ann")) is none
-  expect broken_by("bo", current => current.names.put("ann", "Ann"))
-    == "only a supervisor can set someone else's name"
+test "only a supervisor sets a name, even someone's own" {
+  expect broken_by("sue", current => current.names.put("ann", "Annie")) is none
+  expect broken_by(each("ann", "bo"), current => current.names.put("ann", "Annie"))
+    == "only a supervisor sets a name"
+}
+
+test "nobody is given a name that someone else has" {
+  expect broken_by("sue", current => current.names.put("ann", "ANN")) is none
+  expect broken_by("sue", current => current.names.put("bo", each("Ann", " ANN")))
+    == "nobody is given a name that someone else has"
+}
+
+test "everyone who has a sheet has a name" {
+  rule = "everyone who has a sheet has a name"
+  expect broken_by("sue", current => current.names.remove("ann")) == rule
+  nameless = Private("bo", sheet_of(1))
+  expect broken_by("bo", current => current.sheets.put(("bo", march(5)), nameless)) == rule
 }
 
 test "only a supervisor changes a model" {
