@@ -1,15 +1,19 @@
 #!/usr/bin/env python3
 """Runs a year of work through the built server, with half of the days handed in late.
 
-After a restart, each worker's pay has to match a count of every unit in work-date order. To time a
-whole factory, set WORKERS.
+A sheet has up to three models. Some are returned, and then put right, withdrawn or left, and the
+rates change before the late half is accepted. After a restart, each worker's pay has to match their
+own earnings, and a count of every unit in work-date order. To time a whole factory, set WORKERS.
 """
-import datetime, http.client, json, os, random, re, subprocess, time
+import collections, datetime, http.client, json, os, random, re, subprocess, time
 from decimal import Decimal
 
 WORKERS = int(os.environ.get("WORKERS", 2))
-STEPS = [(40, "32.00"), (150, "26.55"), (900, "22.10")]
-STANDARD_RATE, BREAK_DAYS, PASSWORD = "18.50", 9, "a-password"
+PASSWORD = "a-password"
+
+Ladder = collections.namedtuple("Ladder", "steps standard_rate break_days")
+FIRST_RATES = Ladder([(40, "32.00"), (150, "26.55"), (900, "22.10")], "18.50", 9)
+LATER_RATES = Ladder([(25, "41.01"), (400, "19.99")], "17.35", 5)
 
 
 class Client:
@@ -55,60 +59,97 @@ def invite(admin, name):
     return Client(email)
 
 
-def add_model(admin, name):
-    steps = [{"units": units, "rate": float(rate)} for units, rate in STEPS]
-    ladder = {"steps": steps, "standard_rate": float(STANDARD_RATE), "break_days": BREAK_DAYS}
-    return admin.call("models/add", details={"name": name, "ladder": ladder})
+def details(name, ladder):
+    steps = [{"units": units, "rate": float(rate)} for units, rate in ladder.steps]
+    rates = {"steps": steps, "standard_rate": float(ladder.standard_rate), "break_days": ladder.break_days}
+    return {"name": name, "ladder": rates}
 
 
-def accept_all(admin):
-    for pile in admin.call("review/queue")["piles"]:
-        for sheet in pile["sheets"]:
-            admin.call("review/accept", worker_id=pile["worker_id"], seen=sheet)
+def hand_in(worker, date, counts):
+    was = worker.call("sheets/day", date=str(date))["entry"]
+    entry = {"counts": [{"model_id": model, "units": units} for model, units in counts.items()], "note": ""}
+    worker.call("sheets/hand_in", date=str(date), change={"was": was, "now": entry})
+
+
+def waiting_sheets(admin):
+    return [(pile["worker_id"], sheet) for pile in admin.call("review/queue")["piles"] for sheet in pile["sheets"]]
 
 
 def pay_unit_by_unit(days):
-    step_of_unit = [step for step, (units, _) in enumerate(STEPS) for _ in range(units)]
-    rates = [Decimal(rate) for _, rate in STEPS] + [Decimal(STANDARD_RATE)]
-    step_at = lambda built: step_of_unit[built] if built < len(step_of_unit) else len(STEPS)
     total, standings = 0, {}
-    for date, model, units in sorted(days):
+    for date, model, units, ladder in sorted(days):
+        step_of_unit = [step for step, (size, _) in enumerate(ladder.steps) for _ in range(size)]
+        rates = [Decimal(rate) for _, rate in ladder.steps] + [Decimal(ladder.standard_rate)]
+        step_at = lambda built: step_of_unit[built] if built < len(step_of_unit) else len(ladder.steps)
         built, last = standings.get(model, (0, date))
-        if (date - last).days >= BREAK_DAYS:
+        if (date - last).days >= ladder.break_days:
             built = step_of_unit.index(max(step_at(built) - 1, 0))
         total += sum(rates[step_at(built + unit)] for unit in range(units))
         standings[model] = (built + units, date)
     return total
 
 
+def return_some(admin, worker, sheets):
+    """Returns every tenth waiting sheet, and changes `sheets` to what's waiting in the end."""
+    # Latest first, so that a return doesn't change the figures of those still to be returned.
+    for number, (worker_id, sheet) in enumerate(waiting_sheets(admin)[::-10]):
+        admin.call("review/send_back", worker_id=worker_id, seen=sheet, reason="Count again.")
+        date = datetime.date.fromisoformat(sheet["date"])
+        counts = sheets.pop(date)
+        if number % 3 == 0:
+            sheets[date] = {model: units // 2 + 1 for model, units in counts.items()}
+            hand_in(worker, date, sheets[date])
+        elif number % 3 == 1:
+            worker.call("sheets/withdraw", date=str(date), seen=worker.call("sheets/day", date=str(date))["entry"])
+
+
 def work_for_a_year(admin):
-    """Returns each worker's days, as (date, model, units)."""
-    models = [add_model(admin, f"K{number}") for number in range(4)]
+    """Returns each worker's accepted days, as (date, model, units, ladder)."""
+    names = {admin.call("models/add", details=details(f"K{n}", FIRST_RATES)): f"K{n}" for n in range(4)}
+    ladders = dict.fromkeys(names, FIRST_RATES)
     workers = {f"w{number}": invite(admin, f"w{number}") for number in range(WORKERS)}
-    blank = workers["w0"].call("sheets/day")
-    today, draw = datetime.date.fromisoformat(blank["today"]), random.Random(1)
-    work = {}
-    for name in workers:
-        dates = [today - datetime.timedelta(back) for back in draw.sample(range(365), 365)]
-        work[name] = [(date, draw.choice(models), draw.choice([1, 7, 20, 45])) for date in dates]
-    work["w0"][0] = (*work["w0"][0][:2], 9_999)
+    today, draw = datetime.date.fromisoformat(workers["w0"].call("sheets/day")["today"]), random.Random(1)
+    dates = {name: [today - datetime.timedelta(back) for back in draw.sample(range(365), 365)] for name in workers}
+    draw_counts = lambda: {
+        model: draw.choice([1, 7, 20, 45]) for model in draw.sample(list(names), draw.choice([1, 1, 2, 3]))
+    }
+    work = {name: [] for name in workers}
 
     for half in (0, 1):
         for name, worker in workers.items():
-            for date, model, units in work[name][half::2]:
-                entry = {"counts": [{"model_id": model, "units": units}], "note": ""}
-                worker.call("sheets/hand_in", date=str(date), change={"was": blank["entry"], "now": entry})
-            accept_all(admin)
+            sheets = {date: draw_counts() for date in dates[name][half::2]}
+            for date, counts in sheets.items():
+                hand_in(worker, date, counts)
+            return_some(admin, worker, sheets)
+
+            if name == "w0" and half == 0:
+                largest = next(iter(sheets))
+                sheets[largest] = dict.fromkeys(sheets[largest], 9_999)
+                hand_in(worker, largest, sheets[largest])
+            if name == "w0" and half == 1:
+                for model in list(names)[:2]:
+                    was = admin.call("models/one", id=model)["details"]
+                    admin.call("models/update", id=model, change={"was": was, "now": details(names[model], LATER_RATES)})
+                    ladders[model] = LATER_RATES
+
+            for worker_id, sheet in waiting_sheets(admin):
+                admin.call("review/accept", worker_id=worker_id, seen=sheet)
+            for date, counts in sheets.items():
+                work[name] += [(date, model, units, ladders[model]) for model, units in counts.items()]
     return work
 
 
 def check_payroll(admin, work):
     paid = dict.fromkeys(work, 0)
-    for month in {str(date)[:7] for date, _, _ in work["w0"]}:
+    for month in {str(day[0])[:7] for days in work.values() for day in days}:
         started = time.monotonic()
-        for slip in admin.call("payroll/for_month", month=month)["payslips"]:
+        payslips = admin.call("payroll/for_month", month=month)["payslips"]
+        took = time.monotonic() - started
+        for slip in payslips:
             paid[slip["worker"]] += Decimal(str(slip["totals"]["pay"]))
-    print(f"A month's payroll for {WORKERS} workers took {time.monotonic() - started:.3f} s.")
+            statement = admin.call("earnings/statement", worker_id=slip["worker_id"], month=month)
+            assert slip["totals"] == statement["totals"], (slip, statement["totals"])
+    print(f"A month's payroll for {WORKERS} workers took {took:.3f} s.")
     assert paid == {name: pay_unit_by_unit(days) for name, days in work.items()}, paid
 
 
