@@ -57,6 +57,28 @@ type Rounds = List<Round> where 12 <= it.size <= 16
 
 test "the server agrees with a plain factory" (rounds: Rounds) {
   set_time_limit(5m)
+  work_through(rounds)
+}
+
+// A quick run draws only a few short inputs, which seldom have any of this.
+test "they agree on late days among accepted ones, after returns and changes of rates" {
+  work_through([
+    Round { worker: :ann, days_ago: 6, built: :both(4, 3), then: :accept_oldest(:ann, :sue) },
+    Round { worker: :ann, days_ago: 2, built: :both_reversed(6, 9), then: :accept(0, :admin) },
+    Round { worker: :ann, days_ago: 1, built: :one(:k1, 7), then: :accept_oldest(:ann, :sue) },
+    Round { worker: :bo, days_ago: 3, built: :both(9, 9), then: :set_rates(:k1, :flat, :sue) },
+    Round { worker: :ann, days_ago: 4, built: :both(3, 1), then: :send_back(0, :admin) },
+    Round { worker: :ann, days_ago: 8, built: :one(:k1, 2), then: :put_right(2, :both(5, 2)) },
+    Round { worker: :bo, days_ago: 5, built: :one(:k2, 1), then: :accept(2, :sue) },
+    Round { worker: :ann, days_ago: 0, built: :one(:k2, 4), then: :withdraw(0) },
+    Round { worker: :bo, days_ago: 0, built: :one(:k1, 3), then: :set_rates(:k2, :long, :admin) },
+    Round { worker: :ann, days_ago: 2, built: :one(:k1, 1), then: :order(:ann, :k2, 8, 0) },
+    Round { worker: :bo, days_ago: 1, built: :both(2, 2), then: :crash },
+    Round { worker: :bo, days_ago: 7, built: :one(:k1, 9), then: :order(:bo, :k2, 5, 3) },
+  ])
+}
+
+fn work_through(rounds: [Round]) {
   play(() => {
     var factory = open_factory()
     for round in rounds {
@@ -85,6 +107,7 @@ data Factory {
   worker_ids: Map<Worker, Text>,
   supervisors: Map<Supervisor, TestClient>,
   model_ids: Map<Machine, Text>,
+  rate_changes: List<(Machine, Ladder, Text, Date)>,  // oldest first, with who made each and when
 }
 
 fn open_factory() -> Factory {
@@ -93,6 +116,7 @@ fn open_factory() -> Factory {
     Map.of([(Machine.k1, Rates.long), (Machine.k2, Rates.steep)], it => (it.0, it.1.ladder()))
   Factory {
     model_ids: Map.of(Machine.all, it => (it, add_model(admin, it.name, ladders[it]))),
+    rate_changes: Machine.all.map(it => (it, ladders[it], Text("Admin"), march(1))),
     plain: PlainFactory { today: march(1), ladders },
     workers: Map.of([(Worker.ann, ann), (Worker.bo, bo)], it => it),
     worker_ids: Map.of([(Worker.ann, ann_id), (Worker.bo, bo_id)], it => it),
@@ -119,10 +143,18 @@ fn Factory.act(edit self, action: Action) {
     }
     :send_back(pick, by) => if @picked_waiting(pick) is some(sheet) {
       @supervisors[by].send(returning(@supervisors[by], sheet.worker.name, sheet.date))
-      @plain.put(PlainSheet { ..sheet, stage: :returned, decided_by: Text(by.shown_name) })
+      @plain.put(PlainSheet {
+        ..sheet,
+        stage: :returned,
+        decision: (Text(by.shown_name), @plain.today),
+      })
     }
     :set_rates(machine, rates, by) => {
       change_model(@supervisors[by], @model_ids[machine], model => model.ladder = rates.ladder())
+      if @plain.ladders[machine] != rates.ladder() {
+        @rate_changes.push((machine, rates.ladder(), Text(by.shown_name), @plain.today))
+      }
+
       @plain.ladders[machine] = rates.ladder()
     }
     :order(worker, machine, units, days_ahead) => @order(worker, machine, units, days_ahead)
@@ -247,13 +279,17 @@ fn Factory.compare(self) {
   }
 
   for worker in Worker.all { @compare_places(worker) }
-  for machine in Machine.all { @compare_quotes(machine) }
+  for machine in Machine.all {
+    @compare_quotes(machine)
+    @compare_model(machine)
+  }
+
   @compare_queue()
 }
 
 fn Factory.compare_sheet(self, shown: PricedSheet, sheet: PlainSheet) {
   expect shown.date == sheet.date and shown.stage == sheet.stage
-  expect shown.decision?.by == sheet.decided_by
+  expect shown.decision.map(it => (it.by, time.date(it.at))) == sheet.decision
   expect shown.lines.map(it => (it.model, it.units, it.price))
     == sheet.lines.map(it => (Text(it.machine.name), Int(it.units), @plain.price(sheet, it)))
   expect shown.pay == @plain.pay(sheet) and shown.extra == @plain.extra(sheet)
@@ -318,6 +354,17 @@ fn Factory.compare_quotes(self, machine: Machine) {
     price = plain_factory.price_among(@plain.runs(worker, machine, _ => true), order)
     expect quote.price == price and quote.cost == plain_factory.total_for(price)
   }
+}
+
+fn Factory.compare_model(self, machine: Machine) {
+  (sue, id) = (@supervisors[:sue], @model_ids[machine])
+  shown = sue.send(Server.models.rate_changes(id)).reversed()
+  expect shown.map(it => (machine, it.ladder, it.by, time.date(it.at)))
+    == @rate_changes.filter(it => it.0 == machine)
+
+  waiting = @plain.sheets.filter(it => it.stage is :waiting)
+  expect sue.send(Server.review.waiting_with_model(id))
+    == waiting.count(it => it.lines.any(line => line.machine == machine))
 }
 
 fn Factory.compare_queue(self) {

@@ -16,7 +16,7 @@ pub data PlainSheet {
   date: Date,
   lines: List<PlainLine>,
   stage: Stage = :waiting,
-  decided_by: Text? = none,
+  decision: (Text, Date)? = none,  // who made it, and when
 }
 
 // The sheets are in work-date order.
@@ -42,7 +42,7 @@ pub fn PlainFactory.waiting(self, worker: Worker) -> List<PlainSheet> {
 
 pub fn PlainFactory.accept(edit self, sheet: PlainSheet, by: Str) {
   lines = sheet.lines.map(line => PlainLine { ..line, price: @price(sheet, line) })
-  @put(PlainSheet { ..sheet, lines, stage: :accepted, decided_by: Text(by) })
+  @put(PlainSheet { ..sheet, lines, stage: :accepted, decision: (Text(by), @today) })
 }
 
 // ## Pay
