@@ -56,6 +56,7 @@ pub fn Book.new(directory: Directory, take sheets: Map<Date, Sheet>) -> Book {
   spec ledger = Ledger.of(old sheets, directory)
   claim identical(result.sheets, old sheets) and result.follows(ledger)
 
+  // The proof keeps the dates that have been taken in so far, as `done`.
   var histories = Histories(), estimates = Map<Date, List<Price>>()
   spec var done = SpecSet<Date>()
   proof ledger.no_dates()

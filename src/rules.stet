@@ -126,15 +126,12 @@ pub State is saved_state.Stored {
     proved require kept_prices
 
     // The payroll goes through the names, so it would miss a worker who had none.
-    workers_have_names = after.sheets.all_changes(
-      before.sheets,
-      ((worker_id, _), _, _) => after.names.has(worker_id),
-    )
-      and after.names.all_changes(
-        before.names,
-        (id, _, name) => name is not none or after.sheets.count_under(id) == 0,
-      )
-    checks.guard_rule("everyone who has a sheet has a name", workers_have_names)
+    are_named = after.sheets.all_changes(before.sheets, ((id, _), _, _) => after.names.has(id))
+    stay_named = after.names.all_changes(before.names, (id, _, name) => {
+      name is not none or after.sheets.count_under(id) == 0
+    })
+
+    checks.guard_rule("everyone who has a sheet has a name", are_named and stay_named)
   }
 }
 

@@ -1,6 +1,7 @@
 // What the server saves. Rows are held in memory, and each change is synced to a log on disk before
 // the reply is sent.
 part rules
+part saved_work
 
 import time { Date, YearMonth }
 import unicode
@@ -62,11 +63,7 @@ pub fn State.called(self, name: Str) -> List<Text> {
   @names.all().to_list().filter(((_, other)) => unicode.name_key(other) == wanted).map(it => it.0)
 }
 
-// For claims. Code has to go through access.open.
-pub spec fn sheet_in(row: Private<Sheet>) -> Sheet {
-  row.read(private_rows.read_as(row.owner)) else never
-}
-
+// The row for a sheet. Its claim lets the rules' proofs see what was saved.
 pub fn filed(worker_id: Str, take sheet: Sheet) -> Private<Sheet> {
   claim result.owner == worker_id and identical(sheet_in(result), old sheet)
 
@@ -82,44 +79,6 @@ pub fn State.rows_of(self, worker_id: Str) -> List<SheetRow> {
   rows = @sheets.all().under(worker_id).to_list()
   proof same_members_sorted(rows, @rows_under(worker_id), (a, b) => a.0.1 < b.0.1)
   rows
-}
-
-pub spec fn State.rows_under(self, worker_id: Str) -> [SheetRow] {
-  claim every (key, row) in result {
-    key.0 == worker_id and identical(@sheets.row(key), some(row))
-  }
-
-  claim every date: Date {
-    if @sheets.row((worker_id, date)) is some(row) { result.has(((worker_id, date), row)) }
-  }
-
-  claim every j in 0..result.size {
-    every i in 0..j { result[i].0.1 < result[j].0.1 }
-  }
-
-  @sheets.entries().filter(row => row.0.0 == worker_id)
-}
-
-pub spec fn State.ledger_of(self, worker_id: Str) -> Ledger {
-  opaque
-
-  claim result.is_in_order() and identical(result.directory, @directory())
-  claim every (date, saved) in result.sheets { identical(@sheet_on(worker_id, date), some(saved)) }
-  claim every date: Date {
-    if @sheet_on(worker_id, date) is some(saved) { result.sheets.has((date, saved)) }
-  }
-
-  sheets = @rows_under(worker_id).map((((_, date), row)) => (date, sheet_in(row)))
-  Ledger { sheets, directory: @directory() }
-}
-
-pub spec fn State.sheet_on(self, worker_id: Str, date: Date) -> Sheet? {
-  sheet_in(try @sheets.row((worker_id, date)))
-}
-
-pub spec fn State.paid_in(self, worker_id: Str, month: YearMonth) -> [PaidDay] {
-  opaque
-  calendar.days_of(month).filter_map(date => paid_day(date, @sheet_on(worker_id, date)))
 }
 
 // The people and the models, without anyone's sheets. Replies are put together from this, so that

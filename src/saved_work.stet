@@ -1,0 +1,45 @@
+// How claims read the saved sheets. None of this is built, and code has to go through access.stet.
+part of state
+
+pub spec fn sheet_in(row: Private<Sheet>) -> Sheet {
+  row.read(private_rows.read_as(row.owner)) else never
+}
+
+pub spec fn State.sheet_on(self, worker_id: Str, date: Date) -> Sheet? {
+  sheet_in(try @sheets.row((worker_id, date)))
+}
+
+pub spec fn State.rows_under(self, worker_id: Str) -> [SheetRow] {
+  claim every (key, row) in result {
+    key.0 == worker_id and identical(@sheets.row(key), some(row))
+  }
+
+  claim every date: Date {
+    if @sheets.row((worker_id, date)) is some(row) { result.has(((worker_id, date), row)) }
+  }
+
+  claim every j in 0..result.size {
+    every i in 0..j { result[i].0.1 < result[j].0.1 }
+  }
+
+  @sheets.entries().filter(row => row.0.0 == worker_id)
+}
+
+pub spec fn State.ledger_of(self, worker_id: Str) -> Ledger {
+  opaque
+
+  claim result.is_in_order() and identical(result.directory, @directory())
+  claim every (date, saved) in result.sheets { identical(@sheet_on(worker_id, date), some(saved)) }
+  claim every date: Date {
+    if @sheet_on(worker_id, date) is some(saved) { result.sheets.has((date, saved)) }
+  }
+
+  sheets = @rows_under(worker_id).map((((_, date), row)) => (date, sheet_in(row)))
+  Ledger { sheets, directory: @directory() }
+}
+
+// The worker's accepted days in that month.
+pub spec fn State.paid_in(self, worker_id: Str, month: YearMonth) -> [PaidDay] {
+  opaque
+  calendar.days_of(month).filter_map(date => paid_day(date, @sheet_on(worker_id, date)))
+}
