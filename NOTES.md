@@ -16,6 +16,7 @@ Who may do what:
 - An assembler sees every model's rates, but only their own sheets, places on the ladders and earnings.
 - Only a supervisor sets rates, accepts or returns sheets, compares assemblers for an order, or sees someone else's pay. An admin is a supervisor who can also give out roles.
 - Nobody accepts or returns their own sheet.
+- Every acceptance, return and change of rates is recorded under whoever made it, with its time.
 - A supervisor never changes what an assembler wrote, and never decides on figures that they haven't seen.
 
 Pay:
@@ -25,6 +26,7 @@ Pay:
 - A long spell away from a model moves the worker back one step on that model, and only one, however long it was.
 - An accepted sheet never changes, so a change of rates never alters it.
 - Nobody is paid twice for one day, or for a day that hasn't come yet.
+- The payroll has each accepted sheet once, and agrees with that worker's own earnings.
 
 ## Other rules
 - Money is in yuan, to the fen. A day is a calendar day in Shenzhen.
@@ -32,7 +34,7 @@ Pay:
 - Each model has its own length of break. With 30 days, someone who last built it on 1 March moves back if they next build it on 31 March or later.
 - A late day is priced at the rates in force when it's accepted. Its corrections use the rates that each later day was accepted at.
 - When a ladder's steps change, each worker keeps their count of units, and stands wherever that falls on the new ladder.
-- Two people can't be given the same name. Supervisors put names right, and assemblers can't change their own.
+- Two people can't be given the same name, so an admin who's added by the settings is "Admin", or else "Admin 2" and so on. Supervisors put names right, and assemblers can't change their own.
 - Two models can't share a name. A model is never deleted, but it can be retired, and then it can't be added to a sheet.
 - There's one sheet for each assembler and day, with up to 9,999 units of each model. A new sheet can be up to 365 days late.
 - Supervisors don't hand in sheets, but someone who has been promoted can still put right one from before.

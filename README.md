@@ -18,32 +18,44 @@ Sign in at http://127.0.0.1:8081, add a model, and invite an assembler on the Pe
     stet accept                       # records the saved types, after they change
 
 ## What's proved
-No request can break these rules (src/rules.stet):
+The proofs take Stet's store and sign-in on trust. They say nothing of a call that panics, and those about a reply don't say that a fair request succeeds, which is tested.
+
+**No request can break these rules** (src/rules.stet):
 - An accepted sheet, with its prices, is never changed or removed.
 - Only its own worker writes or withdraws a sheet. Only a supervisor accepts or returns one, never their own, and without changing its counts or its note.
+- An acceptance or a return has the name of whoever made it, and its time. Nobody can make up a return, or alter one, though it goes if its sheet is withdrawn.
+- Only a worker's oldest waiting sheet is accepted. It gets one price for each line, in order and for that line's units. That's the price below, on the model's ladder at that time, among the worker's accepted days at the ladders that they were accepted at.
 - No sheet is added for a day that hasn't come. Working out today's date in Shenzhen is only tested.
-- Only a supervisor changes a model, and no model is deleted. Each change of a ladder adds to a history that's never edited.
+- Only a supervisor sets a name or changes a model, and no model is deleted. Each change of a ladder adds one record, with that ladder, who set it and when. No record is added otherwise, edited or removed.
 
-Of the pricing (share/ladder.stet and src/history.stet):
-- A day's units are each counted once, on the step that they fall on and at its rate, which is between the standard rate and the top one.
+**A day's price** (share/ladder.stet and src/history.stet):
+- A day's units go on from the days before it in work-date order. Each is counted once, on the step that it falls on and at its rate, which is between the standard rate and the top one.
 - A break of at least the model's length moves a worker to the start of the step before, or of the first step if they're on it. That never lowers their rate. A shorter break doesn't move them.
-- In whatever order a worker's days on a model are priced, the prices add up to what those days earn in work-date order. A day that's on time has no corrections.
-- An order's quotes are put cheapest first, with none lost. Who is quoted, and from what history, is only tested.
+- A late day has one correction for each later day whose pay it changes, with that day's date and just that amount. A day that's on time has none.
+- In whatever order a worker's days on a model are priced, the prices add up to what those days earn in work-date order. That's proved of adding each day. That it holds over a whole run of the server is tested.
 
-These claims share three small sums with the code: where a step starts, carrying practice from one day to the next, and multiplying units by a rate. Those are tested against two plain counts of each unit. Gathering a worker's days from their sheets (src/book.stet) is only tested too.
+**The figures that are reported** (src/ledger.stet says what's right):
+- A waiting sheet is priced among all the accepted sheets and the waiting ones before it. A returned sheet counts for nothing, and an accepted one shows the prices that were saved.
+- A sheet is accepted with the counts, note and prices that the supervisor's page sent as seen. It's returned with the counts and note that were seen.
+- A month's earnings and that worker's payslip both count each of the month's accepted sheets once, in days, units and pay. The payroll has one payslip for everyone who has such a sheet and a name, and its total pay is their sum. The extra for learning and the total that's waiting are only tested.
+- An order's quotes are cheapest first. Each is priced as a sheet is, among that worker's accepted and waiting days. So it's what a new sheet for the start date would be paid, if none is waiting for that day or later and nothing else changes. Choosing who is quoted, passing on the model, units and date that were asked for, and the days needed are only tested.
 
-Apart from the rules above, only one function can look inside a saved sheet, and it's proved to do so just for that sheet's worker or a supervisor (src/access.stet).
+**Privacy** (src/privacy.stet and src/access.stet):
+- Nothing in anyone else's sheets makes any difference to an assembler's day, estimate, ladders or earnings, or to the reply when they hand in or withdraw a sheet. That includes refusals, apart from one by a check below. It doesn't cover how long a reply takes, or the signal that refreshes a page after a save.
+- Apart from the rules, only one function can look inside a saved sheet, and it does so just for that sheet's worker or a supervisor.
 
 ## What's checked or tested
-- Every acceptance is checked as it's saved: it has to be the worker's oldest waiting sheet, at the price that src/book.stet gives.
-- That no reply gives away another assembler's work is tested, by playing a scene with that work and without it.
+- These are checked at each save, and not proved: a sheet's models exist, everyone who has a sheet has a name, no two models share a name, and nobody is given a name that someone has.
+- The rules are about this release's changes. Of rows that were saved earlier, a new release checks just that each worker has a name and each accepted line a price.
+- src/factory.tests takes the server and a plain count of each unit through drawn hand-ins, returns, withdrawals, acceptances, changes of rates, orders and crashes. After each round it compares the prices, earnings, payroll, queue, quotes, history of rates and places on the ladders.
+- A place on a ladder, the supervisor's queue, and that what's typed is what's saved or estimated are only tested. So is that the supervisors' screens refuse an assembler.
 - Nothing about the page is proved. Tests read back its figures and measure its drawings, and cover stale screens, races, lost replies and crashes.
-- test/year.py runs a year of work through the built server, half of it late. With 100 workers, a month's payroll took about 30 ms.
+- test/year.py runs a year of work through the built server, half of it late, with returns and new rates. With 100 workers, a month's payroll took about 45 ms.
 - The Chinese hasn't been read by a native speaker, or looked at on a screen that has its fonts.
 
 ## Finding your way
 - share/ has the ladder and a day's price, which both sides use.
-- src/ is the server. state.stet and sheet.stet say what's saved, and access.stet who may see it. history.stet prices one model's days, and book.stet a worker's sheets. routes.stet lists the files that the page calls.
+- src/ is the server. state.stet and sheet.stet say what's saved, and access.stet who may see it. history.stet prices one model's days, and book.stet a worker's sheets. ledger.stet, saved_work.stet, privacy.stet and proofs/ are only for the proofs. routes.stet lists the files that the page calls.
 - site/src/ is the page. Each file's words are in its `Say` table, and their Chinese is in site/catalogs/zh.json. `stet build` lists any that are missing in site/tmp/.
 
 The page uses Stet's look, data tables, dialogs, menus, toasts, tooltips and icons. Stet has no chart here, so the bars are plain elements. A sheet's counts are ordinary fields and not the data table's grid, since they're mostly typed on phones. A ladder's steps can't be dragged, since their rates fix their order.
