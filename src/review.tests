@@ -70,6 +70,34 @@ test "a late day corrects each accepted line at the rates that it was accepted a
   })
 }
 
+test "a change of rates doesn't reach accepted work by way of a late day's break" {
+  play(() => {
+    (admin, ann, k1) = small_factory()
+    build(ann, february(1), k1, 100)
+    build(ann, february(11), k1, 20)
+    accept_all(admin)
+    build(ann, february(6), k1, 1)
+    expect sheet_on(ann, february(6)).lines[0].price?.corrections == some([])
+    change_model(admin, k1, model => model.ladder.break_days = 5)
+    accept_all(admin)
+    expect sheet_on(ann, february(6)).lines[0].price?.corrections == some([])
+  })
+}
+
+test "a cut in rates doesn't take back accepted pay when a late day is handed in" {
+  play(() => {
+    (admin, ann, k1) = small_factory()
+    build(ann, february(24), k1, 30)
+    accept_all(admin)
+    change_model(admin, k1, model => model.ladder = ladder_of([(10, 11)], 10))
+    build(ann, february(23), k1, 10)
+    accept_all(admin)
+
+    // The 30 learning units have been paid for, so ten more units add 10 × 18.50.
+    expect sheet_on(ann, february(23)).pay == 185
+  })
+}
+
 test "an accepted sheet can't be changed, withdrawn, returned or accepted again" {
   play(() => {
     (admin, ann, k1) = small_factory()
