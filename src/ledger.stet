@@ -93,6 +93,37 @@ pub proof fn Ledger.a_quote_is_what_would_be_paid(
   history.same_amounts(quoted.corrections, paid.corrections)
 }
 
+// The harm to rule out is that new rates reach accepted work by way of a sheet that's still
+// waiting. Whatever the models are changed to, no correction to an accepted day changes. Nor does
+// the pay for units that climb the ladder ahead of accepted ones, since that would price the same
+// steps again.
+pub proof fn Ledger.new_rates_leave_accepted_work_alone(
+  self,
+  changed: Directory,
+  was: Price,
+  now: Price,
+  date: Date,
+  line: Line,
+) {
+  spec after = Ledger { ..self, directory: changed }
+
+  require @is_in_order()
+  require is_line_price(was, date, line, @counted_for(date).days_on(line.model_id), @directory)
+  require is_line_price(now, date, line, after.counted_for(date).days_on(line.model_id), changed)
+
+  claim now.corrections == was.corrections
+  claim if @has_accepted_work_after(date, line.model_id) { now.fen() == was.fen() }
+}
+
+spec fn Ledger.has_accepted_work_after(self, date: Date, model_id: Str) -> Bool {
+  any (other, saved) in @sheets {
+    other > date
+      and saved.status is :accepted(acceptance)
+      and acceptance.prices.size == saved.lines.size
+      and saved.lines.any(line => line.model_id == model_id)
+  }
+}
+
 // ## What's owed
 
 pub spec data PaidDay { date: Date, units: Int, fen: Int }
