@@ -4,7 +4,7 @@
 The brief leaves these open. Each says what the app does today.
 
 1. **What if a day is handed in after later days were accepted?** The brief wants units in work-date order, and accepted work left alone. So the late day takes its place in date order, the later sheets stay as they were accepted, and the difference that it makes to them is a correction on the late sheet. If the late day shows that a break never happened, the correction can be more than the day's pay, and the sheet's total is then below zero. Should the factory forgive that?
-2. **Which rates price a sheet that's waiting when the rates change?** Those in force when it's accepted. A supervisor can therefore cut the rate for work that's done but not accepted, and is told how many sheets a change will reach.
+2. **Which rates price a sheet that's waiting when the rates change?** Those in force when it's accepted. A supervisor can therefore cut the rate for work that's done but not accepted, and is told how many waiting sheets a change will reach. The exception is a day that comes before accepted work on the same model. It takes the ladder of the next accepted day, since new rates would otherwise alter what that work pays. So a raise doesn't reach a late day either, and a ladder that was mistyped and accepted also prices a late day just before it.
 3. **Where does "back one step" land?** On the first unit of the step before the one that the next unit would have been on. Someone who is still on the first step starts it again.
 4. **Can an acceptance be undone?** No. A sheet that was accepted by mistake has to be put right outside the app.
 5. **Does practice from before the app count?** No. Everyone starts at the top of every ladder.
@@ -24,7 +24,7 @@ Pay:
 - Units climb the ladder in work-date order, whatever order the sheets arrive in.
 - A day that crosses a step is split at the exact unit. Every unit is paid once.
 - A long spell away from a model moves the worker back one step on that model, and only one, however long it was.
-- An accepted sheet never changes, so a change of rates never alters it.
+- An accepted sheet never changes. A change of rates never alters what it pays, even by way of a late day's corrections.
 - Nobody is paid twice for one day, or for a day that hasn't come yet.
 - The payroll has each accepted sheet once, and agrees with that worker's own earnings.
 
@@ -32,7 +32,7 @@ Pay:
 - Money is in yuan, to the fen. A day is a calendar day in Shenzhen.
 - A ladder has one to six learning steps, and then a standard rate for every later unit.
 - Each model has its own length of break. With 30 days, someone who last built it on 1 March moves back if they next build it on 31 March or later.
-- A late day is priced at the rates in force when it's accepted. Its corrections use the rates that each later day was accepted at.
+- A late day's corrections use the rates that each later day was accepted at.
 - When a ladder's steps change, each worker keeps their count of units, and stands wherever that falls on the new ladder.
 - Two people can't be given the same name, so an admin who's added by the settings is "Admin", or else "Admin 2" and so on. Supervisors put names right, and assemblers can't change their own.
 - Two models can't share a name. A model is never deleted, but it can be retired, and then it can't be added to a sheet.

@@ -24,7 +24,7 @@ The proofs take Stet's store and sign-in on trust. They say nothing of a call th
 - An accepted sheet, with its prices, is never changed or removed.
 - Only its own worker writes or withdraws a sheet. Only a supervisor accepts or returns one, never their own, and without changing its counts or its note.
 - An acceptance or a return has the name of whoever made it, and its time. Nobody can make up a return, or alter one, though it goes if its sheet is withdrawn or returned again.
-- Only a worker's oldest waiting sheet is accepted. It gets one price for each line, in order and for that line's units. That's the price below, on the model's ladder at that time, among the worker's accepted days at the ladders that they were accepted at.
+- Only a worker's oldest waiting sheet is accepted. It gets one price for each line, in order and for that line's units. That's the price below, among the worker's accepted days at the ladders that they were accepted at. Its own ladder is that of the next of those days, or the model's at that time if there's no later one.
 - No sheet is added for a day that hasn't come. Working out today's date in Shenzhen is only tested.
 - Only a supervisor sets a name or changes a model, and no model is deleted. Each change of a ladder adds one record, with that ladder, who set it and when. No record is added otherwise, edited or removed.
 
@@ -36,6 +36,7 @@ The proofs take Stet's store and sign-in on trust. They say nothing of a call th
 
 **The figures that are reported** (src/ledger.stet says what's right):
 - A waiting sheet is priced among all the accepted sheets and the waiting ones before it. A returned sheet counts for nothing, and an accepted one shows the prices that were saved.
+- Whatever the rates are changed to, a waiting sheet's corrections stay the same. So does its pay for a model, if the worker has a later accepted day on that model. The count of sheets that new rates will reach is only tested.
 - A sheet is accepted with the counts, note and prices that the supervisor's page sent as seen. It's returned with the counts and note that were seen.
 - A month's earnings and that worker's payslip both count each of the month's accepted sheets once, in days, units and pay. The payroll has one payslip for everyone who has such a sheet and a name, and its total pay is their sum. The extra for learning, the total that's waiting, and the payroll's choice of month are only tested.
 - An order's quotes are cheapest first. Each is priced as a sheet is, among that worker's accepted and waiting days. So it's what a new sheet for the start date would be paid, if none is waiting for that day or later and nothing else changes. Choosing who is quoted, passing on the model, units and date that were asked for, and the days needed are only tested.

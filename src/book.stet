@@ -51,7 +51,7 @@ pub type Book {
   histories: Histories,
 }
 
-// Each waiting sheet is priced as it will be if they're accepted oldest first at today's rates.
+// Each waiting sheet is priced as it will be if they're accepted oldest first, and the rates stay.
 pub fn Book.new(directory: Directory, take sheets: Map<Date, Sheet>) -> Book {
   spec ledger = Ledger.of(old sheets, directory)
   claim identical(result.sheets, old sheets) and result.follows(ledger)

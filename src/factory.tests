@@ -362,9 +362,11 @@ fn Factory.compare_model(self, machine: Machine) {
   expect shown.map(it => (machine, it.ladder, it.by, time.date(it.at)))
     == @rate_changes.filter(it => it.0 == machine)
 
-  waiting = @plain.sheets.filter(it => it.stage is :waiting)
+  waiting = @plain.sheets.filter(
+    it => it.stage is :waiting and it.lines.any(line => line.machine == machine)
+  )
   expect sue.send(Server.review.waiting_with_model(id))
-    == waiting.count(it => it.lines.any(line => line.machine == machine))
+    == waiting.count(it => @plain.next_accepted(it, machine) is none)
 }
 
 fn Factory.compare_queue(self) {

@@ -2,7 +2,7 @@
 import time { Date }
 import ../share/price { Price }
 import ./history { History, Work }
-import ./ledger { is_line_price, with_any, work_on }
+import ./ledger { accepted_work, is_line_price, with_any, work_on }
 import ./sheet { Sheet }
 import ./state { Directory }
 
@@ -27,12 +27,12 @@ pub fn Histories.remember(edit self, date: Date, saved: Sheet, directory: Direct
     invariant @has_gained(old self, i, date, saved, directory)
 
     work = Work { date, units: line.units, ladder: acceptance.prices[i].ladder }
-    prove work_on(date, saved, line.model_id, directory) == work
+    prove accepted_work(date, saved, line.model_id) == work
     @by_model.get_or_insert(line.model_id, History()).remember(work)
   }
 }
 
-// Takes in a waiting sheet at today's ladders, and returns the price of each line.
+// Takes in a waiting sheet, and returns the price of each line.
 pub fn Histories.add(edit self, date: Date, saved: Sheet, directory: Directory) -> List<Price> {
   proved require saved.status is :waiting
   claim @has_gained(old self, saved.lines.size, date, saved, directory)
@@ -44,9 +44,11 @@ pub fn Histories.add(edit self, date: Date, saved: Sheet, directory: Directory) 
     invariant @has_gained(old self, i, date, saved, directory)
     invariant prices.size == i and (old self).are_prices(prices, date, saved, directory)
 
-    work = Work { date, units: line.units, ladder: directory.model(line.model_id).ladder }
-    prove work_on(date, saved, line.model_id, directory) == work
-    prices.push(@by_model.get_or_insert(line.model_id, History()).add(work))
+    edit days = @by_model.get_or_insert(line.model_id, History())
+    ladder = days.ladder_for(date, directory.model(line.model_id).ladder)
+    work = Work { date, units: line.units, ladder }
+    prove work_on(date, saved, line.model_id, days.days, directory) == work
+    prices.push(days.add(work))
   }
 
   prices
@@ -68,7 +70,10 @@ pub spec fn Histories.has_gained(
   0 <= count <= saved.lines.size and every model_id: Text {
     @days_on(model_id)
       == if saved.lines[..count].any(line => line.model_id == model_id) {
-        with_any(was.days_on(model_id), work_on(date, saved, model_id, directory))
+        with_any(
+          was.days_on(model_id),
+          work_on(date, saved, model_id, was.days_on(model_id), directory),
+        )
       } else {
         was.days_on(model_id)
       }

@@ -60,6 +60,15 @@ pub fn History.standing(self) -> Standing {
 pub fn History.days_worked(self) -> Int { @days.size }
 pub fn History.units_built(self) -> Int { @days.sum(day => day.units) }
 
+// The ladder that a new day is priced on. A late day climbs ahead of days that already have their
+// prices, so it takes the next one's ladder. The `current` one would let new rates reach those
+// days.
+pub fn History.ladder_for(self, date: Date, current: Ladder) -> Ladder {
+  claim result == ladder_among(@days, date, current)
+
+  @days.get(@place_of(date))?.ladder else current
+}
+
 // Puts a day that already has its price among the others.
 pub fn History.remember(edit self, take work: Work) {
   claim @days == with_day(old @days, work)
@@ -154,6 +163,10 @@ pub spec fn is_price_of(price: Price, work: Work, others: [Work]) -> Bool {
     and price.parts == work.ladder.split(start.practice_on(work.date, work.ladder), work.units)
     and in_fen(price.corrections)
       == differences(later_than(others, work.date), start, start.after(work))
+}
+
+pub spec fn ladder_among(others: [Work], date: Date, current: Ladder) -> Ladder {
+  later_than(others, date).first()?.ladder else current
 }
 
 pub spec fn with_day(days: [Work], work: Work) -> [Work] {

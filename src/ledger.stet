@@ -4,7 +4,7 @@ part proofs/ledger
 
 import time { Date }
 import ../share/price { Price }
-import ./history { Work, is_price_of, with_day }
+import ./history { Work, is_price_of, ladder_among, later_than, with_day }
 import ./sheet { Line, Sheet }
 import ./state { Directory }
 
@@ -27,20 +27,38 @@ pub spec fn Ledger.is_in_order(self) -> Bool {
   }
 }
 
-// Accepted work keeps its own ladder, waiting work has today's, and returned work doesn't count.
-pub spec fn work_on(date: Date, saved: Sheet, model_id: Str, directory: Directory) -> Work? {
+// Accepted work keeps its own ladder.
+pub spec fn accepted_work(date: Date, saved: Sheet, model_id: Str) -> Work? {
+  :accepted(acceptance) = saved.status else return none
   i = try saved.lines.find_where(line => line.model_id == model_id)
-  ladder = match saved.status {
-    :accepted(acceptance) => (try acceptance.prices.get(i)).ladder
-    :waiting => (try directory.models.row(model_id)).ladder
-    :returned => return none
-  }
+  Work { date, units: saved.lines[i].units, ladder: (try acceptance.prices.get(i)).ladder }
+}
 
-  Work { date, units: saved.lines[i].units, ladder }
+// Waiting work has the ladder of the next accepted day, or else today's. Returned work doesn't
+// count.
+pub spec fn work_on(
+  date: Date,
+  saved: Sheet,
+  model_id: Str,
+  accepted: [Work],
+  directory: Directory,
+) -> Work? {
+  if saved.status is not :waiting { return accepted_work(date, saved, model_id) }
+  i = try saved.lines.find_where(line => line.model_id == model_id)
+  current = (try directory.models.row(model_id)).ladder
+  Work { date, units: saved.lines[i].units, ladder: ladder_among(accepted, date, current) }
+}
+
+pub spec fn Ledger.accepted_on(self, model_id: Str) -> [Work] {
+  @sheets.filter_map(((date, saved)) => accepted_work(date, saved, model_id))
 }
 
 pub spec fn Ledger.days_on(self, model_id: Str) -> [Work] {
-  @sheets.filter_map(((date, saved)) => work_on(date, saved, model_id, @directory))
+  @days_given(@accepted_on(model_id), model_id)
+}
+
+spec fn Ledger.days_given(self, accepted: [Work], model_id: Str) -> [Work] {
+  @sheets.filter_map(((date, saved)) => work_on(date, saved, model_id, accepted, @directory))
 }
 
 // A waiting sheet is priced among all the accepted ones, and the waiting ones before it.
@@ -52,7 +70,7 @@ spec fn counts_for(date: Date, other: Date, saved: Sheet) -> Bool {
   saved.status is :accepted(_) or (saved.status is :waiting and other < date)
 }
 
-// There's a price for each line, in order, for that line's units on its model's ladder.
+// There's a price for each line, in order, for that line's units on the right ladder.
 pub spec fn Ledger.are_prices_of(self, prices: [Price], date: Date, lines: [Line]) -> Bool {
   prices.size == lines.size and every i, line in lines {
     is_line_price(prices[i], date, line, @counted_for(date).days_on(line.model_id), @directory)
@@ -70,8 +88,9 @@ pub spec fn is_line_price(
 
   claim if result { price.units() == line.units }
 
-  directory.models.row(line.model_id) is some(model)
-    and is_price_of(price, Work { date, units: line.units, ladder: model.ladder }, others)
+  model = directory.models.row(line.model_id) else return false
+  ladder = ladder_among(others, date, model.ladder)
+  is_price_of(price, Work { date, units: line.units, ladder }, others)
 }
 
 // A quote counts every waiting sheet. So it's what a new sheet for that day would be paid, if no
@@ -89,7 +108,8 @@ pub proof fn Ledger.a_quote_is_what_would_be_paid(
   require is_line_price(paid, date, line, @counted_for(date).days_on(line.model_id), @directory)
   claim quoted.fen() == paid.fen()
 
-  @all_count_for(date, line.model_id)
+  @accepted_days_count(date, line.model_id)
+  @all_count_for(date, @accepted_on(line.model_id), line.model_id)
   history.same_amounts(quoted.corrections, paid.corrections)
 }
 
@@ -113,6 +133,14 @@ pub proof fn Ledger.new_rates_leave_accepted_work_alone(
 
   claim now.corrections == was.corrections
   claim if @has_accepted_work_after(date, line.model_id) { now.fen() == was.fen() }
+
+  (id, accepted) = (line.model_id, @accepted_on(line.model_id))
+  @accepted_days_count(date, id)
+  after.accepted_days_count(date, id)
+  @later_days_are_accepted(date, accepted, id)
+  after.later_days_are_accepted(date, accepted, id)
+  if any day in accepted { day.date > date } { @ignores_rates(changed, date, accepted, id) }
+  history.same_amounts(was.corrections, now.corrections)
 }
 
 spec fn Ledger.has_accepted_work_after(self, date: Date, model_id: Str) -> Bool {

@@ -61,7 +61,7 @@ pub fn PlainFactory.runs(
     line = sheet.lines.first_where(it => it.machine == machine) else continue
     is_counted = sheet.stage is :accepted or (sheet.stage is :waiting and counts(sheet.date))
     if sheet.worker == worker and is_counted {
-      ladder = line.price?.ladder else @ladders[machine]
+      ladder = line.price?.ladder else @ladder_for(sheet, machine)
       runs.push(Run { date: sheet.date, units: line.units, ladder })
     }
   }
@@ -72,7 +72,25 @@ pub fn PlainFactory.runs(
 pub fn PlainFactory.price(self, sheet: PlainSheet, line: PlainLine) -> Price? {
   if sheet.stage is not :waiting { return line.price }
   others = @runs(sheet.worker, line.machine, date => date < sheet.date)
-  price_among(others, Run { date: sheet.date, units: line.units, ladder: @ladders[line.machine] })
+  price_among(others, Run {
+    date: sheet.date,
+    units: line.units,
+    ladder: @ladder_for(sheet, line.machine),
+  })
+}
+
+// The price of the worker's first accepted day on that machine after this sheet.
+pub fn PlainFactory.next_accepted(self, sheet: PlainSheet, machine: Machine) -> Price? {
+  later = @sheets.filter(it => it.worker == sheet.worker and it.date > sheet.date)
+  later
+    .flat_map(it => it.lines)
+    .filter(it => it.machine == machine)
+    .filter_map(it => it.price)
+    .first()
+}
+
+fn PlainFactory.ladder_for(self, sheet: PlainSheet, machine: Machine) -> Ladder {
+  @next_accepted(sheet, machine)?.ladder else @ladders[machine]
 }
 
 pub fn price_among(others: [Run], run: Run) -> Price {

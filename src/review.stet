@@ -53,11 +53,25 @@ export query waiting_count(_: Staff, db: State) -> Int {
   db.sheets.all_by(it => it.waiting).count()
 }
 
-// How many waiting sheets a change to this model's rates would reach.
+// How many waiting sheets a change to this model's rates would reach. That leaves out any that
+// comes before accepted work on the model (see `History.ladder_for`).
 export query waiting_with_model(staff: Staff, db: State, model_id: Text) -> Int {
-  db.sheets.all_by(it => it.waiting).values().count(stored => {
-    access.open(User.of_staff(staff), stored).lines.any(line => line.model_id == model_id)
-  })
+  var reached = 0
+  for worker_id in workers_waiting(db) {
+    var since_accepted = 0
+    for _, sheet in access.sheets_of(db, User.of_staff(staff), worker_id) {
+      if not sheet.lines.any(line => line.model_id == model_id) { continue }
+      match sheet.status {
+        :accepted(_) => since_accepted = 0
+        :waiting => since_accepted += 1
+        :returned => {}
+      }
+    }
+
+    reached += since_accepted
+  }
+
+  reached
 }
 
 // The supervisor accepts the figures that they saw. If the sheet, the rates or the worker's other

@@ -65,7 +65,7 @@ test "a late day corrects each accepted line at the rates that it was accepted a
     change_model(admin, k2, model => model.ladder = ladder_of([(5, 100)], 1))
     build(ann, february(23), k2, 2)
     accept_all(admin)
-    expect sheet_on(ann, february(23)).pay == 180  // 2 × 100 − 2 × (50 − 40)
+    expect sheet_on(ann, february(23)).pay == 80  // 2 × 50 − 2 × (50 − 40)
     expect sheet_on(ann, february(24)).pay == 550
   })
 }
@@ -246,7 +246,7 @@ test "the queue puts the oldest first, and explains a break and a correction" wi
     expect not tab.is_visible("Accept ann's sheet for Feb 25")
 
     tab.visit("/models/{k1}")
-    expect tab.has_text(css(".alert"), "3 sheets that are waiting")
+    expect tab.has_text(css(".alert"), "2 sheets that are waiting")  // but not Ann's late one
     tab.visit("/models/{add_model(admin, "K2")}")
     expect tab.count(css(".alert")) == 0
   })

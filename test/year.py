@@ -2,7 +2,7 @@
 """Runs a year of work through the built server, with half of the days handed in late.
 
 A sheet has up to three models. Some are returned, and then put right, withdrawn or left, and the
-rates change before the late half is accepted. After a restart, each worker's pay has to match their
+rates change before the late half is accepted, which reaches only its last month. After a restart, each worker's pay has to match their
 own earnings, and a count of every unit in work-date order. To time a whole factory, set WORKERS.
 """
 import collections, datetime, http.client, json, os, random, re, subprocess, time
@@ -109,7 +109,8 @@ def work_for_a_year(admin):
     ladders = dict.fromkeys(names, FIRST_RATES)
     workers = {f"w{number}": invite(admin, f"w{number}") for number in range(WORKERS)}
     today, draw = datetime.date.fromisoformat(workers["w0"].call("sheets/day")["today"]), random.Random(1)
-    dates = {name: [today - datetime.timedelta(back) for back in draw.sample(range(365), 365)] for name in workers}
+    early = {name: draw.sample(range(30, 365), 183) for name in workers}
+    days_back = {name: (early[name], [n for n in draw.sample(range(365), 365) if n not in early[name]]) for name in workers}
     draw_counts = lambda: {
         model: draw.choice([1, 7, 20, 45]) for model in draw.sample(list(names), draw.choice([1, 1, 2, 3]))
     }
@@ -117,7 +118,7 @@ def work_for_a_year(admin):
 
     for half in (0, 1):
         for name, worker in workers.items():
-            sheets = {date: draw_counts() for date in dates[name][half::2]}
+            sheets = {today - datetime.timedelta(back): draw_counts() for back in days_back[name][half]}
             for date, counts in sheets.items():
                 hand_in(worker, date, counts)
             return_some(admin, worker, sheets)
@@ -134,8 +135,11 @@ def work_for_a_year(admin):
 
             for worker_id, sheet in waiting_sheets(admin):
                 admin.call("review/accept", worker_id=worker_id, seen=sheet)
+            accepted = sorted(work[name])
             for date, counts in sheets.items():
-                work[name] += [(date, model, units, ladders[model]) for model, units in counts.items()]
+                for model, units in counts.items():
+                    of_later_days = (day[3] for day in accepted if day[0] > date and day[1] == model)
+                    work[name].append((date, model, units, next(of_later_days, ladders[model])))
     return work
 
 

@@ -4,7 +4,13 @@ part of ledger
 // The days on a model, from just the sheets for these dates.
 pub spec fn Ledger.days_among(self, dates: SpecSet<Date>, model_id: Str) -> [Work] {
   opaque
-  Ledger { ..self, sheets: @sheets.filter(it => dates.has(it.0)) }.days_on(model_id)
+  @among(dates, @accepted_on(model_id), model_id)
+}
+
+// The lemmas cut the sheets into pieces, so they're given the whole ledger's accepted days.
+spec fn Ledger.among(self, dates: SpecSet<Date>, accepted: [Work], model_id: Str) -> [Work] {
+  opaque
+  Ledger { ..self, sheets: @sheets.filter(it => dates.has(it.0)) }.days_given(accepted, model_id)
 }
 
 pub spec fn with_any(days: [Work], work: Work?) -> [Work] {
@@ -18,10 +24,12 @@ pub proof fn Ledger.no_dates(self) {
 pub proof fn Ledger.one_more_date(self, dates: SpecSet<Date>, date: Date, saved: Sheet) {
   require @is_in_order(), @sheets.has((date, saved)), not dates.has(date)
   claim every model_id: Text {
-    @days_among(dates.with_key(date), model_id)
-      == with_any(@days_among(dates, model_id), work_on(date, saved, model_id, @directory))
+    @days_among(dates.with_key(date), model_id) == with_any(
+      @days_among(dates, model_id),
+      work_on(date, saved, model_id, @accepted_on(model_id), @directory),
+    )
   } by {
-    @one_more_date_on(dates, date, saved, model_id)
+    @one_more_date_on(dates, date, saved, @accepted_on(model_id), model_id)
   }
 }
 
@@ -30,51 +38,54 @@ proof fn Ledger.one_more_date_on(
   dates: SpecSet<Date>,
   date: Date,
   saved: Sheet,
+  accepted: [Work],
   model_id: Str,
 ) {
   require @is_in_order(), @sheets.has((date, saved)), not dates.has(date)
-  claim @days_among(dates.with_key(date), model_id)
-    == with_any(@days_among(dates, model_id), work_on(date, saved, model_id, @directory))
+  claim @among(dates.with_key(date), accepted, model_id) == with_any(
+    @among(dates, accepted, model_id),
+    work_on(date, saved, model_id, accepted, @directory),
+  )
 
   at = @sheets.find_where(it => it.0 == date) else never
   (earlier, later) =
     (Ledger { ..self, sheets: @sheets[..at] }, Ledger { ..self, sheets: @sheets[at + 1..] })
-  (head, tail) = (earlier.days_among(dates, model_id), later.days_among(dates, model_id))
-  @divides_at(at, dates, model_id)
-  @divides_at(at, dates.with_key(date), model_id)
-  earlier.ignores(date, dates, model_id)
-  later.ignores(date, dates, model_id)
-  earlier.has_its_own_dates(dates, model_id)
-  later.has_its_own_dates(dates, model_id)
-  if work_on(date, saved, model_id, @directory) is some(work) {
+  (head, tail) = (earlier.among(dates, accepted, model_id), later.among(dates, accepted, model_id))
+  @divides_at(at, dates, accepted, model_id)
+  @divides_at(at, dates.with_key(date), accepted, model_id)
+  earlier.ignores(date, dates, accepted, model_id)
+  later.ignores(date, dates, accepted, model_id)
+  earlier.has_its_own_dates(dates, accepted, model_id)
+  later.has_its_own_dates(dates, accepted, model_id)
+  if work_on(date, saved, model_id, accepted, @directory) is some(work) {
     history.goes_between(head, work, tail)
   }
 }
 
-proof fn Ledger.divides_at(self, at: Int, dates: SpecSet<Date>, model_id: Str) {
+proof fn Ledger.divides_at(self, at: Int, dates: SpecSet<Date>, accepted: [Work], model_id: Str) {
   require 0 <= at < @sheets.size
 
   spec middle = if dates.has(@sheets[at].0) {
-    work_on(@sheets[at].0, @sheets[at].1, model_id, @directory)
+    work_on(@sheets[at].0, @sheets[at].1, model_id, accepted, @directory)
   } else {
     none
   }
 
-  claim @days_among(dates, model_id)
-    == Ledger { ..self, sheets: @sheets[..at] }.days_among(dates, model_id)
+  claim @among(dates, accepted, model_id)
+    == Ledger { ..self, sheets: @sheets[..at] }.among(dates, accepted, model_id)
       + with_any([], middle)
-      + Ledger { ..self, sheets: @sheets[at + 1..] }.days_among(dates, model_id)
+      + Ledger { ..self, sheets: @sheets[at + 1..] }.among(dates, accepted, model_id)
 
   prove @sheets == @sheets[..at] + [@sheets[at]] + @sheets[at + 1..]
 }
 
-proof fn Ledger.ignores(self, date: Date, dates: SpecSet<Date>, model_id: Str) {
+proof fn Ledger.ignores(self, date: Date, dates: SpecSet<Date>, accepted: [Work], model_id: Str) {
   require every (other, _) in @sheets { other != date }
-  claim @days_among(dates.with_key(date), model_id) == @days_among(dates, model_id)
+  claim @among(dates.with_key(date), accepted, model_id) == @among(dates, accepted, model_id)
 }
 
-proof fn Ledger.has_its_own_dates(self, dates: SpecSet<Date>, model_id: Str) {
-  claim every day in @days_among(dates, model_id) {
+proof fn Ledger.has_its_own_dates(self, dates: SpecSet<Date>, accepted: [Work], model_id: Str) {
+  claim every day in @among(dates, accepted, model_id) {
     any (date, _) in @sheets { date == day.date }
   }
 }
@@ -83,24 +94,69 @@ pub proof fn Ledger.dates_counted_for(self, date: Date, dates: SpecSet<Date>) {
   require every (other, saved) in @sheets { dates.has(other) == counts_for(date, other, saved) }
   claim every model_id: Text {
     @days_among(dates, model_id) == @counted_for(date).days_on(model_id)
+  } by {
+    @accepted_days_count(date, model_id)
+  }
+
+  claim every model_id: Text {
+    later_than(@days_among(dates, model_id), date) == later_than(@accepted_on(model_id), date)
+  } by {
+    @later_days_are_accepted(date, @accepted_on(model_id), model_id)
+  }
+}
+
+proof fn Ledger.accepted_days_count(self, date: Date, model_id: Str) {
+  claim @counted_for(date).accepted_on(model_id) == @accepted_on(model_id)
+  decreases @sheets.size
+
+  if @sheets.size > 0 { @rest().accepted_days_count(date, model_id) }
+}
+
+proof fn Ledger.later_days_are_accepted(self, date: Date, accepted: [Work], model_id: Str) {
+  claim later_than(@counted_for(date).days_given(accepted, model_id), date)
+    == later_than(@accepted_on(model_id), date)
+  decreases @sheets.size
+
+  if @sheets.size > 0 { @rest().later_days_are_accepted(date, accepted, model_id) }
+}
+
+spec fn Ledger.rest(self) -> Ledger { Ledger { ..self, sheets: @sheets[1..] } }
+
+// With accepted work after this day, none of the days that count for it goes by today's ladder.
+proof fn Ledger.ignores_rates(
+  self,
+  changed: Directory,
+  date: Date,
+  accepted: [Work],
+  model_id: Str,
+) {
+  require any day in accepted { day.date > date }
+  require @directory.models.row(model_id) is not none, changed.models.row(model_id) is not none
+  claim Ledger { ..self, directory: changed }.counted_for(date).days_given(accepted, model_id)
+    == @counted_for(date).days_given(accepted, model_id)
+  decreases @sheets.size
+
+  (first, saved) = @sheets.first() else return
+  @rest().ignores_rates(changed, date, accepted, model_id)
+  if counts_for(date, first, saved) {
+    prove work_on(first, saved, model_id, accepted, changed)
+      == work_on(first, saved, model_id, accepted, @directory)
   }
 }
 
 pub proof fn Ledger.all_dates(self, dates: SpecSet<Date>) {
   require every (date, saved) in @sheets { dates.has(date) or saved.status is :returned }
   claim every model_id: Text { @days_among(dates, model_id) == @days_on(model_id) } by {
-    @all_dates_on(dates, model_id)
+    @all_dates_on(dates, @accepted_on(model_id), model_id)
   }
 }
 
-proof fn Ledger.all_dates_on(self, dates: SpecSet<Date>, model_id: Str) {
+proof fn Ledger.all_dates_on(self, dates: SpecSet<Date>, accepted: [Work], model_id: Str) {
   require every (date, saved) in @sheets { dates.has(date) or saved.status is :returned }
-  claim @days_among(dates, model_id) == @days_on(model_id)
+  claim @among(dates, accepted, model_id) == @days_given(accepted, model_id)
   decreases @sheets.size
 
-  if @sheets.size > 0 {
-    Ledger { ..self, sheets: @sheets[1..] }.all_dates_on(dates, model_id)
-  }
+  if @sheets.size > 0 { @rest().all_dates_on(dates, accepted, model_id) }
 }
 
 pub proof fn Ledger.is_same_as(self, other: Ledger) {
@@ -111,12 +167,10 @@ pub proof fn Ledger.is_same_as(self, other: Ledger) {
   same_members_sorted(@sheets, other.sheets, (a, b) => a.0 < b.0)
 }
 
-proof fn Ledger.all_count_for(self, date: Date, model_id: Str) {
+proof fn Ledger.all_count_for(self, date: Date, accepted: [Work], model_id: Str) {
   require every (other, saved) in @sheets { other < date or saved.status is not :waiting }
-  claim @counted_for(date).days_on(model_id) == @days_on(model_id)
+  claim @counted_for(date).days_given(accepted, model_id) == @days_given(accepted, model_id)
   decreases @sheets.size
 
-  if @sheets.size > 0 {
-    Ledger { ..self, sheets: @sheets[1..] }.all_count_for(date, model_id)
-  }
+  if @sheets.size > 0 { @rest().all_count_for(date, accepted, model_id) }
 }
