@@ -131,6 +131,20 @@ test "a later sheet waits for an earlier one, unless that's returned" {
   })
 }
 
+test "a sheet that's withdrawn and handed in afresh still shows that it was returned" {
+  play(() => {
+    (admin, ann, k1) = small_factory()
+    build(ann, february(24), k1, 21)
+    admin.send(returning(admin, "ann", february(24)))
+    if each(false, true) { build(ann, february(24), k1, 12) }
+    ann.send(withdrawing(ann, february(24)))
+    expect admin.send(Server.review.queue()) == Queue { piles: [], returned: [] }
+
+    build(ann, february(24), k1, 21)
+    expect find(admin, "ann", february(24)).1.value.returned_for == "Count again."
+  })
+}
+
 test "nothing is accepted if its figures have changed since the supervisor saw them" {
   play(() => {
     (admin, ann, k1) = small_factory()
