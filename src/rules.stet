@@ -90,6 +90,11 @@ pub State is saved_state.Stored {
     kept_signatures = tx.keeps_rule("a decision says who made it, and when", signed_truly)
     proved require kept_signatures
 
+    returns_stay =
+      sheets.all_changes(before.sheets, (key, _, _) => keeps_return(before, after, key))
+    kept_returns = tx.keeps_rule("a day's last return stays on record until its next", returns_stay)
+    proved require kept_returns
+
     models_exist = sheets.all_new_values(
       before.sheets,
       row => inside(row).lines,
@@ -171,6 +176,15 @@ fn is_decision(old_row: Private<Sheet>?, new_row: Private<Sheet>?) -> Bool {
     and now.status is not :waiting
     and now.lines == was.lines
     and now.note == was.note
+}
+
+fn keeps_return(before: State, after: State, key: (Text, Date)) -> Bool {
+  (after.sheets.get(key) is some(row) and inside(row).status is :returned)
+    or last_return_on(after, key) == last_return_on(before, key)
+}
+
+fn last_return_on(db: State, key: (Text, Date)) -> Return? {
+  inside(try db.sheets.get(key)).last_return
 }
 
 // A return is signed anew. Any other change has to leave the last one as it was, so a worker can't
