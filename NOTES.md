@@ -16,7 +16,7 @@ Who may do what:
 - An assembler sees every model's rates, but only their own sheets, places on the ladders and earnings.
 - Only a supervisor sets rates, accepts or returns sheets, compares assemblers for an order, or sees someone else's pay. An admin is a supervisor who can also give out roles.
 - Nobody accepts or returns their own sheet.
-- Every acceptance, return and change of rates is recorded under whoever made it, with its time.
+- Every acceptance, return and change of rates is recorded under whoever made it, with its time. A day's return stays on record until that day is returned again, even if its sheet is withdrawn.
 - A supervisor never changes what an assembler wrote, and never decides on figures that they haven't seen.
 
 Pay:
@@ -38,7 +38,7 @@ Pay:
 - Two models can't share a name. A model is never deleted, but it can be retired, and then it can't be added to a sheet.
 - There's one sheet for each assembler and day, with up to 9,999 units of each model. A new sheet can be up to 365 days late.
 - Supervisors don't hand in sheets, but someone who has been promoted can still put right one from before.
-- A sheet is returned with a reason. Its units count for nothing until it's handed in again.
+- A sheet is returned with a reason. Its units count for nothing until it's handed in again, and the supervisor then sees that reason beside it.
 - Each assembler's waiting sheets are accepted oldest first. A returned sheet doesn't hold up later ones.
 - The price of a waiting sheet is an estimate, which assumes that the waiting sheets before it are accepted. Places on the ladders and the cost of an order assume the same.
 - An order is priced as one unbroken run from its start date, for each assembler whose account isn't disabled.

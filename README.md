@@ -23,7 +23,7 @@ The proofs take Stet's store and sign-in on trust. They say nothing of a call th
 **No request can break these rules** (src/rules.stet):
 - An accepted sheet, with its prices, is never changed or removed.
 - Only its own worker writes or withdraws a sheet. Only a supervisor accepts or returns one, never their own, and without changing its counts or its note.
-- An acceptance or a return has the name of whoever made it, and its time. Nobody can make up a return, or alter one, though it goes if its sheet is withdrawn or returned again.
+- An acceptance or a return has the name of whoever made it, and its time. Nobody can make up a return, alter one or rub one out by withdrawing the sheet. Only that day's next return replaces it.
 - Only a worker's oldest waiting sheet is accepted. It gets one price for each line, in order and for that line's units. That's the price below, among the worker's accepted days at the ladders that they were accepted at. Its own ladder is that of the next of those days, or the model's at that time if there's no later one.
 - No sheet is added for a day that hasn't come. Working out today's date in Shenzhen is only tested.
 - Only a supervisor sets a name or changes a model, and no model is deleted. Each change of a ladder adds one record, with that ladder, who set it and when. No record is added otherwise, edited or removed.

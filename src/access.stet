@@ -8,7 +8,7 @@ import server/private_rows { Private }
 import ./book { Book }
 import ./ledger { Ledger }
 import ./roles { Role }
-import ./sheet { Sheet }
+import ./sheet { Return, Sheet }
 import ./state { SheetRow, State, sheet_in }
 
 pub fn is_supervisor(user: User) -> Bool { user.role >= Role.supervisor.rank() }
@@ -31,6 +31,11 @@ fn check_may_see(user: User, worker_id: Str) {
 
 pub fn own_sheet(db: State, user: User, date: Date) -> Sheet? {
   open(user, try db.sheets.get((user.id, date)))
+}
+
+// This outlasts a withdrawal of the sheet.
+pub fn own_last_return(db: State, user: User, date: Date) -> Return? {
+  open(user, db.sheets.get((user.id, date)) else try db.withdrawn.get((user.id, date))).last_return
 }
 
 // In work-date order.

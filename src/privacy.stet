@@ -19,6 +19,7 @@ spec fn look_alike(a: State, b: State, user: User) -> Bool {
     and identical(a.models, b.models)
     and every date: Date {
       identical(a.sheets.row((user.id, date)), b.sheets.row((user.id, date)))
+        and identical(a.withdrawn.row((user.id, date)), b.withdrawn.row((user.id, date)))
     }
 }
 

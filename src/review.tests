@@ -197,6 +197,24 @@ test "of two supervisors and a worker who act on one sheet at once, just one suc
   })
 }
 
+test "a return that races a withdrawal is either refused or kept" {
+  play(() => {
+    (admin, ann, k1) = small_factory()
+    build(ann, february(24), k1, 4)
+    racers = [
+      (copy admin, returning(admin, "ann", february(24))),
+      (copy ann, withdrawing(ann, february(24))),
+    ]
+    replies = simulate(
+      only: [],
+      () => tasks.map_index(racers.size, i => racers[i].0.post_call(racers[i].1).status()),
+    )
+    expect replies == [200, 200] or replies == [404, 200]
+    build(ann, february(24), k1, 4)
+    expect (sheet_on(ann, february(24)).returned_for is not none) == (replies[0] == 200)
+  })
+}
+
 test "a sheet is accepted once, even if the server crashes or its disk fails" {
   play(() => {
     (admin, ann, k1) = small_factory()

@@ -9,7 +9,7 @@ pub State is saved_state.Stored {
   // This runs after every change, whichever mutation made it. If a rule is broken, nothing is
   // saved. Each `proved require` has `stet prove` show that no mutation can break that rule.
   fn rules(before: State, after: State, edit tx: saved_state.Tx) {
-    State { names, models, rate_changes, sheets } = after
+    State { names, models, rate_changes, sheets, withdrawn } = after
     is_supervisor = tx.role >= Role.supervisor.rank()
 
     names_by_supervisor = names.all_changes(before.names, (_, _, _) => is_supervisor)
@@ -82,18 +82,27 @@ pub State is saved_state.Stored {
     )
     proved require kept_authors
 
-    signed_truly = sheets.all_changes(before.sheets, (_, old_row, new_row) => {
-      earlier_return = if old_row is some(row) { inside(row).last_return } else { none }
-      is_signed_truly(inside(new_row else return true), earlier_return, tx.user_id, tx.now)
+    signed_truly = sheets.all_changes(before.sheets, (_, _, new_row) => {
+      is_signed_truly(inside(new_row else return true), tx.user_id, tx.now)
     })
 
     kept_signatures = tx.keeps_rule("a decision says who made it, and when", signed_truly)
     proved require kept_signatures
 
-    returns_stay =
-      sheets.all_changes(before.sheets, (key, _, _) => keeps_return(before, after, key))
+    returns_stay = sheets.all_changes(
+      before.sheets,
+      (key, _, _) => keeps_return(before, after, key),
+    ) and withdrawn.all_changes(before.withdrawn, (key, _, _) => keeps_return(before, after, key))
     kept_returns = tx.keeps_rule("a day's last return stays on record until its next", returns_stay)
     proved require kept_returns
+
+    withdrawn_by_worker = withdrawn.all_changes(before.withdrawn, ((worker_id, _), _, new_row) => {
+      worker_id == tx.user_id and new_row?.owner == worker_id
+    })
+
+    kept_withdrawn =
+      tx.keeps_rule("a withdrawn sheet stays in its worker's name", withdrawn_by_worker)
+    proved require kept_withdrawn
 
     models_exist = sheets.all_new_values(
       before.sheets,
@@ -178,21 +187,20 @@ fn is_decision(old_row: Private<Sheet>?, new_row: Private<Sheet>?) -> Bool {
     and now.note == was.note
 }
 
+// Only a new return replaces the last, so a worker can't make one up or rub one out.
 fn keeps_return(before: State, after: State, key: (Text, Date)) -> Bool {
   (after.sheets.get(key) is some(row) and inside(row).status is :returned)
     or last_return_on(after, key) == last_return_on(before, key)
 }
 
 fn last_return_on(db: State, key: (Text, Date)) -> Return? {
-  inside(try db.sheets.get(key)).last_return
+  inside(db.sheets.get(key) else try db.withdrawn.get(key)).last_return
 }
 
-// A return is signed anew. Any other change has to leave the last one as it was, so a worker can't
-// make one up or wipe one out.
-fn is_signed_truly(sheet: Sheet, earlier_return: Return?, user_id: Str, now: Moment) -> Bool {
+fn is_signed_truly(sheet: Sheet, user_id: Str, now: Moment) -> Bool {
   match sheet.status {
-    :waiting => sheet.last_return == earlier_return
+    :waiting => true
     :returned => sheet.last_return is some(it) and it.by == user_id and it.at == now
-    :accepted(it) => sheet.last_return == earlier_return and it.by == user_id and it.at == now
+    :accepted(it) => it.by == user_id and it.at == now
   }
 }

@@ -22,7 +22,8 @@ pub data Acceptance { prices: List<Price>, by: Text, at: Moment }
 
 pub type Status = waiting | returned | accepted(Acceptance)
 
-// `last_return` stays when the sheet is handed in again, so the supervisor can see what they asked.
+// `last_return` stays when the day is handed in again, even after a withdrawal, so the supervisor
+// can see what they asked.
 pub data Sheet {
   lines: Lines,
   note: Note = "",

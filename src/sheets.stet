@@ -7,7 +7,7 @@ import ../share/calendar { max_days_late, today }
 import ../share/ladder { Units }
 import ./access
 import ./book { Book, PricedSheet, Stage, stage_of }
-import ./sheet { Line, Lines, Note, Sheet }
+import ./sheet { Line, Lines, Note, Return, Sheet }
 import ./state { Directory, State }
 
 pub type Built = Int where 0 <= it <= 9_999, "Enter a whole number from 0 to 9,999."
@@ -73,16 +73,16 @@ export mutation hand_in(
   saved = access.own_sheet(db, user, date)
   if why_closed(saved, date, today(tx.now)) is some(reason) { fail calls.forbidden(reason) }
 
-  handed_in = sheet_from(db.directory(), saved, change)
+  handed_in = sheet_from(db.directory(), saved, change, access.own_last_return(db, user, date))
   db.sheets.put((tx.user_id, date), Private(tx.user_id, handed_in))
   entry_for(db.directory(), handed_in)
 }
 
-fn sheet_from(directory: Directory, saved: Sheet?, change: Edit<Entry>) -> Sheet {
+fn sheet_from(directory: Directory, saved: Sheet?, change: Edit<Entry>, last_return: Return?) -> Sheet {
   typed = change.over(entry_for(directory, saved))
   lines = lines_of(typed.counts, on_offer(directory, saved))
     else fail calls.invalid("Enter how many you built of at least one model.")
-  Sheet { lines, note: typed.note, last_return: saved?.last_return }
+  Sheet { lines, note: typed.note, last_return }
 }
 
 export mutation withdraw(user: User, edit db: State, edit tx: Tx, date: Date, seen: Seen<Entry>) {
@@ -90,6 +90,7 @@ export mutation withdraw(user: User, edit db: State, edit tx: Tx, date: Date, se
   if saved.status is :accepted(_) { fail calls.forbidden(already_accepted) }
   seen.check_unchanged(entry_for(db.directory(), saved))
   db.sheets.remove((tx.user_id, date))
+  db.withdrawn.put((tx.user_id, date), Private(tx.user_id, saved))
 }
 
 const already_accepted = "This sheet has been accepted, so it can't be changed."

@@ -53,6 +53,9 @@ pub type State {
   // By worker and work date, so nobody has two sheets for one day, and each worker's are in order.
   pub sheets: store.Table<(Text, Date), Private<Sheet>, store.InMemory, SheetIndexes> =
     store.Table(),
+
+  // The last sheet that was withdrawn for each day. It's kept only so that its return isn't lost.
+  pub withdrawn: store.Table<(Text, Date), Private<Sheet>> = store.Table(),
 }
 
 pub State is store.Tables

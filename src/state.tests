@@ -189,7 +189,6 @@ test "a decision can't be in someone else's name, or for another time" {
   decided = each(
     accepted(sheet_of(3), top_price(3), by: "admin"),
     accepted(sheet_of(3), top_price(3), at: now() - 1s),
-    accepted(returned(sheet_of(3), by: "admin"), top_price(3)),
     returned(sheet_of(3), by: "admin"),
     returned(sheet_of(3), at: now() - 1s),
     Sheet { ..sheet_of(3), status: :returned },
@@ -198,12 +197,35 @@ test "a decision can't be in someone else's name, or for another time" {
   expect broken_by("sue", current => put_sheet(edit current, 2, decided)) == signing_rule
 }
 
-test "a worker can't make up a return, or rub one out" {
+const returns_rule = "a day's last return stays on record until its next"
+
+test "nobody can make up a return, or rub one out" {
   expect broken_by("ann", current => put_sheet(edit current, each(2, 3), handed_in_again()))
-    == signing_rule
-  expect broken_by("ann", current => put_sheet(edit current, 4, sheet_of(1))) == signing_rule
+    == returns_rule
+  expect broken_by("ann", current => put_sheet(edit current, 4, sheet_of(1))) == returns_rule
+  made_up = accepted(returned(sheet_of(3), by: "admin"), top_price(3))
+  expect broken_by("sue", current => put_sheet(edit current, 2, made_up)) == returns_rule
   put_right = Sheet { ..handed_in_again(), lines: sheet_of(2).lines }
   expect broken_by("ann", current => put_sheet(edit current, 4, put_right)) is none
+}
+
+fn withdraw(edit current: State, day: Int, kept: Sheet, owner: Str = "ann") {
+  current.sheets.remove(("ann", march(day)))
+  current.withdrawn.put(("ann", march(day)), Private(owner, kept))
+}
+
+test "a withdrawal keeps the sheet's return, and doesn't add one" {
+  expect broken_by("ann", current => withdraw(edit current, 4, handed_in_again())) is none
+  expect broken_by("ann", current => current.sheets.remove(("ann", march(4)))) == returns_rule
+  expect broken_by("ann", current => withdraw(edit current, 4, sheet_of(1))) == returns_rule
+  expect broken_by("ann", current => withdraw(edit current, each(2, 3), handed_in_again()))
+    == returns_rule
+}
+
+test "a withdrawn sheet stays in its worker's name" {
+  rule = "a withdrawn sheet stays in its worker's name"
+  expect broken_by("ann", current => withdraw(edit current, 2, sheet_of(3), owner: "bo")) == rule
+  expect broken_by(each("bo", "sue"), current => withdraw(edit current, 3, sheet_of(3))) == rule
 }
 
 test "a sheet's models exist" {
