@@ -24,6 +24,8 @@ test "two models can't share a name, however it's spaced or capitalized" {
     admin = signed_in("admin")
     _ = add_model(admin, "Falcon 10W")
     expect add_model(admin, " falcon 10w") fails e and e.message == "Another model has that name."
+    expect add_model(admin, each("Falcon  10W", "Ｆａｌｃｏｎ １０Ｗ")) fails e
+      and e.message == "Another model has that name."
     k1 = add_model(admin, "K1")
     expect change_model(admin, k1, model => model.name = "FALCON 10W") fails e
       and e.kind is :invalid

@@ -83,6 +83,17 @@ test "a supervisor puts a name right, but can't make it someone else's" with sce
   })
 }
 
+test "two people can't have names that only their spaces tell apart" with scenarios {
+  play(() => {
+    admin = signed_in("admin")
+    (first, second) =
+      each(("Li Wei", "Li  Wei"), ("Li Wei", "Li Wei\u{200b}"), ("李伟", "李\u{3000}伟"))
+    admin.send(Server.people.invite(first, "li@example.com", :assembler))
+    expect admin.send(Server.people.invite(second, "wei@example.com", :assembler)) fails e
+      and e.message.starts_with("Someone already has that name.")
+  })
+}
+
 test "an invitation can be withdrawn, but not once it's used" with scenarios {
   play(() => {
     (admin, (_, ann_id)) = (signed_in("admin"), invited("ann"))
