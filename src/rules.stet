@@ -24,6 +24,13 @@ pub State is saved_state.Stored {
     kept_models = tx.keeps_rule("only a supervisor changes a model", models_by_supervisor)
     proved require kept_models
 
+    models_differ = models.all_new_values(
+      before.models,
+      model => model.name,
+      name => after.models_called(name).size == 1,
+    )
+    tx.guard_rule("no model is given a name that another has", models_differ)
+
     none_removed = models.all_changes(before.models, (_, _, model) => model is not none)
     kept_every_model = tx.keeps_rule("a model is never deleted", none_removed)
     proved require kept_every_model

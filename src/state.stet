@@ -66,6 +66,15 @@ pub fn State.called(self, name: Str) -> List<Text> {
   @names.all().to_list().filter(((_, other)) => unicode.name_key(other) == wanted).map(it => it.0)
 }
 
+// The same for models.
+pub fn State.models_called(self, name: Str) -> List<Text> {
+  wanted = unicode.name_key(name)
+  @models.all()
+    .to_list()
+    .filter(((_, other)) => unicode.name_key(other.name) == wanted)
+    .map(it => it.0)
+}
+
 // The row for a sheet. Its claim lets the rules' proofs see what was saved.
 pub fn filed(worker_id: Str, take sheet: Sheet) -> Private<Sheet> {
   claim result.owner == worker_id and identical(sheet_in(result), old sheet)

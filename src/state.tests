@@ -31,8 +31,8 @@ fn sample_state() -> State {
 
 fn flat_ladder() -> Ladder { ladder_of([(1, 11)], 10) }
 
-fn set_ladder(edit current: State, id: Str, ladder: Ladder) {
-  current.models.put(id, Model { name: id, ladder })
+fn set_ladder(edit current: State, id: Str, ladder: Ladder, name: Str? = none) {
+  current.models.put(id, Model { name: name else id, ladder })
   record(edit current, id, RateChange { ladder, by: "sue", at: now() })
 }
 
@@ -80,6 +80,58 @@ test "nobody is given a name that someone else has" {
   expect broken_by("sue", current => current.names.put("ann", "ANN")) is none
   expect broken_by("sue", current => current.names.put("bo", each("Ann", " ANN")))
     == "nobody is given a name that someone else has"
+}
+
+// Each letter as it may be typed, with a Chinese keyboard's full-width forms.
+table Letter | forms: List<Text> {
+  k          | ["k", "K", "ｋ", "Ｋ"]
+  one        | ["1", "１"]
+  e_acute    | ["é", "É", "e\u{301}"]
+  li         | ["李", "\u{f9e1}"]
+}
+
+table Gap        | text: Str {
+  nothing        | ""
+  space          | " "
+  spaces         | "  "
+  line_break     | "\n"
+  no_break       | "\u{a0}"
+  full_width     | "\u{3000}"
+  zero_width     | "\u{200b}"
+  direction_mark | "\u{200e}"
+}
+
+data Typed { letter: Letter, form: u8, gap: Gap }
+type Spelling = List<Typed> where 1 <= it.size <= 6
+
+fn as_typed(spelling: [Typed]) -> Text {
+  spelling.map(it => "{it.letter.forms[Int(it.form) % it.letter.forms.size]}{it.gap.text}").join("")
+}
+
+test "two names clash if they have the same letters, however they're typed, and not otherwise" (
+  spelling: Spelling,
+  other: Spelling,
+) {
+  letters = spelling.map(it => it.letter)
+  plain = letters.map(it => it.forms[0]).join("")
+  for (name, is_same) in [
+    (as_typed(spelling), true),
+    (as_typed(other), other.map(it => it.letter) == letters),
+  ] {
+    of_people = broken_by("sue", current => {
+      current.names.put("bo", plain)
+      current.names.put("cy", name)
+    })
+
+    expect (of_people == "nobody is given a name that someone else has") == is_same
+
+    of_models = broken_by("sue", current => {
+      set_ladder(edit current, "a", usual_ladder(), name: "model {plain}")
+      set_ladder(edit current, "b", usual_ladder(), name: "model {name}")
+    })
+
+    expect (of_models == "no model is given a name that another has") == is_same
+  }
 }
 
 test "everyone who has a sheet has a name" {
