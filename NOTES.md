@@ -35,6 +35,7 @@ Pay:
 - A late day's corrections use the rates that each later day was accepted at.
 - When a ladder's steps change, each worker keeps their count of units, and stands wherever that falls on the new ladder.
 - Two people can't be given the same name, so an admin who's added by the settings is "Admin", or else "Admin 2" and so on. Supervisors put names right, and assemblers can't change their own.
+- Names count as the same if they differ only in case, width, spaces or invisible characters. So Li An and Lian need a staff number to tell them apart.
 - Two models can't share a name. A model is never deleted, but it can be retired, and then it can't be added to a sheet.
 - There's one sheet for each assembler and day, with up to 9,999 units of each model. A new sheet can be up to 365 days late.
 - Supervisors don't hand in sheets, but someone who has been promoted can still put right one from before.

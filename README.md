@@ -46,7 +46,7 @@ The proofs take Stet's store and sign-in on trust. They say nothing of a call th
 - Apart from the rules, only one function can look inside a saved sheet, and it does so just for that sheet's worker or a supervisor.
 
 ## What's checked or tested
-- These are checked at each save, and not proved: a sheet's models exist, everyone who has a sheet has a name, no two models share a name, and nobody is given a name that someone has.
+- These are checked at each save, and not proved: a sheet's models exist, everyone who has a sheet has a name, and no person or model is given a name that another has. That doesn't catch letters of different scripts that look alike.
 - The rules are about this release's changes. Of rows that were saved earlier, a new release checks just that each worker has a name and each accepted line a price.
 - src/factory.tests takes the server and a plain count of each unit through drawn hand-ins, returns, withdrawals, acceptances, changes of rates, orders and crashes. After each round it compares the prices, earnings, payroll, queue, quotes, history of rates and places on the ladders.
 - A place on a ladder, the supervisor's queue, and that what's typed is what's saved or estimated are only tested. So is that the supervisors' screens refuse an assembler.

@@ -1,6 +1,5 @@
 // The models of engraver and their ladders, which supervisors set.
 import calls { Edit }
-import unicode
 import server/backend { Staff, Tx }
 import ../share/ladder { Ladder }
 import ./account
@@ -70,9 +69,10 @@ fn save(edit db: State, edit tx: Tx, id: Str, details: Details) {
   db.models.put(id, state.Model { name, ladder, is_retired })
 }
 
+// A model may keep its name, so that one which already has a twin can still be given rates or
+// retired.
 fn check_name_is_free(db: State, id: Str, name: Str) {
-  (holder_id, _) = db.models.find(it => it.name, unicode.name_key(name)) else return
-  if holder_id != id {
+  if db.models.get(id)?.name != name and db.models_called(name).any(other_id => other_id != id) {
     fail calls.invalid("Another model has that name.", field: "name")
   }
 }

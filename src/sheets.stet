@@ -78,7 +78,12 @@ export mutation hand_in(
   entry_for(db.directory(), handed_in)
 }
 
-fn sheet_from(directory: Directory, saved: Sheet?, change: Edit<Entry>, last_return: Return?) -> Sheet {
+fn sheet_from(
+  directory: Directory,
+  saved: Sheet?,
+  change: Edit<Entry>,
+  last_return: Return?,
+) -> Sheet {
   typed = change.over(entry_for(directory, saved))
   lines = lines_of(typed.counts, on_offer(directory, saved))
     else fail calls.invalid("Enter how many you built of at least one model.")

@@ -28,6 +28,8 @@ pub data Model { name: ModelName, ladder: Ladder, is_retired: Bool = false }
 // Who gave a model this ladder, and when.
 pub data RateChange { ladder: Ladder, by: Text, at: Moment }
 
+// This puts the models in order. It can't use `key_of`, or the store wouldn't open on two models
+// that an earlier release let share that key.
 pub data ModelIndexes { name: store.Index<Text> }
 
 pub ModelIndexes is store.Indexes<Text, Model> {
@@ -60,19 +62,28 @@ pub type State {
 
 pub State is store.Tables
 
-// The ids of those who have this name, however it's spaced or capitalized.
+// Names with the same key differ only in case, in width, or in spaces and invisible characters.
+fn key_of(name: Str) -> Text {
+  var visible = ""
+  for word in unicode.words(unicode.nfkc(name)) {
+    for char in word.chars {
+      if not unicode.is_default_ignorable(char) { visible.push_char(char) }
+    }
+  }
+
+  unicode.name_key(visible)
+}
+
+// The ids of those who have this name, however it's typed.
 pub fn State.called(self, name: Str) -> List<Text> {
-  wanted = unicode.name_key(name)
-  @names.all().to_list().filter(((_, other)) => unicode.name_key(other) == wanted).map(it => it.0)
+  wanted = key_of(name)
+  @names.all().to_list().filter(((_, other)) => key_of(other) == wanted).map(it => it.0)
 }
 
 // The same for models.
 pub fn State.models_called(self, name: Str) -> List<Text> {
-  wanted = unicode.name_key(name)
-  @models.all()
-    .to_list()
-    .filter(((_, other)) => unicode.name_key(other.name) == wanted)
-    .map(it => it.0)
+  wanted = key_of(name)
+  @models.all().to_list().filter(((_, other)) => key_of(other.name) == wanted).map(it => it.0)
 }
 
 // The row for a sheet. Its claim lets the rules' proofs see what was saved.

@@ -134,6 +134,15 @@ test "two names clash if they have the same letters, however they're typed, and 
   }
 }
 
+test "a model that an earlier release gave a twin can still be retired" {
+  var before = sample_state()
+  set_ladder(edit before, "twin", usual_ladder(), name: "Ｋ １")
+  var after = copy before, tx = saved_state.fake_tx("sue", now(), Role.supervisor.rank())
+  expect after.models.update("twin", model => { model.is_retired = true })
+  saved_state.run_rules(before, after, edit tx)
+  expect tx.broken_rule is none
+}
+
 test "everyone who has a sheet has a name" {
   rule = "everyone who has a sheet has a name"
   expect broken_by("sue", current => current.names.remove("ann")) == rule
