@@ -193,6 +193,19 @@ test "a sheet for another day is handed in, whatever the network does" with test
   })
 }
 
+test "counts that are typed before midnight are handed in for that day" with test_tabs {
+  play(() => {
+    (ann, _) = (joined("ann"), add_model(signed_in("admin"), "K1"))
+    move_clock(6h + 58m)
+    tab = ann.open_tab("/")
+    tab.type("K1", "8")
+    wait(5m)
+    expect tab.value("K1") == "8" and tab.is_visible("Sheet for Mar 1")
+    tab.click("Hand in")
+    expect sheet_on(ann, march(1)).units == 8
+  })
+}
+
 test "an assembler can work in Chinese, refusals included" with test_tabs {
   play(() => {
     (ann, _) = (joined("ann"), add_model(signed_in("admin"), "K1"))
