@@ -206,6 +206,48 @@ test "counts that are typed before midnight are handed in for that day" with tes
   })
 }
 
+type Event = midnight | new_model | new_rates | retirement | restart
+
+// Midnight comes in five minutes.
+test "whatever happens while a count is typed, it stays beside its model and its day"
+    with test_tabs {
+  play(() => {
+    (admin, ann) = (signed_in("admin"), joined("ann"))
+    (k1, _) = (add_model(admin, "K1"), add_model(admin, "K2"))
+    move_clock(6h + 55m)
+    tab = ann.open_tab("/")
+    tab.type("K1", "8")
+    match Event.all[each(0..Event.all.size)] {
+      :midnight => move_clock(10m)
+      :new_model => _ = add_model(admin, "K0")
+      :new_rates => change_model(admin, k1, model => model.ladder.standard_rate = 1)
+      :retirement => change_model(admin, k1, model => model.is_retired = true)
+      :restart => {
+        kill()
+        start([])
+      }
+    }
+
+    wait(1m)
+    expect tab.value("K1") == "8" and tab.value("Work date") == "2027-03-01"
+  })
+}
+
+test "a sheet with nothing left to hand in moves on to the new day" with test_tabs {
+  play(() => {
+    (ann, _) = (joined("ann"), add_model(signed_in("admin"), "K1"))
+    tab = ann.open_tab("/")
+    if each(false, true) {
+      tab.type("K1", "8")
+      tab.click("Hand in")
+    }
+
+    move_clock(8h)
+    wait(1m)
+    expect tab.value("Work date") == "2027-03-02" and tab.value("K1") == ""
+  })
+}
+
 test "an assembler can work in Chinese, refusals included" with test_tabs {
   play(() => {
     (ann, _) = (joined("ann"), add_model(signed_in("admin"), "K1"))
