@@ -38,6 +38,7 @@ Pay:
 - Names count as the same if they differ only in case, width, spaces or invisible characters. So Li An and Lian need a staff number to tell them apart.
 - Two models can't share a name. A model is never deleted, but it can be retired, and then it can't be added to a sheet.
 - There's one sheet for each assembler and day, with up to 9,999 units of each model. A new sheet can be up to 365 days late.
+- Today's sheet moves on to the new day at midnight, unless something has been typed in it and not handed in.
 - Supervisors don't hand in sheets, but someone who has been promoted can still put right one from before.
 - A sheet is returned with a reason. Its units count for nothing until it's handed in again, and the supervisor then sees that reason beside it.
 - Each assembler's waiting sheets are accepted oldest first. A returned sheet doesn't hold up later ones.

@@ -24,8 +24,8 @@ pub data Day {
   today: Date,
   sheet: PricedSheet?,
   entry: Entry,
-  model_names: Map<Text, Text>,
-  closed_because: Text?,  // If there's a reason, no sheet can be handed in for this day.
+  model_names: Map<Text, Text>,  // Retired ones too, since one may be retired as a count is typed.
+  closed_because: Text?,         // If there's a reason, no sheet can be handed in for this day.
   week: List<RecentDay>,
   to_put_right: List<Date>,  // The other days whose sheets have been returned.
 }
@@ -45,7 +45,7 @@ fn day_in(directory: Directory, sheets: Map<Date, Sheet>, date: Date, current_da
     today: current_date,
     sheet: Book(directory, sheets).priced(directory, date),
     entry: entry_for(directory, saved),
-    model_names: on_offer(directory, saved),
+    model_names: Map.of(directory.models.all().to_list(), ((id, model)) => (id, Text(model.name))),
     closed_because: why_closed(saved, date, current_date),
     week: week.map(recent => RecentDay { date: recent, stage: sheets.get(recent).map(stage_of) }),
     to_put_right: sheets.filter((other, it) => other != date and it.status is :returned).keys(),

@@ -202,11 +202,19 @@ test "counts that are typed before midnight are handed in for that day" with tes
     wait(5m)
     expect tab.value("K1") == "8" and tab.is_visible("Sheet for Mar 1")
     tab.click("Hand in")
-    expect sheet_on(ann, march(1)).units == 8
+    wait(1s)
+    expect sheet_on(ann, march(1)).units == 8 and tab.value("Work date") == "2027-03-02"
   })
 }
 
-type Event = midnight | new_model | new_rates | retirement | restart
+type Event =
+  | midnight
+  | new_model
+  | new_rates
+  | retirement
+  | restart
+  | reload
+  | reload_after_midnight
 
 // Midnight comes in five minutes.
 test "whatever happens while a count is typed, it stays beside its model and its day"
@@ -225,6 +233,11 @@ test "whatever happens while a count is typed, it stays beside its model and its
       :restart => {
         kill()
         start([])
+      }
+      :reload => tab.reload()
+      :reload_after_midnight => {
+        move_clock(10m)
+        tab.reload()
       }
     }
 

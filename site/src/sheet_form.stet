@@ -31,6 +31,7 @@ pub view SheetForm(day: Day) {
 
   <div class="columns">
     <form
+      id="sheet"
       class="card full"
       edits={edit @draft}
       key={day.date}

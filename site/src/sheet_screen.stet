@@ -1,4 +1,5 @@
 // An assembler's sheet for one day, which is today unless they choose another.
+import form_state
 import icons { Icon }
 import locale
 import messages
@@ -25,12 +26,26 @@ table Say                               | text: Literal? {
 
 Say is translated
 
-view SheetScreen(date: Date? = none) at "/sheet" in Shell {
-  live day = await Server.sheets.day(date)
+// With no `date` this is today's sheet. `opened` says which day that was, so that midnight can't
+// change it while someone is typing.
+view SheetScreen(date: Date? = none, edit opened: Date? = none) at "/sheet" in Shell {
+  live day = await Server.sheets.day(date else @opened)
   live title = if @day.date == @day.today {
     say(:today)
   } else {
     say(:other_day(short_day(@day.date)))
+  }
+
+  task follow_today {
+    run while date is none and @opened != @day.today
+    restart on @day.entry, @day.today
+
+    if @opened is not none {
+      await sleep(500ms)  // After a reload, the page first has to put back what was typed.
+      if form_state.is_dirty("sheet") { return }
+    }
+
+    @opened = @day.today
   }
 
   <title>{@title}</title>
@@ -58,7 +73,7 @@ view SheetScreen(date: Date? = none) at "/sheet" in Shell {
     <AcceptedSheet sheet={sheet}/>
   } else if @day.closed_because is some(reason) {
     <p class="empty">{messages.translate(reason)}</p>
-  } else if @day.model_names.is_empty() {
+  } else if @day.entry.counts.is_empty() {
     <p class="empty">{say(:no_models)}</p>
   } else {
     if @day.sheet is some(sheet) and sheet.decision is some(decision) {
