@@ -50,6 +50,16 @@ test "an assembler sees their next rate on each model, and what a break does to 
   })
 }
 
+test "a break that's over a year off says which year it begins in" with test_tabs {
+  play(() => {
+    (admin, ann, k1) = small_factory()
+    change_model(admin, k1, model => model.ladder.break_days = 400)
+    build(ann, february(28), k1, 50)
+    expect ann.open_tab("/ladders").texts(css(".break"))
+      == ["Moves back a step if not built again before Apr 3, 2028."]
+  })
+}
+
 test "only a supervisor sees someone else's ladders" {
   play(() => {
     (admin, ann, k1) = small_factory()
