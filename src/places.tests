@@ -25,9 +25,9 @@ test "an assembler sees their next rate on each model, and what a break does to 
     expect tab.texts(css(".place h2")) == ["K3", "K2", "K1", "K0"]
     expect tab.texts(css(".next b")) == ["¥24.00", "¥18.50", "¥24.00", "¥30.00"]
     expect tab.texts(css(".record")) == [
-      "15 built, most recently on Feb 24",
-      "30 built, most recently on Feb 22",
-      "90 built, most recently on Jan 30",
+      "15 built, most recently on Feb 24, 2027",
+      "30 built, most recently on Feb 22, 2027",
+      "90 built, most recently on Jan 30, 2027",
       "Not built yet",
     ]
     expect tab.texts(css(".outlook")) == [
@@ -37,8 +37,8 @@ test "an assembler sees their next rate on each model, and what a break does to 
       "10 more at this rate, and then ¥24.00.",
     ]
     expect tab.texts(css(".break")) == [
-      "Moves back a step if not built again before Mar 26.",
-      "Moves back a step if not built again before Mar 24.",
+      "Moves back a step if not built again before Mar 26, 2027.",
+      "Moves back a step if not built again before Mar 24, 2027.",
       "Back one step after 30 days away",
     ]
     expect tab.texts(css("[aria-current=step] .range")) == ["11–30", "31+", "11–30", "1–10"]

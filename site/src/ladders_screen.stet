@@ -1,8 +1,9 @@
 // A worker's place on each ladder.
 import icons { Icon }
+import locale
 import messages
 import ../../src/places { Place }
-import ./format { short_day, yuan }
+import ./format { yuan }
 import ./layout { Shell }
 import ./staircase { Staircase }
 
@@ -52,7 +53,7 @@ view PlaceCard(place: Place) {
       if place.days_away is some(days) {
         <p class="break extra-pay"><Icon name={icons.undo_2}/>{say(:moved_back(days))}</p>
       } else if place.last_built?.plus_days(place.ladder.break_days) is some(date) {
-        <p class="break muted">{say(:moves_back(short_day(date)))}</p>
+        <p class="break muted">{say(:moves_back(locale.date(date)))}</p>
       }
     </div>
   </article>
@@ -60,7 +61,7 @@ view PlaceCard(place: Place) {
 
 fn record(place: Place) -> Text {
   last = place.last_built else return say(:never_built)
-  say(:built(place.units_built, short_day(last)))
+  say(:built(place.units_built, locale.date(last)))
 }
 
 fn outlook(place: Place, step: Size) -> Text {
