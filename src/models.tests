@@ -33,6 +33,16 @@ test "two models can't share a name, however it's spaced or capitalized" {
   })
 }
 
+test "a model that an earlier release gave a twin may keep its name" {
+  var db = State {}
+  for name in ["K1", "K 1"] {
+    db.models.put(name, state.Model { name, ladder: usual_ladder() })
+  }
+
+  check_name_is_free(db, "K1", "K1")
+  expect check_name_is_free(db, "K1", "k1") fails e and e.kind is :invalid
+}
+
 test "only a supervisor adds a model" {
   play(() => {
     expect add_model(invited("ann").0, "K1") fails e and e.kind is :forbidden

@@ -1,11 +1,14 @@
 import test_tabs { css }
-import server/scenarios
-import ./account { joined }
+import server/scenarios { move_clock }
+import ./account { joined, signed_in }
 import ./earnings { work_through_february }
 import ./main { play }
 import ./people { invited }
 import ./review { accepting, small_factory }
 import ./sheets { build, february }
+import ./state { march }
+import ./orders
+import ./places
 
 with scenarios
 
@@ -38,6 +41,22 @@ test "the payroll has each assembler, and someone who has left while they're owe
     tab.click("bo")
     expect tab.texts(css(".stats dd")) == ["¥324.00", "¥120.50", "¥0.00", "11"]
     expect tab.is_visible("19 more at this rate, and then ¥18.50.")
+  })
+}
+
+test "every figure goes by the day in Shenzhen, when it's still last month in UTC" {
+  play(() => {
+    (_, _, k1) = small_factory()
+    move_clock(24h)
+    build(signed_in("ann"), march(2), k1, 100)
+    move_clock(24h * 29 + 7h)  // to just after midnight on 1 April
+    (admin, ann) = (signed_in("admin"), signed_in("ann"))
+    expect admin.send(Server.payroll.for_month(none)).month.month == 4
+    expect ann.send(Server.earnings.statement(none, none)).month.month == 4
+    expect ann.send(Server.sheets.day(none)).date.month == 4
+    expect ann.send(Server.places.list(none))[0].days_away == 30
+    expect admin.send(Server.orders.quotes(k1, 1, none))[0].price.days_away == 30
+    expect admin.send(Server.orders.quotes(k1, 1, march(31))) fails e and e.kind is :invalid
   })
 }
 
