@@ -22,16 +22,16 @@ The proofs take Stet's store and sign-in on trust. They say nothing of a call th
 
 **No request can break these rules** (src/rules.stet):
 - An accepted sheet, with its prices, is never changed or removed.
-- Only its own worker writes or withdraws a sheet. Only a supervisor accepts or returns one, never their own, and without changing its counts or its note.
+- Only its own worker writes or withdraws a sheet. Only a supervisor accepts or returns one, never their own account's, and without changing its counts or its note.
 - An acceptance or a return has the name of whoever made it, and its time. Nobody can make up a return, alter one or rub one out by withdrawing the sheet. Only that day's next return replaces it.
 - Only a worker's oldest waiting sheet is accepted. It gets one price for each line, in order and for that line's units. That's the price below, among the worker's accepted days at the ladders that they were accepted at. Its own ladder is that of the next of those days, or the model's at that time if there's no later one.
-- No sheet is added for a day that hasn't come. Working out today's date in Shenzhen is only tested.
+- No sheet is added for a day that hasn't come. Working out today's date in Shenzhen, and that each screen goes by it, are only tested.
 - Only a supervisor sets a name or changes a model, and no model is deleted. Each change of a ladder adds one record, with that ladder, who set it and when. No record is added otherwise, edited or removed.
 
 **A day's price** (share/ladder.stet and src/history.stet):
 - A day's units go on from the days before it in work-date order. Each is counted once, on the step that it falls on and at its rate, which is between the standard rate and the top one.
 - A break of at least the model's length moves a worker to the start of the step before, or of the first step if they're on it. That never lowers their rate. A shorter break doesn't move them.
-- A late day has one correction for each later day whose pay it changes, with that day's date and just that amount. A day that's on time has none.
+- A late day has one correction for each later day whose pay it changes, with that day's date and just that amount. A day that's on time has none. Nothing keeps a late day's total above zero.
 - In whatever order a worker's days on a model are priced, the prices add up to what those days earn in work-date order. That's proved of adding each day. That it holds over a whole run of the server is tested.
 
 **The figures that are reported** (src/ledger.stet says what's right):
@@ -39,18 +39,18 @@ The proofs take Stet's store and sign-in on trust. They say nothing of a call th
 - Whatever the rates are changed to, a waiting sheet's corrections stay the same. So does its pay for a model, if the worker has a later accepted day on that model. The count of sheets that new rates will reach is only tested.
 - A sheet is accepted with the counts, note and prices that the supervisor's page sent as seen. It's returned with the counts and note that were seen.
 - A month's earnings and that worker's payslip both count each of the month's accepted sheets once, in days, units and pay. The payroll has one payslip for everyone who has such a sheet and a name, and its total pay is their sum. The extra for learning, the total that's waiting, and the payroll's choice of month are only tested.
-- An order's quotes are cheapest first. Each is priced as a sheet is, among that worker's accepted and waiting days. So it's what a new sheet for the start date would be paid, if none is waiting for that day or later and nothing else changes. Choosing who is quoted, passing on the model, units and date that were asked for, and the days needed are only tested.
+- An order's quotes are cheapest first. Each is priced as a sheet is, among that worker's accepted and waiting days. So it's what a new sheet for the start date would be paid, if they have none for that day or later and nothing else changes. Choosing who is quoted, passing on the model, units and date that were asked for, and the days needed are only tested.
 
 **Privacy** (src/privacy.stet and src/access.stet):
 - Nothing in anyone else's sheets makes any difference to an assembler's day, estimate, ladders or earnings, or to the reply when they hand in or withdraw a sheet. That includes refusals, apart from one by a check below. It doesn't cover how long a reply takes, or the signal that refreshes a page after a save.
-- Apart from the rules, only one function can look inside a saved sheet, and it does so just for that sheet's worker or a supervisor.
+- Apart from the rules and the indexes, only one function can look inside a saved sheet, and it does so just for that sheet's worker or a supervisor. Any code can see whose sheets there are, for which days, and which are waiting or returned, so a new query needs its own proof.
 
 ## What's checked or tested
 - These are checked at each save, and not proved: a sheet's models exist, everyone who has a sheet has a name, and no person or model is given a name that another has. That doesn't catch letters of different scripts that look alike.
 - The rules are about this release's changes. Of rows that were saved earlier, a new release checks just that each worker has a name and each accepted line a price.
 - src/factory.tests takes the server and a plain count of each unit through drawn hand-ins, returns, withdrawals, acceptances, changes of rates, orders and crashes. After each round it compares the prices, earnings, payroll, queue, quotes, history of rates and places on the ladders.
 - A place on a ladder, the supervisor's queue, and that what's typed is what's saved or estimated are only tested. So is that the supervisors' screens refuse an assembler.
-- Nothing about the page is proved. Tests read back its figures and measure its drawings, and cover stale screens, races, lost replies and crashes.
+- Nothing about the page is proved. Tests read back its figures and measure its drawings, and cover stale screens, midnight, races, lost replies and crashes.
 - test/year.py runs a year of work through the built server, half of it late, with returns and new rates. With 100 workers, a month's payroll took about 45 ms.
 - The Chinese hasn't been read by a native speaker, or looked at on a screen that has its fonts.
 
