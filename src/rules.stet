@@ -96,11 +96,13 @@ pub State is saved_state.Stored {
     kept_signatures = tx.keeps_rule("a decision says who made it, and when", signed_truly)
     proved require kept_signatures
 
-    returns_stay = sheets.all_changes(
-      before.sheets,
-      (key, _, _) => keeps_return(before, after, key),
-    ) and withdrawn.all_changes(before.withdrawn, (key, _, _) => keeps_return(before, after, key))
-    kept_returns = tx.keeps_rule("a day's last return stays on record until its next", returns_stay)
+    on_sheets = sheets.all_changes(before.sheets, (key, _, _) => keeps_return(before, after, key))
+    on_withdrawn =
+      withdrawn.all_changes(before.withdrawn, (key, _, _) => keeps_return(before, after, key))
+    kept_returns = tx.keeps_rule(
+      "a day's last return stays on record until its next",
+      on_sheets and on_withdrawn,
+    )
     proved require kept_returns
 
     withdrawn_by_worker = withdrawn.all_changes(before.withdrawn, ((worker_id, _), _, new_row) => {

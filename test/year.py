@@ -2,8 +2,9 @@
 """Runs a year of work through the built server, with half of the days handed in late.
 
 A sheet has up to three models. Some are returned, and then put right, withdrawn or left, and the
-rates change before the late half is accepted, which reaches only its last month. After a restart, each worker's pay has to match their
-own earnings, and a count of every unit in work-date order. To time a whole factory, set WORKERS.
+rates change before the late half is accepted, which reaches only its last month. After a restart,
+each worker's pay has to match their own earnings, and a count of every unit in work-date order. To
+time a whole factory, set WORKERS.
 """
 import collections, datetime, http.client, json, os, random, re, subprocess, time
 from decimal import Decimal
