@@ -7,6 +7,7 @@ import server/members { Member }
 import server/private_rows { Private }
 import ./book { Book }
 import ./ledger { Ledger }
+import ./roles
 import ./roles { Role }
 import ./sheet { Return, Sheet }
 import ./state { SheetRow, State, sheet_in }
@@ -102,7 +103,5 @@ pub fn may_manage(staff: Staff, member: Member) -> Bool {
   member.id != staff.id and (member.role < staff.role or staff.role >= Role.admin.rank())
 }
 
-// Assemblers can't rename themselves, since the payroll goes by their names.
-pub fn may_rename(staff: Staff, member: Member) -> Bool {
-  member.id == staff.id or may_manage(staff, member)
-}
+// Whoever invites or renames people could make up a worker, or send one's pay to another.
+pub fn check_may_name_people(tx: Tx) { roles.check_at_least(tx.role, :admin) }

@@ -75,8 +75,7 @@ const files_for_staff: List<Text> = [
 
 // List what a lower role may use after `except`, so that a route that's added later is refused too.
 const only_for_admins = """
-  /_calls/people/* except /_calls/people/list /_calls/people/invite /_calls/people/withdraw
-  /_calls/people/set_disabled /_calls/people/rename
+  /_calls/people/* except /_calls/people/list /_calls/people/withdraw /_calls/people/set_disabled
   """
 
 // Both users work on this model, so a figure that mixed their units would show.

@@ -1,6 +1,6 @@
 // What supervisors and admins do to other people's accounts. Each can change those of a lower rank,
 // and admins can also demote or disable each other. Nobody can change their own, so an admin is
-// always left.
+// always left. Only an admin invites someone or changes a name.
 //
 // Nothing here sets a password or an address, since whoever can do that can sign in as anyone, and
 // read what's private to them. People choose their own passwords, by a link that's mailed to them.
@@ -48,7 +48,6 @@ pub data Person {
   is_invited: Bool,
   is_disabled: Bool,
   may_change: Bool,
-  may_rename: Bool,
 }
 
 pub Person is fields.Fields  // for the page's table
@@ -62,7 +61,6 @@ export query list(staff: Staff) -> List<Person> {
     is_invited: member.invited,
     is_disabled: member.disabled,
     may_change: access.may_manage(staff, member),
-    may_rename: access.may_rename(staff, member),
   })
 }
 
@@ -86,7 +84,9 @@ data Invitation { name: UserName, email: Text, role: Role }
 
 Invitation is backend.Change {
   fn save(self, staff: Staff, edit db: State, edit tx: Tx) {
-    if @role is not :assembler { roles.check_at_least(staff.role, :admin) }
+    claim if succeeds { old tx.role >= Role.admin.rank() }
+
+    access.check_may_name_people(tx)
     member = password_reset.invite(edit tx, @email, members.as_staff(staff), database)
     members.set_role(edit tx, member.id, @role.rank(), members.as_staff(staff), database)
     set_name(edit db, member.id, @name)
@@ -94,20 +94,21 @@ Invitation is backend.Change {
 }
 
 export mutation rename(
-  staff: Staff,
+  _: Staff,
   edit db: State,
   edit tx: Tx,
   id: Text,
   change: Edit<UserName>,
 ) -> UserName {
-  member = tx.members.get(id) else fail calls.not_found("There's no such person.")
-  if not access.may_rename(staff, member) { fail calls.forbidden("You aren't allowed to do that.") }
+  access.check_may_name_people(tx)
+  if tx.members.get(id) is none { fail calls.not_found("There's no such person.") }
   name = change.over(db.names.get(id) else panic("every account is given a name"))
   set_name(edit db, id, name)
   name
 }
 
-// The queue and the payroll show only names, so two that are alike could get the wrong person paid.
+// The queue and the payroll's screen show only names, so two that are alike could get the wrong
+// person paid.
 fn set_name(edit db: State, id: Str, name: UserName) {
   if db.called(name).any(other_id => other_id != id) {
     fail calls.invalid(

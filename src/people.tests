@@ -1,5 +1,5 @@
 import test_tabs { css }
-import server/scenarios { TestClient, anonymous, checkpoint }
+import server/scenarios { TestClient, anonymous, checkpoint, wait }
 import ./account { mailed_code, signed_in }
 import ./main { play }
 import ./people
@@ -62,10 +62,59 @@ test "an admin can disable another, even the first, but not themselves" with sce
   })
 }
 
-test "a supervisor puts a name right, but can't make it someone else's" with scenarios, test_tabs {
+test "only an admin invites, invites again or renames, and a supervisor still disables"
+    with scenarios {
   play(() => {
-    ((sue, _), _, _) = (invited("sue", :supervisor), invited("ann"), invited("bo"))
+    (admin, (sue, sue_id), (ann, ann_id)) =
+      (signed_in("admin"), invited("sue", :supervisor), invited("ann"))
+    first_mail = checkpoint()
+    admin.send(Server.people.invite("bo", "bo@example.com", :assembler))
+    _ = mailed_code("bo", first_mail)
+
+    (everyone, since) = (admin.send(Server.people.list()), checkpoint())
+    invitations = ["cy", "bo"].map(it => Server.people.invite(it, "{it}@example.com", :assembler))
+    renamings = [
+      Server.people.rename(ann_id, Edit.of("ann", "Annie")),
+      Server.people.rename(sue_id, Edit.of("sue", "Susan")),
+    ]
+
+    for call in invitations { expect sue.send(call) fails e and e.kind is :forbidden }
+    for call in renamings { expect sue.send(call) fails e and e.kind is :forbidden }
+    wait(1m)
+    expect since.outgoing_calls("MAIL cy@example.com").is_empty()
+      and since.outgoing_calls("MAIL bo@example.com").is_empty()
+    expect admin.send(Server.people.list()) == everyone
+
+    for call in invitations { admin.send(call) }
+    expect mailed_code("cy", since) != mailed_code("bo", since)
+    expect renamings.map(call => Text(admin.send(call))) == ["Annie", "Susan"]
+
+    sue.send(Server.people.set_disabled(ann_id, true))
+    expect ann.send(Server.account.me()) fails e and e.kind is :signed_out
+    sue.send(Server.people.set_disabled(ann_id, false))
+    expect signed_in("ann").send(Server.account.me()).name == "Annie"
+    sue.send(Server.people.withdraw(id_of(sue, "bo")))
+    expect sue.send(Server.people.list()).size == 4
+  })
+}
+
+test "a supervisor isn't offered a way to invite or rename" with scenarios, test_tabs {
+  play(() => {
+    ((sue, _), _) = (invited("sue", :supervisor), invited("ann"))
     tab = sue.open_tab("/people")
+    for control in ["Invite someone", "Manage sue", "Manage Admin"] {
+      expect not tab.is_visible(control)
+    }
+
+    tab.click("Manage ann")
+    expect tab.texts(css("[role=menuitem]")) == ["Disable"]
+  })
+}
+
+test "an admin puts a name right, but can't make it someone else's" with scenarios, test_tabs {
+  play(() => {
+    (admin, _, _) = (signed_in("admin"), invited("ann"), invited("bo"))
+    tab = admin.open_tab("/people")
     tab.click("Manage ann")
     tab.click("Rename")
     tab.type("Their name", "BO")
@@ -73,13 +122,11 @@ test "a supervisor puts a name right, but can't make it someone else's" with sce
     expect tab.has_text(css("dialog"), "Someone already has that name.")
     tab.type("Their name", "李伟")
     tab.click("Save")
-    expect tab.is_visible("Manage 李伟") and not tab.is_visible("Manage Admin")
+    expect tab.is_visible("Manage 李伟") and tab.is_visible("Manage Admin")
 
-    expect sue.send(Server.people.invite("李伟", "li@example.com", :assembler)) fails e
+    expect admin.send(Server.people.invite("李伟", "li@example.com", :assembler)) fails e
       and e.kind is :invalid
-    expect sue.send(Server.people.list()).size == 4
-    expect sue.send(Server.people.rename(id_of(sue, "admin"), Edit.of("Admin", "Boss"))) fails e
-      and e.kind is :forbidden
+    expect admin.send(Server.people.list()).size == 3
   })
 }
 

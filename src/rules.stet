@@ -11,10 +11,16 @@ pub State is saved_state.Stored {
   fn rules(before: State, after: State, edit tx: saved_state.Tx) {
     State { names, models, rate_changes, sheets, withdrawn } = after
     is_supervisor = tx.role >= Role.supervisor.rank()
+    is_admin = tx.role >= Role.admin.rank()
 
-    names_by_supervisor = names.all_changes(before.names, (_, _, _) => is_supervisor)
-    kept_names = tx.keeps_rule("only a supervisor sets a name", names_by_supervisor)
+    names_by_admin = names.all_changes(before.names, (_, _, name) => is_admin or name is none)
+    kept_names = tx.keeps_rule("only an admin sets a name", names_by_admin)
     proved require kept_names
+
+    // A name goes when its invitation is withdrawn.
+    removed_by_supervisor = names.all_old_rows(before.names, _ => is_supervisor)
+    kept_removals = tx.keeps_rule("only a supervisor removes a name", removed_by_supervisor)
+    proved require kept_removals
 
     names_differ =
       names.all_new_values(before.names, name => name, name => after.called(name).size == 1)

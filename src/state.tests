@@ -5,14 +5,19 @@ import ../share/price { Price }
 import ./sheet { Acceptance, Line }
 
 // Returns the first rule that `user_id` would break by this edit. Tests name the rule that they
-// expect, since another could otherwise hide its loss. Sue is the only supervisor.
+// expect, since another could otherwise hide its loss. Sue is a supervisor, and Ada an admin.
 fn broken_by(user_id: Str, make_edit: fn(edit State)) -> Text? {
-  role: Role = if user_id == "sue" { :supervisor } else { :assembler }
   before = sample_state()
-  var after = copy before, tx = saved_state.fake_tx(user_id, now(), role.rank())
+  var after = copy before, tx = saved_state.fake_tx(user_id, now(), role_of(user_id).rank())
   make_edit(edit after)
   saved_state.run_rules(before, after, edit tx)
   tx.broken_rule.map(it => Text(it.text()))
+}
+
+table role_of(user_id: Str) -> Role {
+  "ada" => :admin
+  "sue" => :supervisor
+  else  => :assembler
 }
 
 fn now() -> Moment { march(5).start_of_day() }
@@ -22,6 +27,7 @@ fn now() -> Moment { march(5).start_of_day() }
 fn sample_state() -> State {
   var sample = State {}
   sample.names.put("ann", "Ann")
+  sample.names.put("invited", "Ivy")
   set_ladder(edit sample, "k1", usual_ladder())
   put_sheet(edit sample, 1, accepted(sheet_of(5), top_price(5)))
   put_sheet(edit sample, 2, sheet_of(3))
@@ -70,15 +76,22 @@ fn put_sheet(edit current: State, day: Int, sheet: Sheet) {
   current.sheets.put(("ann", march(day)), Private("ann", sheet))
 }
 
-test "only a supervisor sets a name, even someone's own" {
-  expect broken_by("sue", current => current.names.put("ann", "Annie")) is none
-  expect broken_by(each("ann", "bo"), current => current.names.put("ann", "Annie"))
-    == "only a supervisor sets a name"
+test "only an admin sets a name, even someone's own or a newcomer's" {
+  id = each("ann", "sue", "cy")
+  expect broken_by("ada", current => current.names.put(id, "Annie")) is none
+  expect broken_by(each("ann", "bo", "sue"), current => current.names.put(id, "Annie"))
+    == "only an admin sets a name"
+}
+
+test "only a supervisor removes a name" {
+  expect broken_by("sue", current => current.names.remove("invited")) is none
+  expect broken_by("ann", current => current.names.remove("invited"))
+    == "only a supervisor removes a name"
 }
 
 test "nobody is given a name that someone else has" {
-  expect broken_by("sue", current => current.names.put("ann", "ANN")) is none
-  expect broken_by("sue", current => current.names.put("bo", each("Ann", " ANN")))
+  expect broken_by("ada", current => current.names.put("ann", "ANN")) is none
+  expect broken_by("ada", current => current.names.put("bo", each("Ann", " ANN")))
     == "nobody is given a name that someone else has"
 }
 
@@ -118,7 +131,7 @@ test "two names clash if they have the same letters, however they're typed, and 
     (as_typed(spelling), true),
     (as_typed(other), other.map(it => it.letter) == letters),
   ] {
-    of_people = broken_by("sue", current => {
+    of_people = broken_by("ada", current => {
       current.names.put("bo", plain)
       current.names.put("cy", name)
     })

@@ -115,7 +115,7 @@
   "site/src/payroll_screen.Say.download: Download CSV": "下载 CSV",
   "site/src/payroll_screen.Say.extra: Extra for learning": "学习补贴",
   "site/src/payroll_screen.Say.ladders: Ladders today": "当前档位",
-  "site/src/payroll_screen.Say.no_assemblers: There are no assemblers yet. Invite them on the People screen.": "还没有装配员，请在“人员”页面邀请。",
+  "site/src/payroll_screen.Say.no_assemblers: There are no assemblers yet. An admin can invite them on the People screen.": "还没有装配员。管理员可以在“人员”页面邀请。",
   "site/src/payroll_screen.Say.pay: Accepted pay": "已通过的工资",
   "site/src/payroll_screen.Say.title: Payroll": "工资表",
   "site/src/payroll_screen.Say.units: Units": "台数",
@@ -177,7 +177,7 @@
   "site/src/reset_screens.Say.new_link: Get a new link": "获取新链接",
   "site/src/reset_screens.Say.password: Password": "密码",
   "site/src/reset_screens.Say.send: Send a link": "发送链接",
-  "site/src/reset_screens.Say.sent: If that address has an account, a link is on its way. We send at most one every ten minutes. If your invitation has expired, ask to be invited again.": "如果该邮箱有账号，链接即将发出。每十分钟最多发送一次。如果邀请已过期，请让主管重新邀请。",
+  "site/src/reset_screens.Say.sent: If that address has an account, a link is on its way. We send at most one every ten minutes. If your invitation has expired, ask to be invited again.": "如果该邮箱有账号，链接即将发出。每十分钟最多发送一次。如果邀请已过期，请让管理员重新邀请。",
   "site/src/reset_screens.Say.set: Set password": "保存密码",
   "site/src/reset_screens.Say.sign_in: Sign in with it": "用新密码登录",
   "site/src/review_screen.Say.all_done: Nothing is waiting. New sheets appear here as they're handed in.": "没有待审核的计件单。新交的会自动显示在这里。",
@@ -216,7 +216,7 @@
   "site/src/sheet_table.Say.stage: Status": "状态",
   "site/src/sign_in.Say.email: Email": "邮箱",
   "site/src/sign_in.Say.leave: Start over": "重新开始",
-  "site/src/sign_in.Say.no_account: No account yet? Ask your supervisor for an invitation.": "还没有账号？请让主管邀请你。",
+  "site/src/sign_in.Say.no_account: No account yet? Ask an admin for an invitation.": "还没有账号？请让管理员邀请你。",
   "site/src/sign_in.Say.pitch: Hand in what you built each day. Your first units of a new model pay extra.": "每天提交你的产量。新机型的最初几台有额外补贴。",
   "site/src/sign_in.Say.session_ended: Your session has ended.": "登录已过期。",
   "site/src/sign_in.Say.sign_in: Sign in": "登录",

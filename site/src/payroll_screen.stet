@@ -24,7 +24,7 @@ table Say       | text: Literal? {
   waiting       | `Waiting (estimate)`
   extra         | `Extra for learning`
   pay           | `Accepted pay`
-  no_assemblers | `There are no assemblers yet. Invite them on the People screen.`
+  no_assemblers | `There are no assemblers yet. An admin can invite them on the People screen.`
   ladders       | `Ladders today`
 }
 

@@ -1,4 +1,4 @@
-// The forms that invite someone, and put their name right.
+// The admin's forms that invite someone, and put their name right.
 import editing { Draft }
 import messages
 import widgets/dialog
@@ -33,7 +33,7 @@ pub fn role_name(role: Role) -> Text {
   }
 }
 
-pub view InviteDialog(is_admin: Bool, on.close) {
+pub view InviteDialog(on.close) {
   <dialog.Dialog aria-label={say(:invite_title)} on.close={on.close()}>
     <form
       on.submit={
@@ -48,12 +48,12 @@ pub view InviteDialog(is_admin: Bool, on.close) {
       <label>
         {say(:role)}
         <select name="role">
-          for role in Role.all.filter(it => is_admin or it is :assembler) key role {
+          for role in Role.all key role {
             <option value={role}>{role_name(role)}</option>
           }
         </select>
       </label>
-      if is_admin { <small class="muted">{say(:admin_warning)}</small> }
+      <small class="muted">{say(:admin_warning)}</small>
       <footer>
         <button type="button" on.click={on.close()}>{say(:cancel)}</button>
         <button class="primary">{say(:invite)}</button>

@@ -44,9 +44,11 @@ view PeopleScreen() at "/people" in Shell {
   <title>{say(:title)}</title>
   <header>
     <h1>{say(:title)}</h1>
-    <button class="primary" on.click={@is_inviting = true}>
-      <Icon name={icons.user_plus}/>{say(:invite)}
-    </button>
+    if @me.is_admin {
+      <button class="primary" on.click={@is_inviting = true}>
+        <Icon name={icons.user_plus}/>{say(:invite)}
+      </button>
+    }
   </header>
   <div class="row"><data_table.Search table={@table}/></div>
   <data_table.Table table={@table} label={say(:title)}>
@@ -61,7 +63,7 @@ view PeopleScreen() at "/people" in Shell {
   </data_table.Table>
   if @table.page_count > 1 { <data_table.Footer table={@table}/> }
   if @is_inviting {
-    <InviteDialog is_admin={@me.is_admin} on.close={@is_inviting = false}/>
+    <InviteDialog on.close={@is_inviting = false}/>
   }
 }
 
@@ -77,10 +79,12 @@ view NameCell(person: Person) {
 view PersonMenu(person: Person, is_admin: Bool) {
   var is_renaming = false
 
-  if person.may_rename {
+  if is_admin or person.may_change {
     <menus.Menu class="ghost icon" aria-label={say(:manage(person.name))}>
       view label() { <Icon name={icons.ellipsis}/> }
-      <menus.MenuItem on.click={@is_renaming = true}>{say(:rename)}</menus.MenuItem>
+      if is_admin {
+        <menus.MenuItem on.click={@is_renaming = true}>{say(:rename)}</menus.MenuItem>
+      }
       if person.may_change { <AccountItems person={person} is_admin={is_admin}/> }
     </menus.Menu>
   }

@@ -14,7 +14,7 @@ table Say              | text: Literal? {
   tied(count: Int)     | `{count, plural, one {# other costs} other {# others cost}} the same.`
   saving(amount: Text) | `That's {amount} less than the most expensive.`
   assemblers           | `Assemblers`
-  no_assemblers        | `There are no assemblers yet. Invite them on the People screen.`
+  no_assemblers        | `There are no assemblers yet. An admin can invite them on the People screen.`
   worker               | `Assembler`
   bar                  | `Standard pay and extra`
   cost                 | `Cost`

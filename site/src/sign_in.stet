@@ -10,7 +10,7 @@ table Say       | text: Literal? {
   password      | `Password`
   sign_in       | `Sign in`
   forgot        | `Forgot your password?`
-  no_account    | `No account yet? Ask your supervisor for an invitation.`
+  no_account    | `No account yet? Ask an admin for an invitation.`
   sign_in_again | `Sign in again`
   session_ended | `Your session has ended.`
   leave         | `Start over`
