@@ -2,13 +2,14 @@
 import fields
 import time { Date, YearMonth }
 import server/backend { Now, Request, Staff, User }
+import server/members { Member }
 import ../share/calendar { today }
 import ./book { PricedSheet, paid_days }
 import ./earnings { Totals }
 import ./people
 import ./state { database, State }
 
-pub data Payslip { key worker_id: Text, worker: Text, totals: Totals }
+pub data Payslip { key worker_id: Text, worker: Text, email: Text, totals: Totals }
 
 pub Payslip is fields.Fields  // for the page's table
 
@@ -18,14 +19,14 @@ pub data Payroll { month: YearMonth, today: Date, payslips: List<Payslip>, total
 // month.
 export query for_month(staff: Staff, request: Request, now: Now, month: YearMonth?) -> Payroll {
   chosen = month else today(now).year_month()
-  assemblers = Set.of(people.assembler_ids(staff))
-  database.read(request, db => payroll_of(db, User.of_staff(staff), assemblers, chosen, today(now)))
+  accounts = database.members().list().items
+  database.read(request, db => payroll_of(db, User.of_staff(staff), accounts, chosen, today(now)))
 }
 
 fn payroll_of(
   db: State,
   user: User,
-  assemblers: Set<Text>,
+  accounts: [Member],
   month: YearMonth,
   current_date: Date,
 ) -> Payroll {
@@ -50,6 +51,8 @@ fn payroll_of(
     result.totals.pay.units == result.payslips.sum(slip => slip.totals.pay.units)
   }
 
+  assemblers = Set.of(accounts.filter(people.is_assembling).map(it => it.id))
+  emails = Map.of(accounts, it => (it.id, it.name))
   var payslips = List<Payslip>(), all_sheets = List<PricedSheet>()
   everyone = db.names.all().to_list()
   for at, (worker_id, worker) in everyone {
@@ -73,7 +76,8 @@ fn payroll_of(
 
     sheets = earnings.sheets_in(db, user, worker_id, month)
     if sheets.is_empty() and not assemblers.has(worker_id) { continue }
-    payslips.push(Payslip { worker_id, worker, totals: Totals(sheets) })
+    email = emails.get(worker_id) else panic("an account that has been used is never removed")
+    payslips.push(Payslip { worker_id, worker, email, totals: Totals(sheets) })
     all_sheets.append(sheets)
   }
 

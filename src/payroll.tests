@@ -1,16 +1,30 @@
-import test_tabs { css }
-import server/scenarios { move_clock }
+import calls { Edit }
+import test_tabs { BrowserTab, css }
+import server/scenarios { TestClient, move_clock }
+import ../share/ladder { ladder_of }
 import ./account { joined, signed_in }
 import ./earnings { work_through_february }
 import ./main { play }
+import ./models { add_model }
 import ./people { invited }
-import ./review { accepting, small_factory }
+import ./review { accept_all, accepting, small_factory }
 import ./sheets { build, february }
 import ./state { march }
 import ./orders
 import ./places
 
 with scenarios
+
+// The ticket's K1, whose figures are round.
+pub fn add_round_model(admin: TestClient) -> Text {
+  add_model(admin, "K1", ladder_of([(10, 30), (20, 25)], 20))
+}
+
+// The rows of the last download. The writer may quote any cell beside an email address.
+pub fn file_from(tab: BrowserTab) -> List<Text> {
+  file = tab.downloads().last() else panic("nothing was downloaded")
+  file.text().lines().map(row => row.replace("\"", ""))
+}
 
 test "the payroll has each assembler, and someone who has left while they're owed" with test_tabs {
   play(() => {
@@ -31,16 +45,35 @@ test "the payroll has each assembler, and someone who has left while they're owe
     tab.click("Download CSV")
     expect tab.downloads()[0].name == "payroll-2027-02.csv"
     expect tab.downloads()[0].body.starts_with("\u{feff}")
-    expect tab.downloads()[0].text().lines() == [
-      "Assembler,Days,Units,Extra for learning,Accepted pay",
-      "ann,2,30,179.00,734.00",
-      "bo,1,11,120.50,324.00",
-      "cy,0,0,0.00,0.00",
+    expect file_from(tab) == [
+      "Assembler,Email,Days,Units,Extra for learning,Accepted pay",
+      "ann,ann@example.com,2,30,179.00,734.00",
+      "bo,bo@example.com,1,11,120.50,324.00",
+      "cy,cy@example.com,0,0,0.00,0.00",
     ]
 
     tab.click("bo")
     expect tab.texts(css(".stats dd")) == ["¥324.00", "¥120.50", "¥0.00", "11"]
     expect tab.is_visible("19 more at this rate, and then ¥18.50.")
+  })
+}
+
+test "the file keeps each worker's pay beside their address, whatever they're called"
+    with test_tabs {
+  play(() => {
+    (admin, (ann, ann_id), (bo, bo_id)) = (signed_in("admin"), invited("ann"), invited("bo"))
+    k1 = add_round_model(admin)
+    build(ann, february(10), k1, 40)
+    build(bo, february(10), k1, 2)
+    accept_all(admin)
+    for (id, was, now) in [(ann_id, "ann", "x"), (bo_id, "bo", "ann"), (ann_id, "x", "bo")] {
+      _ = admin.send(Server.people.rename(id, Edit.of(was, now)))
+    }
+
+    tab = admin.open_tab("/payroll?month=2027-02")
+    tab.click("Download CSV")
+    expect file_from(tab)[1..]
+      == ["bo,ann@example.com,1,40,200.00,1000.00", "ann,bo@example.com,1,2,20.00,60.00"]
   })
 }
 

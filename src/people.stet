@@ -7,7 +7,7 @@
 import calls { Edit }
 import fields
 import server/backend { After, Staff, Tx }
-import server/members
+import server/members { Member }
 import server/password_reset
 import ./access
 import ./account { UserName }
@@ -66,10 +66,11 @@ export query list(staff: Staff) -> List<Person> {
 
 // Those who could be given work, which leaves out anyone who has been disabled.
 pub fn assembler_ids(_: Staff) -> List<Text> {
-  database.members()
-    .list().items
-    .filter(member => roles.with_rank(member.role) is :assembler and not member.disabled)
-    .map(member => member.id)
+  database.members().list().items.filter(is_assembling).map(member => member.id)
+}
+
+pub fn is_assembling(member: Member) -> Bool {
+  roles.with_rank(member.role) is :assembler and not member.disabled
 }
 
 // Adds a member, and mails them a link. Until they've used it, inviting them again sends a new one.

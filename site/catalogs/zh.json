@@ -113,6 +113,7 @@
   "site/src/pay_bar.Say.standard: Pay at the standard rate": "按标准单价的工资",
   "site/src/payroll_screen.Say.days: Days": "天数",
   "site/src/payroll_screen.Say.download: Download CSV": "下载 CSV",
+  "site/src/payroll_screen.Say.email: Email": "邮箱",
   "site/src/payroll_screen.Say.extra: Extra for learning": "学习补贴",
   "site/src/payroll_screen.Say.ladders: Ladders today": "当前档位",
   "site/src/payroll_screen.Say.no_assemblers: There are no assemblers yet. An admin can invite them on the People screen.": "还没有装配员。管理员可以在“人员”页面邀请。",

@@ -19,6 +19,7 @@ table Say       | text: Literal? {
   title         | `Payroll`
   download      | `Download CSV`
   worker        | `Assembler`
+  email         | `Email`
   days          | `Days`
   units         | `Units`
   waiting       | `Waiting (estimate)`
@@ -74,10 +75,10 @@ view PayrollScreen(edit month: YearMonth? = none) at "/payroll" in Shell {
 
 // The file has only accepted work, since it's what people are paid from.
 fn download(pay: Payroll) {
-  var file = csv.Writer.for_people(',', [:words])
-  file.write_row([say(:worker), say(:days), say(:units), say(:extra), say(:pay)])
-  for Payslip { worker, totals, .. } in pay.payslips {
-    file.write_row([worker, "{totals.days}", "{totals.units}", "{totals.extra}", "{totals.pay}"])
+  var file = csv.Writer.for_people(',', [:words, :words])
+  file.write_row([say(:worker), say(:email), say(:days), say(:units), say(:extra), say(:pay)])
+  for Payslip { worker, email, totals, .. } in pay.payslips {
+    file.write_row([worker, email, "{totals.days}", "{totals.units}", "{totals.extra}", "{totals.pay}"])
   }
 
   // Excel needs the byte-order mark to read Chinese names.
