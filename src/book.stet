@@ -188,6 +188,17 @@ pub fn Book.month(self, directory: Directory, month: YearMonth) -> List<PricedSh
   found
 }
 
+// The accepted pay, for each month that pays any sheet.
+pub fn Book.pay_by_month(self) -> Map<YearMonth, Yuan> {
+  var pay = Map<YearMonth, Yuan>()
+  for date, saved in @sheets {
+    :accepted(acceptance) = saved.status else continue
+    pay.get_or_insert(date.year_month(), 0) += acceptance.prices.sum(price => price.pay())
+  }
+
+  pay
+}
+
 pub spec fn paid_days(sheets: [PricedSheet]) -> [PaidDay] {
   sheets
     .filter(it => it.stage is :accepted)

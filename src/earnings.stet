@@ -5,6 +5,7 @@ import server/backend { Now, User }
 import ../share/calendar { today }
 import ../share/ladder { Yuan }
 import ./access
+import ./balance { Balance }
 import ./book { PricedSheet, paid_days }
 import ./ledger { PaidDay }
 import ./state { State }
@@ -32,10 +33,16 @@ pub spec fn Totals.are_for(self, paid: [PaidDay]) -> Bool {
 }
 
 // A statement and the payroll both come from this.
-pub fn sheets_in(db: State, user: User, worker_id: Str, month: YearMonth) -> List<PricedSheet> {
-  claim if succeeds { paid_days(result) == db.paid_in(worker_id, month) }
+pub fn month_of(
+  db: State,
+  user: User,
+  worker_id: Str,
+  month: YearMonth,
+) -> (List<PricedSheet>, Balance) {
+  claim if succeeds { paid_days(result.0) == db.paid_in(worker_id, month) }
 
-  access.book_of(db, user, worker_id).month(db.directory(), month)
+  book = access.book_of(db, user, worker_id)
+  (book.month(db.directory(), month), Balance(book.pay_by_month(), month))
 }
 
 pub data Statement {
@@ -44,6 +51,7 @@ pub data Statement {
   today: Date,
   sheets: List<PricedSheet>,
   totals: Totals,
+  balance: Balance,
 }
 
 // With no `worker_id` this is the user's own, and with no `month` it's this month's.
@@ -62,7 +70,7 @@ export query statement(
 
   id = worker_id else user.id
   chosen = month else today(now).year_month()
-  sheets = sheets_in(db, user, id, chosen)
+  (sheets, balance) = month_of(db, user, id, chosen)
   worker = db.names.get(id) else fail calls.not_found("There's no such person.")
-  Statement { worker, month: chosen, today: today(now), totals: Totals(sheets), sheets }
+  Statement { worker, month: chosen, today: today(now), totals: Totals(sheets), balance, sheets }
 }

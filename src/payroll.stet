@@ -4,19 +4,32 @@ import time { Date, YearMonth }
 import server/backend { Now, Request, Staff, User }
 import server/members { Member }
 import ../share/calendar { today }
+import ./balance { Balance, total_of }
 import ./book { PricedSheet, paid_days }
 import ./earnings { Totals }
 import ./people
 import ./state { database, State }
 
-pub data Payslip { key worker_id: Text, worker: Text, email: Text, totals: Totals }
+pub data Payslip {
+  key worker_id: Text,
+  worker: Text,
+  email: Text,
+  totals: Totals,
+  balance: Balance,
+}
 
 pub Payslip is fields.Fields  // for the page's table
 
-pub data Payroll { month: YearMonth, today: Date, payslips: List<Payslip>, totals: Totals }
+pub data Payroll {
+  month: YearMonth,
+  today: Date,
+  payslips: List<Payslip>,
+  totals: Totals,
+  balance: Balance,
+}
 
-// This has every assembler, and also anyone who has left or been promoted if they worked that
-// month.
+// This has every assembler, and also anyone who has left or been promoted if they have a sheet
+// in that month or an amount brought forward.
 export query for_month(staff: Staff, request: Request, now: Now, month: YearMonth?) -> Payroll {
   chosen = month else today(now).year_month()
   accounts = database.members().list().items
@@ -74,12 +87,21 @@ fn payroll_of(
     invariant paid_days(all_sheets).sum(day => day.fen)
       == payslips.sum(slip => slip.totals.pay.units)
 
-    sheets = earnings.sheets_in(db, user, worker_id, month)
-    if sheets.is_empty() and not assemblers.has(worker_id) { continue }
+    (sheets, balance) = earnings.month_of(db, user, worker_id, month)
+    if sheets.is_empty() and balance.brought_forward == 0 and not assemblers.has(worker_id) {
+      continue
+    }
+
     email = emails.get(worker_id) else panic("an account that has been used is never removed")
-    payslips.push(Payslip { worker_id, worker, email, totals: Totals(sheets) })
+    payslips.push(Payslip { worker_id, worker, email, totals: Totals(sheets), balance })
     all_sheets.append(sheets)
   }
 
-  Payroll { month, today: current_date, payslips, totals: Totals(all_sheets) }
+  Payroll {
+    month,
+    today: current_date,
+    payslips,
+    totals: Totals(all_sheets),
+    balance: total_of(payslips.map(slip => slip.balance)),
+  }
 }

@@ -8,7 +8,7 @@ import ./main { play }
 import ./models { add_model }
 import ./people { invited }
 import ./review { accept_all, accepting, small_factory }
-import ./sheets { build, february }
+import ./sheets { build, february, january }
 import ./state { march }
 import ./orders
 import ./places
@@ -36,24 +36,28 @@ test "the payroll has each assembler, and someone who has left while they're owe
     admin.send(accepting(admin, "bo", february(10)))
 
     tab = admin.open_tab("/payroll")
-    expect tab.texts(css("tbody tr")) == ["ann 1 1 – – ¥18.50", "cy 0 0 – – ¥0.00"]
+    expect tab.texts(css("tbody tr")) == ["ann 1 1 – – ¥18.50 – ¥18.50", "cy 0 0 – – ¥0.00 – ¥0.00"]
     tab.click("Previous month")
-    expect tab.texts(css(".stats dd")) == ["¥1,058.00", "¥299.50", "¥37.00", "41"]
-    expect tab.texts(css("tbody tr"))
-      == ["ann 2 30 ¥37.00 ¥179.00 ¥734.00", "bo 1 11 – ¥120.50 ¥324.00", "cy 0 0 – – ¥0.00"]
+    expect tab.texts(css(".stats dd"))
+      == ["¥1,058.00", "¥299.50", "¥0.00", "¥1,058.00", "¥37.00", "41"]
+    expect tab.texts(css("tbody tr")) == [
+      "ann 2 30 ¥37.00 ¥179.00 ¥734.00 – ¥734.00",
+      "bo 1 11 – ¥120.50 ¥324.00 – ¥324.00",
+      "cy 0 0 – – ¥0.00 – ¥0.00",
+    ]
 
     tab.click("Download CSV")
     expect tab.downloads()[0].name == "payroll-2027-02.csv"
     expect tab.downloads()[0].body.starts_with("\u{feff}")
     expect file_from(tab) == [
-      "Assembler,Email,Days,Units,Extra for learning,Accepted pay",
-      "ann,ann@example.com,2,30,179.00,734.00",
-      "bo,bo@example.com,1,11,120.50,324.00",
-      "cy,cy@example.com,0,0,0.00,0.00",
+      "Assembler,Email,Days,Units,Extra for learning,Accepted pay,Brought forward,To pay",
+      "ann,ann@example.com,2,30,179.00,734.00,0.00,734.00",
+      "bo,bo@example.com,1,11,120.50,324.00,0.00,324.00",
+      "cy,cy@example.com,0,0,0.00,0.00,0.00,0.00",
     ]
 
     tab.click("bo")
-    expect tab.texts(css(".stats dd")) == ["¥324.00", "¥120.50", "¥0.00", "11"]
+    expect tab.texts(css(".stats dd")) == ["¥324.00", "¥120.50", "¥0.00", "¥324.00", "¥0.00", "11"]
     expect tab.is_visible("19 more at this rate, and then ¥18.50.")
   })
 }
@@ -72,8 +76,34 @@ test "the file keeps each worker's pay beside their address, whatever they're ca
 
     tab = admin.open_tab("/payroll?month=2027-02")
     tab.click("Download CSV")
-    expect file_from(tab)[1..]
-      == ["bo,ann@example.com,1,40,200.00,1000.00", "ann,bo@example.com,1,2,20.00,60.00"]
+    expect file_from(tab)[1..] == [
+      "bo,ann@example.com,1,40,200.00,1000.00,0.00,1000.00",
+      "ann,bo@example.com,1,2,20.00,60.00,0.00,60.00",
+    ]
+  })
+}
+
+test "a negative month pays nothing, takes nothing from others, and is brought forward"
+    with test_tabs {
+  play(() => {
+    (admin, ann, (bo, bo_id)) = (signed_in("admin"), joined("ann"), invited("bo"))
+    k1 = add_round_model(admin)
+    build(bo, Date { year: 2026, month: 12, day: 20 }, k1, 40)
+    build(bo, february(1), k1, 20)  // 20 × 25, after a break
+    build(ann, january(9), k1, 2)
+    accept_all(admin)
+    build(bo, january(10), k1, 1)  // 20, less the 20 × 5 for a break that never happened
+    accept_all(admin)
+    admin.send(Server.people.set_disabled(bo_id, true))
+
+    tab = admin.open_tab("/payroll?month=2027-01")
+    expect tab.texts(css(".stats dd"))[..4] == ["−¥20.00", "−¥80.00", "¥0.00", "¥60.00"]
+    expect tab.texts(css("tbody tr"))
+      == ["ann 1 2 – ¥20.00 ¥60.00 – ¥60.00", "bo 1 1 – −¥100.00 −¥80.00 – ¥0.00"]
+    tab.click("Next month")
+    expect tab.texts(css(".stats dd"))[..4] == ["¥500.00", "¥100.00", "−¥80.00", "¥420.00"]
+    tab.click("Next month")
+    expect tab.texts(css("tbody tr")) == ["ann 0 0 – – ¥0.00 – ¥0.00"]
   })
 }
 

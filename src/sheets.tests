@@ -8,6 +8,7 @@ import ./state { march }
 with scenarios
 
 // A scene starts on 1 March 2027.
+pub fn january(day: Int) -> Date { Date { year: 2027, month: 1, day } }
 pub fn february(day: Int) -> Date { Date { year: 2027, month: 2, day } }
 
 pub fn handing_in(

@@ -48,9 +48,11 @@
   "site/src/decision.Say.reason: What should they put right?": "需要更正什么？",
   "site/src/decision.Say.send_back: Return": "退回",
   "site/src/decision.Say.send_back_sheet: Return {name}'s sheet for {day}": "退回{name}{day}的计件单",
+  "site/src/earnings_screen.Say.brought_forward: Brought forward": "上月结转",
   "site/src/earnings_screen.Say.extra: Of that, for learning": "其中学习补贴",
   "site/src/earnings_screen.Say.pay: Accepted pay": "已通过的工资",
   "site/src/earnings_screen.Say.title: My earnings": "我的收入",
+  "site/src/earnings_screen.Say.to_pay: To pay": "应发工资",
   "site/src/earnings_screen.Say.units: Units accepted": "已通过台数",
   "site/src/earnings_screen.Say.waiting: Waiting (estimate)": "待审核（预估）",
   "site/src/ladders_screen.Say.built: {count, number} built, most recently on {day}": "已做 {count, number} 台，最近一次是{day}",
@@ -111,6 +113,7 @@
   "site/src/orders_screen.Say.units: Units": "台数",
   "site/src/pay_bar.Say.extra: Extra for learning": "学习补贴",
   "site/src/pay_bar.Say.standard: Pay at the standard rate": "按标准单价的工资",
+  "site/src/payroll_screen.Say.brought_forward: Brought forward": "上月结转",
   "site/src/payroll_screen.Say.days: Days": "天数",
   "site/src/payroll_screen.Say.download: Download CSV": "下载 CSV",
   "site/src/payroll_screen.Say.email: Email": "邮箱",
@@ -119,6 +122,7 @@
   "site/src/payroll_screen.Say.no_assemblers: There are no assemblers yet. An admin can invite them on the People screen.": "还没有装配员。管理员可以在“人员”页面邀请。",
   "site/src/payroll_screen.Say.pay: Accepted pay": "已通过的工资",
   "site/src/payroll_screen.Say.title: Payroll": "工资表",
+  "site/src/payroll_screen.Say.to_pay: To pay": "应发工资",
   "site/src/payroll_screen.Say.units: Units": "台数",
   "site/src/payroll_screen.Say.waiting: Waiting (estimate)": "待审核（预估）",
   "site/src/payroll_screen.Say.worker: Assembler": "装配员",

@@ -2,6 +2,7 @@
 import locale
 import messages
 import time { YearMonth }
+import ../../src/balance { Balance }
 import ../../src/earnings { Statement, Totals }
 import ./format { yuan }
 import ./layout { Shell }
@@ -9,12 +10,14 @@ import ./month_chart { MonthChart }
 import ./month_picker { MonthPicker }
 import ./sheet_table { SheetTable }
 
-table Say | text: Literal? {
-  title   | `My earnings`
-  pay     | `Accepted pay`
-  extra   | `Of that, for learning`
-  waiting | `Waiting (estimate)`
-  units   | `Units accepted`
+table Say         | text: Literal? {
+  title           | `My earnings`
+  pay             | `Accepted pay`
+  brought_forward | `Brought forward`
+  to_pay          | `To pay`
+  extra           | `Of that, for learning`
+  waiting         | `Waiting (estimate)`
+  units           | `Units accepted`
 }
 
 Say is translated
@@ -31,15 +34,17 @@ view EarningsScreen(edit month: YearMonth? = none) at "/earnings" in Shell {
 }
 
 pub view MonthOfWork(statement: Statement) {
-  <Figures totals={statement.totals}/>
+  <Figures totals={statement.totals} balance={statement.balance}/>
   <MonthChart month={statement.month} sheets={statement.sheets}/>
   <SheetTable sheets={statement.sheets}/>
 }
 
-pub view Figures(totals: Totals) {
+pub view Figures(totals: Totals, balance: Balance) {
   <dl class="stats">
     <div><dt>{say(:pay)}</dt><dd>{yuan(totals.pay)}</dd></div>
     <div><dt>{say(:extra)}</dt><dd class="extra-pay">{yuan(totals.extra)}</dd></div>
+    <div><dt>{say(:brought_forward)}</dt><dd>{yuan(balance.brought_forward)}</dd></div>
+    <div><dt>{say(:to_pay)}</dt><dd>{yuan(balance.to_pay)}</dd></div>
     <div><dt>{say(:waiting)}</dt><dd>{yuan(totals.waiting)}</dd></div>
     <div><dt>{say(:units)}</dt><dd>{locale.number(totals.units)}</dd></div>
   </dl>

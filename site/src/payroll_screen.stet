@@ -15,18 +15,20 @@ import ./ladders_screen { PlaceCards }
 import ./layout { Shell }
 import ./month_picker { MonthPicker }
 
-table Say       | text: Literal? {
-  title         | `Payroll`
-  download      | `Download CSV`
-  worker        | `Assembler`
-  email         | `Email`
-  days          | `Days`
-  units         | `Units`
-  waiting       | `Waiting (estimate)`
-  extra         | `Extra for learning`
-  pay           | `Accepted pay`
-  no_assemblers | `There are no assemblers yet. An admin can invite them on the People screen.`
-  ladders       | `Ladders today`
+table Say         | text: Literal? {
+  title           | `Payroll`
+  download        | `Download CSV`
+  worker          | `Assembler`
+  email           | `Email`
+  days            | `Days`
+  units           | `Units`
+  waiting         | `Waiting (estimate)`
+  extra           | `Extra for learning`
+  pay             | `Accepted pay`
+  brought_forward | `Brought forward`
+  to_pay          | `To pay`
+  no_assemblers   | `There are no assemblers yet. An admin can invite them on the People screen.`
+  ladders         | `Ladders today`
 }
 
 Say is translated
@@ -39,7 +41,9 @@ view PayrollScreen(edit month: YearMonth? = none) at "/payroll" in Shell {
     data_table.column("totals.units", say(:units), searchable: false),
     data_table.column("totals.waiting", say(:waiting), searchable: false),
     data_table.column("totals.extra", say(:extra), searchable: false),
-    data_table.column("totals.pay", say(:pay), cell_class: "card-top", searchable: false),
+    data_table.column("totals.pay", say(:pay), searchable: false),
+    data_table.column("balance.brought_forward", say(:brought_forward), searchable: false),
+    data_table.column("balance.to_pay", say(:to_pay), cell_class: "card-top", searchable: false),
   ]
   live table =
     data_table.table(@pay.payslips, slip => slip.worker_id, @columns, default_sort: "worker")
@@ -49,7 +53,7 @@ view PayrollScreen(edit month: YearMonth? = none) at "/payroll" in Shell {
     <h1>{say(:title)}</h1>
     <MonthPicker month={@pay.month} today={@pay.today} on.change={@month = value}/>
   </header>
-  <Figures totals={@pay.totals}/>
+  <Figures totals={@pay.totals} balance={@pay.balance}/>
   <div class="row toolbar">
     <data_table.Search table={@table}/>
     <button class="end" on.click={download(@pay)}>
@@ -66,7 +70,9 @@ view PayrollScreen(edit month: YearMonth? = none) at "/payroll" in Shell {
         "totals.units" => "{locale.number(slip.totals.units)}"
         "totals.waiting" => "{yuan_or_dash(slip.totals.waiting)}"
         "totals.extra" => "{yuan_or_dash(slip.totals.extra)}"
-        else => <b>{yuan(slip.totals.pay)}</b>
+        "totals.pay" => "{yuan(slip.totals.pay)}"
+        "balance.brought_forward" => "{yuan_or_dash(slip.balance.brought_forward)}"
+        else => <b>{yuan(slip.balance.to_pay)}</b>
       }
     }
   </data_table.Table>
@@ -76,9 +82,21 @@ view PayrollScreen(edit month: YearMonth? = none) at "/payroll" in Shell {
 // The file has only accepted work, since it's what people are paid from.
 fn download(pay: Payroll) {
   var file = csv.Writer.for_people(',', [:words, :words])
-  file.write_row([say(:worker), say(:email), say(:days), say(:units), say(:extra), say(:pay)])
-  for Payslip { worker, email, totals, .. } in pay.payslips {
-    file.write_row([worker, email, "{totals.days}", "{totals.units}", "{totals.extra}", "{totals.pay}"])
+  file.write_row([
+    say(:worker), say(:email), say(:days), say(:units), say(:extra), say(:pay),
+    say(:brought_forward), say(:to_pay),
+  ])
+  for Payslip { worker, email, totals, balance, .. } in pay.payslips {
+    file.write_row([
+      worker,
+      email,
+      "{totals.days}",
+      "{totals.units}",
+      "{totals.extra}",
+      "{totals.pay}",
+      "{balance.brought_forward}",
+      "{balance.to_pay}",
+    ])
   }
 
   // Excel needs the byte-order mark to read Chinese names.
