@@ -1,5 +1,5 @@
 // The factory's days.
-import time { Date, YearMonth }
+import time { Date }
 
 // How late a sheet may be. A date before that is more likely a slip in the year.
 pub const max_days_late = 365
@@ -9,13 +9,3 @@ pub fn today(now: Moment) -> Date { time.date(now + 8h) }
 
 expect today(time.parse("2027-03-01T15:59:59Z") else never).day == 1
 expect today(time.parse("2027-03-01T16:00:00Z") else never).day == 2
-
-pub fn days_of(month: YearMonth) -> List<Date> {
-  claim every date: Date {
-    result.has(date) == (date.year == month.year and date.month == month.month)
-  }
-
-  claim every i in 1..result.size { result[i - 1] < result[i] }
-
-  month.first_day().through(month.last_day())
-}

@@ -2,6 +2,7 @@ import server/access_test { Customer }
 import server/scenarios { anonymous }
 import server/two_worlds
 import ./account { joined, signed_in }
+import ./closing { closing }
 import ./main { play }
 import ./models { add_model }
 import ./people { invited }
@@ -29,6 +30,11 @@ test "only staff can tell what a member's email address is" with scenarios {
       () => admin.post_call(Server.people.invite("Ann", "ann@example.com", :assembler)),
       () => admin.post_call(Server.people.invite("Ann", "amy@example.com", :assembler)),
     )
+
+    for outsider in [copy bo, anonymous()] {
+      expect outsider.send(closing(admin, february(1).year_month())) fails e
+        and e.kind is :forbidden | :signed_out
+    }
   })
 }
 

@@ -1,11 +1,10 @@
 // One worker's sheets, each with its price. Nothing here is saved: it's worked out from the sheets.
 import time { Date, YearMonth }
-import ../share/calendar { days_of }
 import ../share/ladder { Yuan }
 import ../share/price { Price }
 import ./histories { Histories }
 import ./history { History }
-import ./ledger { Ledger, PaidDay, paid_day }
+import ./ledger { Ledger, PaidDay }
 import ./sheet { Line, Sheet }
 import ./state { Directory, State }
 
@@ -174,18 +173,33 @@ pub fn Book.priced(self, directory: Directory, date: Date) -> PricedSheet? {
   }
 }
 
-pub fn Book.month(self, directory: Directory, month: YearMonth) -> List<PricedSheet> {
-  claim paid_days(result) == days_of(month).filter_map(date => paid_day(date, @sheets.get(date)))
+// The sheets that belong to a month, in work-date order.
+pub fn Book.month(
+  self,
+  directory: Directory,
+  month: YearMonth,
+  first_open: YearMonth?,
+) -> List<PricedSheet> {
+  claim paid_days(result) == Ledger.of(@sheets, directory).paid_in(month)
 
   var found = List<PricedSheet>()
-  dates = days_of(month)
-  for at, date in dates {
-    invariant paid_days(found) == dates[..at].filter_map(done => paid_day(done, @sheets.get(done)))
-
-    found.push(@priced(directory, date) else continue)
+  for date in @sheets.keys().sorted() {
+    if belongs_to(date, @sheets[date], first_open) != month { continue }
+    found.push(@priced(directory, date) else never)
   }
 
   found
+}
+
+fn belongs_to(date: Date, saved: Sheet, first_open: YearMonth?) -> YearMonth {
+  if saved.status is :accepted(acceptance) { return acceptance.month(date) }
+  moved_to(date, first_open) else date.year_month()
+}
+
+// Where a day that hasn't been accepted goes, if its own month is closed.
+pub fn moved_to(date: Date, first_open: YearMonth?) -> YearMonth? {
+  open = try first_open
+  if date.year_month() < open { open } else { none }
 }
 
 // The accepted pay, for each month that pays any sheet.
@@ -193,7 +207,7 @@ pub fn Book.pay_by_month(self) -> Map<YearMonth, Yuan> {
   var pay = Map<YearMonth, Yuan>()
   for date, saved in @sheets {
     :accepted(acceptance) = saved.status else continue
-    pay.get_or_insert(date.year_month(), 0) += acceptance.prices.sum(price => price.pay())
+    pay.get_or_insert(acceptance.month(date), 0) += acceptance.prices.sum(price => price.pay())
   }
 
   pay

@@ -1,4 +1,5 @@
-// What a worker has earned in a month, by work date.
+// What a worker has earned in a month. That goes by work date, unless a sheet missed its month's
+// closing.
 import calls
 import time { Date, YearMonth }
 import server/backend { Now, User }
@@ -42,13 +43,14 @@ pub fn month_of(
   claim if succeeds { paid_days(result.0) == db.paid_in(worker_id, month) }
 
   book = access.book_of(db, user, worker_id)
-  (book.month(db.directory(), month), Balance(book.pay_by_month(), month))
+  (book.month(db.directory(), month, db.first_open_month()), Balance(book.pay_by_month(), month))
 }
 
 pub data Statement {
   worker: Text,
   month: YearMonth,
   today: Date,
+  is_closed: Bool,
   sheets: List<PricedSheet>,
   totals: Totals,
   balance: Balance,
@@ -72,5 +74,13 @@ export query statement(
   chosen = month else today(now).year_month()
   (sheets, balance) = month_of(db, user, id, chosen)
   worker = db.names.get(id) else fail calls.not_found("There's no such person.")
-  Statement { worker, month: chosen, today: today(now), totals: Totals(sheets), balance, sheets }
+  Statement {
+    worker,
+    month: chosen,
+    today: today(now),
+    is_closed: db.closing_of(chosen) is not none,
+    totals: Totals(sheets),
+    balance,
+    sheets,
+  }
 }

@@ -2,7 +2,7 @@
 // merged with book.stet, which is proved against it.
 part proofs/ledger
 
-import time { Date }
+import time { Date, YearMonth }
 import ../share/price { Price }
 import ./history { Work, is_price_of, ladder_among, later_than, with_day }
 import ./sheet { Line, Sheet }
@@ -156,13 +156,18 @@ spec fn Ledger.has_accepted_work_after(self, date: Date, model_id: Str) -> Bool 
 
 pub spec data PaidDay { date: Date, units: Int, fen: Int }
 
-// Only an accepted sheet is paid, and at the prices that were saved with it.
-pub spec fn paid_day(date: Date, saved: Sheet?) -> PaidDay? {
-  Sheet { lines, status, .. } = try saved
+// Only an accepted sheet is paid, and at the prices and in the month that were saved with it.
+spec fn paid_day(date: Date, saved: Sheet, month: YearMonth) -> PaidDay? {
+  Sheet { lines, status, .. } = saved
   :accepted(acceptance) = status else return none
+  if (acceptance.paid_late_in else date.year_month()) != month { return none }
   PaidDay {
     date,
     units: lines.sum(line => line.units),
     fen: acceptance.prices.sum(price => price.fen()),
   }
+}
+
+pub spec fn Ledger.paid_in(self, month: YearMonth) -> [PaidDay] {
+  @sheets.filter_map(((date, saved)) => paid_day(date, saved, month))
 }

@@ -1,14 +1,17 @@
-// Everyone's pay for a month.
+// Everyone's pay for a month, and closing the month once it's paid.
+import calls { Seen }
 import fields
 import time { Date, YearMonth }
-import server/backend { Now, Request, Staff, User }
+import server/backend { Now, Request, Staff, Tx, User }
 import server/members { Member }
 import ../share/calendar { today }
+import ./access
+import ./account
 import ./balance { Balance, total_of }
-import ./book { PricedSheet, paid_days }
+import ./book { Decision, PricedSheet, paid_days }
 import ./earnings { Totals }
 import ./people
-import ./state { database, State }
+import ./state { Closing, database, State }
 
 pub data Payslip {
   key worker_id: Text,
@@ -26,6 +29,20 @@ pub data Payroll {
   payslips: List<Payslip>,
   totals: Totals,
   balance: Balance,
+  sheets_waiting: Int,
+  accepted: AcceptedFigures,
+  closed: Decision?,
+}
+
+// What a supervisor has to have seen to close a month. Names, waiting sheets and empty payslips are
+// left out, since they may change without changing what anyone is paid.
+pub data AcceptedFigures { month: YearMonth, by_worker: List<(Text, Totals, Balance)> }
+
+fn AcceptedFigures.new(month: YearMonth, payslips: [Payslip]) -> AcceptedFigures {
+  by_worker = payslips
+    .filter(slip => slip.totals.days > 0 or slip.balance.brought_forward != 0)
+    .map(slip => (slip.worker_id, Totals { ..slip.totals, waiting: 0 }, slip.balance))
+  AcceptedFigures { month, by_worker }
 }
 
 // This has every assembler, and also anyone who has left or been promoted if they have a sheet
@@ -103,5 +120,34 @@ fn payroll_of(
     payslips,
     totals: Totals(all_sheets),
     balance: total_of(payslips.map(slip => slip.balance)),
+    sheets_waiting: all_sheets.count(sheet => sheet.stage is :waiting),
+    accepted: AcceptedFigures(month, payslips),
+    closed: db.closing_of(month).map(it => Decision { by: account.name_of(db, it.by), at: it.at }),
   }
+}
+
+// This also closes any earlier months that are open, so long as they pay nothing.
+export mutation close(staff: Staff, edit db: State, edit tx: Tx, seen: Seen<AcceptedFigures>) {
+  (user, month) = (User.of_staff(staff), seen.value.month)
+  if month >= today(tx.now).year_month() { fail calls.invalid("That month hasn't ended yet.") }
+  if db.closing_of(month) is not none { fail calls.invalid("That month has already been closed.") }
+  if first_to_close(db, user) is some(earlier) and earlier < month {
+    fail calls.invalid(`Close {month} first, since it pays accepted sheets.`)
+      .with_value("month", "{earlier}")
+      .with_code("earlier_month_is_open")
+  }
+
+  seen.check_unchanged(payroll_of(db, user, tx.members.list().items, month, today(tx.now)).accepted)
+  db.closings.insert(month, Closing { by: tx.user_id, at: tx.now })
+}
+
+// The earliest open month that pays any accepted sheet.
+fn first_to_close(db: State, user: User) -> YearMonth? {
+  var paying = Set<YearMonth>()
+  for row in db.sheets.all() {
+    :accepted(acceptance) = access.open(user, row.value()).status else continue
+    paying.add(acceptance.month(row.key().1))
+  }
+
+  paying.into_list().filter(month => db.closing_of(month) is none).min()
 }

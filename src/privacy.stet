@@ -17,6 +17,7 @@ spec fn look_alike(a: State, b: State, user: User) -> Bool {
   user.role < Role.supervisor.rank()
     and identical(a.names, b.names)
     and identical(a.models, b.models)
+    and identical(a.closings, b.closings)
     and every date: Date {
       identical(a.sheets.row((user.id, date)), b.sheets.row((user.id, date)))
         and identical(a.withdrawn.row((user.id, date)), b.withdrawn.row((user.id, date)))

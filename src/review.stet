@@ -4,7 +4,7 @@ import time { Date }
 import server/backend { Staff, Tx, User }
 import ./access
 import ./account
-import ./book { Book, PricedSheet }
+import ./book { Book, PricedSheet, moved_to }
 import ./sheet { Acceptance, Reason, Return, Sheet, Status }
 import ./state { State, filed, sheet_in }
 
@@ -100,7 +100,13 @@ export mutation accept(
   }
 
   prove db.ledger_of(worker_id).are_prices_of(book.prices(date), date, saved.lines)
-  status = Status.accepted(Acceptance { prices: book.prices(date), by: tx.user_id, at: tx.now })
+  status = Status.accepted(Acceptance {
+    prices: book.prices(date),
+    by: tx.user_id,
+    at: tx.now,
+    paid_late_in: moved_to(date, db.first_open_month()),
+  })
+
   db.sheets.put((worker_id, date), filed(worker_id, Sheet { ..saved, status }))
 }
 

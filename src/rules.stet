@@ -9,7 +9,7 @@ pub State is saved_state.Stored {
   // This runs after every change, whichever mutation made it. If a rule is broken, nothing is
   // saved. Each `proved require` has `stet prove` show that no mutation can break that rule.
   fn rules(before: State, after: State, edit tx: saved_state.Tx) {
-    State { names, models, rate_changes, sheets, withdrawn } = after
+    State { names, models, rate_changes, sheets, withdrawn, closings } = after
     is_supervisor = tx.role >= Role.supervisor.rank()
     is_admin = tx.role >= Role.admin.rank()
 
@@ -126,6 +126,41 @@ pub State is saved_state.Stored {
     )
     tx.guard_rule("a sheet's models exist", models_exist)
 
+    is_paid_when_open = sheets.all_changes(before.sheets, ((_, date), _, new_row) => {
+      :accepted(acceptance) = inside(new_row else return true).status else return true
+      is_first_open(before, acceptance.month(date), date.year_month())
+    })
+
+    kept_months = tx.keeps_rule(
+      "a sheet is paid in its own month, or else the first open one",
+      is_paid_when_open,
+    )
+    proved require kept_months
+
+    stays_closed =
+      closings.all_changes(before.closings, (month, _, _) => not is_closed(before, month))
+    kept_closings = tx.keeps_rule("a closed month stays as it was closed", stays_closed)
+    proved require kept_closings
+
+    closed_by_supervisor = closings.all_changes(before.closings, (_, _, closing) => {
+      is_supervisor and closing == Closing { by: tx.user_id, at: tx.now }
+    })
+
+    kept_closers =
+      tx.keeps_rule("a supervisor closes a month, in their own name", closed_by_supervisor)
+    proved require kept_closers
+
+    has_ended = closings.all_changes(
+      before.closings,
+      (month, _, _) => month < calendar.today(tx.now).year_month(),
+    )
+    kept_endings = tx.keeps_rule("a month is closed only once it has ended", has_ended)
+    proved require kept_endings
+
+    is_in_order =
+      closings.all_changes(before.closings, (month, _, _) => skips_no_pay(before, month))
+    tx.guard_rule("months that pay anything are closed in order", is_in_order)
+
     is_priced_rightly = sheets.all_changes(before.sheets, ((worker_id, date), _, new_row) => {
       :accepted(acceptance) = inside(new_row else return true).status else return true
       book = book_for_rules(before, worker_id)
@@ -210,6 +245,29 @@ fn keeps_return(before: State, after: State, key: (Text, Date)) -> Bool {
 
 fn last_return_on(db: State, key: (Text, Date)) -> Return? {
   inside(db.sheets.get(key) else try db.withdrawn.get(key)).last_return
+}
+
+fn is_closed(db: State, month: YearMonth) -> Bool {
+  db.closings.all().keys().any(closed => month <= closed)
+}
+
+// Whether `month` is the first that's open, counting from `earliest`.
+fn is_first_open(db: State, month: YearMonth, earliest: YearMonth) -> Bool {
+  not is_closed(db, month)
+    and (month == earliest
+      or (earliest < month
+        and db.closings.all().keys().any(closed => closed.months_until(month) == 1)))
+}
+
+// Whether each accepted sheet is paid in a month that's closed, or in this one or a later one.
+fn skips_no_pay(db: State, month: YearMonth) -> Bool {
+  for row in db.sheets.all() {
+    :accepted(acceptance) = inside(row.value()).status else continue
+    paid_in = acceptance.month(row.key().1)
+    if paid_in < month and db.closing_of(paid_in) is none { return false }
+  }
+
+  true
 }
 
 fn is_signed_truly(sheet: Sheet, user_id: Str, now: Moment) -> Bool {

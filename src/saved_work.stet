@@ -38,8 +38,8 @@ pub spec fn State.ledger_of(self, worker_id: Str) -> Ledger {
   Ledger { sheets, directory: @directory() }
 }
 
-// The worker's accepted days in that month.
+// The worker's accepted days that this month pays.
 pub spec fn State.paid_in(self, worker_id: Str, month: YearMonth) -> [PaidDay] {
   opaque
-  calendar.days_of(month).filter_map(date => paid_day(date, @sheet_on(worker_id, date)))
+  @ledger_of(worker_id).paid_in(month)
 }

@@ -1,4 +1,5 @@
 // An assembler's sheet for one day, as it's saved.
+import time { Date, YearMonth }
 import ../share/ladder { Units }
 import ../share/price { Price }
 
@@ -18,7 +19,12 @@ pub proof fn models_differ(lines: Lines) { claim lines.all_distinct(line => line
 pub data Return { reason: Reason, by: Text, at: Moment }
 
 // There's a price for each of the sheet's lines, in the same order (see `State.invariants`).
-pub data Acceptance { prices: List<Price>, by: Text, at: Moment }
+// If the sheet's own month had been closed, `paid_late_in` is the month that pays it.
+pub data Acceptance { prices: List<Price>, by: Text, at: Moment, paid_late_in: YearMonth? = none }
+
+pub fn Acceptance.month(self, work_date: Date) -> YearMonth {
+  @paid_late_in else work_date.year_month()
+}
 
 pub type Status = waiting | returned | accepted(Acceptance)
 

@@ -12,7 +12,7 @@ import server/store
 import ../share/calendar
 import ../share/ladder { Ladder }
 import ./book { Book }
-import ./ledger { Ledger, PaidDay, paid_day }
+import ./ledger { Ledger, PaidDay }
 import ./roles { Role }
 import ./sheet { Acceptance, Return, Sheet }
 
@@ -27,6 +27,9 @@ pub data Model { name: ModelName, ladder: Ladder, is_retired: Bool = false }
 
 // Who gave a model this ladder, and when.
 pub data RateChange { ladder: Ladder, by: Text, at: Moment }
+
+// Who closed a month, and when.
+pub data Closing { by: Text, at: Moment }
 
 // This puts the models in order. It can't use `key_of`, or the store wouldn't open on two models
 // that an earlier release let share that key.
@@ -58,6 +61,9 @@ pub type State {
 
   // The last sheet that was withdrawn for each day. It's kept only so that its return isn't lost.
   pub withdrawn: store.Table<(Text, Date), Private<Sheet>> = store.Table(),
+
+  // A row closes its month, and every earlier one that was still open.
+  pub closings: store.Table<YearMonth, Closing> = store.Table(),
 }
 
 pub State is store.Tables
@@ -102,6 +108,17 @@ pub fn State.rows_of(self, worker_id: Str) -> List<SheetRow> {
   rows = @sheets.all().under(worker_id).to_list()
   proof same_members_sorted(rows, @rows_under(worker_id), (a, b) => a.0.1 < b.0.1)
   rows
+}
+
+// This is none while the month is open.
+pub fn State.closing_of(self, month: YearMonth) -> Closing? {
+  @closings.all().from(month).limit(1).values().first()
+}
+
+// This is none until a month has been closed.
+pub fn State.first_open_month(self) -> YearMonth? {
+  last_closed = try @closings.all().keys().last()
+  last_closed.plus_months(1) else panic("a month is closed only once the next has begun")
 }
 
 // The people and the models, without anyone's sheets. Replies are put together from this, so that

@@ -7,7 +7,10 @@ import ./sheet { Acceptance, Line }
 // Returns the first rule that `user_id` would break by this edit. Tests name the rule that they
 // expect, since another could otherwise hide its loss. Sue is a supervisor, and Ada an admin.
 fn broken_by(user_id: Str, make_edit: fn(edit State)) -> Text? {
-  before = sample_state()
+  broken_in(sample_state(), user_id, make_edit)
+}
+
+fn broken_in(before: State, user_id: Str, make_edit: fn(edit State)) -> Text? {
   var after = copy before, tx = saved_state.fake_tx(user_id, now(), role_of(user_id).rank())
   make_edit(edit after)
   saved_state.run_rules(before, after, edit tx)
@@ -314,6 +317,71 @@ test "sheets are accepted oldest first, at what their ladders pay" {
   expect broken_by("sue", current => put_sheet(edit current, 2, mispriced)) == rule
   out_of_turn = accepted(handed_in_again(), top_price(1))
   expect broken_by("sue", current => put_sheet(edit current, 4, out_of_turn)) == rule
+}
+
+fn in_2027(month: Int) -> YearMonth { YearMonth { year: 2027, month } }
+
+fn close(edit current: State, month: Int, by: Str = "sue", at: Moment = now()) {
+  current.closings.put(in_2027(month), Closing { by, at })
+}
+
+fn closed_through(month: Int) -> State {
+  var sample = sample_state()
+  close(edit sample, month, by: "ada")
+  sample
+}
+
+test "a supervisor closes a month, in their own name" {
+  rule = "a supervisor closes a month, in their own name"
+  expect broken_by("sue", current => close(edit current, 2)) is none
+  expect broken_by("ann", current => close(edit current, 2, by: "ann")) == rule
+  expect broken_by("sue", current => close(edit current, 2, by: "ada")) == rule
+  expect broken_by("sue", current => close(edit current, 2, at: now() - 1s)) == rule
+}
+
+test "a month is closed only once it has ended" {
+  expect broken_by("sue", current => close(edit current, each(3, 4)))
+    == "a month is closed only once it has ended"
+}
+
+test "a closed month stays as it was closed" {
+  (rule, before) = ("a closed month stays as it was closed", closed_through(2))
+  expect broken_in(before, "sue", current => close(edit current, each(1, 2))) == rule
+  expect broken_in(before, "sue", current => current.closings.remove(in_2027(2))) == rule
+}
+
+test "months that pay anything are closed in order" {
+  var before = sample_state()
+  before.sheets.put(
+    ("ann", in_2027(1).last_day()),
+    Private("ann", accepted(sheet_of(1), top_price(1))),
+  )
+  expect broken_in(before, "sue", current => close(edit current, 2))
+    == "months that pay anything are closed in order"
+  expect broken_in(before, "sue", current => close(edit current, 1)) is none
+  close(edit before, 1)
+  expect broken_in(before, "sue", current => close(edit current, 2)) is none
+}
+
+test "a sheet is paid in its own month, or else the first open one" {
+  (last_closed, right_month) = each((1, 3), (2, 3), (3, 4), (5, 6))
+  month = each(2..=7)
+  acceptance = Acceptance {
+    prices: [top_price(3)],
+    by: "sue",
+    at: now(),
+    paid_late_in: if month == 3 { none } else { in_2027(month) },
+  }
+
+  broken = broken_in(closed_through(last_closed), "sue", current => {
+    put_sheet(edit current, 2, Sheet { ..sheet_of(3), status: :accepted(acceptance) })
+  })
+
+  if month == right_month {
+    expect broken is none
+  } else {
+    expect broken == "a sheet is paid in its own month, or else the first open one"
+  }
 }
 
 fn fits_three_and_four(priced_units: [Units]) -> Bool {

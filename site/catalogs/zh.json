@@ -242,6 +242,7 @@
   "text: Another supervisor has to decide on your own sheets.": "你自己的计件单须由另一位主管审核。",
   "text: Cancel": "取消",
   "text: Choose one of the options.": "请选择一项。",
+  "text: Close {month} first, since it pays accepted sheets.": "{month}有已通过的计件单，请先为该月结账。",
   "text: Dismiss": "关闭",
   "text: Done": "完成",
   "text: Each step has to pay less than the one before it.": "每一档的单价都必须低于前一档。",
@@ -288,6 +289,8 @@
   "text: That isn't a valid name or email address.": "用户名或邮箱地址无效。",
   "text: That isn't your current password.": "当前密码不正确。",
   "text: That isn't your password.": "密码不正确。",
+  "text: That month has already been closed.": "这个月已经结账了。",
+  "text: That month hasn't ended yet.": "这个月还没结束。",
   "text: That name or email address already has an account.": "该用户名或邮箱已有账号。",
   "text: That name or email address already has an account. If it's yours, sign in.": "该用户名或邮箱已有账号。如果是你的，请直接登录。",
   "text: That password is too common.": "这个密码太常见了。",

@@ -1,0 +1,273 @@
+// Closing a month, and what becomes of the sheets that miss it.
+import calls { Seen }
+import tasks
+import time { Date, YearMonth }
+import server/scenarios { TestClient, kill, move_clock, start }
+import ../share/ladder { Yuan }
+import ./account { joined, signed_in }
+import ./main { play }
+import ./payroll { Payroll, add_round_model }
+import ./people { invited }
+import ./review { accept_all, accepting, returning }
+import ./sheets { build, february, january, withdrawing }
+import ./state { march }
+import ./earnings
+
+with scenarios
+
+const december = YearMonth { year: 2026, month: 12 }
+
+fn in_2027(month: Int) -> YearMonth { YearMonth { year: 2027, month } }
+
+fn payroll_for(month: YearMonth) -> Payroll {
+  signed_in("admin").send(Server.payroll.for_month(month))
+}
+
+pub fn closing(supervisor: TestClient, month: YearMonth) -> calls.ExportCall<()> {
+  Server.payroll.close(Seen.of(supervisor.send(Server.payroll.for_month(month)).accepted))
+}
+
+fn close(month: YearMonth) {
+  admin = signed_in("admin")
+  admin.send(closing(admin, month))
+}
+
+// A payslip's days, units, accepted pay, amount brought forward and amount to pay.
+fn payslip(worker: Str, month: YearMonth) -> (Int, Int, Yuan, Yuan, Yuan) {
+  slip = payroll_for(month).payslips.first_where(it => it.worker == worker)
+    else panic("they have no payslip")
+  (
+    slip.totals.days,
+    slip.totals.units,
+    slip.totals.pay,
+    slip.balance.brought_forward,
+    slip.balance.to_pay,
+  )
+}
+
+// It's 3 March. Returns the admin, Ann and the id of K1.
+fn open_factory() -> (TestClient, TestClient, Text) {
+  move_clock(48h)
+  admin = signed_in("admin")
+  (admin, joined("ann"), add_round_model(admin))
+}
+
+// The same, once Ann's 14 units on 10 February have been accepted at ¥400.
+fn with_february_accepted() -> (TestClient, TestClient, Text) {
+  (admin, ann, k1) = open_factory()
+  build(ann, february(10), k1, 14)
+  accept_all(admin)
+  (admin, ann, k1)
+}
+
+// From 3 March, that's 2 April.
+fn pass_30_days() { move_clock(24h * 30) }
+
+test "a supervisor closes a month that has ended, once" {
+  play(() => {
+    (admin, ann, _) = with_february_accepted()
+    (sue, _) = invited("sue", :supervisor)
+    expect ann.send(closing(admin, in_2027(2))) fails e and e.kind is :forbidden
+    for month in [in_2027(3), YearMonth { year: 9999, month: 12 }] {
+      expect close(month) fails e and e.message == "That month hasn't ended yet."
+    }
+
+    expect payroll_for(in_2027(2)).closed is none
+    sue.send(closing(sue, in_2027(2)))
+    closed = payroll_for(in_2027(2)).closed else panic("it's open")
+    expect closed.by == "sue" and time.date(closed.at) == march(3)
+
+    move_clock(1h)
+    for month in [in_2027(2), in_2027(1)] {
+      expect close(month) fails e and e.message == "That month has already been closed."
+      expect payroll_for(month).closed == closed
+    }
+
+    expect ann.send(Server.earnings.statement(none, in_2027(2))).is_closed
+    expect not ann.send(Server.earnings.statement(none, in_2027(3))).is_closed
+  })
+}
+
+test "a month ends at midnight in Shenzhen" {
+  play(() => {
+    move_clock(24h * 30 + 6h + 50m)
+    expect close(in_2027(3)) fails e and e.message == "That month hasn't ended yet."
+    move_clock(10m)
+    close(in_2027(3))
+  })
+}
+
+test "a late sheet is paid in the first open month, and stays there" {
+  play(() => {
+    (admin, ann, k1) = with_february_accepted()
+    close(in_2027(2))
+    as_closed = payroll_for(in_2027(2))
+    build(ann, february(12), k1, 6)
+    expect payroll_for(in_2027(3)).totals.waiting == 150 and payroll_for(in_2027(2)) == as_closed
+
+    accept_all(admin)
+    expect payslip("ann", in_2027(2)) == (1, 14, 400, 0, 400)
+    expect payslip("ann", in_2027(3)) == (1, 6, 150, 0, 150)
+    statement = ann.send(Server.earnings.statement(none, in_2027(3)))
+    expect statement.sheets.map(it => it.date) == [february(12)] and statement.totals.extra == 30
+
+    pass_30_days()
+    close(in_2027(3))
+    kill()
+    start([])
+    expect payslip("ann", in_2027(2)) == (1, 14, 400, 0, 400)
+    expect payslip("ann", in_2027(3)) == (1, 6, 150, 0, 150)
+    expect payslip("ann", in_2027(4)) == (0, 0, 0, 0, 0)
+    expect payroll_for(in_2027(2)).closed == as_closed.closed
+  })
+}
+
+test "waiting and returned sheets move on with each closing, until they're accepted" {
+  play(() => {
+    (admin, ann, k1) = open_factory()
+    for day in 10..=12 { build(ann, february(day), k1, 1) }
+    admin.send(returning(admin, "ann", february(11)))
+    for (closed, open) in [(2, 3), (3, 4)] {
+      expect payroll_for(in_2027(closed)).sheets_waiting == 2
+      close(in_2027(closed))
+      expect signed_in("ann").send(Server.earnings.statement(none, in_2027(closed))).sheets == []
+      expect signed_in("ann").send(Server.earnings.statement(none, in_2027(open))).sheets.size == 3
+      pass_30_days()
+    }
+
+    // It's now May, and April is still open.
+    build(signed_in("ann"), february(11), k1, 2)
+    signed_in("ann").send(withdrawing(signed_in("ann"), february(12)))
+    accept_all(signed_in("admin"))
+    expect payslip("ann", in_2027(4)) == (2, 3, 90, 0, 90)
+    pass_30_days()
+    expect close(in_2027(5)) fails e and e.message.starts_with("Close 2027-04 first")
+  })
+}
+
+// Bo's January and February are closed, and Cy's December is handed in after that. Returns the
+// admin, Bo, his id and K1's.
+fn close_two_months() -> (TestClient, TestClient, Text, Text) {
+  ((admin, _, k1), (bo, bo_id)) = (open_factory(), invited("bo"))
+  build(bo, january(4), k1, 40)
+  build(bo, february(10), k1, 30)
+  accept_all(admin)
+  expect close(in_2027(2)) fails e
+    and e.message == "Close 2027-01 first, since it pays accepted sheets."
+  expect payroll_for(december).closed is none
+
+  close(in_2027(1))
+  move_clock(1m)
+  close(in_2027(2))
+  build(joined("cy"), Date { year: 2026, month: 12, day: 15 }, k1, 2)
+  accept_all(admin)
+  (admin, bo, bo_id, k1)
+}
+
+test "months that pay anything close in order, and the others close along with them" {
+  play(() => {
+    _ = close_two_months()
+    expect payroll_for(december).closed == payroll_for(in_2027(1)).closed
+    expect payroll_for(december).closed != payroll_for(in_2027(2)).closed
+    expect payroll_for(december).closed is not none and payroll_for(december).totals.pay == 0
+    expect payslip("cy", in_2027(3)) == (1, 2, 60, 0, 60)
+  })
+}
+
+test "a late sheet's corrections leave closed months alone, and are brought forward" {
+  play(() => {
+    (admin, bo, bo_id, k1) = close_two_months()
+    build(bo, january(20), k1, 1)
+    accept_all(admin)
+    expect payslip("bo", in_2027(1)) == (1, 40, 1_000, 0, 1_000)
+    expect payslip("bo", in_2027(2)) == (1, 30, 700, 0, 700)
+    expect payslip("bo", in_2027(3)) == (1, 1, -80, 0, 0)
+    expect payroll_for(in_2027(3)).balance.to_pay == 60
+
+    pass_30_days()
+    signed_in("admin").send(Server.people.set_disabled(bo_id, true))
+    expect payslip("bo", in_2027(4)) == (0, 0, 0, -80, 0)
+    signed_in("admin").send(Server.people.set_disabled(bo_id, false))
+    build(signed_in("bo"), in_2027(4).first_day(), k1, 10)
+    accept_all(signed_in("admin"))
+    expect payslip("bo", in_2027(4)) == (1, 10, 250, -80, 170)
+  })
+}
+
+test "a month isn't closed on accepted figures that have changed" {
+  play(() => {
+    (admin, ann, k1) = with_february_accepted()
+    (sue, _) = invited("sue", :supervisor)
+    build(ann, february(12), k1, 6)
+    seen = payroll_for(in_2027(2))
+    expect seen.totals.pay == 400 and seen.sheets_waiting == 1
+    accept_all(admin)
+    expect sue.send(Server.payroll.close(Seen.of(seen.accepted))) fails e
+      and e.code == "changed_elsewhere"
+    expect payroll_for(in_2027(2)).closed is none
+    close(in_2027(2))
+    expect payslip("ann", in_2027(2)) == (2, 20, 550, 0, 550)
+  })
+}
+
+test "nor on an amount brought forward that has changed" {
+  play(() => {
+    (admin, ann, k1) = open_factory()
+    build(ann, Date { year: 2026, month: 12, day: 20 }, k1, 40)
+    build(ann, february(1), k1, 20)
+    accept_all(admin)
+    stale = closing(admin, in_2027(2))
+    build(ann, january(10), k1, 1)
+    accept_all(admin)
+    for month in [december, in_2027(1)] { close(month) }
+    expect admin.send(stale) fails e and e.code == "changed_elsewhere"
+    expect payslip("ann", in_2027(2)) == (1, 20, 500, -80, 420)
+  })
+}
+
+test "a new sheet, a new name or a new assembler doesn't hold up a closing" {
+  play(() => {
+    (admin, ann, k1) = with_february_accepted()
+    call = closing(admin, in_2027(2))
+    build(ann, february(12), k1, 6)
+    build(joined("bo"), february(12), k1, 6)
+    ann_id = payroll_for(in_2027(2)).payslips[0].worker_id
+    _ = admin.send(Server.people.rename(ann_id, calls.Edit.of("ann", "Annie")))
+    admin.send(call)
+  })
+}
+
+test "a sheet that's accepted as two supervisors close its month is paid once" {
+  play(() => {
+    (admin, ann, k1) = with_february_accepted()
+    (sue, _) = invited("sue", :supervisor)
+    build(ann, february(12), k1, 6)
+    racers = [
+      (admin, accepting(admin, "ann", february(12))),
+      (admin, closing(admin, in_2027(2))),
+      (sue, closing(sue, in_2027(2))),
+    ]
+
+    worked = simulate(
+      only: [],
+      () => tasks.map_index(racers.size, i => racers[i].0.post_call(racers[i].1).status() == 200),
+    )
+    expect worked[0] and not (worked[1] and worked[2])
+    is_closed = worked[1] or worked[2]
+    expect (payroll_for(in_2027(2)).closed is not none) == is_closed
+    expect [2, 3].map(month => payroll_for(in_2027(month)).balance.to_pay)
+      == if is_closed { [400, 150] } else { [550, 0] }
+  })
+}
+
+test "a month is closed once, even if the server crashes or its disk fails" {
+  play(() => {
+    (admin, ann, k1) = with_february_accepted()
+    build(ann, february(12), k1, 6)
+    (same_call, call) = (admin.with_header("idempotency-key", "one"), closing(admin, in_2027(2)))
+    _ = simulate(() => same_call.post_call(call))
+    same_call.send(call)
+    expect payroll_for(in_2027(2)).closed?.by == "Admin"
+    expect payroll_for(in_2027(3)).totals.waiting == 150
+  })
+}
