@@ -35,3 +35,8 @@ blockquote { margin: 0; padding-inline-start: 0.75rem; border-inline-start: 3px 
 @media (width < 48rem) {
   .stats dd { font-size: 1.4rem }
 }
+
+/* A month's six figures make two even rows. */
+@media (width >= 64rem) {
+  .stats { grid-template-columns: repeat(3, 1fr) }
+}

@@ -1,12 +1,13 @@
 // Closing a month, and what becomes of the sheets that miss it.
 import calls { Seen }
 import tasks
+import test_tabs { css }
 import time { Date, YearMonth }
-import server/scenarios { TestClient, kill, move_clock, start }
+import server/scenarios { TestClient, kill, move_clock, start, wait }
 import ../share/ladder { Yuan }
 import ./account { joined, signed_in }
 import ./main { play }
-import ./payroll { Payroll, add_round_model }
+import ./payroll { Payroll, add_round_model, file_from }
 import ./people { invited }
 import ./review { accept_all, accepting, returning }
 import ./sheets { build, february, january, withdrawing }
@@ -269,5 +270,104 @@ test "a month is closed once, even if the server crashes or its disk fails" {
     same_call.send(call)
     expect payroll_for(in_2027(2)).closed?.by == "Admin"
     expect payroll_for(in_2027(3)).totals.waiting == 150
+  })
+}
+
+// ## Through the page
+
+test "a supervisor is asked first, and the payroll then says who closed it" with test_tabs {
+  play(() => {
+    (admin, ann, k1) = with_february_accepted()
+    build(ann, february(12), k1, 6)
+    tab = invited("sue", :supervisor).0.open_tab("/payroll")
+    expect not tab.is_visible("Close this month")
+    tab.click("Previous month")
+    tab.click("Close this month")
+    expect tab.has_text(css("dialog"), "Close February 2027?")
+      and tab.has_text(css("dialog"), "1 sheet is still waiting")
+      and tab.has_text(css("dialog"), "This month has ¥400.00 to pay.")
+    tab.click("Cancel")
+    expect payroll_for(in_2027(2)).closed is none
+
+    tab.click("Close this month")
+    tab.click(css("dialog button", text: "Close this month"))
+    expect tab.texts(css(".closed")) == ["Closed by sue, Mar 3, 2027, 5:00 PM."]
+    expect not tab.is_visible("Close this month")
+    expect tab.texts(css("tbody tr")) == ["ann 1 14 – ¥120.00 ¥400.00 – ¥400.00"]
+
+    accept_all(admin)
+    build(ann, march(1), k1, 2)
+    bench = ann.open_tab("/earnings")
+    expect bench.texts(css("tbody tr:has(button)")) == [
+      "Mon · Mar 1, 2027 2 × K1 Waiting ¥10.00 ¥50.00",
+      "Fri · Feb 12, 2027 Late 6 × K1 Accepted ¥30.00 ¥150.00",
+    ]
+    expect bench.count(css(".closed")) == 0 and bench.has_text(css("figure"), "Best day ¥50.00.")
+    bench.click("Previous month")
+    expect bench.has_text(css(".closed"), "This month is closed.")
+    expect bench.texts(css("tbody tr:has(button)"))
+      == ["Wed · Feb 10, 2027 14 × K1 Accepted ¥120.00 ¥400.00"]
+  })
+}
+
+test "a sheet that's accepted while the supervisor is being asked keeps the month open"
+    with test_tabs {
+  play(() => {
+    (admin, ann, k1) = with_february_accepted()
+    build(ann, february(12), k1, 6)
+    tab = invited("sue", :supervisor).0.open_tab("/payroll?month=2027-02")
+    tab.click("Close this month")
+    accept_all(admin)
+    wait(each(0s, 15s))
+    tab.click(css("dialog button", text: "Close this month"))
+    expect tab.has_text(css("body"), "changed since") and payroll_for(in_2027(2)).closed is none
+
+    tab.click("Close this month")
+    expect tab.has_text(css("dialog"), "No sheets are waiting. This month has ¥550.00 to pay.")
+    tab.click(css("dialog button", text: "Close this month"))
+    expect payroll_for(in_2027(2)).closed is not none
+  })
+}
+
+test "the page names the month to close first, in the reader's language" with test_tabs {
+  play(() => {
+    (admin, ann, k1) = with_february_accepted()
+    build(ann, january(4), k1, 1)
+    accept_all(admin)
+    (language, button, refusal) = each(
+      ("en", "Close this month", "Close January 2027 first, since it pays accepted sheets."),
+      ("zh", "本月结账", "2027年1月有已通过的计件单，请先为该月结账。"),
+    )
+
+    tab = admin.open_tab("/payroll?month=2027-02&lang={language}")
+    tab.click(button)
+    tab.click(css("dialog button", text: button))
+    expect tab.has_text(css("body"), refusal)
+  })
+}
+
+test "the payroll, its file and the worker's earnings show what's brought forward" with test_tabs {
+  play(() => {
+    (admin, bo, _, k1) = close_two_months()
+    build(bo, january(20), k1, 1)
+    accept_all(admin)
+    pass_30_days()
+    build(signed_in("bo"), in_2027(4).first_day(), k1, 10)
+    accept_all(signed_in("admin"))
+
+    (office, bench) =
+      (signed_in("admin").open_tab("/payroll"), signed_in("bo").open_tab("/earnings"))
+    for tab in [copy office, bench] {
+      expect tab.texts(css(".stats div"))[..4] == [
+        "Accepted pay ¥250.00",
+        "Of that, for learning ¥50.00",
+        "Brought forward −¥80.00",
+        "To pay ¥170.00",
+      ]
+    }
+
+    expect office.texts(css("tbody tr"))[1] == "bo 1 10 – ¥50.00 ¥250.00 −¥80.00 ¥170.00"
+    office.click("Download CSV")
+    expect file_from(office)[2] == "bo,bo@example.com,1,10,50.00,250.00,-80.00,170.00"
   })
 }

@@ -134,7 +134,7 @@ export mutation close(staff: Staff, edit db: State, edit tx: Tx, seen: Seen<Acce
   if first_to_close(db, user) is some(earlier) and earlier < month {
     fail calls.invalid(`Close {month} first, since it pays accepted sheets.`)
       .with_value("month", "{earlier}")
-      .with_code("earlier_month_is_open")
+      .with_code("{earlier}")  // so that the page can put it in words
   }
 
   seen.check_unchanged(payroll_of(db, user, tx.members.list().items, month, today(tx.now)).accepted)

@@ -38,6 +38,11 @@
   "site/src/account_screen.Say.old_password: Current password": "当前密码",
   "site/src/account_screen.Say.title: Your account": "我的账号",
   "site/src/app.Say.go_home: Go to the first screen": "返回首页",
+  "site/src/closing.Say.close_month: Close this month": "本月结账",
+  "site/src/closing.Say.closed_by: Closed by {name}, {time}.": "{name}已于 {time} 结账。",
+  "site/src/closing.Say.final: This month has {amount} to pay. Earlier months close with it, and this can't be undone.": "本月应发工资共 {amount}。更早的月份会一并结账，结账后不能撤销。",
+  "site/src/closing.Say.question: Close {month}?": "要为{month}结账吗？",
+  "site/src/closing.Say.waiting: {count, plural, =0 {No sheets are waiting.} one {# sheet is still waiting, and will move to the next month.} other {# sheets are still waiting, and will move to the next month.}}": "{count, plural, =0 {没有待审核的计件单。} other {还有 # 张计件单待审核，将转入下个月。}}",
   "site/src/decision.Say.accept: Accept": "通过",
   "site/src/decision.Say.accept_sheet: Accept {name}'s sheet for {day}": "通过{name}{day}的计件单",
   "site/src/decision.Say.accepted: Accepted {amount} for {name}.": "已通过{name}的 {amount}。",
@@ -49,6 +54,7 @@
   "site/src/decision.Say.send_back: Return": "退回",
   "site/src/decision.Say.send_back_sheet: Return {name}'s sheet for {day}": "退回{name}{day}的计件单",
   "site/src/earnings_screen.Say.brought_forward: Brought forward": "上月结转",
+  "site/src/earnings_screen.Say.closed: This month is closed. Any late sheet is paid in a later one.": "本月已结账。补报的计件单在之后的月份支付。",
   "site/src/earnings_screen.Say.extra: Of that, for learning": "其中学习补贴",
   "site/src/earnings_screen.Say.pay: Accepted pay": "已通过的工资",
   "site/src/earnings_screen.Say.title: My earnings": "我的收入",
@@ -215,6 +221,7 @@
   "site/src/sheet_table.Say.close: Close": "关闭",
   "site/src/sheet_table.Say.date: Work date": "工作日期",
   "site/src/sheet_table.Say.extra: Extra for learning": "学习补贴",
+  "site/src/sheet_table.Say.late: Late": "补报",
   "site/src/sheet_table.Say.no_sheets: There are no sheets for this month.": "本月没有计件单。",
   "site/src/sheet_table.Say.pay: Pay": "工资",
   "site/src/sheet_table.Say.sheets: Sheets": "计件单",

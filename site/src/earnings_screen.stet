@@ -1,4 +1,5 @@
 // A worker's pay for a month.
+import icons { Icon }
 import locale
 import messages
 import time { YearMonth }
@@ -18,6 +19,7 @@ table Say         | text: Literal? {
   extra           | `Of that, for learning`
   waiting         | `Waiting (estimate)`
   units           | `Units accepted`
+  closed          | `This month is closed. Any late sheet is paid in a later one.`
 }
 
 Say is translated
@@ -34,9 +36,12 @@ view EarningsScreen(edit month: YearMonth? = none) at "/earnings" in Shell {
 }
 
 pub view MonthOfWork(statement: Statement) {
+  if statement.is_closed {
+    <p class="alert closed"><Icon name={icons.lock}/>{say(:closed)}</p>
+  }
   <Figures totals={statement.totals} balance={statement.balance}/>
   <MonthChart month={statement.month} sheets={statement.sheets}/>
-  <SheetTable sheets={statement.sheets}/>
+  <SheetTable month={statement.month} sheets={statement.sheets}/>
 }
 
 pub view Figures(totals: Totals, balance: Balance) {

@@ -14,6 +14,8 @@ pub fn yuan_or_dash(amount: Yuan) -> Text {
 
 pub fn short_day(date: time.Date) -> Text { locale.date(date, :month_and_day) }
 
+pub fn month_name(month: time.YearMonth) -> Text { locale.date(month.first_day(), :month_and_year) }
+
 pub fn factory_time(at: Moment) -> Text { locale.date_time(at, zone: "Asia/Shanghai") }
 
 pub fn weekday_and_day(date: time.Date) -> Text {

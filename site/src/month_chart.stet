@@ -13,7 +13,9 @@ table Say                | text: Literal? {
 Say is translated
 
 pub view MonthChart(month: YearMonth, sheets: List<PricedSheet>) {
-  live most = sheets.map(sheet => sheet.pay).max() else 0
+  // A late sheet from a closed month has no column, so it doesn't set their height.
+  live most =
+    sheets.filter(sheet => sheet.date.year_month() == month).map(sheet => sheet.pay).max() else 0
 
   if @most > 0 {
     <figure class="stack">

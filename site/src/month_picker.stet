@@ -1,8 +1,8 @@
 // Steps from one month to the next, up to the present one.
 import icons { Icon }
-import locale
 import messages
 import time { Date, YearMonth }
+import ./format { month_name }
 
 table Say  | text: Literal? {
   previous | `Previous month`
@@ -18,7 +18,7 @@ pub view MonthPicker(month: YearMonth, today: Date, on.change: YearMonth) {
     <button class="icon" aria-label={say(:previous)} on.click={move(-1)}>
       <Icon name={icons.chevron_left}/>
     </button>
-    <b>{locale.date(month.first_day(), :month_and_year)}</b>
+    <b>{month_name(month)}</b>
     <button
       class="icon"
       aria-label={say(:next)}

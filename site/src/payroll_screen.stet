@@ -9,6 +9,7 @@ import extra/data_table
 import ../../src/earnings
 import ../../src/payroll { Payroll, Payslip }
 import ../../src/places
+import ./closing { Closing }
 import ./earnings_screen { Figures, MonthOfWork }
 import ./format { yuan, yuan_or_dash }
 import ./ladders_screen { PlaceCards }
@@ -53,6 +54,7 @@ view PayrollScreen(edit month: YearMonth? = none) at "/payroll" in Shell {
     <h1>{say(:title)}</h1>
     <MonthPicker month={@pay.month} today={@pay.today} on.change={@month = value}/>
   </header>
+  <Closing key={@pay.month} pay={@pay}/>
   <Figures totals={@pay.totals} balance={@pay.balance}/>
   <div class="row toolbar">
     <data_table.Search table={@table}/>
@@ -60,7 +62,7 @@ view PayrollScreen(edit month: YearMonth? = none) at "/payroll" in Shell {
       <Icon name={icons.download}/>{say(:download)}
     </button>
   </div>
-  <data_table.Table table={@table} label={say(:title)} empty={say(:no_assemblers)}>
+  <data_table.Table class="in-pane" table={@table} label={say(:title)} empty={say(:no_assemblers)}>
     view cell(slip, field) {
       match field {
         "worker" => <a class="row-link" href="/payroll/{slip.worker_id}?month={@pay.month}">

@@ -1,7 +1,7 @@
 // A month's sheets. A row opens that day's workings.
 import fields
 import messages
-import time { Date }
+import time { Date, YearMonth }
 import extra/data_table
 import widgets/dialog
 import ../../share/ladder { Yuan }
@@ -12,6 +12,7 @@ import ./receipt { Receipt, StageBadge }
 table Say   | text: Literal? {
   sheets    | `Sheets`
   date      | `Work date`
+  late      | `Late`
   built     | `Built`
   stage     | `Status`
   extra     | `Extra for learning`
@@ -31,7 +32,7 @@ fn Row.new(sheet: PricedSheet) -> Row {
   Row { date: sheet.date, built, stage: sheet.stage, extra: sheet.extra, pay: sheet.pay }
 }
 
-pub view SheetTable(sheets: List<PricedSheet>) {
+pub view SheetTable(month: YearMonth, sheets: List<PricedSheet>) {
   var opened: Date? = none
   live columns = [
     data_table.column("date", say(:date)),
@@ -47,9 +48,12 @@ pub view SheetTable(sheets: List<PricedSheet>) {
   <data_table.Table table={@table} label={say(:sheets)} empty={say(:no_sheets)}>
     view cell(row, field) {
       match field {
-        "date" => <button class="link row-link" on.click={@opened = row.date}>
-          {weekday_and_day(row.date)}
-        </button>
+        "date" => {
+          <button class="link row-link" on.click={@opened = row.date}>
+            {weekday_and_day(row.date)}
+          </button>
+          if row.date.year_month() != month { " " <span class="badge warning">{say(:late)}</span> }
+        }
         "built" => "{row.built}"
         "stage" => <StageBadge stage={row.stage}/>
         "extra" => "{yuan_or_dash(row.extra)}"

@@ -1,0 +1,44 @@
+// Who closed a month's payroll, or else the button that closes it.
+import calls { CallError }
+import icons { Icon }
+import messages
+import time { YearMonth }
+import widgets/dialog
+import ../../src/payroll { Payroll }
+import ./format { factory_time, month_name, yuan }
+
+table Say                           | text: Literal? {
+  close_month                       | `Close this month`
+  question(month: Text)             | `Close {month}?`
+  final(amount: Text)               | `This month has {amount} to pay. Earlier months close with it, and this can't be undone.`
+  waiting(count: Int)               | `{count, plural, =0 {No sheets are waiting.} one {# sheet is still waiting, and will move to the next month.} other {# sheets are still waiting, and will move to the next month.}}`
+  closed_by(name: Text, time: Text) | `Closed by {name}, {time}.`
+}
+
+Say is translated
+
+pub view Closing(pay: Payroll) {
+  live decision = calls.deciding_on(pay.accepted)
+
+  fn close() {
+    detail = "{say(:waiting(pay.sheets_waiting))} {say(:final(yuan(pay.balance.to_pay)))}"
+    question = say(:question(month_name(pay.month)))
+    if await dialog.confirm(question, detail: detail, accept: say(:close_month)) {
+      await Server.payroll.close(@decision.seen) catch e { fail with_month_in_words(e) }
+    }
+  }
+
+  if pay.closed is some(closed) {
+    <p class="alert closed">
+      <Icon name={icons.lock}/>{say(:closed_by(closed.by, factory_time(closed.at)))}
+    </p>
+  } else if pay.month < pay.today.year_month() {
+    <p><button on.click={await close()}><Icon name={icons.lock}/>{say(:close_month)}</button></p>
+  }
+}
+
+// The server names a month as 2027-01, since it doesn't know the reader's language.
+fn with_month_in_words(refusal: CallError) -> CallError {
+  month = YearMonth.parse(refusal.code else "") else return refusal
+  calls.invalid(refusal.message.replace("{month}", month_name(month)))
+}
