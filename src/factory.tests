@@ -5,6 +5,7 @@ import server/scenarios { TestClient, kill, move_clock, start }
 import ../share/ladder { Ladder, Yuan, ladder_of }
 import ./account { signed_in }
 import ./book { PricedSheet }
+import ./closing { closing }
 import ./earnings { Totals }
 import ./main { play }
 import ./models { add_model, change_model }
@@ -34,6 +35,7 @@ table Supervisor | shown_name: Str {
 }
 
 type DaysAgo = Int where 0 <= it <= 8
+type MonthsAgo = Int where 0 <= it <= 2
 type DaysAhead = Int where 0 <= it <= 3
 type FewUnits = Int where 1 <= it <= 9
 type Built = one(Machine, FewUnits) | both(FewUnits, FewUnits) | both_reversed(FewUnits, FewUnits)
@@ -48,7 +50,9 @@ type Action =
   | send_back(u8, Supervisor)
   | set_rates(Machine, Rates, Supervisor)
   | order(Worker, Machine, FewUnits, DaysAhead)
+  | close(MonthsAgo, Supervisor)
   | next_day
+  | next_month
   | crash
 
 // Every round adds work, since the other actions would otherwise have little to act on.
@@ -78,6 +82,23 @@ test "they agree on late days among accepted ones, after returns and changes of 
   ])
 }
 
+test "they agree on closed months, late sheets and a negative month" {
+  work_through([
+    Round { worker: :ann, days_ago: 5, built: :one(:k2, 9), then: :accept_oldest(:ann, :sue) },
+    Round { worker: :ann, days_ago: 3, built: :one(:k2, 9), then: :accept_oldest(:ann, :sue) },
+    Round { worker: :bo, days_ago: 2, built: :one(:k1, 4), then: :close(0, :sue) },
+    Round { worker: :bo, days_ago: 1, built: :both(2, 2), then: :close(1, :sue) },
+    Round { worker: :ann, days_ago: 4, built: :one(:k2, 1), then: :accept_oldest(:ann, :admin) },
+    Round { worker: :bo, days_ago: 0, built: :one(:k1, 3), then: :send_back(0, :admin) },
+    Round { worker: :bo, days_ago: 6, built: :one(:k1, 1), then: :next_month },
+    Round { worker: :bo, days_ago: 1, built: :one(:k2, 5), then: :next_month },
+    Round { worker: :ann, days_ago: 0, built: :one(:k1, 1), then: :close(1, :admin) },
+    Round { worker: :bo, days_ago: 3, built: :one(:k1, 2), then: :close(2, :admin) },
+    Round { worker: :bo, days_ago: 2, built: :one(:k1, 2), then: :close(1, :sue) },
+    Round { worker: :bo, days_ago: 0, built: :one(:k1, 2), then: :close(2, :sue) },
+  ])
+}
+
 fn work_through(rounds: [Round]) {
   play(() => {
     var factory = open_factory()
@@ -95,7 +116,10 @@ fn work_through(rounds: [Round]) {
     admin.send(Server.people.set_role(factory.worker_ids[:ann], :supervisor))
     admin.send(Server.people.set_disabled(factory.worker_ids[:bo], true))
     for month in factory.months() {
-      owed = Worker.all.filter(it => not factory.sheets_in(month, [it]).is_empty())
+      owed = Worker.all.filter(
+        it => not factory.sheets_in(month, [it]).is_empty()
+          or factory.plain.balance(it, month).brought_forward < 0
+      )
       factory.compare_payroll(month, owed)
     }
   })
@@ -158,7 +182,10 @@ fn Factory.act(edit self, action: Action) {
       @plain.ladders[machine] = rates.ladder()
     }
     :order(worker, machine, units, days_ahead) => @order(worker, machine, units, days_ahead)
+    :close(months_ago, by) =>
+      @close(@plain.today.year_month().plus_months(-months_ago) else never, by)
     :next_day => @pass_days(1)
+    :next_month => @pass_days(@plain.today.year_month().last_day().day - @plain.today.day + 1)
     :crash => {
       kill()
       start([])
@@ -219,6 +246,15 @@ fn Factory.accept(edit self, sheet: PlainSheet, by: Supervisor) {
 
 fn Factory.accept_all(edit self, worker: Worker) {
   for sheet in @plain.waiting(worker) { @accept(sheet, :sue) }
+}
+
+fn Factory.close(edit self, month: YearMonth, by: Supervisor) {
+  call = closing(@supervisors[by], month)
+  if @plain.close(month, by.shown_name) is some(refusal) {
+    expect @supervisors[by].send(call) fails e and e.message.starts_with(refusal)
+  } else {
+    @supervisors[by].send(call)
+  }
 }
 
 // Everyone signs in again, since a long run would outlast their sessions.
@@ -301,7 +337,7 @@ fn Factory.compare_sheets(self, shown: [PricedSheet], sheets: [PlainSheet]) {
 }
 
 fn Factory.sheets_in(self, month: YearMonth, workers: [Worker]) -> List<PlainSheet> {
-  @plain.sheets.filter(it => workers.has(it.worker) and it.date.year_month() == month)
+  @plain.sheets.filter(it => workers.has(it.worker) and it.month() == month)
 }
 
 fn Factory.totals_of(self, sheets: [PlainSheet]) -> Totals {
@@ -322,6 +358,8 @@ fn Factory.compare_earnings(self, worker: Worker, month: YearMonth) {
   statement = @workers[worker].send(Server.earnings.statement(none, month))
   @compare_sheets(statement.sheets, @sheets_in(month, [worker]))
   expect statement.totals == @totals_of(@sheets_in(month, [worker]))
+  expect statement.balance == @plain.balance(worker, month)
+  expect statement.is_closed == @plain.closed.has(month)
 }
 
 fn Factory.compare_payroll(self, month: YearMonth, listed: [Worker]) {
@@ -330,6 +368,14 @@ fn Factory.compare_payroll(self, month: YearMonth, listed: [Worker]) {
   payslips = payroll.payslips.sorted_by(it => it.worker[..])
   expect payslips.map(it => (it.worker_id, it.totals))
     == listed.map(it => (@worker_ids[it], @totals_of(@sheets_in(month, [it]))))
+  expect payslips.map(it => it.email) == listed.map(it => "{it.name}@example.com")
+
+  balances = listed.map(it => @plain.balance(it, month))
+  expect payslips.map(it => it.balance) == balances
+  expect payroll.balance.to_pay == balances.sum(it => it.to_pay)
+  expect payroll.balance.brought_forward == balances.sum(it => it.brought_forward)
+  expect payroll.sheets_waiting == @sheets_in(month, Worker.all).count(it => it.stage is :waiting)
+  expect payroll.closed.map(it => (it.by, time.date(it.at))) == @plain.closed.get(month)
 }
 
 fn Factory.compare_places(self, worker: Worker) {

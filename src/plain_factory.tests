@@ -1,8 +1,9 @@
 // A slow, plain factory, written from NOTES.md, for factory.tests to compare the server with. It
 // shares the server's types and none of its functions, so don't call those here.
-import time { Date }
+import time { Date, YearMonth }
 import ../share/ladder { Ladder, Part, Units, Yuan }
 import ../share/price { Correction, Price }
+import ./balance { Balance }
 import ./book { Stage }
 
 pub type Worker = ann | bo
@@ -17,10 +18,21 @@ pub data PlainSheet {
   lines: List<PlainLine>,
   stage: Stage = :waiting,
   decision: (Text, Date)? = none,  // who made it, and when
+  moved_to: YearMonth? = none,     // if it missed its own month
 }
 
-// The sheets are in work-date order.
-pub data PlainFactory { today: Date, ladders: Map<Machine, Ladder>, sheets: List<PlainSheet> = [] }
+pub fn PlainSheet.month(self) -> YearMonth { @moved_to else @date.year_month() }
+
+// Nothing happens before this.
+pub const first_month = YearMonth { year: 2026, month: 12 }
+
+// The sheets are in work-date order. Each closed month has who closed it, and when.
+pub data PlainFactory {
+  today: Date,
+  ladders: Map<Machine, Ladder>,
+  sheets: List<PlainSheet> = [],
+  closed: Map<YearMonth, (Text, Date)> = Map(),
+}
 
 pub fn PlainFactory.sheet(self, worker: Worker, date: Date) -> PlainSheet? {
   @sheets.first_where(it => it.worker == worker and it.date == date)
@@ -34,6 +46,31 @@ pub fn PlainFactory.put(edit self, take sheet: PlainSheet) {
   @remove(sheet.worker, sheet.date)
   @sheets.push(sheet)
   @sheets.sort_by(it => it.date)
+  @move_late_sheets()
+}
+
+fn PlainFactory.move_late_sheets(edit self) {
+  for edit sheet in @sheets {
+    while sheet.stage is not :accepted and @closed.has(sheet.month()) {
+      sheet.moved_to = sheet.month().plus_months(1)
+    }
+  }
+}
+
+// Returns how the refusal begins, if there is one.
+pub fn PlainFactory.close(edit self, month: YearMonth, by: Str) -> Text? {
+  if month.last_day() >= @today { return "That month hasn't ended" }
+  if @closed.has(month) { return "That month has already been closed" }
+  open = first_month.through(month).filter(it => not @closed.has(it))
+  for earlier in open[..open.size - 1] {
+    if @sheets.any(it => it.stage is :accepted and it.month() == earlier) {
+      return "Close {earlier} first"
+    }
+  }
+
+  for closing in open { @closed[closing] = (Text(by), @today) }
+  @move_late_sheets()
+  none
 }
 
 pub fn PlainFactory.waiting(self, worker: Worker) -> List<PlainSheet> {
@@ -151,6 +188,20 @@ pub fn total_for(price: Price) -> Yuan {
 
 pub fn PlainFactory.pay(self, sheet: PlainSheet) -> Yuan {
   sheet.lines.filter_map(line => @price(sheet, line)).sum(total_for)
+}
+
+// Writes out each of the worker's payslips, from the first month to this one.
+pub fn PlainFactory.balance(self, worker: Worker, month: YearMonth) -> Balance {
+  var balance = Balance { brought_forward: 0, to_pay: 0 }, sum: Yuan = 0
+  for current in first_month.through(month) {
+    balance.brought_forward = if sum < 0 { sum } else { 0 }
+    paid =
+      @sheets.filter(it => it.worker == worker and it.stage is :accepted and it.month() == current)
+    sum = balance.brought_forward + paid.sum(sheet => @pay(sheet))
+    balance.to_pay = if sum < 0 { 0 } else { sum }
+  }
+
+  balance
 }
 
 pub fn PlainFactory.extra(self, sheet: PlainSheet) -> Yuan {

@@ -2,9 +2,10 @@
 """Runs a year of work through the built server, with half of the days handed in late.
 
 A sheet has up to three models. Some are returned, and then put right, withdrawn or left, and the
-rates change before the late half is accepted, which reaches only its last month. After a restart,
-each worker's pay has to match their own earnings, and a count of every unit in work-date order. To
-time a whole factory, set WORKERS.
+rates change before the late half is accepted, which reaches only its last month. The first six
+months are closed before that half too. After a restart, those have to be as they were, and each
+worker's pay has to match their own earnings, and a count of every unit in work-date order. To time
+a whole factory, set WORKERS.
 """
 import collections, datetime, http.client, json, os, random, re, subprocess, time
 from decimal import Decimal
@@ -104,8 +105,21 @@ def return_some(admin, worker, sheets):
             worker.call("sheets/withdraw", date=str(date), seen=worker.call("sheets/day", date=str(date))["entry"])
 
 
+def months_up_to(today):
+    return sorted({str(today - datetime.timedelta(back))[:7] for back in range(365)})
+
+
+def close(admin, month):
+    """Returns the month's payslips as they were closed."""
+    payroll = admin.call("payroll/for_month", month=month)
+    started = time.monotonic()
+    admin.call("payroll/close", seen=payroll["accepted"])
+    print(f"Closing {month} took {time.monotonic() - started:.3f} s.")
+    return payroll["payslips"]
+
+
 def work_for_a_year(admin):
-    """Returns each worker's accepted days, as (date, model, units, ladder)."""
+    """Returns each worker's accepted days, as (date, model, units, ladder), and the closed months."""
     names = {admin.call("models/add", details=details(f"K{n}", FIRST_RATES)): f"K{n}" for n in range(4)}
     ladders = dict.fromkeys(names, FIRST_RATES)
     workers = {f"w{number}": invite(admin, f"w{number}") for number in range(WORKERS)}
@@ -141,29 +155,36 @@ def work_for_a_year(admin):
                 for model, units in counts.items():
                     of_later_days = (day[3] for day in accepted if day[0] > date and day[1] == model)
                     work[name].append((date, model, units, next(of_later_days, ladders[model])))
-    return work
+        if half == 0:
+            closed = {month: close(admin, month) for month in months_up_to(today)[:6]}
+    return work, closed
 
 
-def check_payroll(admin, work):
-    paid = dict.fromkeys(work, 0)
-    for month in {str(day[0])[:7] for days in work.values() for day in days}:
+def check_payroll(admin, work, closed):
+    paid, to_pay = dict.fromkeys(work, 0), dict.fromkeys(work, 0)
+    for month in sorted(closed.keys() | {str(day[0])[:7] for days in work.values() for day in days}):
         started = time.monotonic()
         payslips = admin.call("payroll/for_month", month=month)["payslips"]
         took = time.monotonic() - started
+        assert month not in closed or payslips == closed[month], month
         for slip in payslips:
+            to_pay[slip["worker"]] += Decimal(str(slip["balance"]["to_pay"]))
             paid[slip["worker"]] += Decimal(str(slip["totals"]["pay"]))
             statement = admin.call("earnings/statement", worker_id=slip["worker_id"], month=month)
             assert slip["totals"] == statement["totals"], (slip, statement["totals"])
+            assert slip["balance"] == statement["balance"], (slip, statement["balance"])
     print(f"A month's payroll for {WORKERS} workers took {took:.3f} s.")
     assert paid == {name: pay_unit_by_unit(days) for name, days in work.items()}, paid
+    for slip in admin.call("payroll/for_month", month="9999-12")["payslips"]:
+        assert to_pay[slip["worker"]] + Decimal(str(slip["balance"]["brought_forward"])) == paid[slip["worker"]], slip
 
 
 server = start_server()
 try:
-    work = work_for_a_year(Client("admin@example.com"))
+    work, closed = work_for_a_year(Client("admin@example.com"))
     server.kill()
     server.wait()
     server = start_server()
-    check_payroll(Client("admin@example.com"), work)
+    check_payroll(Client("admin@example.com"), work, closed)
 finally:
     server.kill()
