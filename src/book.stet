@@ -2,9 +2,10 @@
 import time { Date, YearMonth }
 import ../share/ladder { Yuan }
 import ../share/price { Price }
+import ./balance { fen_for }
 import ./histories { Histories }
 import ./history { History }
-import ./ledger { Ledger, PaidDay }
+import ./ledger { Ledger, PaidDay, paid_day }
 import ./sheet { Line, Sheet }
 import ./state { Directory, State }
 
@@ -173,6 +174,8 @@ pub fn Book.priced(self, directory: Directory, date: Date) -> PricedSheet? {
   }
 }
 
+pub fn Book.dates(self) -> List<Date> { @sheets.keys().sorted() }
+
 // The sheets that belong to a month, in work-date order.
 pub fn Book.month(
   self,
@@ -180,10 +183,16 @@ pub fn Book.month(
   month: YearMonth,
   first_open: YearMonth?,
 ) -> List<PricedSheet> {
-  claim paid_days(result) == Ledger.of(@sheets, directory).paid_in(month)
+  claim paid_days(result) == @paid_among(@dates(), month)
+  claim if first_open is some(open) and month < open {
+    every sheet in result { sheet.stage is :accepted }
+  }
 
   var found = List<PricedSheet>()
-  for date in @sheets.keys().sorted() {
+  dates = @dates()
+  for at, date in dates {
+    invariant paid_days(found) == @paid_among(dates[..at], month)
+
     if belongs_to(date, @sheets[date], first_open) != month { continue }
     found.push(@priced(directory, date) else never)
   }
@@ -204,13 +213,39 @@ pub fn moved_to(date: Date, first_open: YearMonth?) -> YearMonth? {
 
 // The accepted pay, for each month that pays any sheet.
 pub fn Book.pay_by_month(self) -> Map<YearMonth, Yuan> {
+  claim every month: YearMonth { fen_for(result, month) == @fen_among(@dates(), month) }
+
   var pay = Map<YearMonth, Yuan>()
-  for date, saved in @sheets {
-    :accepted(acceptance) = saved.status else continue
+  dates = @dates()
+  for at, date in dates {
+    invariant every month: YearMonth { fen_for(pay, month) == @fen_among(dates[..at], month) }
+
+    :accepted(acceptance) = @sheets[date].status else continue
     pay.get_or_insert(acceptance.month(date), 0) += acceptance.prices.sum(price => price.pay())
   }
 
   pay
+}
+
+spec fn Book.paid_among(self, dates: [Date], month: YearMonth) -> [PaidDay] {
+  dates.filter_map(date => paid_day(date, @sheets[date], month))
+}
+
+spec fn Book.fen_among(self, dates: [Date], month: YearMonth) -> Int {
+  dates.filter_map(date => paid_day(date, @sheets[date], month)).sum(day => day.fen)
+}
+
+pub proof fn Book.pays_as_saved(self, db: State, worker_id: Str) {
+  require @is_book_of(db, worker_id)
+
+  spec ledger = db.ledger_of(worker_id)
+  claim every month: YearMonth { @paid_among(@dates(), month) == ledger.paid_in(month) }
+
+  prove every date: Date { identical(@sheets.get(date), db.sheet_on(worker_id, date)) }
+  same_members_sorted(@dates(), ledger.sheets.map(it => it.0), (a, b) => a < b)
+  prove every month: YearMonth { @paid_among(@dates(), month) == ledger.paid_in(month) } by {
+    ledger.paid_by_date(@sheets, @dates(), month)
+  }
 }
 
 pub spec fn paid_days(sheets: [PricedSheet]) -> [PaidDay] {

@@ -6,7 +6,7 @@ import server/backend { Now, User }
 import ../share/calendar { today }
 import ../share/ladder { Yuan }
 import ./access
-import ./balance { Balance }
+import ./balance { Balance, follows_ledger }
 import ./book { PricedSheet, paid_days }
 import ./ledger { PaidDay }
 import ./state { State }
@@ -41,9 +41,18 @@ pub fn month_of(
   month: YearMonth,
 ) -> (List<PricedSheet>, Balance) {
   claim if succeeds { paid_days(result.0) == db.paid_in(worker_id, month) }
+  claim if succeeds { result.1.is_for(db.ledger_of(worker_id), month) }
+
+  // No estimate is left in a closed month, where it could change.
+  claim if succeeds and db.is_closed(month) {
+    every sheet in result.0 { sheet.stage is :accepted }
+  }
 
   book = access.book_of(db, user, worker_id)
-  (book.month(db.directory(), month, db.first_open_month()), Balance(book.pay_by_month(), month))
+  pay = book.pay_by_month()
+  proof book.pays_as_saved(db, worker_id)
+  proof follows_ledger(pay, db.ledger_of(worker_id), month)
+  (book.month(db.directory(), month, db.first_open_month()), Balance(pay, month))
 }
 
 pub data Statement {
@@ -68,6 +77,7 @@ export query statement(
     result.month == (month else today(now).year_month())
       and paid_days(result.sheets) == db.paid_in(worker_id else user.id, result.month)
       and result.totals.are_for(db.paid_in(worker_id else user.id, result.month))
+      and result.balance.is_for(db.ledger_of(worker_id else user.id), result.month)
   }
 
   id = worker_id else user.id

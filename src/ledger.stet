@@ -157,7 +157,7 @@ spec fn Ledger.has_accepted_work_after(self, date: Date, model_id: Str) -> Bool 
 pub spec data PaidDay { date: Date, units: Int, fen: Int }
 
 // Only an accepted sheet is paid, and at the prices and in the month that were saved with it.
-spec fn paid_day(date: Date, saved: Sheet, month: YearMonth) -> PaidDay? {
+pub spec fn paid_day(date: Date, saved: Sheet, month: YearMonth) -> PaidDay? {
   Sheet { lines, status, .. } = saved
   :accepted(acceptance) = status else return none
   if (acceptance.paid_late_in else date.year_month()) != month { return none }
@@ -170,4 +170,58 @@ spec fn paid_day(date: Date, saved: Sheet, month: YearMonth) -> PaidDay? {
 
 pub spec fn Ledger.paid_in(self, month: YearMonth) -> [PaidDay] {
   @sheets.filter_map(((date, saved)) => paid_day(date, saved, month))
+}
+
+pub spec fn Ledger.fen_in(self, month: YearMonth) -> Int { @paid_in(month).sum(day => day.fen) }
+
+// A negative sum is brought forward to the next month.
+pub spec fn Ledger.brought_forward(self, month: YearMonth) -> Int {
+  decreases month.year * 12 + month.month
+
+  previous = month.plus_months(-1) else return 0
+  min(@brought_forward(previous) + @fen_in(previous), 0)
+}
+
+pub spec fn Ledger.to_pay(self, month: YearMonth) -> Int {
+  max(@brought_forward(month) + @fen_in(month), 0)
+}
+
+pub proof fn Ledger.a_sheet_is_paid_in_one_month(self, date: Date, saved: Sheet, month: YearMonth) {
+  require @is_in_order(), @sheets.has((date, saved))
+  claim @paid_in(month).count(day => day.date == date)
+    == if saved.status is :accepted(acceptance) and acceptance.month(date) == month { 1 } else { 0 }
+  decreases @sheets.size
+
+  if @sheets[0].0 == date {
+    @rest().pays_only_its_own_days(date, month)
+  } else {
+    @rest().a_sheet_is_paid_in_one_month(date, saved, month)
+  }
+}
+
+// No money is made or lost by bringing it forward. With a month after the last that pays anything,
+// this covers all of the worker's accepted sheets.
+pub proof fn Ledger.pay_is_paid_or_brought_forward(self, month: YearMonth) {
+  claim @to_pay_before(month) + @brought_forward(month) == @earned_before(month)
+  claim @to_pay(month) >= 0 and @brought_forward(month) <= 0
+  decreases month.year * 12 + month.month
+
+  if month.plus_months(-1) is some(previous) {
+    @pay_is_paid_or_brought_forward(previous)
+    @one_more_month(previous, month)
+  }
+}
+
+spec fn Ledger.to_pay_before(self, month: YearMonth) -> Int {
+  decreases month.year * 12 + month.month
+
+  previous = month.plus_months(-1) else return 0
+  @to_pay_before(previous) + @to_pay(previous)
+}
+
+spec fn Ledger.earned_before(self, month: YearMonth) -> Int {
+  @sheets.sum(((date, saved)) => match saved.status {
+    :accepted(it) if it.month(date) < month => it.prices.sum(price => price.fen())
+    else => 0
+  })
 }

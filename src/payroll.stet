@@ -66,6 +66,10 @@ fn payroll_of(
   }
 
   claim if succeeds {
+    every slip in result.payslips { slip.balance.is_for(db.ledger_of(slip.worker_id), month) }
+  }
+
+  claim if succeeds {
     every slip in result.payslips { db.names.row(slip.worker_id) == slip.worker }
   }
 
@@ -73,12 +77,16 @@ fn payroll_of(
   claim if succeeds { result.payslips.all_distinct(slip => slip.worker_id) }
   claim if succeeds {
     every (id, _) in db.names.entries() {
-      db.paid_in(id, month).is_empty() or result.payslips.any(slip => slip.worker_id == id)
+      has_nothing_in(db, id, month) or result.payslips.any(slip => slip.worker_id == id)
     }
   }
 
   claim if succeeds {
     result.totals.pay.units == result.payslips.sum(slip => slip.totals.pay.units)
+  }
+
+  claim if succeeds {
+    result.balance.to_pay.units == result.payslips.sum(slip => slip.balance.to_pay.units)
   }
 
   assemblers = Set.of(accounts.filter(people.is_assembling).map(it => it.id))
@@ -88,6 +96,7 @@ fn payroll_of(
   for at, (worker_id, worker) in everyone {
     invariant every slip in payslips {
       slip.totals.are_for(db.paid_in(slip.worker_id, month))
+        and slip.balance.is_for(db.ledger_of(slip.worker_id), month)
         and db.names.row(slip.worker_id) == slip.worker
     }
 
@@ -97,7 +106,7 @@ fn payroll_of(
     }
 
     invariant every i in 0..at {
-      db.paid_in(everyone[i].0, month).is_empty()
+      has_nothing_in(db, everyone[i].0, month)
         or payslips.any(slip => slip.worker_id == everyone[i].0)
     }
 
@@ -124,6 +133,10 @@ fn payroll_of(
     accepted: AcceptedFigures(month, payslips),
     closed: db.closing_of(month).map(it => Decision { by: account.name_of(db, it.by), at: it.at }),
   }
+}
+
+spec fn has_nothing_in(db: State, worker_id: Str, month: YearMonth) -> Bool {
+  db.paid_in(worker_id, month).is_empty() and db.ledger_of(worker_id).brought_forward(month) == 0
 }
 
 // This also closes any earlier months that are open, so long as they pay nothing.

@@ -25,6 +25,8 @@ pub fn add_first_admin() {
     database,
     Role.admin.rank(),
     (draft, admin) => {
+      // The proof of the rules can't see this for itself.
+      if draft.tx.role < Role.admin.rank() { panic("this change is the new admin's own") }
       draft.state.names.insert(admin.id, name_for_new_admin(draft.state))
     },
   )

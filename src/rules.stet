@@ -138,7 +138,7 @@ pub State is saved_state.Stored {
     proved require kept_months
 
     stays_closed =
-      closings.all_changes(before.closings, (month, _, _) => not is_closed(before, month))
+      closings.all_changes(before.closings, (month, _, _) => not before.is_closed(month))
     kept_closings = tx.keeps_rule("a closed month stays as it was closed", stays_closed)
     proved require kept_closings
 
@@ -173,6 +173,10 @@ pub State is saved_state.Stored {
     if not tx.skips_proof {
       proved require every worker_id: Text {
         every date: Date { is_rightly_accepted(before, after, worker_id, date) }
+      }
+
+      proved require every worker_id: Text {
+        every date: Date { spares_closed_months(before, after, worker_id, date) }
       }
     }
   }
@@ -217,6 +221,39 @@ pub spec fn is_rightly_accepted(before: State, after: State, worker_id: Str, dat
     }
 }
 
+// An accepted sheet stays as it was, and a new acceptance is paid in a month that was open.
+spec fn spares_closed_months(before: State, after: State, worker_id: Str, date: Date) -> Bool {
+  (was, now) = (before.sheet_on(worker_id, date), after.sheet_on(worker_id, date))
+  if was?.status is some(:accepted(_)) { return identical(now, was) }
+  some(:accepted(acceptance)) = now?.status else return true
+  not before.is_closed(acceptance.month(date))
+}
+
+// Every change is proved to meet the first condition, so no request alters a closed month's
+// payslip.
+pub proof fn a_closed_month_never_changes(
+  before: State,
+  after: State,
+  worker_id: Str,
+  month: YearMonth,
+) {
+  require every date: Date { spares_closed_months(before, after, worker_id, date) }
+  require before.is_closed(month)
+
+  spec was = before.ledger_of(worker_id)
+  spec now = after.ledger_of(worker_id)
+  claim now.paid_in(month) == was.paid_in(month)
+  claim now.brought_forward(month) == was.brought_forward(month)
+  claim now.to_pay(month) == was.to_pay(month)
+
+  decreases month.year * 12 + month.month
+
+  now.pays_the_same_as(was, month)
+  if month.plus_months(-1) is some(previous) {
+    a_closed_month_never_changes(before, after, worker_id, previous)
+  }
+}
+
 // The rules have to read everyone's sheets. Nothing else can call this.
 fn inside(row: Private<Sheet>) -> Sheet {
   claim identical(result, sheet_in(row))
@@ -247,13 +284,14 @@ fn last_return_on(db: State, key: (Text, Date)) -> Return? {
   inside(db.sheets.get(key) else try db.withdrawn.get(key)).last_return
 }
 
-fn is_closed(db: State, month: YearMonth) -> Bool {
-  db.closings.all().keys().any(closed => month <= closed)
+// This is what the rules and the claims mean by closed.
+pub fn State.is_closed(self, month: YearMonth) -> Bool {
+  @closings.all().keys().any(closed => month <= closed)
 }
 
 // Whether `month` is the first that's open, counting from `earliest`.
 fn is_first_open(db: State, month: YearMonth, earliest: YearMonth) -> Bool {
-  not is_closed(db, month)
+  not db.is_closed(month)
     and (month == earliest
       or (earliest < month
         and db.closings.all().keys().any(closed => closed.months_until(month) == 1)))

@@ -174,3 +174,56 @@ proof fn Ledger.all_count_for(self, date: Date, accepted: [Work], model_id: Str)
 
   if @sheets.size > 0 { @rest().all_count_for(date, accepted, model_id) }
 }
+
+// ## Months
+
+pub proof fn Ledger.paid_by_date(self, sheets: Map<Date, Sheet>, dates: [Date], month: YearMonth) {
+  require dates.size == @sheets.size
+  require every i, date in dates {
+    date == @sheets[i].0 and identical(sheets.get(date), some(@sheets[i].1))
+  }
+
+  claim @paid_in(month) == dates.filter_map(date => paid_day(date, sheets[date], month))
+  decreases @sheets.size
+
+  if @sheets.size > 0 { @rest().paid_by_date(sheets, dates[1..], month) }
+}
+
+pub proof fn Ledger.pays_the_same_as(self, other: Ledger, month: YearMonth) {
+  require @is_in_order(), other.is_in_order()
+  require every it in @sheets { paid_day(it.0, it.1, month) is none or other.sheets.has(it) }
+  require every it in other.sheets { paid_day(it.0, it.1, month) is none or @sheets.has(it) }
+  claim @paid_in(month) == other.paid_in(month)
+
+  (ours, theirs) = (@only_paid(month), other.only_paid(month))
+  same_members_sorted(ours.sheets, theirs.sheets, (a, b) => a.0 < b.0)
+  @others_pay_nothing(month)
+  other.others_pay_nothing(month)
+}
+
+spec fn Ledger.only_paid(self, month: YearMonth) -> Ledger {
+  Ledger { ..self, sheets: @sheets.filter(it => paid_day(it.0, it.1, month) is not none) }
+}
+
+proof fn Ledger.others_pay_nothing(self, month: YearMonth) {
+  claim @only_paid(month).paid_in(month) == @paid_in(month)
+  decreases @sheets.size
+
+  if @sheets.size > 0 { @rest().others_pay_nothing(month) }
+}
+
+proof fn Ledger.pays_only_its_own_days(self, date: Date, month: YearMonth) {
+  require every (other, _) in @sheets { other != date }
+  claim @paid_in(month).count(day => day.date == date) == 0
+  decreases @sheets.size
+
+  if @sheets.size > 0 { @rest().pays_only_its_own_days(date, month) }
+}
+
+proof fn Ledger.one_more_month(self, previous: YearMonth, month: YearMonth) {
+  require previous.months_until(month) == 1
+  claim @earned_before(month) == @earned_before(previous) + @fen_in(previous)
+  decreases @sheets.size
+
+  if @sheets.size > 0 { @rest().one_more_month(previous, month) }
+}
