@@ -1,5 +1,4 @@
-// What a worker has earned in a month. That goes by work date, unless a sheet missed its month's
-// closing.
+// What a worker has earned in a month, which includes any late sheets from closed months.
 import calls
 import time { Date, YearMonth }
 import server/backend { Now, User }

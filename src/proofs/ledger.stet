@@ -198,7 +198,7 @@ pub proof fn Ledger.pays_the_same_as(self, other: Ledger, month: YearMonth) {
   (ours, theirs) = (@only_paid(month), other.only_paid(month))
   same_members_sorted(ours.sheets, theirs.sheets, (a, b) => a.0 < b.0)
   @others_pay_nothing(month)
-  other.others_pay_nothing(month)
+  other.others_pay_nothing(month)  // The argument is the same on both sides.
 }
 
 spec fn Ledger.only_paid(self, month: YearMonth) -> Ledger {
