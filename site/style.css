@@ -26,17 +26,20 @@ form.full { max-width: none }
 .alert { max-width: none }
 .alert a { color: inherit }
 .stats { margin-block-end: 2rem }
+.stats .to-pay { grid-column: 1 / -1 }
+.stats .to-pay dt { font-size: 1rem; font-weight: 600; color: inherit }
+.stats .to-pay dt + dd { font-size: 2.5rem }
+.stats .to-pay dd + dd { font-size: 1rem }
+.shortfall { display: block; max-width: 10rem; margin-inline-start: auto; white-space: normal }
 blockquote { margin: 0; padding-inline-start: 0.75rem; border-inline-start: 3px solid var(--border); overflow-wrap: anywhere }
 .language { max-width: none; text-align: center }
 .toolbar { flex-wrap: nowrap }
 .toolbar > button { flex: none }
 
 /* A whole factory's pay for a month has to fit in half of a phone's width. */
-@media (width < 48rem) {
-  .stats dd { font-size: 1.4rem }
-}
+.stats dd { font-size: 1.4rem }
 
-/* A month's six figures make two even rows. */
+/* "To pay" leads, and the other five figures make one row below it. */
 @media (width >= 64rem) {
-  .stats { grid-template-columns: repeat(3, 1fr) }
+  .stats { grid-template-columns: repeat(5, 1fr) }
 }

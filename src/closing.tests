@@ -359,10 +359,10 @@ test "the payroll, its file and the worker's earnings show what's brought forwar
       (signed_in("admin").open_tab("/payroll"), signed_in("bo").open_tab("/earnings"))
     for tab in [copy office, bench] {
       expect tab.texts(css(".stats div"))[..4] == [
+        "To pay ¥170.00",
         "Accepted pay ¥250.00",
         "Of that, for learning ¥50.00",
         "Brought forward −¥80.00",
-        "To pay ¥170.00",
       ]
     }
 

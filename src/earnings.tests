@@ -25,11 +25,11 @@ test "a month adds up its accepted sheets, and keeps waiting ones apart" with te
     (admin, ann, k1) = small_factory()
     work_through_february(admin, ann, k1)
     tab = ann.open_tab("/earnings")
-    expect tab.texts(css(".stats dd")) == ["¥18.50", "¥0.00", "¥0.00", "¥18.50", "¥0.00", "1"]
+    expect tab.texts(css(".stats dd")) == ["¥18.50", "¥18.50", "¥0.00", "¥0.00", "¥0.00", "1"]
       and tab.is_disabled("Next month")
 
     tab.click("Previous month")
-    expect tab.texts(css(".stats dd")) == ["¥734.00", "¥179.00", "¥0.00", "¥734.00", "¥37.00", "30"]
+    expect tab.texts(css(".stats dd")) == ["¥734.00", "¥734.00", "¥179.00", "¥0.00", "¥37.00", "30"]
     expect tab.texts(css("tbody tr:has(button)")) == [
       "Sun · Feb 28, 2027 2 × K1 Waiting – ¥37.00",
       "Sat · Feb 27, 2027 99 × K1 Returned – –",

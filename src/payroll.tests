@@ -39,7 +39,7 @@ test "the payroll has each assembler, and someone who has left while they're owe
     expect tab.texts(css("tbody tr")) == ["ann 1 1 – – ¥18.50 – ¥18.50", "cy 0 0 – – ¥0.00 – ¥0.00"]
     tab.click("Previous month")
     expect tab.texts(css(".stats dd"))
-      == ["¥1,058.00", "¥299.50", "¥0.00", "¥1,058.00", "¥37.00", "41"]
+      == ["¥1,058.00", "¥1,058.00", "¥299.50", "¥0.00", "¥37.00", "41"]
     expect tab.texts(css("tbody tr")) == [
       "ann 2 30 ¥37.00 ¥179.00 ¥734.00 – ¥734.00",
       "bo 1 11 – ¥120.50 ¥324.00 – ¥324.00",
@@ -57,7 +57,7 @@ test "the payroll has each assembler, and someone who has left while they're owe
     ]
 
     tab.click("bo")
-    expect tab.texts(css(".stats dd")) == ["¥324.00", "¥120.50", "¥0.00", "¥324.00", "¥0.00", "11"]
+    expect tab.texts(css(".stats dd")) == ["¥324.00", "¥324.00", "¥120.50", "¥0.00", "¥0.00", "11"]
     expect tab.is_visible("19 more at this rate, and then ¥18.50.")
   })
 }
@@ -97,11 +97,12 @@ test "a negative month pays nothing, takes nothing from others, and is brought f
     admin.send(Server.people.set_disabled(bo_id, true))
 
     tab = admin.open_tab("/payroll?month=2027-01")
-    expect tab.texts(css(".stats dd"))[..4] == ["−¥20.00", "−¥80.00", "¥0.00", "¥60.00"]
+    note = "¥80.00 will be taken from later pay."
+    expect tab.texts(css(".stats dd"))[..5] == ["¥60.00", note, "−¥20.00", "−¥80.00", "¥0.00"]
     expect tab.texts(css("tbody tr"))
-      == ["ann 1 2 – ¥20.00 ¥60.00 – ¥60.00", "bo 1 1 – −¥100.00 −¥80.00 – ¥0.00"]
+      == ["ann 1 2 – ¥20.00 ¥60.00 – ¥60.00", "bo 1 1 – −¥100.00 −¥80.00 – ¥0.00 {note}"]
     tab.click("Next month")
-    expect tab.texts(css(".stats dd"))[..4] == ["¥500.00", "¥100.00", "−¥80.00", "¥420.00"]
+    expect tab.texts(css(".stats dd"))[..4] == ["¥420.00", "¥500.00", "¥100.00", "−¥80.00"]
     tab.click("Next month")
     expect tab.texts(css("tbody tr")) == ["ann 0 0 – – ¥0.00 – ¥0.00"]
   })

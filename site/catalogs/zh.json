@@ -56,6 +56,7 @@
   "site/src/earnings_screen.Say.brought_forward: Brought forward": "上月结转",
   "site/src/earnings_screen.Say.closed: This month is closed. Any late sheet is paid in a later one.": "本月已结账。补报的计件单在之后的月份支付。",
   "site/src/earnings_screen.Say.extra: Of that, for learning": "其中学习补贴",
+  "site/src/earnings_screen.Say.from_later_pay: {amount} will be taken from later pay.": "{amount} 将从以后的工资中扣除。",
   "site/src/earnings_screen.Say.pay: Accepted pay": "已通过的工资",
   "site/src/earnings_screen.Say.title: My earnings": "我的收入",
   "site/src/earnings_screen.Say.to_pay: To pay": "应发工资",

@@ -10,7 +10,7 @@ import ../../src/earnings
 import ../../src/payroll { Payroll, Payslip }
 import ../../src/places
 import ./closing { Closing }
-import ./earnings_screen { Figures, MonthOfWork }
+import ./earnings_screen { Figures, MonthOfWork, shortfall_note }
 import ./format { yuan, yuan_or_dash }
 import ./ladders_screen { PlaceCards }
 import ./layout { Shell }
@@ -74,7 +74,12 @@ view PayrollScreen(edit month: YearMonth? = none) at "/payroll" in Shell {
         "totals.extra" => "{yuan_or_dash(slip.totals.extra)}"
         "totals.pay" => "{yuan(slip.totals.pay)}"
         "balance.brought_forward" => "{yuan_or_dash(slip.balance.brought_forward)}"
-        else => <b>{yuan(slip.balance.to_pay)}</b>
+        else => {
+          <b>{yuan(slip.balance.to_pay)}</b>
+          if shortfall_note(slip.totals, slip.balance) is some(note) {
+            " " <small class="danger shortfall">{note}</small>
+          }
+        }
       }
     }
   </data_table.Table>
