@@ -5,6 +5,7 @@ pub type Yuan = Decimal(2)
 // A form shows the message that follows each `where`.
 pub type Rate = Yuan where 0.01 <= it <= 10_000, "Enter a rate from 0.01 to 10,000 yuan."
 pub type Units = Int where 1 <= it <= 9_999, "Enter a whole number from 1 to 9,999."
+pub type Built = Int where 0 <= it <= 9_999, "Enter a whole number from 0 to 9,999."
 pub type BreakDays = Int where 2 <= it <= 730, "Enter a number of days from 2 to 730."
 
 pub const max_steps = 6

@@ -2,8 +2,8 @@
 import time
 import ./ladder { Ladder, Part, Yuan, pay_of }
 
-// A day that's accepted late moves the units of later days along the ladder. Those days stay as
-// they were accepted, and the late day carries the difference.
+// A late sheet or an amendment moves the units of later days along the ladder. Those days stay as
+// they were accepted, and it carries the difference.
 pub data Correction { date: time.Date, amount: Yuan }
 
 pub fn total_of(corrections: [Correction]) -> Yuan {
@@ -22,6 +22,7 @@ pub data Price {
   days_away: Int?,  // This is there if the day ended a long break, and so began a step back.
   parts: List<Part>,
   corrections: List<Correction>,
+  replaced: List<Part> = [],  // An amendment takes off what the day's old count earned.
 }
 
 pub fn Price.units(self) -> Int { @parts.sum(part => part.units) }
@@ -29,12 +30,16 @@ pub fn Price.units(self) -> Int { @parts.sum(part => part.units) }
 pub fn Price.pay(self) -> Yuan {
   claim result.units == @fen()
 
-  pay_of(@parts) + total_of(@corrections)
+  pay_of(@parts) - pay_of(@replaced) + total_of(@corrections)
 }
 
 pub spec fn Price.fen(self) -> Int {
-  @parts.sum(part => part.rate.units * part.units) + fen_in(@corrections)
+  @parts.sum(part => part.rate.units * part.units)
+    - @replaced.sum(part => part.rate.units * part.units)
+    + fen_in(@corrections)
 }
 
 // How much of the pay is help with learning.
-pub fn Price.extra(self) -> Yuan { @pay() - @ladder.standard_rate * @units() }
+pub fn Price.extra(self) -> Yuan {
+  @pay() - @ladder.standard_rate * (@units() - @replaced.sum(part => part.units))
+}

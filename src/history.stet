@@ -1,10 +1,17 @@
 // One worker's days on one model, and how they climb its ladder in work-date order.
 import time { Date }
-import ../share/ladder { Ladder, Part, Practice, Units, Yuan, full_practice, pay_of }
+import ../share/ladder { Built, Ladder, Part, Practice, Units, Yuan, full_practice, pay_of }
 import ../share/price { Correction, Price, fen_in }
 
 // Each day keeps the ladder that it was priced by, so later rates can't reach it.
 pub data Work { date: Date, units: Units, ladder: Ladder }
+
+// A model that's amended to 0 wasn't built that day.
+pub fn work_of(date: Date, units: Built, ladder: Ladder) -> Work? {
+  claim if units == 0 { result is none } else { result == Work { date, units, ladder } }
+
+  Work { date, units: try Units.of(units), ladder }
+}
 
 // Where a worker stands after some days of work.
 pub data Standing { practice: Practice = 0, last_built: Date? = none }
@@ -45,6 +52,10 @@ fn Standing.after(self, work: Work) -> Standing {
   Standing { practice: min(practice, full_practice), last_built: work.date }
 }
 
+fn Standing.after_any(self, work: Work?) -> Standing {
+  if work is some(day) { @after(day) } else { self }
+}
+
 pub type History { pub readonly days: List<Work> = [] }
   claim every i in 1..@days.size { @days[i - 1].date <= @days[i].date }
 
@@ -76,7 +87,7 @@ pub fn History.remember(edit self, take work: Work) {
   @days.insert(@place_of(work.date), work)
 }
 
-// Puts a new day among the others, and returns its price.
+// Puts more work among the others, after any that's on the same day, and returns its price.
 pub fn History.add(edit self, work: Work) -> Price {
   claim is_price_of(result, work, old @days)
   claim @days == with_day(old @days, work)
@@ -91,12 +102,7 @@ pub fn History.add(edit self, work: Work) -> Price {
 
   place = @place_of(work.date)
   standing = climb(@days[..place])
-  price = Price {
-    ladder: work.ladder,
-    days_away: standing.long_break(work.date, work.ladder),
-    parts: standing.parts_of(work),
-    corrections: corrections(@days[place..], standing, standing.after(work)),
-  }
+  price = price_of_change(standing, none, work, work.ladder, @days[place..])
 
   proof earned_in_two(Standing {}, @days, place)
   @days.insert(place, work)
@@ -105,6 +111,34 @@ pub fn History.add(edit self, work: Work) -> Price {
     == due(standing, work) + earned(standing.after(work), (old @days)[place..])
   proof earned_in_two(Standing {}, @days, place)
   price
+}
+
+// Sets a day's count, and returns the difference that it makes. A sheet is a recount from 0.
+pub fn History.recount(edit self, date: Date, units: Built, ladder: Ladder) -> Price {
+  claim is_recount_of(result, date, units, ladder, old @days)
+  claim @days == with_recount(old @days, date, work_of(date, units, ladder))
+  claim result.units() == units
+
+  // However often days are recounted, the prices add up to what they earn in work-date order.
+  claim earned(Standing {}, @days) == earned(Standing {}, old @days) + result.fen()
+
+  // The latest day has no corrections.
+  claim if every day in old @days { day.date <= date } { result.corrections.is_empty() }
+
+  (start, end) = @span_of(date)
+  (was, now) = (copy @days[start..end].first(), work_of(date, units, ladder))
+  price = price_of_change(climb(@days[..start]), was, now, ladder, @days[end..])
+  @days.remove_range(start, end)
+  if now is some(work) { @days.insert(start, work) }
+  price
+}
+
+// Where that day is, or else where it would go.
+fn History.span_of(self, date: Date) -> (Size, Size) {
+  end = @place_of(date)
+  start = if end > 0 and @days[end - 1].date == date { end - 1 } else { end }
+  if start > 0 and @days[start - 1].date == date { panic("a worker has one sheet for each day") }
+  (start, end)
 }
 
 // Most days come after all the others, so this looks from the end.
@@ -128,6 +162,23 @@ fn climb(days: [Work]) -> Standing {
   }
 
   standing
+}
+
+// What it pays to put `now` in the place of `was`, on a day that begins from `start`.
+fn price_of_change(
+  start: Standing,
+  was: Work?,
+  now: Work?,
+  ladder: Ladder,
+  later: [Work],
+) -> Price {
+  Price {
+    ladder,
+    days_away: if now is some(work) { start.long_break(work.date, ladder) } else { none },
+    parts: if now is some(work) { start.parts_of(work) } else { [] },
+    corrections: corrections(later, start.after_any(was), start.after_any(now)),
+    replaced: if was is some(work) { start.parts_of(work) } else { [] },
+  }
 }
 
 // How the pay of each `later` day differs if they begin from `now`, and not from `was`.
@@ -161,8 +212,40 @@ pub spec fn is_price_of(price: Price, work: Work, others: [Work]) -> Bool {
   price.ladder == work.ladder
     and price.days_away == start.long_break(work.date, work.ladder)
     and price.parts == work.ladder.split(start.practice_on(work.date, work.ladder), work.units)
+    and price.replaced.is_empty()
     and in_fen(price.corrections)
       == differences(later_than(others, work.date), start, start.after(work))
+}
+
+// The same for a count that takes the place of whatever the day had.
+pub spec fn is_recount_of(
+  price: Price,
+  date: Date,
+  units: Built,
+  ladder: Ladder,
+  days: [Work],
+) -> Bool {
+  start = reached(Standing {}, earlier_than(days, date))
+  (was, now) = (on_day(days, date).first(), work_of(date, units, ladder))
+  price.ladder == ladder
+    and price.days_away == (if units > 0 { start.long_break(date, ladder) } else { none })
+    and are_parts_of(price.parts, now, start)
+    and are_parts_of(price.replaced, was, start)
+    and in_fen(price.corrections)
+      == differences(later_than(days, date), start.after_any(was), start.after_any(now))
+}
+
+spec fn are_parts_of(parts: [Part], work: Work?, start: Standing) -> Bool {
+  day = work else return parts.is_empty()
+  parts == day.ladder.split(start.practice_on(day.date, day.ladder), day.units)
+}
+
+pub spec fn with_recount(days: [Work], date: Date, work: Work?) -> [Work] {
+  earlier_than(days, date) + listed(work) + later_than(days, date)
+}
+
+pub spec fn listed(work: Work?) -> [Work] {
+  if work is some(day) { [day] } else { [] }
 }
 
 pub spec fn ladder_among(others: [Work], date: Date, current: Ladder) -> Ladder {
@@ -173,6 +256,8 @@ pub spec fn with_day(days: [Work], work: Work) -> [Work] {
   up_to(days, work.date) + [work] + later_than(days, work.date)
 }
 
+pub spec fn earlier_than(days: [Work], date: Date) -> [Work] { days.filter(day => day.date < date) }
+pub spec fn on_day(days: [Work], date: Date) -> [Work] { days.filter(day => day.date == date) }
 pub spec fn up_to(days: [Work], date: Date) -> [Work] { days.filter(day => day.date <= date) }
 pub spec fn later_than(days: [Work], date: Date) -> [Work] { days.filter(day => day.date > date) }
 

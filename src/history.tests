@@ -76,6 +76,30 @@ test "a late day can show that a break never happened" {
   expect build(edit history, 21, 1).pay() == -91.50  // 18.50 − 20 × (24 − 18.50)
 }
 
+test "a recount pays the day's own difference, and corrects later days" {
+  var history = History()
+  _ = build(edit history, 1, 120)
+  _ = build(edit history, 2, 10)
+  price = history.recount(day(1), 12, usual_ladder())
+  expect pay_of(price.replaced) == 2_445 and pay_of(price.parts) == 348
+  expect price.corrections == [Correction { date: day(2), amount: 55 }]
+  expect price.pay() == -2_042 and price.extra() == -44  // 8 fewer units on the second step
+  expect history.recount(day(1), 12, usual_ladder()).pay() == 0
+}
+
+test "a recount takes off what the day earns now, and not what it was first paid" {
+  var history = History()
+  _ = build(edit history, 2, 10)
+  _ = build(edit history, 1, 10)
+  expect history.recount(day(2), 0, usual_ladder()).pay() == -240
+}
+
+test "a recount to 0 can uncover a break" {
+  var history = History()
+  for (number, units) in [(1, 100), (21, 1), (41, 20)] { _ = build(edit history, number, units) }
+  expect history.recount(day(21), 0, usual_ladder()).pay() == 91.50 and history.days_worked() == 2
+}
+
 // ## Against a plain model
 
 type DayNumber = Int where 1 <= it <= 40
@@ -125,4 +149,15 @@ test "days that come in any order pay what a count of each unit does" (days: Lis
   }
 
   expect total == unit_by_unit(days)
+}
+
+test "so do days that are recounted, or emptied" (recounts: List<(Drawn, Bool)>) {
+  var history = History(), total: Yuan = 0, standing = List<Drawn>()
+  for (drawn, is_emptied) in recounts {
+    units = if is_emptied { 0 } else { drawn.units }
+    total += history.recount(day(drawn.number), units, drawn.ladder()).pay()
+    standing.retain(it => it.number != drawn.number)
+    if not is_emptied { standing.push(drawn) }
+    expect total == unit_by_unit(standing)
+  }
 }

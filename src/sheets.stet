@@ -4,13 +4,11 @@ import time { Date }
 import server/backend { Now, Tx, User }
 import server/private_rows { Private }
 import ../share/calendar { max_days_late, today }
-import ../share/ladder { Units }
+import ../share/ladder { Built, Units }
 import ./access
 import ./book { Book, PricedSheet, Stage, stage_of }
 import ./sheet { Line, Lines, Note, Return, Sheet }
 import ./state { Directory, State }
-
-pub type Built = Int where 0 <= it <= 9_999, "Enter a whole number from 0 to 9,999."
 
 // The form has a count for each model on offer, which is blank or 0 if none were built.
 pub data Count { key model_id: Text, units: Built? }
