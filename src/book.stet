@@ -5,7 +5,7 @@ import ../share/price { Price }
 import ./balance { fen_for }
 import ./histories { Histories }
 import ./history { History }
-import ./ledger { Ledger, PaidDay, paid_day }
+import ./ledger { Ledger, PaidDay, Taken, is_waiting, paid_day }
 import ./sheet { Line, Sheet }
 import ./state { Directory, State }
 
@@ -51,45 +51,45 @@ pub type Book {
   histories: Histories,
 }
 
-// Each waiting sheet is priced as it will be if they're accepted oldest first, and the rates stay.
+// What's waiting is priced as it will be if it's accepted oldest first, and the rates stay.
 pub fn Book.new(directory: Directory, take sheets: Map<Date, Sheet>) -> Book {
   spec ledger = Ledger.of(old sheets, directory)
   claim identical(result.sheets, old sheets) and result.follows(ledger)
 
   // The proof keeps the dates that have been taken in so far, as `done`.
   var histories = Histories(), estimates = Map<Date, List<Price>>()
-  spec var done = SpecSet<Date>()
-  proof ledger.no_dates()
+  spec var done = Taken { accepted: SpecSet<Date>(), waiting: SpecSet<Date>() }
+  proof ledger.no_dates(done)
   for date, saved in sheets {
     invariant every other: Date {
-      done.has(other) == (sheets.get(other)?.status is some(:accepted(_)) and not _rest.has(other))
+      done.accepted.has(other) == (sheets.has(other) and not _rest.has(other))
+        and not done.waiting.has(other)
     }
 
     invariant every id: Text { histories.days_on(id) == ledger.days_among(done, id) }
 
-    if saved.status is not :accepted(_) { continue }
-    histories.remember(date, saved, directory)
-    proof ledger.one_more_date(done, date, saved)
-    spec done = done.with_key(date)
+    histories.remember(date, saved)
+    proof ledger.one_more_accepted(done, date, saved)
+    spec done = Taken { ..done, accepted: done.accepted.with_key(date) }
   }
 
   waiting = waiting_in(sheets)
   for at, date in waiting {
     invariant every other: Date {
-      done.has(other)
-        == (sheets.get(other)?.status is some(:accepted(_)) or waiting[..at].has(other))
+      done.accepted.has(other) == sheets.has(other)
+        and done.waiting.has(other) == waiting[..at].has(other)
     }
 
     invariant every id: Text { histories.days_on(id) == ledger.days_among(done, id) }
     invariant every other: Date { estimates.has(other) == waiting[..at].has(other) }
     invariant every other, prices in estimates {
-      ledger.are_prices_of(prices, other, sheets[other].lines)
+      ledger.are_prices_of(prices, other, sheets[other])
     }
 
     proof ledger.dates_counted_for(date, done)
     estimates[date] = histories.add(date, sheets[date], directory)
-    proof ledger.one_more_date(done, date, sheets[date])
-    spec done = done.with_key(date)
+    proof ledger.one_more_waiting(done, date, sheets[date])
+    spec done = Taken { ..done, waiting: done.waiting.with_key(date) }
   }
 
   proof ledger.all_dates(done)
@@ -97,14 +97,16 @@ pub fn Book.new(directory: Directory, take sheets: Map<Date, Sheet>) -> Book {
 }
 
 // Each model's history has just the accepted and waiting days, each with the right ladder. An
-// accepted sheet has the prices that were saved, a waiting one the right ones, and a returned one
-// has none.
+// accepted sheet has the prices that were saved, whatever is waiting has the right ones, and a
+// returned sheet has none.
 pub spec fn Book.follows(self, ledger: Ledger) -> Bool {
   (every model_id: Text { @history(model_id).days == ledger.days_on(model_id) })
     and every date, saved in @sheets {
       match saved.status {
         :accepted(acceptance) => @prices(date) == acceptance.prices
-        :waiting => ledger.are_prices_of(@prices(date), date, saved.lines)
+          and (saved.waiting_amendment is none
+            or ledger.are_prices_of(@estimate(date), date, saved))
+        :waiting => ledger.are_prices_of(@prices(date), date, saved)
         :returned => @prices(date).is_empty()
       }
     }
@@ -118,14 +120,14 @@ pub spec fn Book.is_book_of(self, db: State, worker_id: Str) -> Bool {
 
 fn waiting_in(sheets: Map<Date, Sheet>) -> List<Date> {
   claim every date: Date {
-    result.has(date) == (sheets.get(date)?.status == some(:waiting))
+    result.has(date) == (sheets.get(date) is some(saved) and is_waiting(saved))
   }
 
   claim every j in 0..result.size {
     every i in 0..j { result[i] < result[j] }
   }
 
-  sheets.filter((_, saved) => saved.status is :waiting).keys().sorted()
+  sheets.filter((_, saved) => saved.has_waiting()).keys().sorted()
 }
 
 // Oldest first.
@@ -137,8 +139,11 @@ pub fn Book.history(self, model_id: Str) -> History { @histories.on(model_id) }
 // One for each line of that day's sheet, unless it has been returned.
 pub fn Book.prices(self, date: Date) -> List<Price> {
   if @sheets.get(date)?.status is some(:accepted(acceptance)) { return acceptance.prices }
-  @estimates.get(date) else []
+  @estimate(date)
 }
+
+// One for each line of the sheet or the amendment that's waiting on that day.
+pub fn Book.estimate(self, date: Date) -> List<Price> { @estimates.get(date) else [] }
 
 pub fn Book.priced(self, directory: Directory, date: Date) -> PricedSheet? {
   claim match @sheets.get(date) {

@@ -1,8 +1,8 @@
 // One worker's History on each model, gathered a sheet at a time.
 import time { Date }
 import ../share/price { Price }
-import ./history { History, Work }
-import ./ledger { accepted_work, is_line_price, with_any, work_on }
+import ./history { History, Work, with_recount, work_of }
+import ./ledger { accepted_work, asked_for, is_line_price, with_any, work_on }
 import ./sheet { Sheet }
 import ./state { Directory }
 
@@ -16,39 +16,44 @@ pub fn Histories.on(self, model_id: Str) -> History {
   @by_model.get(model_id) else History()
 }
 
-// Takes in an accepted sheet, at the ladders that it was accepted at.
-pub fn Histories.remember(edit self, date: Date, saved: Sheet, directory: Directory) {
-  proved require saved.status is :accepted(_)
-  claim @has_gained(old self, saved.lines.size, date, saved, directory)
+// Takes in a day's accepted work as it now stands, at the ladders that it was accepted at.
+pub fn Histories.remember(edit self, date: Date, saved: Sheet) {
+  claim every id: Text {
+    @days_on(id) == with_any((old self).days_on(id), accepted_work(date, saved, id))
+  }
 
-  :accepted(acceptance) = saved.status else never
-  proof sheet.models_differ(saved.lines)
-  for i, line in saved.lines {
-    invariant @has_gained(old self, i, date, saved, directory)
+  model_ids = saved.model_ids()
+  for at, model_id in model_ids {
+    invariant every id: Text {
+      @days_on(id) == with_any(
+        (old self).days_on(id),
+        if model_ids[..at].has(id) { accepted_work(date, saved, id) } else { none },
+      )
+    }
 
-    work = Work { date, units: line.units, ladder: acceptance.prices[i].ladder }
-    prove accepted_work(date, saved, line.model_id) == work
-    @by_model.get_or_insert(line.model_id, History()).remember(work)
+    counted = saved.counted(model_id) else continue
+    work = work_of(date, counted.units, counted.ladder) else continue
+    @by_model.get_or_insert(model_id, History()).remember(work)
   }
 }
 
-// Takes in a waiting sheet, and returns the price of each line.
+// Takes in a waiting sheet or amendment, and returns the price of each line.
 pub fn Histories.add(edit self, date: Date, saved: Sheet, directory: Directory) -> List<Price> {
-  proved require saved.status is :waiting
-  claim @has_gained(old self, saved.lines.size, date, saved, directory)
-  claim result.size == saved.lines.size and (old self).are_prices(result, date, saved, directory)
+  claim @has_gained(old self, asked_for(saved).size, date, saved, directory)
+  claim result.size == asked_for(saved).size
+    and (old self).are_prices(result, date, saved, directory)
 
   var prices = List<Price>()
-  proof sheet.models_differ(saved.lines)
-  for i, line in saved.lines {
+  for i, line in saved.waiting_lines() {
     invariant @has_gained(old self, i, date, saved, directory)
     invariant prices.size == i and (old self).are_prices(prices, date, saved, directory)
 
     edit days = @by_model.get_or_insert(line.model_id, History())
-    ladder = days.ladder_for(date, directory.model(line.model_id).ladder)
-    work = Work { date, units: line.units, ladder }
-    prove work_on(date, saved, line.model_id, days.days, directory) == work
-    prices.push(days.add(work))
+    ladder = saved.counted(line.model_id)?.ladder
+      else days.ladder_for(date, directory.model(line.model_id).ladder)
+    prove work_on(date, saved, line.model_id, days.days, directory)
+      == work_of(date, line.units, ladder)
+    prices.push(days.recount(date, line.units, ladder))
   }
 
   prices
@@ -58,7 +63,7 @@ pub spec fn Histories.days_on(self, model_id: Str) -> [Work] {
   if @by_model.get(model_id) is some(history) { history.days } else { [] }
 }
 
-// Whether these are `was`, with the work from the sheet's first `count` lines and nothing else.
+// Whether these are `was`, with the work from the first `count` waiting lines and nothing else.
 pub spec fn Histories.has_gained(
   self,
   was: Histories,
@@ -67,11 +72,12 @@ pub spec fn Histories.has_gained(
   saved: Sheet,
   directory: Directory,
 ) -> Bool {
-  0 <= count <= saved.lines.size and every model_id: Text {
+  0 <= count <= asked_for(saved).size and every model_id: Text {
     @days_on(model_id)
-      == if saved.lines[..count].any(line => line.model_id == model_id) {
-        with_any(
+      == if asked_for(saved)[..count].any(line => line.model_id == model_id) {
+        with_recount(
           was.days_on(model_id),
+          date,
           work_on(date, saved, model_id, was.days_on(model_id), directory),
         )
       } else {
@@ -80,7 +86,7 @@ pub spec fn Histories.has_gained(
   }
 }
 
-// Whether each of these is the price of the sheet's line in the same position.
+// Whether each of these is the price of the waiting line in the same position.
 pub spec fn Histories.are_prices(
   self,
   prices: [Price],
@@ -89,7 +95,7 @@ pub spec fn Histories.are_prices(
   directory: Directory,
 ) -> Bool {
   every i, price in prices {
-    saved.lines.get(i) is some(line)
-      and is_line_price(price, date, line, @days_on(line.model_id), directory)
+    asked_for(saved).get(i) is some(line)
+      and is_line_price(price, date, saved, line, @days_on(line.model_id), directory)
   }
 }

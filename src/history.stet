@@ -306,11 +306,13 @@ proof fn divides_at(days: [Work], place: Int, date: Date) {
   if place > 0 { divides_at(days[1..], place - 1, date) }
 }
 
-pub proof fn goes_between(earlier: [Work], work: Work, later: [Work]) {
-  require every day in earlier { day.date < work.date }, every day in later { day.date > work.date }
-  claim with_day(earlier + later, work) == earlier + [work] + later
+pub proof fn goes_between(earlier: [Work], date: Date, was: Work?, now: Work?, later: [Work]) {
+  require every day in earlier { day.date < date }, every day in later { day.date > date }
+  require (was?.date else date) == date, (now?.date else date) == date
+  claim with_recount(earlier + listed(was) + later, date, now) == earlier + listed(now) + later
+  claim if now is some(work) { with_day(earlier + later, work) == earlier + [work] + later }
 
-  divides_at(earlier + later, earlier.size, work.date)
+  divides_at(earlier + later, earlier.size, date)
 }
 
 pub proof fn same_amounts(a: [Correction], b: [Correction]) {

@@ -1,11 +1,15 @@
-// What the claims mean by the right price for a sheet. None of this is built, and it mustn't be
-// merged with book.stet, which is proved against it.
+// What the claims mean by the right price for a sheet or an amendment. None of this is built, and
+// it mustn't be merged with book.stet, which is proved against it.
 part proofs/ledger
 
 import time { Date, YearMonth }
+import ../share/ladder { Ladder }
 import ../share/price { Price }
-import ./history { Work, is_price_of, ladder_among, later_than, with_day }
-import ./sheet { Line, Sheet }
+import ./history {
+  Work, is_price_of, is_recount_of, ladder_among, later_than, listed, with_day, with_recount,
+  work_of,
+}
+import ./sheet { Counted, Decided, Line, Recount, Sheet }
 import ./state { Directory }
 
 // One worker's sheets in work-date order, and the models as they are now.
@@ -27,15 +31,57 @@ pub spec fn Ledger.is_in_order(self) -> Bool {
   }
 }
 
-// Accepted work keeps its own ladder.
-pub spec fn accepted_work(date: Date, saved: Sheet, model_id: Str) -> Work? {
-  :accepted(acceptance) = saved.status else return none
-  i = try saved.lines.find_where(line => line.model_id == model_id)
-  Work { date, units: saved.lines[i].units, ladder: (try acceptance.prices.get(i)).ladder }
+// A model's count and ladder are from the last accepted amendment that has it, or else the sheet.
+pub spec fn accepted_count(saved: Sheet, model_id: Str) -> Counted? {
+  count_after(saved, saved.amendments, model_id)
 }
 
-// Waiting work has the ladder of the next accepted day, or else today's. Returned work doesn't
-// count.
+pub spec fn count_after(saved: Sheet, amendments: [Decided], model_id: Str) -> Counted? {
+  :accepted(acceptance) = saved.status else return none
+  if amendments.filter_map(it => amended_count(it, model_id)).last() is some(last) { return last }
+  i = try saved.lines.find_where(line => line.model_id == model_id)
+  Counted { units: saved.lines[i].units, ladder: (try acceptance.prices.get(i)).ladder }
+}
+
+spec fn amended_count(decided: Decided, model_id: Str) -> Counted? {
+  :accepted(acceptance) = decided.outcome else return none
+  i = try decided.amendment.lines.find_where(line => line.model_id == model_id)
+  Counted { units: decided.amendment.lines[i].units, ladder: (try acceptance.prices.get(i)).ladder }
+}
+
+// Accepted work keeps its own ladder.
+pub spec fn accepted_work(date: Date, saved: Sheet, model_id: Str) -> Work? {
+  counted = try accepted_count(saved, model_id)
+  work_of(date, counted.units, counted.ladder)
+}
+
+// The counts that are waiting. Whatever has been returned doesn't count.
+pub spec fn asked_for(saved: Sheet) -> [Recount] {
+  if saved.status is :waiting {
+    return saved.lines.map(line => Recount { model_id: line.model_id, was: 0, units: line.units })
+  }
+
+  if saved.status is :accepted(_) and saved.waiting_amendment is some(it) { it.lines } else { [] }
+}
+
+pub spec fn is_waiting(saved: Sheet) -> Bool {
+  saved.status is :waiting or (saved.status is :accepted(_) and saved.waiting_amendment is not none)
+}
+
+// A model that has ever been accepted on the day keeps its ladder. Any other has that of the next
+// accepted day, or else today's.
+pub spec fn ladder_on(
+  date: Date,
+  saved: Sheet,
+  model_id: Str,
+  accepted: [Work],
+  directory: Directory,
+) -> Ladder? {
+  if accepted_count(saved, model_id) is some(counted) { return counted.ladder }
+  ladder_among(accepted, date, (try directory.models.row(model_id)).ladder)
+}
+
+// The day's work, if whatever is waiting is accepted.
 pub spec fn work_on(
   date: Date,
   saved: Sheet,
@@ -43,10 +89,13 @@ pub spec fn work_on(
   accepted: [Work],
   directory: Directory,
 ) -> Work? {
-  if saved.status is not :waiting { return accepted_work(date, saved, model_id) }
-  i = try saved.lines.find_where(line => line.model_id == model_id)
-  current = (try directory.models.row(model_id)).ladder
-  Work { date, units: saved.lines[i].units, ladder: ladder_among(accepted, date, current) }
+  i = asked_for(saved).find_where(line => line.model_id == model_id)
+    else return accepted_work(date, saved, model_id)
+  work_of(
+    date,
+    asked_for(saved)[i].units,
+    try ladder_on(date, saved, model_id, accepted, directory),
+  )
 }
 
 pub spec fn Ledger.accepted_on(self, model_id: Str) -> [Work] {
@@ -54,101 +103,110 @@ pub spec fn Ledger.accepted_on(self, model_id: Str) -> [Work] {
 }
 
 pub spec fn Ledger.days_on(self, model_id: Str) -> [Work] {
-  @days_given(@accepted_on(model_id), model_id)
+  @days_given(none, @accepted_on(model_id), model_id)
 }
 
-spec fn Ledger.days_given(self, accepted: [Work], model_id: Str) -> [Work] {
-  @sheets.filter_map(((date, saved)) => work_on(date, saved, model_id, accepted, @directory))
+// What's waiting is priced among all the accepted work, and whatever is waiting before it.
+pub spec fn Ledger.days_for(self, date: Date, model_id: Str) -> [Work] {
+  @days_given(date, @accepted_on(model_id), model_id)
 }
 
-// A waiting sheet is priced among all the accepted ones, and the waiting ones before it.
-pub spec fn Ledger.counted_for(self, date: Date) -> Ledger {
-  Ledger { ..self, sheets: @sheets.filter(((other, saved)) => counts_for(date, other, saved)) }
+spec fn Ledger.days_given(self, until: Date?, accepted: [Work], model_id: Str) -> [Work] {
+  @sheets.filter_map(((date, saved)) => if until is some(end) and date >= end {
+    accepted_work(date, saved, model_id)
+  } else {
+    work_on(date, saved, model_id, accepted, @directory)
+  })
 }
 
-spec fn counts_for(date: Date, other: Date, saved: Sheet) -> Bool {
-  saved.status is :accepted(_) or (saved.status is :waiting and other < date)
-}
-
-// There's a price for each line, in order, for that line's units on the right ladder.
-pub spec fn Ledger.are_prices_of(self, prices: [Price], date: Date, lines: [Line]) -> Bool {
-  prices.size == lines.size and every i, line in lines {
-    is_line_price(prices[i], date, line, @counted_for(date).days_on(line.model_id), @directory)
+// There's a price for each waiting line, in order, for that line's units on the right ladder.
+pub spec fn Ledger.are_prices_of(self, prices: [Price], date: Date, saved: Sheet) -> Bool {
+  prices.size == asked_for(saved).size and every i, line in asked_for(saved) {
+    is_line_price(prices[i], date, saved, line, @days_for(date, line.model_id), @directory)
   }
 }
 
 pub spec fn is_line_price(
   price: Price,
   date: Date,
-  line: Line,
-  others: [Work],
+  saved: Sheet,
+  line: Recount,
+  days: [Work],
   directory: Directory,
 ) -> Bool {
   opaque
 
   claim if result { price.units() == line.units }
 
-  model = directory.models.row(line.model_id) else return false
-  ladder = ladder_among(others, date, model.ladder)
-  is_price_of(price, Work { date, units: line.units, ladder }, others)
+  ladder = ladder_on(date, saved, line.model_id, days, directory) else return false
+  is_recount_of(price, date, line.units, ladder, days)
 }
 
-// A quote counts every waiting sheet. So it's what a new sheet for that day would be paid, if no
-// sheet for that day or a later one is waiting, and the rates and the other sheets stay as they
+// A quote counts all that's waiting. So it's what a new sheet for that day would be paid, if
+// nothing for that day or a later one is waiting, and the rates and the other sheets stay as they
 // are.
 pub proof fn Ledger.a_quote_is_what_would_be_paid(
   self,
   quoted: Price,
   paid: Price,
   date: Date,
+  saved: Sheet,
   line: Line,
 ) {
-  require every (other, saved) in @sheets { other < date or saved.status is not :waiting }
-  require is_line_price(quoted, date, line, @days_on(line.model_id), @directory)
-  require is_line_price(paid, date, line, @counted_for(date).days_on(line.model_id), @directory)
+  spec days = @days_on(line.model_id)
+  spec asked = Recount { model_id: line.model_id, was: 0, units: line.units }
+
+  require every (other, it) in @sheets { other < date or not is_waiting(it) }
+  require saved.status is :waiting, every day in days { day.date != date }
+  require @directory.models.row(line.model_id) is some(model)
+    and is_price_of(
+      quoted,
+      Work { date, units: line.units, ladder: ladder_among(days, date, model.ladder) },
+      days,
+    )
+  require is_line_price(paid, date, saved, asked, @days_for(date, line.model_id), @directory)
+
   claim quoted.fen() == paid.fen()
 
-  @accepted_days_count(date, line.model_id)
   @all_count_for(date, @accepted_on(line.model_id), line.model_id)
   history.same_amounts(quoted.corrections, paid.corrections)
 }
 
-// The harm to rule out is that new rates reach accepted work by way of a sheet that's still
-// waiting. Whatever the models are changed to, no correction to an accepted day changes. Nor does
-// the pay for units that climb the ladder ahead of accepted ones, since that would price the same
-// steps again.
+// The harm to rule out is that new rates reach accepted work by way of a sheet or an amendment
+// that's still waiting. Whatever the models are changed to, no correction to an accepted day
+// changes. Nor does the pay for recounting a day's accepted work, or for units that climb the
+// ladder ahead of accepted ones, since that would price the same steps again.
 pub proof fn Ledger.new_rates_leave_accepted_work_alone(
   self,
   changed: Directory,
   was: Price,
   now: Price,
   date: Date,
-  line: Line,
+  saved: Sheet,
+  line: Recount,
 ) {
   spec after = Ledger { ..self, directory: changed }
+  spec id = line.model_id
+  spec is_recounted = @sheets.has((date, saved)) and accepted_work(date, saved, id) is not none
 
-  require @is_in_order()
-  require is_line_price(was, date, line, @counted_for(date).days_on(line.model_id), @directory)
-  require is_line_price(now, date, line, after.counted_for(date).days_on(line.model_id), changed)
+  require @is_in_order(), @directory.models.row(id) is not none, changed.models.row(id) is not none
+  require is_line_price(was, date, saved, line, @days_for(date, id), @directory)
+  require is_line_price(now, date, saved, line, after.days_for(date, id), changed)
 
   claim now.corrections == was.corrections
-  claim if @has_accepted_work_after(date, line.model_id) { now.fen() == was.fen() }
+  claim if is_recounted or @has_accepted_work_after(date, id) { now.fen() == was.fen() }
+  claim if accepted_count(saved, id) is some(counted) { now.ladder == counted.ladder }
 
-  (id, accepted) = (line.model_id, @accepted_on(line.model_id))
-  @accepted_days_count(date, id)
-  after.accepted_days_count(date, id)
+  accepted = @accepted_on(id)
   @later_days_are_accepted(date, accepted, id)
   after.later_days_are_accepted(date, accepted, id)
-  if any day in accepted { day.date > date } { @ignores_rates(changed, date, accepted, id) }
+  if any day in accepted { day.date >= date } { @ignores_rates(changed, date, accepted, id) }
   history.same_amounts(was.corrections, now.corrections)
 }
 
 spec fn Ledger.has_accepted_work_after(self, date: Date, model_id: Str) -> Bool {
   any (other, saved) in @sheets {
-    other > date
-      and saved.status is :accepted(acceptance)
-      and acceptance.prices.size == saved.lines.size
-      and saved.lines.any(line => line.model_id == model_id)
+    other > date and accepted_work(other, saved, model_id) is not none
   }
 }
 

@@ -99,7 +99,7 @@ export mutation accept(
     earlier >= date or db.sheet_on(worker_id, earlier)?.status != some(:waiting)
   }
 
-  prove db.ledger_of(worker_id).are_prices_of(book.prices(date), date, saved.lines)
+  prove db.ledger_of(worker_id).are_prices_of(book.prices(date), date, saved)
   status = Status.accepted(Acceptance {
     prices: book.prices(date),
     by: tx.user_id,

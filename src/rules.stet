@@ -215,7 +215,8 @@ pub spec fn is_rightly_accepted(before: State, after: State, worker_id: Str, dat
   saved = after.sheet_on(worker_id, date) else return true
   :accepted(acceptance) = saved.status else return true
   if before.sheet_on(worker_id, date)?.status is some(:accepted(_)) { return true }
-  before.ledger_of(worker_id).are_prices_of(acceptance.prices, date, saved.lines)
+  before.ledger_of(worker_id)
+      .are_prices_of(acceptance.prices, date, Sheet { ..saved, status: :waiting })
     and every earlier: Date {
       earlier >= date or before.sheet_on(worker_id, earlier)?.status != some(:waiting)
     }

@@ -1,119 +1,185 @@
 // Book.new takes in one sheet at a time, and not in date order. These lemmas follow it.
 part of ledger
 
-// The days on a model, from just the sheets for these dates.
-pub spec fn Ledger.days_among(self, dates: SpecSet<Date>, model_id: Str) -> [Work] {
+// The dates whose accepted work has been taken in so far, and those whose waiting work has.
+pub spec data Taken { accepted: SpecSet<Date>, waiting: SpecSet<Date> }
+
+pub spec fn Taken.work(
+  self,
+  date: Date,
+  saved: Sheet,
+  model_id: Str,
+  accepted: [Work],
+  directory: Directory,
+) -> Work? {
+  claim if result is some(work) { work.date == date }
+
+  if @waiting.has(date) { return work_on(date, saved, model_id, accepted, directory) }
+  if @accepted.has(date) { accepted_work(date, saved, model_id) } else { none }
+}
+
+spec fn Taken.differs_only_on(self, other: Taken, date: Date) -> Bool {
+  every day: Date {
+    day == date
+      or (@accepted.has(day) == other.accepted.has(day)
+        and @waiting.has(day) == other.waiting.has(day))
+  }
+}
+
+// The days on a model, from just what has been taken in.
+pub spec fn Ledger.days_among(self, taken: Taken, model_id: Str) -> [Work] {
   opaque
-  @among(dates, @accepted_on(model_id), model_id)
+  @among(taken, @accepted_on(model_id), model_id)
 }
 
 // The lemmas cut the sheets into pieces, so they're given the whole ledger's accepted days.
-spec fn Ledger.among(self, dates: SpecSet<Date>, accepted: [Work], model_id: Str) -> [Work] {
+spec fn Ledger.among(self, taken: Taken, accepted: [Work], model_id: Str) -> [Work] {
   opaque
-  Ledger { ..self, sheets: @sheets.filter(it => dates.has(it.0)) }.days_given(accepted, model_id)
+  @sheets.filter_map(((date, saved)) => taken.work(date, saved, model_id, accepted, @directory))
 }
 
 pub spec fn with_any(days: [Work], work: Work?) -> [Work] {
   if work is some(day) { with_day(days, day) } else { days }
 }
 
-pub proof fn Ledger.no_dates(self) {
-  claim every model_id: Text { @days_among(SpecSet<Date>(), model_id) == [] }
+pub proof fn Ledger.no_dates(self, taken: Taken) {
+  require every date: Date { not taken.accepted.has(date) and not taken.waiting.has(date) }
+  claim every model_id: Text { @days_among(taken, model_id) == [] }
 }
 
-pub proof fn Ledger.one_more_date(self, dates: SpecSet<Date>, date: Date, saved: Sheet) {
-  require @is_in_order(), @sheets.has((date, saved)), not dates.has(date)
+pub proof fn Ledger.one_more_accepted(self, taken: Taken, date: Date, saved: Sheet) {
+  spec next = Taken { ..taken, accepted: taken.accepted.with_key(date) }
+
+  require @is_in_order(), @sheets.has((date, saved))
+  require not taken.accepted.has(date), not taken.waiting.has(date)
+
   claim every model_id: Text {
-    @days_among(dates.with_key(date), model_id) == with_any(
-      @days_among(dates, model_id),
-      work_on(date, saved, model_id, @accepted_on(model_id), @directory),
-    )
+    @days_among(next, model_id)
+      == with_any(@days_among(taken, model_id), accepted_work(date, saved, model_id))
   } by {
-    @one_more_date_on(dates, date, saved, @accepted_on(model_id), model_id)
+    @one_date_changes(taken, next, date, saved, @accepted_on(model_id), model_id)
   }
 }
 
-proof fn Ledger.one_more_date_on(
+pub proof fn Ledger.one_more_waiting(self, taken: Taken, date: Date, saved: Sheet) {
+  spec next = Taken { ..taken, waiting: taken.waiting.with_key(date) }
+
+  require @is_in_order(), @sheets.has((date, saved))
+
+  claim every model_id: Text {
+    @days_among(next, model_id) == with_recount(
+      @days_among(taken, model_id),
+      date,
+      work_on(date, saved, model_id, @accepted_on(model_id), @directory),
+    )
+  } by {
+    @one_date_changes(taken, next, date, saved, @accepted_on(model_id), model_id)
+  }
+}
+
+proof fn Ledger.one_date_changes(
   self,
-  dates: SpecSet<Date>,
+  taken: Taken,
+  next: Taken,
   date: Date,
   saved: Sheet,
   accepted: [Work],
   model_id: Str,
 ) {
-  require @is_in_order(), @sheets.has((date, saved)), not dates.has(date)
-  claim @among(dates.with_key(date), accepted, model_id) == with_any(
-    @among(dates, accepted, model_id),
-    work_on(date, saved, model_id, accepted, @directory),
-  )
+  spec was = taken.work(date, saved, model_id, accepted, @directory)
+  spec now = next.work(date, saved, model_id, accepted, @directory)
+
+  require @is_in_order(), @sheets.has((date, saved)), taken.differs_only_on(next, date)
+
+  claim @among(next, accepted, model_id)
+    == with_recount(@among(taken, accepted, model_id), date, now)
+  claim if was is none {
+    @among(next, accepted, model_id) == with_any(@among(taken, accepted, model_id), now)
+  }
 
   at = @sheets.find_where(it => it.0 == date) else never
   (earlier, later) =
     (Ledger { ..self, sheets: @sheets[..at] }, Ledger { ..self, sheets: @sheets[at + 1..] })
-  (head, tail) = (earlier.among(dates, accepted, model_id), later.among(dates, accepted, model_id))
-  @divides_at(at, dates, accepted, model_id)
-  @divides_at(at, dates.with_key(date), accepted, model_id)
-  earlier.ignores(date, dates, accepted, model_id)
-  later.ignores(date, dates, accepted, model_id)
-  earlier.has_its_own_dates(dates, accepted, model_id)
-  later.has_its_own_dates(dates, accepted, model_id)
-  if work_on(date, saved, model_id, accepted, @directory) is some(work) {
-    history.goes_between(head, work, tail)
-  }
+  (head, tail) = (earlier.among(taken, accepted, model_id), later.among(taken, accepted, model_id))
+  @divides_at(at, taken, accepted, model_id)
+  @divides_at(at, next, accepted, model_id)
+  earlier.ignores(date, taken, next, accepted, model_id)
+  later.ignores(date, taken, next, accepted, model_id)
+  earlier.has_its_own_dates(taken, accepted, model_id)
+  later.has_its_own_dates(taken, accepted, model_id)
+  history.goes_between(head, date, was, now, tail)
 }
 
-proof fn Ledger.divides_at(self, at: Int, dates: SpecSet<Date>, accepted: [Work], model_id: Str) {
+proof fn Ledger.divides_at(self, at: Int, taken: Taken, accepted: [Work], model_id: Str) {
   require 0 <= at < @sheets.size
-
-  spec middle = if dates.has(@sheets[at].0) {
-    work_on(@sheets[at].0, @sheets[at].1, model_id, accepted, @directory)
-  } else {
-    none
-  }
-
-  claim @among(dates, accepted, model_id)
-    == Ledger { ..self, sheets: @sheets[..at] }.among(dates, accepted, model_id)
-      + with_any([], middle)
-      + Ledger { ..self, sheets: @sheets[at + 1..] }.among(dates, accepted, model_id)
+  claim @among(taken, accepted, model_id)
+    == Ledger { ..self, sheets: @sheets[..at] }.among(taken, accepted, model_id)
+      + listed(taken.work(@sheets[at].0, @sheets[at].1, model_id, accepted, @directory))
+      + Ledger { ..self, sheets: @sheets[at + 1..] }.among(taken, accepted, model_id)
 
   prove @sheets == @sheets[..at] + [@sheets[at]] + @sheets[at + 1..]
 }
 
-proof fn Ledger.ignores(self, date: Date, dates: SpecSet<Date>, accepted: [Work], model_id: Str) {
-  require every (other, _) in @sheets { other != date }
-  claim @among(dates.with_key(date), accepted, model_id) == @among(dates, accepted, model_id)
+proof fn Ledger.ignores(
+  self,
+  date: Date,
+  taken: Taken,
+  next: Taken,
+  accepted: [Work],
+  model_id: Str,
+) {
+  require taken.differs_only_on(next, date), every (other, _) in @sheets { other != date }
+  claim @among(next, accepted, model_id) == @among(taken, accepted, model_id)
+  decreases @sheets.size
+
+  if @sheets.size > 0 { @rest().ignores(date, taken, next, accepted, model_id) }
 }
 
-proof fn Ledger.has_its_own_dates(self, dates: SpecSet<Date>, accepted: [Work], model_id: Str) {
-  claim every day in @among(dates, accepted, model_id) {
+proof fn Ledger.has_its_own_dates(self, taken: Taken, accepted: [Work], model_id: Str) {
+  claim every day in @among(taken, accepted, model_id) {
     any (date, _) in @sheets { date == day.date }
   }
 }
 
-pub proof fn Ledger.dates_counted_for(self, date: Date, dates: SpecSet<Date>) {
-  require every (other, saved) in @sheets { dates.has(other) == counts_for(date, other, saved) }
-  claim every model_id: Text {
-    @days_among(dates, model_id) == @counted_for(date).days_on(model_id)
-  } by {
-    @accepted_days_count(date, model_id)
+// All the accepted work has been taken in, and whatever is waiting before `until`.
+pub spec fn Ledger.is_taken_until(self, taken: Taken, until: Date?) -> Bool {
+  every (date, saved) in @sheets {
+    taken.accepted.has(date)
+      and taken.waiting.has(date)
+        == (is_waiting(saved) and not (until is some(end) and date >= end))
+  }
+}
+
+pub proof fn Ledger.dates_counted_for(self, date: Date, taken: Taken) {
+  require @is_taken_until(taken, date)
+  claim every model_id: Text { @days_among(taken, model_id) == @days_for(date, model_id) } by {
+    @taken_until(taken, date, @accepted_on(model_id), model_id)
   }
 
   claim every model_id: Text {
-    later_than(@days_among(dates, model_id), date) == later_than(@accepted_on(model_id), date)
+    later_than(@days_among(taken, model_id), date) == later_than(@accepted_on(model_id), date)
   } by {
     @later_days_are_accepted(date, @accepted_on(model_id), model_id)
   }
 }
 
-proof fn Ledger.accepted_days_count(self, date: Date, model_id: Str) {
-  claim @counted_for(date).accepted_on(model_id) == @accepted_on(model_id)
+pub proof fn Ledger.all_dates(self, taken: Taken) {
+  require @is_taken_until(taken, none)
+  claim every model_id: Text { @days_among(taken, model_id) == @days_on(model_id) } by {
+    @taken_until(taken, none, @accepted_on(model_id), model_id)
+  }
+}
+
+proof fn Ledger.taken_until(self, taken: Taken, until: Date?, accepted: [Work], model_id: Str) {
+  require @is_taken_until(taken, until)
+  claim @among(taken, accepted, model_id) == @days_given(until, accepted, model_id)
   decreases @sheets.size
 
-  if @sheets.size > 0 { @rest().accepted_days_count(date, model_id) }
+  if @sheets.size > 0 { @rest().taken_until(taken, until, accepted, model_id) }
 }
 
 proof fn Ledger.later_days_are_accepted(self, date: Date, accepted: [Work], model_id: Str) {
-  claim later_than(@counted_for(date).days_given(accepted, model_id), date)
+  claim later_than(@days_given(date, accepted, model_id), date)
     == later_than(@accepted_on(model_id), date)
   decreases @sheets.size
 
@@ -122,7 +188,7 @@ proof fn Ledger.later_days_are_accepted(self, date: Date, accepted: [Work], mode
 
 spec fn Ledger.rest(self) -> Ledger { Ledger { ..self, sheets: @sheets[1..] } }
 
-// With accepted work after this day, none of the days that count for it goes by today's ladder.
+// With accepted work on this day or after, none of the days before it goes by today's ladder.
 proof fn Ledger.ignores_rates(
   self,
   changed: Directory,
@@ -130,33 +196,18 @@ proof fn Ledger.ignores_rates(
   accepted: [Work],
   model_id: Str,
 ) {
-  require any day in accepted { day.date > date }
+  require any day in accepted { day.date >= date }
   require @directory.models.row(model_id) is not none, changed.models.row(model_id) is not none
-  claim Ledger { ..self, directory: changed }.counted_for(date).days_given(accepted, model_id)
-    == @counted_for(date).days_given(accepted, model_id)
+  claim Ledger { ..self, directory: changed }.days_given(date, accepted, model_id)
+    == @days_given(date, accepted, model_id)
   decreases @sheets.size
 
   (first, saved) = @sheets.first() else return
   @rest().ignores_rates(changed, date, accepted, model_id)
-  if counts_for(date, first, saved) {
+  if first < date {
     prove work_on(first, saved, model_id, accepted, changed)
       == work_on(first, saved, model_id, accepted, @directory)
   }
-}
-
-pub proof fn Ledger.all_dates(self, dates: SpecSet<Date>) {
-  require every (date, saved) in @sheets { dates.has(date) or saved.status is :returned }
-  claim every model_id: Text { @days_among(dates, model_id) == @days_on(model_id) } by {
-    @all_dates_on(dates, @accepted_on(model_id), model_id)
-  }
-}
-
-proof fn Ledger.all_dates_on(self, dates: SpecSet<Date>, accepted: [Work], model_id: Str) {
-  require every (date, saved) in @sheets { dates.has(date) or saved.status is :returned }
-  claim @among(dates, accepted, model_id) == @days_given(accepted, model_id)
-  decreases @sheets.size
-
-  if @sheets.size > 0 { @rest().all_dates_on(dates, accepted, model_id) }
 }
 
 pub proof fn Ledger.is_same_as(self, other: Ledger) {
@@ -168,8 +219,8 @@ pub proof fn Ledger.is_same_as(self, other: Ledger) {
 }
 
 proof fn Ledger.all_count_for(self, date: Date, accepted: [Work], model_id: Str) {
-  require every (other, saved) in @sheets { other < date or saved.status is not :waiting }
-  claim @counted_for(date).days_given(accepted, model_id) == @days_given(accepted, model_id)
+  require every (other, saved) in @sheets { other < date or not is_waiting(saved) }
+  claim @days_given(date, accepted, model_id) == @days_given(none, accepted, model_id)
   decreases @sheets.size
 
   if @sheets.size > 0 { @rest().all_count_for(date, accepted, model_id) }

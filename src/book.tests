@@ -1,0 +1,83 @@
+// Which counts and ladders an amendment is priced by.
+import ../share/ladder { Built, Ladder, ladder_of }
+import ./sheet { Acceptance, Amendment, Decided, Recount }
+import ./state { Model, march }
+
+// One worker's days on K1, whose first ten units pay ¥30 and the rest ¥20 until it's raised.
+data Bench { sheets: Map<Date, Sheet> = Map(), ladder: Ladder = ladder_of([(10, 30)], 20) }
+
+fn Bench.raise(edit self) { @ladder = ladder_of([(10, 300)], 200) }
+
+fn Bench.book(self) -> Book {
+  var db = State {}
+  db.models.put("k1", Model { name: "K1", ladder: @ladder })
+  Book(db.directory(), @sheets)
+}
+
+fn Bench.estimate(self, day: Int) -> Yuan { @book().estimate(march(day)).sum(it => it.pay()) }
+
+// Hands in a sheet, or amends the one that's there.
+fn Bench.write(edit self, day: Int, units: Built) {
+  if edit @sheets.get(march(day)) is some(saved) {
+    line = Recount { model_id: "k1", was: saved.standing("k1"), units }
+    saved.waiting_amendment = Amendment {
+      lines: [line],
+      reason: "A slip.",
+      by: "ann",
+      at: march(day).start_of_day(),
+    }
+  } else {
+    @sheets[march(day)] = Sheet { lines: [Line { model_id: "k1", units }] }
+  }
+}
+
+fn Bench.accept(edit self, day: Int, units: Built) {
+  @write(day, units)
+  acceptance = Acceptance {
+    prices: @book().estimate(march(day)),
+    by: "sue",
+    at: march(day).start_of_day(),
+  }
+
+  edit saved = @sheets[march(day)]
+  if saved.waiting_amendment.take() is some(amendment) {
+    saved.amendments.push(Decided { amendment, outcome: :accepted(acceptance) })
+  } else {
+    saved.status = :accepted(acceptance)
+  }
+}
+
+test "a waiting amendment counts for later days, and not for earlier ones" {
+  var bench = Bench {}
+  bench.accept(2, 10)
+  bench.write(2, 4)
+  bench.write(1, 3)
+  bench.write(3, 5)
+  expect bench.estimate(1) == 60    // 3 × 30, less 3 × 10 from the ten that were accepted
+  expect bench.estimate(2) == -150  // 4 × 30, less 7 × 30 and 3 × 20
+  expect bench.estimate(3) == 130
+  expect bench.book().history("k1").units_built() == 12
+}
+
+test "a day keeps its ladder, even once it has been emptied" {
+  var bench = Bench {}
+  bench.accept(2, 10)
+  bench.raise()
+  bench.accept(2, 0)
+  expect bench.book().history("k1").days_worked() == 0
+  bench.write(2, 11)
+  expect bench.estimate(2) == 320
+}
+
+test "an emptied day gives its ladder to a late one only until the amendment is accepted" {
+  var bench = Bench {}
+  bench.accept(2, 10)
+  bench.raise()
+  bench.write(1, 1)
+  bench.write(2, 0)
+  expect bench.estimate(1) == 20
+  _ = bench.sheets.swap_remove(march(1))
+  bench.accept(2, 0)
+  bench.write(1, 1)
+  expect bench.estimate(1) == 300
+}
