@@ -1,5 +1,5 @@
-// A late sheet's corrections can take a month's pay below zero. No wage is negative, so what's
-// short is brought forward until later pay covers it.
+// An amendment or a late sheet's corrections can take a month's pay below zero. No wage is
+// negative, so what's short is brought forward until later pay covers it.
 import time { YearMonth }
 import ../share/ladder { Yuan }
 import ./ledger { Ledger }

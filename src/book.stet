@@ -1,32 +1,36 @@
-// One worker's sheets, each with its price. Nothing here is saved: it's worked out from the sheets.
+// One worker's sheets and amendments, each with its price. Nothing here is saved.
 import time { Date, YearMonth }
 import ../share/ladder { Yuan }
 import ../share/price { Price }
 import ./balance { fen_for }
 import ./histories { Histories }
 import ./history { History }
-import ./ledger { Ledger, PaidDay, Taken, is_waiting, paid_day }
-import ./sheet { Line, Sheet }
+import ./ledger { Ledger, PaidDay, Taken, is_waiting, paid_amendment, paid_day, paid_on }
+import ./sheet { Acceptance, Amendment, Decided, Line, Recount, Sheet }
 import ./state { Directory, State }
 
 pub type Stage = waiting | returned | accepted
 
-// A returned sheet's lines have no price.
-pub data PricedLine { key model_id: Text, model: Text, units: Int, price: Price? }
+// A returned line has no price. `was` is the count that an amendment replaces.
+pub data PricedLine { key model_id: Text, model: Text, was: Int = 0, units: Int, price: Price? }
 
 pub data Decision { by: Text, at: Moment }
 
-// A sheet as the page shows it. A waiting one's prices are estimates.
+// A sheet or an amendment as the page shows it. A waiting one's prices are estimates. An
+// amendment's days, units, pay and extra are the differences that it makes, and its note is its
+// reason.
 pub data PricedSheet {
   key date: Date,
   stage: Stage,
   lines: List<PricedLine>,
+  days: Int = 1,
   units: Int,
   pay: Yuan,
   extra: Yuan,
   note: Text,
   returned_for: Text?,
   decision: Decision?,
+  amended: Decision? = none,  // who wrote the amendment, and when
 }
 
 // Whether this has what the worker wrote.
@@ -43,6 +47,19 @@ pub spec fn PricedSheet.shows(self, sheet: Sheet, prices: [Price]) -> Bool {
   @has_entries_of(sheet)
     and (every i, line in @lines { line.price == prices.get(i) })
     and @pay.units == prices.sum(price => price.fen())
+}
+
+// Whether this has what an amendment's author wrote, at these prices.
+pub spec fn PricedSheet.shows_amendment(self, amendment: Amendment, prices: [Price]) -> Bool {
+  @note == amendment.reason
+    and @lines.size == amendment.lines.size
+    and @pay.units == prices.sum(price => price.fen())
+    and every i, line in amendment.lines {
+      @lines[i].model_id == line.model_id
+        and @lines[i].was == line.was
+        and @lines[i].units == line.units
+        and @lines[i].price == prices.get(i)
+    }
 }
 
 pub type Book {
@@ -150,6 +167,8 @@ pub fn Book.priced(self, directory: Directory, date: Date) -> PricedSheet? {
     some(sheet) => result is some(shown)
       and shown.date == date
       and shown.stage == stage_of(sheet)
+      and shown.days == 1
+      and shown.amended is none
       and shown.shows(sheet, @prices(date))
     none => result is none
   }
@@ -179,9 +198,61 @@ pub fn Book.priced(self, directory: Directory, date: Date) -> PricedSheet? {
   }
 }
 
+// The sheet or the amendment that's waiting on that day.
+pub fn Book.waiting(self, directory: Directory, date: Date) -> PricedSheet? {
+  saved = try @sheets.get(date)
+  if saved.status is :waiting { return @priced(directory, date) }
+  priced_amendment(directory, date, try saved.waiting_amendment, @estimate(date))
+}
+
+fn priced_amendment(
+  directory: Directory,
+  date: Date,
+  amendment: Amendment,
+  prices: [Price],
+) -> PricedSheet {
+  claim result.shows_amendment(amendment, prices)
+
+  var lines = List<PricedLine>()
+  for i, Recount { model_id, was, units } in amendment.lines {
+    model = directory.model(model_id).name
+    lines.push(PricedLine { model_id, model, was, units, price: prices.get(i) })
+  }
+
+  PricedSheet {
+    date,
+    stage: :waiting,
+    lines,
+    days: Int(amendment.lines.any(it => it.units > 0)) - Int(amendment.lines.any(it => it.was > 0)),
+    units: amendment.lines.sum(line => line.units - line.was),
+    pay: prices.sum(price => price.pay()),
+    extra: prices.sum(price => price.extra()),
+    note: amendment.reason,
+    returned_for: none,
+    decision: none,
+    amended: Decision { by: directory.name_of(amendment.by), at: amendment.at },
+  }
+}
+
+pub fn as_decided(directory: Directory, date: Date, decided: Decided) -> PricedSheet {
+  match decided.outcome {
+    :accepted(it) => PricedSheet {
+      ..priced_amendment(directory, date, decided.amendment, it.prices),
+      stage: :accepted,
+      decision: Decision { by: directory.name_of(it.by), at: it.at },
+    }
+    :returned(it, _) => PricedSheet {
+      ..priced_amendment(directory, date, decided.amendment, []),
+      stage: :returned,
+      returned_for: it.reason,
+      decision: Decision { by: directory.name_of(it.by), at: it.at },
+    }
+  }
+}
+
 pub fn Book.dates(self) -> List<Date> { @sheets.keys().sorted() }
 
-// The sheets that belong to a month, in work-date order.
+// The sheets and amendments that belong to a month, in work-date order.
 pub fn Book.month(
   self,
   directory: Directory,
@@ -190,7 +261,7 @@ pub fn Book.month(
 ) -> List<PricedSheet> {
   claim paid_days(result) == @paid_among(@dates(), month)
   claim if first_open is some(open) and month < open {
-    every sheet in result { sheet.stage is :accepted }
+    every sheet in result { sheet.is_settled() }
   }
 
   var found = List<PricedSheet>()
@@ -198,8 +269,42 @@ pub fn Book.month(
   for at, date in dates {
     invariant paid_days(found) == @paid_among(dates[..at], month)
 
-    if belongs_to(date, @sheets[date], first_open) != month { continue }
+    found.append(@day_in_month(directory, date, month, first_open))
+  }
+
+  found
+}
+
+// A returned sheet may be handed in again, but a returned amendment can't be.
+pub spec fn PricedSheet.is_settled(self) -> Bool {
+  @stage is :accepted or (@stage is :returned and @amended is not none)
+}
+
+fn Book.day_in_month(
+  self,
+  directory: Directory,
+  date: Date,
+  month: YearMonth,
+  first_open: YearMonth?,
+) -> List<PricedSheet> {
+  claim paid_days(result) == paid_on(date, @sheets[date], month)
+  claim if first_open is some(open) and month < open {
+    every sheet in result { sheet.is_settled() }
+  }
+
+  var found = List<PricedSheet>()
+  saved = @sheets[date]
+  if belongs_to(date, saved, first_open) == month {
     found.push(@priced(directory, date) else never)
+  }
+
+  if saved.status is not :accepted(_) { return found }
+  for decided in saved.amendments {
+    if decided.month(date) == month { found.push(as_decided(directory, date, decided)) }
+  }
+
+  if saved.waiting_amendment is some(amendment) and waits_in(date, first_open) == month {
+    found.push(priced_amendment(directory, date, amendment, @estimate(date)))
   }
 
   found
@@ -207,6 +312,10 @@ pub fn Book.month(
 
 fn belongs_to(date: Date, saved: Sheet, first_open: YearMonth?) -> YearMonth {
   if saved.status is :accepted(acceptance) { return acceptance.month(date) }
+  waits_in(date, first_open)
+}
+
+pub fn waits_in(date: Date, first_open: YearMonth?) -> YearMonth {
   moved_to(date, first_open) else date.year_month()
 }
 
@@ -216,7 +325,7 @@ pub fn moved_to(date: Date, first_open: YearMonth?) -> YearMonth? {
   if date.year_month() < open { open } else { none }
 }
 
-// The accepted pay, for each month that pays any sheet.
+// The accepted pay, for each month that pays any sheet or amendment.
 pub fn Book.pay_by_month(self) -> Map<YearMonth, Yuan> {
   claim every month: YearMonth { fen_for(result, month) == @fen_among(@dates(), month) }
 
@@ -225,19 +334,27 @@ pub fn Book.pay_by_month(self) -> Map<YearMonth, Yuan> {
   for at, date in dates {
     invariant every month: YearMonth { fen_for(pay, month) == @fen_among(dates[..at], month) }
 
-    :accepted(acceptance) = @sheets[date].status else continue
-    pay.get_or_insert(acceptance.month(date), 0) += acceptance.prices.sum(price => price.pay())
+    saved = @sheets[date]
+    :accepted(first) = saved.status else continue
+    add_pay(edit pay, date, first)
+    for decided in saved.amendments {
+      if decided.outcome is :accepted(acceptance) { add_pay(edit pay, date, acceptance) }
+    }
   }
 
   pay
 }
 
+fn add_pay(edit pay: Map<YearMonth, Yuan>, date: Date, acceptance: Acceptance) {
+  pay.get_or_insert(acceptance.month(date), 0) += acceptance.prices.sum(price => price.pay())
+}
+
 spec fn Book.paid_among(self, dates: [Date], month: YearMonth) -> [PaidDay] {
-  dates.filter_map(date => paid_day(date, @sheets[date], month))
+  dates.flat_map(date => paid_on(date, @sheets[date], month))
 }
 
 spec fn Book.fen_among(self, dates: [Date], month: YearMonth) -> Int {
-  dates.filter_map(date => paid_day(date, @sheets[date], month)).sum(day => day.fen)
+  @paid_among(dates, month).sum(day => day.fen)
 }
 
 pub proof fn Book.pays_as_saved(self, db: State, worker_id: Str) {
@@ -254,9 +371,13 @@ pub proof fn Book.pays_as_saved(self, db: State, worker_id: Str) {
 }
 
 pub spec fn paid_days(sheets: [PricedSheet]) -> [PaidDay] {
-  sheets
-    .filter(it => it.stage is :accepted)
-    .map(it => PaidDay { date: it.date, units: it.units, fen: it.pay.units })
+  sheets.filter(it => it.stage is :accepted).map(it => PaidDay {
+    date: it.date,
+    is_amendment: it.amended is not none,
+    days: it.days,
+    units: it.units,
+    fen: it.pay.units,
+  })
 }
 
 pub fn stage_of(saved: Sheet) -> Stage {

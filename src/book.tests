@@ -8,11 +8,13 @@ data Bench { sheets: Map<Date, Sheet> = Map(), ladder: Ladder = ladder_of([(10, 
 
 fn Bench.raise(edit self) { @ladder = ladder_of([(10, 300)], 200) }
 
-fn Bench.book(self) -> Book {
+fn Bench.state(self) -> State {
   var db = State {}
   db.models.put("k1", Model { name: "K1", ladder: @ladder })
-  Book(db.directory(), @sheets)
+  db
 }
+
+fn Bench.book(self) -> Book { Book(@state().directory(), @sheets) }
 
 fn Bench.estimate(self, day: Int) -> Yuan { @book().estimate(march(day)).sum(it => it.pay()) }
 
@@ -80,4 +82,20 @@ test "an emptied day gives its ladder to a late one only until the amendment is 
   bench.accept(2, 0)
   bench.write(1, 1)
   expect bench.estimate(1) == 300
+}
+
+test "a month lists each amendment after its sheet, with the differences that it makes" {
+  var bench = Bench {}
+  for units in [10, 0, 3] { bench.accept(2, units) }
+  bench.write(2, 5)
+  month = march(1).year_month()
+  rows = bench.book().month(bench.state().directory(), month, none)
+  expect rows.map(it => (it.days, it.units, it.pay))
+    == [(1, 10, 300), (-1, -10, -300), (1, 3, 90), (0, 2, 60)]
+  expect bench.book().pay_by_month()[month] == 90
+
+  // Once March is closed, the one that's waiting moves on.
+  april = month.plus_months(1) else never
+  expect bench.book().month(bench.state().directory(), month, april) == rows[..3]
+  expect bench.book().month(bench.state().directory(), april, april) == rows[3..]
 }

@@ -10,7 +10,7 @@ import ./book { PricedSheet, paid_days }
 import ./ledger { PaidDay }
 import ./state { State }
 
-// All but `waiting` count only accepted sheets.
+// All but `waiting` count only accepted sheets and amendments. Any of them can be negative.
 pub data Totals { days: Int, units: Int, pay: Yuan, extra: Yuan, waiting: Yuan }
 
 pub fn Totals.new(sheets: [PricedSheet]) -> Totals {
@@ -18,7 +18,7 @@ pub fn Totals.new(sheets: [PricedSheet]) -> Totals {
 
   accepted = sheets.filter(sheet => sheet.stage is :accepted)
   Totals {
-    days: accepted.size,
+    days: accepted.sum(sheet => sheet.days),
     units: accepted.sum(sheet => sheet.units),
     pay: accepted.sum(sheet => sheet.pay),
     extra: accepted.sum(sheet => sheet.extra),
@@ -27,7 +27,7 @@ pub fn Totals.new(sheets: [PricedSheet]) -> Totals {
 }
 
 pub spec fn Totals.are_for(self, paid: [PaidDay]) -> Bool {
-  @days == paid.size
+  @days == paid.sum(day => day.days)
     and @units == paid.sum(day => day.units)
     and @pay.units == paid.sum(day => day.fen)
 }

@@ -212,7 +212,7 @@ spec fn Ledger.has_accepted_work_after(self, date: Date, model_id: Str) -> Bool 
 
 // ## What's owed
 
-pub spec data PaidDay { date: Date, units: Int, fen: Int }
+pub spec data PaidDay { date: Date, is_amendment: Bool, days: Int, units: Int, fen: Int }
 
 // Only an accepted sheet is paid, and at the prices and in the month that were saved with it.
 pub spec fn paid_day(date: Date, saved: Sheet, month: YearMonth) -> PaidDay? {
@@ -221,13 +221,37 @@ pub spec fn paid_day(date: Date, saved: Sheet, month: YearMonth) -> PaidDay? {
   if (acceptance.paid_late_in else date.year_month()) != month { return none }
   PaidDay {
     date,
+    is_amendment: false,
+    days: 1,
     units: lines.sum(line => line.units),
     fen: acceptance.prices.sum(price => price.fen()),
   }
 }
 
+// An accepted amendment adds its differences. It takes away a day that it empties, and adds one
+// that it fills.
+pub spec fn paid_amendment(date: Date, decided: Decided, month: YearMonth) -> PaidDay? {
+  :accepted(acceptance) = decided.outcome else return none
+  if (acceptance.paid_late_in else date.year_month()) != month { return none }
+  lines = decided.amendment.lines
+  (was_empty, is_empty) = (lines.all(line => line.was == 0), lines.all(line => line.units == 0))
+  PaidDay {
+    date,
+    is_amendment: true,
+    days: if was_empty == is_empty { 0 } else if is_empty { -1 } else { 1 },
+    units: lines.sum(line => line.units - line.was),
+    fen: acceptance.prices.sum(price => price.fen()),
+  }
+}
+
+pub spec fn paid_on(date: Date, saved: Sheet, month: YearMonth) -> [PaidDay] {
+  if saved.status is not :accepted(_) { return [] }
+  amendments = saved.amendments.filter_map(it => paid_amendment(date, it, month))
+  if paid_day(date, saved, month) is some(sheet) { [sheet] + amendments } else { amendments }
+}
+
 pub spec fn Ledger.paid_in(self, month: YearMonth) -> [PaidDay] {
-  @sheets.filter_map(((date, saved)) => paid_day(date, saved, month))
+  @sheets.flat_map(((date, saved)) => paid_on(date, saved, month))
 }
 
 pub spec fn Ledger.fen_in(self, month: YearMonth) -> Int { @paid_in(month).sum(day => day.fen) }
@@ -246,19 +270,20 @@ pub spec fn Ledger.to_pay(self, month: YearMonth) -> Int {
 
 pub proof fn Ledger.a_sheet_is_paid_in_one_month(self, date: Date, saved: Sheet, month: YearMonth) {
   require @is_in_order(), @sheets.has((date, saved))
-  claim @paid_in(month).count(day => day.date == date)
+  claim @paid_in(month).count(day => day.date == date and not day.is_amendment)
     == if saved.status is :accepted(acceptance) and acceptance.month(date) == month { 1 } else { 0 }
-  decreases @sheets.size
 
-  if @sheets[0].0 == date {
-    @rest().pays_only_its_own_days(date, month)
-  } else {
-    @rest().a_sheet_is_paid_in_one_month(date, saved, month)
-  }
+  // So is each of its accepted amendments.
+  claim @paid_in(month).count(day => day.date == date and day.is_amendment)
+    == saved.amendments.count(
+      it => it.outcome is :accepted(acceptance) and acceptance.month(date) == month
+    )
+
+  @pays_a_day_once(date, saved, month)
 }
 
 // No money is made or lost by bringing it forward. With a month after the last that pays anything,
-// this covers all of the worker's accepted sheets.
+// this covers all of the worker's accepted sheets and amendments.
 pub proof fn Ledger.pay_is_paid_or_brought_forward(self, month: YearMonth) {
   claim @to_pay_before(month) + @brought_forward(month) == @earned_before(month)
   claim @to_pay(month) >= 0 and @brought_forward(month) <= 0
@@ -278,7 +303,21 @@ spec fn Ledger.to_pay_before(self, month: YearMonth) -> Int {
 }
 
 spec fn Ledger.earned_before(self, month: YearMonth) -> Int {
-  @sheets.sum(((date, saved)) => match saved.status {
+  @sheets.sum(
+    ((date, saved)) => sheet_before(date, saved, month)
+      + amendments_before(date, saved.amendments, month)
+  )
+}
+
+spec fn sheet_before(date: Date, saved: Sheet, month: YearMonth) -> Int {
+  match saved.status {
+    :accepted(it) if it.month(date) < month => it.prices.sum(price => price.fen())
+    else => 0
+  }
+}
+
+spec fn amendments_before(date: Date, amendments: [Decided], month: YearMonth) -> Int {
+  amendments.sum(decided => match decided.outcome {
     :accepted(it) if it.month(date) < month => it.prices.sum(price => price.fen())
     else => 0
   })

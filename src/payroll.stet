@@ -40,13 +40,13 @@ pub data AcceptedFigures { month: YearMonth, by_worker: List<(Text, Totals, Bala
 
 fn AcceptedFigures.new(month: YearMonth, payslips: [Payslip]) -> AcceptedFigures {
   by_worker = payslips
-    .filter(slip => slip.totals.days > 0 or slip.balance.brought_forward != 0)
     .map(slip => (slip.worker_id, Totals { ..slip.totals, waiting: 0 }, slip.balance))
+    .filter(((_, totals, balance)) => totals != Totals([]) or balance.brought_forward != 0)
   AcceptedFigures { month, by_worker }
 }
 
-// This has every assembler, and also anyone who has left or been promoted if they have a sheet
-// in that month or an amount brought forward.
+// This has every assembler, and also anyone who has left or been promoted if they have a sheet or
+// an amendment in that month, or an amount brought forward.
 export query for_month(staff: Staff, request: Request, now: Now, month: YearMonth?) -> Payroll {
   chosen = month else today(now).year_month()
   accounts = database.members().list().items
@@ -154,12 +154,15 @@ export mutation close(staff: Staff, edit db: State, edit tx: Tx, seen: Seen<Acce
   db.closings.insert(month, Closing { by: tx.user_id, at: tx.now })
 }
 
-// The earliest open month that pays any accepted sheet.
+// The earliest open month that pays any accepted sheet or amendment.
 fn first_to_close(db: State, user: User) -> YearMonth? {
   var paying = Set<YearMonth>()
   for row in db.sheets.all() {
-    :accepted(acceptance) = access.open(user, row.value()).status else continue
-    paying.add(acceptance.month(row.key().1))
+    (date, saved) = (row.key().1, access.open(user, row.value()))
+    if saved.status is :accepted(acceptance) { paying.add(acceptance.month(date)) }
+    for decided in saved.amendments {
+      if decided.outcome is :accepted(acceptance) { paying.add(acceptance.month(date)) }
+    }
   }
 
   paying.into_list().filter(month => db.closing_of(month) is none).min()

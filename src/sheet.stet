@@ -42,6 +42,13 @@ pub type Outcome = accepted(Acceptance) | returned(Return, YearMonth)
 
 pub data Decided { amendment: Amendment, outcome: Outcome }
 
+pub fn Decided.month(self, work_date: Date) -> YearMonth {
+  match @outcome {
+    :accepted(acceptance) => acceptance.month(work_date)
+    :returned(_, month) => month
+  }
+}
+
 // `last_return` stays when the day is handed in again, even after a withdrawal, so the supervisor
 // can see what they asked.
 pub data Sheet {

@@ -234,7 +234,7 @@ pub proof fn Ledger.paid_by_date(self, sheets: Map<Date, Sheet>, dates: [Date], 
     date == @sheets[i].0 and identical(sheets.get(date), some(@sheets[i].1))
   }
 
-  claim @paid_in(month) == dates.filter_map(date => paid_day(date, sheets[date], month))
+  claim @paid_in(month) == dates.flat_map(date => paid_on(date, sheets[date], month))
   decreases @sheets.size
 
   if @sheets.size > 0 { @rest().paid_by_date(sheets, dates[1..], month) }
@@ -263,9 +263,21 @@ proof fn Ledger.others_pay_nothing(self, month: YearMonth) {
   if @sheets.size > 0 { @rest().others_pay_nothing(month) }
 }
 
+proof fn Ledger.pays_a_day_once(self, date: Date, saved: Sheet, month: YearMonth) {
+  require @is_in_order(), @sheets.has((date, saved))
+  claim @paid_in(month).filter(day => day.date == date) == paid_on(date, saved, month)
+  decreases @sheets.size
+
+  if @sheets[0].0 == date {
+    @rest().pays_only_its_own_days(date, month)
+  } else {
+    @rest().pays_a_day_once(date, saved, month)
+  }
+}
+
 proof fn Ledger.pays_only_its_own_days(self, date: Date, month: YearMonth) {
   require every (other, _) in @sheets { other != date }
-  claim @paid_in(month).count(day => day.date == date) == 0
+  claim every day in @paid_in(month) { day.date != date }
   decreases @sheets.size
 
   if @sheets.size > 0 { @rest().pays_only_its_own_days(date, month) }
