@@ -72,21 +72,26 @@ pub State is saved_state.Stored {
       tx.keeps_rule("a sheet is in its worker's name, for a day that has come", is_filed_rightly)
     proved require kept_filing
 
-    accepted_is_final =
-      sheets.all_old_rows(before.sheets, row => inside(row).status is not :accepted(_))
+    // Only its amendments may change, and those have rules of their own.
+    accepted_is_final = sheets.all_changes(before.sheets, (_, old_row, new_row) => {
+      not is_accepted(old_row) or is_same_sheet(old_row, new_row)
+    })
+
     kept_accepted = tx.keeps_rule("an accepted sheet never changes", accepted_is_final)
     proved require kept_accepted
 
-    no_own_decision = sheets.all_changes(before.sheets, ((worker_id, _), _, new_row) => {
+    no_own_decision = sheets.all_changes(before.sheets, ((worker_id, _), old_row, new_row) => {
       row = new_row else return true
-      worker_id != tx.user_id or inside(row).status is :waiting
+      is_accepted(old_row) or worker_id != tx.user_id or inside(row).status is :waiting
     })
 
     kept_decisions = tx.keeps_rule("nobody accepts or returns their own sheet", no_own_decision)
     proved require kept_decisions
 
     others_only_decide = sheets.all_changes(before.sheets, ((worker_id, _), old_row, new_row) => {
-      worker_id == tx.user_id or (is_supervisor and is_decision(old_row, new_row))
+      is_accepted(old_row)
+        or worker_id == tx.user_id
+        or (is_supervisor and is_decision(old_row, new_row))
     })
 
     kept_authors = tx.keeps_rule(
@@ -95,8 +100,8 @@ pub State is saved_state.Stored {
     )
     proved require kept_authors
 
-    signed_truly = sheets.all_changes(before.sheets, (_, _, new_row) => {
-      is_signed_truly(inside(new_row else return true), tx.user_id, tx.now)
+    signed_truly = sheets.all_changes(before.sheets, (_, old_row, new_row) => {
+      is_accepted(old_row) or is_signed_truly(inside(new_row else return true), tx.user_id, tx.now)
     })
 
     kept_signatures = tx.keeps_rule("a decision says who made it, and when", signed_truly)
@@ -126,7 +131,8 @@ pub State is saved_state.Stored {
     )
     tx.guard_rule("a sheet's models exist", models_exist)
 
-    is_paid_when_open = sheets.all_changes(before.sheets, ((_, date), _, new_row) => {
+    is_paid_when_open = sheets.all_changes(before.sheets, ((_, date), old_row, new_row) => {
+      if is_accepted(old_row) { return true }
       :accepted(acceptance) = inside(new_row else return true).status else return true
       is_first_open(before, acceptance.month(date), date.year_month())
     })
@@ -161,15 +167,18 @@ pub State is saved_state.Stored {
       closings.all_changes(before.closings, (month, _, _) => skips_no_pay(before, month))
     tx.guard_rule("months that pay anything are closed in order", is_in_order)
 
-    is_priced_rightly = sheets.all_changes(before.sheets, ((worker_id, date), _, new_row) => {
+    is_priced_rightly = sheets.all_changes(before.sheets, ((worker_id, date), old_row, new_row) => {
+      if is_accepted(old_row) { return true }
       :accepted(acceptance) = inside(new_row else return true).status else return true
       book = book_for_rules(before, worker_id)
       book.waiting_dates().first() == date and acceptance.prices == book.prices(date)
     })
 
     tx.guard_rule("sheets are accepted oldest first, at what their ladders pay", is_priced_rightly)
+    check_amendments(before, after, edit tx)
 
-    // That check uses the same Book as the route does. The proof goes by ledger.stet instead.
+    // The checks of prices use the same Book as the route does. The proof goes by ledger.stet
+    // instead.
     if not tx.skips_proof {
       proved require every worker_id: Text {
         every date: Date { is_rightly_accepted(before, after, worker_id, date) }
@@ -209,25 +218,54 @@ fn has_a_price_for_each_line(sheet: Sheet) -> Bool {
     and every i, line in sheet.lines { prices[i].units() == line.units }
 }
 
-// If this change accepted the sheet, it was the worker's oldest waiting one, and has the right
-// prices.
+// If this change accepted the sheet or an amendment, that was the oldest that the worker had
+// waiting, and has the right prices.
 pub spec fn is_rightly_accepted(before: State, after: State, worker_id: Str, date: Date) -> Bool {
   saved = after.sheet_on(worker_id, date) else return true
   :accepted(acceptance) = saved.status else return true
-  if before.sheet_on(worker_id, date)?.status is some(:accepted(_)) { return true }
-  before.ledger_of(worker_id)
-      .are_prices_of(acceptance.prices, date, Sheet { ..saved, status: :waiting })
-    and every earlier: Date {
-      earlier >= date or before.sheet_on(worker_id, earlier)?.status != some(:waiting)
+  was = before.sheet_on(worker_id, date) else return false
+  if was.status is :accepted(_) {
+    return every i, decided in saved.amendments {
+      if i >= was.amendments.size and decided.outcome is :accepted(amended) {
+        was.waiting_amendment == decided.amendment and is_due(before, worker_id, date, was, amended)
+      }
     }
+  }
+
+  saved.lines == was.lines
+    and was.status is :waiting
+    and is_due(before, worker_id, date, was, acceptance)
 }
 
-// An accepted sheet stays as it was, and a new acceptance is paid in a month that was open.
+spec fn is_due(
+  db: State,
+  worker_id: Str,
+  date: Date,
+  saved: Sheet,
+  acceptance: Acceptance,
+) -> Bool {
+  db.ledger_of(worker_id).are_prices_of(acceptance.prices, date, saved) and every earlier: Date {
+    if earlier < date and db.sheet_on(worker_id, earlier) is some(other) {
+      not ledger.is_waiting(other)
+    }
+  }
+}
+
+// What was accepted stays as it was, and a new acceptance is paid in a month that was open.
 spec fn spares_closed_months(before: State, after: State, worker_id: Str, date: Date) -> Bool {
-  (was, now) = (before.sheet_on(worker_id, date), after.sheet_on(worker_id, date))
-  if was?.status is some(:accepted(_)) { return identical(now, was) }
-  some(:accepted(acceptance)) = now?.status else return true
-  not before.is_closed(acceptance.month(date))
+  if before.sheet_on(worker_id, date) is some(was) and was.status is :accepted(_) {
+    now = after.sheet_on(worker_id, date) else return false
+    return now.lines == was.lines
+      and now.status == was.status
+      and (now.amendments == was.amendments
+        or (now.amendments.last() is some(last)
+          and now.amendments == was.amendments + [last]
+          and not before.is_closed(last.month(date))))
+  }
+
+  saved = after.sheet_on(worker_id, date) else return true
+  :accepted(acceptance) = saved.status else return true
+  saved.amendments.is_empty() and not before.is_closed(acceptance.month(date))
 }
 
 // Every change is proved to meet the first condition, so no request alters a closed month's
@@ -266,6 +304,15 @@ fn book_for_rules(db: State, worker_id: Str) -> Book {
   Book(db.directory(), Map.of(db.rows_of(worker_id), (((_, date), row)) => (date, inside(row))))
 }
 
+fn is_accepted(row: Private<Sheet>?) -> Bool {
+  inside(row else return false).status is :accepted(_)
+}
+
+fn is_same_sheet(old_row: Private<Sheet>?, new_row: Private<Sheet>?) -> Bool {
+  (was, now) = (inside(old_row else return false), inside(new_row else return false))
+  now == Sheet { ..was, amendments: now.amendments, waiting_amendment: now.waiting_amendment }
+}
+
 // Whether a waiting sheet was accepted or returned, with what its worker wrote left alone.
 fn is_decision(old_row: Private<Sheet>?, new_row: Private<Sheet>?) -> Bool {
   (was, now) = (inside(old_row else return false), inside(new_row else return false))
@@ -298,15 +345,23 @@ fn is_first_open(db: State, month: YearMonth, earliest: YearMonth) -> Bool {
         and db.closings.all().keys().any(closed => closed.months_until(month) == 1)))
 }
 
-// Whether each accepted sheet is paid in a month that's closed, or in this one or a later one.
+// Whether all that's accepted is paid in a month that's closed, or in this one or a later one.
 fn skips_no_pay(db: State, month: YearMonth) -> Bool {
   for row in db.sheets.all() {
-    :accepted(acceptance) = inside(row.value()).status else continue
-    paid_in = acceptance.month(row.key().1)
-    if paid_in < month and db.closing_of(paid_in) is none { return false }
+    (date, saved) = (row.key().1, inside(row.value()))
+    if saved.status is :accepted(it) and is_open_before(db, it.month(date), month) { return false }
+    for decided in saved.amendments {
+      if decided.outcome is :accepted(it) and is_open_before(db, it.month(date), month) {
+        return false
+      }
+    }
   }
 
   true
+}
+
+fn is_open_before(db: State, paid_in: YearMonth, month: YearMonth) -> Bool {
+  paid_in < month and db.closing_of(paid_in) is none
 }
 
 fn is_signed_truly(sheet: Sheet, user_id: Str, now: Moment) -> Bool {

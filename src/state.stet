@@ -1,5 +1,6 @@
 // What the server saves. Rows are held in memory, and each change is synced to a log on disk before
 // the reply is sent.
+part amendment_rules
 part rules
 part saved_work
 
@@ -14,7 +15,7 @@ import ../share/ladder { Ladder }
 import ./book { Book }
 import ./ledger { Ledger, PaidDay }
 import ./roles { Role }
-import ./sheet { Acceptance, Return, Sheet }
+import ./sheet { Acceptance, Amendment, Decided, Return, Sheet }
 
 // A form shows the message that follows each `where`.
 pub type UserName = Text
@@ -39,12 +40,12 @@ pub ModelIndexes is store.Indexes<Text, Model> {
   fn add_keys(edit self, _id: Text, model: Model) { @name.add_unique(unicode.name_key(model.name)) }
 }
 
-// Each is by work date.
+// Each is by work date. `waiting` also has the days that have an amendment waiting.
 pub data SheetIndexes { waiting: store.Index<Date>, returned: store.Index<Date> }
 
 pub SheetIndexes is store.Indexes<(Text, Date), Private<Sheet>> {
   fn add_keys(edit self, key: (Text, Date), row: Private<Sheet>) {
-    if row.read_for_index(@waiting).status is :waiting { @waiting.add(key.1) }
+    if row.read_for_index(@waiting).has_waiting() { @waiting.add(key.1) }
     if row.read_for_index(@returned).status is :returned { @returned.add(key.1) }
   }
 }

@@ -2,7 +2,7 @@
 // would notice if a rule were weakened or removed.
 import ../share/ladder { Part, Units, ladder_of, usual_ladder }
 import ../share/price { Price }
-import ./sheet { Acceptance, Line }
+import ./sheet { Acceptance, Line, Outcome, Recount }
 
 // Returns the first rule that `user_id` would break by this edit. Tests name the rule that they
 // expect, since another could otherwise hide its loss. Sue is a supervisor, and Ada an admin.
@@ -396,4 +396,153 @@ test "an accepted sheet has a price for each line, for that line's units" {
   expect fits_three_and_four([3, 4])
   expect not fits_three_and_four([4, 3]) and not fits_three_and_four([3, 5])
   expect not fits_three_and_four([3]) and not fits_three_and_four([3, 4, 4])
+}
+
+// ## Amendments
+
+// It takes Ann's five units on 1 March down to two.
+fn amendment_by(author: Str) -> Amendment {
+  Amendment {
+    lines: [Recount { model_id: "k1", was: 5, units: 2 }],
+    reason: "A slip.",
+    by: author,
+    at: now(),
+  }
+}
+
+fn amend(edit current: State, waiting: Amendment?, decided: List<Decided> = []) {
+  put_sheet(edit current, 1, Sheet {
+    ..accepted(sheet_of(5), top_price(5)),
+    amendments: decided,
+    waiting_amendment: waiting,
+  })
+}
+
+fn amended_by(author: Str) -> State {
+  var sample = sample_state()
+  amend(edit sample, amendment_by(author))
+  sample
+}
+
+fn acceptance_by(by: Str) -> Acceptance {
+  Acceptance { prices: [Price { ..top_price(2), replaced: top_price(5).parts }], by, at: now() }
+}
+
+fn return_by(by: Str, month: Int = 3) -> Outcome {
+  :returned(Return { reason: "No.", by, at: now() }, in_2027(month))
+}
+
+fn decide(edit current: State, outcome: Outcome, author: Str = "ann") {
+  amend(edit current, none, [Decided { amendment: amendment_by(author), outcome }])
+}
+
+test "only an accepted day is amended" {
+  amended = Sheet { ..sheet_of(3), waiting_amendment: amendment_by("ann") }
+  expect broken_by("ann", current => put_sheet(edit current, each(2, 3), amended))
+    == "only an accepted day is amended"
+}
+
+const amenders_rule = "an amendment is its author's, who is its worker or a supervisor"
+
+test "a worker or a supervisor writes an amendment, in their own name" {
+  for author in ["ann", "sue"] {
+    expect broken_by(author, current => amend(edit current, amendment_by(author))) is none
+  }
+
+  expect broken_by("bo", current => amend(edit current, amendment_by("bo"))) == amenders_rule
+  untrue = each(amendment_by("ann"), Amendment { ..amendment_by("sue"), at: now() - 1s })
+  expect broken_by("sue", current => amend(edit current, untrue)) == amenders_rule
+}
+
+test "only its author changes or withdraws an amendment" {
+  (author, user_id) = (each("ann", "sue"), each("ann", "sue", "ada"))
+  changed: Amendment? = each(none, some(Amendment { ..amendment_by(user_id), reason: "Mine." }))
+  expected: Text? = if user_id == author { none } else { amenders_rule }
+  expect broken_in(amended_by(author), user_id, current => amend(edit current, changed)) == expected
+}
+
+test "only the amendment that's waiting is decided" {
+  for before in [sample_state(), amended_by("sue")] {
+    expect broken_in(before, "sue", current => decide(edit current, return_by("sue")))
+      == amenders_rule
+  }
+}
+
+test "every amendment takes two people" {
+  (rule, before) = ("every amendment takes two people", amended_by("sue"))
+  (user_id, signed) = (each("ann", "bo", "sue", "ada"), each("ann", "bo", "sue", "ada"))
+  outcome = each(Outcome.accepted(acceptance_by(signed)), return_by(signed))
+  expected: Text? = if user_id == "ada" and signed == "ada" { none } else { rule }
+  expect broken_in(before, user_id, current => decide(edit current, outcome, author: "sue"))
+    == expected
+
+  // Nor does it help Ann to be promoted.
+  var after = copy before, tx = saved_state.fake_tx("ann", now(), Role.supervisor.rank())
+  decide(edit after, outcome, author: "sue")
+  saved_state.run_rules(before, after, edit tx)
+  expect tx.broken_rule.map(it => Text(it.text())) == rule
+}
+
+test "a decided amendment never changes" {
+  var before = sample_state()
+  decide(edit before, each(Outcome.accepted(acceptance_by("sue")), return_by("sue")))
+  rule = "a decided amendment never changes"
+  expect broken_in(before, "ada", current => amend(edit current, none)) == rule
+  expect broken_in(before, "ada", current => decide(edit current, return_by("ada"))) == rule
+}
+
+test "an amendment goes to its own month, or else the first open one" {
+  var before = amended_by("ann")
+  close(edit before, 3)
+  month = each(3, 4, 5)
+  acceptance = Acceptance { ..acceptance_by("sue"), paid_late_in: in_2027(month) }
+  outcome = each(Outcome.accepted(acceptance), return_by("sue", month))
+  expected: Text? = if month == 4 {
+    none
+  } else {
+    "an amendment goes to its own month, or else the first open one"
+  }
+
+  expect broken_in(before, "sue", current => decide(edit current, outcome)) == expected
+}
+
+test "a month that pays only an amendment is closed in order too" {
+  var before = sample_state()
+  decide(edit before, :accepted(Acceptance { ..acceptance_by("sue"), paid_late_in: in_2027(1) }))
+  expect broken_in(before, "sue", current => close(edit current, 2))
+    == "months that pay anything are closed in order"
+}
+
+test "an amendment changes the counts that stand, on models that exist" {
+  var before = sample_state()
+  set_ladder(edit before, "k2", usual_ladder())
+  counts: List<List<(Text, Int, Int)>> = [
+    [("k1", 5, 5)],
+    [("k1", 4, 2)],
+    [("k2", 0, 1)],
+    [("k1", 5, 5), ("k9", 0, 1)],
+  ]
+  for wrong in counts {
+    lines = wrong.map(((model_id, was, units)) => Recount { model_id, was, units })
+    expect broken_in(before, "ann", current => amend(edit current, Amendment {
+      ..amendment_by("ann"),
+      lines,
+    })) == "an amendment changes the counts that stand, on models that exist"
+  }
+}
+
+test "amendments are accepted in turn, at what their ladders pay" {
+  rule = "amendments are accepted in turn, at what their ladders pay"
+  var before = amended_by("ann")
+  mispriced = Acceptance { ..acceptance_by("sue"), prices: [top_price(2)] }
+  expect broken_in(before, "sue", current => decide(edit current, :accepted(mispriced))) == rule
+  expect broken_in(
+    before,
+    "sue",
+    current => put_sheet(edit current, 2, accepted(sheet_of(3), top_price(3))),
+  ) == "sheets are accepted oldest first, at what their ladders pay"
+
+  before.sheets.put(("ann", in_2027(2).last_day()), Private("ann", sheet_of(1)))
+  expect broken_in(before, "sue", current => decide(edit current, :accepted(acceptance_by("sue"))))
+    == rule
 }
