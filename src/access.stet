@@ -84,6 +84,21 @@ pub fn check_may_hand_in(db: State, user: User, date: Date) {
   }
 }
 
+// Whoever may see an accepted day may amend it.
+pub fn accepted_sheet(db: State, user: User, worker_id: Str, date: Date) -> Sheet {
+  check_may_see(user, worker_id)
+  if db.sheets.get((worker_id, date)) is some(stored) {
+    saved = open(user, stored)
+    if saved.status is :accepted(_) { return saved }
+  }
+
+  fail calls.not_found("Only a day that has been accepted can be amended.")
+}
+
+// Whether they wrote the amendment that's waiting. Only they may change it, and they can't decide
+// it.
+pub fn is_amending(user_id: Str, saved: Sheet) -> Bool { saved.waiting_amendment?.by == user_id }
+
 // An assembler who has been promoted may still have sheets waiting.
 pub fn may_decide(supervisor_id: Str, worker_id: Str) -> Bool { worker_id != supervisor_id }
 
@@ -94,7 +109,12 @@ pub fn sheet_to_decide(db: State, staff: Staff, tx: Tx, worker_id: Str, date: Da
 
   stored =
     db.sheets.get((worker_id, date)) else fail calls.not_found("That sheet has been withdrawn.")
-  open(User.of_staff(staff), stored)
+  saved = open(User.of_staff(staff), stored)
+  if is_amending(tx.user_id, saved) {
+    fail calls.forbidden("Another supervisor has to decide on an amendment that you wrote.")
+  }
+
+  saved
 }
 
 // Whether a supervisor may disable this account, or an admin change its role. server/members

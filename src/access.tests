@@ -2,6 +2,7 @@ import server/access_test { Customer }
 import server/scenarios { anonymous }
 import server/two_worlds
 import ./account { joined, signed_in }
+import ./amendments { amend, amending, withdrawing_amendment }
 import ./closing { closing }
 import ./main { play }
 import ./models { add_model }
@@ -47,12 +48,19 @@ test "an assembler can't tell whether another has handed in work, or been paid" 
     _ = worlds.secretly(owner: bo, outsiders: [copy ann, anonymous()], () => {
       build(bo, february(24), k1, 12)
       admin.send(accepting(admin, "bo", february(24)))
+      amend(bo, bo_id, february(24), k1, 2)
       bo.post_call(handing_in(bo, february(25), [(k1, 7)]))
     })
 
     estimating = Server.sheets.estimate(february(26), [Count { model_id: k1, units: 7 }])
     expect ann.send(estimating)?.pay == 204  // 6 × 30 + 24, from her own four units alone
     expect ann.send(Server.places.list(bo_id)) fails e and e.kind is :forbidden
+    for outsider in [copy ann, anonymous()] {
+      expect outsider.send(Server.amendments.day(bo_id, february(24))) fails e
+        and e.kind is :forbidden | :signed_out
+      expect outsider.send(Server.amendments.estimate(bo_id, february(24), [])) fails e
+        and e.kind is :forbidden | :signed_out
+    }
   })
 }
 
@@ -68,7 +76,8 @@ test "each export that shows an assembler the saved data has a proof of privacy"
     // These are the library's work, and aren't given the sheets.
     left_out = ["account/change_password", "account/sign_in", "live", "session", "sign_out"]
     expect exports.filter(it => not left_out.has(it)).sorted() == [
-      "account/me", "earnings/statement", "places/list", "sheets/day", "sheets/estimate",
+      "account/me", "amendments/day", "amendments/estimate", "amendments/withdraw",
+      "amendments/write", "earnings/statement", "places/list", "sheets/day", "sheets/estimate",
       "sheets/hand_in", "sheets/withdraw",
     ]
   })
@@ -107,6 +116,19 @@ fn set_up_users(name: Str) -> Customer {
   _ = user.send(Server.sheets.estimate(february(28), [Count { model_id, units: 5 }]))
   _ = user.send(Server.places.list(user_id))
   _ = user.send(Server.earnings.statement(user_id, february(1).year_month()))
+  for day in 22..=23 {
+    build(user, february(day), model_id, 4)
+    admin.send(accepting(admin, name, february(day)))
+  }
+
+  for day in 22..=23 {
+    _ = user.send(amending(user, user_id, february(day), [(model_id, 3)], reason: "by {name}"))
+  }
+
+  user.send(withdrawing_amendment(user, user_id, february(22)))
+  _ = user.send(Server.amendments.estimate(user_id, february(22), [Count { model_id, units: 5 }]))
+  build(user, february(21), model_id, 4)
+  admin.send(accepting(admin, name, february(21)))
   Customer {
     people: [user],
     staff: [copy admin, copy clerk],  // They may see every user's data.

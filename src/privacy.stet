@@ -5,6 +5,7 @@ import calls { Edit, Seen }
 import time { Date, YearMonth }
 import server/backend { Now, Tx, User }
 import ./account
+import ./amendments { Rewrite }
 import ./earnings
 import ./places
 import ./roles { Role }
@@ -93,6 +94,41 @@ pub fn estimate_is_private(
   proof_only(identical(first, second))
 }
 
+pub fn accepted_day_is_private(
+  a: State,
+  b: State,
+  user: User,
+  now: Now,
+  worker_id: Text,
+  date: Date,
+) -> ProofOnly<Bool> fails nothing {
+  proved require look_alike(a, b, user)
+  claim result
+
+  proof own_rows_agree(a, b, user)
+  first = outcome(() => amendments.day(user, a, now, worker_id, date))
+  second = outcome(() => amendments.day(user, b, now, worker_id, date))
+  proof_only(identical(first, second))
+}
+
+pub fn amendment_estimate_is_private(
+  a: State,
+  b: State,
+  user: User,
+  now: Now,
+  worker_id: Text,
+  date: Date,
+  counts: List<Count>,
+) -> ProofOnly<Bool> fails nothing {
+  proved require look_alike(a, b, user)
+  claim result
+
+  proof own_rows_agree(a, b, user)
+  first = outcome(() => amendments.estimate(user, a, now, worker_id, date, counts))
+  second = outcome(() => amendments.estimate(user, b, now, worker_id, date, counts))
+  proof_only(identical(first, second))
+}
+
 // After a write, the two States also have to go on looking alike.
 pub fn handing_in_is_private(
   edit a: State,
@@ -123,6 +159,40 @@ pub fn withdrawing_is_private(
 
   first = outcome(() => sheets.withdraw(user, edit a, edit tx, date, seen))
   second = outcome(() => sheets.withdraw(user, edit b, edit tx, date, seen))
+  proof_only(identical(first, second) and look_alike(a, b, user))
+}
+
+pub fn amending_is_private(
+  edit a: State,
+  edit b: State,
+  user: User,
+  edit tx: Tx,
+  worker_id: Text,
+  date: Date,
+  change: Edit<Rewrite>,
+) -> ProofOnly<Bool> fails nothing {
+  proved require look_alike(a, b, user)
+  claim result
+
+  first = outcome(() => amendments.write(user, edit a, edit tx, worker_id, date, change))
+  second = outcome(() => amendments.write(user, edit b, edit tx, worker_id, date, change))
+  proof_only(identical(first, second) and look_alike(a, b, user))
+}
+
+pub fn withdrawing_an_amendment_is_private(
+  edit a: State,
+  edit b: State,
+  user: User,
+  edit tx: Tx,
+  worker_id: Text,
+  date: Date,
+  seen: Seen<Rewrite>,
+) -> ProofOnly<Bool> fails nothing {
+  proved require look_alike(a, b, user)
+  claim result
+
+  first = outcome(() => amendments.withdraw(user, edit a, edit tx, worker_id, date, seen))
+  second = outcome(() => amendments.withdraw(user, edit b, edit tx, worker_id, date, seen))
   proof_only(identical(first, second) and look_alike(a, b, user))
 }
 

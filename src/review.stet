@@ -24,7 +24,7 @@ export query queue(staff: Staff, db: State) -> Queue {
     piles.push(Pile {
       worker_id,
       worker: account.name_of(db, worker_id),
-      sheets: book.waiting_dates().filter_map(date => book.priced(db.directory(), date)),
+      sheets: book.waiting_dates().filter_map(date => book.waiting(db.directory(), date)),
       may_decide: access.may_decide(user.id, worker_id),
     })
   }

@@ -3,6 +3,7 @@ import server/backend
 import server/http
 import ./account
 import ./account_mail
+import ./amendments
 import ./earnings
 import ./models
 import ./orders
@@ -24,6 +25,7 @@ pub fn config() -> http.Config {
 // A file's add_routes serves its queries and mutations.
 pub fn add(edit router: backend.Router) {
   account.add_routes(edit router)
+  amendments.add_routes(edit router)
   earnings.add_routes(edit router)
   models.add_routes(edit router)
   orders.add_routes(edit router)

@@ -43,7 +43,7 @@ fn day_in(directory: Directory, sheets: Map<Date, Sheet>, date: Date, current_da
     today: current_date,
     sheet: Book(directory, sheets).priced(directory, date),
     entry: entry_for(directory, saved),
-    model_names: Map.of(directory.models.all().to_list(), ((id, model)) => (id, Text(model.name))),
+    model_names: directory.model_names(),
     closed_because: why_closed(saved, date, current_date),
     week: week.map(recent => RecentDay { date: recent, stage: sheets.get(recent).map(stage_of) }),
     to_put_right: sheets.filter((other, it) => other != date and it.status is :returned).keys(),
@@ -104,13 +104,17 @@ fn why_closed(saved: Sheet?, date: Date, current_date: Date) -> Str? {
     return if existing.status is :accepted(_) { already_accepted } else { none }
   }
 
+  why_out_of_reach(date, current_date)
+}
+
+pub fn why_out_of_reach(date: Date, current_date: Date) -> Str? {
   if date > current_date { return "That day hasn't come yet." }
   if time.days_between(date, current_date) > max_days_late { return "That day is over a year ago." }
   none
 }
 
 // The names of the models that may be on this sheet, by id. A retired one stays if it's there.
-fn on_offer(directory: Directory, saved: Sheet?) -> Map<Text, Text> {
+pub fn on_offer(directory: Directory, saved: Sheet?) -> Map<Text, Text> {
   var names = Map<Text, Text>()
   for (id, model) in directory.models.all_by(it => it.name).to_list() {
     if not model.is_retired or units_of(saved, id) is not none { names[id] = model.name }
@@ -119,19 +123,32 @@ fn on_offer(directory: Directory, saved: Sheet?) -> Map<Text, Text> {
   names
 }
 
-fn units_of(saved: Sheet?, model_id: Str) -> Units? {
-  (try saved).lines.first_where(line => line.model_id == model_id)?.units
+// What a form begins with. On an accepted day, that's the waiting amendment's, or else what stands.
+fn units_of(saved: Sheet?, model_id: Str) -> Built? {
+  sheet = try saved
+  if sheet.status is not :accepted(_) {
+    return (try sheet.lines.first_where(line => line.model_id == model_id)).units
+  }
+
+  if sheet.waiting_lines().first_where(it => it.model_id == model_id) is some(line) {
+    return line.units
+  }
+
+  if sheet.standing(model_id) > 0 { sheet.standing(model_id) } else { none }
+}
+
+pub fn counts_for(directory: Directory, saved: Sheet?) -> List<Count> {
+  on_offer(directory, saved)
+    .keys()
+    .map(model_id => Count { model_id, units: units_of(saved, model_id) })
 }
 
 fn entry_for(directory: Directory, saved: Sheet?) -> Entry {
-  counts = on_offer(directory, saved)
-    .keys()
-    .map(model_id => Count { model_id, units: units_of(saved, model_id) })
-  Entry { counts, note: saved?.note else "" }
+  Entry { counts: counts_for(directory, saved), note: saved?.note else "" }
 }
 
 // Returns none if nothing was built.
-fn lines_of(counts: [Count], offered: Map<Text, Text>) -> Lines? {
+pub fn lines_of(counts: [Count], offered: Map<Text, Text>) -> Lines? {
   lines = counts.filter_map(count => Units.of(count.units else 0)
     .map(units => Line { model_id: count.model_id, units }))
   if lines.is_empty() { return none }

@@ -133,6 +133,10 @@ pub fn State.directory(self) -> Directory { Directory { names: @names, models: @
 
 pub fn Directory.name_of(self, user_id: Str) -> Text { @names.get(user_id) else "" }
 
+pub fn Directory.model_names(self) -> Map<Text, Text> {
+  Map.of(@models.all().to_list(), ((id, model)) => (id, Text(model.name)))
+}
+
 // For an id that's on a sheet.
 pub fn Directory.model(self, id: Str) -> Model {
   @models.get(id) else panic("a model is never deleted")
