@@ -1,12 +1,18 @@
-import server/scenarios { TestClient, move_clock }
-import ../share/ladder { Built, Yuan }
+import tasks
+import server/scenarios { TestClient, kill, move_clock, start }
+import ../share/ladder { Built, Yuan, ladder_of }
 import ./account { joined, signed_in }
+import ./closing { closing }
 import ./earnings { Totals }
 import ./main { play }
-import ./payroll { add_round_model }
+import ./models { add_model, change_model }
+import ./payroll { Payroll, add_round_model }
 import ./people { invited }
-import ./review { accept_all, returning }
-import ./sheets { build, february }
+import ./review { accept_all, accepting, returning }
+import ./sheets { build, february, january, sheet_on }
+import ./state { march }
+import ./orders
+import ./places
 
 with scenarios
 
@@ -153,5 +159,231 @@ test "a stale form neither replaces nor withdraws a later amendment" {
     amend(ann, ann_id, february(10), k1, 6)
     expect ann.send(change) fails e and e.code == "changed_elsewhere"
     expect ann.send(withdrawal) fails e and e.code == "changed_elsewhere"
+  })
+}
+
+// ## Deciding and paying
+
+pub fn floor_with_a_slip() -> Floor { floor_with([(february(10), 120), (february(11), 10)]) }
+
+// For each line of the waiting amendment, the day's own difference and then its corrections.
+fn differences(client: TestClient, worker_id: Str, date: Date) -> List<Yuan> {
+  waiting =
+    client.send(Server.amendments.day(worker_id, date)).waiting else panic("nothing is waiting")
+  var amounts = List<Yuan>()
+  for price in waiting.lines.filter_map(line => line.price) {
+    amounts.push(price.pay() - price.corrections.sum(it => it.amount))
+    amounts.append(price.corrections.map(it => it.amount))
+  }
+
+  amounts
+}
+
+fn payroll_on(date: Date) -> Payroll {
+  signed_in("sue").send(Server.payroll.for_month(date.year_month()))
+}
+
+test "a slip is amended, and amended again" {
+  play(() => {
+    floor = floor_with_a_slip()
+    Floor { ann, ann_id, sue, tom, k1 } = floor
+    amend(ann, ann_id, february(10), k1, 12)
+    expect differences(ann, ann_id, february(10)) == [-2_250, 50]
+    expect floor.totals(2).pay == 2_800 and floor.totals(2).waiting == -2_200
+    expect ann.send(Server.places.list(none))[0].practice == 22
+    accept_all(sue)
+    expect floor.totals(2) == Totals { days: 2, units: 22, pay: 600, extra: 160, waiting: 0 }
+    expect payroll_on(february(1)).totals == floor.totals(2)
+      and payroll_on(february(1)).balance.to_pay == 600
+    expect sheet_on(ann, february(10)).pay == 2_600 and sheet_on(ann, february(11)).pay == 200
+    expect sue.send(Server.orders.quotes(k1, 10, none))[0].cost == 240
+
+    _ = ann.send(amending(ann, ann_id, february(10), [(k1, 21)], reason: "Back to front."))
+    expect differences(ann, ann_id, february(10)) == [225, -5]
+    accept_all(tom)
+    expect floor.totals(2) == Totals { days: 2, units: 31, pay: 820, extra: 200, waiting: 0 }
+    shown = floor.day(february(10))
+    expect shown.sheet.units == 120 and shown.standing == [Line { model_id: k1, units: 21 }]
+    expect shown.decided.map(it => "{it.amended?.by else ""}, {it.decision?.by else ""}: {it.note}")
+      == ["ann, sue: A slip.", "ann, tom: Back to front."]
+    kill()
+    start([])
+    expect floor.day(february(10)) == shown
+  })
+}
+
+test "an amendment to a closed month keeps its rates, and is paid in the first open one" {
+  play(() => {
+    floor = floor_with_a_slip()
+    Floor { ann, ann_id, sue, k1, .. } = floor
+    sue.send(closing(sue, february(1).year_month()))
+    as_closed = payroll_on(february(1))
+    change_model(sue, k1, model => model.ladder = ladder_of([(10, 40), (20, 35)], 30))
+    amend(ann, ann_id, february(10), k1, 12)
+    expect floor.totals(3).waiting == -2_200 and sue.send(Server.review.waiting_with_model(k1)) == 0
+    accept_all(sue)
+    expect payroll_on(february(1)) == as_closed and as_closed.balance.to_pay == 2_800
+    expect as_closed.totals.days == 2 and as_closed.totals.units == 130
+    expect floor.totals(3) == Totals { days: 0, units: -108, pay: -2_200, extra: -40, waiting: 0 }
+    expect payroll_on(march(1)).balance.to_pay == 0
+
+    move_clock(24h * 30)
+    expect signed_in("ann").send(Server.earnings.statement(none, none)).balance.brought_forward
+      == -2_200
+  })
+}
+
+test "a month with nothing but an amendment is closed in its turn, on the figures that were seen" {
+  play(() => {
+    Floor { ann, ann_id, k1, .. } = floor_with_a_slip()
+    amend(ann, ann_id, february(10), k1, each(0, 12))
+    move_clock(24h * 60)
+    sue = signed_in("sue")
+    sue.send(closing(sue, february(1).year_month()))
+    stale = closing(sue, march(1).year_month())
+    accept_all(sue)
+    expect sue.send(stale) fails e and e.code == "changed_elsewhere"
+    expect sue.send(closing(sue, time.YearMonth { year: 2027, month: 4 })) fails e
+      and e.message.starts_with("Close 2027-03 first")
+  })
+}
+
+test "emptying a leaver's day uncovers a break, and filling it again adds the day back" {
+  play(() => {
+    (Floor { sue, tom, k1, .. }, (bo, bo_id)) = (floor_with([]), invited("bo"))
+    for (date, units) in [(january(4), 40), (january(20), 1), (february(10), 30)] {
+      build(bo, date, k1, units)
+    }
+
+    accept_all(sue)
+    sue.send(Server.people.set_disabled(bo_id, true))
+    amend(sue, bo_id, january(20), k1, 0)
+    expect differences(sue, bo_id, january(20)) == [-20, 100]
+    for decision in [accepting(sue, "bo", january(20)), returning(sue, "bo", january(20))] {
+      expect sue.send(decision) fails e and e.message.starts_with("Another supervisor")
+    }
+
+    accept_all(tom)
+    expect payroll_on(january(1)).totals
+      == Totals { days: 1, units: 40, pay: 1_100, extra: 300, waiting: 0 }
+    expect payroll_on(february(1)).totals.pay == 600
+
+    amend(tom, bo_id, january(20), k1, 1)
+    accept_all(sue)
+    expect payroll_on(january(1)).totals
+      == Totals { days: 2, units: 41, pay: 1_020, extra: 200, waiting: 0 }
+  })
+}
+
+test "a retired model is recounted but not added, and a new one is priced as a late sheet" {
+  play(() => {
+    floor = floor_with([(february(10), 8)])
+    Floor { ann, ann_id, sue, k1, .. } = floor
+    k2 = add_model(sue, "K2", ladder_of([(5, 50)], 40))
+    build(ann, february(12), k2, 5)
+    accept_all(sue)
+    change_model(sue, k1, model => model.is_retired = true)
+    change_model(sue, k2, model => model.ladder = ladder_of([(5, 60)], 45))
+    expect ann.send(amending(ann, ann_id, february(12), [(k1, 1), (k2, 5)])) fails e
+      and e.message == "One of those models is no longer on offer."
+    amend(ann, ann_id, february(10), k1, 9)
+    _ = ann.send(amending(ann, ann_id, february(10), [(k1, 0), (k2, 8)]))
+    expect differences(ann, ann_id, february(10)) == [-240, 370, -50]
+    accept_all(sue)
+    expect floor.totals(2) == Totals { days: 2, units: 13, pay: 570, extra: 50, waiting: 0 }
+    expect amend(ann, ann_id, february(10), k1, 8) fails e and e.kind is :invalid
+  })
+}
+
+test "an amendment waits in date order, is decided as it was seen, and counts for nothing once returned" {
+  play(() => {
+    floor = floor_with([(february(10), 14)])
+    Floor { ann, ann_id, sue, k1, .. } = floor
+    build(ann, february(12), k1, 6)
+    amend(ann, ann_id, february(10), k1, 30)
+    expect differences(ann, ann_id, february(10)) == [400]
+      and sheet_on(ann, february(12)).pay == 120
+    expect sue.send(accepting(sue, "ann", february(12))) fails e
+      and e.message.starts_with("An earlier sheet")
+    expect amend(sue, ann_id, february(10), k1, 5) fails e and e.message == someone_elses
+
+    stale = [accepting(sue, "ann", february(10)), returning(sue, "ann", february(10))]
+    amend(ann, ann_id, february(10), k1, 28)
+    expect differences(ann, ann_id, february(10)) == [350]
+    for decision in stale {
+      expect sue.send(decision) fails e and e.code == "changed_elsewhere"
+    }
+
+    sue.send(returning(sue, "ann", february(10)))
+    for decision in stale {
+      expect sue.send(decision) fails e and e.message == no_longer_waiting
+    }
+
+    expect sheet_on(ann, february(12)).pay == 150
+    sue.send(accepting(sue, "ann", february(12)))
+    expect floor.totals(2) == Totals { days: 2, units: 20, pay: 550, extra: 150, waiting: 0 }
+
+    // Writing another and withdrawing it doesn't rub out the return.
+    amend(ann, ann_id, february(10), k1, 28)
+    ann.send(withdrawing_amendment(ann, ann_id, february(10)))
+    expect floor.day(february(10)).decided.map(it => it.returned_for else "") == ["Count again."]
+  })
+}
+
+test "a worker who is promoted still can't decide on an amendment to their day" {
+  play(() => {
+    Floor { ann, ann_id, sue, k1, .. } = floor_with([(february(10), 14)])
+    amend(sue, ann_id, february(10), k1, 4)
+    signed_in("admin").send(Server.people.set_role(ann_id, :supervisor))
+    for decision in [accepting(ann, "ann", february(10)), returning(ann, "ann", february(10))] {
+      expect ann.send(decision) fails e and e.message.starts_with("Another supervisor")
+    }
+  })
+}
+
+test "a month isn't closed on the figures from before an amendment" {
+  play(() => {
+    Floor { ann, ann_id, sue, tom, k1 } = floor_with_a_slip()
+    amend(ann, ann_id, february(10), k1, 12)
+    seen = payroll_on(february(1))
+    expect seen.balance.to_pay == 2_800 and seen.sheets_waiting == 1
+    accept_all(tom)
+    expect sue.send(Server.payroll.close(Seen.of(seen.accepted))) fails e
+      and e.code == "changed_elsewhere"
+    sue.send(closing(sue, seen.month))
+    expect payroll_on(february(1)).closed is not none
+      and payroll_on(february(1)).balance.to_pay == 600
+  })
+}
+
+test "of two supervisors and an author who act on one amendment at once, just one succeeds" {
+  play(() => {
+    floor = floor_with([(february(10), 14)])
+    Floor { ann, ann_id, sue, tom, k1 } = floor
+    amend(ann, ann_id, february(10), k1, 4)
+    racers = [
+      (sue, accepting(sue, "ann", february(10))),
+      (tom, accepting(tom, "ann", february(10))),
+      (ann, withdrawing_amendment(ann, ann_id, february(10))),
+    ]
+
+    worked = simulate(
+      only: [],
+      () => tasks.map_index(racers.size, i => racers[i].0.post_call(racers[i].1).status() == 200),
+    )
+    expect worked.count(it => it) == 1 and floor.totals(2).pay == if worked[2] { 400 } else { 120 }
+  })
+}
+
+test "an amendment is paid once, even if the server crashes or its disk fails" {
+  play(() => {
+    floor = floor_with([(february(10), 14)])
+    Floor { ann, ann_id, sue, k1, .. } = floor
+    amend(ann, ann_id, february(10), k1, 4)
+    (same_call, call) =
+      (sue.with_header("idempotency-key", "one"), accepting(sue, "ann", february(10)))
+    _ = simulate(() => same_call.post_call(call))
+    same_call.send(call)
+    expect floor.totals(2).pay == 120
   })
 }

@@ -49,17 +49,26 @@ pub spec fn PricedSheet.shows(self, sheet: Sheet, prices: [Price]) -> Bool {
     and @pay.units == prices.sum(price => price.fen())
 }
 
-// Whether this has what an amendment's author wrote, at these prices.
-pub spec fn PricedSheet.shows_amendment(self, amendment: Amendment, prices: [Price]) -> Bool {
+// Whether this has what an amendment's author wrote.
+pub spec fn PricedSheet.has_recounts_of(self, amendment: Amendment) -> Bool {
   @note == amendment.reason
     and @lines.size == amendment.lines.size
-    and @pay.units == prices.sum(price => price.fen())
     and every i, line in amendment.lines {
       @lines[i].model_id == line.model_id
         and @lines[i].was == line.was
         and @lines[i].units == line.units
-        and @lines[i].price == prices.get(i)
     }
+}
+
+pub spec fn PricedSheet.shows_amendment(self, amendment: Amendment, prices: [Price]) -> Bool {
+  @has_recounts_of(amendment)
+    and (every i, line in @lines { line.price == prices.get(i) })
+    and @pay.units == prices.sum(price => price.fen())
+}
+
+pub spec fn PricedSheet.shows_waiting(self, saved: Sheet, prices: [Price]) -> Bool {
+  if saved.status is :waiting { return @amended is none and @shows(saved, prices) }
+  @amended is not none and saved.waiting_amendment is some(it) and @shows_amendment(it, prices)
 }
 
 pub type Book {
@@ -200,6 +209,10 @@ pub fn Book.priced(self, directory: Directory, date: Date) -> PricedSheet? {
 
 // The sheet or the amendment that's waiting on that day.
 pub fn Book.waiting(self, directory: Directory, date: Date) -> PricedSheet? {
+  claim if result is some(shown) {
+    @sheets.get(date) is some(it) and shown.shows_waiting(it, @estimate(date))
+  }
+
   saved = try @sheets.get(date)
   if saved.status is :waiting { return @priced(directory, date) }
   priced_amendment(directory, date, try saved.waiting_amendment, @estimate(date))

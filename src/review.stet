@@ -1,15 +1,23 @@
-// The supervisor's queue, and accepting or returning a sheet.
+// The supervisor's queue, and accepting or returning a sheet or an amendment.
 import calls { Seen }
 import time { Date }
 import server/backend { Staff, Tx, User }
 import ./access
 import ./account
-import ./book { Book, PricedSheet, moved_to }
-import ./sheet { Acceptance, Reason, Return, Sheet, Status }
+import ./amendments { no_longer_waiting }
+import ./book { Book, PricedSheet, moved_to, waits_in }
+import ./ledger { is_waiting }
+import ./sheet { Acceptance, Decided, Outcome, Reason, Return, Sheet }
 import ./state { State, filed, sheet_in }
 
-// One worker's waiting sheets, oldest first.
-pub data Pile { key worker_id: Text, worker: Text, sheets: List<PricedSheet>, may_decide: Bool }
+// One worker's waiting sheets and amendments, oldest first.
+pub data Pile {
+  key worker_id: Text,
+  worker: Text,
+  sheets: List<PricedSheet>,
+  may_decide: Bool,
+  amended_by_me: List<Date>,  // Another supervisor has to decide on these.
+}
 
 pub data Returned { worker_id: Text, worker: Text, date: Date, reason: Text, is_mine: Bool }
 
@@ -21,11 +29,13 @@ export query queue(staff: Staff, db: State) -> Queue {
   var piles = List<Pile>()
   for worker_id in workers_waiting(db) {
     book = access.book_of(db, user, worker_id)
+    dates = book.waiting_dates()
     piles.push(Pile {
       worker_id,
       worker: account.name_of(db, worker_id),
-      sheets: book.waiting_dates().filter_map(date => book.waiting(db.directory(), date)),
+      sheets: dates.filter_map(date => book.waiting(db.directory(), date)),
       may_decide: access.may_decide(user.id, worker_id),
+      amended_by_me: dates.filter(date => access.is_amending(user.id, book.sheets[date])),
     })
   }
 
@@ -53,18 +63,17 @@ export query waiting_count(_: Staff, db: State) -> Int {
   db.sheets.all_by(it => it.waiting).count()
 }
 
-// How many waiting sheets a change to this model's rates would reach. That leaves out any that
-// comes before accepted work on the model (see `History.ladder_for`).
+// How many waiting sheets and amendments a change to this model's rates would reach. That leaves
+// out any that comes before accepted work on the model, or whose day already has a ladder for it.
 export query waiting_with_model(staff: Staff, db: State, model_id: Text) -> Int {
   var reached = 0
   for worker_id in workers_waiting(db) {
     var since_accepted = 0
     for _, sheet in access.sheets_of(db, User.of_staff(staff), worker_id) {
-      if not sheet.lines.any(line => line.model_id == model_id) { continue }
-      match sheet.status {
-        :accepted(_) => since_accepted = 0
-        :waiting => since_accepted += 1
-        :returned => {}
+      if sheet.counted(model_id) is some(counted) {
+        if counted.units > 0 { since_accepted = 0 }
+      } else if sheet.waiting_lines().any(line => line.model_id == model_id) {
+        since_accepted += 1
       }
     }
 
@@ -85,8 +94,12 @@ export mutation accept(
 ) {
   claim if succeeds {
     db.sheet_on(worker_id, seen.value.date) is some(sheet)
-      and sheet.status is :accepted(acceptance)
-      and seen.value.shows(sheet, acceptance.prices)
+      and if seen.value.amended is none {
+        sheet.status is :accepted(acceptance) and seen.value.shows(sheet, acceptance.prices)
+      } else {
+        sheet.amendments.last() is some(Decided { amendment, outcome: :accepted(acceptance) })
+          and seen.value.shows_amendment(amendment, acceptance.prices)
+      }
   }
 
   (book, saved) = open_to_decide(db, staff, tx, worker_id, seen)
@@ -96,18 +109,29 @@ export mutation accept(
   }
 
   prove every earlier: Date {
-    earlier >= date or db.sheet_on(worker_id, earlier)?.status != some(:waiting)
+    if earlier < date and db.sheet_on(worker_id, earlier) is some(other) { not is_waiting(other) }
   }
 
-  prove db.ledger_of(worker_id).are_prices_of(book.prices(date), date, saved)
-  status = Status.accepted(Acceptance {
-    prices: book.prices(date),
+  prove db.ledger_of(worker_id).are_prices_of(book.estimate(date), date, saved)
+  acceptance = Acceptance {
+    prices: book.estimate(date),
     by: tx.user_id,
     at: tx.now,
     paid_late_in: moved_to(date, db.first_open_month()),
-  })
+  }
 
-  db.sheets.put((worker_id, date), filed(worker_id, Sheet { ..saved, status }))
+  accepted = if saved.status is :waiting {
+    Sheet {
+      lines: saved.lines,
+      note: saved.note,
+      status: :accepted(acceptance),
+      last_return: saved.last_return,
+    }
+  } else {
+    with_outcome(saved, :accepted(acceptance))
+  }
+
+  db.sheets.put((worker_id, date), filed(worker_id, accepted))
 }
 
 export mutation send_back(
@@ -120,19 +144,35 @@ export mutation send_back(
 ) {
   claim if succeeds {
     db.sheet_on(worker_id, seen.value.date) is some(sheet)
-      and sheet.status is :returned
-      and sheet.last_return?.reason == reason
-      and seen.value.has_entries_of(sheet)
+      and if seen.value.amended is none {
+        sheet.status is :returned
+          and sheet.last_return?.reason == reason
+          and seen.value.has_entries_of(sheet)
+      } else {
+        sheet.amendments.last() is some(Decided { amendment, outcome: :returned(why, _) })
+          and why.reason == reason
+          and seen.value.has_recounts_of(amendment)
+      }
   }
 
   (_, saved) = open_to_decide(db, staff, tx, worker_id, seen)
-  returned = Sheet {
-    ..saved,
-    status: :returned,
-    last_return: Return { reason, by: tx.user_id, at: tx.now },
+  last_return = Return { reason, by: tx.user_id, at: tx.now }
+  returned = if saved.status is :waiting {
+    Sheet { lines: saved.lines, note: saved.note, status: :returned, last_return }
+  } else {
+    with_outcome(saved, :returned(last_return, waits_in(seen.value.date, db.first_open_month())))
   }
 
   db.sheets.put((worker_id, seen.value.date), filed(worker_id, returned))
+}
+
+fn with_outcome(saved: Sheet, outcome: Outcome) -> Sheet {
+  amendment = saved.waiting_amendment else panic("no amendment is waiting")
+  Sheet {
+    ..saved,
+    amendments: saved.amendments + [Decided { amendment, outcome }],
+    waiting_amendment: none,
+  }
 }
 
 fn open_to_decide(
@@ -142,22 +182,28 @@ fn open_to_decide(
   worker_id: Str,
   seen: Seen<PricedSheet>,
 ) -> (Book, Sheet) {
-  claim if succeeds { worker_id != tx.user_id and result.1.status is :waiting }
+  claim if succeeds { worker_id != tx.user_id and is_waiting(result.1) }
+  claim if succeeds { result.1.waiting_amendment?.by != tx.user_id }
   claim if succeeds {
     db.sheets.row((worker_id, seen.value.date)) is some(row) and identical(result.1, sheet_in(row))
   }
 
   claim if succeeds { result.0.is_book_of(db, worker_id) }
-  claim if succeeds { seen.value.shows(result.1, result.0.prices(seen.value.date)) }
+  claim if succeeds {
+    seen.value.shows_waiting(result.1, result.0.estimate(seen.value.date))
+  }
 
   saved = access.sheet_to_decide(db, staff, tx, worker_id, seen.value.date)
   match saved.status {
+    :accepted(_) if seen.value.amended is not none => if saved.waiting_amendment is none {
+      fail calls.invalid(no_longer_waiting)
+    }
     :accepted(_) => fail calls.invalid("That sheet has already been accepted.")
     :returned => fail calls.invalid("That sheet has already been returned.")
     :waiting => {}
   }
 
   book = access.book_of(db, User.of_staff(staff), worker_id)
-  seen.check_unchanged(book.priced(db.directory(), seen.value.date) else never)
+  seen.check_unchanged(book.waiting(db.directory(), seen.value.date) else never)
   (book, saved)
 }
