@@ -1,4 +1,5 @@
 import tasks
+import test_tabs { css }
 import server/scenarios { TestClient, kill, move_clock, start }
 import ../share/ladder { Built, Yuan, ladder_of }
 import ./account { joined, signed_in }
@@ -385,5 +386,38 @@ test "an amendment is paid once, even if the server crashes or its disk fails" {
     _ = simulate(() => same_call.post_call(call))
     same_call.send(call)
     expect floor.totals(2).pay == 120
+  })
+}
+
+// ## Through the page
+
+test "the queue shows an amendment among the sheets, for another supervisor to decide"
+    with test_tabs {
+  play(() => {
+    floor = floor_with_a_slip()
+    Floor { ann, ann_id, sue, tom, k1 } = floor
+    build(ann, february(12), k1, 1)
+    amend(sue, ann_id, february(10), k1, 12)
+    (hers, his) = (sue.open_tab("/review"), tom.open_tab("/review"))
+    expect hers.is_visible("Another supervisor has to decide on an amendment that you wrote.")
+    expect hers.texts(css(".pile button")) == ["Return"]  // for the later sheet
+    expect his.is_visible("2 sheets are waiting, for −¥2,175.00 in all.")
+    expect his.texts(css(".waiting-count")) == ["2"]
+    expect his.texts(css(".amendment :is(.badge, blockquote, .signed, .sum)")) == [
+      "Amendment",
+      "Waiting",
+      "A slip.",
+      "Written by sue, Mar 3, 2027, 5:00 PM.",
+      "K1 120 → 12 units",
+      "Step 1 10 × ¥30.00 ¥300.00",
+      "Step 2 2 × ¥25.00 ¥50.00",
+      "Less what 120 units earned −¥2,600.00",
+      "Correction to Feb 11 ¥50.00",
+      "Estimated difference −¥2,200.00",
+    ]
+    his.click("Accept the amendment to ann's Feb 10")
+    expect his.is_visible("It changes their pay by −¥2,200.00.")
+    his.click(css("dialog button", text: "Accept"))
+    expect floor.totals(2).pay == 600 and his.is_visible("Accept ann's sheet for Feb 12")
   })
 }

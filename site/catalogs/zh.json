@@ -37,6 +37,9 @@
   "site/src/account_screen.Say.new_password: New password": "新密码",
   "site/src/account_screen.Say.old_password: Current password": "当前密码",
   "site/src/account_screen.Say.title: Your account": "我的账号",
+  "site/src/amendment_details.Say.accepted_by: Accepted by {name}, {time}.": "{name}已于 {time} 通过。",
+  "site/src/amendment_details.Say.returned_by: Returned by {name}, {time}: {reason}": "{name}已于 {time} 退回：{reason}",
+  "site/src/amendment_details.Say.written_by: Written by {name}, {time}.": "{name}于 {time} 填写。",
   "site/src/app.Say.go_home: Go to the first screen": "返回首页",
   "site/src/closing.Say.close_month: Close this month": "本月结账",
   "site/src/closing.Say.closed_by: Closed by {name}, {time}.": "{name}已于 {time} 结账。",
@@ -44,14 +47,17 @@
   "site/src/closing.Say.question: Close {month}?": "要为{month}结账吗？",
   "site/src/closing.Say.waiting: {count, plural, =0 {No sheets are waiting.} one {# sheet is still waiting, and will move to the next month.} other {# sheets are still waiting, and will move to the next month.}}": "{count, plural, =0 {没有待审核的计件单。} other {还有 # 张计件单待审核，将转入下个月。}}",
   "site/src/decision.Say.accept: Accept": "通过",
+  "site/src/decision.Say.accept_amendment: Accept the amendment to {name}'s {day}": "通过{name}{day}的更正单",
   "site/src/decision.Say.accept_sheet: Accept {name}'s sheet for {day}": "通过{name}{day}的计件单",
   "site/src/decision.Say.accepted: Accepted {amount} for {name}.": "已通过{name}的 {amount}。",
   "site/src/decision.Say.cancel: Cancel": "取消",
+  "site/src/decision.Say.changes_pay: It changes their pay by {amount}.": "此人的工资将因此调整 {amount}。",
   "site/src/decision.Say.confirm_return: Return it": "确认退回",
   "site/src/decision.Say.final: It pays {amount}, and can't be changed afterward.": "应付 {amount}，通过后不能更改。",
   "site/src/decision.Say.oldest_first: Decide the earlier day first": "请先审核较早的一天",
   "site/src/decision.Say.reason: What should they put right?": "需要更正什么？",
   "site/src/decision.Say.send_back: Return": "退回",
+  "site/src/decision.Say.send_back_amendment: Return the amendment to {name}'s {day}": "退回{name}{day}的更正单",
   "site/src/decision.Say.send_back_sheet: Return {name}'s sheet for {day}": "退回{name}{day}的计件单",
   "site/src/earnings_screen.Say.brought_forward: Brought forward": "上月结转",
   "site/src/earnings_screen.Say.closed: This month is closed. Any late sheet is paid in a later one.": "本月已结账。补报的计件单在之后的月份支付。",
@@ -171,10 +177,14 @@
   "site/src/quotes.Say.tied: {count, plural, one {# other costs} other {# others cost}} the same.": "另有 {count, number} 人成本相同。",
   "site/src/receipt.Say.accepted: Accepted": "已通过",
   "site/src/receipt.Say.after_break: Back one step after {days} days away": "间隔 {days} 天，退回一档",
+  "site/src/receipt.Say.amendment: Amendment": "更正单",
   "site/src/receipt.Say.correction: Correction to {day}": "{day}的差额",
+  "site/src/receipt.Say.difference: Difference": "差额",
   "site/src/receipt.Say.estimate: Estimated total": "预估合计",
+  "site/src/receipt.Say.estimated_difference: Estimated difference": "预估差额",
   "site/src/receipt.Say.extra: {amount} of it is extra for learning": "其中学习补贴 {amount}",
   "site/src/receipt.Say.late: Later days were accepted first, and this day moves their units along the ladder.": "之后的日期已先通过，这一天使它们在阶梯上的位置发生了变化。",
+  "site/src/receipt.Say.replaced: {count, plural, one {Less what # unit earned} other {Less what # units earned}}": "减去原 {count, number} 台的工资",
   "site/src/receipt.Say.returned: Returned": "已退回",
   "site/src/receipt.Say.standard: Standard": "标准单价",
   "site/src/receipt.Say.step: Step {number}": "第 {number} 档",
@@ -198,6 +208,7 @@
   "site/src/review_screen.Say.second_try: Returned earlier: {reason}": "曾被退回：{reason}",
   "site/src/review_screen.Say.summary: {count, plural, one {# sheet is} other {# sheets are}} waiting, for {amount} in all.": "{count, number} 张计件单待审核，共 {amount}。",
   "site/src/review_screen.Say.title: Sheets to review": "待审核的计件单",
+  "site/src/review_screen.Say.you_wrote: Another supervisor has to decide on an amendment that you wrote.": "你填写的更正单须由另一位主管审核。",
   "site/src/review_screen.Say.your_own: Another supervisor has to decide on your own sheets.": "你自己的计件单须由另一位主管审核。",
   "site/src/sheet_form.Say.confirm_withdrawal: Withdraw this sheet?": "撤回这张计件单？",
   "site/src/sheet_form.Say.hand_in: Hand in": "提交",
@@ -247,8 +258,10 @@
   "text: A sheet can list each model only once.": "一张计件单上每个机型只能出现一次。",
   "text: An earlier sheet of theirs is waiting. Accept or return that one first.": "此人还有更早的计件单待审核，请先通过或退回那一张。",
   "text: Another model has that name.": "已有同名的机型。",
+  "text: Another supervisor has to decide on an amendment that you wrote.": "你填写的更正单须由另一位主管审核。",
   "text: Another supervisor has to decide on your own sheets.": "你自己的计件单须由另一位主管审核。",
   "text: Cancel": "取消",
+  "text: Change at least one count.": "请至少修改一个机型的台数。",
   "text: Choose one of the options.": "请选择一项。",
   "text: Close {month} first, since it pays accepted sheets.": "{month}有已通过的计件单，请先为该月结账。",
   "text: Dismiss": "关闭",
@@ -272,6 +285,7 @@
   "text: Notifications": "通知",
   "text: OK": "确定",
   "text: One of those models is no longer on offer.": "其中有机型已停产。",
+  "text: Only a day that has been accepted can be amended.": "只有已通过的计件单才能更正。",
   "text: Part of it may have been done, so please check.": "可能已完成一部分，请检查。",
   "text: Part of this form may not have loaded. Continue anyway?": "表单可能没有加载完整。仍要继续吗？",
   "text: Please sign in.": "请登录。",
@@ -281,11 +295,13 @@
   "text: Some changes haven't been saved. Sign out anyway?": "有修改尚未保存。仍要退出吗？",
   "text: Some of what you typed was missed while the form was busy. Please check the form before you send it.": "表单忙碌时漏掉了部分输入，请检查后再提交。",
   "text: Someone already has that name. Add a staff number to tell them apart.": "已有同名的人员，请加上工号以便区分。",
+  "text: Someone else's amendment to this day is waiting.": "这一天已有别人填写的更正单待审核。",
   "text: Something wasn't saved, because you were being signed in or out. Please try again.": "因为正在登录或退出，有内容未能保存。请重试。",
   "text: Something went wrong.": "出错了。",
   "text: Supervisors don't hand in sheets.": "主管不提交计件单。",
   "text: That account has been disabled.": "该账号已停用。",
   "text: That account needs a code to sign in, and this page can't take one.": "该账号登录需要验证码，但此页面不支持。",
+  "text: That amendment has already been accepted, returned or withdrawn.": "这张更正单已经通过、退回或撤回了。",
   "text: That changed just as you pressed it, so nothing was done. Please check it and press again.": "点击时内容刚好发生了变化，操作未执行。请检查后再点一次。",
   "text: That could be two numbers. Write {whole} or {decimal}.": "这个数字有两种读法，请写成 {whole} 或 {decimal}。",
   "text: That day hasn't come yet.": "这一天还没到。",

@@ -1,17 +1,20 @@
-// The buttons that accept or return one sheet.
+// The buttons that accept or return one sheet or amendment.
 import calls
 import messages
 import widgets/dialog
 import widgets/toasts
 import ../../src/book { PricedSheet }
 import ../../src/review
-import ./format { short_day, yuan }
+import ./format { short_day, signed_yuan, yuan }
 
 table Say                                | text: Literal? {
   accept                                 | `Accept`
   accept_sheet(name: Text, day: Text)    | `Accept {name}'s sheet for {day}`
   final(amount: Text)                    | `It pays {amount}, and can't be changed afterward.`
   accepted(name: Text, amount: Text)     | `Accepted {amount} for {name}.`
+  accept_amendment(name: Text, day: Text) | `Accept the amendment to {name}'s {day}`
+  send_back_amendment(name: Text, day: Text) | `Return the amendment to {name}'s {day}`
+  changes_pay(amount: Text) | `It changes their pay by {amount}.`
   oldest_first                           | `Decide the earlier day first`
   send_back                              | `Return`
   send_back_sheet(name: Text, day: Text) | `Return {name}'s sheet for {day}`
@@ -24,15 +27,18 @@ Say is translated
 
 pub view DecisionButtons(worker_id: Text, worker: Text, sheet: PricedSheet, is_oldest: Bool) {
   live decision = calls.deciding_on(sheet)
-  live accept_label = say(:accept_sheet(worker, short_day(sheet.date)))
-  live return_label = say(:send_back_sheet(worker, short_day(sheet.date)))
+  live day = short_day(sheet.date)
+  live is_sheet = sheet.amended is none
+  live accept_label = if @is_sheet { say(:accept_sheet(worker, @day)) } else { say(:accept_amendment(worker, @day)) }
+  live return_label = if @is_sheet { say(:send_back_sheet(worker, @day)) } else { say(:send_back_amendment(worker, @day)) }
   var is_returning = false
 
   // The cards move up as they're decided, so without a question a second click could accept
   // another.
   fn accept() {
-    amount = yuan(sheet.pay)
-    if await dialog.confirm(@accept_label, detail: say(:final(amount)), accept: say(:accept)) {
+    amount = if @is_sheet { yuan(sheet.pay) } else { signed_yuan(sheet.pay) }
+    detail = if @is_sheet { say(:final(amount)) } else { say(:changes_pay(amount)) }
+    if await dialog.confirm(@accept_label, detail: detail, accept: say(:accept)) {
       await Server.review.accept(worker_id, @decision.seen)
       toasts.show(say(:accepted(worker, amount)), kind: :success)
     }

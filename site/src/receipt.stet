@@ -1,10 +1,11 @@
-// A sheet's price, set out so that anyone can check it by hand.
+// The price of a sheet or an amendment, set out so that anyone can check it by hand.
 import icons { Icon }
+import locale
 import messages
-import ../../share/ladder { Ladder, Part }
+import ../../share/ladder { Ladder, Part, pay_of }
 import ../../share/price { Price }
 import ../../src/book { PricedLine, PricedSheet, Stage }
-import ./format { short_day, yuan }
+import ./format { short_day, signed_yuan, yuan }
 
 table Say                | text: Literal? {
   units(count: Int)      | `{count, plural, one {# unit} other {# units}}`
@@ -13,6 +14,10 @@ table Say                | text: Literal? {
   after_break(days: Int) | `Back one step after {days} days away`
   correction(day: Text)  | `Correction to {day}`
   late                   | `Later days were accepted first, and this day moves their units along the ladder.`
+  replaced(count: Int) | `{count, plural, one {Less what # unit earned} other {Less what # units earned}}`
+  difference | `Difference`
+  estimated_difference | `Estimated difference`
+  amendment | `Amendment`
   total                  | `Total`
   estimate               | `Estimated total`
   extra(amount: Text)    | `{amount} of it is extra for learning`
@@ -25,13 +30,16 @@ Say is translated
 
 pub view Receipt(sheet: PricedSheet) {
   <div class="receipt">
-    for line in sheet.lines { <ReceiptLine line={line}/> }
+    for line in sheet.lines { <ReceiptLine line={line} is_amended={sheet.amended is not none}/> }
     if sheet.stage is not :returned {
       <p class="sum total">
-        <span>
-          {if sheet.stage is :accepted { say(:total) } else { say(:estimate) }}
-        </span>
-        <b>{yuan(sheet.pay)}</b>
+        if sheet.amended is none {
+          <span>{if sheet.stage is :accepted { say(:total) } else { say(:estimate) }}</span>
+          <b>{yuan(sheet.pay)}</b>
+        } else {
+          <span>{if sheet.stage is :accepted { say(:difference) } else { say(:estimated_difference) }}</span>
+          <b>{signed_yuan(sheet.pay)}</b>
+        }
       </p>
       if sheet.extra > 0 {
         <small class="extra-pay">{say(:extra(yuan(sheet.extra)))}</small>
@@ -40,10 +48,18 @@ pub view Receipt(sheet: PricedSheet) {
   </div>
 }
 
-view ReceiptLine(line: PricedLine) {
+view ReceiptLine(line: PricedLine, is_amended: Bool) {
+  live is_changed = line.was != line.units
+
   <div class="line">
-    <p class="sum model"><b>{line.model}</b><span class="muted">{units(line.units)}</span></p>
-    if line.price is some(price) { <Workings price={price}/> }
+    <p class="sum model">
+      <b>{line.model}</b>
+      <span class="muted">
+        if is_amended and @is_changed { "{locale.number(line.was)} → " }
+        {units(line.units)}
+      </span>
+    </p>
+    if line.price is some(price) and @is_changed { <Workings price={price}/> }
   </div>
 }
 
@@ -58,6 +74,12 @@ pub view Workings(price: Price) {
       <span>{yuan(part.pay())}</span>
     </p>
   }
+  if not price.replaced.is_empty() {
+    <p class="sum replaced">
+      <span class="muted">{say(:replaced(price.replaced.sum(part => part.units)))}</span>
+      <span>{yuan(-pay_of(price.replaced))}</span>
+    </p>
+  }
   if not price.corrections.is_empty() { <small class="muted">{say(:late)}</small> }
   for correction in price.corrections key correction.date {
     <p class="sum correction">
@@ -70,6 +92,8 @@ pub view Workings(price: Price) {
 pub view StageBadge(stage: Stage) {
   <span class="badge {tone(stage)}">{stage_name(stage)}</span>
 }
+
+pub view AmendmentBadge() {<span class="badge hue-4">{say(:amendment)}</span>}
 
 pub table tone(stage: Stage) -> Literal {
   :waiting  => "primary"

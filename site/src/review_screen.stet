@@ -4,6 +4,7 @@ import icons { Icon }
 import messages
 import ../../src/book { PricedSheet }
 import ../../src/review { Pile, Returned }
+import ./amendment_details { AmendmentDetails }
 import ./decision { DecisionButtons }
 import ./format { short_day, weekday_and_day, yuan }
 import ./layout { Shell }
@@ -16,6 +17,7 @@ table Say                           | text: Literal? {
   second_try(reason: Text)          | `Returned earlier: {reason}`
   put_right                         | `Put it right`
   your_own                          | `Another supervisor has to decide on your own sheets.`
+  you_wrote | `Another supervisor has to decide on an amendment that you wrote.`
   returned                          | `Returned, and not yet handed in again`
 }
 
@@ -58,7 +60,9 @@ view PileCard(pile: Pile) {
     for i, sheet in pile.sheets {
       <div class="stack sheet">
         <SheetDetails sheet={sheet}/>
-        if pile.may_decide {
+        if pile.amended_by_me.has(sheet.date) {
+          <p class="muted">{say(:you_wrote)}</p>
+        } else if pile.may_decide {
           <DecisionButtons
             worker_id={pile.worker_id}
             worker={pile.worker}
@@ -75,9 +79,13 @@ view PileCard(pile: Pile) {
 
 view SheetDetails(sheet: PricedSheet) {
   <h3>{weekday_and_day(sheet.date)}</h3>
-  if sheet.returned_for is some(reason) { <p class="alert warning">{say(:second_try(reason))}</p> }
-  if not sheet.note.is_blank() { <blockquote>{sheet.note}</blockquote> }
-  <Receipt sheet={sheet}/>
+  if sheet.amended is not none {
+    <AmendmentDetails amendment={sheet}/>
+  } else {
+    if sheet.returned_for is some(reason) { <p class="alert warning">{say(:second_try(reason))}</p> }
+    if not sheet.note.is_blank() { <blockquote>{sheet.note}</blockquote> }
+    <Receipt sheet={sheet}/>
+  }
 }
 
 view ReturnedRow(sheet: Returned) {

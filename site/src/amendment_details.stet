@@ -1,0 +1,34 @@
+// One amendment: who wrote it and why, what it pays, and what became of it.
+import messages
+import ../../src/book { PricedSheet }
+import ./format { factory_time }
+import ./receipt { AmendmentBadge, Receipt, StageBadge }
+
+table Say | text: Literal? {
+  written_by(name: Text, time: Text) | `Written by {name}, {time}.`
+  accepted_by(name: Text, time: Text) | `Accepted by {name}, {time}.`
+  returned_by(name: Text, time: Text, reason: Text) | `Returned by {name}, {time}: {reason}`
+}
+
+Say is translated
+
+pub view AmendmentDetails(amendment: PricedSheet) {
+  <div class="stack amendment">
+    <div class="row"><AmendmentBadge/><StageBadge stage={amendment.stage}/></div>
+    <blockquote>{amendment.note}</blockquote>
+    if amendment.amended is some(written) {
+      <small class="muted signed">{say(:written_by(written.by, factory_time(written.at)))}</small>
+    }
+    <Receipt sheet={amendment}/>
+    <Verdict sheet={amendment}/>
+  </div>
+}
+
+pub view Verdict(sheet: PricedSheet) {
+  decision = sheet.decision else return
+  if sheet.stage is :accepted {
+    <small class="muted signed">{say(:accepted_by(decision.by, factory_time(decision.at)))}</small>
+  } else {
+    <p class="alert danger">{say(:returned_by(decision.by, factory_time(decision.at), sheet.returned_for else ""))}</p>
+  }
+}
