@@ -1,6 +1,6 @@
 import tasks
 import test_tabs { css }
-import server/scenarios { TestClient, kill, move_clock, start }
+import server/scenarios { TestClient, kill, move_clock, start, wait }
 import ../share/ladder { Built, Yuan, ladder_of }
 import ./account { joined, signed_in }
 import ./closing { closing }
@@ -419,5 +419,76 @@ test "the queue shows an amendment among the sheets, for another supervisor to d
     expect his.is_visible("It changes their pay by −¥2,200.00.")
     his.click(css("dialog button", text: "Accept"))
     expect floor.totals(2).pay == 600 and his.is_visible("Accept ann's sheet for Feb 12")
+  })
+}
+
+test "a worker amends a day from its sheet, and sees it priced, returned and accepted"
+    with test_tabs {
+  play(() => {
+    Floor { ann, sue, tom, .. } = floor_with_a_slip()
+    tab = ann.open_tab("/sheet?date=2027-02-10")
+    tab.click("Amend this day")
+    expect tab.value("K1") == "120" and tab.count(css("aside .total")) == 0
+    tab.type("K1", "10000")
+    expect tab.has_text(css("aside"), "Enter a whole number")
+      and tab.count(css("aside .total")) == 0
+    tab.type("K1", "121")
+    expect tab.texts(css("aside .total")) == ["Estimated difference +¥20.00"]
+    tab.type("Reason for the amendment", "One more.")
+    tab.click("Hand in the amendment")
+    sue.send(returning(sue, "ann", february(10)))
+
+    tab.visit("/sheet")
+    tab.click("The amendment to Feb 10 was returned. See why")
+    expect tab.texts(css(".alert")) == ["Returned by sue, Mar 3, 2027, 5:00 PM: Count again."]
+    tab.click("Amend this day")
+    tab.type("K1", "12")
+    tab.type("Reason for the amendment", "An extra 0.")
+    tab.click("Hand in the amendment")
+    accept_all(tom)
+    tab.reload()
+    expect tab.texts(css(".standing")) == ["The counts that now stand: 12 × K1"]
+    expect tab.texts(css(".total")) == ["Total ¥2,600.00", "Difference −¥2,200.00"]
+    expect tab.texts(css("blockquote")) == ["One more.", "An extra 0."]
+    expect tab.texts(css(".signed"))
+      == ["Accepted by sue", "Written by ann", "Written by ann", "Accepted by tom"].map(
+        it => "{it}, Mar 3, 2027, 5:00 PM."
+      )
+  })
+}
+
+test "the author changes or withdraws an amendment, and the page offers that to nobody else"
+    with test_tabs {
+  play(() => {
+    floor = floor_with([(february(10), 14)])
+    Floor { ann, ann_id, sue, k1, .. } = floor
+    amend(ann, ann_id, february(10), k1, 30)
+    tab = ann.open_tab("/sheet?date=2027-02-10")
+    tab.click("Change the amendment")
+    expect tab.value("K1") == "30" and tab.value("Reason for the amendment") == "A slip."
+    tab.type("K1", "28")
+    tab.click("Hand in the amendment")
+    expect floor.totals(2).waiting == 350
+    tab.click("Withdraw")
+    tab.click(css("dialog button", text: "Withdraw"))
+    expect floor.totals(2).waiting == 0 and tab.is_visible("Amend this day")
+
+    amend(sue, ann_id, february(10), k1, 4)
+    wait(15s)
+    expect tab.has_text(css(".amendment"), "Written by sue")
+      and tab.count(css("article button")) == 0
+  })
+}
+
+test "an amendment to today's sheet isn't lost at midnight" with test_tabs {
+  play(() => {
+    floor = floor_with([(march(3), 14)])
+    tab = floor.ann.open_tab("/sheet")
+    tab.click("Amend this day")
+    tab.type("K1", "4")
+    move_clock(7h)
+    build(floor.ann, march(1), floor.k1, 1)
+    wait(15s)
+    expect tab.is_visible("Sheet for Mar 3") and tab.value("K1") == "4"
   })
 }

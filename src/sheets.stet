@@ -6,6 +6,7 @@ import server/private_rows { Private }
 import ../share/calendar { max_days_late, today }
 import ../share/ladder { Built, Units }
 import ./access
+import ./amendments { AcceptedDay }
 import ./book { Book, PricedSheet, Stage, stage_of }
 import ./sheet { Line, Lines, Note, Return, Sheet }
 import ./state { Directory, State }
@@ -21,33 +22,55 @@ pub data Day {
   date: Date,
   today: Date,
   sheet: PricedSheet?,
+  accepted: AcceptedDay?,
   entry: Entry,
   model_names: Map<Text, Text>,  // Retired ones too, since one may be retired as a count is typed.
   closed_because: Text?,         // If there's a reason, no sheet can be handed in for this day.
   week: List<RecentDay>,
   to_put_right: List<Date>,  // The other days whose sheets have been returned.
+  not_amended: List<Date>,   // The other days whose latest amendment was returned this week.
 }
 
 // With no date, this is today.
 export query day(user: User, db: State, now: Now, date: Date?) -> Day {
   chosen = date else today(now)
   access.check_may_hand_in(db, user, chosen)
-  day_in(db.directory(), access.sheets_of(db, user, user.id), chosen, today(now))
+  day_in(db.directory(), access.sheets_of(db, user, user.id), user.id, chosen, today(now))
 }
 
-fn day_in(directory: Directory, sheets: Map<Date, Sheet>, date: Date, current_date: Date) -> Day {
+fn day_in(
+  directory: Directory,
+  sheets: Map<Date, Sheet>,
+  user_id: Str,
+  date: Date,
+  current_date: Date,
+) -> Day {
   saved = sheets.get(date)
   week = (current_date.plus_days(-6) else never).through(current_date)
+  book = Book(directory, sheets)
   Day {
     date,
     today: current_date,
-    sheet: Book(directory, sheets).priced(directory, date),
+    sheet: book.priced(directory, date),
+    accepted: if saved?.status is some(:accepted(_)) {
+      AcceptedDay(directory, book, user_id, user_id, date, current_date)
+    } else {
+      none
+    },
     entry: entry_for(directory, saved),
     model_names: directory.model_names(),
     closed_because: why_closed(saved, date, current_date),
     week: week.map(recent => RecentDay { date: recent, stage: sheets.get(recent).map(stage_of) }),
     to_put_right: sheets.filter((other, it) => other != date and it.status is :returned).keys(),
+    not_amended: sheets
+      .filter((other, it) => other != date and has_return_since(it, week[0]))
+      .keys(),
   }
+}
+
+fn has_return_since(saved: Sheet, date: Date) -> Bool {
+  some(:returned(last, _)) = saved.amendments.last()?.outcome else return false
+  saved.waiting_amendment is none and today(last.at) >= date
 }
 
 // What the day would pay if it were handed in as it's typed. That's none while it's blank.

@@ -32,6 +32,12 @@
   "deps/extra/data_table/pagination.Say.pagination_pages: Pages": "分页",
   "deps/extra/data_table/pagination.Say.pagination_previous: Previous page": "上一页",
   "document: Learning a New Model": "新机型计件",
+  "site/src/accepted_day.Say.amend: Amend this day": "更正这一天",
+  "site/src/accepted_day.Say.change: Change the amendment": "修改更正单",
+  "site/src/accepted_day.Say.confirm_withdrawal: Withdraw this amendment?": "撤回这张更正单？",
+  "site/src/accepted_day.Say.nothing_stands: As it now stands, nothing was built on this day.": "更正后，这一天没有产量。",
+  "site/src/accepted_day.Say.stands: The counts that now stand: {counts}": "当前有效的台数：{counts}",
+  "site/src/accepted_day.Say.withdraw: Withdraw": "撤回",
   "site/src/account_screen.Say.change: Change password": "修改密码",
   "site/src/account_screen.Say.changed: Your password has been changed.": "密码已修改。",
   "site/src/account_screen.Say.new_password: New password": "新密码",
@@ -40,6 +46,14 @@
   "site/src/amendment_details.Say.accepted_by: Accepted by {name}, {time}.": "{name}已于 {time} 通过。",
   "site/src/amendment_details.Say.returned_by: Returned by {name}, {time}: {reason}": "{name}已于 {time} 退回：{reason}",
   "site/src/amendment_details.Say.written_by: Written by {name}, {time}.": "{name}于 {time} 填写。",
+  "site/src/amendment_form.Say.bad_count: Enter a whole number from 0 to 9,999.": "请输入 0 到 9,999 的整数。",
+  "site/src/amendment_form.Say.cancel: Cancel": "取消",
+  "site/src/amendment_form.Say.difference: Difference in pay": "工资差额",
+  "site/src/amendment_form.Say.hand_in: Hand in the amendment": "提交更正单",
+  "site/src/amendment_form.Say.handed_in: The amendment is waiting for a supervisor.": "更正单已提交，等待主管审核。",
+  "site/src/amendment_form.Say.question: What are the right counts?": "正确的台数是多少？",
+  "site/src/amendment_form.Say.reason: Reason for the amendment": "更正原因",
+  "site/src/amendment_form.Say.unchanged: Change a count to see the difference that it makes.": "修改台数，即可看到工资差额。",
   "site/src/app.Say.go_home: Go to the first screen": "返回首页",
   "site/src/closing.Say.close_month: Close this month": "本月结账",
   "site/src/closing.Say.closed_by: Closed by {name}, {time}.": "{name}已于 {time} 结账。",
@@ -220,10 +234,10 @@
   "site/src/sheet_form.Say.question: How many did you build?": "做了多少台？",
   "site/src/sheet_form.Say.withdraw: Withdraw": "撤回",
   "site/src/sheet_form.Say.withdrawal_detail: You won't be paid for this day unless you hand it in again.": "除非重新提交，否则这一天没有工资。",
-  "site/src/sheet_screen.Say.accepted_by: Accepted by {name}, {time}. This pay is final.": "{name}已于 {time} 通过，金额不再变动。",
   "site/src/sheet_screen.Say.choose_day: Work date": "工作日期",
   "site/src/sheet_screen.Say.no_models: There are no models yet. Ask your supervisor to add them.": "还没有机型，请让主管添加。",
   "site/src/sheet_screen.Say.no_sheet: No sheet": "未提交",
+  "site/src/sheet_screen.Say.not_amended: The amendment to {day} was returned. See why": "{day}的更正单被退回了，查看原因",
   "site/src/sheet_screen.Say.other_day: Sheet for {day}": "{day}的计件单",
   "site/src/sheet_screen.Say.put_right: Your sheet for {day} was returned. Put it right": "你{day}的计件单被退回了，去更正",
   "site/src/sheet_screen.Say.returned_by: {name} returned this sheet: {reason}": "{name}退回了这张计件单：{reason}",

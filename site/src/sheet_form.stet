@@ -44,16 +44,7 @@ pub view SheetForm(day: Day) {
         <h2>{say(:question)}</h2>
         if day.sheet is some(sheet) { <span class="end"><StageBadge stage={sheet.stage}/></span> }
       </div>
-      <div class="stack counts">
-        for i, count in @draft.counts {
-          <div>
-            <label class="count">
-              <span>{day.model_names.get(count.model_id.text()) else ""}</span>
-              <input inputmode="numeric" autocomplete="off" value={edit @draft.counts[i].units}/>
-            </label>
-          </div>
-        }
-      </div>
+      <CountFields counts={edit @draft.counts} model_names={day.model_names}/>
       // On a phone the workings are out of sight, below the form.
       if @estimate.value is some(some(priced)) {
         <p class="row narrow-only">{say(:pay)} <b class="end">{yuan(priced.pay)}</b></p>
@@ -76,6 +67,19 @@ pub view SheetForm(day: Day) {
         <p class="muted">{say(:no_counts)}</p>
       }
     </aside>
+  </div>
+}
+
+pub view CountFields(edit counts: Draft<List<Count>>, model_names: Map<Text, Text>) {
+  <div class="stack counts">
+    for i, count in @counts {
+      <div>
+        <label class="count">
+          <span>{model_names.get(count.model_id.text()) else ""}</span>
+          <input inputmode="numeric" autocomplete="off" value={edit @counts[i].units}/>
+        </label>
+      </div>
+    }
   </div>
 }
 

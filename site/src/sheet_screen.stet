@@ -5,11 +5,11 @@ import locale
 import messages
 import router
 import time { Date }
-import ../../src/book { PricedSheet }
 import ../../src/sheets { RecentDay }
-import ./format { factory_time, short_day }
+import ./accepted_day { AmendableDay }
+import ./format { short_day }
 import ./layout { Shell }
-import ./receipt { Receipt, StageBadge, stage_name, tone }
+import ./receipt { stage_name, tone }
 import ./sheet_form { SheetForm }
 
 table Say                               | text: Literal? {
@@ -20,7 +20,7 @@ table Say                               | text: Literal? {
   no_sheet                              | `No sheet`
   put_right(day: Text)                  | `Your sheet for {day} was returned. Put it right`
   returned_by(name: Text, reason: Text) | `{name} returned this sheet: {reason}`
-  accepted_by(name: Text, time: Text)   | `Accepted by {name}, {time}. This pay is final.`
+  not_amended(day: Text) | `The amendment to {day} was returned. See why`
   no_models                             | `There are no models yet. Ask your supervisor to add them.`
 }
 
@@ -42,7 +42,7 @@ view SheetScreen(date: Date? = none, edit opened: Date? = none) at "/sheet" in S
 
     if @opened is not none {
       await sleep(500ms)  // After a reload, the page first has to put back what was typed.
-      if form_state.is_dirty("sheet") { return }
+      if form_state.is_dirty("sheet") or form_state.is_dirty("amendment") { return }
     }
 
     @opened = @day.today
@@ -69,8 +69,13 @@ view SheetScreen(date: Date? = none, edit opened: Date? = none) at "/sheet" in S
       <a href="/sheet?date={returned}">{say(:put_right(short_day(returned)))}</a>
     </p>
   }
-  if @day.sheet is some(sheet) and sheet.stage is :accepted {
-    <AcceptedSheet sheet={sheet}/>
+  for returned in @day.not_amended key returned {
+    <p class="alert warning">
+      <a href="/sheet?date={returned}">{say(:not_amended(short_day(returned)))}</a>
+    </p>
+  }
+  if @day.accepted is some(accepted) {
+    <AmendableDay key={@day.date} day={accepted}/>
   } else if @day.closed_because is some(reason) {
     <p class="empty">{messages.translate(reason)}</p>
   } else if @day.entry.counts.is_empty() {
@@ -103,15 +108,4 @@ view DayLink(day: RecentDay, is_current: Bool) {
       <span class="wide-only">{@state}</span>
     </small>
   </a>
-}
-
-view AcceptedSheet(sheet: PricedSheet) {
-  <article class="card stack accepted">
-    <div><StageBadge stage={sheet.stage}/></div>
-    <Receipt sheet={sheet}/>
-    if not sheet.note.is_blank() { <blockquote>{sheet.note}</blockquote> }
-    if sheet.decision is some(decision) {
-      <small class="muted">{say(:accepted_by(decision.by, factory_time(decision.at)))}</small>
-    }
-  </article>
 }

@@ -1,0 +1,1 @@
+.pay { align-self: start }
