@@ -7,7 +7,7 @@ import ./closing { closing }
 import ./earnings { Totals }
 import ./main { play }
 import ./models { add_model, change_model }
-import ./payroll { Payroll, add_round_model }
+import ./payroll { Payroll, add_round_model, file_from }
 import ./people { invited }
 import ./review { accept_all, accepting, returning }
 import ./sheets { build, february, january, sheet_on }
@@ -490,5 +490,57 @@ test "an amendment to today's sheet isn't lost at midnight" with test_tabs {
     build(floor.ann, march(1), floor.k1, 1)
     wait(15s)
     expect tab.is_visible("Sheet for Mar 3") and tab.value("K1") == "4"
+  })
+}
+
+test "earnings, their chart, the payroll and its file all have an amendment" with test_tabs {
+  play(() => {
+    Floor { ann, ann_id, sue, k1, .. } = floor_with_a_slip()
+    amend(ann, ann_id, february(10), k1, 12)
+    tab = ann.open_tab("/earnings?month=2027-02")
+    expect tab.texts(css(".stats dd"))
+      == ["¥2,800.00", "¥2,800.00", "¥200.00", "¥0.00", "−¥2,200.00", "130"]
+    expect tab.texts(css(".day.waiting")) == ["10"]
+    accept_all(sue)
+    tab.reload()
+    expect tab.texts(css(".stats dd")) == ["¥600.00", "¥600.00", "¥160.00", "¥0.00", "¥0.00", "22"]
+    expect tab.texts(css("tbody tr:has(button)")) == [
+      "Thu · Feb 11, 2027 10 × K1 Accepted – ¥200.00",
+      "Wed · Feb 10, 2027 Amendment 120 → 12 × K1 Accepted −¥40.00 −¥2,200.00",
+      "Wed · Feb 10, 2027 120 × K1 Accepted ¥200.00 ¥2,600.00",
+    ]
+    expect tab.has_text(css("figure"), "Best day ¥400.00.")
+
+    office = sue.open_tab("/payroll?month=2027-02")
+    expect office.texts(css("tbody tr")) == ["ann 2 22 – ¥160.00 ¥600.00 – ¥600.00"]
+    office.click("Download CSV")
+    expect file_from(office)[1] == "ann,ann@example.com,2,22,160.00,600.00,0.00,600.00"
+  })
+}
+
+test "a supervisor amends a leaver's closed month from their payslip, and it's listed as late"
+    with test_tabs {
+  play(() => {
+    Floor { ann_id, sue, tom, .. } = floor_with_a_slip()
+    sue.send(closing(sue, february(1).year_month()))
+    sue.send(Server.people.set_disabled(ann_id, true))
+    tab = sue.open_tab("/payroll?month=2027-02")
+    for target in ["ann", "Wed · Feb 10, 2027", "Open this day to amend it", "Amend this day"] {
+      tab.click(target)
+    }
+
+    tab.type("K1", "12")
+    expect tab.texts(css("aside .total")) == ["Estimated difference −¥2,200.00"]
+    tab.type("Reason for the amendment", "An extra 0.")
+    tab.click("Hand in the amendment")
+    accept_all(tom)
+
+    tab.visit("/payroll/{ann_id}")
+    expect tab.texts(css(".to-pay")) == ["To pay ¥0.00 ¥2,200.00 will be taken from later pay."]
+    expect tab.texts(css("tbody tr:has(button)"))
+      == ["Wed · Feb 10, 2027 Amendment Late 120 → 12 × K1 Accepted −¥40.00 −¥2,200.00"]
+    tab.click("Wed · Feb 10, 2027")
+    expect tab.texts(css("dialog :is(.standing, .total)"))
+      == ["The counts that now stand: 12 × K1", "Total ¥2,600.00", "Difference −¥2,200.00"]
   })
 }

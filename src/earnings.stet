@@ -1,4 +1,4 @@
-// What a worker has earned in a month, which includes any late sheets from closed months.
+// What a worker has earned in a month, which includes any late sheets and amendments.
 import calls
 import time { Date, YearMonth }
 import server/backend { Now, User }
@@ -55,6 +55,7 @@ pub fn month_of(
 }
 
 pub data Statement {
+  worker_id: Text,
   worker: Text,
   month: YearMonth,
   today: Date,
@@ -84,6 +85,7 @@ export query statement(
   (sheets, balance) = month_of(db, user, id, chosen)
   worker = db.names.get(id) else fail calls.not_found("There's no such person.")
   Statement {
+    worker_id: id,
     worker,
     month: chosen,
     today: today(now),

@@ -148,6 +148,7 @@
   "site/src/payroll_screen.Say.ladders: Ladders today": "当前档位",
   "site/src/payroll_screen.Say.no_assemblers: There are no assemblers yet. An admin can invite them on the People screen.": "还没有装配员。管理员可以在“人员”页面邀请。",
   "site/src/payroll_screen.Say.pay: Accepted pay": "已通过的工资",
+  "site/src/payroll_screen.Say.payslip: That month's payslip": "当月工资单",
   "site/src/payroll_screen.Say.title: Payroll": "工资表",
   "site/src/payroll_screen.Say.to_pay: To pay": "应发工资",
   "site/src/payroll_screen.Say.units: Units": "台数",
@@ -243,6 +244,7 @@
   "site/src/sheet_screen.Say.returned_by: {name} returned this sheet: {reason}": "{name}退回了这张计件单：{reason}",
   "site/src/sheet_screen.Say.today: Today's sheet": "今天的计件单",
   "site/src/sheet_screen.Say.week: The last seven days": "最近七天",
+  "site/src/sheet_table.Say.amend: Open this day to amend it": "打开这一天并更正",
   "site/src/sheet_table.Say.built: Built": "产量",
   "site/src/sheet_table.Say.close: Close": "关闭",
   "site/src/sheet_table.Say.date: Work date": "工作日期",

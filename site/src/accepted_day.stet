@@ -8,13 +8,13 @@ import ./amendment_details { AmendmentDetails, Verdict }
 import ./amendment_form { AmendmentForm }
 import ./receipt { Receipt, StageBadge }
 
-table Say | text: Literal? {
+table Say              | text: Literal? {
   stands(counts: Text) | `The counts that now stand: {counts}`
-  nothing_stands | `As it now stands, nothing was built on this day.`
-  amend | `Amend this day`
-  change | `Change the amendment`
-  withdraw | `Withdraw`
-  confirm_withdrawal | `Withdraw this amendment?`
+  nothing_stands       | `As it now stands, nothing was built on this day.`
+  amend                | `Amend this day`
+  change               | `Change the amendment`
+  withdraw             | `Withdraw`
+  confirm_withdrawal   | `Withdraw this amendment?`
 }
 
 Say is translated
@@ -66,7 +66,11 @@ view WithdrawButton(day: AcceptedDay) {
   <button
     class="ghost"
     on.click={
-      if await dialog.confirm(say(:confirm_withdrawal), accept: say(:withdraw), is_destructive: true) {
+      if await dialog.confirm(
+        say(:confirm_withdrawal),
+        accept: say(:withdraw),
+        is_destructive: true,
+      ) {
         await Server.amendments.withdraw(day.worker_id, day.sheet.date, @decision.seen)
       }
     }

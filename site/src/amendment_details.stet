@@ -4,8 +4,8 @@ import ../../src/book { PricedSheet }
 import ./format { factory_time }
 import ./receipt { AmendmentBadge, Receipt, StageBadge }
 
-table Say | text: Literal? {
-  written_by(name: Text, time: Text) | `Written by {name}, {time}.`
+table Say                             | text: Literal? {
+  written_by(name: Text, time: Text)  | `Written by {name}, {time}.`
   accepted_by(name: Text, time: Text) | `Accepted by {name}, {time}.`
   returned_by(name: Text, time: Text, reason: Text) | `Returned by {name}, {time}: {reason}`
 }
@@ -26,9 +26,12 @@ pub view AmendmentDetails(amendment: PricedSheet) {
 
 pub view Verdict(sheet: PricedSheet) {
   decision = sheet.decision else return
+
   if sheet.stage is :accepted {
     <small class="muted signed">{say(:accepted_by(decision.by, factory_time(decision.at)))}</small>
   } else {
-    <p class="alert danger">{say(:returned_by(decision.by, factory_time(decision.at), sheet.returned_for else ""))}</p>
+    <p class="alert danger">
+      {say(:returned_by(decision.by, factory_time(decision.at), sheet.returned_for else ""))}
+    </p>
   }
 }

@@ -8,15 +8,15 @@ import ./format { signed_yuan }
 import ./receipt { Receipt }
 import ./sheet_form { CountFields }
 
-table Say | text: Literal? {
-  question | `What are the right counts?`
-  reason | `Reason for the amendment`
-  cancel | `Cancel`
-  hand_in | `Hand in the amendment`
-  handed_in | `The amendment is waiting for a supervisor.`
+table Say    | text: Literal? {
+  question   | `What are the right counts?`
+  reason     | `Reason for the amendment`
+  cancel     | `Cancel`
+  hand_in    | `Hand in the amendment`
+  handed_in  | `The amendment is waiting for a supervisor.`
   difference | `Difference in pay`
-  unchanged | `Change a count to see the difference that it makes.`
-  bad_count | `Enter a whole number from 0 to 9,999.`
+  unchanged  | `Change a count to see the difference that it makes.`
+  bad_count  | `Enter a whole number from 0 to 9,999.`
 }
 
 Say is translated
@@ -46,9 +46,13 @@ pub view AmendmentForm(day: AcceptedDay, on.close) {
       <CountFields counts={edit @draft.counts} model_names={day.model_names}/>
       // On a phone the workings are out of sight, below the form.
       if @are_readable and @estimate.value is some(some(priced)) {
-        <p class="row narrow-only">{say(:difference)} <b class="end">{signed_yuan(priced.pay)}</b></p>
+        <p class="row narrow-only">
+          {say(:difference)} <b class="end">{signed_yuan(priced.pay)}</b>
+        </p>
       }
-      <label>{say(:reason)} <textarea rows="2" required value={edit @draft.reason}></textarea></label>
+      <label>
+        {say(:reason)} <textarea rows="2" required value={edit @draft.reason}></textarea>
+      </label>
       <footer>
         <button type="button" class="ghost" on.click={on.close()}>{say(:cancel)}</button>
         <button class="primary">{say(:hand_in)}</button>

@@ -7,20 +7,20 @@ import ../../src/book { PricedSheet }
 import ../../src/review
 import ./format { short_day, signed_yuan, yuan }
 
-table Say                                | text: Literal? {
-  accept                                 | `Accept`
-  accept_sheet(name: Text, day: Text)    | `Accept {name}'s sheet for {day}`
-  final(amount: Text)                    | `It pays {amount}, and can't be changed afterward.`
-  accepted(name: Text, amount: Text)     | `Accepted {amount} for {name}.`
-  accept_amendment(name: Text, day: Text) | `Accept the amendment to {name}'s {day}`
+table Say                                    | text: Literal? {
+  accept                                     | `Accept`
+  accept_sheet(name: Text, day: Text)        | `Accept {name}'s sheet for {day}`
+  final(amount: Text)                        | `It pays {amount}, and can't be changed afterward.`
+  accepted(name: Text, amount: Text)         | `Accepted {amount} for {name}.`
+  accept_amendment(name: Text, day: Text)    | `Accept the amendment to {name}'s {day}`
   send_back_amendment(name: Text, day: Text) | `Return the amendment to {name}'s {day}`
-  changes_pay(amount: Text) | `It changes their pay by {amount}.`
-  oldest_first                           | `Decide the earlier day first`
-  send_back                              | `Return`
-  send_back_sheet(name: Text, day: Text) | `Return {name}'s sheet for {day}`
-  reason                                 | `What should they put right?`
-  confirm_return                         | `Return it`
-  cancel                                 | `Cancel`
+  changes_pay(amount: Text)                  | `It changes their pay by {amount}.`
+  oldest_first                               | `Decide the earlier day first`
+  send_back                                  | `Return`
+  send_back_sheet(name: Text, day: Text)     | `Return {name}'s sheet for {day}`
+  reason                                     | `What should they put right?`
+  confirm_return                             | `Return it`
+  cancel                                     | `Cancel`
 }
 
 Say is translated
@@ -29,8 +29,18 @@ pub view DecisionButtons(worker_id: Text, worker: Text, sheet: PricedSheet, is_o
   live decision = calls.deciding_on(sheet)
   live day = short_day(sheet.date)
   live is_sheet = sheet.amended is none
-  live accept_label = if @is_sheet { say(:accept_sheet(worker, @day)) } else { say(:accept_amendment(worker, @day)) }
-  live return_label = if @is_sheet { say(:send_back_sheet(worker, @day)) } else { say(:send_back_amendment(worker, @day)) }
+  live accept_label = if @is_sheet {
+    say(:accept_sheet(worker, @day))
+  } else {
+    say(:accept_amendment(worker, @day))
+  }
+
+  live return_label = if @is_sheet {
+    say(:send_back_sheet(worker, @day))
+  } else {
+    say(:send_back_amendment(worker, @day))
+  }
+
   var is_returning = false
 
   // The cards move up as they're decided, so without a question a second click could accept

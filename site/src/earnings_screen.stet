@@ -36,13 +36,13 @@ view EarningsScreen(edit month: YearMonth? = none) at "/earnings" in Shell {
   <MonthOfWork statement={@statement}/>
 }
 
-pub view MonthOfWork(statement: Statement) {
+pub view MonthOfWork(statement: Statement, is_payslip: Bool = false) {
   if statement.is_closed {
     <p class="alert closed"><Icon name={icons.lock}/>{say(:closed)}</p>
   }
   <Figures totals={statement.totals} balance={statement.balance}/>
   <MonthChart month={statement.month} sheets={statement.sheets}/>
-  <SheetTable month={statement.month} sheets={statement.sheets}/>
+  <SheetTable statement={statement} is_payslip={is_payslip}/>
 }
 
 pub view Figures(totals: Totals, balance: Balance) {

@@ -9,7 +9,9 @@ pub fn yuan(amount: Yuan) -> Text {
 }
 
 // For a difference.
-pub fn signed_yuan(amount: Yuan) -> Text { if amount > 0 { "+{yuan(amount)}" } else { yuan(amount) } }
+pub fn signed_yuan(amount: Yuan) -> Text {
+  if amount > 0 { "+{yuan(amount)}" } else { yuan(amount) }
+}
 
 pub fn yuan_or_dash(amount: Yuan) -> Text {
   if amount == 0 { "–" } else { yuan(amount) }

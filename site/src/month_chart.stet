@@ -13,26 +13,23 @@ table Say                | text: Literal? {
 Say is translated
 
 pub view MonthChart(month: YearMonth, sheets: List<PricedSheet>) {
-  // A late sheet from a closed month has no column, so it doesn't set their height.
+  // Whatever is late from a closed month has no column, so it doesn't set their height.
+  live dates = month.first_day().through(month.last_day())
   live most =
-    sheets.filter(sheet => sheet.date.year_month() == month).map(sheet => sheet.pay).max() else 0
+    @dates.map(date => sheets.filter(it => it.date == date).sum(it => it.pay)).max() else 0
 
   if @most > 0 {
     <figure class="stack">
       <div class="month-chart" role="img" aria-label={say(:chart)}>
-        for date in month.first_day().through(month.last_day()) key date {
-          sheet: read PricedSheet? = sheets.first_where(it => it.date == date)
+        for date in @dates key date {
+          rows = sheets.filter(it => it.date == date)  // its sheet, and any amendments
+          pay = rows.sum(it => it.pay)
           <div
             class="day"
-            class.waiting={sheet?.stage == :waiting}
-            data-tip={sheet.map(it => "{short_day(date)}: {yuan(it.pay)}")}
+            class.waiting={rows.any(it => it.stage is :waiting)}
+            data-tip={if not rows.is_empty() { "{short_day(date)}: {yuan(pay)}" }}
           >
-            <PayBar
-              pay={sheet?.pay else 0}
-              extra={sheet?.extra else 0}
-              most={@most}
-              is_upright={true}
-            />
+            <PayBar pay={pay} extra={rows.sum(it => it.extra)} most={@most} is_upright={true}/>
             <small>"{date.day}"</small>
           </div>
         }

@@ -4,11 +4,13 @@ import csv
 import icons { Icon }
 import locale
 import messages
-import time { YearMonth }
+import time { Date, YearMonth }
 import extra/data_table
+import ../../src/amendments
 import ../../src/earnings
 import ../../src/payroll { Payroll, Payslip }
 import ../../src/places
+import ./accepted_day { AmendableDay }
 import ./closing { Closing }
 import ./earnings_screen { Figures, MonthOfWork, shortfall_note }
 import ./format { yuan, yuan_or_dash }
@@ -29,6 +31,7 @@ table Say         | text: Literal? {
   brought_forward | `Brought forward`
   to_pay          | `To pay`
   no_assemblers   | `There are no assemblers yet. An admin can invite them on the People screen.`
+  payslip         | `That month's payslip`
   ladders         | `Ladders today`
 }
 
@@ -119,9 +122,20 @@ view WorkerScreen(id: Text, edit month: YearMonth? = none) at "/payroll/{id}" in
     <h1>{@statement.worker}</h1>
     <MonthPicker month={@statement.month} today={@statement.today} on.change={@month = value}/>
   </header>
-  <MonthOfWork statement={@statement}/>
+  <MonthOfWork statement={@statement} is_payslip={true}/>
   <section>
     <h2>{say(:ladders)}</h2>
     <PlaceCards all_places={@their_places}/>
   </section>
+}
+
+view WorkerDayScreen(id: Text, date: Date) at "/payroll/{id}/{date}" in Shell {
+  live day = await Server.amendments.day(id, date)
+
+  <title>"{@day.worker}, {locale.date(date)}"</title>
+  <header>
+    <hgroup><h1>{@day.worker}</h1><p>{locale.date(date, :full)}</p></hgroup>
+    <a class="button" href="/payroll/{id}?month={date.year_month()}">{say(:payslip)}</a>
+  </header>
+  <AmendableDay day={@day}/>
 }

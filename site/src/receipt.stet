@@ -14,10 +14,10 @@ table Say                | text: Literal? {
   after_break(days: Int) | `Back one step after {days} days away`
   correction(day: Text)  | `Correction to {day}`
   late                   | `Later days were accepted first, and this day moves their units along the ladder.`
-  replaced(count: Int) | `{count, plural, one {Less what # unit earned} other {Less what # units earned}}`
-  difference | `Difference`
-  estimated_difference | `Estimated difference`
-  amendment | `Amendment`
+  replaced(count: Int)   | `{count, plural, one {Less what # unit earned} other {Less what # units earned}}`
+  difference             | `Difference`
+  estimated_difference   | `Estimated difference`
+  amendment              | `Amendment`
   total                  | `Total`
   estimate               | `Estimated total`
   extra(amount: Text)    | `{amount} of it is extra for learning`
@@ -30,14 +30,20 @@ Say is translated
 
 pub view Receipt(sheet: PricedSheet) {
   <div class="receipt">
-    for line in sheet.lines { <ReceiptLine line={line} is_amended={sheet.amended is not none}/> }
+    for line in sheet.lines {
+      <ReceiptLine line={line} is_amended={sheet.amended is not none}/>
+    }
     if sheet.stage is not :returned {
       <p class="sum total">
         if sheet.amended is none {
-          <span>{if sheet.stage is :accepted { say(:total) } else { say(:estimate) }}</span>
+          <span>
+            {if sheet.stage is :accepted { say(:total) } else { say(:estimate) }}
+          </span>
           <b>{yuan(sheet.pay)}</b>
         } else {
-          <span>{if sheet.stage is :accepted { say(:difference) } else { say(:estimated_difference) }}</span>
+          <span>
+            {if sheet.stage is :accepted { say(:difference) } else { say(:estimated_difference) }}
+          </span>
           <b>{signed_yuan(sheet.pay)}</b>
         }
       </p>
@@ -93,7 +99,7 @@ pub view StageBadge(stage: Stage) {
   <span class="badge {tone(stage)}">{stage_name(stage)}</span>
 }
 
-pub view AmendmentBadge() {<span class="badge hue-4">{say(:amendment)}</span>}
+pub view AmendmentBadge() { <span class="badge hue-4">{say(:amendment)}</span> }
 
 pub table tone(stage: Stage) -> Literal {
   :waiting  => "primary"

@@ -17,7 +17,7 @@ table Say                           | text: Literal? {
   second_try(reason: Text)          | `Returned earlier: {reason}`
   put_right                         | `Put it right`
   your_own                          | `Another supervisor has to decide on your own sheets.`
-  you_wrote | `Another supervisor has to decide on an amendment that you wrote.`
+  you_wrote                         | `Another supervisor has to decide on an amendment that you wrote.`
   returned                          | `Returned, and not yet handed in again`
 }
 
@@ -82,7 +82,9 @@ view SheetDetails(sheet: PricedSheet) {
   if sheet.amended is not none {
     <AmendmentDetails amendment={sheet}/>
   } else {
-    if sheet.returned_for is some(reason) { <p class="alert warning">{say(:second_try(reason))}</p> }
+    if sheet.returned_for is some(reason) {
+      <p class="alert warning">{say(:second_try(reason))}</p>
+    }
     if not sheet.note.is_blank() { <blockquote>{sheet.note}</blockquote> }
     <Receipt sheet={sheet}/>
   }

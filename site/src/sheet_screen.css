@@ -5,4 +5,3 @@ header input { width: auto }
 .week a[aria-current] { border-color: var(--primary); box-shadow: 0 0 0 1px var(--primary) }
 .week b { font-size: 1.15rem }
 .state { display: flex; gap: 0.25rem; align-items: center }
-.accepted { max-width: 34rem }

@@ -20,7 +20,7 @@ table Say                               | text: Literal? {
   no_sheet                              | `No sheet`
   put_right(day: Text)                  | `Your sheet for {day} was returned. Put it right`
   returned_by(name: Text, reason: Text) | `{name} returned this sheet: {reason}`
-  not_amended(day: Text) | `The amendment to {day} was returned. See why`
+  not_amended(day: Text)                | `The amendment to {day} was returned. See why`
   no_models                             | `There are no models yet. Ask your supervisor to add them.`
 }
 

@@ -1,13 +1,16 @@
-// A month's sheets. A row opens that day's workings.
+// A month's sheets and amendments. A row opens that day's workings.
 import fields
 import messages
 import time { Date, YearMonth }
 import extra/data_table
 import widgets/dialog
 import ../../share/ladder { Yuan }
+import ../../src/amendments
 import ../../src/book { PricedSheet, Stage }
+import ../../src/earnings { Statement }
+import ./accepted_day { DayRecord }
 import ./format { factory_time, weekday_and_day, yuan_or_dash }
-import ./receipt { Receipt, StageBadge }
+import ./receipt { AmendmentBadge, Receipt, StageBadge }
 
 table Say   | text: Literal? {
   sheets    | `Sheets`
@@ -18,21 +21,37 @@ table Say   | text: Literal? {
   extra     | `Extra for learning`
   pay       | `Pay`
   no_sheets | `There are no sheets for this month.`
+  amend     | `Open this day to amend it`
   close     | `Close`
 }
 
 Say is translated
 
-data Row { date: Date, built: Text, stage: Stage, extra: Yuan, pay: Yuan }
+data Row {
+  id: Int,
+  date: Date,
+  is_amendment: Bool,
+  built: Text,
+  stage: Stage,
+  extra: Yuan,
+  pay: Yuan,
+}
 
 Row is fields.Fields
 
-fn Row.new(sheet: PricedSheet) -> Row {
-  built = sheet.lines.map(line => "{line.units} × {line.model}").join(", ")
-  Row { date: sheet.date, built, stage: sheet.stage, extra: sheet.extra, pay: sheet.pay }
+fn Row.new(id: Int, sheet: PricedSheet) -> Row {
+  PricedSheet { date, stage, extra, pay, .. } = sheet
+  is_amendment = sheet.amended is not none
+  built = sheet.lines.map(line => {
+    was = if is_amendment and line.was != line.units { "{line.was} → " } else { "" }
+    "{was}{line.units} × {line.model}"
+  })
+
+  Row { id, date, is_amendment, built: built.join(", "), stage, extra, pay }
 }
 
-pub view SheetTable(month: YearMonth, sheets: List<PricedSheet>) {
+// A payslip is the supervisor's view of someone's earnings.
+pub view SheetTable(statement: Statement, is_payslip: Bool) {
   var opened: Date? = none
   live columns = [
     data_table.column("date", say(:date)),
@@ -41,9 +60,11 @@ pub view SheetTable(month: YearMonth, sheets: List<PricedSheet>) {
     data_table.column("extra", say(:extra)),
     data_table.column("pay", say(:pay)),
   ]
-  live rows = sheets.map(sheet => Row(sheet))
+
+  // These are reversed so that a day's rows are newest first, as the days are.
+  live rows = List.filled_by(statement.sheets.size, i => Row(i, statement.sheets[i])).reversed()
   live table =
-    data_table.table(@rows, row => "{row.date}", @columns, default_sort: "-date", is_paged: false)
+    data_table.table(@rows, row => "{row.id}", @columns, default_sort: "-date", is_paged: false)
 
   <data_table.Table table={@table} label={say(:sheets)} empty={say(:no_sheets)}>
     view cell(row, field) {
@@ -52,7 +73,10 @@ pub view SheetTable(month: YearMonth, sheets: List<PricedSheet>) {
           <button class="link row-link" on.click={@opened = row.date}>
             {weekday_and_day(row.date)}
           </button>
-          if row.date.year_month() != month { " " <span class="badge warning">{say(:late)}</span> }
+          if row.is_amendment { " " <AmendmentBadge/> }
+          if row.date.year_month() != statement.month {
+            " " <span class="badge warning">{say(:late)}</span>
+          }
         }
         "built" => "{row.built}"
         "stage" => <StageBadge stage={row.stage}/>
@@ -61,25 +85,46 @@ pub view SheetTable(month: YearMonth, sheets: List<PricedSheet>) {
       }
     }
   </data_table.Table>
-  if sheets.first_where(it => it.date == @opened) is some(sheet) {
-    <SheetDialog sheet={sheet} on.close={@opened = none}/>
+  if statement.sheets.first_where(it => it.date == @opened) is some(sheet) {
+    <dialog.Dialog aria-label={weekday_and_day(sheet.date)} on.close={@opened = none}>
+      <div class="stack">
+        <h2 tabindex="-1" autofocus>{weekday_and_day(sheet.date)}</h2>
+        if sheet.stage is :accepted or sheet.amended is not none {
+          <WholeDay worker_id={statement.worker_id} date={sheet.date} is_payslip={is_payslip}/>
+        } else {
+          <UnpaidSheet sheet={sheet}/>
+        }
+        <button on.click={@opened = none}>{say(:close)}</button>
+      </div>
+    </dialog.Dialog>
   }
 }
 
-view SheetDialog(sheet: PricedSheet, on.close) {
-  <dialog.Dialog aria-label={weekday_and_day(sheet.date)} on.close={on.close()}>
-    <div class="stack">
-      <h2>{weekday_and_day(sheet.date)}</h2>
-      <div class="row">
-        <StageBadge stage={sheet.stage}/>
-        if sheet.decision is some(decision) {
-          <small class="muted">"{decision.by}, {factory_time(decision.at)}"</small>
-        }
-      </div>
-      if sheet.stage is :returned { <p class="alert danger">{sheet.returned_for else ""}</p> }
-      if not sheet.note.is_blank() { <blockquote>{sheet.note}</blockquote> }
-      <Receipt sheet={sheet}/>
-      <button on.click={on.close()}>{say(:close)}</button>
-    </div>
-  </dialog.Dialog>
+// The sheet and its amendments may be in different months.
+view WholeDay(worker_id: Text, date: Date, is_payslip: Bool) {
+  live found = Server.amendments.day(worker_id, date)
+
+  if @found.failure is some(refusal) { <p class="alert danger">{refusal.message}</p> }
+  if @found is some(day) {
+    <DayRecord day={day}/>
+    if day.closed_because is some(reason) {
+      <p class="muted">{messages.translate(reason)}</p>
+    } else if is_payslip {
+      <a class="button" href="/payroll/{worker_id}/{date}">{say(:amend)}</a>
+    } else {
+      <a class="button" href="/sheet?date={date}">{say(:amend)}</a>
+    }
+  }
+}
+
+view UnpaidSheet(sheet: PricedSheet) {
+  <div class="row">
+    <StageBadge stage={sheet.stage}/>
+    if sheet.decision is some(decision) {
+      <small class="muted">"{decision.by}, {factory_time(decision.at)}"</small>
+    }
+  </div>
+  if sheet.stage is :returned { <p class="alert danger">{sheet.returned_for else ""}</p> }
+  if not sheet.note.is_blank() { <blockquote>{sheet.note}</blockquote> }
+  <Receipt sheet={sheet}/>
 }
