@@ -4,6 +4,7 @@ import time { Date, YearMonth }
 import server/scenarios { TestClient, kill, move_clock, start }
 import ../share/ladder { Ladder, Yuan, ladder_of }
 import ./account { signed_in }
+import ./amendments { amending, withdrawing_amendment }
 import ./book { PricedSheet }
 import ./closing { closing }
 import ./earnings { Totals }
@@ -34,6 +35,8 @@ table Supervisor | shown_name: Str {
   sue            | "sue"
 }
 
+const end_of_time = Date { year: 9999, month: 12, day: 31 }
+
 type DaysAgo = Int where 0 <= it <= 8
 type MonthsAgo = Int where 0 <= it <= 2
 type DaysAhead = Int where 0 <= it <= 3
@@ -45,6 +48,8 @@ type Action =
   | hand_in(Worker, DaysAgo, Built)
   | put_right(u8, Built)
   | withdraw(u8)
+  | amend(u8, Built?, Supervisor?)  // With no supervisor, the worker writes it.
+  | accept_and_amend(Worker, u8, Built?)
   | accept(u8, Supervisor)
   | accept_oldest(Worker, Supervisor)
   | send_back(u8, Supervisor)
@@ -96,6 +101,33 @@ test "they agree on closed months, late sheets and a negative month" {
     Round { worker: :bo, days_ago: 3, built: :one(:k1, 2), then: :close(2, :admin) },
     Round { worker: :bo, days_ago: 2, built: :one(:k1, 2), then: :close(1, :sue) },
     Round { worker: :bo, days_ago: 0, built: :one(:k1, 2), then: :close(2, :sue) },
+  ])
+}
+
+test "they agree on amendments among late days, new rates and closed months" {
+  work_through([
+    Round { worker: :ann, days_ago: 8, built: :one(:k1, 9), then: :accept_oldest(:ann, :sue) },
+    Round { worker: :ann, days_ago: 6, built: :one(:k1, 2), then: :accept_oldest(:ann, :sue) },
+    Round { worker: :ann, days_ago: 4, built: :both(9, 9), then: :accept_and_amend(:ann, 1, none) },
+    Round { worker: :ann, days_ago: 7, built: :both(1, 1), then: :set_rates(:k1, :flat, :sue) },
+    Round { worker: :ann, days_ago: 2, built: :one(:k1, 3), then: :amend(0, :one(:k2, 4), :sue) },
+    Round { worker: :bo, days_ago: 3, built: :one(:k1, 5), then: :accept_oldest(:ann, :sue) },
+    Round { worker: :bo, days_ago: 2, built: :one(:k1, 5), then: :send_back(0, :admin) },
+    Round { worker: :bo, days_ago: 1, built: :one(:k1, 5), then: :close(1, :sue) },
+    Round {
+      worker: :ann,
+      days_ago: 0,
+      built: :one(:k2, 1),
+      then: :accept_and_amend(:ann, 2, :both(7, 7)),
+    },
+    Round {
+      worker: :bo,
+      days_ago: 0,
+      built: :one(:k1, 5),
+      then: :accept_and_amend(:bo, 0, :one(:k2, 3)),
+    },
+    Round { worker: :bo, days_ago: 5, built: :one(:k2, 2), then: :set_rates(:k2, :long, :admin) },
+    Round { worker: :ann, days_ago: 5, built: :one(:k1, 1), then: :crash },
   ])
 }
 
@@ -161,12 +193,23 @@ fn Factory.act(edit self, action: Action) {
       @hand_in(sheet.worker, sheet.date, lines_of(built))
     }
     :withdraw(pick) => if picked(@plain.sheets, pick) is some(sheet) { @withdraw(sheet) }
+    :amend(pick, built, by) => @amend(Worker.all, pick, built, by)
+    :accept_and_amend(worker, pick, built) => {
+      @accept_all(worker)
+      @amend([worker], pick, built, none)
+    }
     :accept(pick, by) => if @picked_waiting(pick) is some(sheet) { @accept(sheet, by) }
     :accept_oldest(worker, by) => if @plain.waiting(worker).first() is some(sheet) {
       @accept(sheet, by)
     }
     :send_back(pick, by) => if @picked_waiting(pick) is some(sheet) {
-      @supervisors[by].send(returning(@supervisors[by], sheet.worker.name, sheet.date))
+      call = returning(@supervisors[by], sheet.worker.name, sheet.date)
+      if sheet.author == by.shown_name {
+        expect @supervisors[by].send(call) fails e and e.kind is :forbidden
+        return
+      }
+
+      @supervisors[by].send(call)
       @plain.put(PlainSheet {
         ..sheet,
         stage: :returned,
@@ -224,19 +267,56 @@ fn Factory.hand_in(edit self, worker: Worker, date: Date, lines: List<PlainLine>
   @compare_sheet(estimate, sheet)
 }
 
+fn Factory.amend(edit self, workers: [Worker], pick: u8, built: Built?, by: Supervisor?) {
+  days =
+    @plain.sheets.filter(it => workers.has(it.worker) and it.number == 0 and it.stage is :accepted)
+  day = picked(days, pick) else return
+  author = by.map(it => Text(it.shown_name)) else Text(day.worker.name)
+  (client, worker_id, lines) =
+    (@client_of(author), @worker_ids[day.worker], built.map(lines_of) else [])
+  call = amending(client, worker_id, day.date, lines.map(it => (@model_ids[it.machine], it.units)))
+  if @plain.waiting(day.worker).any(it => it.date == day.date and it.author != author) {
+    expect client.send(call) fails e and e.kind is :forbidden
+    return
+  }
+
+  counts = lines.map(it => Count { model_id: @model_ids[it.machine], units: it.units })
+  estimate = client.send(Server.amendments.estimate(worker_id, day.date, counts))
+  if @plain.amendment(day, lines, author) is some(amendment) {
+    _ = client.send(call)
+    @plain.put(amendment)
+    @compare_sheet(estimate else panic("it changes a count"), amendment)
+  } else {
+    expect client.send(call) fails e and e.kind is :invalid and estimate is none
+  }
+}
+
+fn Factory.client_of(self, name: Str) -> TestClient {
+  if Worker.from_name(name) is some(worker) { return @workers[worker] }
+  @supervisors[
+    Supervisor.all.first_where(it => it.shown_name == name) else panic("nobody has that name")
+  ]
+}
+
 fn Factory.withdraw(edit self, sheet: PlainSheet) {
   client = @workers[sheet.worker]
-  if sheet.stage is :accepted {
+  if sheet.author is some(name) and sheet.stage is :waiting {
+    author = @client_of(name)
+    author.send(withdrawing_amendment(author, @worker_ids[sheet.worker], sheet.date))
+    @plain.remove(sheet)
+  } else if sheet.stage is :accepted or sheet.author is not none {
     expect client.send(withdrawing(client, sheet.date)) fails e and e.kind is :forbidden
   } else {
     client.send(withdrawing(client, sheet.date))
-    @plain.remove(sheet.worker, sheet.date)
+    @plain.remove(sheet)
   }
 }
 
 fn Factory.accept(edit self, sheet: PlainSheet, by: Supervisor) {
   call = accepting(@supervisors[by], sheet.worker.name, sheet.date)
-  if @plain.waiting(sheet.worker)[0].date == sheet.date {
+  if sheet.author == by.shown_name {
+    expect @supervisors[by].send(call) fails e and e.kind is :forbidden
+  } else if @plain.waiting(sheet.worker)[0].date == sheet.date {
     @supervisors[by].send(call)
     @plain.accept(sheet, by.shown_name)
   } else {
@@ -245,7 +325,9 @@ fn Factory.accept(edit self, sheet: PlainSheet, by: Supervisor) {
 }
 
 fn Factory.accept_all(edit self, worker: Worker) {
-  for sheet in @plain.waiting(worker) { @accept(sheet, :sue) }
+  for sheet in @plain.waiting(worker) {
+    @accept(sheet, if sheet.author == "sue" { :admin } else { :sue })
+  }
 }
 
 fn Factory.close(edit self, month: YearMonth, by: Supervisor) {
@@ -328,6 +410,8 @@ fn Factory.compare_sheet(self, shown: PricedSheet, sheet: PlainSheet) {
   expect shown.decision.map(it => (it.by, time.date(it.at))) == sheet.decision
   expect shown.lines.map(it => (it.model, it.units, it.price))
     == sheet.lines.map(it => (Text(it.machine.name), Int(it.units), @plain.price(sheet, it)))
+  expect shown.amended?.by == sheet.author
+  expect shown.lines.map(it => it.was) == sheet.lines.map(it => Int(it.was))
   expect shown.pay == @plain.pay(sheet) and shown.extra == @plain.extra(sheet)
 }
 
@@ -345,8 +429,9 @@ fn Factory.totals_of(self, sheets: [PlainSheet]) -> Totals {
   for sheet in sheets {
     if sheet.stage is :waiting { totals.waiting += @plain.pay(sheet) }
     if sheet.stage is not :accepted { continue }
-    totals.days += 1
-    totals.units += sheet.lines.sum(line => line.units)
+    if sheet.lines.any(line => line.units > 0) { totals.days += 1 }
+    if sheet.lines.any(line => line.was > 0) { totals.days -= 1 }
+    totals.units += sheet.lines.sum(line => line.units - line.was)
     totals.pay += @plain.pay(sheet)
     totals.extra += @plain.extra(sheet)
   }
@@ -382,7 +467,7 @@ fn Factory.compare_places(self, worker: Worker) {
   places = @workers[worker].send(Server.places.list(none))
   for machine in Machine.all {
     place = places.first_where(it => it.model == machine.name) else panic("it isn't retired")
-    (runs, ladder) = (@plain.runs(worker, machine, _ => true), @plain.ladders[machine])
+    (runs, ladder) = (@plain.runs(worker, machine, end_of_time), @plain.ladders[machine])
     counted = plain_factory.count_each_unit(runs + [Run { date: @plain.today, units: 1, ladder }])
     next = counted[runs.size]
     expect place.practice == next.began_at and place.days_away == next.days_away
@@ -397,7 +482,7 @@ fn Factory.compare_quotes(self, machine: Machine) {
   expect quotes.size == 2 and quotes[0].cost <= quotes[1].cost
   for worker in Worker.all {
     quote = quotes.first_where(it => it.worker == worker.name) else panic("they weren't quoted")
-    price = plain_factory.price_among(@plain.runs(worker, machine, _ => true), order)
+    price = plain_factory.price_among(@plain.runs(worker, machine, end_of_time), order)
     expect quote.price == price and quote.cost == plain_factory.total_for(price)
   }
 }
@@ -412,7 +497,7 @@ fn Factory.compare_model(self, machine: Machine) {
     it => it.stage is :waiting and it.lines.any(line => line.machine == machine)
   )
   expect sue.send(Server.review.waiting_with_model(id))
-    == waiting.count(it => @plain.next_accepted(it, machine) is none)
+    == waiting.count(it => @plain.kept_ladder(it, machine) is none)
 }
 
 fn Factory.compare_queue(self) {
@@ -422,7 +507,7 @@ fn Factory.compare_queue(self) {
     @compare_sheets(shown, @plain.waiting(worker))
     expect queue.returned.filter(it => it.worker == worker.name).map(it => it.date)
       == @plain.sheets
-        .filter(it => it.worker == worker and it.stage is :returned)
+        .filter(it => it.worker == worker and it.stage is :returned and it.author is none)
         .map(it => it.date)
   }
 }

@@ -1,7 +1,7 @@
 // A slow, plain factory, written from NOTES.md, for factory.tests to compare the server with. It
 // shares the server's types and none of its functions, so don't call those here.
 import time { Date, YearMonth }
-import ../share/ladder { Ladder, Part, Units, Yuan }
+import ../share/ladder { Built, Ladder, Part, Units, Yuan }
 import ../share/price { Correction, Price }
 import ./balance { Balance }
 import ./book { Stage }
@@ -10,12 +10,15 @@ pub type Worker = ann | bo
 pub type Machine = k1 | k2
 
 // `price` is there once the sheet has been accepted.
-pub data PlainLine { machine: Machine, units: Units, price: Price? = none }
+pub data PlainLine { machine: Machine, was: Built = 0, units: Built, price: Price? = none }
 
+// An amendment is one of these too, with an author and a number above 0.
 pub data PlainSheet {
   worker: Worker,
   date: Date,
   lines: List<PlainLine>,
+  number: Int = 0,
+  author: Text? = none,
   stage: Stage = :waiting,
   decision: (Text, Date)? = none,  // who made it, and when
   moved_to: YearMonth? = none,     // if it missed its own month
@@ -38,19 +41,20 @@ pub fn PlainFactory.sheet(self, worker: Worker, date: Date) -> PlainSheet? {
   @sheets.first_where(it => it.worker == worker and it.date == date)
 }
 
-pub fn PlainFactory.remove(edit self, worker: Worker, date: Date) {
-  @sheets.retain(it => it.worker != worker or it.date != date)
+pub fn PlainFactory.remove(edit self, sheet: PlainSheet) {
+  @sheets.retain(it => (it.worker, it.date, it.number) != (sheet.worker, sheet.date, sheet.number))
 }
 
 pub fn PlainFactory.put(edit self, take sheet: PlainSheet) {
-  @remove(sheet.worker, sheet.date)
+  @remove(sheet)
   @sheets.push(sheet)
-  @sheets.sort_by(it => it.date)
+  @sheets.sort_by(it => (it.date, it.number))
   @move_late_sheets()
 }
 
 fn PlainFactory.move_late_sheets(edit self) {
   for edit sheet in @sheets {
+    if sheet.stage is :returned and sheet.number > 0 { continue }
     while sheet.stage is not :accepted and @closed.has(sheet.month()) {
       sheet.moved_to = sheet.month().plus_months(1)
     }
@@ -82,22 +86,46 @@ pub fn PlainFactory.accept(edit self, sheet: PlainSheet, by: Str) {
   @put(PlainSheet { ..sheet, lines, stage: :accepted, decision: (Text(by), @today) })
 }
 
+fn PlainFactory.accepted_on(self, worker: Worker, date: Date) -> List<PlainSheet> {
+  @sheets.filter(it => it.worker == worker and it.date == date and it.stage is :accepted)
+}
+
+// Returns none if the counts are those that stand.
+pub fn PlainFactory.amendment(self, day: PlainSheet, counts: [PlainLine], author: Str) -> PlainSheet? {
+  standing = @accepted_on(day.worker, day.date).last() else panic("it isn't accepted")
+  lines = Machine.all.map(machine => PlainLine {
+    machine,
+    was: standing.lines.first_where(it => it.machine == machine)?.units else 0,
+    units: counts.first_where(it => it.machine == machine)?.units else 0,
+  })
+
+  if lines.all(it => it.was == it.units) { return none }
+  PlainSheet {
+    worker: day.worker,
+    date: day.date,
+    lines: lines.filter(it => it.was + it.units > 0),
+    number: @sheets.count(it => it.worker == day.worker and it.date == day.date and it.stage is not :waiting),
+    author,
+  }
+}
+
 // ## Pay
 
 pub data Run { date: Date, units: Units, ladder: Ladder }
 
-// The worker's accepted days on a machine, and the waiting ones that `counts` picks.
+// The worker's accepted days on a machine, and whatever is waiting before `until`.
 pub fn PlainFactory.runs(
   self,
   worker: Worker,
   machine: Machine,
-  counts: fn(Date) -> Bool,
+  until: Date,
 ) -> List<Run> {
   var runs = List<Run>()
   for sheet in @sheets {
-    line = sheet.lines.first_where(it => it.machine == machine) else continue
-    is_counted = sheet.stage is :accepted or (sheet.stage is :waiting and counts(sheet.date))
+    is_counted = sheet.stage is :accepted or (sheet.stage is :waiting and sheet.date < until)
     if sheet.worker == worker and is_counted {
+      runs.retain(it => it.date != sheet.date)
+      line = sheet.lines.first_where(it => it.machine == machine and it.units > 0) else continue
       ladder = line.price?.ladder else @ladder_for(sheet, machine)
       runs.push(Run { date: sheet.date, units: line.units, ladder })
     }
@@ -108,28 +136,45 @@ pub fn PlainFactory.runs(
 
 pub fn PlainFactory.price(self, sheet: PlainSheet, line: PlainLine) -> Price? {
   if sheet.stage is not :waiting { return line.price }
-  others = @runs(sheet.worker, line.machine, date => date < sheet.date)
-  price_among(others, Run {
-    date: sheet.date,
-    units: line.units,
-    ladder: @ladder_for(sheet, line.machine),
-  })
+  others = @runs(sheet.worker, line.machine, sheet.date)
+  price_instead(others, sheet.date, line.units, @ladder_for(sheet, line.machine))
 }
 
-// The price of the worker's first accepted day on that machine after this sheet.
-pub fn PlainFactory.next_accepted(self, sheet: PlainSheet, machine: Machine) -> Price? {
-  later = @sheets.filter(it => it.worker == sheet.worker and it.date > sheet.date)
-  later
-    .flat_map(it => it.lines)
-    .filter(it => it.machine == machine)
-    .filter_map(it => it.price)
-    .first()
+// The ladder that the machine was first accepted at on that day, or else on the next day it was built.
+pub fn PlainFactory.kept_ladder(self, sheet: PlainSheet, machine: Machine) -> Ladder? {
+  lines = @accepted_on(sheet.worker, sheet.date).flat_map(it => it.lines)
+  if lines.first_where(it => it.machine == machine) is some(line) { return line.price?.ladder }
+  @runs(sheet.worker, machine, first_month.first_day()).first_where(it => it.date > sheet.date)?.ladder
 }
 
 fn PlainFactory.ladder_for(self, sheet: PlainSheet, machine: Machine) -> Ladder {
-  @next_accepted(sheet, machine)?.ladder else @ladders[machine]
+  @kept_ladder(sheet, machine) else @ladders[machine]
 }
 
+// Counts every unit before and after a day is given this count.
+fn price_instead(runs: [Run], date: Date, units: Built, ladder: Ladder) -> Price {
+  var changed = runs.filter(it => it.date != date)
+  if units > 0 { changed.push(Run { date, units, ladder }) }
+  (was, now) = (by_date(runs), by_date(changed.sorted_by(it => it.date)))
+  corrections = runs
+    .filter(it => it.date != date)
+    .map(it => Correction { date: it.date, amount: pay_for(now[it.date].parts) - pay_for(was[it.date].parts) })
+  Price {
+    ladder,
+    days_away: now.get(date)?.days_away,
+    parts: now.get(date)?.parts else [],
+    corrections: corrections.filter(it => it.amount != 0),
+    replaced: was.get(date)?.parts else [],
+  }
+}
+
+fn by_date(runs: [Run]) -> Map<Date, Counted> {
+  var found = Map<Date, Counted>()
+  for i, counted in count_each_unit(runs) { found[runs[i].date] = counted }
+  found
+}
+
+// For an order, which adds to whatever its day has.
 pub fn price_among(others: [Run], run: Run) -> Price {
   place = others.count(other => other.date <= run.date)
   var all = others.map(other => other)
@@ -183,7 +228,7 @@ pub fn count_each_unit(runs: [Run]) -> List<Counted> {
 pub fn pay_for(parts: [Part]) -> Yuan { parts.sum(part => part.rate * part.units) }
 
 pub fn total_for(price: Price) -> Yuan {
-  pay_for(price.parts) + price.corrections.sum(correction => correction.amount)
+  pay_for(price.parts) - pay_for(price.replaced) + price.corrections.sum(correction => correction.amount)
 }
 
 pub fn PlainFactory.pay(self, sheet: PlainSheet) -> Yuan {
@@ -206,6 +251,6 @@ pub fn PlainFactory.balance(self, worker: Worker, month: YearMonth) -> Balance {
 
 pub fn PlainFactory.extra(self, sheet: PlainSheet) -> Yuan {
   standard_pay =
-    sheet.lines.filter_map(line => (try @price(sheet, line)).ladder.standard_rate * line.units)
+    sheet.lines.filter_map(line => (try @price(sheet, line)).ladder.standard_rate * (line.units - line.was))
   @pay(sheet) - standard_pay.sum()
 }

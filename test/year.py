@@ -3,9 +3,9 @@
 
 A sheet has up to three models. Some are returned, and then put right, withdrawn or left, and the
 rates change before the late half is accepted, which reaches only its last month. The first six
-months are closed before that half too. After a restart, those have to be as they were, and each
-worker's pay has to match their own earnings, and a count of every unit in work-date order. To time
-a whole factory, set WORKERS.
+months are closed before that half too, and some days are amended after each half. After a restart,
+the closed months have to be as they were, and each worker's pay has to match their own earnings,
+and a count of every unit in work-date order. To time a whole factory, set WORKERS.
 """
 import collections, datetime, http.client, json, os, random, re, subprocess, time
 from decimal import Decimal
@@ -105,6 +105,31 @@ def return_some(admin, worker, sheets):
             worker.call("sheets/withdraw", date=str(date), seen=worker.call("sheets/day", date=str(date))["entry"])
 
 
+def amend_some(admin, worker, worker_id, days, ladders, kept, draw):
+    """Has 20 amendments accepted, and returns the days as they then stand.
+
+    `kept` has the ladder of each (date, model) that has ever been accepted.
+    """
+    dates = sorted({day[0] for day in days})
+    for date in [dates[0]] * 3 + draw.sample(dates, 17):
+        kept.update({(day[0], day[1]): day[3] for day in days})
+        counts = {model: draw.choice([0, 0, 0, 3, 50, 9_999]) for model in ladders}
+        built = {model: units for model, units in counts.items() if units}
+        if built == {day[1]: day[2] for day in days if day[0] == date}:
+            continue
+        which = {"worker_id": worker_id, "date": str(date)}
+        entry = {"counts": [{"model_id": model, "units": units} for model, units in counts.items()], "reason": "错" * 300}
+        worker.call("amendments/write", **which, change={"was": worker.call("amendments/day", **which)["entry"], "now": entry})
+        [(_, amendment)] = waiting_sheets(admin)
+        admin.call("review/accept", worker_id=worker_id, seen=amendment)
+
+        days = sorted(day for day in days if day[0] != date)
+        for model, units in built.items():
+            of_later_days = (day[3] for day in days if day[0] > date and day[1] == model)
+            days.append((date, model, units, kept.get((date, model)) or next(of_later_days, ladders[model])))
+    return days
+
+
 def months_up_to(today):
     return sorted({str(today - datetime.timedelta(back))[:7] for back in range(365)})
 
@@ -129,7 +154,7 @@ def work_for_a_year(admin):
     draw_counts = lambda: {
         model: draw.choice([1, 7, 20, 45]) for model in draw.sample(list(names), draw.choice([1, 1, 2, 3]))
     }
-    work = {name: [] for name in workers}
+    work, kept = {name: [] for name in workers}, {name: {} for name in workers}
 
     for half in (0, 1):
         for name, worker in workers.items():
@@ -155,14 +180,16 @@ def work_for_a_year(admin):
                 for model, units in counts.items():
                     of_later_days = (day[3] for day in accepted if day[0] > date and day[1] == model)
                     work[name].append((date, model, units, next(of_later_days, ladders[model])))
+            work[name] = amend_some(admin, worker, worker_id, work[name], ladders, kept[name], draw)
         if half == 0:
             closed = {month: close(admin, month) for month in months_up_to(today)[:6]}
     return work, closed
 
 
 def check_payroll(admin, work, closed):
+    today = datetime.date.fromisoformat(admin.call("payroll/for_month")["today"])
     paid, to_pay = dict.fromkeys(work, 0), dict.fromkeys(work, 0)
-    for month in sorted(closed.keys() | {str(day[0])[:7] for days in work.values() for day in days}):
+    for month in sorted(closed.keys() | set(months_up_to(today))):
         started = time.monotonic()
         payslips = admin.call("payroll/for_month", month=month)["payslips"]
         took = time.monotonic() - started
