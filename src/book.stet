@@ -5,7 +5,10 @@ import ../share/price { Price }
 import ./balance { fen_for }
 import ./histories { Histories }
 import ./history { History }
-import ./ledger { Ledger, PaidDay, Taken, is_waiting, paid_amendment, paid_day, paid_on }
+import ./ledger {
+  Ledger, PaidDay, Taken, accepted_work, is_waiting, paid_amendment, paid_amendments, paid_on,
+  with_any,
+}
 import ./sheet { Acceptance, Amendment, Decided, Line, Recount, Sheet }
 import ./state { Directory, State }
 
@@ -95,8 +98,14 @@ pub fn Book.new(directory: Directory, take sheets: Map<Date, Sheet>) -> Book {
     invariant every id: Text { histories.days_on(id) == ledger.days_among(done, id) }
 
     histories.remember(date, saved)
-    proof ledger.one_more_accepted(done, date, saved)
-    spec done = Taken { ..done, accepted: done.accepted.with_key(date) }
+    prove every id: Text {
+      histories.days_on(id) == with_any(ledger.days_among(done, id), accepted_work(date, saved, id))
+    }
+
+    spec next = Taken { ..done, accepted: done.accepted.with_key(date) }
+    proof ledger.one_more_accepted(done, next, date, saved)
+    prove every id: Text { histories.days_on(id) == ledger.days_among(next, id) }
+    spec done = next
   }
 
   waiting = waiting_in(sheets)
@@ -114,8 +123,10 @@ pub fn Book.new(directory: Directory, take sheets: Map<Date, Sheet>) -> Book {
 
     proof ledger.dates_counted_for(date, done)
     estimates[date] = histories.add(date, sheets[date], directory)
-    proof ledger.one_more_waiting(done, date, sheets[date])
-    spec done = Taken { ..done, waiting: done.waiting.with_key(date) }
+    spec next = Taken { ..done, waiting: done.waiting.with_key(date) }
+    proof ledger.one_more_waiting(done, next, date, sheets[date])
+    prove every id: Text { histories.days_on(id) == ledger.days_among(next, id) }
+    spec done = next
   }
 
   proof ledger.all_dates(done)
@@ -224,7 +235,7 @@ fn priced_amendment(
   amendment: Amendment,
   prices: [Price],
 ) -> PricedSheet {
-  claim result.shows_amendment(amendment, prices)
+  claim result.shows_amendment(amendment, prices) and result.stage is :waiting
 
   var lines = List<PricedLine>()
   for i, Recount { model_id, was, units } in amendment.lines {
@@ -248,6 +259,9 @@ fn priced_amendment(
 }
 
 pub fn as_decided(directory: Directory, date: Date, decided: Decided) -> PricedSheet {
+  claim result.is_settled()
+    and paid_days([result]) == paid_amendments(date, [decided], decided.month(date))
+
   match decided.outcome {
     :accepted(it) => PricedSheet {
       ..priced_amendment(directory, date, decided.amendment, it.prices),
@@ -312,10 +326,16 @@ fn Book.day_in_month(
   }
 
   if saved.status is not :accepted(_) { return found }
-  for decided in saved.amendments {
+  spec own = paid_days(found)
+  prove paid_on(date, saved, month) == own + paid_amendments(date, saved.amendments, month)
+  for at, decided in saved.amendments {
+    invariant paid_days(found) == own + paid_amendments(date, saved.amendments[..at], month)
+    invariant every sheet in found { sheet.is_settled() }
+
     if decided.month(date) == month { found.push(as_decided(directory, date, decided)) }
   }
 
+  prove paid_days(found) == paid_on(date, saved, month)
   if saved.waiting_amendment is some(amendment) and waits_in(date, first_open) == month {
     found.push(priced_amendment(directory, date, amendment, @estimate(date)))
   }
@@ -347,15 +367,29 @@ pub fn Book.pay_by_month(self) -> Map<YearMonth, Yuan> {
   for at, date in dates {
     invariant every month: YearMonth { fen_for(pay, month) == @fen_among(dates[..at], month) }
 
-    saved = @sheets[date]
-    :accepted(first) = saved.status else continue
-    add_pay(edit pay, date, first)
-    for decided in saved.amendments {
-      if decided.outcome is :accepted(acceptance) { add_pay(edit pay, date, acceptance) }
-    }
+    add_day(edit pay, date, @sheets[date])
   }
 
   pay
+}
+
+fn add_day(edit pay: Map<YearMonth, Yuan>, date: Date, saved: Sheet) {
+  claim every month: YearMonth {
+    fen_for(pay, month) == fen_for(old pay, month) + paid_on(date, saved, month).sum(day => day.fen)
+  }
+
+  :accepted(first) = saved.status else return
+  add_pay(edit pay, date, first)
+  spec with_sheet = pay
+  for at, decided in saved.amendments {
+    invariant every month: YearMonth {
+      fen_for(pay, month)
+        == fen_for(with_sheet, month)
+          + paid_amendments(date, saved.amendments[..at], month).sum(day => day.fen)
+    }
+
+    if decided.outcome is :accepted(acceptance) { add_pay(edit pay, date, acceptance) }
+  }
 }
 
 fn add_pay(edit pay: Map<YearMonth, Yuan>, date: Date, acceptance: Acceptance) {
@@ -367,7 +401,7 @@ spec fn Book.paid_among(self, dates: [Date], month: YearMonth) -> [PaidDay] {
 }
 
 spec fn Book.fen_among(self, dates: [Date], month: YearMonth) -> Int {
-  @paid_among(dates, month).sum(day => day.fen)
+  dates.flat_map(date => paid_on(date, @sheets[date], month)).sum(day => day.fen)
 }
 
 pub proof fn Book.pays_as_saved(self, db: State, worker_id: Str) {

@@ -44,7 +44,7 @@ pub fn month_of(
 
   // No estimate is left in a closed month, where it could change.
   claim if succeeds and db.is_closed(month) {
-    every sheet in result.0 { sheet.stage is :accepted }
+    every sheet in result.0 { sheet.is_settled() }
   }
 
   book = access.book_of(db, user, worker_id)

@@ -128,16 +128,28 @@ pub fn History.recount(edit self, date: Date, units: Built, ladder: Ladder) -> P
   (start, end) = @span_of(date)
   (was, now) = (copy @days[start..end].first(), work_of(date, units, ladder))
   price = price_of_change(climb(@days[..start]), was, now, ladder, @days[end..])
+  spec earlier = @days[..start]
+  spec later = @days[end..]
+  prove @days == earlier + listed(was) + later
   @days.remove_range(start, end)
   if now is some(work) { @days.insert(start, work) }
+  prove @days == earlier + listed(now) + later
+  proof earned_around(earlier, was, later)
+  proof earned_around(earlier, now, later)
   price
 }
 
 // Where that day is, or else where it would go.
 fn History.span_of(self, date: Date) -> (Size, Size) {
+  claim result.0 <= result.1 <= min(result.0 + 1, @days.size)
+  claim @days[..result.0] == earlier_than(@days, date)
+    and @days[result.1..] == later_than(@days, date)
+  claim @days[result.0..result.1] == on_day(@days, date)
+
   end = @place_of(date)
   start = if end > 0 and @days[end - 1].date == date { end - 1 } else { end }
   if start > 0 and @days[start - 1].date == date { panic("a worker has one sheet for each day") }
+  proof spans(@days, start, end, date)
   (start, end)
 }
 
@@ -172,6 +184,13 @@ fn price_of_change(
   ladder: Ladder,
   later: [Work],
 ) -> Price {
+  claim result.ladder == ladder and result.corrections.size <= later.size
+  claim result.days_away
+    == if now is some(work) { start.long_break(work.date, ladder) } else { none }
+  claim are_parts_of(result.parts, now, start) and are_parts_of(result.replaced, was, start)
+  claim in_fen(result.corrections) == differences(later, start.after_any(was), start.after_any(now))
+  claim result.fen() == earned_from(start, now, later) - earned_from(start, was, later)
+
   Price {
     ladder,
     days_away: if now is some(work) { start.long_break(work.date, ladder) } else { none },
@@ -298,6 +317,46 @@ proof fn earned_in_two(start: Standing, days: [Work], place: Int) {
   if place > 0 { earned_in_two(start.after(days[0]), days[1..], place - 1) }
 }
 
+spec fn earned_from(start: Standing, work: Work?, later: [Work]) -> Int {
+  day = work else return earned(start, later)
+  due(start, day) + earned(start.after(day), later)
+}
+
+proof fn earned_around(earlier: [Work], work: Work?, later: [Work]) {
+  spec days = earlier + listed(work) + later
+  claim earned(Standing {}, days)
+    == earned(Standing {}, earlier) + earned_from(reached(Standing {}, earlier), work, later)
+
+  earned_in_two(Standing {}, days, earlier.size)
+  prove days[..earlier.size] == earlier and days[earlier.size..] == listed(work) + later
+  if work is some(day) { prove ([day] + later)[1..] == later }
+}
+
+proof fn spans(days: [Work], start: Int, end: Int, date: Date) {
+  require 0 <= start <= end <= days.size
+  require every i, day in days {
+    (day.date < date) == (i < start) and (day.date <= date) == (i < end)
+  }
+
+  claim days[..start] == earlier_than(days, date) and days[end..] == later_than(days, date)
+  claim days[start..end] == on_day(days, date)
+
+  if end > 0 { spans(days[1..], max(start - 1, 0), end - 1, date) }
+}
+
+// An order adds to a day's work and a sheet replaces it, which is the same if there's none.
+pub proof fn same_on_a_free_day(added: Price, recounted: Price, work: Work, days: [Work]) {
+  require every day in days { day.date != work.date }
+  require is_price_of(added, work, days),
+    is_recount_of(recounted, work.date, work.units, work.ladder, days)
+  claim added.fen() == recounted.fen()
+
+  prove up_to(days, work.date) == earlier_than(days, work.date)
+    and on_day(days, work.date).is_empty()
+
+  same_amounts(added.corrections, recounted.corrections)
+}
+
 proof fn divides_at(days: [Work], place: Int, date: Date) {
   require 0 <= place <= days.size
   require every i, day in days { (day.date <= date) == (i < place) }
@@ -313,6 +372,7 @@ pub proof fn goes_between(earlier: [Work], date: Date, was: Work?, now: Work?, l
   claim if now is some(work) { with_day(earlier + later, work) == earlier + [work] + later }
 
   divides_at(earlier + later, earlier.size, date)
+  spans(earlier + listed(was) + later, earlier.size, earlier.size + listed(was).size, date)
 }
 
 pub proof fn same_amounts(a: [Correction], b: [Correction]) {

@@ -169,7 +169,9 @@ pub proof fn Ledger.a_quote_is_what_would_be_paid(
   claim quoted.fen() == paid.fen()
 
   @all_count_for(date, @accepted_on(line.model_id), line.model_id)
-  history.same_amounts(quoted.corrections, paid.corrections)
+  current = (@directory.models.row(line.model_id) else never).ladder
+  work = Work { date, units: line.units, ladder: ladder_among(days, date, current) }
+  history.same_on_a_free_day(quoted, paid, work, days)
 }
 
 // The harm to rule out is that new rates reach accepted work by way of a sheet or an amendment
@@ -244,9 +246,17 @@ pub spec fn paid_amendment(date: Date, decided: Decided, month: YearMonth) -> Pa
   }
 }
 
+pub spec fn paid_amendments(date: Date, amendments: [Decided], month: YearMonth) -> [PaidDay] {
+  amendments.filter_map(it => paid_amendment(date, it, month))
+}
+
 pub spec fn paid_on(date: Date, saved: Sheet, month: YearMonth) -> [PaidDay] {
+  opaque
+
+  claim every day in result { day.date == date }
+
   if saved.status is not :accepted(_) { return [] }
-  amendments = saved.amendments.filter_map(it => paid_amendment(date, it, month))
+  amendments = paid_amendments(date, saved.amendments, month)
   if paid_day(date, saved, month) is some(sheet) { [sheet] + amendments } else { amendments }
 }
 
@@ -268,18 +278,24 @@ pub spec fn Ledger.to_pay(self, month: YearMonth) -> Int {
   max(@brought_forward(month) + @fen_in(month), 0)
 }
 
+spec fn count_of(paid: [PaidDay], date: Date, is_amendment: Bool) -> Int {
+  paid.count(day => day.date == date and day.is_amendment == is_amendment)
+}
+
 pub proof fn Ledger.a_sheet_is_paid_in_one_month(self, date: Date, saved: Sheet, month: YearMonth) {
   require @is_in_order(), @sheets.has((date, saved))
-  claim @paid_in(month).count(day => day.date == date and not day.is_amendment)
+  claim count_of(@paid_in(month), date, false)
     == if saved.status is :accepted(acceptance) and acceptance.month(date) == month { 1 } else { 0 }
 
   // So is each of its accepted amendments.
-  claim @paid_in(month).count(day => day.date == date and day.is_amendment)
-    == saved.amendments.count(
-      it => it.outcome is :accepted(acceptance) and acceptance.month(date) == month
-    )
+  claim if saved.status is :accepted(_) {
+    count_of(@paid_in(month), date, true)
+      == saved.amendments.count(it => it.outcome is :accepted(paid) and paid.month(date) == month)
+  }
 
-  @pays_a_day_once(date, saved, month)
+  @pays_a_day_once(date, saved, month, false)
+  @pays_a_day_once(date, saved, month, true)
+  pays_each_amendment_once(date, saved.amendments, month)
 }
 
 // No money is made or lost by bringing it forward. With a month after the last that pays anything,
@@ -303,17 +319,13 @@ spec fn Ledger.to_pay_before(self, month: YearMonth) -> Int {
 }
 
 spec fn Ledger.earned_before(self, month: YearMonth) -> Int {
-  @sheets.sum(
-    ((date, saved)) => sheet_before(date, saved, month)
-      + amendments_before(date, saved.amendments, month)
-  )
+  @sheets.sum(((date, saved)) => day_before(date, saved, month))
 }
 
-spec fn sheet_before(date: Date, saved: Sheet, month: YearMonth) -> Int {
-  match saved.status {
-    :accepted(it) if it.month(date) < month => it.prices.sum(price => price.fen())
-    else => 0
-  }
+spec fn day_before(date: Date, saved: Sheet, month: YearMonth) -> Int {
+  :accepted(first) = saved.status else return 0
+  own = if first.month(date) < month { first.prices.sum(price => price.fen()) } else { 0 }
+  own + amendments_before(date, saved.amendments, month)
 }
 
 spec fn amendments_before(date: Date, amendments: [Decided], month: YearMonth) -> Int {

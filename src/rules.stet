@@ -192,9 +192,11 @@ pub State is saved_state.Stored {
 
   // These are true of every row, so a new release also tests them on the rows that it finds.
   fn invariants(before: State, after: State, edit checks: saved_state.Checks) {
-    prices_match = after.sheets.all_changes(before.sheets, (_, _, new_row) => {
-      has_a_price_for_each_line(inside(new_row else return true))
-    })
+    prices_match = after.sheets.all_new_values(
+      before.sheets,
+      row => Sheet { lines: inside(row).lines, status: inside(row).status },
+      sheet => has_a_price_for_each_line(sheet),
+    )
 
     kept_prices = checks.keeps_rule(
       "an accepted sheet has a price for each line, for that line's units",
@@ -287,10 +289,37 @@ pub proof fn a_closed_month_never_changes(
 
   decreases month.year * 12 + month.month
 
+  prove every date: Date {
+    before.paid_for(worker_id, date, month) == after.paid_for(worker_id, date, month)
+  } by {
+    a_closed_day_never_changes(before, after, worker_id, date, month)
+  }
+
+  pays_each_day_of(before, after, worker_id, month)
+  pays_each_day_of(after, before, worker_id, month)
   now.pays_the_same_as(was, month)
   if month.plus_months(-1) is some(previous) {
     a_closed_month_never_changes(before, after, worker_id, previous)
   }
+}
+
+proof fn a_closed_day_never_changes(
+  before: State,
+  after: State,
+  worker_id: Str,
+  date: Date,
+  month: YearMonth,
+) {
+  require spares_closed_months(before, after, worker_id, date), before.is_closed(month)
+  claim before.paid_for(worker_id, date, month) == after.paid_for(worker_id, date, month)
+}
+
+proof fn pays_each_day_of(a: State, b: State, worker_id: Str, month: YearMonth) {
+  require every date: Date {
+    a.paid_for(worker_id, date, month) == b.paid_for(worker_id, date, month)
+  }
+
+  claim a.ledger_of(worker_id).is_paid_by(b.ledger_of(worker_id), month)
 }
 
 // The rules have to read everyone's sheets. Nothing else can call this.

@@ -43,3 +43,8 @@ pub spec fn State.paid_in(self, worker_id: Str, month: YearMonth) -> [PaidDay] {
   opaque
   @ledger_of(worker_id).paid_in(month)
 }
+
+pub spec fn State.paid_for(self, worker_id: Str, date: Date, month: YearMonth) -> [PaidDay] {
+  saved = @sheet_on(worker_id, date) else return []
+  ledger.paid_on(date, saved, month)
+}

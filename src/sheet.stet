@@ -107,11 +107,24 @@ pub fn Sheet.model_ids(self) -> List<Text> {
   claim every id: Text { result.has(id) or ledger.accepted_count(self, id) is none }
 
   var ids = @lines.map(line => line.model_id)
-  for decided in @amendments {
-    for line in decided.amendment.lines {
-      if not ids.has(line.model_id) { ids.push(line.model_id) }
+  for at, decided in @amendments {
+    invariant ids.all_distinct(id => id)
+    invariant every id: Text {
+      ids.has(id) or ledger.count_after(self, @amendments[..at], id) is none
     }
+
+    add_models(edit ids, decided.amendment.lines)
   }
 
   ids
+}
+
+fn add_models(edit ids: List<Text>, lines: [Recount]) {
+  proved require ids.all_distinct(id => id)
+  claim ids.all_distinct(id => id)
+  claim (every id in old ids { ids.has(id) }) and every line in lines { ids.has(line.model_id) }
+
+  for line in lines {
+    if not ids.has(line.model_id) { ids.push(line.model_id) }
+  }
 }

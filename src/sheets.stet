@@ -9,7 +9,7 @@ import ./access
 import ./amendments { AcceptedDay }
 import ./book { Book, PricedSheet, Stage, stage_of }
 import ./sheet { Line, Lines, Note, Return, Sheet }
-import ./state { Directory, State }
+import ./state { Directory, State, filed }
 
 // The form has a count for each model on offer, which is blank or 0 if none were built.
 pub data Count { key model_id: Text, units: Built? }
@@ -95,7 +95,7 @@ export mutation hand_in(
   if why_closed(saved, date, today(tx.now)) is some(reason) { fail calls.forbidden(reason) }
 
   handed_in = sheet_from(db.directory(), saved, change, access.own_last_return(db, user, date))
-  db.sheets.put((tx.user_id, date), Private(tx.user_id, handed_in))
+  db.sheets.put((tx.user_id, date), filed(tx.user_id, handed_in))
   entry_for(db.directory(), handed_in)
 }
 
@@ -105,6 +105,10 @@ fn sheet_from(
   change: Edit<Entry>,
   last_return: Return?,
 ) -> Sheet {
+  claim if succeeds {
+    identical(result, Sheet { lines: result.lines, note: result.note, last_return })
+  }
+
   typed = change.over(entry_for(directory, saved))
   lines = lines_of(typed.counts, on_offer(directory, saved))
     else fail calls.invalid("Enter how many you built of at least one model.")

@@ -39,6 +39,7 @@ spec fn Ledger.among(self, taken: Taken, accepted: [Work], model_id: Str) -> [Wo
 }
 
 pub spec fn with_any(days: [Work], work: Work?) -> [Work] {
+  opaque
   if work is some(day) { with_day(days, day) } else { days }
 }
 
@@ -47,9 +48,8 @@ pub proof fn Ledger.no_dates(self, taken: Taken) {
   claim every model_id: Text { @days_among(taken, model_id) == [] }
 }
 
-pub proof fn Ledger.one_more_accepted(self, taken: Taken, date: Date, saved: Sheet) {
-  spec next = Taken { ..taken, accepted: taken.accepted.with_key(date) }
-
+pub proof fn Ledger.one_more_accepted(self, taken: Taken, next: Taken, date: Date, saved: Sheet) {
+  require taken.differs_only_on(next, date), next.accepted.has(date), not next.waiting.has(date)
   require @is_in_order(), @sheets.has((date, saved))
   require not taken.accepted.has(date), not taken.waiting.has(date)
 
@@ -61,8 +61,11 @@ pub proof fn Ledger.one_more_accepted(self, taken: Taken, date: Date, saved: She
   }
 }
 
-pub proof fn Ledger.one_more_waiting(self, taken: Taken, date: Date, saved: Sheet) {
-  spec next = Taken { ..taken, waiting: taken.waiting.with_key(date) }
+pub proof fn Ledger.one_more_waiting(self, taken: Taken, next: Taken, date: Date, saved: Sheet) {
+  require taken.differs_only_on(next, date), next.waiting.has(date), taken.accepted.has(date)
+  require every id: Text {
+    later_than(@days_among(taken, id), date) == later_than(@accepted_on(id), date)
+  }
 
   require @is_in_order(), @sheets.has((date, saved))
 
@@ -70,8 +73,17 @@ pub proof fn Ledger.one_more_waiting(self, taken: Taken, date: Date, saved: Shee
     @days_among(next, model_id) == with_recount(
       @days_among(taken, model_id),
       date,
-      work_on(date, saved, model_id, @accepted_on(model_id), @directory),
+      work_on(date, saved, model_id, @days_among(taken, model_id), @directory),
     )
+  } by {
+    prove work_on(date, saved, model_id, @days_among(taken, model_id), @directory)
+      == work_on(date, saved, model_id, @accepted_on(model_id), @directory)
+    @one_date_changes(taken, next, date, saved, @accepted_on(model_id), model_id)
+  }
+
+  claim every model_id: Text {
+    asked_for(saved).any(line => line.model_id == model_id)
+      or @days_among(next, model_id) == @days_among(taken, model_id)
   } by {
     @one_date_changes(taken, next, date, saved, @accepted_on(model_id), model_id)
   }
@@ -93,6 +105,10 @@ proof fn Ledger.one_date_changes(
 
   claim @among(next, accepted, model_id)
     == with_recount(@among(taken, accepted, model_id), date, now)
+  claim if was == now {
+    @among(next, accepted, model_id) == @among(taken, accepted, model_id)
+  }
+
   claim if was is none {
     @among(next, accepted, model_id) == with_any(@among(taken, accepted, model_id), now)
   }
@@ -240,39 +256,74 @@ pub proof fn Ledger.paid_by_date(self, sheets: Map<Date, Sheet>, dates: [Date], 
   if @sheets.size > 0 { @rest().paid_by_date(sheets, dates[1..], month) }
 }
 
+// Whatever this pays for a day in that month, the other does too.
+pub spec fn Ledger.is_paid_by(self, other: Ledger, month: YearMonth) -> Bool {
+  every ours in @sheets {
+    paid_on(ours.0, ours.1, month).is_empty() or any theirs in other.sheets {
+      theirs.0 == ours.0 and paid_on(theirs.0, theirs.1, month) == paid_on(ours.0, ours.1, month)
+    }
+  }
+}
+
 pub proof fn Ledger.pays_the_same_as(self, other: Ledger, month: YearMonth) {
   require @is_in_order(), other.is_in_order()
-  require every it in @sheets { paid_day(it.0, it.1, month) is none or other.sheets.has(it) }
-  require every it in other.sheets { paid_day(it.0, it.1, month) is none or @sheets.has(it) }
+  require @is_paid_by(other, month), other.is_paid_by(self, month)
   claim @paid_in(month) == other.paid_in(month)
+  decreases @sheets.size + other.sheets.size
 
-  (ours, theirs) = (@only_paid(month), other.only_paid(month))
-  same_members_sorted(ours.sheets, theirs.sheets, (a, b) => a.0 < b.0)
-  @others_pay_nothing(month)
-  other.others_pay_nothing(month)  // The argument is the same on both sides.
+  if @sheets.is_empty() and other.sheets.is_empty() { return }
+  @pays_its_first_day(month)
+  other.pays_its_first_day(month)
+  if other.sheets.is_empty() or (@sheets.size > 0 and @sheets[0].0 < other.sheets[0].0) {
+    prove paid_on(@sheets[0].0, @sheets[0].1, month).is_empty()
+    @rest().pays_the_same_as(other, month)
+  } else if @sheets.is_empty() or other.sheets[0].0 < @sheets[0].0 {
+    prove paid_on(other.sheets[0].0, other.sheets[0].1, month).is_empty()
+    @pays_the_same_as(other.rest(), month)
+  } else {
+    prove paid_on(@sheets[0].0, @sheets[0].1, month)
+      == paid_on(other.sheets[0].0, other.sheets[0].1, month)
+    @rest().pays_the_same_as(other.rest(), month)
+  }
 }
 
-spec fn Ledger.only_paid(self, month: YearMonth) -> Ledger {
-  Ledger { ..self, sheets: @sheets.filter(it => paid_day(it.0, it.1, month) is not none) }
+proof fn Ledger.pays_its_first_day(self, month: YearMonth) {
+  claim if @sheets.first() is some((date, saved)) {
+    @paid_in(month) == paid_on(date, saved, month) + @rest().paid_in(month)
+  }
+
+  if @sheets.size > 0 { prove @sheets == [@sheets[0]] + @sheets[1..] }
 }
 
-proof fn Ledger.others_pay_nothing(self, month: YearMonth) {
-  claim @only_paid(month).paid_in(month) == @paid_in(month)
-  decreases @sheets.size
-
-  if @sheets.size > 0 { @rest().others_pay_nothing(month) }
-}
-
-proof fn Ledger.pays_a_day_once(self, date: Date, saved: Sheet, month: YearMonth) {
+proof fn Ledger.pays_a_day_once(
+  self,
+  date: Date,
+  saved: Sheet,
+  month: YearMonth,
+  is_amendment: Bool,
+) {
   require @is_in_order(), @sheets.has((date, saved))
-  claim @paid_in(month).filter(day => day.date == date) == paid_on(date, saved, month)
+  claim count_of(@paid_in(month), date, is_amendment)
+    == count_of(paid_on(date, saved, month), date, is_amendment)
   decreases @sheets.size
 
+  @pays_its_first_day(month)
   if @sheets[0].0 == date {
     @rest().pays_only_its_own_days(date, month)
+    prove count_of(@rest().paid_in(month), date, is_amendment) == 0
+    prove identical(@sheets[0].1, saved)
   } else {
-    @rest().pays_a_day_once(date, saved, month)
+    @rest().pays_a_day_once(date, saved, month, is_amendment)
+    prove count_of(paid_on(@sheets[0].0, @sheets[0].1, month), date, is_amendment) == 0
   }
+}
+
+proof fn pays_each_amendment_once(date: Date, amendments: [Decided], month: YearMonth) {
+  claim count_of(paid_amendments(date, amendments, month), date, false) == 0
+  claim count_of(paid_amendments(date, amendments, month), date, true)
+    == amendments.count(it => it.outcome is :accepted(paid) and paid.month(date) == month)
+
+  if amendments.size > 0 { pays_each_amendment_once(date, amendments[1..], month) }
 }
 
 proof fn Ledger.pays_only_its_own_days(self, date: Date, month: YearMonth) {
@@ -288,5 +339,23 @@ proof fn Ledger.one_more_month(self, previous: YearMonth, month: YearMonth) {
   claim @earned_before(month) == @earned_before(previous) + @fen_in(previous)
   decreases @sheets.size
 
-  if @sheets.size > 0 { @rest().one_more_month(previous, month) }
+  (date, saved) = @sheets.first() else return
+  @rest().one_more_month(previous, month)
+  one_more_month_of(date, saved.amendments, previous, month)
+  prove day_before(date, saved, month)
+    == day_before(date, saved, previous) + paid_on(date, saved, previous).sum(day => day.fen)
+}
+
+proof fn one_more_month_of(
+  date: Date,
+  amendments: [Decided],
+  previous: YearMonth,
+  month: YearMonth,
+) {
+  require previous.months_until(month) == 1
+  claim amendments_before(date, amendments, month)
+    == amendments_before(date, amendments, previous)
+      + paid_amendments(date, amendments, previous).sum(day => day.fen)
+
+  if amendments.size > 0 { one_more_month_of(date, amendments[1..], previous, month) }
 }
