@@ -91,7 +91,12 @@ fn PlainFactory.accepted_on(self, worker: Worker, date: Date) -> List<PlainSheet
 }
 
 // Returns none if the counts are those that stand.
-pub fn PlainFactory.amendment(self, day: PlainSheet, counts: [PlainLine], author: Str) -> PlainSheet? {
+pub fn PlainFactory.amendment(
+  self,
+  day: PlainSheet,
+  counts: [PlainLine],
+  author: Str,
+) -> PlainSheet? {
   standing = @accepted_on(day.worker, day.date).last() else panic("it isn't accepted")
   lines = Machine.all.map(machine => PlainLine {
     machine,
@@ -104,7 +109,9 @@ pub fn PlainFactory.amendment(self, day: PlainSheet, counts: [PlainLine], author
     worker: day.worker,
     date: day.date,
     lines: lines.filter(it => it.was + it.units > 0),
-    number: @sheets.count(it => it.worker == day.worker and it.date == day.date and it.stage is not :waiting),
+    number: @sheets.count(
+      it => it.worker == day.worker and it.date == day.date and it.stage is not :waiting
+    ),
     author,
   }
 }
@@ -114,12 +121,7 @@ pub fn PlainFactory.amendment(self, day: PlainSheet, counts: [PlainLine], author
 pub data Run { date: Date, units: Units, ladder: Ladder }
 
 // The worker's accepted days on a machine, and whatever is waiting before `until`.
-pub fn PlainFactory.runs(
-  self,
-  worker: Worker,
-  machine: Machine,
-  until: Date,
-) -> List<Run> {
+pub fn PlainFactory.runs(self, worker: Worker, machine: Machine, until: Date) -> List<Run> {
   var runs = List<Run>()
   for sheet in @sheets {
     is_counted = sheet.stage is :accepted or (sheet.stage is :waiting and sheet.date < until)
@@ -140,11 +142,13 @@ pub fn PlainFactory.price(self, sheet: PlainSheet, line: PlainLine) -> Price? {
   price_instead(others, sheet.date, line.units, @ladder_for(sheet, line.machine))
 }
 
-// The ladder that the machine was first accepted at on that day, or else on the next day it was built.
+// The ladder that the machine was first accepted at on that day, or else on the next day it was
+// built.
 pub fn PlainFactory.kept_ladder(self, sheet: PlainSheet, machine: Machine) -> Ladder? {
   lines = @accepted_on(sheet.worker, sheet.date).flat_map(it => it.lines)
   if lines.first_where(it => it.machine == machine) is some(line) { return line.price?.ladder }
-  @runs(sheet.worker, machine, first_month.first_day()).first_where(it => it.date > sheet.date)?.ladder
+  @runs(sheet.worker, machine, first_month.first_day())
+    .first_where(it => it.date > sheet.date)?.ladder
 }
 
 fn PlainFactory.ladder_for(self, sheet: PlainSheet, machine: Machine) -> Ladder {
@@ -156,9 +160,11 @@ fn price_instead(runs: [Run], date: Date, units: Built, ladder: Ladder) -> Price
   var changed = runs.filter(it => it.date != date)
   if units > 0 { changed.push(Run { date, units, ladder }) }
   (was, now) = (by_date(runs), by_date(changed.sorted_by(it => it.date)))
-  corrections = runs
-    .filter(it => it.date != date)
-    .map(it => Correction { date: it.date, amount: pay_for(now[it.date].parts) - pay_for(was[it.date].parts) })
+  corrections = runs.filter(it => it.date != date).map(it => Correction {
+    date: it.date,
+    amount: pay_for(now[it.date].parts) - pay_for(was[it.date].parts),
+  })
+
   Price {
     ladder,
     days_away: now.get(date)?.days_away,
@@ -228,7 +234,9 @@ pub fn count_each_unit(runs: [Run]) -> List<Counted> {
 pub fn pay_for(parts: [Part]) -> Yuan { parts.sum(part => part.rate * part.units) }
 
 pub fn total_for(price: Price) -> Yuan {
-  pay_for(price.parts) - pay_for(price.replaced) + price.corrections.sum(correction => correction.amount)
+  pay_for(price.parts)
+    - pay_for(price.replaced)
+    + price.corrections.sum(correction => correction.amount)
 }
 
 pub fn PlainFactory.pay(self, sheet: PlainSheet) -> Yuan {
@@ -250,7 +258,8 @@ pub fn PlainFactory.balance(self, worker: Worker, month: YearMonth) -> Balance {
 }
 
 pub fn PlainFactory.extra(self, sheet: PlainSheet) -> Yuan {
-  standard_pay =
-    sheet.lines.filter_map(line => (try @price(sheet, line)).ladder.standard_rate * (line.units - line.was))
+  standard_pay = sheet.lines.filter_map(
+    line => (try @price(sheet, line)).ladder.standard_rate * (line.units - line.was)
+  )
   @pay(sheet) - standard_pay.sum()
 }
