@@ -1,10 +1,10 @@
 # Notes
 
 ## Open questions
-Each says what the app does today, and keeps the number that the owner knows it by. Questions 1 to 5 are settled.
+Each says what the app does today, and keeps the number that the owner knows it by. Questions 1 to 7 are settled.
 
-6. **Is a retired model still "on the day" once it has been amended to 0?** No, since it wasn't built that day. To put it back, a supervisor has to bring the model back for a while. It then has the ladder that it was first accepted at.
-7. **Should work that was accepted under the wrong date keep its rates when it's moved?** It doesn't always. Moving it takes an amendment to 0, and then a sheet or an amendment for the right day. That's priced as a late sheet, so it gets today's rates if no accepted work on the model comes after it.
+8. **Should accepting a day take in a worker who has an earlier day waiting?** It doesn't, since their sheets are accepted oldest first and other dates aren't touched. It also leaves the supervisor's own work, and any amendment that they wrote. The question names whoever is left, and says why.
+9. **If one sheet changes while the question is open, should the rest of the day still be accepted?** It is. The changed one stays in the queue, and the supervisor is told how many were left.
 
 ## Rules that always hold
 Who may do what:
@@ -25,6 +25,7 @@ Pay:
 - A long spell away from a model moves the worker back one step on that model, and only one, however long it was.
 - An accepted sheet or amendment never changes. New rates never reach accepted work, even by way of an amendment or a late day's corrections.
 - A worker's accepted sheets and amendments add up to exactly what their days, as amended, earn in work-date order at the ladders that they were accepted at.
+- Whatever is accepted with its day pays exactly what it would have paid alone, in the same month. The count and the total that are reported afterwards are those of what was accepted.
 - Nobody is paid twice for one day, or for a day that hasn't come yet.
 - Every accepted sheet or amendment is paid in exactly one month, and the payroll agrees with that worker's own earnings.
 - Once a month is closed, it stays closed, and nobody's days, units or amounts in it ever change.
@@ -52,8 +53,16 @@ Pay:
 - The price of a waiting sheet is an estimate, which assumes that the waiting sheets before it are accepted. Places on the ladders and the cost of an order assume the same.
 - An order is priced as one unbroken run from its start date, for each assembler whose account isn't disabled. It has up to 9,999 units.
 
+Accepting a day:
+- The Review screen lists each work date that has anything waiting, oldest first, and counts sheets and amendments apart.
+- Accepting a day takes just the sheets and amendments that its supervisor could have accepted one at a time. If there are none, the question says so, and can't be confirmed.
+- The question gives the date, the count and the total, and each worker's units and pay. For an amendment, those are the differences that it makes.
+- The question stays as it was when it opened. Anything that's handed in, changed, repriced, withdrawn or decided after that is left as it is, and isn't counted in what's reported.
+
 Amendments:
 - An amendment gives an accepted day's right counts, from 0 to 9,999 of each model, and a reason of up to 300 characters. They must differ from the counts that now stand, and may all be 0. A retired model that's on the day can be recounted, but none can be added.
+- Once a retired model has been amended to 0, it's no longer on the day. To put it back, a supervisor has to bring the model back for a while.
+- Work that was accepted under the wrong date is moved by an amendment to 0, and then a sheet or an amendment for the right day. That's priced as a late sheet, so it gets today's rates if no accepted work on the model comes after it.
 - The worker writes it from that day's sheet, and a supervisor from the worker's payslip, even if they've left. Both see it priced as they type.
 - Its work date can be up to 365 days ago. As with a sheet, one that's waiting can still be changed and accepted after that, or after a model that it adds has been retired.
 - Once it's accepted, returned or withdrawn, the day can be amended again. If its author has left, or can no longer see that worker's days, it waits until it's accepted or returned.
