@@ -54,7 +54,7 @@ fn Row.new(id: Int, sheet: PricedSheet) -> Row {
 pub view SheetTable(statement: Statement, is_payslip: Bool) {
   var opened: Date? = none
   live columns = [
-    data_table.column("date", say(:date)),
+    data_table.column("date", say(:date), cell_class: "wrap"),
     data_table.column("built", say(:built), sortable: false, cell_class: "wrap"),
     data_table.column("stage", say(:stage), cell_class: "card-top"),
     data_table.column("extra", say(:extra)),
