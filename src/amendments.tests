@@ -401,7 +401,7 @@ test "the queue shows an amendment among the sheets, for another supervisor to d
     (hers, his) = (sue.open_tab("/review"), tom.open_tab("/review"))
     expect hers.is_visible("Another supervisor has to decide on an amendment that you wrote.")
     expect hers.texts(css(".pile button")) == ["Return"]  // for the later sheet
-    expect his.is_visible("2 sheets are waiting, for −¥2,175.00 in all.")
+    expect his.is_visible("1 sheet and 1 amendment are waiting, for −¥2,175.00 in all.")
     expect his.texts(css(".waiting-count")) == ["2"]
     expect his.texts(css(".amendment :is(.badge, blockquote, .signed, .sum)")) == [
       "Amendment",
@@ -419,6 +419,23 @@ test "the queue shows an amendment among the sheets, for another supervisor to d
     expect his.is_visible("It changes their pay by −¥2,200.00.")
     his.click(css("dialog button", text: "Accept"))
     expect floor.totals(2).pay == 600 and his.is_visible("Accept ann's sheet for Feb 12")
+  })
+}
+
+test "the queue's summary counts sheets and amendments apart" with test_tabs {
+  play(() => {
+    Floor { ann, ann_id, sue, k1, .. } = floor_with_a_slip()
+    amend(ann, ann_id, february(10), k1, 119)
+    tab = sue.open_tab("/review")
+    expect tab.is_visible("1 amendment is waiting, for −¥20.00 in all.")
+    amend(ann, ann_id, february(11), k1, 9)
+    tab.reload()
+    expect tab.is_visible("2 amendments are waiting, for −¥40.00 in all.")
+    for day in 12..=14 { build(ann, february(day), k1, 1) }
+    tab.reload()
+    expect tab.is_visible("3 sheets and 2 amendments are waiting, for ¥20.00 in all.")
+    tab.visit("/review?lang=zh")
+    expect tab.is_visible("3 张计件单和 2 张更正单待审核，共 ¥20.00。")
   })
 }
 

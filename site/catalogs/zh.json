@@ -60,6 +60,9 @@
   "site/src/closing.Say.final: This month has {amount} to pay. Earlier months close with it, and this can't be undone.": "本月应发工资共 {amount}。更早的月份会一并结账，结账后不能撤销。",
   "site/src/closing.Say.question: Close {month}?": "要为{month}结账吗？",
   "site/src/closing.Say.waiting: {count, plural, =0 {No sheets are waiting.} one {# sheet is still waiting, and will move to the next month.} other {# sheets are still waiting, and will move to the next month.}}": "{count, plural, =0 {没有待审核的计件单。} other {还有 # 张计件单待审核，将转入下个月。}}",
+  "site/src/counting.Say.amendments: {count, plural, one {# amendment} other {# amendments}}": "{count, number} 张更正单",
+  "site/src/counting.Say.both: {sheets} and {amendments}": "{sheets}和 {amendments}",
+  "site/src/counting.Say.sheets: {count, plural, one {# sheet} other {# sheets}}": "{count, number} 张计件单",
   "site/src/decision.Say.accept: Accept": "通过",
   "site/src/decision.Say.accept_amendment: Accept the amendment to {name}'s {day}": "通过{name}{day}的更正单",
   "site/src/decision.Say.accept_sheet: Accept {name}'s sheet for {day}": "通过{name}{day}的计件单",
@@ -221,7 +224,7 @@
   "site/src/review_screen.Say.put_right: Put it right": "去更正",
   "site/src/review_screen.Say.returned: Returned, and not yet handed in again": "已退回，尚未重新提交",
   "site/src/review_screen.Say.second_try: Returned earlier: {reason}": "曾被退回：{reason}",
-  "site/src/review_screen.Say.summary: {count, plural, one {# sheet is} other {# sheets are}} waiting, for {amount} in all.": "{count, number} 张计件单待审核，共 {amount}。",
+  "site/src/review_screen.Say.summary: {work} {count, plural, one {is} other {are}} waiting, for {amount} in all.": "{work}待审核，共 {amount}。",
   "site/src/review_screen.Say.title: Sheets to review": "待审核的计件单",
   "site/src/review_screen.Say.you_wrote: Another supervisor has to decide on an amendment that you wrote.": "你填写的更正单须由另一位主管审核。",
   "site/src/review_screen.Say.your_own: Another supervisor has to decide on your own sheets.": "你自己的计件单须由另一位主管审核。",

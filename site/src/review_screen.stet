@@ -5,6 +5,7 @@ import messages
 import ../../src/book { PricedSheet }
 import ../../src/review { Pile, Returned }
 import ./amendment_details { AmendmentDetails }
+import ./counting { how_many_in }
 import ./decision { DecisionButtons }
 import ./format { short_day, weekday_and_day, yuan }
 import ./layout { Shell }
@@ -12,7 +13,7 @@ import ./receipt { Receipt }
 
 table Say                           | text: Literal? {
   title                             | `Sheets to review`
-  summary(count: Int, amount: Text) | `{count, plural, one {# sheet is} other {# sheets are}} waiting, for {amount} in all.`
+  summary(work: Text, count: Int, amount: Text) | `{work} {count, plural, one {is} other {are}} waiting, for {amount} in all.`
   all_done                          | `Nothing is waiting. New sheets appear here as they're handed in.`
   second_try(reason: Text)          | `Returned earlier: {reason}`
   put_right                         | `Put it right`
@@ -32,7 +33,8 @@ view ReviewScreen() at "/review" in Shell {
     <hgroup>
       <h1>{say(:title)}</h1>
       if not @waiting.is_empty() {
-        <p>{say(:summary(@waiting.size, yuan(@waiting.sum(sheet => sheet.pay))))}</p>
+        total = yuan(@waiting.sum(sheet => sheet.pay))
+        <p>{say(:summary(how_many_in(@waiting), @waiting.size, total))}</p>
       }
     </hgroup>
   </header>
