@@ -1,7 +1,8 @@
-// The supervisor's queue, and accepting or returning a sheet or an amendment.
+// The supervisor's queue, accepting or returning a sheet or an amendment, and accepting a day.
 import calls { Seen }
 import time { Date }
 import server/backend { Staff, Tx, User }
+import ../share/ladder { Yuan }
 import ./access
 import ./account
 import ./amendments { no_longer_waiting }
@@ -132,6 +133,28 @@ export mutation accept(
   }
 
   db.sheets.put((worker_id, date), filed(worker_id, accepted))
+}
+
+pub data Tally { sheets: Int, amendments: Int, pay: Yuan }
+
+// `seen` has what the supervisor was asked about, by worker. Whatever would be refused alone is
+// left as it is, so that one sheet that has changed doesn't hold up the rest.
+export mutation accept_day(
+  staff: Staff,
+  edit db: State,
+  edit tx: Tx,
+  date: Date,
+  seen: Seen<Map<Text, PricedSheet>>,
+) -> Tally {
+  var tally = Tally { sheets: 0, amendments: 0, pay: 0 }
+  for worker_id, sheet in seen.value {
+    if sheet.date != date { continue }
+    accept(staff, edit db, edit tx, worker_id, Seen.of(sheet)) catch calls.CallError(_) { continue }
+    if sheet.amended is none { tally.sheets += 1 } else { tally.amendments += 1 }
+    tally.pay += sheet.pay
+  }
+
+  tally
 }
 
 export mutation send_back(

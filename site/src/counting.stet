@@ -2,9 +2,9 @@
 import messages
 import ../../src/book { PricedSheet }
 
-table Say | text: Literal? {
-  sheets(count: Int) | `{count, plural, one {# sheet} other {# sheets}}`
-  amendments(count: Int) | `{count, plural, one {# amendment} other {# amendments}}`
+table Say                              | text: Literal? {
+  sheets(count: Int)                   | `{count, plural, one {# sheet} other {# sheets}}`
+  amendments(count: Int)               | `{count, plural, one {# amendment} other {# amendments}}`
   both(sheets: Text, amendments: Text) | `{sheets} and {amendments}`
 }
 

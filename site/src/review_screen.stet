@@ -11,15 +11,15 @@ import ./format { short_day, weekday_and_day, yuan }
 import ./layout { Shell }
 import ./receipt { Receipt }
 
-table Say                           | text: Literal? {
-  title                             | `Sheets to review`
+table Say                                       | text: Literal? {
+  title                                         | `Sheets to review`
   summary(work: Text, count: Int, amount: Text) | `{work} {count, plural, one {is} other {are}} waiting, for {amount} in all.`
-  all_done                          | `Nothing is waiting. New sheets appear here as they're handed in.`
-  second_try(reason: Text)          | `Returned earlier: {reason}`
-  put_right                         | `Put it right`
-  your_own                          | `Another supervisor has to decide on your own sheets.`
-  you_wrote                         | `Another supervisor has to decide on an amendment that you wrote.`
-  returned                          | `Returned, and not yet handed in again`
+  all_done                                      | `Nothing is waiting. New sheets appear here as they're handed in.`
+  second_try(reason: Text)                      | `Returned earlier: {reason}`
+  put_right                                     | `Put it right`
+  your_own                                      | `Another supervisor has to decide on your own sheets.`
+  you_wrote                                     | `Another supervisor has to decide on an amendment that you wrote.`
+  returned                                      | `Returned, and not yet handed in again`
 }
 
 Say is translated
