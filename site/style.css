@@ -43,3 +43,8 @@ blockquote { margin: 0; padding-inline-start: 0.75rem; border-inline-start: 3px 
 @media (width >= 64rem) {
   .stats { grid-template-columns: repeat(5, 1fr) }
 }
+
+/* The columns share a narrow dialog by what they hold, so that no figure is cut off on a phone. */
+.fitted table { table-layout: auto; min-width: 0 !important }
+.fitted .wrap { min-width: 0; overflow-wrap: anywhere }
+.fitted :is(th, td):not(:first-child) { padding-inline-start: 0 }

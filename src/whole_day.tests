@@ -1,8 +1,9 @@
 // Accepting a day's sheets and amendments together.
 import calls { Seen }
 import tasks
+import test_tabs { BrowserTab, css }
 import time { Date, YearMonth }
-import server/scenarios { TestClient, anonymous }
+import server/scenarios { TestClient, anonymous, kill, start, wait }
 import ../share/ladder { Yuan, ladder_of }
 import ./account { joined, signed_in }
 import ./amendments { Floor, amend, floor_with }
@@ -14,7 +15,7 @@ import ./payroll { Payroll }
 import ./review { Tally, accept_all, accepting, returning }
 import ./sheets { build, february, handing_in, sheet_on, withdrawing }
 import ./state { march }
-import ./people
+import ./people { invited }
 
 with scenarios
 
@@ -193,5 +194,187 @@ test "a day is accepted whole and once, even if the server crashes or its disk f
     expect waiting_count(sue) is 0 | 3
     expect same_call.send(call) == sheets_for(3, 1_480)
     expect payroll_for(sue, 3).balance.to_pay == 1_480
+  })
+}
+
+// ## Through the page
+
+const monday = "Accept this day: Mon · Mar 1, 2027"
+const tuesday = "Accept this day: Tue · Mar 2, 2027"
+
+fn days_in(tab: BrowserTab) -> List<Text> { tab.texts(css(".waiting-days li > div")) }
+
+fn question_in(tab: BrowserTab) -> List<Text> {
+  tab.texts(css("dialog form :is(h2, p, tbody tr:has(.wrap), li)"))
+}
+
+fn confirm(tab: BrowserTab) { tab.click(css("dialog button", text: "Accept")) }
+
+test "a supervisor is asked once about a day, and can cancel or confirm" with test_tabs {
+  play(() => {
+    (Floor { ann, sue, .. }, bo, cy) = three_sheets()
+    tab = sue.open_tab("/review")
+    tab.click(tuesday)
+    expect question_in(tab) == [
+      "Accept Tue · Mar 2, 2027?",
+      "This accepts ¥1,480.00 in all, for 3 sheets.",
+      "ann 14 ¥400.00",
+      "bo 6 ¥180.00",
+      "cy 35 ¥900.00",
+    ]
+    tab.click("Cancel")
+    expect question_in(tab).is_empty() and waiting_count(sue) == 3
+
+    tab.click(tuesday)
+    confirm(tab)
+    expect tab.is_visible("Accepted ¥1,480.00 for 3 sheets.")
+    expect tab.has_text(css(".empty"), "Nothing is waiting.")
+    expect days_in(tab).is_empty() and question_in(tab).is_empty()
+
+    kill()
+    start([])
+    for worker in [ann, bo, cy] {
+      expect sheet_on(worker, march(2)).decision.map(it => (it.by, time.date(it.at)))
+        == some((Text("sue"), march(3)))
+    }
+
+    Payroll { totals, balance, .. } = payroll_for(sue, 3)
+    expect totals.units == 55 and totals.extra == 380 and balance.to_pay == 1_480
+  })
+}
+
+test "a returned sheet stays out of its day, which is listed again once it's put right"
+    with test_tabs {
+  play(() => {
+    (Floor { ann, sue, tom, k1, .. }, bo, cy) = three_sheets()
+    hers = sue.open_tab("/review")
+    hers.click("Return cy's sheet for Mar 2")
+    hers.type("What should they put right?", "I count 5.")
+    hers.click("Return it")
+    hers.click(tuesday)
+    confirm(hers)
+    expect hers.is_visible("Accepted ¥580.00 for 2 sheets.") and days_in(hers).is_empty()
+    expect sheet_on(cy, march(2)).stage is :returned
+
+    build(cy, march(2), k1, 5)
+    his = tom.open_tab("/review")
+    expect days_in(his) == ["Tue · Mar 2, 2027 1 sheet · ¥150.00"]
+    his.click(tuesday)
+    confirm(his)
+    expect his.is_visible("Accepted ¥150.00 for 1 sheet.")
+    expect [ann, bo, cy].filter_map(it => sheet_on(it, march(2)).decision?.by)
+      == ["sue", "sue", "tom"]
+    expect payroll_for(sue, 3).balance.to_pay == 730
+  })
+}
+
+test "the days are listed in date order, and accepting one leaves the others" with test_tabs {
+  play(() => {
+    Floor { ann, sue, k1, .. } = floor_with([])
+    build(joined("cy"), march(2), k1, 4)
+    build(ann, march(1), k1, 8)
+    build(joined("bo"), march(1), k1, 12)
+    tab = sue.open_tab("/review")
+    expect days_in(tab)
+      == ["Mon · Mar 1, 2027 2 sheets · ¥590.00", "Tue · Mar 2, 2027 1 sheet · ¥120.00"]
+    tab.click(monday)
+    confirm(tab)
+    expect tab.is_visible("Accepted ¥590.00 for 2 sheets.")
+    expect days_in(tab) == ["Tue · Mar 2, 2027 1 sheet · ¥120.00"]
+
+    // Ann's card now comes first, with a day on each side of Cy's.
+    for date in [march(3), february(28)] { build(ann, date, k1, 1) }
+    tab.reload()
+    expect days_in(tab).map(it => Text(it.first_bytes(3))) == ["Sun", "Tue", "Wed"]
+  })
+}
+
+test "a late sheet and an amendment are accepted on a phone, for a negative total" with test_tabs {
+  play(() => {
+    Floor { ann, sue, .. } = late_day()
+    tab = sue.open_tab("/review")
+    tab.resize(each(390, 320), 700)
+    expect tab.is_visible("1 sheet and 1 amendment are waiting, for −¥1,800.00 in all.")
+    tab.click("Accept this day: Wed · Feb 10, 2027")
+    expect question_in(tab)[1..] == [
+      "This accepts −¥1,800.00 in all, for 1 sheet and 1 amendment.",
+      "ann Amendment -108 −¥2,200.00",
+      "bo 14 ¥400.00",
+    ]
+    expect not tab.overflows_horizontally(css("html, dialog, dialog :has(> table), dialog td"))
+    confirm(tab)
+    expect tab.is_visible("Accepted −¥1,800.00 for 1 sheet and 1 amendment.")
+    expect ann.open_tab("/earnings").texts(css(".to-pay"))
+      == ["To pay ¥0.00 ¥2,200.00 will be taken from later pay."]
+  })
+}
+
+test "the question leaves out what this supervisor can't accept, and says why" with test_tabs {
+  play(() => {
+    (Floor { ann, ann_id, sue, k1, .. }, bo, _) = three_sheets()
+    (di, di_id) = invited("di")
+    build(di, march(2), k1, 2)
+    sue.send(accepting(sue, "di", march(2)))
+    signed_in("admin").send(Server.people.set_role(ann_id, :supervisor))
+    amend(ann, di_id, march(2), k1, 1)
+    build(bo, march(1), k1, 1)
+    tab = ann.open_tab("/review")
+    tab.click(tuesday)
+    expect question_in(tab)[1..] == [
+      "This accepts ¥900.00 in all, for 1 sheet.",
+      "cy 35 ¥900.00",
+      "2 sheets and 1 amendment will stay in the queue:",
+      "bo An earlier day of theirs has to be decided first.",
+      "ann It's your own work, so it needs another supervisor.",
+      "di You wrote this amendment, so it needs another supervisor.",
+    ]
+    confirm(tab)
+    expect tab.is_visible("Accepted ¥900.00 for 1 sheet.") and waiting_count(sue) == 4
+
+    tab.click(tuesday)
+    expect question_in(tab)[1] == "There's nothing on this day that you can accept now."
+    expect tab.is_disabled(css("dialog button", text: "Accept"))
+  })
+}
+
+test "what changes or arrives while the question is open stays in the queue" with test_tabs {
+  play(() => {
+    (Floor { ann, sue, k1, .. }, _, _) = three_sheets()
+    tab = sue.open_tab("/review")
+    tab.click(tuesday)
+    asked = question_in(tab)
+    build(ann, march(2), k1, 140)
+    build(joined("di"), march(2), k1, 1)
+    wait(each(0s, 15s))
+    expect question_in(tab) == asked
+    confirm(tab)
+    expect tab.is_visible(
+      "Accepted ¥1,080.00 for 2 sheets. "
+        + "1 was left out, since it had changed or been decided in the meantime."
+    )
+    expect days_in(tab) == ["Tue · Mar 2, 2027 2 sheets · ¥3,030.00"]
+  })
+}
+
+test "a supervisor is told if another accepted the day while they were being asked" with test_tabs {
+  play(() => {
+    (Floor { sue, tom, .. }, _, _) = three_sheets()
+    tab = sue.open_tab("/review")
+    tab.click(tuesday)
+    _ = tom.send(accepting_day(tom, march(2)))
+    wait(15s)
+    confirm(tab)
+    expect tab.has_text(css("body"), "Nothing was accepted. 3 were left out")
+  })
+}
+
+test "a lost reply doesn't change what the supervisor is told" with test_tabs {
+  play(() => {
+    tab = three_sheets().0.sue.open_tab("/review")
+    tab.click(tuesday)
+    tab.set_network(:lost_reply(1))
+    confirm(tab)
+    wait(5s)
+    expect tab.is_visible("Accepted ¥1,480.00 for 3 sheets.")
   })
 }

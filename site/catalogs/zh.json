@@ -63,6 +63,22 @@
   "site/src/counting.Say.amendments: {count, plural, one {# amendment} other {# amendments}}": "{count, number} 张更正单",
   "site/src/counting.Say.both: {sheets} and {amendments}": "{sheets}和 {amendments}",
   "site/src/counting.Say.sheets: {count, plural, one {# sheet} other {# sheets}}": "{count, number} 张计件单",
+  "site/src/day_question.Say.accept: Accept": "通过",
+  "site/src/day_question.Say.accepted: Accepted {amount} for {work}.": "已通过 {work}，共 {amount}。",
+  "site/src/day_question.Say.cancel: Cancel": "取消",
+  "site/src/day_question.Say.changed: {count, plural, one {# was left out, since it had} other {# were left out, since they had}} changed or been decided in the meantime.": "有 {count, number} 张在此期间已有变动或已被审核，本次未处理。",
+  "site/src/day_question.Say.earlier_day: An earlier day of theirs has to be decided first.": "须先审核此人较早的一天。",
+  "site/src/day_question.Say.held: {work} will stay in the queue:": "{work}将继续等待审核：",
+  "site/src/day_question.Say.listed: To be accepted": "将通过的单据",
+  "site/src/day_question.Say.none_accepted: Nothing was accepted.": "没有通过任何单据。",
+  "site/src/day_question.Say.none_ready: There's nothing on this day that you can accept now.": "这一天目前没有你可以通过的单据。",
+  "site/src/day_question.Say.pay: Pay": "工资",
+  "site/src/day_question.Say.question: Accept {day}?": "整天通过 {day}？",
+  "site/src/day_question.Say.to_accept: This accepts {amount} in all, for {work}.": "将通过 {work}，共 {amount}。",
+  "site/src/day_question.Say.units: Units": "台数",
+  "site/src/day_question.Say.worker: Assembler": "装配员",
+  "site/src/day_question.Say.you_wrote: You wrote this amendment, so it needs another supervisor.": "这张更正单是你填写的，须由另一位主管审核。",
+  "site/src/day_question.Say.your_own: It's your own work, so it needs another supervisor.": "这是你自己的单据，须由另一位主管审核。",
   "site/src/decision.Say.accept: Accept": "通过",
   "site/src/decision.Say.accept_amendment: Accept the amendment to {name}'s {day}": "通过{name}{day}的更正单",
   "site/src/decision.Say.accept_sheet: Accept {name}'s sheet for {day}": "通过{name}{day}的计件单",
@@ -267,6 +283,8 @@
   "site/src/staircase.Say.between: {first, number}–{last, number}": "{first, number}–{last, number}",
   "site/src/staircase.Say.ladder: Ladder of rates": "单价阶梯",
   "site/src/staircase.Say.onward: {first, number}+": "{first, number}+",
+  "site/src/waiting_days.Say.accept: Accept this day": "整天通过",
+  "site/src/waiting_days.Say.accept_day: Accept this day: {day}": "整天通过：{day}",
   "text: (what you haven't saved will be lost)": "（未保存的内容会丢失）",
   "text: A change made by the previous account may or may not have been saved.": "无法确定上一个账号的修改是否已保存。",
   "text: A change wasn't kept, because its item has been closed, replaced or removed.": "相关项目已关闭、替换或删除，有一处修改未能保留。",

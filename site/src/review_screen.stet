@@ -10,6 +10,7 @@ import ./decision { DecisionButtons }
 import ./format { short_day, weekday_and_day, yuan }
 import ./layout { Shell }
 import ./receipt { Receipt }
+import ./waiting_days { WaitingDays }
 
 table Say                                       | text: Literal? {
   title                                         | `Sheets to review`
@@ -41,6 +42,7 @@ view ReviewScreen() at "/review" in Shell {
   if @waiting.is_empty() {
     <p class="empty"><Icon name={icons.clipboard_check}/>{say(:all_done)}</p>
   }
+  <WaitingDays piles={@queue.piles}/>
   <div class="cards">
     for pile in @queue.piles { <PileCard pile={pile}/> }
   </div>

@@ -1,0 +1,151 @@
+// The one question that a supervisor answers to accept a day.
+import calls { Seen }
+import fields
+import locale
+import messages
+import time { Date }
+import extra/data_table
+import widgets/dialog
+import widgets/toasts
+import ../../share/ladder { Yuan }
+import ../../src/book { PricedSheet }
+import ../../src/review { Tally }
+import ./counting { how_many, how_many_in }
+import ./format { weekday_and_day, yuan }
+import ./receipt { AmendmentBadge }
+
+table Say                             | text: Literal? {
+  question(day: Text)                 | `Accept {day}?`
+  to_accept(work: Text, amount: Text) | `This accepts {amount} in all, for {work}.`
+  none_ready                          | `There's nothing on this day that you can accept now.`
+  held(work: Text)                    | `{work} will stay in the queue:`
+  your_own                            | `It's your own work, so it needs another supervisor.`
+  you_wrote                           | `You wrote this amendment, so it needs another supervisor.`
+  earlier_day                         | `An earlier day of theirs has to be decided first.`
+  listed                              | `To be accepted`
+  worker                              | `Assembler`
+  units                               | `Units`
+  pay                                 | `Pay`
+  cancel                              | `Cancel`
+  accept                              | `Accept`
+  accepted(work: Text, amount: Text)  | `Accepted {amount} for {work}.`
+  none_accepted                       | `Nothing was accepted.`
+  changed(count: Int)                 | `{count, plural, one {# was left out, since it had} other {# were left out, since they had}} changed or been decided in the meantime.`
+}
+
+Say is translated
+
+// Why this supervisor can't accept something now.
+pub type Hold = your_own | you_wrote | earlier_day
+
+pub data Waiting { key worker_id: Text, worker: Text, sheet: PricedSheet, hold: Hold? }
+
+pub data WaitingDay { key date: Date, work: List<Waiting> }
+
+pub view DayQuestion(day: WaitingDay, on.close) {
+  live question = say(:question(weekday_and_day(day.date)))
+  live ready = day.work.filter(it => it.hold is none)
+  live held = day.work.filter(it => it.hold is not none)
+
+  fn accept() {
+    // allow(unchecked-edit): `day` was copied when the question opened, so no refresh changes it.
+    seen = Seen.of(Map.of(@ready, it => (it.worker_id, it.sheet)))
+    tally = await Server.review.accept_day(day.date, seen)
+    report(tally, seen.value.size)
+    await on.close()
+  }
+
+  <dialog.Dialog aria-label={@question} on.close={on.close()}>
+    <form on.submit={await accept()}>
+      <h2 tabindex="-1" autofocus>{@question}</h2>
+      if @ready.is_empty() { <p>{say(:none_ready)}</p> } else { <ToAccept work={@ready}/> }
+      if not @held.is_empty() { <Held work={@held}/> }
+      <footer>
+        <button type="button" on.click={on.close()}>{say(:cancel)}</button>
+        <button class="primary" disabled={@ready.is_empty()}>{say(:accept)}</button>
+      </footer>
+    </form>
+  </dialog.Dialog>
+}
+
+// The figures are the server's, since it may have accepted less than was asked.
+fn report(tally: Tally, asked: Int) {
+  count = tally.sheets + tally.amendments
+  accepted = if count == 0 {
+    say(:none_accepted)
+  } else {
+    say(:accepted(how_many(tally.sheets, tally.amendments), yuan(tally.pay)))
+  }
+
+  if count == asked {
+    toasts.show(accepted, kind: :success, duration: 15s)
+  } else {
+    toasts.show("{accepted} {say(:changed(asked - count))}", kind: :warning, duration: 0s)
+  }
+}
+
+data Row { id: Text, worker: Text, is_amendment: Bool, units: Int, pay: Yuan }
+
+Row is fields.Fields
+
+fn Row.new(waiting: Waiting) -> Row {
+  PricedSheet { units, pay, amended, .. } = waiting.sheet
+  Row {
+    id: waiting.worker_id,
+    worker: waiting.worker,
+    is_amendment: amended is not none,
+    units,
+    pay,
+  }
+}
+
+view ToAccept(work: List<Waiting>) {
+  live sheets = work.map(it => it.sheet)
+  live columns = [
+    data_table.column("worker", say(:worker), cell_class: "wrap"),
+    data_table.column("units", say(:units)),
+    data_table.column("pay", say(:pay)),
+  ]
+
+  live rows = work.map(it => Row(it))
+  live table =
+    data_table.table(@rows, row => row.id, @columns, default_sort: "worker", is_paged: false)
+
+  <p>{say(:to_accept(how_many_in(@sheets), yuan(@sheets.sum(it => it.pay))))}</p>
+  <data_table.Table
+    table={@table}
+    label={say(:listed)}
+    cards={false}
+    class="fitted"
+    style.max-height="40vh"
+  >
+    view cell(row, field) {
+      match field {
+        "worker" => {
+          <span>{row.worker}</span>
+          if row.is_amendment { " " <AmendmentBadge/> }
+        }
+        "units" => "{locale.number(row.units)}"
+        else => "{yuan(row.pay)}"
+      }
+    }
+  </data_table.Table>
+}
+
+view Held(work: List<Waiting>) {
+  <p>{say(:held(how_many_in(work.map(it => it.sheet))))}</p>
+  <ul class="list held">
+    for waiting in work {
+      hold = waiting.hold else continue
+      <li><div>{waiting.worker}<small>{reason_for(hold)}</small></div></li>
+    }
+  </ul>
+}
+
+fn reason_for(hold: Hold) -> Text {
+  match hold {
+    :your_own => say(:your_own)
+    :you_wrote => say(:you_wrote)
+    :earlier_day => say(:earlier_day)
+  }
+}

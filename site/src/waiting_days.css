@@ -1,0 +1,1 @@
+.amount { white-space: nowrap }

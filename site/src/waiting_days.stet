@@ -1,0 +1,64 @@
+// The work dates that have anything waiting, each with a button that accepts the day.
+import messages
+import time { Date }
+import ../../src/review { Pile }
+import ./counting { how_many_in }
+import ./day_question { DayQuestion, Hold, Waiting, WaitingDay }
+import ./format { weekday_and_day, yuan }
+
+table Say               | text: Literal? {
+  accept                | `Accept this day`
+  accept_day(day: Text) | `Accept this day: {day}`
+}
+
+Say is translated
+
+// Oldest first.
+fn days_of(piles: [Pile]) -> List<WaitingDay> {
+  var days = Map<Date, WaitingDay>()
+  for pile in piles {
+    for sheet in pile.sheets {
+      edit day = days.get_or_insert(sheet.date, WaitingDay { date: sheet.date, work: [] })
+      hold = hold_on(pile, sheet.date)
+      day.work.push(Waiting { worker_id: pile.worker_id, worker: pile.worker, sheet, hold })
+    }
+  }
+
+  days.values().sorted_by(day => day.date)
+}
+
+fn hold_on(pile: Pile, date: Date) -> Hold? {
+  if not pile.may_decide { return :your_own }
+  if pile.amended_by_me.has(date) { return :you_wrote }
+  if pile.sheets.any(it => it.date < date) { :earlier_day } else { none }
+}
+
+pub view WaitingDays(piles: List<Pile>) {
+  live days = days_of(piles)
+
+  // This is a copy, so that the question doesn't change as it's being read.
+  var asked: WaitingDay? = none
+
+  if not @days.is_empty() {
+    <ul class="list waiting-days">
+      for day in @days { <DayRow day={day} on.accept={@asked = day}/> }
+    </ul>
+  }
+  if @asked is some(day) { <DayQuestion day={day} on.close={@asked = none}/> }
+}
+
+view DayRow(day: WaitingDay, on.accept) {
+  live sheets = day.work.map(it => it.sheet)
+
+  <li>
+    <div>
+      {weekday_and_day(day.date)}
+      <small>
+        "{how_many_in(@sheets)} · " <span class="amount">{yuan(@sheets.sum(it => it.pay))}</span>
+      </small>
+    </div>
+    <button aria-label={say(:accept_day(weekday_and_day(day.date)))} on.click={on.accept()}>
+      {say(:accept)}
+    </button>
+  </li>
+}
