@@ -9,7 +9,7 @@ import ./amendments { no_longer_waiting }
 import ./book { Book, PricedSheet, moved_to, waits_in }
 import ./ledger { is_waiting }
 import ./sheet { Acceptance, Decided, Outcome, Reason, Return, Sheet }
-import ./state { State, filed, sheet_in }
+import ./state { State, amendments_accepted, fen_accepted, filed, sheet_in, sheets_accepted }
 
 // One worker's waiting sheets and amendments, oldest first.
 pub data Pile {
@@ -103,6 +103,76 @@ export mutation accept(
       }
   }
 
+  accepted = as_accepted(db, staff, tx, worker_id, seen)
+  db.sheets.put((worker_id, seen.value.date), filed(worker_id, accepted))
+}
+
+pub data Tally { sheets: Int, amendments: Int, pay: Yuan }
+
+// `seen` has what the supervisor was asked about, by worker. Whatever would be refused alone is
+// left as it is, so that one sheet that has changed doesn't hold up the rest.
+export mutation accept_day(
+  staff: Staff,
+  edit db: State,
+  edit tx: Tx,
+  date: Date,
+  seen: Seen<Map<Text, PricedSheet>>,
+) -> Tally {
+  // The tally is what this adds to all of the accepted work.
+  claim if succeeds { result.is_added(old db, db) }
+
+  // Nothing changes but what was seen for that date, and that's accepted as it was seen.
+  claim if succeeds {
+    every key: (Text, Date) {
+      identical(db.sheets.row(key), (old db).sheets.row(key))
+        or (key.1 == date
+          and seen.value.get(key.0) is some(shown)
+          and db.sheet_on(key.0, date) is some(sheet)
+          and is_accepted_as(sheet, shown))
+    }
+  }
+
+  // Each is judged by the data as this request found it, just as if it had been sent alone.
+  before = copy db
+  var tally = Tally { sheets: 0, amendments: 0, pay: 0 }
+  for worker_id, shown in seen.value {
+    invariant tally.is_added(before, db)
+    invariant every key: (Text, Date) {
+      identical(db.sheets.row(key), before.sheets.row(key))
+        or (key.1 == date
+          and not _rest.has(key.0)
+          and seen.value.get(key.0) is some(it)
+          and db.sheets.row(key) is some(row)
+          and row.owner == key.0
+          and is_accepted_as(sheet_in(row), it)
+          and is_acceptance(before, tx.user_id, tx.now, key.0, date, sheet_in(row)))
+    }
+
+    if shown.date != date { continue }
+    accepted = as_accepted(before, staff, tx, worker_id, Seen.of(shown)) catch calls.CallError(_) {
+      continue
+    }
+
+    db.sheets.put((worker_id, date), filed(worker_id, accepted))
+    if shown.amended is none { tally.sheets += 1 } else { tally.amendments += 1 }
+    tally.pay += shown.pay
+  }
+
+  tally
+}
+
+// The worker's sheet, as it will be once what's waiting on it has been accepted.
+fn as_accepted(db: State, staff: Staff, tx: Tx, worker_id: Str, seen: Seen<PricedSheet>) -> Sheet {
+  claim if succeeds { is_accepted_as(result, seen.value) }
+  claim if succeeds {
+    is_acceptance(db, tx.user_id, tx.now, worker_id, seen.value.date, result)
+  }
+
+  claim if succeeds {
+    db.sheet_on(worker_id, seen.value.date) is some(was)
+      and (seen.value.amended is none) == (was.status is :waiting)
+  }
+
   (book, saved) = open_to_decide(db, staff, tx, worker_id, seen)
   date = seen.value.date
   if book.waiting_dates().first() != date {
@@ -121,7 +191,7 @@ export mutation accept(
     paid_late_in: moved_to(date, db.first_open_month()),
   }
 
-  accepted = if saved.status is :waiting {
+  if saved.status is :waiting {
     Sheet {
       lines: saved.lines,
       note: saved.note,
@@ -131,30 +201,55 @@ export mutation accept(
   } else {
     with_outcome(saved, :accepted(acceptance))
   }
-
-  db.sheets.put((worker_id, date), filed(worker_id, accepted))
 }
 
-pub data Tally { sheets: Int, amendments: Int, pay: Yuan }
-
-// `seen` has what the supervisor was asked about, by worker. Whatever would be refused alone is
-// left as it is, so that one sheet that has changed doesn't hold up the rest.
-export mutation accept_day(
-  staff: Staff,
-  edit db: State,
-  edit tx: Tx,
-  date: Date,
-  seen: Seen<Map<Text, PricedSheet>>,
-) -> Tally {
-  var tally = Tally { sheets: 0, amendments: 0, pay: 0 }
-  for worker_id, sheet in seen.value {
-    if sheet.date != date { continue }
-    accept(staff, edit db, edit tx, worker_id, Seen.of(sheet)) catch calls.CallError(_) { continue }
-    if sheet.amended is none { tally.sheets += 1 } else { tally.amendments += 1 }
-    tally.pay += sheet.pay
+spec fn is_accepted_as(sheet: Sheet, shown: PricedSheet) -> Bool {
+  if shown.amended is none {
+    return sheet.status is :accepted(acceptance) and shown.shows(sheet, acceptance.prices)
   }
 
-  tally
+  sheet.amendments.last() is some(Decided { amendment, outcome: :accepted(acceptance) })
+    and shown.shows_amendment(amendment, acceptance.prices)
+}
+
+// What the proofs of rules.stet need to know about a sheet that `by` has accepted.
+spec fn is_acceptance(
+  db: State,
+  by: Str,
+  at: Moment,
+  worker_id: Str,
+  date: Date,
+  now: Sheet,
+) -> Bool {
+  was = db.sheet_on(worker_id, date) else return false
+  acceptance = added_acceptance(was, now) else return false
+  worker_id != by
+    and was.waiting_amendment?.by != by
+    and acceptance.by == by
+    and acceptance.at == at
+    and state.is_first_open(db, acceptance.month(date), date.year_month())
+    and state.is_due(db, worker_id, date, was, acceptance)
+}
+
+// This is none unless the only difference is that what was waiting has been accepted.
+spec fn added_acceptance(was: Sheet, now: Sheet) -> Acceptance? {
+  if now.lines != was.lines or now.note != was.note { return none }
+  if now.last_return != was.last_return or now.waiting_amendment is not none { return none }
+  :accepted(first) = now.status else return none
+  if was.status is :waiting {
+    return if now.amendments.is_empty() { some(first) } else { none }
+  }
+
+  last = try now.amendments.last()
+  :accepted(acceptance) = last.outcome else return none
+  is_added = now.amendments == was.amendments + [last] and was.waiting_amendment == last.amendment
+  if is_added and now.status == was.status { acceptance } else { none }
+}
+
+spec fn Tally.is_added(self, before: State, after: State) -> Bool {
+  @sheets == after.sheets.sum_change(before.sheets, sheets_accepted)
+    and @amendments == after.sheets.sum_change(before.sheets, amendments_accepted)
+    and @pay.units == after.sheets.sum_change(before.sheets, fen_accepted)
 }
 
 export mutation send_back(

@@ -239,7 +239,7 @@ pub spec fn is_rightly_accepted(before: State, after: State, worker_id: Str, dat
     and is_due(before, worker_id, date, was, acceptance)
 }
 
-spec fn is_due(
+pub spec fn is_due(
   db: State,
   worker_id: Str,
   date: Date,
@@ -367,7 +367,7 @@ pub fn State.is_closed(self, month: YearMonth) -> Bool {
 }
 
 // Whether `month` is the first that's open, counting from `earliest`.
-fn is_first_open(db: State, month: YearMonth, earliest: YearMonth) -> Bool {
+pub fn is_first_open(db: State, month: YearMonth, earliest: YearMonth) -> Bool {
   not db.is_closed(month)
     and (month == earliest
       or (earliest < month

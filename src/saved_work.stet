@@ -48,3 +48,23 @@ pub spec fn State.paid_for(self, worker_id: Str, date: Date, month: YearMonth) -
   saved = @sheet_on(worker_id, date) else return []
   ledger.paid_on(date, saved, month)
 }
+
+// What one row adds to the factory's accepted sheets, accepted amendments and accepted pay.
+pub spec fn sheets_accepted(row: Private<Sheet>) -> Int {
+  Int(sheet_in(row).status is :accepted(_))
+}
+
+pub spec fn amendments_accepted(row: Private<Sheet>) -> Int {
+  if sheet_in(row).status is not :accepted(_) { return 0 }
+  sheet_in(row).amendments.count(decided => decided.outcome is :accepted(_))
+}
+
+pub spec fn fen_accepted(row: Private<Sheet>) -> Int {
+  :accepted(first) = sheet_in(row).status else return 0
+  amended = sheet_in(row).amendments.sum(decided => match decided.outcome {
+    :accepted(it) => it.prices.sum(price => price.fen())
+    :returned(_, _) => 0
+  })
+
+  first.prices.sum(price => price.fen()) + amended
+}
