@@ -15,6 +15,7 @@ import ./plain_factory { Machine, PlainFactory, PlainLine, PlainSheet, Run, Work
 import ./review { accepting, returning }
 import ./sheets { Count, february, handing_in, withdrawing }
 import ./state { march }
+import ./whole_day { accepting_day }
 import ./payroll
 import ./places
 import ./orders
@@ -52,6 +53,7 @@ type Action =
   | accept_and_amend(Worker, u8, Built?)
   | accept(u8, Supervisor)
   | accept_oldest(Worker, Supervisor)
+  | accept_day(u8, Supervisor)
   | send_back(u8, Supervisor)
   | set_rates(Machine, Rates, Supervisor)
   | order(Worker, Machine, FewUnits, DaysAhead)
@@ -131,6 +133,23 @@ test "they agree on amendments among late days, new rates and closed months" {
   ])
 }
 
+test "they agree on whole days, with amendments, late sheets and earlier days waiting" {
+  work_through([
+    Round { worker: :ann, days_ago: 4, built: :both(4, 3), then: :crash },
+    Round { worker: :bo, days_ago: 4, built: :both(9, 9), then: :accept_day(0, :sue) },
+    Round { worker: :ann, days_ago: 2, built: :one(:k1, 7), then: :amend(0, :one(:k1, 9), :sue) },
+    Round { worker: :bo, days_ago: 2, built: :one(:k2, 3), then: :accept_day(1, :admin) },
+    Round { worker: :bo, days_ago: 0, built: :one(:k1, 2), then: :amend(1, none, none) },
+    Round { worker: :ann, days_ago: 0, built: :one(:k2, 5), then: :close(1, :sue) },
+    Round { worker: :ann, days_ago: 1, built: :one(:k2, 1), then: :accept_day(0, :sue) },
+    Round { worker: :ann, days_ago: 6, built: :both(2, 2), then: :set_rates(:k1, :flat, :sue) },
+    Round { worker: :bo, days_ago: 6, built: :both(8, 8), then: :accept_day(0, :sue) },
+    Round { worker: :bo, days_ago: 1, built: :one(:k1, 4), then: :accept_day(0, :admin) },
+    Round { worker: :bo, days_ago: 3, built: :one(:k2, 6), then: :send_back(1, :sue) },
+    Round { worker: :bo, days_ago: 3, built: :one(:k2, 7), then: :accept_day(1, :admin) },
+  ])
+}
+
 fn work_through(rounds: [Round]) {
   play(() => {
     var factory = open_factory()
@@ -201,6 +220,10 @@ fn Factory.act(edit self, action: Action) {
     :accept(pick, by) => if @picked_waiting(pick) is some(sheet) { @accept(sheet, by) }
     :accept_oldest(worker, by) => if @plain.waiting(worker).first() is some(sheet) {
       @accept(sheet, by)
+    }
+    :accept_day(pick, by) => if @picked_waiting(pick) is some(sheet) {
+      tally = @plain.accept_day(sheet.date, by.shown_name)
+      expect @supervisors[by].send(accepting_day(@supervisors[by], sheet.date)) == tally
     }
     :send_back(pick, by) => if @picked_waiting(pick) is some(sheet) {
       call = returning(@supervisors[by], sheet.worker.name, sheet.date)

@@ -5,6 +5,7 @@ import ../share/ladder { Built, Ladder, Part, Units, Yuan }
 import ../share/price { Correction, Price }
 import ./balance { Balance }
 import ./book { Stage }
+import ./review { Tally }
 
 pub type Worker = ann | bo
 pub type Machine = k1 | k2
@@ -84,6 +85,21 @@ pub fn PlainFactory.waiting(self, worker: Worker) -> List<PlainSheet> {
 pub fn PlainFactory.accept(edit self, sheet: PlainSheet, by: Str) {
   lines = sheet.lines.map(line => PlainLine { ..line, price: @price(sheet, line) })
   @put(PlainSheet { ..sheet, lines, stage: :accepted, decision: (Text(by), @today) })
+}
+
+// Accepts, one at a time, all of a day that this supervisor may.
+pub fn PlainFactory.accept_day(edit self, date: Date, by: Str) -> Tally {
+  due = Worker.all
+    .filter_map(worker => copy @waiting(worker).first())
+    .filter(it => it.date == date and it.author != by)
+  tally = Tally {
+    sheets: due.count(it => it.number == 0),
+    amendments: due.count(it => it.number > 0),
+    pay: due.sum(it => @pay(it)),
+  }
+
+  for sheet in due { @accept(sheet, by) }
+  tally
 }
 
 fn PlainFactory.accepted_on(self, worker: Worker, date: Date) -> List<PlainSheet> {
