@@ -58,6 +58,7 @@ Accepting a day:
 - Accepting a day takes just the sheets and amendments that its supervisor could have accepted one at a time. If there are none, the question says so, and can't be confirmed.
 - The question gives the date, the count and the total, and each worker's units and pay. For an amendment, those are the differences that it makes.
 - The question stays as it was when it opened. Anything that's handed in, changed, repriced, withdrawn or decided after that is left as it is, and isn't counted in what's reported.
+- A request to accept a day can be up to 32 MB. A day of 200 sheets, with 20 models on each, takes about 4 MB.
 
 Amendments:
 - An amendment gives an accepted day's right counts, from 0 to 9,999 of each model, and a reason of up to 300 characters. They must differ from the counts that now stand, and may all be 0. A retired model that's on the day can be recounted, but none can be added.

@@ -33,8 +33,10 @@ pub fn add(edit router: backend.Router) {
   people.add_routes(edit router)
   places.add_routes(edit router)
   reset.add_routes(edit router)
-  review.add_routes(edit router)
   sheets.add_routes(edit router)
+
+  // Accepting a day sends back the workings of all of its sheets, which can be over the usual 2 MB.
+  router.with(http.Options { max_body: 32_000_000 }, group => review.add_routes(edit group))
   backend.add_sign_out(edit router, database)
   router.background(() => account_mail.send_links(database))
 }

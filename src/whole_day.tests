@@ -378,3 +378,24 @@ test "a lost reply doesn't change what the supervisor is told" with test_tabs {
     expect tab.is_visible("Accepted ¥1,480.00 for 3 sheets.")
   })
 }
+
+test "one confirmation on a phone accepts 200 sheets" with test_tabs {
+  set_time_limit(5m)
+  play(() => {
+    Floor { sue, k1, .. } = floor_with([])
+    for number in 1..=200 { build(joined("w{number.zero_pad(3)}"), march(2), k1, 12) }
+    tab = sue.open_tab("/review")
+    tab.resize(390, 700)
+    tab.click(tuesday)
+    expect question_in(tab)[1..3]
+      == ["This accepts ¥70,000.00 in all, for 200 sheets.", "w001 12 ¥350.00"]
+    tab.scroll_by(css("dialog .fitted"), 0.0, 100_000.0)
+    expect question_in(tab).last() == "w200 12 ¥350.00"
+    button = tab.bounding_box(css("dialog button", text: "Accept"))
+    expect button.y + button.height <= 700.0
+
+    confirm(tab)
+    expect tab.is_visible("Accepted ¥70,000.00 for 200 sheets.") and waiting_count(sue) == 0
+    expect payroll_for(sue, 3).balance.to_pay == 70_000
+  })
+}

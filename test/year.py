@@ -6,6 +6,8 @@ rates change before the late half is accepted, which reaches only its last month
 months are closed before that half too, and some days are amended after each half. After a restart,
 the closed months have to be as they were, and each worker's pay has to match their own earnings,
 and a count of every unit in work-date order. To time a whole factory, set WORKERS.
+
+Last, 200 more workers each hand in a very long sheet, and one request accepts them all.
 """
 import collections, datetime, http.client, json, os, random, re, subprocess, time
 from decimal import Decimal
@@ -38,10 +40,10 @@ class Client:
 
 
 def wait_for_log(pattern):
-    for _ in range(600):
+    for _ in range(6_000):
         if found := re.search(pattern, open("server.log", errors="replace").read()):
             return found
-        time.sleep(0.1)
+        time.sleep(0.01)
     raise TimeoutError(pattern)
 
 
@@ -206,6 +208,21 @@ def check_payroll(admin, work, closed):
         assert to_pay[slip["worker"]] + Decimal(str(slip["balance"]["brought_forward"])) == paid[slip["worker"]], slip
 
 
+def accept_a_large_day(admin):
+    ladder = Ladder([(1_000, f"{90 - step}.99") for step in range(6)], "18.55", 30)
+    models = [admin.call("models/add", details=details(f"{number:机>60}", ladder)) for number in range(20)]
+    today = datetime.date.fromisoformat(admin.call("payroll/for_month")["today"])
+    for number in range(200):
+        hand_in(invite(admin, f"x{number}"), today, dict.fromkeys(models, 9_999))
+    seen = dict(waiting_sheets(admin))
+    started = time.monotonic()
+    tally = admin.call("review/accept_day", date=str(today), seen=seen)
+    print(f"Accepting {len(json.dumps(seen)):,} bytes of sheets took {time.monotonic() - started:.3f} s.")
+    each = pay_unit_by_unit([(today, model, 9_999, ladder) for model in models])
+    assert (tally["sheets"], tally["amendments"], Decimal(str(tally["pay"]))) == (200, 0, 200 * each), tally
+    assert not waiting_sheets(admin)
+
+
 server = start_server()
 try:
     work, closed = work_for_a_year(Client("admin@example.com"))
@@ -213,5 +230,6 @@ try:
     server.wait()
     server = start_server()
     check_payroll(Client("admin@example.com"), work, closed)
+    accept_a_large_day(Client("admin@example.com"))
 finally:
     server.kill()
