@@ -32,7 +32,12 @@ test "only staff can tell what a member's email address is" with scenarios {
       () => admin.post_call(Server.people.invite("Ann", "amy@example.com", :assembler)),
     )
 
+    k1 = add_model(admin, "K1")
+    details = admin.send(Server.models.one(k1)).details
     for outsider in [copy bo, anonymous()] {
+      expect add_model(outsider, "K2") fails e and e.kind is :forbidden | :signed_out
+      expect outsider.send(Server.models.update(k1, calls.Edit.of(details, details))) fails e
+        and e.kind is :forbidden | :signed_out
       expect outsider.send(closing(admin, february(1).year_month())) fails e
         and e.kind is :forbidden | :signed_out
     }
