@@ -20,47 +20,65 @@ Sign in at http://127.0.0.1:8081, add a model, and invite an assembler on the Pe
     stet accept                       # records the saved types, after they change
 
 ## What's proved
-The proofs take Stet's store and sign-in on trust. They say nothing of a call that panics, and those about a reply don't say that a fair request succeeds, which is tested.
+The proofs are about the server, and take Stet's store and sign-in on trust. They say nothing of a call that panics. These are only tested, wherever a rule below depends on them:
+- The page, including what its questions show and the payroll's file, which the page writes.
+- That a fair request succeeds.
+- Who holds each role, and that only an admin gives one out.
+- Working out today's date in Shenzhen.
 
 **No request can break these rules** (src/rules.stet and src/amendment_rules.stet):
 - An accepted sheet, with its prices, is never changed or removed. Nor is an amendment that has been accepted or returned.
-- Only an accepted day is amended, and only by its worker or a supervisor, in their own name. Only its author changes or withdraws a waiting amendment. Whoever accepts or returns it is a supervisor, is neither its author nor its worker, and leaves it as it was written.
-- Only its own worker writes or withdraws a sheet. Only a supervisor accepts or returns one, never their own account's, and without changing its counts or its note.
-- An acceptance or a return has the name of whoever made it, and its time. Nobody can make up a return, alter one or rub one out by withdrawing the sheet. Only a sheet's next return replaces its last.
-- Only a worker's oldest waiting sheet or amendment is accepted. It gets one price for each line, in order and for that line's units. That's the price below, among the worker's accepted days, as amended, at the ladders that they were accepted at. A model that has ever been accepted on its day keeps that ladder. Any other has that of the next of those days, or the model's at that time if there's no later one.
-- No sheet is added for a day that hasn't come. Working out today's date in Shenzhen, and that each screen goes by it, are only tested.
-- Only an admin sets a name, and only a supervisor removes one. The one function that invites people succeeds only for an admin.
-- Only a supervisor closes a month, and only one that has ended. The closing has their name and its time, and is never changed or undone.
+- Only its own worker writes or withdraws a sheet, and none is added for a day that hasn't come.
+- Only a supervisor accepts or returns a sheet, and never their own. They can't change its counts or its note.
+- Only an accepted day is amended, and only by its worker or a supervisor, in their own name. Only its author changes or withdraws a waiting amendment.
+- Whoever accepts or returns an amendment is a supervisor, is neither its author nor its worker, and leaves it as it was written.
+- Each acceptance, return, closing and change of rates is saved with its time and the account that made it. Showing the right name for it is only tested.
+- Nobody can make up a return, alter one or rub one out by withdrawing the sheet. Only that day's next return replaces it.
+- Only a worker's oldest waiting sheet or amendment is accepted. Each of its models is priced as below, among that worker's accepted days, as amended.
+- A model that has ever been accepted on a day keeps that ladder for that day. Otherwise it takes the ladder of the worker's next accepted day on the model, or the current one if there's no such day.
+- Only a supervisor closes a month, and only one that has ended. A closing is never changed or undone.
 - A sheet or an amendment is accepted into its own month if that's open, and otherwise into the first open one. So a closed month's accepted days, units and pay, and each worker's amounts brought forward and to pay, never change.
-- Only a supervisor changes a model, and no model is deleted. Each change of a ladder adds one record, with that ladder, who set it and when. No record is added otherwise, edited or removed.
+- Only a supervisor changes a model, and no model is deleted. Its history of rates has one record for each change of its ladder, and none is edited or removed.
+- Only an admin sets a name, and only a supervisor removes one. The one function that invites people succeeds only for an admin.
 
 **A day's price** (share/ladder.stet and src/history.stet):
-- A day's units go on from the days before it in work-date order. Each is counted once, on the step that it falls on and at its rate, which is between the standard rate and the top one.
+- A day's units go on from the days before it in work-date order. Each is paid once, at the rate of the step that it falls on.
 - A break of at least the model's length moves a worker to the start of the step before, or of the first step if they're on it. That never lowers their rate. A shorter break doesn't move them.
-- A late day has one correction for each later day whose pay it changes, with that day's date and just that amount. A day that's on time has none. Nothing keeps a late day's total above zero.
-- An amendment pays what the new count earns, less what the old one now earns, with corrections in the same way. A count of 0 takes the day out of that model's history.
-- In whatever order a worker's days on a model are priced and amended, the prices add up to what those days earn in work-date order. That's proved of adding or recounting each day. That it holds over a whole run of the server is tested.
+- A day that comes before accepted work has one correction for each later day whose pay it changes, for just that amount. Those can take its total below zero. Any other day has none.
+- An amendment pays what the new count earns, less what the old one now earns, with corrections in the same way. A count of 0 means that the model wasn't built that day.
+- Each new day or amendment pays exactly what it adds to the worker's earnings in work-date order. That the totals still agree after a whole run of the server is only tested.
 
 **The figures that are reported** (src/ledger.stet says what's right):
-- A waiting sheet or amendment is priced among all the accepted ones and the waiting ones before it. A returned one counts for nothing, and an accepted one shows the prices that were saved.
-- Whatever the rates are changed to, the corrections on a waiting sheet or amendment stay the same. So does its pay for a model, if accepted work on that model stands on that day or a later one. The count of sheets that new rates will reach is only tested.
-- A sheet or an amendment is accepted with the counts, note or reason, and prices that the supervisor's page sent as seen. It's returned with the counts and words that were seen.
-- Accepting a day changes no sheets but those that the page sent for that date, and accepts them as they were sent. Each gets the price and the month that the rules above give it alone, from the data as it stood before the request. The counts and the total in the server's reply are exactly what the request added to the accepted work. That it leaves out nothing that it could have accepted is only tested.
-- Each accepted sheet or amendment is paid in exactly one month. That month's earnings and that worker's payslip both count it once, in days, units and pay. A closed month has nothing waiting, and no returned sheet. Which open month shows those is only tested.
-- Earnings and payslips both bring a negative sum forward, and never have less than zero to pay. Up to any month, a worker's amounts to pay, plus what's still brought forward, equal the pay of the sheets and amendments that those months pay.
-- The payroll has one payslip for everyone who has a name and either an accepted sheet or amendment in that month or an amount brought forward. Its accepted pay and its total to pay are the sums of theirs. The extra for learning, what's waiting, the total brought forward, the email addresses and the payroll's choice of month are only tested.
-- An order's quotes are cheapest first. Each is priced as a sheet is, among that worker's accepted and waiting days. So it's what a new sheet for the start date would be paid, if they have none for that day or later and nothing else changes. Choosing who is quoted, passing on the model, units and date that were asked for, and the days needed are only tested.
+- A waiting sheet or amendment is priced among all the accepted ones and the waiting ones before it. A returned one counts for nothing, and an accepted one keeps the prices that were saved. Passing those estimates on to the queue and to earnings is only tested.
+- New rates never change the corrections on a waiting sheet or amendment. Nor do they change its pay for a model, if the worker has accepted work on that model for that day or a later one.
+- A sheet or an amendment is accepted only with the counts, words and prices that the supervisor's page sent back. It's returned only with those counts and words.
+- Accepting a day changes only what the page sent for that date. Each sheet or amendment gets the price and the month that it would have had alone. The counts and the total in the reply are exactly what was accepted. That it leaves out nothing that it could have accepted is only tested.
+- Each accepted sheet or amendment is paid in exactly one month. That month's earnings and payslip both count it once, in days, units and pay.
+- A closed month has nothing waiting, and no returned sheet. Which open month shows those is only tested.
+- Earnings and payslips bring a negative sum forward, and never have less than zero to pay. Up to any month, a worker's amounts to pay, plus what's still brought forward, equal their accepted pay.
+- The payroll has one payslip for everyone with accepted work in that month or an amount brought forward. Its accepted pay and its total to pay are the sums of theirs. Its other totals, its email addresses and its choice of month are only tested.
+- An order's quotes are cheapest first. Each is what a new sheet for the start date would pay, if that worker has none for that day or later, their waiting work is accepted, and nothing else changes. Choosing who is quoted, passing on the model, units and date that were asked for, and the days needed are only tested.
 
 **Privacy** (src/privacy.stet and src/access.stet):
-- Nothing in anyone else's sheets or amendments makes any difference to an assembler's day, estimate, ladders or earnings, or to the reply when they hand in or withdraw a sheet or an amendment. That includes refusals, apart from one by a check below. Which months are closed is no secret. It doesn't cover how long a reply takes, or the signal that refreshes a page after a save.
-- Apart from the rules and the indexes, only one function can look inside a saved sheet, and it does so just for that sheet's worker or a supervisor. Any code can see whose sheets there are, for which days, and which are returned or have something waiting, so a new query needs its own proof.
+- Other people's sheets and amendments make no difference to an assembler's day, estimates, ladders or earnings. Nor do they affect the reply when the assembler hands in or withdraws anything. The proof leaves out how long a reply takes, the signal that refreshes a page after a save, and a refusal by one of the checks at each save (below).
+- A saved sheet is opened only for its worker or a supervisor, apart from by the rules and the indexes. But the server's code can see who has a sheet for which day, and whether it's waiting or returned. So a new query needs its own proof.
 
 ## What's checked or tested
-- These are checked at each save, and not proved: a sheet's or an amendment's models exist, an amendment's old counts are those that stand and its new ones differ, everyone who has a sheet has a name, months that pay anything are closed in order, and no person or model is given a name that another has. That doesn't catch letters of different scripts that look alike.
+- These are checked at each save, and not proved:
+  - Everyone who has a sheet has a name. The payroll relies on that to miss nobody.
+  - An amendment's old counts are those that stand, and its new ones differ. A month's days and units rely on that.
+  - The models on a sheet or an amendment exist.
+  - Months that pay anything are closed in order.
+  - No person or model is given a name that another has. That doesn't catch letters of different scripts that look alike.
 - The rules are about this release's changes. Of rows that were saved earlier, a new release checks just that each worker has a name and each accepted line a price.
+- These are only tested:
+  - The extra for learning, a place on a ladder, the supervisor's queue, and every count or total of what's waiting.
+  - That what's typed is what's saved or estimated.
+  - The limit of 365 days and the refusal of a retired model, for both sheets and amendments.
+  - That the supervisors' screens refuse an assembler, and who may disable whom.
+  - That a month is closed only on the figures that were seen.
+- The page's tests read back its figures and measure its drawings. They cover stale screens, midnight, races, lost replies and crashes.
 - src/factory.tests takes the server and a plain count of each unit through drawn hand-ins, amendments, returns, withdrawals, acceptances of sheets and of whole days, changes of rates, orders, closings and crashes. After each round it compares the prices, earnings, payroll, queue, quotes, history of rates and places on the ladders.
-- A place on a ladder, the supervisor's queue, and that what's typed is what's saved or estimated are only tested. So are an amendment's limit of 365 days and its refusal of a retired model. So is that the supervisors' screens refuse an assembler, that a month is closed only on the figures that were seen, and whose closing the payroll shows.
-- Nothing about the page is proved. Tests read back its figures and measure its drawings, and cover stale screens, midnight, races, lost replies and crashes.
 - test/year.py runs a year of work through the built server, half of it late, with returns, amendments, new rates and closed months. With 100 workers, a month's payroll took about 25 ms, and closing one about 60 ms. It ends by accepting a day of 200 sheets with 20 models each, which took about 0.2 s.
 - The Chinese hasn't been read by a native speaker, or looked at on a screen that has its fonts.
 
