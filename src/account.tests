@@ -1,5 +1,5 @@
 // Scenes get their users from `joined` and `signed_in`, and from people.tests.
-import test_tabs { BrowserTab, open_tab }
+import test_tabs { BrowserTab, css, open_tab }
 import server/scenarios { Checkpoint, TestClient, anonymous, as_user, becomes_true, last_as_reply }
 import ./main { play }
 import ./people { invited }
@@ -50,5 +50,34 @@ test "a stranger can't make an account, or invite themselves" with scenarios {
     inviting = Server.people.invite("Mal", "mal@example.com", :assembler)
     expect anonymous().send(inviting) fails e and e.kind is :signed_out
     expect anonymous().send(Server.account.sign_in("mal@example.com", "a-password")) fails _
+  })
+}
+
+type Word = Text where 1 <= it.size <= 20
+
+// A visitor is asked to sign in at the address that they opened, so that may be any screen's.
+test "a change of language keeps the rest of the address" (value: Word, code: Word?)
+    with scenarios, test_tabs {
+  play(() => {
+    (visitor, ann) = (open_tab("/", browser: "visitor"), joined("ann").open_tab("/"))
+    query = "month=2027-02&note={value.percent_encode()}"
+    fragment = code.map(it => "#{it.percent_encode()}") else ""
+    for (tab, path) in [
+      (copy visitor, "/"), (copy visitor, "/payroll"), (copy visitor, "/forgot-password"),
+      (visitor, "/reset"), (copy ann, "/account"), (ann, "/payroll"),
+    ] {
+      tab.visit("{path}?{query}&lang=en{fragment}")
+
+      // This is also how the server draws that screen, before the script has come to read the code.
+      if path == "/reset" and code is none {
+        expect tab.count(css("a[lang]")) == 0
+        continue
+      }
+
+      for (link, language) in [("中文", "zh"), ("English", "en")] {
+        tab.click(link)
+        expect tab.address() == "{path}?lang={language}&{query}{fragment}"
+      }
+    }
   })
 }
