@@ -42,6 +42,7 @@ Pay:
 - Two people can't be given the same name, so an admin who's added by the settings is "Admin", or else "Admin 2" and so on. Supervisors and assemblers can't change even their own.
 - Supervisors can disable an assembler, enable them again, and withdraw an assembler's invitation.
 - "Forgot your password?" mails a fresh link to someone whose invitation is still good. It goes to the address that was invited, and expires when the invitation does.
+- Changing the language keeps whatever is open: the screen, its month or date, and an invitation or a link for a forgotten password.
 - Names count as the same if they differ only in case, width, spaces or invisible characters. So Li An and Lian need a staff number to tell them apart.
 - Two models can't share a name. A model is never deleted, but it can be retired, and then it can't be added to a sheet, even for an earlier date.
 - Work that can't be handed in isn't paid. If its model has been retired or its worker disabled, a supervisor has to bring the model or the account back for a while.

@@ -43,11 +43,11 @@ pub view Layout(children: view()) {
 }
 
 // The frame of a screen that needs no account.
-pub view Lobby(children: view()) {
+pub view Lobby(children: view(), has_language_link: Bool = true) {
   <main class="flow narrow lobby">
     <Brand/>
     children()
-    <p class="language"><LanguageLink/></p>
+    if has_language_link { <p class="language"><LanguageLink/></p> }
   </main>
 }
 
@@ -94,10 +94,16 @@ pub view Shell(children: view()) in Layout {
 // Each language is named in itself, so that someone who can't read the other can find it.
 pub view LanguageLink() {
   if locale.language().starts_with("zh") {
-    <a href="?lang=en" lang="en">"English"</a>
+    <a href={here_in("en")} lang="en">"English"</a>
   } else {
-    <a href="?lang=zh" lang="zh">"中文"</a>
+    <a href={here_in("zh")} lang="zh">"中文"</a>
   }
+}
+
+// The query says what's open on a screen, and the fragment has a mailed link's code.
+fn here_in(language: Str) -> Href {
+  if router.fragment().is_empty() { return router.with_current_query("?lang={language}") }
+  router.with_current_query("?lang={language}#{router.fragment()}")
 }
 
 view WaitingCount() {

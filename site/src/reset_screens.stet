@@ -49,7 +49,10 @@ view ChoosePassword() at "/reset" in Layout {
   var is_set = false
 
   <title>{say(:choose)}</title>
-  <Lobby>
+
+  // The server draws this screen first, and never sees the code, so a link of its own would drop
+  // it.
+  <Lobby has_language_link={@is_set or not router.fragment().is_empty()}>
     <h1>{say(:choose)}</h1>
     if @is_set and router.fragment().is_empty() {
       <p role="status">{say(:is_set)}</p>
