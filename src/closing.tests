@@ -6,6 +6,7 @@ import time { Date, YearMonth }
 import server/scenarios { TestClient, kill, move_clock, start, wait }
 import ../share/ladder { Yuan }
 import ./account { joined, signed_in }
+import ./amendments { amend }
 import ./main { play }
 import ./payroll { Payroll, add_round_model, file_from }
 import ./people { invited }
@@ -307,6 +308,33 @@ test "a supervisor is asked first, and the payroll then says who closed it" with
     expect bench.has_text(css(".closed"), "This month is closed.")
     expect bench.texts(css("tbody tr:has(button)"))
       == ["Wed · Feb 10, 2027 14 × K1 Accepted ¥120.00 ¥400.00"]
+  })
+}
+
+test "the question counts what's waiting in earlier months, and amendments apart" with test_tabs {
+  play(() => {
+    ((admin, ann, k1), (bo, bo_id)) = (open_factory(), invited("bo"))
+    build(bo, february(10), k1, 120)
+    accept_all(admin)
+    build(joined("cy"), march(2), k1, 4)
+    tab = invited("sue", :supervisor).0.open_tab("/payroll?month=2027-02")
+    tab.click("Close this month")
+    without_them = tab.texts(css("dialog"))[0]
+
+    for day in [20, 21] { build(ann, january(day), k1, 14) }
+    amend(bo, bo_id, february(10), k1, 12)
+    tab.reload()
+    tab.click("Close this month")
+    expect tab.has_text(
+      css("dialog"),
+      "2 sheets and 1 amendment are still waiting, and will move to the next month. "
+        + "This month has ¥2,600.00 to pay.",
+    )
+    expect without_them.contains("Nothing is waiting in this month or an earlier one.")
+
+    tab.click(css("dialog button", text: "Close this month"))
+    expect [1, 2].all(month => payroll_for(in_2027(month)).closed is not none)
+    expect payroll_for(in_2027(3)).totals.waiting == -1_380
   })
 }
 
