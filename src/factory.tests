@@ -482,7 +482,7 @@ fn Factory.compare_payroll(self, month: YearMonth, listed: [Worker]) {
   expect payslips.map(it => it.balance) == balances
   expect payroll.balance.to_pay == balances.sum(it => it.to_pay)
   expect payroll.balance.brought_forward == balances.sum(it => it.brought_forward)
-  expect payroll.sheets_waiting == @sheets_in(month, Worker.all).count(it => it.stage is :waiting)
+  expect payroll.sheets_waiting == @plain.moved_by_closing(month).size
   expect payroll.closed.map(it => (it.by, time.date(it.at))) == @plain.closed.get(month)
 }
 

@@ -73,9 +73,23 @@ pub fn PlainFactory.close(edit self, month: YearMonth, by: Str) -> Text? {
     }
   }
 
-  for closing in open { @closed[closing] = (Text(by), @today) }
-  @move_late_sheets()
+  @close_through(month, by)
   none
+}
+
+fn PlainFactory.close_through(edit self, month: YearMonth, by: Str) {
+  for closing in first_month.through(month) {
+    if not @closed.has(closing) { @closed[closing] = (Text(by), @today) }
+  }
+
+  @move_late_sheets()
+}
+
+// Closes a copy of the factory, and returns the waiting work that's then in another month.
+pub fn PlainFactory.moved_by_closing(self, month: YearMonth) -> List<PlainSheet> {
+  var after = copy self
+  after.close_through(month, "anyone")
+  @sheets.filter(it => it.stage is :waiting and not after.sheets.has(it))
 }
 
 pub fn PlainFactory.waiting(self, worker: Worker) -> List<PlainSheet> {
