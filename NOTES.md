@@ -28,6 +28,7 @@ Pay:
 - Whatever is accepted with its day pays exactly what it would have paid alone, in the same month. The count and the total that are reported afterwards are those of what was accepted.
 - Nobody is paid twice for one day, or for a day that hasn't come yet.
 - Every accepted sheet or amendment is paid in exactly one month, and the payroll agrees with that worker's own earnings.
+- Closing a month moves exactly the waiting work that its question counted, if nothing has changed since.
 - Once a month is closed, it stays closed, and nobody's days, units or amounts in it ever change.
 - No amount to pay is below zero. Over all months, a worker's amounts to pay, plus whatever is still to be brought forward, equal the pay of their accepted sheets and amendments.
 
@@ -77,7 +78,7 @@ Amendments:
 - A returned amendment counts for nothing, and can't be handed in again. It stays on its day, and in the earnings of the month that it was waiting in. The worker's Sheet screen points to it for seven days, or until the day is amended again. A withdrawn one isn't kept.
 
 Closing a month:
-- A supervisor can close a month once it has ended in Shenzhen. They confirm first, and are told how many of its sheets and amendments are waiting, which includes the late ones that it has taken in. Waiting and returned sheets don't prevent closing.
+- A supervisor can close a month once it has ended in Shenzhen. They confirm first, and are told how many waiting sheets and how many waiting amendments will move, from that month and any earlier open one. A returned sheet isn't waiting, so it isn't counted. Waiting and returned sheets don't prevent closing.
 - Closing is refused if anyone's accepted days, units, extra, pay or amount brought forward isn't what the supervisor saw. A change to a name, to a waiting sheet or to who works there doesn't matter.
 - An earlier month that pays any accepted sheet or amendment has to be closed first, and the refusal names the earliest. Other earlier months close along with this one, under the same name and time.
 - The payroll shows who closed a month and when, and earnings show that it's closed. Closing it again is refused.

@@ -347,7 +347,7 @@ test "a month isn't closed on the figures from before an amendment" {
     Floor { ann, ann_id, sue, tom, k1 } = floor_with_a_slip()
     amend(ann, ann_id, february(10), k1, 12)
     seen = payroll_on(february(1))
-    expect seen.balance.to_pay == 2_800 and seen.sheets_waiting == 1
+    expect seen.balance.to_pay == 2_800 and seen.moved_by_closing.amendments == 1
     accept_all(tom)
     expect sue.send(Server.payroll.close(Seen.of(seen.accepted))) fails e
       and e.code == "changed_elsewhere"

@@ -130,7 +130,7 @@ test "waiting and returned sheets move on with each closing, until they're accep
     for day in 10..=12 { build(ann, february(day), k1, 1) }
     admin.send(returning(admin, "ann", february(11)))
     for (closed, open) in [(2, 3), (3, 4)] {
-      expect payroll_for(in_2027(closed)).sheets_waiting == 2
+      expect payroll_for(in_2027(closed)).moved_by_closing.sheets == 2
       close(in_2027(closed))
       expect signed_in("ann").send(Server.earnings.statement(none, in_2027(closed))).sheets == []
       expect signed_in("ann").send(Server.earnings.statement(none, in_2027(open))).sheets.size == 3
@@ -202,7 +202,7 @@ test "a month isn't closed on accepted figures that have changed" {
     (sue, _) = invited("sue", :supervisor)
     build(ann, february(12), k1, 6)
     seen = payroll_for(in_2027(2))
-    expect seen.totals.pay == 400 and seen.sheets_waiting == 1
+    expect seen.totals.pay == 400 and seen.moved_by_closing.sheets == 1
     accept_all(admin)
     expect sue.send(Server.payroll.close(Seen.of(seen.accepted))) fails e
       and e.code == "changed_elsewhere"
@@ -351,7 +351,10 @@ test "a sheet that's accepted while the supervisor is being asked keeps the mont
     expect tab.has_text(css("body"), "changed since") and payroll_for(in_2027(2)).closed is none
 
     tab.click("Close this month")
-    expect tab.has_text(css("dialog"), "No sheets are waiting. This month has ¥550.00 to pay.")
+    expect tab.has_text(
+      css("dialog"),
+      "Nothing is waiting in this month or an earlier one. This month has ¥550.00 to pay.",
+    )
     tab.click(css("dialog button", text: "Close this month"))
     expect payroll_for(in_2027(2)).closed is not none
   })

@@ -12,7 +12,7 @@ import ./main { play }
 import ./models { add_model, change_model }
 import ./people { invited }
 import ./plain_factory { Machine, PlainFactory, PlainLine, PlainSheet, Run, Worker }
-import ./review { accepting, returning }
+import ./review { WaitingCount, accepting, returning }
 import ./sheets { Count, february, handing_in, withdrawing }
 import ./state { march }
 import ./whole_day { accepting_day }
@@ -462,6 +462,13 @@ fn Factory.totals_of(self, sheets: [PlainSheet]) -> Totals {
   totals
 }
 
+fn counted_apart(work: [PlainSheet]) -> WaitingCount {
+  WaitingCount {
+    sheets: work.count(it => it.author is none),
+    amendments: work.count(it => it.author is not none),
+  }
+}
+
 fn Factory.compare_earnings(self, worker: Worker, month: YearMonth) {
   statement = @workers[worker].send(Server.earnings.statement(none, month))
   @compare_sheets(statement.sheets, @sheets_in(month, [worker]))
@@ -482,7 +489,7 @@ fn Factory.compare_payroll(self, month: YearMonth, listed: [Worker]) {
   expect payslips.map(it => it.balance) == balances
   expect payroll.balance.to_pay == balances.sum(it => it.to_pay)
   expect payroll.balance.brought_forward == balances.sum(it => it.brought_forward)
-  expect payroll.sheets_waiting == @plain.moved_by_closing(month).size
+  expect payroll.moved_by_closing == counted_apart(@plain.moved_by_closing(month))
   expect payroll.closed.map(it => (it.by, time.date(it.at))) == @plain.closed.get(month)
 }
 

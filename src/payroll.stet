@@ -11,6 +11,7 @@ import ./balance { Balance, total_of }
 import ./book { Decision, PricedSheet, paid_days }
 import ./earnings { Totals }
 import ./people
+import ./review { WaitingCount }
 import ./state { Closing, database, State }
 
 pub data Payslip {
@@ -29,7 +30,7 @@ pub data Payroll {
   payslips: List<Payslip>,
   totals: Totals,
   balance: Balance,
-  sheets_waiting: Int,
+  moved_by_closing: WaitingCount,
   accepted: AcceptedFigures,
   closed: Decision?,
 }
@@ -129,7 +130,7 @@ fn payroll_of(
     payslips,
     totals: Totals(all_sheets),
     balance: total_of(payslips.map(slip => slip.balance)),
-    sheets_waiting: all_sheets.count(sheet => sheet.stage is :waiting),
+    moved_by_closing: moved_by_closing(db, user, month),
     accepted: AcceptedFigures(month, payslips),
     closed: db.closing_of(month).map(it => Decision { by: account.name_of(db, it.by), at: it.at }),
   }
@@ -137,6 +138,13 @@ fn payroll_of(
 
 spec fn has_nothing_in(db: State, worker_id: Str, month: YearMonth) -> Bool {
   db.paid_in(worker_id, month).is_empty() and db.ledger_of(worker_id).brought_forward(month) == 0
+}
+
+// Earlier months close too, so this is everything that's waiting from before the month's end.
+fn moved_by_closing(db: State, user: User, month: YearMonth) -> WaitingCount {
+  if db.closing_of(month) is not none { return WaitingCount([]) }
+  rows = db.sheets.all_by(it => it.waiting).through(month.last_day()).values()
+  WaitingCount(rows.map(row => access.open(user, row)))
 }
 
 // This also closes any earlier months that are open, so long as they pay nothing.

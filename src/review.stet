@@ -60,6 +60,16 @@ fn workers_waiting(db: State) -> Set<Text> {
   Set.of(db.sheets.all_by(it => it.waiting).map(row => row.key().0))
 }
 
+pub data WaitingCount { sheets: Int, amendments: Int }
+
+// Counts what's waiting on each of these days, which is its sheet or an amendment to it.
+pub fn WaitingCount.new(days: [Sheet]) -> WaitingCount {
+  WaitingCount {
+    sheets: days.count(it => it.status is :waiting),
+    amendments: days.count(it => it.waiting_amendment is not none),
+  }
+}
+
 export query waiting_count(_: Staff, db: State) -> Int {
   db.sheets.all_by(it => it.waiting).count()
 }

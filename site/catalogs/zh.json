@@ -58,8 +58,9 @@
   "site/src/closing.Say.close_month: Close this month": "本月结账",
   "site/src/closing.Say.closed_by: Closed by {name}, {time}.": "{name}已于 {time} 结账。",
   "site/src/closing.Say.final: This month has {amount} to pay. Earlier months close with it, and this can't be undone.": "本月应发工资共 {amount}。更早的月份会一并结账，结账后不能撤销。",
+  "site/src/closing.Say.none_waiting: Nothing is waiting in this month or an earlier one.": "本月及更早的月份没有待审核的单据。",
   "site/src/closing.Say.question: Close {month}?": "要为{month}结账吗？",
-  "site/src/closing.Say.waiting: {count, plural, =0 {No sheets are waiting.} one {# sheet is still waiting, and will move to the next month.} other {# sheets are still waiting, and will move to the next month.}}": "{count, plural, =0 {没有待审核的计件单。} other {还有 # 张计件单待审核，将转入下个月。}}",
+  "site/src/closing.Say.waiting: {work} {count, plural, one {is} other {are}} still waiting, and will move to the next month.": "还有 {work}待审核，将转入下个月。",
   "site/src/counting.Say.amendments: {count, plural, one {# amendment} other {# amendments}}": "{count, number} 张更正单",
   "site/src/counting.Say.both: {sheets} and {amendments}": "{sheets}和 {amendments}",
   "site/src/counting.Say.sheets: {count, plural, one {# sheet} other {# sheets}}": "{count, number} 张计件单",

@@ -5,13 +5,16 @@ import messages
 import time { YearMonth }
 import widgets/dialog
 import ../../src/payroll { Payroll }
+import ../../src/review { WaitingCount }
+import ./counting { how_many }
 import ./format { factory_time, month_name, yuan }
 
 table Say                           | text: Literal? {
   close_month                       | `Close this month`
   question(month: Text)             | `Close {month}?`
   final(amount: Text)               | `This month has {amount} to pay. Earlier months close with it, and this can't be undone.`
-  waiting(count: Int)               | `{count, plural, =0 {No sheets are waiting.} one {# sheet is still waiting, and will move to the next month.} other {# sheets are still waiting, and will move to the next month.}}`
+  waiting(work: Text, count: Int) | `{work} {count, plural, one {is} other {are}} still waiting, and will move to the next month.`
+  none_waiting | `Nothing is waiting in this month or an earlier one.`
   closed_by(name: Text, time: Text) | `Closed by {name}, {time}.`
 }
 
@@ -21,7 +24,7 @@ pub view Closing(pay: Payroll) {
   live decision = calls.deciding_on(pay.accepted)
 
   fn close() {
-    detail = "{say(:waiting(pay.sheets_waiting))} {say(:final(yuan(pay.balance.to_pay)))}"
+    detail = "{what_will_move(pay.moved_by_closing)} {say(:final(yuan(pay.balance.to_pay)))}"
     question = say(:question(month_name(pay.month)))
     if await dialog.confirm(question, detail: detail, accept: say(:close_month)) {
       await Server.payroll.close(@decision.seen) catch e { fail with_month_in_words(e) }
@@ -35,6 +38,12 @@ pub view Closing(pay: Payroll) {
   } else if pay.month < pay.today.year_month() {
     <p><button on.click={await close()}><Icon name={icons.lock}/>{say(:close_month)}</button></p>
   }
+}
+
+fn what_will_move(waiting: WaitingCount) -> Text {
+  count = waiting.sheets + waiting.amendments
+  if count == 0 { return say(:none_waiting) }
+  say(:waiting(how_many(waiting.sheets, waiting.amendments), count))
 }
 
 // The server names a month as 2027-01, since it doesn't know the reader's language.
