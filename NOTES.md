@@ -37,7 +37,7 @@ Pay:
 - A ladder has one to six learning steps, and then a standard rate for every later unit. Everyone starts at its top, since practice from before the app doesn't count.
 - Each model has its own length of break. With 30 days, someone who last built it on 1 March moves back if they next build it on 31 March or later.
 - A step back lands on the first unit of the step before the one that the next unit would have been on. Someone who is still on the first step starts it again.
-- A waiting sheet is priced at the rates in force when it's accepted, and a supervisor is told how many waiting sheets a change of rates will reach. But a day that comes before accepted work on the same model takes the ladder of the next accepted day, so neither a cut nor a raise reaches it.
+- A waiting sheet is priced at the rates in force when it's accepted, and a supervisor is told how many waiting sheets and amendments a change of rates will reach. But a day that comes before accepted work on the same model takes the ladder of the next accepted day, so neither a cut nor a raise reaches it.
 - Such a day takes its place in date order, and the later sheets stay as they were accepted. The difference that it makes to them is a correction on its own sheet, at the rates that each was accepted at. Corrections stand even when they take the sheet's total below zero.
 - When a ladder's steps change, each worker keeps their count of units, and stands wherever that falls on the new ladder. A break sets that count back to the start of a step, so it can be far less than they've built.
 - Two people can't be given the same name, so an admin who's added by the settings is "Admin", or else "Admin 2" and so on. Supervisors and assemblers can't change even their own.

@@ -9,7 +9,7 @@ import ./main { play }
 import ./models { add_model, change_model }
 import ./payroll { Payroll, add_round_model, file_from }
 import ./people { invited }
-import ./review { accept_all, accepting, returning }
+import ./review { WaitingCount, accept_all, accepting, returning }
 import ./sheets { build, february, january, sheet_on }
 import ./state { march }
 import ./orders
@@ -221,7 +221,9 @@ test "an amendment to a closed month keeps its rates, and is paid in the first o
     as_closed = payroll_on(february(1))
     change_model(sue, k1, model => model.ladder = ladder_of([(10, 40), (20, 35)], 30))
     amend(ann, ann_id, february(10), k1, 12)
-    expect floor.totals(3).waiting == -2_200 and sue.send(Server.review.waiting_with_model(k1)) == 0
+    expect floor.totals(3).waiting == -2_200
+    expect sue.send(Server.review.waiting_with_model(k1))
+      == WaitingCount { sheets: 0, amendments: 0 }
     accept_all(sue)
     expect payroll_on(february(1)) == as_closed and as_closed.balance.to_pay == 2_800
     expect as_closed.totals.days == 2 and as_closed.totals.units == 130
@@ -436,6 +438,19 @@ test "the queue's summary counts sheets and amendments apart" with test_tabs {
     expect tab.is_visible("3 sheets and 2 amendments are waiting, for ¥20.00 in all.")
     tab.visit("/review?lang=zh")
     expect tab.is_visible("3 张计件单和 2 张更正单待审核，共 ¥20.00。")
+  })
+}
+
+test "so does the warning that new rates will reach them" with test_tabs {
+  play(() => {
+    Floor { ann, ann_id, sue, .. } = floor_with_a_slip()
+    k2 = add_model(sue, "K2")
+    amend(ann, ann_id, february(10), k2, 1)
+    tab = sue.open_tab("/models/{k2}")
+    expect tab.has_text(css(".alert"), "will also apply to 1 amendment that is waiting.")
+    for day in [12, 13] { build(ann, february(day), k2, 1) }
+    tab.reload()
+    expect tab.has_text(css(".alert"), "apply to 2 sheets and 1 amendment that are waiting.")
   })
 }
 

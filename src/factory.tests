@@ -527,7 +527,7 @@ fn Factory.compare_model(self, machine: Machine) {
     it => it.stage is :waiting and it.lines.any(line => line.machine == machine)
   )
   expect sue.send(Server.review.waiting_with_model(id))
-    == waiting.count(it => @plain.kept_ladder(it, machine) is none)
+    == counted_apart(waiting.filter(it => @plain.kept_ladder(it, machine) is none))
 }
 
 fn Factory.compare_queue(self) {

@@ -76,22 +76,22 @@ export query waiting_count(_: Staff, db: State) -> Int {
 
 // How many waiting sheets and amendments a change to this model's rates would reach. That leaves
 // out any that comes before accepted work on the model, or whose day already has a ladder for it.
-export query waiting_with_model(staff: Staff, db: State, model_id: Text) -> Int {
-  var reached = 0
+export query waiting_with_model(staff: Staff, db: State, model_id: Text) -> WaitingCount {
+  var reached = List<Sheet>()
   for worker_id in workers_waiting(db) {
-    var since_accepted = 0
+    var since_accepted = List<Sheet>()
     for _, sheet in access.sheets_of(db, User.of_staff(staff), worker_id) {
       if sheet.counted(model_id) is some(counted) {
-        if counted.units > 0 { since_accepted = 0 }
+        if counted.units > 0 { since_accepted.clear() }
       } else if sheet.waiting_lines().any(line => line.model_id == model_id) {
-        since_accepted += 1
+        since_accepted.push(sheet)
       }
     }
 
-    reached += since_accepted
+    reached.append(since_accepted)
   }
 
-  reached
+  WaitingCount(reached)
 }
 
 // The supervisor accepts the figures that they saw. If the sheet, the rates or the worker's other

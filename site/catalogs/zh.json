@@ -136,7 +136,7 @@
   "site/src/model_screen.Say.history: History of rates": "单价记录",
   "site/src/model_screen.Say.intro: A change of rates never alters work that has already been accepted.": "调整单价不会改变已经通过的工资。",
   "site/src/model_screen.Say.long_break: Long break: {days} days": "长间隔：{days} 天",
-  "site/src/model_screen.Say.reaches: New rates will also apply to {count, plural, one {# sheet that is} other {# sheets that are}} waiting. To pay the old rates, accept first.": "新单价也会用于 {count, number} 张待审核的计件单。如要按原单价支付，请先通过这些计件单。",
+  "site/src/model_screen.Say.reaches: New rates will also apply to {work} that {count, plural, one {is} other {are}} waiting. To pay the old rates, accept first.": "新单价也会用于待审核的 {work}。如要按原单价支付，请先通过这些单据。",
   "site/src/model_screen.Say.retired: Retired: no longer offered on sheets": "停产：不再出现在计件单上",
   "site/src/model_screen.Say.save: Save changes": "保存修改",
   "site/src/model_screen.Say.saved: The changes are saved.": "修改已保存。",

@@ -5,13 +5,14 @@ import widgets/toasts
 import ../../share/ladder { Ladder }
 import ../../src/models { RateChange }
 import ../../src/review
+import ./counting { how_many }
 import ./format { factory_time, yuan }
 import ./layout { Shell }
 import ./model_fields { ModelFields }
 
 table Say               | text: Literal? {
   intro                 | `A change of rates never alters work that has already been accepted.`
-  reaches(count: Int)   | `New rates will also apply to {count, plural, one {# sheet that is} other {# sheets that are}} waiting. To pay the old rates, accept first.`
+  reaches(work: Text, count: Int) | `New rates will also apply to {work} that {count, plural, one {is} other {are}} waiting. To pay the old rates, accept first.`
   retired               | `Retired: no longer offered on sheets`
   save                  | `Save changes`
   saved                 | `The changes are saved.`
@@ -25,6 +26,7 @@ view ModelScreen(id: Text) at "/models/{id}" in Shell {
   live model = await Server.models.one(id)
   live changes = await Server.models.rate_changes(id)
   live waiting = await Server.review.waiting_with_model(id)
+  live reached = @waiting.sheets + @waiting.amendments
   var draft = Draft.of(@model.details)
 
   <title>{@model.details.name}</title>
@@ -40,7 +42,9 @@ view ModelScreen(id: Text) at "/models/{id}" in Shell {
   >
     <ModelFields details={edit @draft}/>
     <label><input type="checkbox" checked={edit @draft.is_retired}/> {say(:retired)}</label>
-    if @waiting > 0 { <p class="alert">{say(:reaches(@waiting))}</p> }
+    if @reached > 0 {
+      <p class="alert">{say(:reaches(how_many(@waiting.sheets, @waiting.amendments), @reached))}</p>
+    }
     <footer><button class="primary">{say(:save)}</button></footer>
   </form>
   <section>
