@@ -1,7 +1,7 @@
 // The price on a screen is for what has been typed there, or else there's none.
 import test_tabs { BrowserTab, css }
-import server/scenarios
-import ./amendments { floor_with }
+import server/scenarios { wait }
+import ./amendments { Floor, floor_with }
 import ./main { play }
 import ./models { add_model }
 import ./sheets { february }
@@ -10,6 +10,7 @@ with scenarios
 
 const bad_count = "Enter a whole number from 0 to 9,999."
 const bad_units = "Enter a whole number from 1 to 9,999."
+const bad_date = "That date isn't complete, or doesn't exist."
 
 fn paste_over(tab: BrowserTab, field: Str, text: Str) {
   tab.press_in(field, "ctrl+a")
@@ -48,5 +49,103 @@ test "an order has no quote while its units can't be read" with test_tabs {
       tab.type("Units", units)
       expect tab.is_visible("ann · {cost}") and not tab.is_visible(bad_units)
     }
+  })
+}
+
+// Each screen that prices a number as it's typed. Ann's 14 units of 25 February are accepted.
+table Pricer | field: Str | shows_price_in: Str      | refusal: Str {
+  sheet      | "K1"       | "aside .total b, form b" | bad_count
+  amendment  | "K1"       | "aside .total b, form b" | bad_count
+  order      | "Units"    | ".cheapest h2"           | bad_units
+}
+
+// On a phone, the forms have a second total.
+fn Pricer.open(self, floor: Floor) -> BrowserTab {
+  tab = match self {
+    :sheet => floor.ann.open_tab("/sheet")
+    :amendment => floor.ann.open_tab("/sheet?date=2027-02-25")
+    :order => floor.sue.open_tab("/orders")
+  }
+
+  tab.resize(360, 800)
+  if self is :amendment { tab.click("Amend this day") }
+  tab
+}
+
+// Above 30, each further unit pays ¥20.
+type Number = Int where 31 <= it <= 9_999
+
+fn Pricer.prices_of(self, units: Number) -> List<Text> {
+  pay = 800 + (units - 30) * 20
+  match self {
+    :sheet => List.filled(2, "¥{(pay + 14 * 20 - 400).with_commas()}.00")
+    :amendment => List.filled(2, "+¥{(pay - 400).with_commas()}.00")
+    :order => ["ann · ¥{(pay + 14 * 20 - 400).with_commas()}.00"]
+  }
+}
+
+type Spelling = plain | commas | padded | with_unit | spaced | decimal | negative | too_many
+
+fn Spelling.of(self, number: Number) -> Text {
+  match self {
+    :plain => "{number}"
+    :commas => number.with_commas()
+    :padded => " {number} "
+    :with_unit => "{number}台"
+    :spaced => "{number / 10} {number % 10}"
+    :decimal => "{number}.5"
+    :negative => "-{number}"
+    :too_many => "{number + 9_969}"
+  }
+}
+
+data Entry { number: Number, spelling: Spelling, is_pasted: Bool, then_leaves: Bool }
+type Entries = List<Entry> where 4 <= it.size <= 6
+
+test "a price is for the number in the field, whatever was there before" (
+  pricer: Pricer,
+  entries: Entries,
+) with test_tabs {
+  play(() => {
+    tab = pricer.open(floor_with([(february(25), 14)]))
+    for Entry { number, spelling, is_pasted, then_leaves } in entries {
+      text = spelling.of(number)
+      if is_pasted { paste_over(tab, pricer.field, text) } else { tab.type(pricer.field, text) }
+      if then_leaves { tab.click(css("h1")) }
+
+      is_readable = spelling is :plain | :commas | :padded
+      expect tab.texts(css(pricer.shows_price_in))
+        == if is_readable { pricer.prices_of(number) } else { [] }
+      expect tab.is_visible(pricer.refusal) != is_readable and tab.value(pricer.field) == text
+    }
+  })
+}
+
+test "the last price doesn't stand in for one that the server didn't give" with test_tabs {
+  play(() => {
+    (pricer, floor) = (Pricer.all[each(0..Pricer.all.size)], floor_with([(february(25), 14)]))
+    tab = pricer.open(floor)
+    tab.type(pricer.field, "40")
+    tab.set_network(:offline)
+    tab.type(pricer.field, "50")
+    wait(10s)
+    expect tab.texts(css(pricer.shows_price_in)) == []
+  })
+}
+
+test "an order has no quote while its units are blank, or its date isn't one" with test_tabs {
+  play(() => {
+    tab = floor_with([(february(25), 14)]).sue.open_tab("/orders")
+    paste_over(tab, "Units", "")
+    expect tab.is_visible(bad_units) and not tab.has_text(css("main"), "¥")
+
+    tab.type("Units", "100")
+    tab.focus("Start date (today if blank)")
+    for key in "04312027".chars { tab.press("{key}") }
+    expect tab.is_visible(bad_date) and not tab.has_text(css("main"), "¥")
+
+    // By then Ann will have moved back to the first step.
+    tab.type("Start date (today if blank)", "2027-04-30")
+    expect tab.is_visible("ann · ¥2,200.00") and not tab.is_visible(bad_date)
   })
 }
