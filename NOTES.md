@@ -19,6 +19,7 @@ Who may do what:
 - A supervisor never changes what an assembler wrote, and never decides on figures that they haven't seen.
 
 Pay:
+- Once a screen has loaded, any price on it is for the numbers and the date that were entered.
 - Every ladder starts high, and each step pays less than the one before.
 - Units climb the ladder in work-date order, whatever order the sheets arrive in.
 - A day that crosses a step is split at the exact unit. Every unit is paid once.
@@ -48,6 +49,7 @@ Pay:
 - Two models can't share a name. A model is never deleted, but it can be retired, and then it can't be added to a sheet, even for an earlier date.
 - Work that can't be handed in isn't paid. If its model has been retired or its worker disabled, a supervisor has to bring the model or the account back for a while.
 - There's one sheet for each assembler and day, with up to 9,999 units of each model. A new sheet can be up to 365 days late.
+- While a count, an order's units or a date can't be read, the screen says so and shows no price. A blank count means none, but an order's units can't be blank.
 - Today's sheet moves on to the new day at midnight, unless something has been typed in it and not handed in.
 - Supervisors don't hand in sheets, but someone who has been promoted can still put right one from before.
 - A sheet is returned with a reason. Its units count for nothing until it's handed in again, and the supervisor then sees that reason beside it. Only a day's latest return is kept.

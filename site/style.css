@@ -36,6 +36,10 @@ blockquote { margin: 0; padding-inline-start: 0.75rem; border-inline-start: 3px 
 .toolbar { flex-wrap: nowrap }
 .toolbar > button { flex: none }
 
+/* For DateCheck, in src/layout.stet. */
+main:not(:has([type="date"]:invalid:not(:out-of-range))) .bad-date,
+main:has([type="date"]:invalid:not(:out-of-range)) .bad-date ~ * { display: none }
+
 /* A whole factory's pay for a month has to fit in half of a phone's width. */
 .stats dd { font-size: 1.4rem }
 

@@ -23,6 +23,7 @@ test "a sheet has no total while a count can't be read" with test_tabs {
     _ = add_model(floor.sue, "K2")
     tab = floor.ann.open_tab("/sheet")
     tab.resize(each(1_280, 360), 800)
+    expect tab.is_visible("Enter a number to see what the day pays.")
     tab.type("K2", "1")
     for count in ["12台", "12.0", "10000", "-3"] {
       tab.type("K1", count)

@@ -46,7 +46,6 @@
   "site/src/amendment_details.Say.accepted_by: Accepted by {name}, {time}.": "{name}已于 {time} 通过。",
   "site/src/amendment_details.Say.returned_by: Returned by {name}, {time}: {reason}": "{name}已于 {time} 退回：{reason}",
   "site/src/amendment_details.Say.written_by: Written by {name}, {time}.": "{name}于 {time} 填写。",
-  "site/src/amendment_form.Say.bad_count: Enter a whole number from 0 to 9,999.": "请输入 0 到 9,999 的整数。",
   "site/src/amendment_form.Say.cancel: Cancel": "取消",
   "site/src/amendment_form.Say.difference: Difference in pay": "工资差额",
   "site/src/amendment_form.Say.hand_in: Hand in the amendment": "提交更正单",
@@ -113,6 +112,7 @@
   "site/src/ladders_screen.Say.standard: This is the standard rate.": "已是标准单价。",
   "site/src/ladders_screen.Say.title: My ladders": "我的单价阶梯",
   "site/src/layout.Say.app_name: Learning a New Model": "新机型计件",
+  "site/src/layout.Say.bad_date: That date isn't complete, or doesn't exist.": "日期不完整或不存在。",
   "site/src/layout.Say.earnings: Earnings": "收入",
   "site/src/layout.Say.ladders: Ladders": "阶梯",
   "site/src/layout.Say.models: Models": "机型",
@@ -245,6 +245,7 @@
   "site/src/review_screen.Say.title: Sheets to review": "待审核的计件单",
   "site/src/review_screen.Say.you_wrote: Another supervisor has to decide on an amendment that you wrote.": "你填写的更正单须由另一位主管审核。",
   "site/src/review_screen.Say.your_own: Another supervisor has to decide on your own sheets.": "你自己的计件单须由另一位主管审核。",
+  "site/src/sheet_form.Say.bad_count: Enter a whole number from 0 to 9,999.": "请输入 0 到 9,999 的整数。",
   "site/src/sheet_form.Say.confirm_withdrawal: Withdraw this sheet?": "撤回这张计件单？",
   "site/src/sheet_form.Say.hand_in: Hand in": "提交",
   "site/src/sheet_form.Say.hand_in_again: Hand in again": "重新提交",

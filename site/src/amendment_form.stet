@@ -6,7 +6,7 @@ import widgets/toasts
 import ../../src/amendments { AcceptedDay }
 import ./format { signed_yuan }
 import ./receipt { Receipt }
-import ./sheet_form { CountFields }
+import ./sheet_form { CountFields, why_unpriced }
 
 table Say    | text: Literal? {
   question   | `What are the right counts?`
@@ -16,19 +16,17 @@ table Say    | text: Literal? {
   handed_in  | `The amendment is waiting for a supervisor.`
   difference | `Difference in pay`
   unchanged  | `Change a count to see the difference that it makes.`
-  bad_count  | `Enter a whole number from 0 to 9,999.`
 }
 
 Say is translated
 
 pub view AmendmentForm(day: AcceptedDay, on.close) {
   var draft = Draft.of(day.entry)
-  live counts = @draft.counts.filter_map(count => count.value())
-  live latest = Server.amendments.estimate(day.worker_id, day.sheet.date, @counts)
+  live counts = @draft.counts.value()
+  live latest =
+    Server.amendments.estimate(day.worker_id, day.sheet.date, @counts else day.entry.counts)
   live estimate = calls.keep_previous(@latest)
-
-  // A count that can't be read is left out of the estimate, which would price it as 0.
-  live are_readable = @counts.size == @draft.counts.size
+  live problem = why_unpriced(@counts, @latest.failure)
 
   <div class="columns">
     <form
@@ -45,7 +43,9 @@ pub view AmendmentForm(day: AcceptedDay, on.close) {
       <h2 tabindex="-1" autofocus>{say(:question)}</h2>
       <CountFields counts={edit @draft.counts} model_names={day.model_names}/>
       // On a phone the workings are out of sight, below the form.
-      if @are_readable and @estimate.value is some(some(priced)) {
+      if @problem is some(problem) {
+        <p class="danger narrow-only">{problem}</p>
+      } else if @estimate.value is some(some(priced)) {
         <p class="row narrow-only">
           {say(:difference)} <b class="end">{signed_yuan(priced.pay)}</b>
         </p>
@@ -60,10 +60,8 @@ pub view AmendmentForm(day: AcceptedDay, on.close) {
     </form>
     <aside class="card stack pay" aria-label={say(:difference)} aria-busy={@estimate.is_stale}>
       <h2>{say(:difference)}</h2>
-      if not @are_readable {
-        <p class="muted">{say(:bad_count)}</p>
-      } else if @latest.failure is some(refusal) {
-        <p class="muted">{refusal.message}</p>
+      if @problem is some(problem) {
+        <p class="danger">{problem}</p>
       } else if @estimate.value is some(some(priced)) {
         <Receipt sheet={priced}/>
       } else {

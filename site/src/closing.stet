@@ -13,8 +13,8 @@ table Say                           | text: Literal? {
   close_month                       | `Close this month`
   question(month: Text)             | `Close {month}?`
   final(amount: Text)               | `This month has {amount} to pay. Earlier months close with it, and this can't be undone.`
-  waiting(work: Text, count: Int) | `{work} {count, plural, one {is} other {are}} still waiting, and will move to the next month.`
-  none_waiting | `Nothing is waiting in this month or an earlier one.`
+  waiting(work: Text, count: Int)   | `{work} {count, plural, one {is} other {are}} still waiting, and will move to the next month.`
+  none_waiting                      | `Nothing is waiting in this month or an earlier one.`
   closed_by(name: Text, time: Text) | `Closed by {name}, {time}.`
 }
 

@@ -23,6 +23,7 @@ table Say       | text: Literal? {
   payroll       | `Payroll`
   models        | `Models`
   people        | `People`
+  bad_date      | `That date isn't complete, or doesn't exist.`
 }
 
 Say is translated
@@ -127,3 +128,7 @@ view NavLink(section: Str, children: view()) {
 // An input and its label. If what's typed is refused, Stet puts the reason after the label, inside
 // the div.
 pub view Field(label: Str, ...input) {<div><label>{label} <input .../></label></div>}
+
+// Takes the place of all that follows it, while the screen's date field holds something that isn't
+// a date. A browser sends no event for that, so style.css does the work.
+pub view DateCheck() { <p class="empty bad-date">{say(:bad_date)}</p> }

@@ -10,14 +10,14 @@ import ./format { factory_time, yuan }
 import ./layout { Shell }
 import ./model_fields { ModelFields }
 
-table Say               | text: Literal? {
-  intro                 | `A change of rates never alters work that has already been accepted.`
+table Say                         | text: Literal? {
+  intro                           | `A change of rates never alters work that has already been accepted.`
   reaches(work: Text, count: Int) | `New rates will also apply to {work} that {count, plural, one {is} other {are}} waiting. To pay the old rates, accept first.`
-  retired               | `Retired: no longer offered on sheets`
-  save                  | `Save changes`
-  saved                 | `The changes are saved.`
-  history               | `History of rates`
-  long_break(days: Int) | `Long break: {days} days`
+  retired                         | `Retired: no longer offered on sheets`
+  save                            | `Save changes`
+  saved                           | `The changes are saved.`
+  history                         | `History of rates`
+  long_break(days: Int)           | `Long break: {days} days`
 }
 
 Say is translated

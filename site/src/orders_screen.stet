@@ -1,12 +1,13 @@
 // Where a supervisor asks who could build a new order most cheaply. The order is in the address, so
 // it can be shared.
 import calls
+import editing { Draft }
 import messages
 import time { Date }
 import ../../share/ladder { Units }
 import ../../src/models
 import ../../src/orders
-import ./layout { Field, Shell }
+import ./layout { DateCheck, Field, Shell }
 import ./quotes { Quotes }
 
 table Say   | text: Literal? {
@@ -30,22 +31,32 @@ view OrdersScreen(
   live on_offer = @all_models.filter(it => not it.details.is_retired)
   live chosen = @on_offer.first_where(it => it.id == @model)?.id else @on_offer.first()?.id else ""
 
+  // A field that's tied to `units` would leave the last number there, for text that isn't one.
+  // allow(unchecked-edit): an order is only in the address, where nobody else can change it.
+  var typed_units = Draft.of(@units)
+
   <title>{say(:title)}</title>
   <header><hgroup><h1>{say(:title)}</h1><p>{say(:intro)}</p></hgroup></header>
   if @on_offer.is_empty() {
     <p class="empty">{say(:no_models)}</p>
   } else {
-    <div class="order">
+    <form class="order" edits={edit @typed_units} key={1} on.submit={}>
       <label>
         {say(:model)}
         <select value={@chosen} on.change={@model = value}>
           for it in @on_offer { <option value={it.id}>{it.details.name}</option> }
         </select>
       </label>
-      <Field label={say(:units)} inputmode="numeric" value={edit @units}/>
+      <Field
+        label={say(:units)}
+        inputmode="numeric"
+        value={edit @typed_units}
+        on.input={if @typed_units.value() is some(typed) { @units = typed }}
+      />
       <Field label={say(:start)} type="date" value={edit @start}/>
-    </div>
-    if Units.of(@units) is some(count) {
+    </form>
+    <DateCheck/>
+    if @typed_units.value() is some(typed) and Units.of(typed) is some(count) {
       <Answer model_id={@chosen} units={count} start={@start}/>
     } else {
       <p class="empty">{say(:bad_units)}</p>

@@ -1,5 +1,5 @@
 // The counts for one day, beside what they'd pay.
-import calls
+import calls { CallError }
 import editing { Draft }
 import messages
 import widgets/dialog
@@ -19,15 +19,17 @@ table Say            | text: Literal? {
   withdrawal_detail  | `You won't be paid for this day unless you hand it in again.`
   pay                | `Pay for this day`
   no_counts          | `Enter a number to see what the day pays.`
+  bad_count          | `Enter a whole number from 0 to 9,999.`
 }
 
 Say is translated
 
 pub view SheetForm(day: Day) {
   var draft = Draft.of(day.entry)
-  live counts = @draft.counts.filter_map(count => count.value())
-  live latest = Server.sheets.estimate(day.date, @counts)
+  live counts = @draft.counts.value()
+  live latest = Server.sheets.estimate(day.date, @counts else [])
   live estimate = calls.keep_previous(@latest)
+  live problem = why_unpriced(@counts, @latest.failure)
 
   <div class="columns">
     <form
@@ -46,7 +48,9 @@ pub view SheetForm(day: Day) {
       </div>
       <CountFields counts={edit @draft.counts} model_names={day.model_names}/>
       // On a phone the workings are out of sight, below the form.
-      if @estimate.value is some(some(priced)) {
+      if @problem is some(problem) {
+        <p class="danger narrow-only">{problem}</p>
+      } else if @estimate.value is some(some(priced)) {
         <p class="row narrow-only">{say(:pay)} <b class="end">{yuan(priced.pay)}</b></p>
       }
       <label>{say(:note)} <textarea rows="1" value={edit @draft.note}></textarea></label>
@@ -59,8 +63,8 @@ pub view SheetForm(day: Day) {
     </form>
     <aside class="card stack pay" aria-label={say(:pay)} aria-busy={@estimate.is_stale}>
       <h2>{say(:pay)}</h2>
-      if @latest.failure is some(refusal) {
-        <p class="muted">{refusal.message}</p>
+      if @problem is some(problem) {
+        <p class="danger">{problem}</p>
       } else if @estimate.value is some(some(priced)) {
         <Receipt sheet={priced}/>
       } else {
@@ -68,6 +72,12 @@ pub view SheetForm(day: Day) {
       }
     </aside>
   </div>
+}
+
+// `counts` is none if any of them can't be read. While there's a reason, the last estimate is for
+// other counts, so it mustn't be shown.
+pub fn why_unpriced(counts: List<Count>?, failure: CallError?) -> Text? {
+  if counts is none { say(:bad_count) } else { failure?.message }
 }
 
 pub view CountFields(edit counts: Draft<List<Count>>, model_names: Map<Text, Text>) {
