@@ -150,3 +150,37 @@ test "an order has no quote while its units are blank, or its date isn't one" wi
     expect tab.is_visible("ann · ¥2,200.00") and not tab.is_visible(bad_date)
   })
 }
+
+// ## The work date
+
+// Starts at the month, and presses a key every 200 ms. Each key's reply takes the next delay.
+fn type_work_date(tab: BrowserTab, keys: Str, delays: [Duration]) {
+  tab.focus("Work date")
+  for i, key in keys.bytes {
+    if delays.get(i) is some(delay) {
+      tab.set_network(:late_reply(delay), only: "/_calls/sheets/day", optional: true)
+    }
+
+    tab.press("{Char(key)}")
+    wait(200ms)
+  }
+
+  wait(5s)
+}
+
+test "a work date that's typed on a slow network is the day that opens" with test_tabs {
+  play(() => {
+    tab = floor_with([]).ann.open_tab("/sheet")
+    type_work_date(tab, "12152026", List.filled(8, 400ms))
+    expect tab.value("Work date") == "2026-12-15"
+    expect tab.texts(css("hgroup")) == ["Sheet for Dec 15 Tuesday, December 15, 2026"]
+
+    for (delay, replies) in [(300ms, 1), (100ms, 4), (300ms, 4), (2s, 4)] {
+      tab.set_network(:ok)
+      tab.visit("/sheet?date=2026-12-31")
+      type_work_date(tab, "1125", List.filled(replies, delay))
+      expect tab.value("Work date") == "2026-11-25"
+      expect tab.texts(css("hgroup")) == ["Sheet for Nov 25 Wednesday, November 25, 2026"]
+    }
+  })
+}
