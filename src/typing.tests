@@ -4,7 +4,8 @@ import server/scenarios { wait }
 import ./amendments { Floor, floor_with }
 import ./main { play }
 import ./models { add_model }
-import ./sheets { february }
+import ./sheets { february, sheet_on }
+import ./state { march }
 
 with scenarios
 
@@ -182,5 +183,43 @@ test "a work date that's typed on a slow network is the day that opens" with tes
       expect tab.value("Work date") == "2026-11-25"
       expect tab.texts(css("hgroup")) == ["Sheet for Nov 25 Wednesday, November 25, 2026"]
     }
+  })
+}
+
+type DaysAgo = Int where 0 <= it <= 365
+type Tenths = Int where 0 <= it <= 25
+type Delays = List<Tenths> where it.size == 8
+
+test "counts go to the date that was typed, whenever and in whatever order the replies come" (
+  opened: DaysAgo,
+  wanted: DaysAgo,
+  delays: Delays,
+) with test_tabs {
+  play(() => {
+    (ann, date) = (floor_with([]).ann, march(3).plus_days(-wanted) else never)
+    tab = ann.open_tab("/sheet?date={march(3).plus_days(-opened) else never}")
+    keys = "{date.month.zero_pad(2)}{date.day.zero_pad(2)}{date.year}"
+    type_work_date(tab, keys, delays.map(tenths => 100ms * tenths))
+    expect tab.value("Work date") == "{date}"
+
+    tab.set_network(:ok)
+    tab.type("K1", "4")
+    tab.click("Hand in")
+    expect sheet_on(ann, date).units == 4
+  })
+}
+
+test "no other day's sheet stands in for a work date that doesn't exist" with test_tabs {
+  play(() => {
+    tab = floor_with([]).ann.open_tab("/sheet?date=2026-12-31")
+    type_work_date(tab, "1131", [300ms])
+    expect tab.is_visible(bad_date) and not tab.is_visible("Hand in")
+
+    tab.click("Mar 2: No sheet")
+    expect tab.value("Work date") == "2027-03-02" and tab.is_visible("Hand in")
+
+    // The last real date that her keys spelled was 3 November.
+    tab.back()
+    expect tab.value("Work date") == "2026-11-03" and tab.is_visible("Sheet for Nov 3")
   })
 }
