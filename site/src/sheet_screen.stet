@@ -3,12 +3,11 @@ import form_state
 import icons { Icon }
 import locale
 import messages
-import router
 import time { Date }
 import ../../src/sheets { RecentDay }
 import ./accepted_day { AmendableDay }
 import ./format { short_day }
-import ./layout { Shell }
+import ./layout { DateCheck, Shell }
 import ./receipt { stage_name, tone }
 import ./sheet_form { SheetForm }
 
@@ -28,8 +27,8 @@ Say is translated
 
 // With no `date` this is today's sheet. `opened` says which day that was, so that midnight can't
 // change it while someone is typing.
-view SheetScreen(date: Date? = none, edit opened: Date? = none) at "/sheet" in Shell {
-  live day = await Server.sheets.day(date else @opened)
+view SheetScreen(edit date: Date? = none, edit opened: Date? = none) at "/sheet" in Shell {
+  live day = await Server.sheets.day(@date else @opened)
   live title = if @day.date == @day.today {
     say(:today)
   } else {
@@ -37,7 +36,7 @@ view SheetScreen(date: Date? = none, edit opened: Date? = none) at "/sheet" in S
   }
 
   task follow_today {
-    run while date is none and @opened != @day.today
+    run while @date is none and @opened != @day.today
     restart on @day.entry, @day.today
 
     if @opened is not none {
@@ -51,12 +50,13 @@ view SheetScreen(date: Date? = none, edit opened: Date? = none) at "/sheet" in S
   <title>{@title}</title>
   <header>
     <hgroup><h1>{@title}</h1><p>{locale.date(@day.date, :full)}</p></hgroup>
+    // `@day` lags behind the keys, so showing its date would undo what has been typed since.
     <input
       type="date"
       aria-label={say(:choose_day)}
       max="{@day.today}"
-      value={@day.date}
-      on.change={router.replace("/sheet?date={value}")}
+      value={@date else @day.date}
+      on.change={(@date, @opened) = (value, none)}
     />
   </header>
   <nav class="week" aria-label={say(:week)}>
@@ -74,6 +74,7 @@ view SheetScreen(date: Date? = none, edit opened: Date? = none) at "/sheet" in S
       <a href="/sheet?date={returned}">{say(:not_amended(short_day(returned)))}</a>
     </p>
   }
+  <DateCheck/>
   if @day.accepted is some(accepted) {
     <AmendableDay key={@day.date} day={accepted}/>
   } else if @day.closed_because is some(reason) {
