@@ -1,11 +1,16 @@
 // Amounts and reasons show whole, in a window of any width.
+import calls { Seen }
 import test_tabs { BrowserTab, css }
-import server/scenarios
+import server/scenarios { TestClient }
+import ../share/ladder { ladder_of }
 import ./account { joined }
-import ./amendments { Floor, amend, floor_with }
+import ./amendments { Floor, amend, amending, floor_with }
+import ./closing { closing }
 import ./main { play }
-import ./review { accepting }
-import ./sheets { build, february }
+import ./models { add_model }
+import ./people { invited }
+import ./review { accept_all, accepting }
+import ./sheets { build, february, sheet_on }
 
 with scenarios
 
@@ -16,9 +21,11 @@ const two_lines = 35.0
 fn holders_of(text: Str) -> Text { css(":not(:has(*))", showing: text) }
 
 // Nothing that holds the text is too narrow for it, so it isn't cut off, or out of view to one
-// side. A data table juts into its parent's margins by design.
+// side. A data table's rows and the chart's dates jut into the margins by design, so those are
+// judged by the box that scrolls, the cells and the caption.
 fn expect_in_view(tab: BrowserTab, text: Str) {
-  expect not tab.overflows_horizontally(css("html, :not(:has(.data-table))", showing: text))
+  holders = "html, [data-kind], :is(main, dialog) :not(:has(.data-table), table, figure)"
+  expect not tab.overflows_horizontally(css(holders, showing: text))
 }
 
 test "Review, earnings and a payslip show a negative amendment whole" with test_tabs {
@@ -50,6 +57,114 @@ test "Review, earnings and a payslip show a negative amendment whole" with test_
           expect tab.bounding_box(holders_of(text)).height < two_lines
         }
       }
+    }
+  })
+}
+
+// ## Every screen
+
+// These are on each side of the widths where the layout changes, and at steps between them.
+const widths = [360, 390, 420, 460, 520, 640, 768, 769, 820, 900, 960, 1_024, 1_100, 1_180, 1_280]
+
+// Each reason is as long as one can be, and has a word that fits on no line.
+fn long_reason() -> Text { "Because {"x".repeat(150)}{" count again".repeat(11)}" }
+
+fn expect_whole(tab: BrowserTab) {
+  expect tab.has_text(css("body"), "¥")
+  for width in widths {
+    tab.resize(width, 900)
+    for text in ["¥", "Because"] {
+      if tab.has_text(css("body"), text) { expect_in_view(tab, text) }
+    }
+
+    for sign in ["−¥", "+¥"] { expect_unbroken(tab, sign) }
+  }
+}
+
+// A line can break after a sign, unless the amount's element is one line high or the amount comes
+// too early to reach the line's end.
+fn expect_unbroken(tab: BrowserTab, sign: Str) {
+  texts = tab.texts(holders_of(sign))
+  expect texts.sum(it => it.split_text(sign).list().size - 1)
+    == tab.texts(css("body"))[0].split_text(sign).list().size - 1
+  if texts.is_empty() { return }
+  for i, box in tab.bounding_boxes(holders_of(sign)) {
+    expect box.height < two_lines or 0 < texts[i].cut_text(sign).0.char_count() < 10
+  }
+}
+
+// Ann's ¥60 million for 10 February, at the highest rates, is accepted, and Sue's amendment takes
+// it back. Cy's sheet has been returned. This also returns Cy, and the id of that model.
+fn large_figures() -> (Floor, TestClient, Text) {
+  floor = floor_with([(february(11), 10)])
+  Floor { ann, ann_id, sue, tom, k1 } = floor
+  ladder = ladder_of(
+    [(10, 10_000), (20, 9_000), (30, 8_000), (40, 7_000), (5_000, 6_500), (4_000, 6_000)],
+    5_000,
+  )
+  k2 = add_model(sue, "Falcon2 Pro Enclosed 60W", ladder)
+  build(ann, february(10), k2, 9_999)
+  accept_all(sue)
+  _ = sue.send(amending(sue, ann_id, february(10), [(k1, 12)], long_reason()))
+
+  (cy, cy_id) = invited("cy")
+  build(cy, february(12), k1, 3)
+  tom.send(Server.review.send_back(cy_id, Seen.of(sheet_on(cy, february(12))), long_reason()))
+  build(joined("bo"), february(10), k1, 14)
+  (floor, cy, k2)
+}
+
+test "Review and its questions show every amount and reason whole" with test_tabs {
+  set_time_limit(5m)
+  play(() => {
+    (Floor { sue, tom, .. }, _, _) = large_figures()
+    address = "/review?lang={each("en", "zh")}"
+    for supervisor in [sue, copy tom] {
+      tab = supervisor.open_tab(address)
+      expect_whole(tab)
+      tab.click(css(".waiting-days button"))
+      expect_whole(tab)
+    }
+
+    tab = tom.open_tab(address)
+    if each(true, false) {
+      tab.click(css(".pile:has(.amendment) button.primary"))
+      expect_whole(tab)
+    } else {
+      tab.click(css(".waiting-days button"))
+    }
+
+    tab.click(css("dialog button.primary"))
+    expect_whole(tab)
+  })
+}
+
+test "so does each other screen" with test_tabs {
+  set_time_limit(5m)
+  play(() => {
+    (Floor { ann, ann_id, sue, tom, .. }, cy, k2) = large_figures()
+    sue.send(closing(sue, february(1).year_month()))
+    accept_all(tom)
+    language = each("en", "zh")
+    for (person, path, query, then_click) in [
+      (copy sue, "/payroll", "", ""),
+      (copy sue, "/payroll", "month=2027-02", ""),
+      (copy sue, "/payroll/{ann_id}", "", ""),
+      (copy sue, "/orders", "model={k2}&units=9999", ""),
+      (copy sue, "/models", "", ""),
+      (sue, "/models/{k2}", "", ""),
+      (copy ann, "/earnings", "month=2027-02", ""),
+      (copy ann, "/earnings", "", "button.row-link"),
+      (copy ann, "/ladders", "", ""),
+      (ann, "/sheet", "date=2027-02-10", "article button"),
+      (copy cy, "/sheet", "date=2027-02-12", ""),
+      (cy, "/earnings", "", "button.row-link"),
+    ] {
+      tab = person.open_tab("{path}?lang={language}&{query}")
+      if not then_click.is_empty() { tab.click(css(then_click)) }
+      if path == "/sheet" { tab.type("Falcon2 Pro Enclosed 60W", "9999") }
+      expect_whole(tab)
+      tab.close()
     }
   })
 }
