@@ -35,6 +35,7 @@ Pay:
 
 ## Other rules
 - Money is in yuan, to the fen. A day is a calendar day in Shenzhen.
+- From 360 to 1,280 pixels wide, each amount shows whole, on one line with its sign, and so does each reason, on as many lines as it needs. A table that's short of room becomes cards, so a row's pay shows without scrolling sideways.
 - A ladder has one to six learning steps, and then a standard rate for every later unit. Everyone starts at its top, since practice from before the app doesn't count.
 - Each model has its own length of break. With 30 days, someone who last built it on 1 March moves back if they next build it on 31 March or later.
 - A step back lands on the first unit of the step before the one that the next unit would have been on. Someone who is still on the first step starts it again.

@@ -23,10 +23,14 @@
 }
 form.full { max-width: none }
 .extra-pay { color: var(--extra-text) }
-.alert { max-width: none }
+.amount { white-space: nowrap }
+.columns { --column-width: 14rem }
+.list small { white-space: normal; overflow-wrap: anywhere }
+.alert { max-width: none; overflow-wrap: anywhere }
 .alert a { color: inherit }
-.stats { margin-block-end: 2rem }
-.stats .to-pay { grid-column: 1 / -1 }
+.stats { display: flex; flex-wrap: wrap; margin-block-end: 2rem }
+.stats > div { flex: 1 1 8.5rem; min-width: min-content }
+.stats .to-pay { flex-basis: 100% }
 .stats .to-pay dt { font-size: 1rem; font-weight: 600; color: inherit }
 .stats .to-pay dt + dd { font-size: 2.5rem }
 .stats .to-pay dd + dd { font-size: 1rem }
@@ -40,15 +44,18 @@ blockquote { margin: 0; padding-inline-start: 0.75rem; border-inline-start: 3px 
 main:not(:has([type="date"]:invalid:not(:out-of-range))) .bad-date,
 main:has([type="date"]:invalid:not(:out-of-range)) .bad-date ~ * { display: none }
 
-/* A whole factory's pay for a month has to fit in half of a phone's width. */
+/* A whole factory's pay for a month fits in half of a phone's width. A larger sum gets more room. */
 .stats dd { font-size: 1.4rem }
+.stats dt + dd { white-space: nowrap }
 
 /* "To pay" leads, and the other five figures make one row below it. */
 @media (width >= 64rem) {
-  .stats { grid-template-columns: repeat(5, 1fr) }
+  .stats > div { flex-basis: 0 }
 }
 
-/* The columns share a narrow dialog by what they hold, so that no figure is cut off on a phone. */
-.fitted table { table-layout: auto; min-width: 0 !important }
-.fitted .wrap { min-width: 0; overflow-wrap: anywhere }
-.fitted :is(th, td):not(:first-child) { padding-inline-start: 0 }
+/* The columns share a table by what they hold, and words wrap, so that no figure is cut off. */
+.data-table table { table-layout: auto; min-width: 0 !important }
+.data-table :is(th, th span) { white-space: normal }
+.data-table .wrap { min-width: 5rem; overflow-wrap: anywhere }
+.data-table .numeric { padding-inline-start: 0 }
+.data-table th.numeric span { text-align: end }

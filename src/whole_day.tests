@@ -389,7 +389,7 @@ test "one confirmation on a phone accepts 200 sheets" with test_tabs {
     tab.click(tuesday)
     expect question_in(tab)[1..3]
       == ["This accepts ¥70,000.00 in all, for 200 sheets.", "w001 12 ¥350.00"]
-    tab.scroll_by(css("dialog .fitted"), 0.0, 100_000.0)
+    tab.scroll_by(css("dialog .data-table"), 0.0, 100_000.0)
     expect question_in(tab).last() == "w200 12 ¥350.00"
     button = tab.bounding_box(css("dialog button", text: "Accept"))
     expect button.y + button.height <= 700.0

@@ -64,7 +64,7 @@
   "site/src/counting.Say.both: {sheets} and {amendments}": "{sheets}和 {amendments}",
   "site/src/counting.Say.sheets: {count, plural, one {# sheet} other {# sheets}}": "{count, number} 张计件单",
   "site/src/day_question.Say.accept: Accept": "通过",
-  "site/src/day_question.Say.accepted: Accepted {amount} for {work}.": "已通过 {work}，共 {amount}。",
+  "site/src/day_question.Say.accepted: Accepted {amount} for {work}.": "已通过 {amount}（{work}）。",
   "site/src/day_question.Say.cancel: Cancel": "取消",
   "site/src/day_question.Say.changed: {count, plural, one {# was left out, since it had} other {# were left out, since they had}} changed or been decided in the meantime.": "有 {count, number} 张在此期间已有变动或已被审核，本次未处理。",
   "site/src/day_question.Say.earlier_day: An earlier day of theirs has to be decided first.": "须先审核此人较早的一天。",
@@ -82,7 +82,7 @@
   "site/src/decision.Say.accept: Accept": "通过",
   "site/src/decision.Say.accept_amendment: Accept the amendment to {name}'s {day}": "通过{name}{day}的更正单",
   "site/src/decision.Say.accept_sheet: Accept {name}'s sheet for {day}": "通过{name}{day}的计件单",
-  "site/src/decision.Say.accepted: Accepted {amount} for {name}.": "已通过{name}的 {amount}。",
+  "site/src/decision.Say.accepted: Accepted {amount} for {name}.": "已通过 {amount}（{name}）。",
   "site/src/decision.Say.cancel: Cancel": "取消",
   "site/src/decision.Say.changes_pay: It changes their pay by {amount}.": "此人的工资将因此调整 {amount}。",
   "site/src/decision.Say.confirm_return: Return it": "确认退回",

@@ -11,7 +11,7 @@ import ../../share/ladder { Yuan }
 import ../../src/book { PricedSheet }
 import ../../src/review { Tally }
 import ./counting { how_many, how_many_in }
-import ./format { weekday_and_day, yuan }
+import ./format { Amount, WithAmount, weekday_and_day, yuan }
 import ./receipt { AmendmentBadge }
 
 table Say                             | text: Literal? {
@@ -101,6 +101,7 @@ fn Row.new(waiting: Waiting) -> Row {
 
 view ToAccept(work: List<Waiting>) {
   live sheets = work.map(it => it.sheet)
+  live total = yuan(@sheets.sum(it => it.pay))
   live columns = [
     data_table.column("worker", say(:worker), cell_class: "wrap"),
     data_table.column("units", say(:units)),
@@ -111,14 +112,8 @@ view ToAccept(work: List<Waiting>) {
   live table =
     data_table.table(@rows, row => row.id, @columns, default_sort: "worker", is_paged: false)
 
-  <p>{say(:to_accept(how_many_in(@sheets), yuan(@sheets.sum(it => it.pay))))}</p>
-  <data_table.Table
-    table={@table}
-    label={say(:listed)}
-    cards={false}
-    class="fitted"
-    style.max-height="40vh"
-  >
+  <p><WithAmount sentence={say(:to_accept(how_many_in(@sheets), @total))} amount={@total}/></p>
+  <data_table.Table table={@table} label={say(:listed)} cards={false} style.max-height="40vh">
     view cell(row, field) {
       match field {
         "worker" => {
@@ -126,7 +121,7 @@ view ToAccept(work: List<Waiting>) {
           if row.is_amendment { " " <AmendmentBadge/> }
         }
         "units" => "{locale.number(row.units)}"
-        else => "{yuan(row.pay)}"
+        else => <Amount text={yuan(row.pay)}/>
       }
     }
   </data_table.Table>

@@ -17,6 +17,17 @@ pub fn yuan_or_dash(amount: Yuan) -> Text {
   if amount == 0 { "–" } else { yuan(amount) }
 }
 
+// A browser may break a line between an amount's sign and its ¥, so draw one that can have a sign
+// with this. A toast or a `dialog.confirm` takes only text, so put the amount near its start.
+pub view Amount(text: Str) { <span class="amount">{text}</span> }
+
+// A sentence that has `amount` in it.
+pub view WithAmount(sentence: Str, amount: Str) {
+  (before, after) = sentence.cut_text(amount)
+
+  {before} <Amount text={amount}/> {after else ""}
+}
+
 pub fn short_day(date: time.Date) -> Text { locale.date(date, :month_and_day) }
 
 pub fn month_name(month: time.YearMonth) -> Text { locale.date(month.first_day(), :month_and_year) }

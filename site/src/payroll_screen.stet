@@ -13,7 +13,7 @@ import ../../src/places
 import ./accepted_day { AmendableDay }
 import ./closing { Closing }
 import ./earnings_screen { Figures, MonthOfWork, shortfall_note }
-import ./format { yuan, yuan_or_dash }
+import ./format { Amount, yuan, yuan_or_dash }
 import ./ladders_screen { PlaceCards }
 import ./layout { Shell }
 import ./month_picker { MonthPicker }
@@ -40,7 +40,7 @@ Say is translated
 view PayrollScreen(edit month: YearMonth? = none) at "/payroll" in Shell {
   live pay = await Server.payroll.for_month(@month)
   live columns = [
-    data_table.column("worker", say(:worker)),
+    data_table.column("worker", say(:worker), cell_class: "wrap"),
     data_table.column("totals.days", say(:days), searchable: false),
     data_table.column("totals.units", say(:units), searchable: false),
     data_table.column("totals.waiting", say(:waiting), searchable: false),
@@ -73,10 +73,10 @@ view PayrollScreen(edit month: YearMonth? = none) at "/payroll" in Shell {
         </a>
         "totals.days" => "{slip.totals.days}"
         "totals.units" => "{locale.number(slip.totals.units)}"
-        "totals.waiting" => "{yuan_or_dash(slip.totals.waiting)}"
-        "totals.extra" => "{yuan_or_dash(slip.totals.extra)}"
-        "totals.pay" => "{yuan(slip.totals.pay)}"
-        "balance.brought_forward" => "{yuan_or_dash(slip.balance.brought_forward)}"
+        "totals.waiting" => <Amount text={yuan_or_dash(slip.totals.waiting)}/>
+        "totals.extra" => <Amount text={yuan_or_dash(slip.totals.extra)}/>
+        "totals.pay" => <Amount text={yuan(slip.totals.pay)}/>
+        "balance.brought_forward" => <Amount text={yuan_or_dash(slip.balance.brought_forward)}/>
         else => {
           <b>{yuan(slip.balance.to_pay)}</b>
           if shortfall_note(slip.totals, slip.balance) is some(note) {

@@ -79,7 +79,7 @@ view QuoteTable(all_quotes: List<Quote>) {
   live lowest = all_quotes.first()?.cost else 0
   live highest = all_quotes.last()?.cost else 0
   live columns = [
-    data_table.column("worker", say(:worker)),
+    data_table.column("worker", say(:worker), cell_class: "wrap"),
     data_table.column("bar", say(:bar), width: 240, cell_class: "wide-only", has_data: false),
     data_table.column("cost", say(:cost), cell_class: "card-top"),
     data_table.column("more", say(:more), numeric: true, has_data: false),
@@ -89,7 +89,7 @@ view QuoteTable(all_quotes: List<Quote>) {
   live rows = all_quotes.map(quote => Row(quote))
   live table = data_table.table(@rows, row => row.id, @columns, default_sort: "cost")
 
-  <data_table.Table table={@table} label={say(:assemblers)}>
+  <data_table.Table class="in-pane" table={@table} label={say(:assemblers)}>
     view cell(row, field) {
       match field {
         "worker" => {

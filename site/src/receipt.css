@@ -1,7 +1,7 @@
 .receipt { display: grid; gap: 0.75rem; font-variant-numeric: tabular-nums }
 .line { display: grid; gap: 0.25rem }
 p { margin: 0 }
-.sum { display: flex; gap: 0.75rem; align-items: baseline }
+.sum { display: flex; flex-wrap: wrap; gap: 0 0.75rem; align-items: baseline }
 .sum > :last-child { margin-inline-start: auto; white-space: nowrap }
 .model b { overflow-wrap: anywhere }
 .step { min-width: 5.25rem }

@@ -7,7 +7,7 @@ import ../../src/review { Pile, Returned }
 import ./amendment_details { AmendmentDetails }
 import ./counting { how_many_in }
 import ./decision { DecisionButtons }
-import ./format { short_day, weekday_and_day, yuan }
+import ./format { WithAmount, short_day, weekday_and_day, yuan }
 import ./layout { Shell }
 import ./receipt { Receipt }
 import ./waiting_days { WaitingDays }
@@ -35,7 +35,8 @@ view ReviewScreen() at "/review" in Shell {
       <h1>{say(:title)}</h1>
       if not @waiting.is_empty() {
         total = yuan(@waiting.sum(sheet => sheet.pay))
-        <p>{say(:summary(how_many_in(@waiting), @waiting.size, total))}</p>
+        summary = say(:summary(how_many_in(@waiting), @waiting.size, total))
+        <p><WithAmount sentence={summary} amount={total}/></p>
       }
     </hgroup>
   </header>

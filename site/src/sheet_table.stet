@@ -9,7 +9,7 @@ import ../../src/amendments
 import ../../src/book { PricedSheet, Stage }
 import ../../src/earnings { Statement }
 import ./accepted_day { DayRecord }
-import ./format { factory_time, weekday_and_day, yuan_or_dash }
+import ./format { Amount, factory_time, weekday_and_day, yuan_or_dash }
 import ./receipt { AmendmentBadge, Receipt, StageBadge }
 
 table Say   | text: Literal? {
@@ -66,7 +66,7 @@ pub view SheetTable(statement: Statement, is_payslip: Bool) {
   live table =
     data_table.table(@rows, row => "{row.id}", @columns, default_sort: "-date", is_paged: false)
 
-  <data_table.Table table={@table} label={say(:sheets)} empty={say(:no_sheets)}>
+  <data_table.Table class="in-pane" table={@table} label={say(:sheets)} empty={say(:no_sheets)}>
     view cell(row, field) {
       match field {
         "date" => {
@@ -80,8 +80,8 @@ pub view SheetTable(statement: Statement, is_payslip: Bool) {
         }
         "built" => "{row.built}"
         "stage" => <StageBadge stage={row.stage}/>
-        "extra" => "{yuan_or_dash(row.extra)}"
-        else => "{yuan_or_dash(row.pay)}"
+        "extra" => <Amount text={yuan_or_dash(row.extra)}/>
+        else => <Amount text={yuan_or_dash(row.pay)}/>
       }
     }
   </data_table.Table>

@@ -19,7 +19,10 @@ pub view Staircase(ladder: Ladder, practice: Practice? = none) {
   <ol class="staircase" aria-label={say(:ladder)}>
     for step in 0..=ladder.steps.size {
       rate = ladder.rate_of(step)
-      <li aria-current={if @current == step { "step" }}>
+      <li
+        aria-current={if @current == step { "step" }}
+        style.max-width="{100.0 / F64(ladder.steps.size + 1)}%"
+      >
         <div class="well">
           <div class="bar" style.height="{percent(rate, ladder.rate_of(0))}%">
             <b class="rate">{yuan(rate)}</b>

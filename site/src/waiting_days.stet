@@ -4,7 +4,7 @@ import time { Date }
 import ../../src/review { Pile }
 import ./counting { how_many_in }
 import ./day_question { DayQuestion, Hold, Waiting, WaitingDay }
-import ./format { weekday_and_day, yuan }
+import ./format { Amount, weekday_and_day, yuan }
 
 table Say               | text: Literal? {
   accept                | `Accept this day`
@@ -54,7 +54,7 @@ view DayRow(day: WaitingDay, on.accept) {
     <div>
       {weekday_and_day(day.date)}
       <small>
-        "{how_many_in(@sheets)} · " <span class="amount">{yuan(@sheets.sum(it => it.pay))}</span>
+        "{how_many_in(@sheets)} · " <Amount text={yuan(@sheets.sum(it => it.pay))}/>
       </small>
     </div>
     <button aria-label={say(:accept_day(weekday_and_day(day.date)))} on.click={on.accept()}>

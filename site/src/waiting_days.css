@@ -1,1 +1,0 @@
-.amount { white-space: nowrap }
