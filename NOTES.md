@@ -1,10 +1,7 @@
 # Notes
 
 ## Open questions
-Each says what the app does today, and keeps the number that the owner knows it by. Questions 1 to 7 are settled.
-
-8. **Should accepting a day take in a worker who has an earlier day waiting?** It doesn't, since their sheets are accepted oldest first and other dates aren't touched. It also leaves the supervisor's own work, and any amendment that they wrote. The question names whoever is left, and says why.
-9. **If one sheet changes while the question is open, should the rest of the day still be accepted?** It is. The changed one stays in the queue, and the supervisor is told how many were left.
+There are none. Questions 1 to 9 are settled, and so are those in REVIEWS.md.
 
 ## Rules that always hold
 Who may do what:
@@ -60,9 +57,9 @@ Pay:
 
 Accepting a day:
 - The Review screen lists each work date that has anything waiting, oldest first, and counts sheets and amendments apart.
-- Accepting a day takes just the sheets and amendments that its supervisor could have accepted one at a time. If there are none, the question says so, and can't be confirmed.
+- Accepting a day takes just the sheets and amendments that its supervisor could have accepted one at a time. So it leaves a worker who has an earlier day waiting, the supervisor's own work, and any amendment that they wrote, and the question names each and says why. If it would take nothing, the question says so, and can't be confirmed.
 - The question gives the date, the count and the total, and each worker's units and pay. For an amendment, those are the differences that it makes.
-- The question stays as it was when it opened. Anything that's handed in, changed, repriced, withdrawn or decided after that is left as it is, and isn't counted in what's reported.
+- The question stays as it was when it opened. Anything that's handed in, changed, repriced, withdrawn or decided after that is left as it is, and isn't counted in what's reported. The rest is still accepted, and the supervisor is told how many were left.
 - A request to accept a day can be up to 32 MB. A day of 200 sheets, with 20 models on each, takes about 4 MB.
 
 Amendments:

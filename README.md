@@ -8,7 +8,11 @@ A piecework sheet for a factory that builds laser engravers. It pays assemblers 
 
 **Admins are trusted.** One can invite a made-up assembler and accept that account's sheets, or swap two people's names, and nothing checks or records it. So give the role to few people, and pay by the email addresses in the payroll's file, which nobody can change.
 
-[NOTES.md](NOTES.md) has the rules, and the questions that the brief leaves open.
+There are two more limits:
+- **An invitation still works after the admin who sent it is disabled or demoted.** So when that happens, have someone look through the People screen.
+- **A mistyped rate can't be put right on work that has been accepted,** even by amending the day. Check a ladder before you accept anything on it.
+
+[NOTES.md](NOTES.md) has the rules that the brief leaves open.
 
 ## Starting it
     ADMIN_EMAIL=you@example.com ADMIN_PASSWORD=… stet run --watch
@@ -73,11 +77,14 @@ The proofs are about the server, and take Stet's store and sign-in on trust. The
 - The rules are about this release's changes. Of rows that were saved earlier, a new release checks just that each worker has a name and each accepted line a price.
 - These are only tested:
   - The extra for learning, a place on a ladder, the supervisor's queue, and every count or total of what's waiting.
-  - That what's typed is what's saved or estimated.
+  - That closing a month moves just the waiting work that its question counted.
+  - That what's typed is what's saved or estimated. src/typing.tests draws numbers that can and can't be read, and work dates whose replies come late or out of order.
+  - That a change of language keeps what's open.
   - The limit of 365 days and the refusal of a retired model, for both sheets and amendments.
   - That the supervisors' screens refuse an assembler, and who may disable whom.
   - That a month is closed only on the figures that were seen.
 - The page's tests read back its figures and measure its drawings. They cover stale screens, midnight, races, lost replies and crashes.
+- src/widths.tests measures the amounts and reasons on each screen in Chromium, at 15 widths from 360 to 1,280 pixels, with sums of up to about ¥60 million.
 - src/factory.tests takes the server and a plain count of each unit through drawn hand-ins, amendments, returns, withdrawals, acceptances of sheets and of whole days, changes of rates, orders, closings and crashes. After each round it compares the prices, earnings, payroll, queue, quotes, history of rates and places on the ladders.
 - test/year.py runs a year of work through the built server, half of it late, with returns, amendments, new rates and closed months. With 100 workers, a month's payroll took about 25 ms, and closing one about 60 ms. It ends by accepting a day of 200 sheets with 20 models each, which took about 0.2 s.
 - The Chinese hasn't been read by a native speaker, or looked at on a screen that has its fonts.
