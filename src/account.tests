@@ -1,5 +1,5 @@
 // Scenes get their users from `joined` and `signed_in`, and from people.tests.
-import test_tabs { BrowserTab, css, open_tab }
+import test_tabs { BrowserTab, open_tab }
 import server/scenarios { Checkpoint, TestClient, anonymous, as_user, becomes_true, last_as_reply }
 import ./main { play }
 import ./people { invited }
@@ -67,13 +67,6 @@ test "a change of language keeps the rest of the address" (value: Word, code: Wo
       (visitor, "/reset"), (copy ann, "/account"), (ann, "/payroll"),
     ] {
       tab.visit("{path}?{query}&lang=en{fragment}")
-
-      // This is also how the server draws that screen, before the script has come to read the code.
-      if path == "/reset" and code is none {
-        expect tab.count(css("a[lang]")) == 0
-        continue
-      }
-
       for (link, language) in [("中文", "zh"), ("English", "en")] {
         tab.click(link)
         expect tab.address() == "{path}?lang={language}&{query}{fragment}"

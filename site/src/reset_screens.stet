@@ -48,11 +48,18 @@ view ForgotPassword() at "/forgot-password" in Layout {
 view ChoosePassword() at "/reset" in Layout {
   var is_set = false
 
-  <title>{say(:choose)}</title>
+  // The server draws this screen first, and never sees the code, so its language link would drop
+  // that. The link waits for a second draw, since a first one that differs from the server's loses
+  // a password that's being typed.
+  var has_script = false
 
-  // The server draws this screen first, and never sees the code, so a link of its own would drop
-  // it.
-  <Lobby has_language_link={@is_set or not router.fragment().is_empty()}>
+  task take_over {
+    await next_draw()
+    @has_script = true
+  }
+
+  <title>{say(:choose)}</title>
+  <Lobby has_language_link={@has_script}>
     <h1>{say(:choose)}</h1>
     if @is_set and router.fragment().is_empty() {
       <p role="status">{say(:is_set)}</p>
