@@ -57,5 +57,5 @@ main:has([type="date"]:invalid:not(:out-of-range)) .bad-date ~ * { display: none
 .data-table table { table-layout: auto; min-width: 0 !important }
 .data-table :is(th, th span) { white-space: normal }
 .data-table .wrap { min-width: 5rem; overflow-wrap: anywhere }
-.data-table .numeric { padding-inline-start: 0 }
+.data-table :is(th, td) { padding-inline-end: 0 }
 .data-table th.numeric span { text-align: end }

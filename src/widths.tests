@@ -61,6 +61,16 @@ test "Review, earnings and a payslip show a negative amendment whole" with test_
   })
 }
 
+// The label is drawn by a style, in the room before the amount.
+test "an amount on a phone's payroll leaves room for its label" with test_tabs {
+  play(() => {
+    tab = floor_with([(february(10), 14)]).sue.open_tab("/payroll?month=2027-02")
+    tab.resize(360, 800)
+    row = tab.bounding_box(css("tbody tr"))
+    expect tab.bounding_boxes(css("td .amount")).all(it => it.x > row.x + 100.0)
+  })
+}
+
 // ## Every screen
 
 // These are on each side of the widths where the layout changes, and at steps between them.
