@@ -2,11 +2,18 @@
 // draws screens under `stet test --browser`, so test/opening.sh runs these for the gate.
 // A panic in the server fails a test by itself.
 import test_tabs { browser_only, css }
-import server/scenarios { TestClient, wait }
-import ./amendments { Floor, floor_with }
+import time { Date }
+import server/scenarios { TestClient, anonymous, wait }
+import ../share/ladder { Built, Units }
+import ./account { signed_in }
+import ./amendments { Floor, amend, floor_with }
+import ./book { Stage }
+import ./closing { closing }
 import ./main { play }
-import ./review { returning }
-import ./sheets { build }
+import ./models { change_model }
+import ./people
+import ./review { accept_all, returning }
+import ./sheets { build, february }
 import ./state { march }
 
 with scenarios, test_tabs
@@ -82,5 +89,123 @@ test "once its script has come, that sheet's total is for what's typed, or there
     tab.type("K1", "20")
     wait(10s)
     expect not tab.has_text(css("main"), "¥")
+  })
+}
+
+// ## Every screen
+
+// test/opening.sh fails unless each view's address is in one of these two lists.
+const arrive_drawn: List<Text> = [
+  `/`, `/sheet`, `/ladders`, `/earnings`, `/account`, `/payroll/{id}`, `/payroll/{id}/{date}`,
+  `/models/new`, `/forgot-password`, `/reset`, `/no-such-screen`,
+]
+
+// The server leaves the supervisors' queries to the browser.
+const may_wait_for_script: List<Text> = [
+  `/review`,
+  `/orders`,
+  `/payroll`,
+  `/models`,
+  `/models/{id}`,
+  `/people`,
+]
+
+// Someone who may not use a screen gets a refusal or the sign-in form, which has to be drawn too.
+fn open_every_screen(floor: Floor, date: Date, language: Str) {
+  query = "lang={language}&date={date}&month={date.year_month()}"
+  for person in [copy floor.ann, copy floor.sue, signed_in("admin"), anonymous()] {
+    for path in arrive_drawn + may_wait_for_script {
+      id = if path.starts_with("/models") { floor.k1 } else { floor.ann_id }
+      address = "{path.replace(`{id}`, id).replace(`{date}`, "{date}")}?{query}"
+      expect markup_of(person, address).contains("<main") or may_wait_for_script.has(path)
+    }
+  }
+}
+
+test "anyone can open any screen while an amendment is waiting" {
+  browser_only()
+  play(() => {
+    floor = two_days()
+    Floor { ann, ann_id, sue, k1, .. } = floor
+    amend(ann, ann_id, march(1), k1, 12)
+    language = each("en", "zh")
+    for day in 1..=4 { open_every_screen(floor, march(day), language) }
+
+    expect_to_read(ann, "/ladders", ["My ladders", "18 built"])
+    expect_to_read(ann, "/earnings", ["My earnings", "To pay ¥400.00", "−¥50.00"])
+    expect_to_read(ann, "/account", ["Your account", "Change password"])
+    expect_to_read(ann, "/sheet?date=2027-03-01", ["Estimated difference −¥50.00"])
+    expect_to_read(sue, "/payroll/{ann_id}", ["To pay ¥400.00", "−¥50.00", "18 built"])
+    expect_to_read(sue, "/payroll/{ann_id}/2027-03-01", ["Estimated difference −¥50.00"])
+    expect_to_read(anonymous(), "/sheet", ["Welcome", "Sign in"])
+    expect_to_read(anonymous(), "/forgot-password", ["Send a link"])
+    expect_to_read(anonymous(), "/reset", ["Choose a password", "Set password"])
+  })
+}
+
+test "any screen opens at the first and the last date that there is" {
+  browser_only()
+  play(() => {
+    date = Date.parse(each("0000-01-01", "9999-12-31")) else never
+    open_every_screen(two_days(), date, each("en", "zh"))
+  })
+}
+
+// What became of a day's sheet. An amendment has its new count.
+type Fate = no_sheet | waiting | returned | accepted | amended(count: Built, stage: Stage)
+data Work { units: Units, fate: Fate }
+type Days = List<Work> where it.size == 4
+
+// These are in two months, and the last is today.
+const dates: List<Date> = [february(27), february(28), march(2), march(3)]
+
+fn Floor.decide(self, date: Date, is_returned: Bool) {
+  if is_returned { @sue.send(returning(@sue, "ann", date)) } else { accept_all(@sue) }
+}
+
+// Nothing can be accepted while an earlier day is waiting, so what's left waiting comes last.
+fn Floor.work(self, days: Days) {
+  for i, Work { units, fate } in days {
+    if fate is :no_sheet | :waiting { continue }
+    build(@ann, dates[i], @k1, units)
+    @decide(dates[i], fate is :returned)
+    if fate is :amended(count, stage) and count != units and stage is not :waiting {
+      amend(@ann, @ann_id, dates[i], @k1, count)
+      @decide(dates[i], stage is :returned)
+    }
+  }
+
+  for i, Work { units, fate } in days {
+    if fate is :waiting { build(@ann, dates[i], @k1, units) }
+    if fate is :amended(count, :waiting) and count != units {
+      amend(@ann, @ann_id, dates[i], @k1, count)
+    }
+  }
+}
+
+type Event = nothing | month_closed | model_retired | ann_promoted
+type Choice = Int where 0 <= it <= 4  // one of those dates, or else any other
+
+test "no screen panics or arrives blank, whatever has become of the work" (
+  days: Days,
+  then: Event,
+  opened: Choice,
+  other_date: Date,
+  is_chinese: Bool,
+) {
+  browser_only()
+  play(() => {
+    floor = floor_with([])
+    Floor { ann_id, sue, k1, .. } = floor
+    floor.work(days)
+    match then {
+      :nothing => {}
+      :month_closed => sue.send(closing(sue, february(1).year_month()))
+      :model_retired => change_model(sue, k1, (edit it) => { it.is_retired = true })
+      :ann_promoted => signed_in("admin").send(Server.people.set_role(ann_id, :supervisor))
+    }
+
+    date = dates.get(opened) else other_date
+    open_every_screen(floor, date, if is_chinese { "zh" } else { "en" })
   })
 }
