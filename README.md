@@ -84,6 +84,7 @@ The proofs are about the server, and take Stet's store and sign-in on trust. The
   - That the supervisors' screens refuse an assembler, and who may disable whom.
   - That a month is closed only on the figures that were seen.
 - The page's tests read back its figures and measure its drawings. They cover stale screens, midnight, races, lost replies and crashes.
+- src/opening.tests has an assembler, a supervisor, an admin and a visitor open every screen over drawn work, and checks that the server draws it without a panic. A plain `stet test` leaves it out, so run it with `--browser`, as test/opening.sh does. Typing before the page's script has come was only tried by hand.
 - src/widths.tests measures the amounts and reasons on each screen in Chromium, at 15 widths from 360 to 1,280 pixels, with sums of up to about ¥60 million.
 - src/factory.tests takes the server and a plain count of each unit through drawn hand-ins, amendments, returns, withdrawals, acceptances of sheets and of whole days, changes of rates, orders, closings and crashes. After each round it compares the prices, earnings, payroll, queue, quotes, history of rates and places on the ladders.
 - test/year.py runs a year of work through the built server, half of it late, with returns, amendments, new rates and closed months. With 100 workers, a month's payroll took about 25 ms, and closing one about 60 ms. It ends by accepting a day of 200 sheets with 20 models each, which took about 0.2 s.

@@ -26,7 +26,6 @@ pub view AmendmentForm(day: AcceptedDay, on.close) {
   live latest =
     Server.amendments.estimate(day.worker_id, day.sheet.date, @counts else day.entry.counts)
   live estimate = calls.keep_previous(@latest)
-  live problem = why_unpriced(@counts, @latest.failure)
 
   <div class="columns">
     <form
@@ -43,7 +42,7 @@ pub view AmendmentForm(day: AcceptedDay, on.close) {
       <h2 tabindex="-1" autofocus>{say(:question)}</h2>
       <CountFields counts={edit @draft.counts} model_names={day.model_names}/>
       // On a phone the workings are out of sight, below the form.
-      if @problem is some(problem) {
+      if why_unpriced(@counts, @latest.failure) is some(problem) {
         <p class="danger narrow-only">{problem}</p>
       } else if @estimate.value is some(some(priced)) {
         <p class="row narrow-only">
@@ -60,7 +59,7 @@ pub view AmendmentForm(day: AcceptedDay, on.close) {
     </form>
     <aside class="card stack pay" aria-label={say(:difference)} aria-busy={@estimate.is_stale}>
       <h2>{say(:difference)}</h2>
-      if @problem is some(problem) {
+      if why_unpriced(@counts, @latest.failure) is some(problem) {
         <p class="danger">{problem}</p>
       } else if @estimate.value is some(some(priced)) {
         <Receipt sheet={priced}/>

@@ -29,7 +29,6 @@ pub view SheetForm(day: Day) {
   live counts = @draft.counts.value()
   live latest = Server.sheets.estimate(day.date, @counts else [])
   live estimate = calls.keep_previous(@latest)
-  live problem = why_unpriced(@counts, @latest.failure)
 
   <div class="columns">
     <form
@@ -48,7 +47,7 @@ pub view SheetForm(day: Day) {
       </div>
       <CountFields counts={edit @draft.counts} model_names={day.model_names}/>
       // On a phone the workings are out of sight, below the form.
-      if @problem is some(problem) {
+      if why_unpriced(@counts, @latest.failure) is some(problem) {
         <p class="danger narrow-only">{problem}</p>
       } else if @estimate.value is some(some(priced)) {
         <p class="row narrow-only">{say(:pay)} <b class="end">{yuan(priced.pay)}</b></p>
@@ -63,7 +62,7 @@ pub view SheetForm(day: Day) {
     </form>
     <aside class="card stack pay" aria-label={say(:pay)} aria-busy={@estimate.is_stale}>
       <h2>{say(:pay)}</h2>
-      if @problem is some(problem) {
+      if why_unpriced(@counts, @latest.failure) is some(problem) {
         <p class="danger">{problem}</p>
       } else if @estimate.value is some(some(priced)) {
         <Receipt sheet={priced}/>
@@ -76,6 +75,9 @@ pub view SheetForm(day: Day) {
 
 // `counts` is none if any of them can't be read. While there's a reason, the last estimate is for
 // other counts, so it mustn't be shown.
+//
+// Call this in markup. The server panics as it draws a live value that reads the `failure` of a
+// query whose arguments can change.
 pub fn why_unpriced(counts: List<Count>?, failure: CallError?) -> Text? {
   if counts is none { say(:bad_count) } else { failure?.message }
 }
