@@ -35,7 +35,7 @@ The server:
 
 ## Other rules
 - Money is in yuan, to the fen. A day is a calendar day in Shenzhen.
-- A screen that's opened by its address arrives ready to read, with its prices, before the page's script has come. Review, Orders, the payroll, Models, a model's rates and People may wait for the script, and so may the password screen's language link.
+- A screen that's opened by its address arrives ready to read, with its prices, before the page's script has come. Review, Orders, the payroll, Models, a model's rates and People may wait for the script, and so may the password screen's language link. A screen also waits if drawing it would add over 512 KB to the page, or a query takes over 250 ms.
 - From 360 to 1,280 pixels wide, each amount shows whole, on one line with its sign, and so does each reason, on as many lines as it needs. A table that's short of room becomes cards, so a row's pay shows without scrolling sideways.
 - A ladder has one to six learning steps, and then a standard rate for every later unit. Everyone starts at its top, since practice from before the app doesn't count.
 - Each model has its own length of break. With 30 days, someone who last built it on 1 March moves back if they next build it on 31 March or later.
