@@ -4,11 +4,12 @@ import server/two_worlds
 import ./account { joined, signed_in }
 import ./amendments { amend, amending, withdrawing_amendment }
 import ./closing { closing }
+import ./helpers/dates { february, in_2027 }
 import ./main { play }
 import ./models { add_model }
 import ./people { invited }
 import ./review { accepting, small_factory }
-import ./sheets { Count, build, february, handing_in }
+import ./sheets { Count, build, handing_in }
 import ./places
 import ./earnings
 
@@ -38,7 +39,7 @@ test "only staff can tell what a member's email address is" with scenarios {
       expect add_model(outsider, "K2") fails e and e.kind is :forbidden | :signed_out
       expect outsider.send(Server.models.update(k1, calls.Edit.of(details, details))) fails e
         and e.kind is :forbidden | :signed_out
-      expect outsider.send(closing(admin, february(1).year_month())) fails e
+      expect outsider.send(closing(admin, in_2027(2))) fails e
         and e.kind is :forbidden | :signed_out
     }
   })
@@ -120,7 +121,7 @@ fn set_up_users(name: Str) -> Customer {
 
   _ = user.send(Server.sheets.estimate(february(28), [Count { model_id, units: 5 }]))
   _ = user.send(Server.places.list(user_id))
-  _ = user.send(Server.earnings.statement(user_id, february(1).year_month()))
+  _ = user.send(Server.earnings.statement(user_id, in_2027(2)))
   for day in 22..=23 {
     build(user, february(day), model_id, 4)
     admin.send(accepting(admin, name, february(day)))

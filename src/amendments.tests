@@ -5,13 +5,13 @@ import ../share/ladder { Built, Yuan, ladder_of }
 import ./account { joined, signed_in }
 import ./closing { closing }
 import ./earnings { Totals }
+import ./helpers/dates { february, in_2027, january, march }
 import ./main { play }
 import ./models { add_model, change_model }
 import ./payroll { Payroll, add_round_model, file_from }
 import ./people { invited }
 import ./review { WaitingCount, accept_all, accepting, returning }
-import ./sheets { build, february, january, sheet_on }
-import ./state { march }
+import ./sheets { build, sheet_on }
 import ./orders
 import ./places
 
@@ -60,7 +60,7 @@ fn Floor.day(self, date: Date) -> AcceptedDay { @ann.send(Server.amendments.day(
 
 // Her earnings in a month of 2027.
 fn Floor.totals(self, month: Int) -> Totals {
-  @sue.send(Server.earnings.statement(@ann_id, time.YearMonth { year: 2027, month })).totals
+  @sue.send(Server.earnings.statement(@ann_id, in_2027(month))).totals
 }
 
 test "an amendment needs new counts that are in range, and a reason" {
@@ -217,7 +217,7 @@ test "an amendment to a closed month keeps its rates, and is paid in the first o
   play(() => {
     floor = floor_with_a_slip()
     Floor { ann, ann_id, sue, k1, .. } = floor
-    sue.send(closing(sue, february(1).year_month()))
+    sue.send(closing(sue, in_2027(2)))
     as_closed = payroll_on(february(1))
     change_model(sue, k1, model => model.ladder = ladder_of([(10, 40), (20, 35)], 30))
     amend(ann, ann_id, february(10), k1, 12)
@@ -242,11 +242,11 @@ test "a month with nothing but an amendment is closed in its turn, on the figure
     amend(ann, ann_id, february(10), k1, each(0, 12))
     move_clock(24h * 60)
     sue = signed_in("sue")
-    sue.send(closing(sue, february(1).year_month()))
-    stale = closing(sue, march(1).year_month())
+    sue.send(closing(sue, in_2027(2)))
+    stale = closing(sue, in_2027(3))
     accept_all(sue)
     expect sue.send(stale) fails e and e.code == "changed_elsewhere"
-    expect sue.send(closing(sue, time.YearMonth { year: 2027, month: 4 })) fails e
+    expect sue.send(closing(sue, in_2027(4))) fails e
       and e.message.starts_with("Close 2027-03 first")
   })
 }
@@ -554,7 +554,7 @@ test "a supervisor amends a leaver's closed month from their payslip, and it's l
     with test_tabs {
   play(() => {
     Floor { ann_id, sue, tom, .. } = floor_with_a_slip()
-    sue.send(closing(sue, february(1).year_month()))
+    sue.send(closing(sue, in_2027(2)))
     sue.send(Server.people.set_disabled(ann_id, true))
     tab = sue.open_tab("/payroll?month=2027-02")
     for target in ["ann", "Wed · Feb 10, 2027", "Open this day to amend it", "Amend this day"] {
@@ -581,7 +581,7 @@ test "a late amendment's marks show whole on earnings and on the payslip, at any
     with test_tabs {
   play(() => {
     Floor { ann, ann_id, sue, k1, .. } = floor_with_a_slip()
-    sue.send(closing(sue, february(1).year_month()))
+    sue.send(closing(sue, in_2027(2)))
     amend(ann, ann_id, february(10), k1, 12)
     accept_all(sue)
     for tab in [ann.open_tab("/earnings"), sue.open_tab("/payroll/{ann_id}")] {

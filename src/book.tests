@@ -1,7 +1,8 @@
 // Which counts and ladders an amendment is priced by.
 import ../share/ladder { Built, Ladder, ladder_of }
+import ./helpers/dates { in_2027, march }
 import ./sheet { Acceptance, Amendment, Decided, Recount }
-import ./state { Model, march }
+import ./state { Model }
 
 // One worker's days on K1, whose first ten units pay ¥30 and the rest ¥20 until it's raised.
 data Bench { sheets: Map<Date, Sheet> = Map(), ladder: Ladder = ladder_of([(10, 30)], 20) }
@@ -88,7 +89,7 @@ test "a month lists each amendment after its sheet, with the differences that it
   var bench = Bench {}
   for units in [10, 0, 3] { bench.accept(2, units) }
   bench.write(2, 5)
-  month = march(1).year_month()
+  month = in_2027(3)
   rows = bench.book().month(bench.state().directory(), month, none)
   expect rows.map(it => (it.days, it.units, it.pay))
     == [(1, 10, 300), (-1, -10, -300), (1, 3, 90), (0, 2, 60)]

@@ -7,19 +7,17 @@ import server/scenarios { TestClient, kill, move_clock, start, wait }
 import ../share/ladder { Yuan }
 import ./account { joined, signed_in }
 import ./amendments { amend }
+import ./helpers/dates { february, in_2027, january, march }
 import ./main { play }
 import ./payroll { Payroll, add_round_model, file_from }
 import ./people { invited }
 import ./review { accept_all, accepting, returning }
-import ./sheets { build, february, january, withdrawing }
-import ./state { march }
+import ./sheets { build, withdrawing }
 import ./earnings
 
 with scenarios
 
 const december = YearMonth { year: 2026, month: 12 }
-
-fn in_2027(month: Int) -> YearMonth { YearMonth { year: 2027, month } }
 
 fn payroll_for(month: YearMonth) -> Payroll {
   signed_in("admin").send(Server.payroll.for_month(month))

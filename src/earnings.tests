@@ -1,18 +1,18 @@
 import test_tabs { css }
 import server/scenarios { TestClient }
+import ./helpers/dates { february, january, march }
 import ./main { play }
 import ./people { invited }
 import ./review { accept_all, returning, small_factory }
-import ./sheets { build, february }
-import ./state { march }
+import ./sheets { build }
 
 with scenarios
 
 // Ann has accepted work on each side of February's edges, and a returned and a waiting sheet.
 pub fn work_through_february(admin: TestClient, ann: TestClient, k1: Str) {
-  build(ann, Date { year: 2027, month: 1, day: 31 }, k1, 4)  // 4 × 30
-  build(ann, february(1), k1, 10)                            // 6 × 30 + 4 × 24
-  build(ann, february(2), k1, 20)                            // 16 × 24 + 4 × 18.50
+  build(ann, january(31), k1, 4)   // 4 × 30
+  build(ann, february(1), k1, 10)  // 6 × 30 + 4 × 24
+  build(ann, february(2), k1, 20)  // 16 × 24 + 4 × 18.50
   build(ann, march(1), k1, 1)
   accept_all(admin)
   build(ann, february(27), k1, 99)

@@ -8,13 +8,13 @@ import ./amendments { amending, withdrawing_amendment }
 import ./book { PricedSheet }
 import ./closing { closing }
 import ./earnings { Totals }
+import ./helpers/dates { in_2027, march }
 import ./main { play }
 import ./models { add_model, change_model }
 import ./people { invited }
 import ./plain_factory { Machine, PlainFactory, PlainLine, PlainSheet, Run, Worker }
 import ./review { WaitingCount, accepting, returning }
-import ./sheets { Count, february, handing_in, withdrawing }
-import ./state { march }
+import ./sheets { Count, handing_in, withdrawing }
 import ./whole_day { accepting_day }
 import ./payroll
 import ./places
@@ -407,9 +407,7 @@ fn Factory.totals_in_all(self, worker: Worker) -> (Yuan, Yuan) {
   (paid, waiting)
 }
 
-fn Factory.months(self) -> List<YearMonth> {
-  february(1).year_month().through(@plain.today.year_month())
-}
+fn Factory.months(self) -> List<YearMonth> { in_2027(2).through(@plain.today.year_month()) }
 
 // ## Comparing
 

@@ -9,12 +9,12 @@ import ./account { signed_in }
 import ./amendments { Floor, amend, floor_with }
 import ./book { Stage }
 import ./closing { closing }
+import ./helpers/dates { february, in_2027, march }
 import ./main { play }
 import ./models { change_model }
 import ./people
 import ./review { accept_all, returning }
-import ./sheets { build, february }
-import ./state { march }
+import ./sheets { build }
 
 with scenarios, test_tabs
 
@@ -157,7 +157,7 @@ data Work { units: Units, fate: Fate }
 type Days = List<Work> where it.size == 4
 
 // These are in two months, and the last is today.
-const dates: List<Date> = [february(27), february(28), march(2), march(3)]
+const work_dates: List<Date> = [february(27), february(28), march(2), march(3)]
 
 fn Floor.decide(self, date: Date, is_returned: Bool) {
   if is_returned { @sue.send(returning(@sue, "ann", date)) } else { accept_all(@sue) }
@@ -167,18 +167,18 @@ fn Floor.decide(self, date: Date, is_returned: Bool) {
 fn Floor.work(self, days: Days) {
   for i, Work { units, fate } in days {
     if fate is :no_sheet | :waiting { continue }
-    build(@ann, dates[i], @k1, units)
-    @decide(dates[i], fate is :returned)
+    build(@ann, work_dates[i], @k1, units)
+    @decide(work_dates[i], fate is :returned)
     if fate is :amended(count, stage) and count != units and stage is not :waiting {
-      amend(@ann, @ann_id, dates[i], @k1, count)
-      @decide(dates[i], stage is :returned)
+      amend(@ann, @ann_id, work_dates[i], @k1, count)
+      @decide(work_dates[i], stage is :returned)
     }
   }
 
   for i, Work { units, fate } in days {
-    if fate is :waiting { build(@ann, dates[i], @k1, units) }
+    if fate is :waiting { build(@ann, work_dates[i], @k1, units) }
     if fate is :amended(count, :waiting) and count != units {
-      amend(@ann, @ann_id, dates[i], @k1, count)
+      amend(@ann, @ann_id, work_dates[i], @k1, count)
     }
   }
 }
@@ -200,12 +200,12 @@ test "no screen panics or arrives blank, whatever has become of the work" (
     floor.work(days)
     match then {
       :nothing => {}
-      :month_closed => sue.send(closing(sue, february(1).year_month()))
+      :month_closed => sue.send(closing(sue, in_2027(2)))
       :model_retired => change_model(sue, k1, (edit it) => { it.is_retired = true })
       :ann_promoted => signed_in("admin").send(Server.people.set_role(ann_id, :supervisor))
     }
 
-    date = dates.get(opened) else other_date
+    date = work_dates.get(opened) else other_date
     open_every_screen(floor, date, if is_chinese { "zh" } else { "en" })
   })
 }

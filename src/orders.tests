@@ -1,11 +1,12 @@
 import test_tabs { css }
 import server/scenarios
 import ./account { joined, signed_in }
+import ./helpers/dates { february }
 import ./main { play }
 import ./models { add_model }
 import ./people { invited }
 import ./review { accept_all, small_factory }
-import ./sheets { build, february }
+import ./sheets { build }
 
 with scenarios
 

@@ -4,12 +4,12 @@ import server/scenarios { TestClient, move_clock }
 import ../share/ladder { ladder_of }
 import ./account { joined, signed_in }
 import ./earnings { work_through_february }
+import ./helpers/dates { february, january, march }
 import ./main { play }
 import ./models { add_model }
 import ./people { invited }
 import ./review { accept_all, accepting, small_factory }
-import ./sheets { build, february, january }
-import ./state { march }
+import ./sheets { build }
 import ./orders
 import ./places
 

@@ -1,10 +1,11 @@
 import test_tabs { css }
 import server/scenarios
+import ./helpers/dates { february, january }
 import ./main { play }
 import ./models { add_model, change_model }
 import ./people { invited }
 import ./review { accept_all, returning, small_factory }
-import ./sheets { build, february }
+import ./sheets { build }
 
 with scenarios
 
@@ -13,7 +14,7 @@ test "an assembler sees their next rate on each model, and what a break does to 
     (admin, ann, k1) = small_factory()
     (k2, k3, _) = (add_model(admin, "K2"), add_model(admin, "K3"), add_model(admin, "K0"))
     change_model(admin, add_model(admin, "Old"), model => model.is_retired = true)
-    build(ann, Date { year: 2027, month: 1, day: 30 }, k1, 90)
+    build(ann, january(30), k1, 90)
     build(ann, february(22), k2, 30)
     build(ann, february(23), k3, 12)
     accept_all(admin)

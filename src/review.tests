@@ -3,10 +3,11 @@ import test_tabs { css }
 import server/scenarios { TestClient, becomes_true, wait }
 import ../share/ladder { ladder_of }
 import ./account { joined, signed_in }
+import ./helpers/dates { february, january }
 import ./main { play }
 import ./models { add_model, change_model }
 import ./people { invited }
-import ./sheets { build, february, handing_in, sheet_on, withdrawing }
+import ./sheets { build, handing_in, sheet_on, withdrawing }
 
 with scenarios
 
@@ -262,7 +263,7 @@ test "the queue puts the oldest first, and explains a break and a correction" wi
   play(() => {
     (admin, ann, k1) = small_factory()
     bo = joined("bo")
-    build(bo, Date { year: 2027, month: 1, day: 4 }, k1, 90)
+    build(bo, january(4), k1, 90)
     build(ann, february(24), k1, 12)
     accept_all(admin)
     build(ann, february(23), k1, 4)

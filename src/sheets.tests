@@ -1,15 +1,11 @@
 import test_tabs { css }
 import server/scenarios { TestClient, kill, move_clock, start, wait }
 import ./account { joined, signed_in }
+import ./helpers/dates { february, march }
 import ./main { play }
 import ./models { add_model, change_model }
-import ./state { march }
 
 with scenarios
-
-// A scene starts on 1 March 2027.
-pub fn january(day: Int) -> Date { Date { year: 2027, month: 1, day } }
-pub fn february(day: Int) -> Date { Date { year: 2027, month: 2, day } }
 
 pub fn handing_in(
   worker: TestClient,

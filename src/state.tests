@@ -2,6 +2,7 @@
 // would notice if a rule were weakened or removed.
 import ../share/ladder { Part, Units, ladder_of, usual_ladder }
 import ../share/price { Price }
+import ./helpers/dates { in_2027, march }
 import ./sheet { Acceptance, Line, Outcome, Recount }
 
 // Returns the first rule that `user_id` would break by this edit. Tests name the rule that they
@@ -48,8 +49,6 @@ fn set_ladder(edit current: State, id: Str, ladder: Ladder, name: Str? = none) {
 fn record(edit current: State, id: Str, change: RateChange) {
   current.rate_changes.insert((id, "{current.rate_changes.size()}"), change)
 }
-
-pub fn march(day: Int) -> Date { Date { year: 2027, month: 3, day } }
 
 fn sheet_of(units: Units) -> Sheet { Sheet { lines: [Line { model_id: "k1", units }] } }
 
@@ -318,8 +317,6 @@ test "sheets are accepted oldest first, at what their ladders pay" {
   out_of_turn = accepted(handed_in_again(), top_price(1))
   expect broken_by("sue", current => put_sheet(edit current, 4, out_of_turn)) == rule
 }
-
-fn in_2027(month: Int) -> YearMonth { YearMonth { year: 2027, month } }
 
 fn close(edit current: State, month: Int, by: Str = "sue", at: Moment = now()) {
   current.closings.put(in_2027(month), Closing { by, at })

@@ -2,10 +2,10 @@
 import test_tabs { BrowserTab, css }
 import server/scenarios { wait }
 import ./amendments { Floor, floor_with }
+import ./helpers/dates { february, march }
 import ./main { play }
 import ./models { add_model }
-import ./sheets { february, sheet_on }
-import ./state { march }
+import ./sheets { sheet_on }
 
 with scenarios
 

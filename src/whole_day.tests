@@ -9,12 +9,12 @@ import ./account { joined, signed_in }
 import ./amendments { Floor, amend, floor_with }
 import ./book { PricedSheet }
 import ./closing { closing }
+import ./helpers/dates { february, in_2027, march }
 import ./main { play }
 import ./models { add_model, change_model }
 import ./payroll { Payroll }
 import ./review { Tally, accept_all, accepting, returning }
-import ./sheets { build, february, handing_in, sheet_on, withdrawing }
-import ./state { march }
+import ./sheets { build, handing_in, sheet_on, withdrawing }
 import ./people { invited }
 
 with scenarios
@@ -48,7 +48,7 @@ fn three_sheets() -> (Floor, TestClient, TestClient) {
 
 // For a month of 2027.
 fn payroll_for(supervisor: TestClient, month: Int) -> Payroll {
-  supervisor.send(Server.payroll.for_month(YearMonth { year: 2027, month }))
+  supervisor.send(Server.payroll.for_month(in_2027(month)))
 }
 
 fn waiting_count(supervisor: TestClient) -> Int { supervisor.send(Server.review.waiting_count()) }
@@ -143,7 +143,7 @@ test "an amendment that's accepted with its day still takes two people" {
 // the 10th.
 fn late_day() -> Floor {
   floor = floor_with([(february(10), 120), (february(11), 10)])
-  floor.sue.send(closing(floor.sue, february(1).year_month()))
+  floor.sue.send(closing(floor.sue, in_2027(2)))
   amend(floor.ann, floor.ann_id, february(10), floor.k1, 12)
   build(joined("bo"), february(10), floor.k1, 14)
   floor

@@ -6,11 +6,12 @@ import ../share/ladder { ladder_of }
 import ./account { joined }
 import ./amendments { Floor, amend, amending, floor_with }
 import ./closing { closing }
+import ./helpers/dates { february, in_2027 }
 import ./main { play }
 import ./models { add_model }
 import ./people { invited }
 import ./review { accept_all, accepting }
-import ./sheets { build, february, sheet_on }
+import ./sheets { build, sheet_on }
 
 with scenarios
 
@@ -153,7 +154,7 @@ test "so does each other screen" with test_tabs {
   set_time_limit(5m)
   play(() => {
     (Floor { ann, ann_id, sue, tom, .. }, cy, k2) = large_figures()
-    sue.send(closing(sue, february(1).year_month()))
+    sue.send(closing(sue, in_2027(2)))
     accept_all(tom)
     language = each("en", "zh")
     for (person, path, query, then_click) in [
