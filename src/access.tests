@@ -2,16 +2,18 @@ import server/access_test { Customer }
 import server/scenarios { anonymous }
 import server/two_worlds
 import ./account { joined, signed_in }
-import ./amendments { amend, amending, withdrawing_amendment }
-import ./closing { closing }
+import ./helpers/actions {
+  accepting, add_model, amend, amending, build, closing, handing_in, withdrawing_amendment,
+}
 import ./helpers/dates { february, in_2027 }
 import ./main { play }
-import ./models { add_model }
 import ./people { invited }
-import ./review { accepting, small_factory }
-import ./sheets { Count, build, handing_in }
+import ./review { small_factory }
+import ./sheets { Count }
 import ./places
 import ./earnings
+import ./models
+import ./amendments
 
 // This fails if a user can see or change what's another's, or use what's only for staff. It finds
 // each export by itself. What the app is meant to share is listed here.

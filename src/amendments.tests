@@ -3,44 +3,20 @@ import test_tabs { css }
 import server/scenarios { TestClient, kill, move_clock, start, wait }
 import ../share/ladder { Built, Yuan, ladder_of }
 import ./account { joined, signed_in }
-import ./closing { closing }
 import ./earnings { Totals }
+import ./helpers/actions {
+  accept_all, accepting, add_model, amend, amending, build, change_model, closing, file_from,
+  payroll_for, returning, sheet_on, withdrawing_amendment,
+}
 import ./helpers/dates { february, in_2027, january, march }
 import ./main { play }
-import ./models { add_model, change_model }
-import ./payroll { Payroll, add_round_model, file_from }
+import ./payroll { Payroll, add_round_model }
 import ./people { invited }
-import ./review { WaitingCount, accept_all, accepting, returning }
-import ./sheets { build, sheet_on }
+import ./review { WaitingCount }
 import ./orders
 import ./places
 
 with scenarios
-
-pub fn amending(
-  author: TestClient,
-  worker_id: Str,
-  date: Date,
-  built: [(Text, Built)],
-  reason: Str = "A slip.",
-) -> calls.ExportCall<Rewrite> {
-  counts = built.map(((model_id, units)) => Count { model_id, units })
-  was = author.send(Server.amendments.day(worker_id, date)).entry
-  Server.amendments.write(worker_id, date, Edit.of(was, Rewrite { counts, reason }))
-}
-
-pub fn amend(author: TestClient, worker_id: Str, date: Date, model_id: Str, units: Built) {
-  _ = author.send(amending(author, worker_id, date, [(Text(model_id), units)]))
-}
-
-pub fn withdrawing_amendment(
-  author: TestClient,
-  worker_id: Str,
-  date: Date,
-) -> calls.ExportCall<()> {
-  seen = Seen.of(author.send(Server.amendments.day(worker_id, date)).entry)
-  Server.amendments.withdraw(worker_id, date, seen)
-}
 
 // Sue and Tom are supervisors.
 pub data Floor { ann: TestClient, ann_id: Text, sue: TestClient, tom: TestClient, k1: Text }
@@ -180,10 +156,6 @@ fn differences(client: TestClient, worker_id: Str, date: Date) -> List<Yuan> {
   amounts
 }
 
-fn payroll_on(date: Date) -> Payroll {
-  signed_in("sue").send(Server.payroll.for_month(date.year_month()))
-}
-
 test "a slip is amended, and amended again" {
   play(() => {
     floor = floor_with_a_slip()
@@ -194,8 +166,8 @@ test "a slip is amended, and amended again" {
     expect ann.send(Server.places.list(none))[0].practice == 22
     accept_all(sue)
     expect floor.totals(2) == Totals { days: 2, units: 22, pay: 600, extra: 160, waiting: 0 }
-    expect payroll_on(february(1)).totals == floor.totals(2)
-      and payroll_on(february(1)).balance.to_pay == 600
+    expect payroll_for(in_2027(2)).totals == floor.totals(2)
+      and payroll_for(in_2027(2)).balance.to_pay == 600
     expect sheet_on(ann, february(10)).pay == 2_600 and sheet_on(ann, february(11)).pay == 200
     expect sue.send(Server.orders.quotes(k1, 10, none))[0].cost == 240
 
@@ -218,17 +190,17 @@ test "an amendment to a closed month keeps its rates, and is paid in the first o
     floor = floor_with_a_slip()
     Floor { ann, ann_id, sue, k1, .. } = floor
     sue.send(closing(sue, in_2027(2)))
-    as_closed = payroll_on(february(1))
+    as_closed = payroll_for(in_2027(2))
     change_model(sue, k1, model => model.ladder = ladder_of([(10, 40), (20, 35)], 30))
     amend(ann, ann_id, february(10), k1, 12)
     expect floor.totals(3).waiting == -2_200
     expect sue.send(Server.review.waiting_with_model(k1))
       == WaitingCount { sheets: 0, amendments: 0 }
     accept_all(sue)
-    expect payroll_on(february(1)) == as_closed and as_closed.balance.to_pay == 2_800
+    expect payroll_for(in_2027(2)) == as_closed and as_closed.balance.to_pay == 2_800
     expect as_closed.totals.days == 2 and as_closed.totals.units == 130
     expect floor.totals(3) == Totals { days: 0, units: -108, pay: -2_200, extra: -40, waiting: 0 }
-    expect payroll_on(march(1)).balance.to_pay == 0
+    expect payroll_for(in_2027(3)).balance.to_pay == 0
 
     move_clock(24h * 30)
     expect signed_in("ann").send(Server.earnings.statement(none, none)).balance.brought_forward
@@ -267,13 +239,13 @@ test "emptying a leaver's day uncovers a break, and filling it again adds the da
     }
 
     accept_all(tom)
-    expect payroll_on(january(1)).totals
+    expect payroll_for(in_2027(1)).totals
       == Totals { days: 1, units: 40, pay: 1_100, extra: 300, waiting: 0 }
-    expect payroll_on(february(1)).totals.pay == 600
+    expect payroll_for(in_2027(2)).totals.pay == 600
 
     amend(tom, bo_id, january(20), k1, 1)
     accept_all(sue)
-    expect payroll_on(january(1)).totals
+    expect payroll_for(in_2027(1)).totals
       == Totals { days: 2, units: 41, pay: 1_020, extra: 200, waiting: 0 }
   })
 }
@@ -348,14 +320,14 @@ test "a month isn't closed on the figures from before an amendment" {
   play(() => {
     Floor { ann, ann_id, sue, tom, k1 } = floor_with_a_slip()
     amend(ann, ann_id, february(10), k1, 12)
-    seen = payroll_on(february(1))
+    seen = payroll_for(in_2027(2))
     expect seen.balance.to_pay == 2_800 and seen.moved_by_closing.amendments == 1
     accept_all(tom)
     expect sue.send(Server.payroll.close(Seen.of(seen.accepted))) fails e
       and e.code == "changed_elsewhere"
     sue.send(closing(sue, seen.month))
-    expect payroll_on(february(1)).closed is not none
-      and payroll_on(february(1)).balance.to_pay == 600
+    expect payroll_for(in_2027(2)).closed is not none
+      and payroll_for(in_2027(2)).balance.to_pay == 600
   })
 }
 

@@ -6,26 +6,18 @@ import time { Date, YearMonth }
 import server/scenarios { TestClient, kill, move_clock, start, wait }
 import ../share/ladder { Yuan }
 import ./account { joined, signed_in }
-import ./amendments { amend }
+import ./helpers/actions {
+  accept_all, accepting, amend, build, closing, file_from, payroll_for, returning, withdrawing,
+}
 import ./helpers/dates { february, in_2027, january, march }
 import ./main { play }
-import ./payroll { Payroll, add_round_model, file_from }
+import ./payroll { Payroll, add_round_model }
 import ./people { invited }
-import ./review { accept_all, accepting, returning }
-import ./sheets { build, withdrawing }
 import ./earnings
 
 with scenarios
 
 const december = YearMonth { year: 2026, month: 12 }
-
-fn payroll_for(month: YearMonth) -> Payroll {
-  signed_in("admin").send(Server.payroll.for_month(month))
-}
-
-pub fn closing(supervisor: TestClient, month: YearMonth) -> calls.ExportCall<()> {
-  Server.payroll.close(Seen.of(supervisor.send(Server.payroll.for_month(month)).accepted))
-}
 
 fn close(month: YearMonth) {
   admin = signed_in("admin")

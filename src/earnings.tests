@@ -1,10 +1,10 @@
 import test_tabs { css }
 import server/scenarios { TestClient }
+import ./helpers/actions { accept_all, build, returning }
 import ./helpers/dates { february, january, march }
 import ./main { play }
 import ./people { invited }
-import ./review { accept_all, returning, small_factory }
-import ./sheets { build }
+import ./review { small_factory }
 
 with scenarios
 

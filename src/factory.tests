@@ -4,21 +4,23 @@ import time { Date, YearMonth }
 import server/scenarios { TestClient, kill, move_clock, start }
 import ../share/ladder { Ladder, Yuan, ladder_of }
 import ./account { signed_in }
-import ./amendments { amending, withdrawing_amendment }
 import ./book { PricedSheet }
-import ./closing { closing }
 import ./earnings { Totals }
+import ./helpers/actions {
+  accept_all, accepting, accepting_day, add_model, amend, amending, change_model, closing,
+  handing_in, returning, withdrawing, withdrawing_amendment,
+}
 import ./helpers/dates { in_2027, march }
 import ./main { play }
-import ./models { add_model, change_model }
 import ./people { invited }
 import ./plain_factory { Machine, PlainFactory, PlainLine, PlainSheet, Run, Worker }
-import ./review { WaitingCount, accepting, returning }
-import ./sheets { Count, handing_in, withdrawing }
-import ./whole_day { accepting_day }
+import ./review { WaitingCount }
+import ./sheets { Count }
 import ./payroll
 import ./places
 import ./orders
+import ./amendments
+import ./models
 
 with scenarios
 

@@ -2,22 +2,11 @@ import test_tabs { css }
 import server/scenarios { TestClient, anonymous }
 import ../share/ladder { ladder_of, usual_ladder }
 import ./account { signed_in }
+import ./helpers/actions { add_model, change_model }
 import ./main { play }
 import ./people { invited }
 
 with scenarios
-
-// Returns the model's id.
-pub fn add_model(supervisor: TestClient, name: ModelName, ladder: Ladder = usual_ladder()) -> Text {
-  supervisor.send(Server.models.add(Details { name, ladder }))
-}
-
-pub fn change_model(supervisor: TestClient, id: Str, change: fn(edit Details)) {
-  saved = supervisor.send(Server.models.one(id)).details
-  var changed = copy saved
-  change(edit changed)
-  _ = supervisor.send(Server.models.update(id, Edit.of(saved, changed)))
-}
 
 test "two models can't share a name, however it's spaced or capitalized" {
   play(() => {

@@ -6,15 +6,12 @@ import time { Date }
 import server/scenarios { TestClient, anonymous, wait }
 import ../share/ladder { Built, Units }
 import ./account { signed_in }
-import ./amendments { Floor, amend, floor_with }
+import ./amendments { Floor, floor_with }
 import ./book { Stage }
-import ./closing { closing }
+import ./helpers/actions { accept_all, amend, build, change_model, closing, returning }
 import ./helpers/dates { february, in_2027, march }
 import ./main { play }
-import ./models { change_model }
 import ./people
-import ./review { accept_all, returning }
-import ./sheets { build }
 
 with scenarios, test_tabs
 

@@ -1,12 +1,11 @@
 import test_tabs { css }
 import server/scenarios
 import ./account { joined, signed_in }
+import ./helpers/actions { accept_all, add_model, build }
 import ./helpers/dates { february }
 import ./main { play }
-import ./models { add_model }
 import ./people { invited }
-import ./review { accept_all, small_factory }
-import ./sheets { build }
+import ./review { small_factory }
 
 with scenarios
 

@@ -4,26 +4,20 @@ import server/scenarios { TestClient, move_clock }
 import ../share/ladder { ladder_of }
 import ./account { joined, signed_in }
 import ./earnings { work_through_february }
+import ./helpers/actions { accept_all, accepting, add_model, build, file_from }
 import ./helpers/dates { february, january, march }
 import ./main { play }
-import ./models { add_model }
 import ./people { invited }
-import ./review { accept_all, accepting, small_factory }
-import ./sheets { build }
+import ./review { small_factory }
 import ./orders
 import ./places
+import ./sheets
 
 with scenarios
 
 // The ticket's K1, whose figures are round.
 pub fn add_round_model(admin: TestClient) -> Text {
   add_model(admin, "K1", ladder_of([(10, 30), (20, 25)], 20))
-}
-
-// The rows of the last download. The writer may quote any cell beside an email address.
-pub fn file_from(tab: BrowserTab) -> List<Text> {
-  file = tab.downloads().last() else panic("nothing was downloaded")
-  file.text().lines().map(row => row.replace("\"", ""))
 }
 
 test "the payroll has each assembler, and someone who has left while they're owed" with test_tabs {

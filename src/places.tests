@@ -1,11 +1,10 @@
 import test_tabs { css }
 import server/scenarios
+import ./helpers/actions { accept_all, add_model, build, change_model, returning }
 import ./helpers/dates { february, january }
 import ./main { play }
-import ./models { add_model, change_model }
 import ./people { invited }
-import ./review { accept_all, returning, small_factory }
-import ./sheets { build }
+import ./review { small_factory }
 
 with scenarios
 

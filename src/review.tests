@@ -3,40 +3,15 @@ import test_tabs { css }
 import server/scenarios { TestClient, becomes_true, wait }
 import ../share/ladder { ladder_of }
 import ./account { joined, signed_in }
+import ./helpers/actions {
+  accept_all, accepting, add_model, build, change_model, handing_in, in_queue, returning, sheet_on,
+  withdrawing,
+}
 import ./helpers/dates { february, january }
 import ./main { play }
-import ./models { add_model, change_model }
 import ./people { invited }
-import ./sheets { build, handing_in, sheet_on, withdrawing }
 
 with scenarios
-
-fn find(supervisor: TestClient, worker: Str, date: Date) -> (Text, Seen<PricedSheet>) {
-  piles = supervisor.send(Server.review.queue()).piles
-  pile = piles.first_where(it => it.worker == worker) else panic("they have no sheets waiting")
-  (
-    pile.worker_id,
-    Seen.of(pile.sheets.first_where(it => it.date == date) else panic("that isn't waiting")),
-  )
-}
-
-pub fn accepting(supervisor: TestClient, worker: Str, date: Date) -> calls.ExportCall<()> {
-  (worker_id, seen) = find(supervisor, worker, date)
-  Server.review.accept(worker_id, seen)
-}
-
-pub fn returning(supervisor: TestClient, worker: Str, date: Date) -> calls.ExportCall<()> {
-  (worker_id, seen) = find(supervisor, worker, date)
-  Server.review.send_back(worker_id, seen, "Count again.")
-}
-
-pub fn accept_all(supervisor: TestClient) {
-  for pile in supervisor.send(Server.review.queue()).piles {
-    for waiting in pile.sheets {
-      supervisor.send(Server.review.accept(pile.worker_id, Seen.of(waiting)))
-    }
-  }
-}
 
 // Returns the admin, Ann and the id of K1, which has the usual ladder.
 pub fn small_factory() -> (TestClient, TestClient, Text) {
@@ -142,7 +117,7 @@ test "a sheet that's withdrawn and handed in afresh still shows that it was retu
     expect admin.send(Server.review.queue()) == Queue { piles: [], returned: [] }
 
     build(ann, february(24), k1, 21)
-    expect find(admin, "ann", february(24)).1.value.returned_for == "Count again."
+    expect in_queue(admin, "ann", february(24)).1.value.returned_for == "Count again."
   })
 }
 

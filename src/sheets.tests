@@ -1,36 +1,11 @@
 import test_tabs { css }
 import server/scenarios { TestClient, kill, move_clock, start, wait }
 import ./account { joined, signed_in }
+import ./helpers/actions { add_model, build, change_model, handing_in, sheet_on, withdrawing }
 import ./helpers/dates { february, march }
 import ./main { play }
-import ./models { add_model, change_model }
 
 with scenarios
-
-pub fn handing_in(
-  worker: TestClient,
-  date: Date,
-  built: [(Text, Int)],
-  note: Note = "",
-) -> calls.ExportCall<Entry> {
-  counts = built.map(((model_id, units)) => Count { model_id, units: Built.of(units) })
-  Server.sheets.hand_in(date, Edit.of(worker.send(Server.sheets.day(date)).entry, Entry {
-    counts,
-    note,
-  }))
-}
-
-pub fn build(worker: TestClient, date: Date, model_id: Str, units: Int) {
-  _ = worker.send(handing_in(worker, date, [(Text(model_id), units)]))
-}
-
-pub fn sheet_on(worker: TestClient, date: Date) -> PricedSheet {
-  worker.send(Server.sheets.day(date)).sheet else panic("there's no sheet for that day")
-}
-
-pub fn withdrawing(worker: TestClient, date: Date) -> calls.ExportCall<()> {
-  Server.sheets.withdraw(date, Seen.of(worker.send(Server.sheets.day(date)).entry))
-}
 
 test "waiting sheets are priced in work-date order, however they were handed in" {
   play(() => {

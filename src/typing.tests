@@ -2,10 +2,9 @@
 import test_tabs { BrowserTab, css }
 import server/scenarios { wait }
 import ./amendments { Floor, floor_with }
+import ./helpers/actions { add_model, sheet_on }
 import ./helpers/dates { february, march }
 import ./main { play }
-import ./models { add_model }
-import ./sheets { sheet_on }
 
 with scenarios
 

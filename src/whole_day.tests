@@ -6,34 +6,19 @@ import time { Date, YearMonth }
 import server/scenarios { TestClient, anonymous, kill, start, wait }
 import ../share/ladder { Yuan, ladder_of }
 import ./account { joined, signed_in }
-import ./amendments { Floor, amend, floor_with }
-import ./book { PricedSheet }
-import ./closing { closing }
+import ./amendments { Floor, floor_with }
+import ./helpers/actions {
+  accept_all, accepting, accepting_day, add_model, amend, build, change_model, closing, handing_in,
+  payroll_for, returning, sheet_on, waiting_on, withdrawing,
+}
 import ./helpers/dates { february, in_2027, march }
 import ./main { play }
-import ./models { add_model, change_model }
 import ./payroll { Payroll }
-import ./review { Tally, accept_all, accepting, returning }
-import ./sheets { build, handing_in, sheet_on, withdrawing }
+import ./review { Tally }
 import ./people { invited }
+import ./sheets
 
 with scenarios
-
-fn waiting_on(supervisor: TestClient, date: Date) -> Map<Text, PricedSheet> {
-  var waiting = Map<Text, PricedSheet>()
-  for pile in supervisor.send(Server.review.queue()).piles {
-    for sheet in pile.sheets {
-      if sheet.date == date { waiting[pile.worker_id] = sheet }
-    }
-  }
-
-  waiting
-}
-
-// Unlike the page, this asks for all that's waiting, even what the supervisor can't accept.
-pub fn accepting_day(supervisor: TestClient, date: Date) -> calls.ExportCall<Tally> {
-  Server.review.accept_day(date, Seen.of(waiting_on(supervisor, date)))
-}
 
 fn sheets_for(sheets: Int, pay: Yuan) -> Tally { Tally { sheets, amendments: 0, pay } }
 
@@ -44,11 +29,6 @@ fn three_sheets() -> (Floor, TestClient, TestClient) {
   build(bo, march(2), floor.k1, 6)
   build(cy, march(2), floor.k1, 35)
   (floor, bo, cy)
-}
-
-// For a month of 2027.
-fn payroll_for(supervisor: TestClient, month: Int) -> Payroll {
-  supervisor.send(Server.payroll.for_month(in_2027(month)))
 }
 
 fn waiting_count(supervisor: TestClient) -> Int { supervisor.send(Server.review.waiting_count()) }
@@ -63,7 +43,7 @@ test "only a supervisor accepts a day, and a second request accepts nothing" {
     call = accepting_day(sue, march(2))
     expect sue.send(call) == sheets_for(3, 1_480)
     expect sue.send(call) == sheets_for(0, 0)
-    expect payroll_for(sue, 3).balance.to_pay == 1_480
+    expect payroll_for(in_2027(3)).balance.to_pay == 1_480
   })
 }
 
@@ -159,8 +139,9 @@ test "a late day pays the same in the same month, together or one at a time" {
       accept_all(sue)
     }
 
-    expect payroll_for(sue, 2).balance.to_pay == 2_800
-    [hers, his] = payroll_for(sue, 3).payslips.sorted_by(it => it.worker[..]) else panic("not two")
+    expect payroll_for(in_2027(2)).balance.to_pay == 2_800
+    [hers, his] =
+      payroll_for(in_2027(3)).payslips.sorted_by(it => it.worker[..]) else panic("not two")
     expect hers.totals.pay == -2_200 and hers.balance.to_pay == 0 and his.balance.to_pay == 400
   })
 }
@@ -193,7 +174,7 @@ test "a day is accepted whole and once, even if the server crashes or its disk f
     _ = simulate(() => same_call.post_call(call))
     expect waiting_count(sue) is 0 | 3
     expect same_call.send(call) == sheets_for(3, 1_480)
-    expect payroll_for(sue, 3).balance.to_pay == 1_480
+    expect payroll_for(in_2027(3)).balance.to_pay == 1_480
   })
 }
 
@@ -238,7 +219,7 @@ test "a supervisor is asked once about a day, and can cancel or confirm" with te
         == some((Text("sue"), march(3)))
     }
 
-    Payroll { totals, balance, .. } = payroll_for(sue, 3)
+    Payroll { totals, balance, .. } = payroll_for(in_2027(3))
     expect totals.units == 55 and totals.extra == 380 and balance.to_pay == 1_480
   })
 }
@@ -264,7 +245,7 @@ test "a returned sheet stays out of its day, which is listed again once it's put
     expect his.is_visible("Accepted ¥150.00 for 1 sheet.")
     expect [ann, bo, cy].filter_map(it => sheet_on(it, march(2)).decision?.by)
       == ["sue", "sue", "tom"]
-    expect payroll_for(sue, 3).balance.to_pay == 730
+    expect payroll_for(in_2027(3)).balance.to_pay == 730
   })
 }
 
@@ -396,6 +377,6 @@ test "one confirmation on a phone accepts 200 sheets" with test_tabs {
 
     confirm(tab)
     expect tab.is_visible("Accepted ¥70,000.00 for 200 sheets.") and waiting_count(sue) == 0
-    expect payroll_for(sue, 3).balance.to_pay == 70_000
+    expect payroll_for(in_2027(3)).balance.to_pay == 70_000
   })
 }

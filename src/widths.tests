@@ -4,14 +4,14 @@ import test_tabs { BrowserTab, css }
 import server/scenarios { TestClient }
 import ../share/ladder { ladder_of }
 import ./account { joined }
-import ./amendments { Floor, amend, amending, floor_with }
-import ./closing { closing }
+import ./amendments { Floor, floor_with }
+import ./helpers/actions {
+  accept_all, accepting, add_model, amend, amending, build, closing, sheet_on,
+}
 import ./helpers/dates { february, in_2027 }
 import ./main { play }
-import ./models { add_model }
 import ./people { invited }
-import ./review { accept_all, accepting }
-import ./sheets { build, sheet_on }
+import ./review
 
 with scenarios
 
