@@ -1,5 +1,8 @@
-// The first 10 units pay ¥30, the next 20 pay ¥24, and the rest pay ¥18.50.
+// The first 10 units pay ¥30, the next 20 pay ¥24, and the rest pay ¥18.50, so that sums have fen.
 pub fn usual_ladder() -> Ladder { ladder_of([(10, 30), (20, 24)], 18.50) }
+
+// The same steps pay ¥30, ¥25 and ¥20, so that a long case is easy to work out by hand.
+pub fn round_ladder() -> Ladder { ladder_of([(10, 30), (20, 25)], 20) }
 
 pub fn ladder_of(
   steps: [(Units, Rate)],

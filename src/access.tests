@@ -1,14 +1,15 @@
 import server/access_test { Customer }
 import server/scenarios { anonymous }
 import server/two_worlds
+import ../share/ladder { usual_ladder }
 import ./account { joined, signed_in }
 import ./helpers/actions {
   accepting, add_model, amend, amending, build, closing, handing_in, withdrawing_amendment,
 }
 import ./helpers/dates { february, in_2027 }
+import ./helpers/floor { Floor, open_floor }
 import ./main { play }
 import ./people { invited }
-import ./review { small_factory }
 import ./sheets { Count }
 import ./places
 import ./earnings
@@ -50,7 +51,7 @@ test "only staff can tell what a member's email address is" with scenarios {
 test "an assembler can't tell whether another has handed in work, or been paid" with scenarios {
   set_time_limit(5m)
   two_worlds.run(play, worlds => {
-    (admin, ann, k1) = small_factory()
+    Floor { admin, ann, k1, .. } = open_floor(usual_ladder())
     (bo, bo_id) = invited("bo")
     build(ann, february(25), k1, 4)
     _ = worlds.secretly(owner: bo, outsiders: [copy ann, anonymous()], () => {

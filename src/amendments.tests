@@ -1,7 +1,7 @@
 import tasks
 import test_tabs { css }
 import server/scenarios { TestClient, kill, move_clock, start, wait }
-import ../share/ladder { Built, Yuan, ladder_of }
+import ../share/ladder { Yuan, ladder_of, round_ladder }
 import ./account { joined, signed_in }
 import ./earnings { Totals }
 import ./helpers/actions {
@@ -9,28 +9,15 @@ import ./helpers/actions {
   payroll_for, returning, sheet_on, withdrawing_amendment,
 }
 import ./helpers/dates { february, in_2027, january, march }
+import ./helpers/floor { Floor, floor_with_a_slip, open_floor }
 import ./main { play }
-import ./payroll { Payroll, add_round_model }
+import ./payroll
 import ./people { invited }
 import ./review { WaitingCount }
 import ./orders
 import ./places
 
 with scenarios
-
-// Sue and Tom are supervisors.
-pub data Floor { ann: TestClient, ann_id: Text, sue: TestClient, tom: TestClient, k1: Text }
-
-// It's 3 March, and these days of Ann's have been accepted.
-pub fn floor_with(accepted: [(Date, Int)]) -> Floor {
-  move_clock(48h)
-  ((ann, ann_id), (sue, _), (tom, _)) =
-    (invited("ann"), invited("sue", :supervisor), invited("tom", :supervisor))
-  k1 = add_round_model(sue)
-  for (date, units) in accepted { build(ann, date, k1, units) }
-  accept_all(sue)
-  Floor { ann, ann_id, sue, tom, k1 }
-}
 
 fn Floor.day(self, date: Date) -> AcceptedDay { @ann.send(Server.amendments.day(@ann_id, date)) }
 
@@ -41,7 +28,7 @@ fn Floor.totals(self, month: Int) -> Totals {
 
 test "an amendment needs new counts that are in range, and a reason" {
   play(() => {
-    Floor { ann, ann_id, k1, .. } = floor_with([(february(10), 14)])
+    Floor { ann, ann_id, k1, .. } = open_floor(round_ladder(), [(february(10), 14)])
     expect amend(ann, ann_id, february(10), k1, 14) fails e
       and e.message == "Change at least one count."
     for reason in [Text(""), " \n", "x".repeat(301)] {
@@ -66,7 +53,7 @@ test "an amendment needs new counts that are in range, and a reason" {
 
 test "only an accepted day is amended, and not by another assembler" {
   play(() => {
-    Floor { ann, ann_id, sue, k1, .. } = floor_with([(february(10), 14)])
+    Floor { ann, ann_id, sue, k1, .. } = open_floor(round_ladder(), [(february(10), 14)])
     for day in [11, 12] { build(ann, february(day), k1, 14) }
     sue.send(returning(sue, "ann", february(12)))
     was = ann.send(Server.amendments.day(ann_id, february(10))).entry
@@ -87,7 +74,7 @@ test "only an accepted day is amended, and not by another assembler" {
 test "a day can be amended for 365 days, and a waiting amendment changed after that" {
   play(() => {
     (first, second) = (Date { year: 2026, month: 3, day: 3 }, Date { year: 2026, month: 3, day: 4 })
-    Floor { ann, ann_id, sue, k1, .. } = floor_with([(first, 14), (second, 1)])
+    Floor { ann, ann_id, sue, k1, .. } = open_floor(round_ladder(), [(first, 14), (second, 1)])
     move_clock(7h)  // to just after midnight in Shenzhen
     for author in [copy ann, sue] {
       expect amend(author, ann_id, first, k1, 4) fails e
@@ -102,8 +89,8 @@ test "a day can be amended for 365 days, and a waiting amendment changed after t
 
 test "a worker sees a supervisor's amendment, and only its author changes or withdraws it" {
   play(() => {
-    floor = floor_with([(february(10), 14)])
-    Floor { ann, ann_id, sue, tom, k1 } = floor
+    floor = open_floor(round_ladder(), [(february(10), 14)])
+    Floor { ann, ann_id, sue, tom, k1, .. } = floor
     counts = [Count { model_id: k1, units: 4 }]
     expect sue.send(Server.amendments.estimate(ann_id, february(10), counts))?.pay == -280
     amend(sue, ann_id, february(10), k1, 4)
@@ -127,7 +114,7 @@ test "a worker sees a supervisor's amendment, and only its author changes or wit
 
 test "a stale form neither replaces nor withdraws a later amendment" {
   play(() => {
-    Floor { ann, ann_id, k1, .. } = floor_with([(february(10), 14)])
+    Floor { ann, ann_id, k1, .. } = open_floor(round_ladder(), [(february(10), 14)])
     amend(ann, ann_id, february(10), k1, 4)
     (change, withdrawal) = (
       amending(ann, ann_id, february(10), [(k1, 5)]),
@@ -140,8 +127,6 @@ test "a stale form neither replaces nor withdraws a later amendment" {
 }
 
 // ## Deciding and paying
-
-pub fn floor_with_a_slip() -> Floor { floor_with([(february(10), 120), (february(11), 10)]) }
 
 // For each line of the waiting amendment, the day's own difference and then its corrections.
 fn differences(client: TestClient, worker_id: Str, date: Date) -> List<Yuan> {
@@ -159,7 +144,7 @@ fn differences(client: TestClient, worker_id: Str, date: Date) -> List<Yuan> {
 test "a slip is amended, and amended again" {
   play(() => {
     floor = floor_with_a_slip()
-    Floor { ann, ann_id, sue, tom, k1 } = floor
+    Floor { ann, ann_id, sue, tom, k1, .. } = floor
     amend(ann, ann_id, february(10), k1, 12)
     expect differences(ann, ann_id, february(10)) == [-2_250, 50]
     expect floor.totals(2).pay == 2_800 and floor.totals(2).waiting == -2_200
@@ -225,7 +210,7 @@ test "a month with nothing but an amendment is closed in its turn, on the figure
 
 test "emptying a leaver's day uncovers a break, and filling it again adds the day back" {
   play(() => {
-    (Floor { sue, tom, k1, .. }, (bo, bo_id)) = (floor_with([]), invited("bo"))
+    (Floor { sue, tom, k1, .. }, (bo, bo_id)) = (open_floor(round_ladder()), invited("bo"))
     for (date, units) in [(january(4), 40), (january(20), 1), (february(10), 30)] {
       build(bo, date, k1, units)
     }
@@ -252,7 +237,7 @@ test "emptying a leaver's day uncovers a break, and filling it again adds the da
 
 test "a retired model is recounted but not added, and a new one is priced as a late sheet" {
   play(() => {
-    floor = floor_with([(february(10), 8)])
+    floor = open_floor(round_ladder(), [(february(10), 8)])
     Floor { ann, ann_id, sue, k1, .. } = floor
     k2 = add_model(sue, "K2", ladder_of([(5, 50)], 40))
     build(ann, february(12), k2, 5)
@@ -272,7 +257,7 @@ test "a retired model is recounted but not added, and a new one is priced as a l
 
 test "an amendment waits in date order, is decided as it was seen, and counts for nothing once returned" {
   play(() => {
-    floor = floor_with([(february(10), 14)])
+    floor = open_floor(round_ladder(), [(february(10), 14)])
     Floor { ann, ann_id, sue, k1, .. } = floor
     build(ann, february(12), k1, 6)
     amend(ann, ann_id, february(10), k1, 30)
@@ -307,7 +292,7 @@ test "an amendment waits in date order, is decided as it was seen, and counts fo
 
 test "a worker who is promoted still can't decide on an amendment to their day" {
   play(() => {
-    Floor { ann, ann_id, sue, k1, .. } = floor_with([(february(10), 14)])
+    Floor { ann, ann_id, sue, k1, .. } = open_floor(round_ladder(), [(february(10), 14)])
     amend(sue, ann_id, february(10), k1, 4)
     signed_in("admin").send(Server.people.set_role(ann_id, :supervisor))
     for decision in [accepting(ann, "ann", february(10)), returning(ann, "ann", february(10))] {
@@ -318,7 +303,7 @@ test "a worker who is promoted still can't decide on an amendment to their day" 
 
 test "a month isn't closed on the figures from before an amendment" {
   play(() => {
-    Floor { ann, ann_id, sue, tom, k1 } = floor_with_a_slip()
+    Floor { ann, ann_id, sue, tom, k1, .. } = floor_with_a_slip()
     amend(ann, ann_id, february(10), k1, 12)
     seen = payroll_for(in_2027(2))
     expect seen.balance.to_pay == 2_800 and seen.moved_by_closing.amendments == 1
@@ -333,8 +318,8 @@ test "a month isn't closed on the figures from before an amendment" {
 
 test "of two supervisors and an author who act on one amendment at once, just one succeeds" {
   play(() => {
-    floor = floor_with([(february(10), 14)])
-    Floor { ann, ann_id, sue, tom, k1 } = floor
+    floor = open_floor(round_ladder(), [(february(10), 14)])
+    Floor { ann, ann_id, sue, tom, k1, .. } = floor
     amend(ann, ann_id, february(10), k1, 4)
     racers = [
       (sue, accepting(sue, "ann", february(10))),
@@ -352,7 +337,7 @@ test "of two supervisors and an author who act on one amendment at once, just on
 
 test "an amendment is paid once, even if the server crashes or its disk fails" {
   play(() => {
-    floor = floor_with([(february(10), 14)])
+    floor = open_floor(round_ladder(), [(february(10), 14)])
     Floor { ann, ann_id, sue, k1, .. } = floor
     amend(ann, ann_id, february(10), k1, 4)
     (same_call, call) =
@@ -369,7 +354,7 @@ test "the queue shows an amendment among the sheets, for another supervisor to d
     with test_tabs {
   play(() => {
     floor = floor_with_a_slip()
-    Floor { ann, ann_id, sue, tom, k1 } = floor
+    Floor { ann, ann_id, sue, tom, k1, .. } = floor
     build(ann, february(12), k1, 1)
     amend(sue, ann_id, february(10), k1, 12)
     (hers, his) = (sue.open_tab("/review"), tom.open_tab("/review"))
@@ -464,7 +449,7 @@ test "a worker amends a day from its sheet, and sees it priced, returned and acc
 test "the author changes or withdraws an amendment, and the page offers that to nobody else"
     with test_tabs {
   play(() => {
-    floor = floor_with([(february(10), 14)])
+    floor = open_floor(round_ladder(), [(february(10), 14)])
     Floor { ann, ann_id, sue, k1, .. } = floor
     amend(ann, ann_id, february(10), k1, 30)
     tab = ann.open_tab("/sheet?date=2027-02-10")
@@ -486,7 +471,7 @@ test "the author changes or withdraws an amendment, and the page offers that to 
 
 test "an amendment to today's sheet isn't lost at midnight" with test_tabs {
   play(() => {
-    floor = floor_with([(march(3), 14)])
+    floor = open_floor(round_ladder(), [(march(3), 14)])
     tab = floor.ann.open_tab("/sheet")
     tab.click("Amend this day")
     tab.type("K1", "4")

@@ -4,14 +4,15 @@ import tasks
 import test_tabs { css }
 import time { Date, YearMonth }
 import server/scenarios { TestClient, kill, move_clock, start, wait }
-import ../share/ladder { Yuan }
+import ../share/ladder { Yuan, round_ladder }
 import ./account { joined, signed_in }
 import ./helpers/actions {
   accept_all, accepting, amend, build, closing, file_from, payroll_for, returning, withdrawing,
 }
 import ./helpers/dates { february, in_2027, january, march }
+import ./helpers/floor { Floor, open_floor }
 import ./main { play }
-import ./payroll { Payroll, add_round_model }
+import ./payroll
 import ./people { invited }
 import ./earnings
 
@@ -37,28 +38,15 @@ fn payslip(worker: Str, month: YearMonth) -> (Int, Int, Yuan, Yuan, Yuan) {
   )
 }
 
-// It's 3 March. Returns the admin, Ann and the id of K1.
-fn open_factory() -> (TestClient, TestClient, Text) {
-  move_clock(48h)
-  admin = signed_in("admin")
-  (admin, joined("ann"), add_round_model(admin))
-}
-
-// The same, once Ann's 14 units on 10 February have been accepted at ¥400.
-fn with_february_accepted() -> (TestClient, TestClient, Text) {
-  (admin, ann, k1) = open_factory()
-  build(ann, february(10), k1, 14)
-  accept_all(admin)
-  (admin, ann, k1)
-}
+// Ann's 14 units on 10 February have been accepted at ¥400.
+fn with_february_accepted() -> Floor { open_floor(round_ladder(), [(february(10), 14)]) }
 
 // From 3 March, that's 2 April.
 fn pass_30_days() { move_clock(24h * 30) }
 
 test "a supervisor closes a month that has ended, once" {
   play(() => {
-    (admin, ann, _) = with_february_accepted()
-    (sue, _) = invited("sue", :supervisor)
+    Floor { admin, sue, ann, .. } = with_february_accepted()
     expect ann.send(closing(admin, in_2027(2))) fails e and e.kind is :forbidden
     for month in [in_2027(3), YearMonth { year: 9999, month: 12 }] {
       expect close(month) fails e and e.message == "That month hasn't ended yet."
@@ -91,7 +79,7 @@ test "a month ends at midnight in Shenzhen" {
 
 test "a late sheet is paid in the first open month, and stays there" {
   play(() => {
-    (admin, ann, k1) = with_february_accepted()
+    Floor { admin, ann, k1, .. } = with_february_accepted()
     close(in_2027(2))
     as_closed = payroll_for(in_2027(2))
     build(ann, february(12), k1, 6)
@@ -116,7 +104,7 @@ test "a late sheet is paid in the first open month, and stays there" {
 
 test "waiting and returned sheets move on with each closing, until they're accepted" {
   play(() => {
-    (admin, ann, k1) = open_factory()
+    Floor { admin, ann, k1, .. } = open_floor(round_ladder())
     for day in 10..=12 { build(ann, february(day), k1, 1) }
     admin.send(returning(admin, "ann", february(11)))
     for (closed, open) in [(2, 3), (3, 4)] {
@@ -140,7 +128,8 @@ test "waiting and returned sheets move on with each closing, until they're accep
 // Bo's January and February are closed, and Cy's December is handed in after that. Returns the
 // admin, Bo, his id and K1's.
 fn close_two_months() -> (TestClient, TestClient, Text, Text) {
-  ((admin, _, k1), (bo, bo_id)) = (open_factory(), invited("bo"))
+  Floor { admin, k1, .. } = open_floor(round_ladder())
+  (bo, bo_id) = invited("bo")
   build(bo, january(4), k1, 40)
   build(bo, february(10), k1, 30)
   accept_all(admin)
@@ -188,8 +177,7 @@ test "a late sheet's corrections leave closed months alone, and are brought forw
 
 test "a month isn't closed on accepted figures that have changed" {
   play(() => {
-    (admin, ann, k1) = with_february_accepted()
-    (sue, _) = invited("sue", :supervisor)
+    Floor { admin, sue, ann, k1, .. } = with_february_accepted()
     build(ann, february(12), k1, 6)
     seen = payroll_for(in_2027(2))
     expect seen.totals.pay == 400 and seen.moved_by_closing.sheets == 1
@@ -204,7 +192,7 @@ test "a month isn't closed on accepted figures that have changed" {
 
 test "nor on an amount brought forward that has changed" {
   play(() => {
-    (admin, ann, k1) = open_factory()
+    Floor { admin, ann, k1, .. } = open_floor(round_ladder())
     build(ann, Date { year: 2026, month: 12, day: 20 }, k1, 40)
     build(ann, february(1), k1, 20)
     accept_all(admin)
@@ -219,7 +207,7 @@ test "nor on an amount brought forward that has changed" {
 
 test "a new sheet, a new name or a new assembler doesn't hold up a closing" {
   play(() => {
-    (admin, ann, k1) = with_february_accepted()
+    Floor { admin, ann, k1, .. } = with_february_accepted()
     call = closing(admin, in_2027(2))
     build(ann, february(12), k1, 6)
     build(joined("bo"), february(12), k1, 6)
@@ -231,8 +219,7 @@ test "a new sheet, a new name or a new assembler doesn't hold up a closing" {
 
 test "a sheet that's accepted as two supervisors close its month is paid once" {
   play(() => {
-    (admin, ann, k1) = with_february_accepted()
-    (sue, _) = invited("sue", :supervisor)
+    Floor { admin, sue, ann, k1, .. } = with_february_accepted()
     build(ann, february(12), k1, 6)
     racers = [
       (admin, accepting(admin, "ann", february(12))),
@@ -254,7 +241,7 @@ test "a sheet that's accepted as two supervisors close its month is paid once" {
 
 test "a month is closed once, even if the server crashes or its disk fails" {
   play(() => {
-    (admin, ann, k1) = with_february_accepted()
+    Floor { admin, ann, k1, .. } = with_february_accepted()
     build(ann, february(12), k1, 6)
     (same_call, call) = (admin.with_header("idempotency-key", "one"), closing(admin, in_2027(2)))
     _ = simulate(() => same_call.post_call(call))
@@ -268,9 +255,9 @@ test "a month is closed once, even if the server crashes or its disk fails" {
 
 test "a supervisor is asked first, and the payroll then says who closed it" with test_tabs {
   play(() => {
-    (admin, ann, k1) = with_february_accepted()
+    Floor { admin, sue, ann, k1, .. } = with_february_accepted()
     build(ann, february(12), k1, 6)
-    tab = invited("sue", :supervisor).0.open_tab("/payroll")
+    tab = sue.open_tab("/payroll")
     expect not tab.is_visible("Close this month")
     tab.click("Previous month")
     tab.click("Close this month")
@@ -303,11 +290,12 @@ test "a supervisor is asked first, and the payroll then says who closed it" with
 
 test "the question counts what's waiting in earlier months, and amendments apart" with test_tabs {
   play(() => {
-    ((admin, ann, k1), (bo, bo_id)) = (open_factory(), invited("bo"))
+    Floor { admin, sue, ann, k1, .. } = open_floor(round_ladder())
+    (bo, bo_id) = invited("bo")
     build(bo, february(10), k1, 120)
     accept_all(admin)
     build(joined("cy"), march(2), k1, 4)
-    tab = invited("sue", :supervisor).0.open_tab("/payroll?month=2027-02")
+    tab = sue.open_tab("/payroll?month=2027-02")
     tab.click("Close this month")
     without_them = tab.texts(css("dialog"))[0]
 
@@ -331,9 +319,9 @@ test "the question counts what's waiting in earlier months, and amendments apart
 test "a sheet that's accepted while the supervisor is being asked keeps the month open"
     with test_tabs {
   play(() => {
-    (admin, ann, k1) = with_february_accepted()
+    Floor { admin, sue, ann, k1, .. } = with_february_accepted()
     build(ann, february(12), k1, 6)
-    tab = invited("sue", :supervisor).0.open_tab("/payroll?month=2027-02")
+    tab = sue.open_tab("/payroll?month=2027-02")
     tab.click("Close this month")
     accept_all(admin)
     wait(each(0s, 15s))
@@ -352,7 +340,7 @@ test "a sheet that's accepted while the supervisor is being asked keeps the mont
 
 test "the page names the month to close first, in the reader's language" with test_tabs {
   play(() => {
-    (admin, ann, k1) = with_february_accepted()
+    Floor { admin, ann, k1, .. } = with_february_accepted()
     build(ann, january(4), k1, 1)
     accept_all(admin)
     (language, button, refusal) = each(

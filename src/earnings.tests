@@ -1,10 +1,11 @@
 import test_tabs { css }
 import server/scenarios { TestClient }
+import ../share/ladder { usual_ladder }
 import ./helpers/actions { accept_all, build, returning }
 import ./helpers/dates { february, january, march }
+import ./helpers/floor { Floor, open_floor }
 import ./main { play }
 import ./people { invited }
-import ./review { small_factory }
 
 with scenarios
 
@@ -22,7 +23,7 @@ pub fn work_through_february(admin: TestClient, ann: TestClient, k1: Str) {
 
 test "a month adds up its accepted sheets, and keeps waiting ones apart" with test_tabs {
   play(() => {
-    (admin, ann, k1) = small_factory()
+    Floor { admin, ann, k1, .. } = open_floor(usual_ladder())
     work_through_february(admin, ann, k1)
     tab = ann.open_tab("/earnings")
     expect tab.texts(css(".stats dd")) == ["¥18.50", "¥18.50", "¥0.00", "¥0.00", "¥0.00", "1"]
@@ -47,7 +48,7 @@ test "a month adds up its accepted sheets, and keeps waiting ones apart" with te
 
 test "each day's column is as tall as its pay, with its extra on top" with test_tabs {
   play(() => {
-    (admin, ann, k1) = small_factory()
+    Floor { admin, ann, k1, .. } = open_floor(usual_ladder())
     work_through_february(admin, ann, k1)
     tab = ann.open_tab("/earnings?month=2027-02")
     expect tab.count(css(".day")) == 28 and tab.texts(css(".day.waiting")) == ["28"]
@@ -64,7 +65,7 @@ test "each day's column is as tall as its pay, with its extra on top" with test_
 
 test "an assembler is refused anyone else's earnings, whether or not they exist" {
   play(() => {
-    (admin, ann, _) = small_factory()
+    Floor { admin, ann, .. } = open_floor(usual_ladder())
     (_, bo_id) = invited("bo")
     for id in [copy bo_id, "nobody"] {
       expect ann.send(Server.earnings.statement(id, none)) fails e

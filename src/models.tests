@@ -1,5 +1,5 @@
 import test_tabs { css }
-import server/scenarios { TestClient, anonymous }
+import server/scenarios { anonymous }
 import ../share/ladder { ladder_of, usual_ladder }
 import ./account { signed_in }
 import ./helpers/actions { add_model, change_model }

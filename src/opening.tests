@@ -4,12 +4,12 @@
 import test_tabs { browser_only, css }
 import time { Date }
 import server/scenarios { TestClient, anonymous, wait }
-import ../share/ladder { Built, Units }
+import ../share/ladder { Built, Units, round_ladder }
 import ./account { signed_in }
-import ./amendments { Floor, floor_with }
 import ./book { Stage }
 import ./helpers/actions { accept_all, amend, build, change_model, closing, returning }
 import ./helpers/dates { february, in_2027, march }
+import ./helpers/floor { Floor, open_floor }
 import ./main { play }
 import ./people
 
@@ -35,7 +35,7 @@ fn expect_to_read(person: TestClient, address: Str, phrases: [Str]) {
 test "a new sheet arrives ready to read, in either language" {
   browser_only()
   play(() => {
-    ann = floor_with([]).ann
+    ann = open_floor(round_ladder()).ann
     expect_to_read(ann, "/sheet", [
       "Today's sheet",
       "Hand in",
@@ -48,7 +48,7 @@ test "a new sheet arrives ready to read, in either language" {
 
 // Ann's 14 units of 1 March are accepted, and her 6 of 2 March are waiting.
 fn two_days() -> Floor {
-  floor = floor_with([(march(1), 14)])
+  floor = open_floor(round_ladder(), [(march(1), 14)])
   build(floor.ann, march(2), floor.k1, 6)
   floor
 }
@@ -72,7 +72,7 @@ test "a waiting, a returned and an accepted sheet each arrive with their price" 
 test "once its script has come, that sheet's total is for what's typed, or there's none" {
   browser_only()
   play(() => {
-    tab = floor_with([]).ann.open_tab("/sheet")
+    tab = open_floor(round_ladder()).ann.open_tab("/sheet")
     tab.resize(each(1_280, 360), 800)
     tab.type("K1", "14")
     expect tab.texts(css(".total b")) == ["¥400.00"]
@@ -192,7 +192,7 @@ test "no screen panics or arrives blank, whatever has become of the work" (
 ) {
   browser_only()
   play(() => {
-    floor = floor_with([])
+    floor = open_floor(round_ladder())
     Floor { ann_id, sue, k1, .. } = floor
     floor.work(days)
     match then {

@@ -1,19 +1,20 @@
 import test_tabs { css }
 import server/scenarios
+import ../share/ladder { usual_ladder }
 import ./account { joined, signed_in }
 import ./helpers/actions { accept_all, add_model, build }
-import ./helpers/dates { february }
+import ./helpers/dates { february, march }
+import ./helpers/floor { Floor, open_floor }
 import ./main { play }
 import ./people { invited }
-import ./review { small_factory }
 
 with scenarios
 
 test "an order is priced for each assembler, cheapest first" with test_tabs {
   play(() => {
-    (admin, ann, k1) = small_factory()
+    Floor { admin, ann, k1, .. } = open_floor(usual_ladder(), today: march(1))
     (bo, _, (di, di_id)) = (joined("bo"), joined("cy"), invited("di"))
-    _ = (add_model(admin, "A0"), invited("sue", :supervisor))
+    _ = add_model(admin, "A0")
     build(ann, february(5), k1, 100)
     build(bo, february(25), k1, 12)
     build(di, february(25), k1, 500)
@@ -48,7 +49,7 @@ test "an order is priced for each assembler, cheapest first" with test_tabs {
 
 test "of two who cost the same, the one who has built more comes first" {
   play(() => {
-    (admin, ann, k1) = small_factory()
+    Floor { admin, ann, k1, .. } = open_floor(usual_ladder())
     build(ann, february(25), k1, 40)
     build(joined("bo"), february(25), k1, 60)
     expect admin.send(Server.orders.quotes(k1, 10, none)).map(it => it.worker) == ["bo", "ann"]
@@ -72,7 +73,7 @@ test "an order that can't be priced says why" with test_tabs {
 
 test "an assembler can't compare costs" {
   play(() => {
-    (_, ann, k1) = small_factory()
+    Floor { ann, k1, .. } = open_floor(usual_ladder())
     expect ann.send(Server.orders.quotes(k1, 40, none)) fails e and e.kind is :forbidden
   })
 }

@@ -1,28 +1,23 @@
 import calls { Edit }
-import test_tabs { BrowserTab, css }
-import server/scenarios { TestClient, move_clock }
-import ../share/ladder { ladder_of }
+import test_tabs { css }
+import server/scenarios { move_clock }
+import ../share/ladder { round_ladder, usual_ladder }
 import ./account { joined, signed_in }
 import ./earnings { work_through_february }
-import ./helpers/actions { accept_all, accepting, add_model, build, file_from }
+import ./helpers/actions { accept_all, accepting, build, file_from }
 import ./helpers/dates { february, january, march }
+import ./helpers/floor { Floor, open_floor }
 import ./main { play }
 import ./people { invited }
-import ./review { small_factory }
 import ./orders
 import ./places
 import ./sheets
 
 with scenarios
 
-// The ticket's K1, whose figures are round.
-pub fn add_round_model(admin: TestClient) -> Text {
-  add_model(admin, "K1", ladder_of([(10, 30), (20, 25)], 20))
-}
-
 test "the payroll has each assembler, and someone who has left while they're owed" with test_tabs {
   play(() => {
-    (admin, ann, k1) = small_factory()
+    Floor { admin, ann, k1, .. } = open_floor(usual_ladder())
     ((bo, bo_id), _) = (invited("bo"), joined("cy"))
     work_through_february(admin, ann, k1)
     build(bo, february(10), k1, 11)
@@ -59,8 +54,8 @@ test "the payroll has each assembler, and someone who has left while they're owe
 test "the file keeps each worker's pay beside their address, whatever they're called"
     with test_tabs {
   play(() => {
-    (admin, (ann, ann_id), (bo, bo_id)) = (signed_in("admin"), invited("ann"), invited("bo"))
-    k1 = add_round_model(admin)
+    Floor { admin, ann, ann_id, k1, .. } = open_floor(round_ladder())
+    (bo, bo_id) = invited("bo")
     build(ann, february(10), k1, 40)
     build(bo, february(10), k1, 2)
     accept_all(admin)
@@ -80,8 +75,8 @@ test "the file keeps each worker's pay beside their address, whatever they're ca
 test "a negative month pays nothing, takes nothing from others, and is brought forward"
     with test_tabs {
   play(() => {
-    (admin, ann, (bo, bo_id)) = (signed_in("admin"), joined("ann"), invited("bo"))
-    k1 = add_round_model(admin)
+    Floor { admin, ann, k1, .. } = open_floor(round_ladder())
+    (bo, bo_id) = invited("bo")
     build(bo, Date { year: 2026, month: 12, day: 20 }, k1, 40)
     build(bo, february(1), k1, 20)  // 20 × 25, after a break
     build(ann, january(9), k1, 2)
@@ -104,8 +99,7 @@ test "a negative month pays nothing, takes nothing from others, and is brought f
 
 test "every figure goes by the day in Shenzhen, when it's still last month in UTC" {
   play(() => {
-    (_, _, k1) = small_factory()
-    move_clock(24h)
+    k1 = open_floor(usual_ladder(), today: march(2)).k1
     build(signed_in("ann"), march(2), k1, 100)
     move_clock(24h * 29 + 7h)  // to just after midnight on 1 April
     (admin, ann) = (signed_in("admin"), signed_in("ann"))

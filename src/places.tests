@@ -1,16 +1,17 @@
 import test_tabs { css }
 import server/scenarios
+import ../share/ladder { usual_ladder }
 import ./helpers/actions { accept_all, add_model, build, change_model, returning }
-import ./helpers/dates { february, january }
+import ./helpers/dates { february, january, march }
+import ./helpers/floor { Floor, open_floor }
 import ./main { play }
 import ./people { invited }
-import ./review { small_factory }
 
 with scenarios
 
 test "an assembler sees their next rate on each model, and what a break does to it" with test_tabs {
   play(() => {
-    (admin, ann, k1) = small_factory()
+    Floor { admin, ann, k1, .. } = open_floor(usual_ladder(), today: march(1))
     (k2, k3, _) = (add_model(admin, "K2"), add_model(admin, "K3"), add_model(admin, "K0"))
     change_model(admin, add_model(admin, "Old"), model => model.is_retired = true)
     build(ann, january(30), k1, 90)
@@ -52,7 +53,7 @@ test "an assembler sees their next rate on each model, and what a break does to 
 
 test "a break that's over a year off says which year it begins in" with test_tabs {
   play(() => {
-    (admin, ann, k1) = small_factory()
+    Floor { admin, ann, k1, .. } = open_floor(usual_ladder())
     change_model(admin, k1, model => model.ladder.break_days = 400)
     build(ann, february(28), k1, 50)
     expect ann.open_tab("/ladders").texts(css(".break"))
@@ -62,7 +63,7 @@ test "a break that's over a year off says which year it begins in" with test_tab
 
 test "only a supervisor sees someone else's ladders" {
   play(() => {
-    (admin, ann, k1) = small_factory()
+    Floor { admin, ann, k1, .. } = open_floor(usual_ladder())
     (bo, bo_id) = invited("bo")
     build(bo, february(24), k1, 7)
     expect ann.send(Server.places.list(bo_id)) fails e and e.kind is :forbidden

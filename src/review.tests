@@ -1,27 +1,22 @@
 import tasks
 import test_tabs { css }
-import server/scenarios { TestClient, becomes_true, wait }
-import ../share/ladder { ladder_of }
-import ./account { joined, signed_in }
+import server/scenarios { becomes_true, wait }
+import ../share/ladder { ladder_of, usual_ladder }
+import ./account { joined }
 import ./helpers/actions {
   accept_all, accepting, add_model, build, change_model, handing_in, in_queue, returning, sheet_on,
   withdrawing,
 }
 import ./helpers/dates { february, january }
+import ./helpers/floor { Floor, open_floor }
 import ./main { play }
-import ./people { invited }
+import ./people
 
 with scenarios
 
-// Returns the admin, Ann and the id of K1, which has the usual ladder.
-pub fn small_factory() -> (TestClient, TestClient, Text) {
-  admin = signed_in("admin")
-  (admin, joined("ann"), add_model(admin, "K1"))
-}
-
 test "a change of rates reaches waiting work, and not accepted work" {
   play(() => {
-    (admin, ann, k1) = small_factory()
+    Floor { admin, ann, k1, .. } = open_floor(usual_ladder())
     build(ann, february(24), k1, 12)
     accept_all(admin)
     as_accepted = sheet_on(ann, february(24))
@@ -34,7 +29,7 @@ test "a change of rates reaches waiting work, and not accepted work" {
 
 test "a late day corrects each accepted line at the rates that it was accepted at" {
   play(() => {
-    (admin, ann, k1) = small_factory()
+    Floor { admin, ann, k1, .. } = open_floor(usual_ladder())
     k2 = add_model(admin, "K2", ladder_of([(5, 50)], 40))
     _ = ann.send(handing_in(ann, february(24), [(k1, 10), (k2, 5)]))
     accept_all(admin)
@@ -48,7 +43,7 @@ test "a late day corrects each accepted line at the rates that it was accepted a
 
 test "a change of rates doesn't reach accepted work by way of a late day's break" {
   play(() => {
-    (admin, ann, k1) = small_factory()
+    Floor { admin, ann, k1, .. } = open_floor(usual_ladder())
     build(ann, february(1), k1, 100)
     build(ann, february(11), k1, 20)
     accept_all(admin)
@@ -62,7 +57,7 @@ test "a change of rates doesn't reach accepted work by way of a late day's break
 
 test "a cut in rates doesn't take back accepted pay when a late day is handed in" {
   play(() => {
-    (admin, ann, k1) = small_factory()
+    Floor { admin, ann, k1, .. } = open_floor(usual_ladder())
     build(ann, february(24), k1, 30)
     accept_all(admin)
     change_model(admin, k1, model => model.ladder = ladder_of([(10, 11)], 10))
@@ -76,7 +71,7 @@ test "a cut in rates doesn't take back accepted pay when a late day is handed in
 
 test "an accepted sheet can't be changed, withdrawn, returned or accepted again" {
   play(() => {
-    (admin, ann, k1) = small_factory()
+    Floor { admin, ann, k1, .. } = open_floor(usual_ladder())
     build(ann, february(24), k1, 12)
     decisions = [accepting(admin, "ann", february(24)), returning(admin, "ann", february(24))]
     accept_all(admin)
@@ -91,7 +86,7 @@ test "an accepted sheet can't be changed, withdrawn, returned or accepted again"
 
 test "a later sheet waits for an earlier one, unless that's returned" {
   play(() => {
-    (admin, ann, k1) = small_factory()
+    Floor { admin, ann, k1, .. } = open_floor(usual_ladder())
     build(ann, february(24), k1, 4)
     build(ann, february(25), k1, 12)
     expect admin.send(accepting(admin, "ann", february(25))) fails e
@@ -109,7 +104,7 @@ test "a later sheet waits for an earlier one, unless that's returned" {
 
 test "a sheet that's withdrawn and handed in afresh still shows that it was returned" {
   play(() => {
-    (admin, ann, k1) = small_factory()
+    Floor { admin, ann, k1, .. } = open_floor(usual_ladder())
     build(ann, february(24), k1, 21)
     admin.send(returning(admin, "ann", february(24)))
     if each(false, true) { build(ann, february(24), k1, 12) }
@@ -123,7 +118,7 @@ test "a sheet that's withdrawn and handed in afresh still shows that it was retu
 
 test "nothing is accepted if its figures have changed since the supervisor saw them" {
   play(() => {
-    (admin, ann, k1) = small_factory()
+    Floor { admin, ann, k1, .. } = open_floor(usual_ladder())
     build(ann, february(24), k1, 4)
     build(ann, february(25), k1, 8)
     seen_first = accepting(admin, "ann", february(24))
@@ -142,8 +137,8 @@ test "nothing is accepted if its figures have changed since the supervisor saw t
 
 test "nobody decides on their own sheet, even after a promotion" {
   play(() => {
-    (admin, (ann, ann_id)) = (signed_in("admin"), invited("ann"))
-    build(ann, february(24), add_model(admin, "K1"), 4)
+    Floor { admin, ann, ann_id, k1, .. } = open_floor(usual_ladder())
+    build(ann, february(24), k1, 4)
     decisions = [accepting(admin, "ann", february(24)), returning(admin, "ann", february(24))]
     for decision in decisions { expect ann.send(decision) fails e and e.kind is :forbidden }
     admin.send(Server.people.set_role(ann_id, :supervisor))
@@ -157,8 +152,7 @@ test "nobody decides on their own sheet, even after a promotion" {
 
 test "of two supervisors and a worker who act on one sheet at once, just one succeeds" {
   play(() => {
-    (admin, ann, k1) = small_factory()
-    (sue, _) = invited("sue", :supervisor)
+    Floor { admin, sue, ann, k1, .. } = open_floor(usual_ladder())
     build(ann, february(24), k1, 4)
     racers = [
       (admin, accepting(admin, "ann", february(24))),
@@ -175,7 +169,7 @@ test "of two supervisors and a worker who act on one sheet at once, just one suc
 
 test "a return that races a withdrawal is either refused or kept" {
   play(() => {
-    (admin, ann, k1) = small_factory()
+    Floor { admin, ann, k1, .. } = open_floor(usual_ladder())
     build(ann, february(24), k1, 4)
     racers = [
       (copy admin, returning(admin, "ann", february(24))),
@@ -193,7 +187,7 @@ test "a return that races a withdrawal is either refused or kept" {
 
 test "a sheet is accepted once, even if the server crashes or its disk fails" {
   play(() => {
-    (admin, ann, k1) = small_factory()
+    Floor { admin, ann, k1, .. } = open_floor(usual_ladder())
     build(ann, february(24), k1, 8)
     (same_call, call) =
       (admin.with_header("idempotency-key", "one"), accepting(admin, "ann", february(24)))
@@ -208,7 +202,7 @@ test "a sheet is accepted once, even if the server crashes or its disk fails" {
 
 test "a sheet goes to the supervisor, back to its worker, and is then accepted" with test_tabs {
   play(() => {
-    (admin, ann, k1) = small_factory()
+    Floor { admin, ann, k1, .. } = open_floor(usual_ladder())
     (office, bench) = (admin.open_tab("/"), ann.open_tab("/"))
     expect office.has_text(css(".empty"), "Nothing is waiting.")
     _ = ann.send(handing_in(ann, february(26), [(k1, 21)], note: "Line 2"))
@@ -236,7 +230,7 @@ test "a sheet goes to the supervisor, back to its worker, and is then accepted" 
 
 test "the queue puts the oldest first, and explains a break and a correction" with test_tabs {
   play(() => {
-    (admin, ann, k1) = small_factory()
+    Floor { admin, ann, k1, .. } = open_floor(usual_ladder())
     bo = joined("bo")
     build(bo, january(4), k1, 90)
     build(ann, february(24), k1, 12)
@@ -262,7 +256,7 @@ test "the queue puts the oldest first, and explains a break and a correction" wi
 
 test "a sheet that changes while the supervisor is being asked isn't accepted" with test_tabs {
   play(() => {
-    (admin, ann, k1) = small_factory()
+    Floor { admin, ann, k1, .. } = open_floor(usual_ladder())
     build(ann, february(26), k1, 8)
     tab = admin.open_tab("/review")
     tab.click("Accept ann's sheet for Feb 26")
@@ -276,8 +270,8 @@ test "a sheet that changes while the supervisor is being asked isn't accepted" w
 
 test "someone who has been promoted can put right a sheet that was returned" with test_tabs {
   play(() => {
-    (admin, (ann, ann_id)) = (signed_in("admin"), invited("ann"))
-    build(ann, february(24), add_model(admin, "K1"), 4)
+    Floor { admin, ann, ann_id, k1, .. } = open_floor(usual_ladder())
+    build(ann, february(24), k1, 4)
     admin.send(returning(admin, "ann", february(24)))
     admin.send(Server.people.set_role(ann_id, :supervisor))
     tab = ann.open_tab("/")

@@ -1,5 +1,5 @@
 import test_tabs { css }
-import server/scenarios { TestClient, kill, move_clock, start, wait }
+import server/scenarios { kill, move_clock, start, wait }
 import ./account { joined, signed_in }
 import ./helpers/actions { add_model, build, change_model, handing_in, sheet_on, withdrawing }
 import ./helpers/dates { february, march }

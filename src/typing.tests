@@ -1,9 +1,10 @@
 // The price on a screen is for what has been typed there, or else there's none.
 import test_tabs { BrowserTab, css }
 import server/scenarios { wait }
-import ./amendments { Floor, floor_with }
+import ../share/ladder { round_ladder }
 import ./helpers/actions { add_model, sheet_on }
 import ./helpers/dates { february, march }
+import ./helpers/floor { Floor, open_floor }
 import ./main { play }
 
 with scenarios
@@ -19,7 +20,7 @@ fn paste_over(tab: BrowserTab, field: Str, text: Str) {
 
 test "a sheet has no total while a count can't be read" with test_tabs {
   play(() => {
-    floor = floor_with([])
+    floor = open_floor(round_ladder())
     _ = add_model(floor.sue, "K2")
     tab = floor.ann.open_tab("/sheet")
     tab.resize(each(1_280, 360), 800)
@@ -39,7 +40,7 @@ test "a sheet has no total while a count can't be read" with test_tabs {
 
 test "an order has no quote while its units can't be read" with test_tabs {
   play(() => {
-    tab = floor_with([(february(25), 14)]).sue.open_tab("/orders")
+    tab = open_floor(round_ladder(), [(february(25), 14)]).sue.open_tab("/orders")
     expect tab.is_visible("ann · ¥2,080.00")
     if each(true, false) { paste_over(tab, "Units", "250台") } else { tab.type("Units", "1 000") }
     expect tab.is_visible(bad_units) and not tab.has_text(css("main"), "¥")
@@ -108,7 +109,7 @@ test "a price is for the number in the field, whatever was there before" (
   entries: Entries,
 ) with test_tabs {
   play(() => {
-    tab = pricer.open(floor_with([(february(25), 14)]))
+    tab = pricer.open(open_floor(round_ladder(), [(february(25), 14)]))
     for Entry { number, spelling, is_pasted, then_leaves } in entries {
       text = spelling.of(number)
       if is_pasted { paste_over(tab, pricer.field, text) } else { tab.type(pricer.field, text) }
@@ -124,7 +125,8 @@ test "a price is for the number in the field, whatever was there before" (
 
 test "the last price doesn't stand in for one that the server didn't give" with test_tabs {
   play(() => {
-    (pricer, floor) = (Pricer.all[each(0..Pricer.all.size)], floor_with([(february(25), 14)]))
+    (pricer, floor) =
+      (Pricer.all[each(0..Pricer.all.size)], open_floor(round_ladder(), [(february(25), 14)]))
     tab = pricer.open(floor)
     tab.type(pricer.field, "40")
     tab.set_network(:offline)
@@ -136,7 +138,7 @@ test "the last price doesn't stand in for one that the server didn't give" with 
 
 test "an order has no quote while its units are blank, or its date isn't one" with test_tabs {
   play(() => {
-    tab = floor_with([(february(25), 14)]).sue.open_tab("/orders")
+    tab = open_floor(round_ladder(), [(february(25), 14)]).sue.open_tab("/orders")
     paste_over(tab, "Units", "")
     expect tab.is_visible(bad_units) and not tab.has_text(css("main"), "¥")
 
@@ -170,7 +172,7 @@ fn type_work_date(tab: BrowserTab, keys: Str, delays: [Duration]) {
 
 test "a work date that's typed on a slow network is the day that opens" with test_tabs {
   play(() => {
-    tab = floor_with([]).ann.open_tab("/sheet")
+    tab = open_floor(round_ladder()).ann.open_tab("/sheet")
     type_work_date(tab, "12152026", List.filled(8, 400ms))
     expect tab.value("Work date") == "2026-12-15"
     expect tab.texts(css("hgroup")) == ["Sheet for Dec 15 Tuesday, December 15, 2026"]
@@ -195,7 +197,7 @@ test "counts go to the date that was typed, whenever and in whatever order the r
   delays: Delays,
 ) with test_tabs {
   play(() => {
-    (ann, date) = (floor_with([]).ann, march(3).plus_days(-wanted) else never)
+    (ann, date) = (open_floor(round_ladder()).ann, march(3).plus_days(-wanted) else never)
     tab = ann.open_tab("/sheet?date={march(3).plus_days(-opened) else never}")
     keys = "{date.month.zero_pad(2)}{date.day.zero_pad(2)}{date.year}"
     type_work_date(tab, keys, delays.map(tenths => 100ms * tenths))
@@ -210,7 +212,7 @@ test "counts go to the date that was typed, whenever and in whatever order the r
 
 test "no other day's sheet stands in for a work date that doesn't exist" with test_tabs {
   play(() => {
-    tab = floor_with([]).ann.open_tab("/sheet?date=2026-12-31")
+    tab = open_floor(round_ladder()).ann.open_tab("/sheet?date=2026-12-31")
     type_work_date(tab, "1131", [300ms])
     expect tab.is_visible(bad_date) and not tab.is_visible("Hand in")
 

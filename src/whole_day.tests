@@ -2,20 +2,20 @@
 import calls { Seen }
 import tasks
 import test_tabs { BrowserTab, css }
-import time { Date, YearMonth }
+import time
 import server/scenarios { TestClient, anonymous, kill, start, wait }
-import ../share/ladder { Yuan, ladder_of }
+import ../share/ladder { Yuan, ladder_of, round_ladder }
 import ./account { joined, signed_in }
-import ./amendments { Floor, floor_with }
 import ./helpers/actions {
   accept_all, accepting, accepting_day, add_model, amend, build, change_model, closing, handing_in,
   payroll_for, returning, sheet_on, waiting_on, withdrawing,
 }
 import ./helpers/dates { february, in_2027, march }
+import ./helpers/floor { Floor, floor_with_a_slip, open_floor }
 import ./main { play }
 import ./payroll { Payroll }
-import ./review { Tally }
 import ./people { invited }
+import ./review { Tally }
 import ./sheets
 
 with scenarios
@@ -24,7 +24,7 @@ fn sheets_for(sheets: Int, pay: Yuan) -> Tally { Tally { sheets, amendments: 0, 
 
 // Ann's ¥400, Bo's ¥180 and Cy's ¥900 are waiting for 2 March. This also returns Bo and Cy.
 fn three_sheets() -> (Floor, TestClient, TestClient) {
-  (floor, bo, cy) = (floor_with([]), joined("bo"), joined("cy"))
+  (floor, bo, cy) = (open_floor(round_ladder()), joined("bo"), joined("cy"))
   build(floor.ann, march(2), floor.k1, 14)
   build(bo, march(2), floor.k1, 6)
   build(cy, march(2), floor.k1, 35)
@@ -109,7 +109,7 @@ test "accepting a day leaves the supervisor's own sheet" {
 
 test "an amendment that's accepted with its day still takes two people" {
   play(() => {
-    Floor { ann, ann_id, sue, tom, k1 } = floor_with([(march(2), 14)])
+    Floor { ann, ann_id, sue, tom, k1, .. } = open_floor(round_ladder(), [(march(2), 14)])
     amend(sue, ann_id, march(2), k1, 4)
     build(joined("bo"), march(2), k1, 6)
     signed_in("admin").send(Server.people.set_role(ann_id, :supervisor))
@@ -122,7 +122,7 @@ test "an amendment that's accepted with its day still takes two people" {
 // February is closed, with ¥2,800 to pay. Ann's amendment of −¥2,200 and Bo's ¥400 are waiting for
 // the 10th.
 fn late_day() -> Floor {
-  floor = floor_with([(february(10), 120), (february(11), 10)])
+  floor = floor_with_a_slip()
   floor.sue.send(closing(floor.sue, in_2027(2)))
   amend(floor.ann, floor.ann_id, february(10), floor.k1, 12)
   build(joined("bo"), february(10), floor.k1, 14)
@@ -251,7 +251,7 @@ test "a returned sheet stays out of its day, which is listed again once it's put
 
 test "the days are listed in date order, and accepting one leaves the others" with test_tabs {
   play(() => {
-    Floor { ann, sue, k1, .. } = floor_with([])
+    Floor { ann, sue, k1, .. } = open_floor(round_ladder())
     build(joined("cy"), march(2), k1, 4)
     build(ann, march(1), k1, 8)
     build(joined("bo"), march(1), k1, 12)
@@ -363,7 +363,7 @@ test "a lost reply doesn't change what the supervisor is told" with test_tabs {
 test "one confirmation on a phone accepts 200 sheets" with test_tabs {
   set_time_limit(5m)
   play(() => {
-    Floor { sue, k1, .. } = floor_with([])
+    Floor { sue, k1, .. } = open_floor(round_ladder())
     for number in 1..=200 { build(joined("w{number.zero_pad(3)}"), march(2), k1, 12) }
     tab = sue.open_tab("/review")
     tab.resize(390, 700)

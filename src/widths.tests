@@ -2,13 +2,13 @@
 import calls { Seen }
 import test_tabs { BrowserTab, css }
 import server/scenarios { TestClient }
-import ../share/ladder { ladder_of }
+import ../share/ladder { ladder_of, round_ladder }
 import ./account { joined }
-import ./amendments { Floor, floor_with }
 import ./helpers/actions {
   accept_all, accepting, add_model, amend, amending, build, closing, sheet_on,
 }
 import ./helpers/dates { february, in_2027 }
+import ./helpers/floor { Floor, floor_with_a_slip, open_floor }
 import ./main { play }
 import ./people { invited }
 import ./review
@@ -31,7 +31,7 @@ fn expect_in_view(tab: BrowserTab, text: Str) {
 
 test "Review, earnings and a payslip show a negative amendment whole" with test_tabs {
   play(() => {
-    Floor { ann, ann_id, sue, tom, k1 } = floor_with([(february(10), 120), (february(11), 10)])
+    Floor { ann, ann_id, sue, tom, k1, .. } = floor_with_a_slip()
     amend(sue, ann_id, february(10), k1, 12)
     build(joined("bo"), february(10), k1, 14)
     review = sue.open_tab("/review")
@@ -65,7 +65,7 @@ test "Review, earnings and a payslip show a negative amendment whole" with test_
 // The label is drawn by a style, in the room before the amount.
 test "an amount on a phone's payroll leaves room for its label" with test_tabs {
   play(() => {
-    tab = floor_with([(february(10), 14)]).sue.open_tab("/payroll?month=2027-02")
+    tab = open_floor(round_ladder(), [(february(10), 14)]).sue.open_tab("/payroll?month=2027-02")
     tab.resize(360, 800)
     row = tab.bounding_box(css("tbody tr"))
     expect tab.bounding_boxes(css("td .amount")).all(it => it.x > row.x + 100.0)
@@ -107,8 +107,8 @@ fn expect_unbroken(tab: BrowserTab, sign: Str) {
 // Ann's ¥60 million for 10 February, at the highest rates, is accepted, and Sue's amendment takes
 // it back. Cy's sheet has been returned. This also returns Cy, and the id of that model.
 fn large_figures() -> (Floor, TestClient, Text) {
-  floor = floor_with([(february(11), 10)])
-  Floor { ann, ann_id, sue, tom, k1 } = floor
+  floor = open_floor(round_ladder(), [(february(11), 10)])
+  Floor { ann, ann_id, sue, tom, k1, .. } = floor
   ladder = ladder_of(
     [(10, 10_000), (20, 9_000), (30, 8_000), (40, 7_000), (5_000, 6_500), (4_000, 6_000)],
     5_000,

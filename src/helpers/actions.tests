@@ -129,9 +129,9 @@ pub fn accepting_day(supervisor: TestClient, date: Date) -> calls.ExportCall<Tal
 
 // ## The payroll
 
-// This signs in afresh, so it still works after a test has let months pass.
+// Sue signs in afresh, so this still works after a test has let months pass.
 pub fn payroll_for(month: YearMonth) -> Payroll {
-  signed_in("admin").send(Server.payroll.for_month(month))
+  signed_in("sue").send(Server.payroll.for_month(month))
 }
 
 pub fn closing(supervisor: TestClient, month: YearMonth) -> calls.ExportCall<()> {
