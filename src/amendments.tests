@@ -398,7 +398,7 @@ test "the queue's summary counts sheets and amendments apart" with test_tabs {
   })
 }
 
-test "so does the warning that new rates will reach them" with test_tabs {
+test "the warning about new rates counts sheets and amendments apart" with test_tabs {
   play(() => {
     Floor { ann, ann_id, sue, .. } = floor_with_a_slip()
     k2 = add_model(sue, "K2")
@@ -531,27 +531,5 @@ test "a supervisor amends a leaver's closed month from their payslip, and it's l
     tab.click("Wed · Feb 10, 2027")
     expect tab.texts(css("dialog :is(.standing, .total)"))
       == ["The counts that now stand: 12 × K1", "Total ¥2,600.00", "Difference −¥2,200.00"]
-  })
-}
-
-test "a late amendment's marks show whole on earnings and on the payslip, at any width"
-    with test_tabs {
-  play(() => {
-    Floor { ann, ann_id, sue, k1, .. } = floor_with_a_slip()
-    sue.send(closing(sue, in_2027(2)))
-    amend(ann, ann_id, february(10), k1, 12)
-    accept_all(sue)
-    for tab in [ann.open_tab("/earnings"), sue.open_tab("/payroll/{ann_id}")] {
-      for width in [1_920, 1_280, 1_024, 800, 660, 390, 320] {
-        tab.resize(width, 900)
-        expect tab.texts(css("td:has(.row-link) .badge")) == ["Amendment", "Late"]
-        expect not tab.overflows_horizontally(css("html, td:has(.row-link), td .badge"))
-        cell = tab.bounding_box(css("td:has(.row-link)"))
-        for mark in tab.bounding_boxes(css("td:has(.row-link) .badge")) {
-          expect cell.x <= mark.x and mark.x + mark.width <= cell.x + cell.width
-          expect cell.y <= mark.y and mark.y + mark.height <= cell.y + cell.height
-        }
-      }
-    }
   })
 }

@@ -190,7 +190,7 @@ test "a month isn't closed on accepted figures that have changed" {
   })
 }
 
-test "nor on an amount brought forward that has changed" {
+test "a month isn't closed on an amount brought forward that has changed" {
   play(() => {
     Floor { admin, ann, k1, .. } = open_floor(round_ladder())
     build(ann, Date { year: 2026, month: 12, day: 20 }, k1, 40)

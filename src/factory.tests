@@ -74,7 +74,7 @@ test "the server agrees with a plain factory" (rounds: Rounds) {
 }
 
 // A quick run draws only a few short inputs, which seldom have any of this.
-test "they agree on late days among accepted ones, after returns and changes of rates" {
+test "the server and the plain factory agree on late days, after returns and new rates" {
   work_through([
     Round { worker: :ann, days_ago: 6, built: :both(4, 3), then: :accept_oldest(:ann, :sue) },
     Round { worker: :ann, days_ago: 2, built: :both_reversed(6, 9), then: :accept(0, :admin) },
@@ -91,7 +91,7 @@ test "they agree on late days among accepted ones, after returns and changes of 
   ])
 }
 
-test "they agree on closed months, late sheets and a negative month" {
+test "the server and the plain factory agree on closed months, late sheets and negative pay" {
   work_through([
     Round { worker: :ann, days_ago: 5, built: :one(:k2, 9), then: :accept_oldest(:ann, :sue) },
     Round { worker: :ann, days_ago: 3, built: :one(:k2, 9), then: :accept_oldest(:ann, :sue) },
@@ -108,7 +108,7 @@ test "they agree on closed months, late sheets and a negative month" {
   ])
 }
 
-test "they agree on amendments among late days, new rates and closed months" {
+test "the server and the plain factory agree on amendments among late days, new rates and closings" {
   work_through([
     Round { worker: :ann, days_ago: 8, built: :one(:k1, 9), then: :accept_oldest(:ann, :sue) },
     Round { worker: :ann, days_ago: 6, built: :one(:k1, 2), then: :accept_oldest(:ann, :sue) },
@@ -135,7 +135,7 @@ test "they agree on amendments among late days, new rates and closed months" {
   ])
 }
 
-test "they agree on whole days, with amendments, late sheets and earlier days waiting" {
+test "the server and the plain factory agree on whole days, with amendments and earlier days waiting" {
   work_through([
     Round { worker: :ann, days_ago: 4, built: :both(4, 3), then: :crash },
     Round { worker: :bo, days_ago: 4, built: :both(9, 9), then: :accept_day(0, :sue) },

@@ -151,7 +151,9 @@ test "days that come in any order pay what a count of each unit does" (days: Lis
   expect total == unit_by_unit(days)
 }
 
-test "so do days that are recounted, or emptied" (recounts: List<(Drawn, Bool)>) {
+test "days that are recounted or emptied pay what a count of each unit does" (
+  recounts: List<(Drawn, Bool)>,
+) {
   var history = History(), total: Yuan = 0, standing = List<Drawn>()
   for (drawn, is_emptied) in recounts {
     units = if is_emptied { 0 } else { drawn.units }

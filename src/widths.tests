@@ -62,6 +62,28 @@ test "Review, earnings and a payslip show a negative amendment whole" with test_
   })
 }
 
+test "a late amendment's marks show whole on earnings and on the payslip, at any width"
+    with test_tabs {
+  play(() => {
+    Floor { ann, ann_id, sue, k1, .. } = floor_with_a_slip()
+    sue.send(closing(sue, in_2027(2)))
+    amend(ann, ann_id, february(10), k1, 12)
+    accept_all(sue)
+    for tab in [ann.open_tab("/earnings"), sue.open_tab("/payroll/{ann_id}")] {
+      for width in [1_920, 1_280, 1_024, 800, 660, 390, 320] {
+        tab.resize(width, 900)
+        expect tab.texts(css("td:has(.row-link) .badge")) == ["Amendment", "Late"]
+        expect not tab.overflows_horizontally(css("html, td:has(.row-link), td .badge"))
+        cell = tab.bounding_box(css("td:has(.row-link)"))
+        for mark in tab.bounding_boxes(css("td:has(.row-link) .badge")) {
+          expect cell.x <= mark.x and mark.x + mark.width <= cell.x + cell.width
+          expect cell.y <= mark.y and mark.y + mark.height <= cell.y + cell.height
+        }
+      }
+    }
+  })
+}
+
 // The label is drawn by a style, in the room before the amount.
 test "an amount on a phone's payroll leaves room for its label" with test_tabs {
   play(() => {
@@ -150,7 +172,7 @@ test "Review and its questions show every amount and reason whole" with test_tab
   })
 }
 
-test "so does each other screen" with test_tabs {
+test "every screen apart from Review shows each amount and reason whole" with test_tabs {
   set_time_limit(5m)
   play(() => {
     (Floor { ann, ann_id, sue, tom, .. }, cy, k2) = large_figures()
