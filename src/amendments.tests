@@ -255,6 +255,29 @@ test "a retired model is recounted but not added, and a new one is priced as a l
   })
 }
 
+test "a retired model that's amended to 0 can be put back once it's on offer, at the day's rates" {
+  play(() => {
+    floor = open_floor(round_ladder(), [(february(10), 14)])
+    Floor { ann, ann_id, sue, k1, .. } = floor
+    change_model(sue, k1, model => model.is_retired = true)
+    amend(ann, ann_id, february(10), k1, 0)
+    accept_all(sue)
+    expect amend(ann, ann_id, february(10), k1, 14) fails e
+      and e.message == "One of those models is no longer on offer."
+
+    change_model(sue, k1, model => {
+      model.is_retired = false
+      model.ladder = ladder_of([(10, 50)], 10)
+    })
+
+    amend(ann, ann_id, february(10), k1, 14)
+    accept_all(sue)
+    expect floor.day(february(10)).decided.map(it => (it.stage, it.pay))
+      == [(:accepted, -400), (:accepted, 400)]
+    expect floor.totals(2).units == 14 and payroll_for(in_2027(2)).balance.to_pay == 400
+  })
+}
+
 test "an amendment waits in date order, is decided as it was seen, and counts for nothing once returned" {
   play(() => {
     floor = open_floor(round_ladder(), [(february(10), 14)])
@@ -446,6 +469,32 @@ test "a worker amends a day from its sheet, and sees it priced, returned and acc
   })
 }
 
+test "the Sheet screen points to a returned amendment for seven days, and its day keeps it"
+    with test_tabs {
+  play(() => {
+    Floor { ann, ann_id, sue, k1, .. } = open_floor(round_ladder(), [(february(10), 14)])
+    amend(ann, ann_id, february(10), k1, 12)
+    sue.send(returning(sue, "ann", february(10)))
+    pointer = "The amendment to Feb 10 was returned. See why"
+    expect ann.open_tab("/sheet").is_visible(pointer)
+    move_clock(24h * 6)
+    tab = signed_in("ann").open_tab("/sheet")
+    expect tab.value("Work date") == "2027-03-09" and tab.is_visible(pointer)
+
+    move_clock(24h)
+    tab.visit("/sheet")
+    expect tab.value("Work date") == "2027-03-10" and not tab.is_visible(pointer)
+    tab.visit("/sheet?date=2027-02-10")
+    expect tab.texts(css(".amendment :is(.badge, .model, .alert)")) == [
+      "Amendment",
+      "Returned",
+      "K1 14 → 12 units",
+      "Returned by sue, Mar 3, 2027, 5:00 PM: Count again.",
+    ]
+    expect tab.texts(css(".total")) == ["Total ¥400.00"] and tab.is_visible("Amend this day")
+  })
+}
+
 test "the author changes or withdraws an amendment, and the page offers that to nobody else"
     with test_tabs {
   play(() => {
@@ -479,6 +528,12 @@ test "an amendment to today's sheet isn't lost at midnight" with test_tabs {
     build(floor.ann, march(1), floor.k1, 1)
     wait(15s)
     expect tab.is_visible("Sheet for Mar 3") and tab.value("K1") == "4"
+
+    // Once it's handed in, the screen moves on to the new day.
+    tab.type("Reason for the amendment", "An extra 1.")
+    tab.click("Hand in the amendment")
+    wait(1s)
+    expect floor.day(march(3)).waiting?.units == -10 and tab.value("Work date") == "2027-03-04"
   })
 }
 

@@ -288,6 +288,27 @@ test "a supervisor is asked first, and the payroll then says who closed it" with
   })
 }
 
+test "a returned sheet isn't counted in the question, but moves on with the waiting one"
+    with test_tabs {
+  play(() => {
+    Floor { ann, sue, k1, .. } = with_february_accepted()
+    for day in [11, 12] { build(ann, february(day), k1, 6) }
+    sue.send(returning(sue, "ann", february(11)))
+    tab = sue.open_tab("/payroll?month=2027-02")
+    tab.click("Close this month")
+    expect tab.has_text(
+      css("dialog"),
+      "1 sheet is still waiting, and will move to the next month. This month has ¥400.00 to pay.",
+    )
+
+    tab.click(css("dialog button", text: "Close this month"))
+    expect ann.open_tab("/earnings").texts(css("tbody tr:has(button)")) == [
+      "Fri · Feb 12, 2027 Late 6 × K1 Waiting ¥30.00 ¥150.00",
+      "Thu · Feb 11, 2027 Late 6 × K1 Returned – –",
+    ]
+  })
+}
+
 test "the question counts what's waiting in earlier months, and amendments apart" with test_tabs {
   play(() => {
     Floor { admin, sue, ann, k1, .. } = open_floor(round_ladder())

@@ -1,6 +1,6 @@
 import test_tabs { css }
 import server/scenarios
-import ../share/ladder { usual_ladder }
+import ../share/ladder { round_ladder, usual_ladder }
 import ./account { joined, signed_in }
 import ./helpers/actions { accept_all, add_model, build }
 import ./helpers/dates { february, march }
@@ -44,6 +44,21 @@ test "an order is priced for each assembler, cheapest first" with test_tabs {
 
     tab.type("Model", "A0")
     expect tab.is_visible("2 others cost the same.")
+  })
+}
+
+test "an order's units follow its address, through a reload, a link and Back" with test_tabs {
+  play(() => {
+    tab = open_floor(round_ladder(), [(february(25), 14)]).sue.open_tab("/orders")
+    expect tab.value("Units") == "100" and tab.is_visible("ann · ¥2,080.00")
+    tab.type("Units", "250")
+    expect tab.is_visible("ann · ¥5,080.00")
+    tab.reload()
+    expect tab.value("Units") == "250" and tab.is_visible("ann · ¥5,080.00")
+    tab.click("Orders")
+    expect tab.value("Units") == "100" and tab.is_visible("ann · ¥2,080.00")
+    tab.back()
+    expect tab.value("Units") == "250" and tab.is_visible("ann · ¥5,080.00")
   })
 }
 

@@ -72,6 +72,21 @@ test "the file keeps each worker's pay beside their address, whatever they're ca
   })
 }
 
+test "the payroll's file, a payslip and a worker's day are in Chinese too" with test_tabs {
+  play(() => {
+    Floor { sue, ann_id, .. } = open_floor(round_ladder(), [(february(10), 14)])
+    tab = sue.open_tab("/payroll?month=2027-02&lang=zh")
+    tab.click("下载 CSV")
+    expect file_from(tab) == [
+      "装配员,邮箱,天数,台数,学习补贴,已通过的工资,上月结转,应发工资",
+      "ann,ann@example.com,1,14,120.00,400.00,0.00,400.00",
+    ]
+    tab.visit("/payroll/{ann_id}/2027-02-10")
+    tab.click("当月工资单")
+    expect tab.is_visible("当前档位") and tab.texts(css(".to-pay")) == ["应发工资 ¥400.00"]
+  })
+}
+
 test "a negative month pays nothing, takes nothing from others, and is brought forward"
     with test_tabs {
   play(() => {

@@ -1,16 +1,17 @@
 import tasks
 import test_tabs { css }
 import server/scenarios { becomes_true, wait }
-import ../share/ladder { ladder_of, usual_ladder }
+import ../share/ladder { ladder_of, round_ladder, usual_ladder }
 import ./account { joined }
 import ./helpers/actions {
   accept_all, accepting, add_model, build, change_model, handing_in, in_queue, returning, sheet_on,
   withdrawing,
 }
-import ./helpers/dates { february, january }
+import ./helpers/dates { february, january, march }
 import ./helpers/floor { Floor, open_floor }
 import ./main { play }
 import ./people
+import ./places
 
 with scenarios
 
@@ -251,6 +252,26 @@ test "the queue puts the oldest first, and explains a break and a correction" wi
     expect tab.has_text(css(".alert"), "2 sheets that are waiting")  // but not Ann's late one
     tab.visit("/models/{add_model(admin, "K2")}")
     expect tab.count(css(".alert")) == 0
+  })
+}
+
+test "new steps go by a worker's count since a break, and not by all that they've built"
+    with test_tabs {
+  play(() => {
+    Floor { ann, sue, k1, .. } = open_floor(round_ladder(), [(january(10), 100), (march(2), 5)])
+    as_accepted = [january(10), march(2)].map(date => sheet_on(ann, date))
+    expect as_accepted.map(it => it.pay) == [2_200, 125]
+    change_model(sue, k1, model => model.ladder = ladder_of([(20, 40), (10, 28)], 20))
+    place = ann.send(Server.places.list(none))[0]
+    expect place.practice == 15 and place.units_built == 105
+
+    tab = ann.open_tab("/sheet")
+    tab.type("K1", "10")
+    tab.click("Hand in")
+    expect tab.is_visible("Mar 3: Waiting")
+    expect tab.texts(css(".receipt :is(.part, .total)"))
+      == ["Step 1 5 × ¥40.00 ¥200.00", "Step 2 5 × ¥28.00 ¥140.00", "Estimated total ¥340.00"]
+    expect [january(10), march(2)].map(date => sheet_on(ann, date)) == as_accepted
   })
 }
 
