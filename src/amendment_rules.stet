@@ -69,7 +69,7 @@ fn check_amendments(before: State, after: State, edit tx: saved_state.Tx) {
   is_priced_rightly = all_amended(before, after, ((worker_id, date), was, now) => {
     some(:accepted(acceptance)) = newly_decided(was, now)?.outcome else return true
     book = book_for_rules(before, worker_id)
-    book.waiting_dates().first() == date and acceptance.prices == book.estimate(date)
+    book.waiting_dates().first() == date and acceptance.prices == book.waiting_prices(date)
   })
 
   tx.guard_rule("amendments are accepted in turn, at what their ladders pay", is_priced_rightly)

@@ -17,7 +17,8 @@ pub type Stage = waiting | returned | accepted
 // A returned line has no price. `was` is the count that an amendment replaces.
 pub data PricedLine { key model_id: Text, model: Text, was: Int = 0, units: Int, price: Price? }
 
-pub data Decision { by: Text, at: Moment }
+// Who wrote or decided something, and when.
+pub data Signature { by: Text, at: Moment }
 
 // A sheet or an amendment as the page shows it. A waiting one's prices are estimates. An
 // amendment's days, units, pay and extra are the differences that it makes, and its note is its
@@ -32,8 +33,8 @@ pub data PricedSheet {
   extra: Yuan,
   note: Text,
   returned_for: Text?,
-  decision: Decision?,
-  amended: Decision? = none,  // who wrote the amendment, and when
+  decision: Signature?,
+  amended: Signature? = none,  // who wrote the amendment, and when
 }
 
 // Whether this has what the worker wrote.
@@ -140,11 +141,11 @@ pub spec fn Book.follows(self, ledger: Ledger) -> Bool {
   (every model_id: Text { @history(model_id).days == ledger.days_on(model_id) })
     and every date, saved in @sheets {
       match saved.status {
-        :accepted(acceptance) => @prices(date) == acceptance.prices
+        :accepted(acceptance) => @sheet_prices(date) == acceptance.prices
           and (saved.waiting_amendment is none
-            or ledger.are_prices_of(@estimate(date), date, saved))
-        :waiting => ledger.are_prices_of(@prices(date), date, saved)
-        :returned => @prices(date).is_empty()
+            or ledger.are_prices_of(@waiting_prices(date), date, saved))
+        :waiting => ledger.are_prices_of(@sheet_prices(date), date, saved)
+        :returned => @sheet_prices(date).is_empty()
       }
     }
 }
@@ -173,14 +174,15 @@ pub fn Book.waiting_dates(self) -> List<Date> { waiting_in(@sheets) }
 // The accepted and waiting days on one model.
 pub fn Book.history(self, model_id: Str) -> History { @histories.on(model_id) }
 
-// One for each line of that day's sheet, unless it has been returned.
-pub fn Book.prices(self, date: Date) -> List<Price> {
+// One for each line of that day's sheet, whatever has been amended since. They're the saved prices
+// if it's accepted, and estimates if it's waiting. A returned sheet has none.
+pub fn Book.sheet_prices(self, date: Date) -> List<Price> {
   if @sheets.get(date)?.status is some(:accepted(acceptance)) { return acceptance.prices }
-  @estimate(date)
+  @waiting_prices(date)
 }
 
-// One for each line of the sheet or the amendment that's waiting on that day.
-pub fn Book.estimate(self, date: Date) -> List<Price> { @estimates.get(date) else [] }
+// An estimate for each line of the sheet or the amendment that's waiting on that day.
+pub fn Book.waiting_prices(self, date: Date) -> List<Price> { @estimates.get(date) else [] }
 
 pub fn Book.priced(self, directory: Directory, date: Date) -> PricedSheet? {
   claim match @sheets.get(date) {
@@ -189,12 +191,12 @@ pub fn Book.priced(self, directory: Directory, date: Date) -> PricedSheet? {
       and shown.stage == stage_of(sheet)
       and shown.days == 1
       and shown.amended is none
-      and shown.shows(sheet, @prices(date))
+      and shown.shows(sheet, @sheet_prices(date))
     none => result is none
   }
 
   saved = try @sheets.get(date)
-  prices = @prices(date)
+  prices = @sheet_prices(date)
   var lines = List<PricedLine>()
   for i, Line { model_id, units } in saved.lines {
     lines.push(PricedLine {
@@ -221,12 +223,12 @@ pub fn Book.priced(self, directory: Directory, date: Date) -> PricedSheet? {
 // The sheet or the amendment that's waiting on that day.
 pub fn Book.waiting(self, directory: Directory, date: Date) -> PricedSheet? {
   claim if result is some(shown) {
-    @sheets.get(date) is some(it) and shown.shows_waiting(it, @estimate(date))
+    @sheets.get(date) is some(it) and shown.shows_waiting(it, @waiting_prices(date))
   }
 
   saved = try @sheets.get(date)
   if saved.status is :waiting { return @priced(directory, date) }
-  priced_amendment(directory, date, try saved.waiting_amendment, @estimate(date))
+  priced_amendment(directory, date, try saved.waiting_amendment, @waiting_prices(date))
 }
 
 fn priced_amendment(
@@ -254,7 +256,7 @@ fn priced_amendment(
     note: amendment.reason,
     returned_for: none,
     decision: none,
-    amended: Decision { by: directory.name_of(amendment.by), at: amendment.at },
+    amended: Signature { by: directory.name_of(amendment.by), at: amendment.at },
   }
 }
 
@@ -266,13 +268,13 @@ pub fn as_decided(directory: Directory, date: Date, decided: Decided) -> PricedS
     :accepted(it) => PricedSheet {
       ..priced_amendment(directory, date, decided.amendment, it.prices),
       stage: :accepted,
-      decision: Decision { by: directory.name_of(it.by), at: it.at },
+      decision: Signature { by: directory.name_of(it.by), at: it.at },
     }
     :returned(it, _) => PricedSheet {
       ..priced_amendment(directory, date, decided.amendment, []),
       stage: :returned,
       returned_for: it.reason,
-      decision: Decision { by: directory.name_of(it.by), at: it.at },
+      decision: Signature { by: directory.name_of(it.by), at: it.at },
     }
   }
 }
@@ -337,7 +339,7 @@ fn Book.day_in_month(
 
   prove paid_days(found) == paid_on(date, saved, month)
   if saved.waiting_amendment is some(amendment) and waits_in(date, first_open) == month {
-    found.push(priced_amendment(directory, date, amendment, @estimate(date)))
+    found.push(priced_amendment(directory, date, amendment, @waiting_prices(date)))
   }
 
   found
@@ -435,10 +437,10 @@ pub fn stage_of(saved: Sheet) -> Stage {
   }
 }
 
-fn decision_on(directory: Directory, saved: Sheet) -> Decision? {
+fn decision_on(directory: Directory, saved: Sheet) -> Signature? {
   match saved.status {
     :waiting => none
-    :returned => saved.last_return.map(it => Decision { by: directory.name_of(it.by), at: it.at })
-    :accepted(it) => Decision { by: directory.name_of(it.by), at: it.at }
+    :returned => saved.last_return.map(it => Signature { by: directory.name_of(it.by), at: it.at })
+    :accepted(it) => Signature { by: directory.name_of(it.by), at: it.at }
   }
 }

@@ -17,7 +17,7 @@ fn Bench.state(self) -> State {
 
 fn Bench.book(self) -> Book { Book(@state().directory(), @sheets) }
 
-fn Bench.estimate(self, day: Int) -> Yuan { @book().estimate(march(day)).sum(it => it.pay()) }
+fn Bench.estimate(self, day: Int) -> Yuan { @book().waiting_prices(march(day)).sum(it => it.pay()) }
 
 // Hands in a sheet, or amends the one that's there.
 fn Bench.write(edit self, day: Int, units: Built) {
@@ -37,7 +37,7 @@ fn Bench.write(edit self, day: Int, units: Built) {
 fn Bench.accept(edit self, day: Int, units: Built) {
   @write(day, units)
   acceptance = Acceptance {
-    prices: @book().estimate(march(day)),
+    prices: @book().waiting_prices(march(day)),
     by: "sue",
     at: march(day).start_of_day(),
   }

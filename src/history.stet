@@ -206,17 +206,17 @@ fn corrections(later: [Work], was: Standing, now: Standing) -> List<Correction> 
   claim result.size <= later.size
   claim in_fen(result) == differences(later, was, now)
 
-  var found = List<Correction>(), without = was, with_late_day = now
+  var found = List<Correction>(), unchanged = was, changed = now
   for done, work in later {
-    invariant fen_in(found) + earned(with_late_day, later[done..]) - earned(without, later[done..])
+    invariant fen_in(found) + earned(changed, later[done..]) - earned(unchanged, later[done..])
       == earned(now, later) - earned(was, later)
-    invariant in_fen(found) + differences(later[done..], without, with_late_day)
+    invariant in_fen(found) + differences(later[done..], unchanged, changed)
       == differences(later, was, now)
 
-    amount = with_late_day.pay_for(work) - without.pay_for(work)
+    amount = changed.pay_for(work) - unchanged.pay_for(work)
     if amount != 0 { found.push(Correction { date: work.date, amount }) }
-    without = without.after(work)
-    with_late_day = with_late_day.after(work)
+    unchanged = unchanged.after(work)
+    changed = changed.after(work)
   }
 
   found

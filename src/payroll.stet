@@ -8,7 +8,7 @@ import ../share/calendar { today }
 import ./access
 import ./account
 import ./balance { Balance, total_of }
-import ./book { Decision, PricedSheet, paid_days }
+import ./book { Signature, PricedSheet, paid_days }
 import ./earnings { Totals }
 import ./people
 import ./review { WaitingCount }
@@ -32,7 +32,7 @@ pub data Payroll {
   balance: Balance,
   moved_by_closing: WaitingCount,
   accepted: AcceptedFigures,
-  closed: Decision?,
+  closed: Signature?,
 }
 
 // What a supervisor has to have seen to close a month. Names, waiting sheets and empty payslips are
@@ -132,7 +132,7 @@ fn payroll_of(
     balance: total_of(payslips.map(slip => slip.balance)),
     moved_by_closing: moved_by_closing(db, user, month),
     accepted: AcceptedFigures(month, payslips),
-    closed: db.closing_of(month).map(it => Decision { by: account.name_of(db, it.by), at: it.at }),
+    closed: db.closing_of(month).map(it => Signature { by: account.name_of(db, it.by), at: it.at }),
   }
 }
 

@@ -193,9 +193,9 @@ fn as_accepted(db: State, staff: Staff, tx: Tx, worker_id: Str, seen: Seen<Price
     if earlier < date and db.sheet_on(worker_id, earlier) is some(other) { not is_waiting(other) }
   }
 
-  prove db.ledger_of(worker_id).are_prices_of(book.estimate(date), date, saved)
+  prove db.ledger_of(worker_id).are_prices_of(book.waiting_prices(date), date, saved)
   acceptance = Acceptance {
-    prices: book.estimate(date),
+    prices: book.waiting_prices(date),
     by: tx.user_id,
     at: tx.now,
     paid_late_in: moved_to(date, db.first_open_month()),
@@ -318,7 +318,7 @@ fn open_to_decide(
 
   claim if succeeds { result.0.is_book_of(db, worker_id) }
   claim if succeeds {
-    seen.value.shows_waiting(result.1, result.0.estimate(seen.value.date))
+    seen.value.shows_waiting(result.1, result.0.waiting_prices(seen.value.date))
   }
 
   saved = access.sheet_to_decide(db, staff, tx, worker_id, seen.value.date)

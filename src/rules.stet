@@ -171,7 +171,7 @@ pub State is saved_state.Stored {
       if is_accepted(old_row) { return true }
       :accepted(acceptance) = inside(new_row else return true).status else return true
       book = book_for_rules(before, worker_id)
-      book.waiting_dates().first() == date and acceptance.prices == book.prices(date)
+      book.waiting_dates().first() == date and acceptance.prices == book.sheet_prices(date)
     })
 
     tx.guard_rule("sheets are accepted oldest first, at what their ladders pay", is_priced_rightly)
