@@ -4,7 +4,8 @@ import time { Date }
 import server/backend { Now, Tx, User }
 import ../share/calendar { today }
 import ./access
-import ./book { Book, PricedSheet, as_decided }
+import ./book { Book }
+import ./present { PricedSheet }
 import ./sheet { Amendment, Line, Reason, Recount, Recounts, Sheet }
 import ./sheets { Count, counts_for, lines_of, on_offer, why_out_of_reach }
 import ./state { Directory, State, filed }
@@ -49,10 +50,10 @@ pub fn AcceptedDay.new(
   AcceptedDay {
     worker_id,
     worker: directory.name_of(worker_id),
-    sheet: book.priced(directory, date) else never,
-    decided: saved.amendments.map(it => as_decided(directory, date, it)),
+    sheet: present.sheet_on(book, directory, date) else never,
+    decided: saved.amendments.map(it => present.decided_amendment(directory, date, it)),
     standing: built.map(model_id => Line { model_id, units: saved.standing(model_id) }),
-    waiting: book.waiting(directory, date),
+    waiting: present.waiting_on(book, directory, date),
     entry: entry_for(directory, saved),
     model_names: directory.model_names(),
     closed_because: why_closed(saved, user_id, date, current_date),
@@ -76,7 +77,7 @@ export query estimate(
     waiting_amendment: Amendment { lines, reason: "…", by: user.id, at: now },
   }
 
-  Book(db.directory(), all_sheets).waiting(db.directory(), date)
+  present.waiting_on(Book(db.directory(), all_sheets), db.directory(), date)
 }
 
 // This also changes the user's own amendment, if that's waiting.

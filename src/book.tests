@@ -1,7 +1,10 @@
 // Which counts and ladders an amendment is priced by.
-import ../share/ladder { Built, Ladder, ladder_of }
+import time { YearMonth }
+import ../share/ladder { Built, Ladder, Yuan, ladder_of }
 import ./helpers/dates { in_2027, march }
-import ./sheet { Acceptance, Amendment, Decided, Recount }
+import ./months
+import ./present { PricedSheet }
+import ./sheet { Acceptance, Amendment, Decided, Line, Recount }
 import ./state { Model }
 
 // One worker's days on K1, whose first ten units pay ¥30 and the rest ¥20 until it's raised.
@@ -18,6 +21,10 @@ fn Bench.state(self) -> State {
 fn Bench.book(self) -> Book { Book(@state().directory(), @sheets) }
 
 fn Bench.estimate(self, day: Int) -> Yuan { @book().waiting_prices(march(day)).sum(it => it.pay()) }
+
+fn Bench.month(self, month: YearMonth, first_open: YearMonth?) -> List<PricedSheet> {
+  months.work_in(@book(), @state().directory(), month, first_open)
+}
 
 // Hands in a sheet, or amends the one that's there.
 fn Bench.write(edit self, day: Int, units: Built) {
@@ -90,13 +97,13 @@ test "a month lists each amendment after its sheet, with the differences that it
   for units in [10, 0, 3] { bench.accept(2, units) }
   bench.write(2, 5)
   month = in_2027(3)
-  rows = bench.book().month(bench.state().directory(), month, none)
+  rows = bench.month(month, none)
   expect rows.map(it => (it.days, it.units, it.pay))
     == [(1, 10, 300), (-1, -10, -300), (1, 3, 90), (0, 2, 60)]
-  expect bench.book().pay_by_month()[month] == 90
+  expect months.pay_by_month(bench.book())[month] == 90
 
   // Once March is closed, the one that's waiting moves on.
   april = month.plus_months(1) else never
-  expect bench.book().month(bench.state().directory(), month, april) == rows[..3]
-  expect bench.book().month(bench.state().directory(), april, april) == rows[3..]
+  expect bench.month(month, april) == rows[..3]
+  expect bench.month(april, april) == rows[3..]
 }

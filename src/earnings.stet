@@ -6,8 +6,9 @@ import ../share/calendar { today }
 import ../share/ladder { Yuan }
 import ./access
 import ./balance { Balance, follows_ledger }
-import ./book { PricedSheet, paid_days }
 import ./ledger { PaidDay }
+import ./months
+import ./present { PricedSheet, paid_days }
 import ./state { State }
 
 // All but `waiting` count only accepted sheets and amendments. Any of them can be negative.
@@ -48,10 +49,10 @@ pub fn month_of(
   }
 
   book = access.book_of(db, user, worker_id)
-  pay = book.pay_by_month()
-  proof book.pays_as_saved(db, worker_id)
+  pay = months.pay_by_month(book)
+  proof months.pays_as_saved(book, db, worker_id)
   proof follows_ledger(pay, db.ledger_of(worker_id), month)
-  (book.month(db.directory(), month, db.first_open_month()), Balance(pay, month))
+  (months.work_in(book, db.directory(), month, db.first_open_month()), Balance(pay, month))
 }
 
 pub data Statement {

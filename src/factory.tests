@@ -4,7 +4,6 @@ import time { Date, YearMonth }
 import server/scenarios { TestClient, kill, move_clock, start }
 import ../share/ladder { Ladder, Yuan, ladder_of }
 import ./account { signed_in }
-import ./book { PricedSheet }
 import ./earnings { Totals }
 import ./helpers/actions {
   accept_all, accepting, accepting_day, add_model, amend, amending, change_model, closing,
@@ -14,6 +13,7 @@ import ./helpers/dates { in_2027, march }
 import ./main { play }
 import ./people { invited }
 import ./plain_factory { Machine, PlainFactory, PlainLine, PlainSheet, Run, Worker }
+import ./present { PricedSheet }
 import ./review { WaitingCount }
 import ./sheets { Count }
 import ./payroll

@@ -6,12 +6,12 @@ import time { Date }
 import server/scenarios { TestClient, anonymous, wait }
 import ../share/ladder { Built, Units, round_ladder }
 import ./account { signed_in }
-import ./book { Stage }
 import ./helpers/actions { accept_all, amend, build, change_model, closing, returning }
 import ./helpers/dates { february, in_2027, march }
 import ./helpers/floor { Floor, open_floor }
 import ./main { play }
 import ./people
+import ./present { Stage }
 
 with scenarios, test_tabs
 

@@ -8,9 +8,9 @@ import ../share/calendar { today }
 import ./access
 import ./account
 import ./balance { Balance, total_of }
-import ./book { Signature, PricedSheet, paid_days }
 import ./earnings { Totals }
 import ./people
+import ./present { PricedSheet, Signature, paid_days }
 import ./review { WaitingCount }
 import ./state { Closing, database, State }
 

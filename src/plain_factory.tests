@@ -4,7 +4,7 @@ import time { Date, YearMonth }
 import ../share/ladder { Built, Ladder, Part, Units, Yuan }
 import ../share/price { Correction, Price }
 import ./balance { Balance }
-import ./book { Stage }
+import ./present { Stage }
 import ./review { Tally }
 
 pub type Worker = ann | bo

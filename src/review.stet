@@ -6,8 +6,10 @@ import ../share/ladder { Yuan }
 import ./access
 import ./account
 import ./amendments { no_longer_waiting }
-import ./book { Book, PricedSheet, moved_to, waits_in }
+import ./book { Book }
 import ./ledger { is_waiting }
+import ./months { moved_to, waits_in }
+import ./present { PricedSheet }
 import ./sheet { Acceptance, Decided, Outcome, Reason, Return, Sheet }
 import ./state { State, amendments_accepted, fen_accepted, filed, sheet_in, sheets_accepted }
 
@@ -34,7 +36,7 @@ export query queue(staff: Staff, db: State) -> Queue {
     piles.push(Pile {
       worker_id,
       worker: account.name_of(db, worker_id),
-      sheets: dates.filter_map(date => book.waiting(db.directory(), date)),
+      sheets: dates.filter_map(date => present.waiting_on(book, db.directory(), date)),
       may_decide: access.may_decide(user.id, worker_id),
       amended_by_me: dates.filter(date => access.is_amending(user.id, book.sheets[date])),
     })
@@ -332,6 +334,6 @@ fn open_to_decide(
   }
 
   book = access.book_of(db, User.of_staff(staff), worker_id)
-  seen.check_unchanged(book.waiting(db.directory(), seen.value.date) else never)
+  seen.check_unchanged(present.waiting_on(book, db.directory(), seen.value.date) else never)
   (book, saved)
 }

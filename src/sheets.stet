@@ -7,7 +7,8 @@ import ../share/calendar { max_days_late, today }
 import ../share/ladder { Built, Units }
 import ./access
 import ./amendments { AcceptedDay }
-import ./book { Book, PricedSheet, Stage, stage_of }
+import ./book { Book }
+import ./present { PricedSheet, Stage, stage_of }
 import ./sheet { Line, Lines, Note, Return, Sheet }
 import ./state { Directory, State, filed }
 
@@ -51,7 +52,7 @@ fn day_in(
   Day {
     date,
     today: current_date,
-    sheet: book.priced(directory, date),
+    sheet: present.sheet_on(book, directory, date),
     accepted: if saved?.status is some(:accepted(_)) {
       AcceptedDay(directory, book, user_id, user_id, date, current_date)
     } else {
@@ -80,7 +81,7 @@ export query estimate(user: User, db: State, date: Date, counts: List<Count>) ->
     lines: try lines_of(counts, on_offer(db.directory(), access.own_sheet(db, user, date))),
   }
 
-  Book(db.directory(), sheets).priced(db.directory(), date)
+  present.sheet_on(Book(db.directory(), sheets), db.directory(), date)
 }
 
 export mutation hand_in(

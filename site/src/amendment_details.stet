@@ -1,6 +1,6 @@
 // One amendment: who wrote it and why, what it pays, and what became of it.
 import messages
-import ../../src/book { PricedSheet }
+import ../../src/present { PricedSheet }
 import ./format { factory_time }
 import ./receipt { AmendmentBadge, Receipt, StageBadge }
 

@@ -1,6 +1,6 @@
 // Counts sheets and amendments apart, as in "3 sheets and 2 amendments".
 import messages
-import ../../src/book { PricedSheet }
+import ../../src/present { PricedSheet }
 
 table Say                              | text: Literal? {
   sheets(count: Int)                   | `{count, plural, one {# sheet} other {# sheets}}`

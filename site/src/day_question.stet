@@ -8,7 +8,7 @@ import extra/data_table
 import widgets/dialog
 import widgets/toasts
 import ../../share/ladder { Yuan }
-import ../../src/book { PricedSheet }
+import ../../src/present { PricedSheet }
 import ../../src/review { Tally }
 import ./counting { how_many, how_many_in }
 import ./format { Amount, WithAmount, weekday_and_day, yuan }

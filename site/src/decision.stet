@@ -3,7 +3,7 @@ import calls
 import messages
 import widgets/dialog
 import widgets/toasts
-import ../../src/book { PricedSheet }
+import ../../src/present { PricedSheet }
 import ../../src/review
 import ./format { short_day, signed_yuan, yuan }
 

@@ -1,7 +1,7 @@
 // A column for each day of a month, which shows the extra for learning taper off.
 import messages
 import time { YearMonth }
-import ../../src/book { PricedSheet }
+import ../../src/present { PricedSheet }
 import ./format { short_day, yuan }
 import ./pay_bar { Legend, PayBar }
 

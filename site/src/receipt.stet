@@ -4,7 +4,7 @@ import locale
 import messages
 import ../../share/ladder { Ladder, Part, pay_of }
 import ../../share/price { Price }
-import ../../src/book { PricedLine, PricedSheet, Stage }
+import ../../src/present { PricedLine, PricedSheet, Stage }
 import ./format { short_day, signed_yuan, yuan }
 
 table Say                | text: Literal? {

@@ -2,7 +2,7 @@
 import avatar { Avatar }
 import icons { Icon }
 import messages
-import ../../src/book { PricedSheet }
+import ../../src/present { PricedSheet }
 import ../../src/review { Pile, Returned }
 import ./amendment_details { AmendmentDetails }
 import ./counting { how_many_in }

@@ -6,8 +6,8 @@ import extra/data_table
 import widgets/dialog
 import ../../share/ladder { Yuan }
 import ../../src/amendments
-import ../../src/book { PricedSheet, Stage }
 import ../../src/earnings { Statement }
+import ../../src/present { PricedSheet, Stage }
 import ./accepted_day { DayRecord }
 import ./format { Amount, factory_time, weekday_and_day, yuan_or_dash }
 import ./receipt { AmendmentBadge, Receipt, StageBadge }

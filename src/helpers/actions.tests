@@ -7,9 +7,9 @@ import server/scenarios { TestClient }
 import ../../share/ladder { Built, Ladder, usual_ladder }
 import ../account { signed_in }
 import ../amendments { Rewrite }
-import ../book { PricedSheet }
 import ../models { Details, ModelName }
 import ../payroll { Payroll }
+import ../present { PricedSheet }
 import ../review { Tally }
 import ../sheet { Note }
 import ../sheets { Count, Entry }
