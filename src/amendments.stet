@@ -3,12 +3,13 @@ import calls { Edit, Seen }
 import time { Date }
 import server/backend { Now, Tx, User }
 import ../share/calendar { today }
+import ../share/priced_work { PricedWork }
 import ./access
 import ./book { Book }
-import ./present { PricedSheet }
 import ./sheet { Amendment, Line, Reason, Recount, Recounts, Sheet }
 import ./sheets { Count, counts_for, lines_of, on_offer, why_out_of_reach }
 import ./state { Directory, State, filed }
+import ./present
 
 // The form begins with no reason, so that isn't a `Reason` yet.
 pub data Rewrite { counts: List<Count>, reason: Text }
@@ -16,10 +17,10 @@ pub data Rewrite { counts: List<Count>, reason: Text }
 pub data AcceptedDay {
   worker_id: Text,
   worker: Text,
-  sheet: PricedSheet,
-  decided: List<PricedSheet>,  // oldest first
+  sheet: PricedWork,
+  decided: List<PricedWork>,  // oldest first
   standing: List<Line>,
-  waiting: PricedSheet?,
+  waiting: PricedWork?,
   entry: Rewrite,
   model_names: Map<Text, Text>,
   closed_because: Text?,  // If there's a reason, this user can't write or change an amendment.
@@ -68,7 +69,7 @@ export query estimate(
   worker_id: Text,
   date: Date,
   counts: List<Count>,
-) -> PricedSheet? {
+) -> PricedWork? {
   saved = access.accepted_sheet(db, user, worker_id, date)
   lines = try recounts(db.directory(), saved, counts)
   var all_sheets = access.sheets_of(db, user, worker_id)

@@ -95,7 +95,8 @@ test "a worker sees a supervisor's amendment, and only its author changes or wit
     expect sue.send(Server.amendments.estimate(ann_id, february(10), counts))?.pay == -280
     amend(sue, ann_id, february(10), k1, 4)
     waiting = floor.day(february(10)).waiting else panic("nothing is waiting")
-    expect waiting.amended?.by == "sue" and waiting.note == "A slip." and waiting.pay == -280
+    expect waiting.kind is :amendment("A slip.", written) and written.by == "sue"
+    expect waiting.pay == -280
     expect floor.totals(2).waiting == -280 and sue.send(Server.review.waiting_count()) == 1
     expect joined("bo").send(Server.amendments.day(ann_id, february(10))) fails e
       and e.kind is :forbidden
@@ -141,6 +142,12 @@ fn differences(client: TestClient, worker_id: Str, date: Date) -> List<Yuan> {
   amounts
 }
 
+// An amendment's author, whoever decided on it, and its reason.
+fn who_and_why(work: PricedWork) -> Text {
+  :amendment(reason, written) = work.kind else panic("it's a sheet")
+  "{written.by}, {work.decision?.by else ""}: {reason}"
+}
+
 test "a slip is amended, and amended again" {
   play(() => {
     floor = floor_with_a_slip()
@@ -162,8 +169,7 @@ test "a slip is amended, and amended again" {
     expect floor.totals(2) == Totals { days: 2, units: 31, pay: 820, extra: 200, waiting: 0 }
     shown = floor.day(february(10))
     expect shown.sheet.units == 120 and shown.standing == [Line { model_id: k1, units: 21 }]
-    expect shown.decided.map(it => "{it.amended?.by else ""}, {it.decision?.by else ""}: {it.note}")
-      == ["ann, sue: A slip.", "ann, tom: Back to front."]
+    expect shown.decided.map(who_and_why) == ["ann, sue: A slip.", "ann, tom: Back to front."]
     kill()
     start([])
     expect floor.day(february(10)) == shown

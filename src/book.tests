@@ -1,9 +1,9 @@
 // Which counts and ladders an amendment is priced by.
 import time { YearMonth }
 import ../share/ladder { Built, Ladder, Yuan, ladder_of }
+import ../share/priced_work { PricedWork }
 import ./helpers/dates { in_2027, march }
 import ./months
-import ./present { PricedSheet }
 import ./sheet { Acceptance, Amendment, Decided, Line, Recount }
 import ./state { Model }
 
@@ -22,7 +22,7 @@ fn Bench.book(self) -> Book { Book(@state().directory(), @sheets) }
 
 fn Bench.estimate(self, day: Int) -> Yuan { @book().waiting_prices(march(day)).sum(it => it.pay()) }
 
-fn Bench.month(self, month: YearMonth, first_open: YearMonth?) -> List<PricedSheet> {
+fn Bench.month(self, month: YearMonth, first_open: YearMonth?) -> List<PricedWork> {
   months.work_in(@book(), @state().directory(), month, first_open)
 }
 

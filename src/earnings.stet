@@ -4,17 +4,18 @@ import time { Date, YearMonth }
 import server/backend { Now, User }
 import ../share/calendar { today }
 import ../share/ladder { Yuan }
+import ../share/priced_work { PricedWork }
 import ./access
 import ./balance { Balance, follows_ledger }
 import ./ledger { PaidDay }
 import ./months
-import ./present { PricedSheet, paid_days }
+import ./present { is_settled, paid_days }
 import ./state { State }
 
 // All but `waiting` count only accepted sheets and amendments. Any of them can be negative.
 pub data Totals { days: Int, units: Int, pay: Yuan, extra: Yuan, waiting: Yuan }
 
-pub fn Totals.new(sheets: [PricedSheet]) -> Totals {
+pub fn Totals.new(sheets: [PricedWork]) -> Totals {
   claim result.are_for(paid_days(sheets))
 
   accepted = sheets.filter(sheet => sheet.stage is :accepted)
@@ -39,13 +40,13 @@ pub fn month_of(
   user: User,
   worker_id: Str,
   month: YearMonth,
-) -> (List<PricedSheet>, Balance) {
+) -> (List<PricedWork>, Balance) {
   claim if succeeds { paid_days(result.0) == db.paid_in(worker_id, month) }
   claim if succeeds { result.1.is_for(db.ledger_of(worker_id), month) }
 
   // No estimate is left in a closed month, where it could change.
   claim if succeeds and db.is_closed(month) {
-    every sheet in result.0 { sheet.is_settled() }
+    every sheet in result.0 { is_settled(sheet) }
   }
 
   book = access.book_of(db, user, worker_id)
@@ -61,7 +62,7 @@ pub data Statement {
   month: YearMonth,
   today: Date,
   is_closed: Bool,
-  sheets: List<PricedSheet>,
+  sheets: List<PricedWork>,
   totals: Totals,
   balance: Balance,
 }

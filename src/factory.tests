@@ -3,6 +3,7 @@
 import time { Date, YearMonth }
 import server/scenarios { TestClient, kill, move_clock, start }
 import ../share/ladder { Ladder, Yuan, ladder_of }
+import ../share/priced_work { PricedWork }
 import ./account { signed_in }
 import ./earnings { Totals }
 import ./helpers/actions {
@@ -13,7 +14,6 @@ import ./helpers/dates { in_2027, march }
 import ./main { play }
 import ./people { invited }
 import ./plain_factory { Machine, PlainFactory, PlainLine, PlainSheet, Run, Worker }
-import ./present { PricedSheet }
 import ./review { WaitingCount }
 import ./sheets { Count }
 import ./payroll
@@ -428,17 +428,21 @@ fn Factory.compare(self) {
   @compare_queue()
 }
 
-fn Factory.compare_sheet(self, shown: PricedSheet, sheet: PlainSheet) {
+fn Factory.compare_sheet(self, shown: PricedWork, sheet: PlainSheet) {
   expect shown.date == sheet.date and shown.stage == sheet.stage
   expect shown.decision.map(it => (it.by, time.date(it.at))) == sheet.decision
   expect shown.lines.map(it => (it.model, it.units, it.price))
     == sheet.lines.map(it => (Text(it.machine.name), Int(it.units), @plain.price(sheet, it)))
-  expect shown.amended?.by == sheet.author
+  match shown.kind {
+    :sheet(_) => expect sheet.author is none
+    :amendment(_, written) => expect sheet.author == written.by
+  }
+
   expect shown.lines.map(it => it.was) == sheet.lines.map(it => Int(it.was))
   expect shown.pay == @plain.pay(sheet) and shown.extra == @plain.extra(sheet)
 }
 
-fn Factory.compare_sheets(self, shown: [PricedSheet], sheets: [PlainSheet]) {
+fn Factory.compare_sheets(self, shown: [PricedWork], sheets: [PlainSheet]) {
   expect shown.size == sheets.size
   for i, sheet in sheets { @compare_sheet(shown[i], sheet) }
 }

@@ -1,10 +1,11 @@
 // Divides one worker's sheets and amendments into the months that pay them.
 import time { Date, YearMonth }
 import ../share/ladder { Yuan }
+import ../share/priced_work { PricedWork }
 import ./balance { fen_for }
 import ./book { Book }
 import ./ledger { PaidDay, paid_amendments, paid_on }
-import ./present { PricedSheet, paid_days }
+import ./present { is_settled, paid_days }
 import ./sheet { Acceptance, Sheet }
 import ./state { Directory, State }
 
@@ -14,13 +15,13 @@ pub fn work_in(
   directory: Directory,
   month: YearMonth,
   first_open: YearMonth?,
-) -> List<PricedSheet> {
+) -> List<PricedWork> {
   claim paid_days(result) == paid_among(book, book.dates(), month)
   claim if first_open is some(open) and month < open {
-    every sheet in result { sheet.is_settled() }
+    every sheet in result { is_settled(sheet) }
   }
 
-  var found = List<PricedSheet>()
+  var found = List<PricedWork>()
   dates = book.dates()
   for at, date in dates {
     invariant paid_days(found) == paid_among(book, dates[..at], month)
@@ -37,13 +38,13 @@ fn day_in_month(
   date: Date,
   month: YearMonth,
   first_open: YearMonth?,
-) -> List<PricedSheet> {
+) -> List<PricedWork> {
   claim paid_days(result) == paid_on(date, book.sheets[date], month)
   claim if first_open is some(open) and month < open {
-    every sheet in result { sheet.is_settled() }
+    every sheet in result { is_settled(sheet) }
   }
 
-  var found = List<PricedSheet>()
+  var found = List<PricedWork>()
   saved = book.sheets[date]
   if belongs_to(date, saved, first_open) == month {
     found.push(present.sheet_on(book, directory, date) else never)
@@ -54,7 +55,7 @@ fn day_in_month(
   prove paid_on(date, saved, month) == own + paid_amendments(date, saved.amendments, month)
   for at, decided in saved.amendments {
     invariant paid_days(found) == own + paid_amendments(date, saved.amendments[..at], month)
-    invariant every sheet in found { sheet.is_settled() }
+    invariant every sheet in found { is_settled(sheet) }
 
     if decided.month(date) == month {
       found.push(present.decided_amendment(directory, date, decided))

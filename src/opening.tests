@@ -5,13 +5,13 @@ import test_tabs { browser_only, css }
 import time { Date }
 import server/scenarios { TestClient, anonymous, wait }
 import ../share/ladder { Built, Units, round_ladder }
+import ../share/priced_work { Stage }
 import ./account { signed_in }
 import ./helpers/actions { accept_all, amend, build, change_model, closing, returning }
 import ./helpers/dates { february, in_2027, march }
 import ./helpers/floor { Floor, open_floor }
 import ./main { play }
 import ./people
-import ./present { Stage }
 
 with scenarios, test_tabs
 

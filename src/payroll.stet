@@ -5,12 +5,12 @@ import time { Date, YearMonth }
 import server/backend { Now, Request, Staff, Tx, User }
 import server/members { Member }
 import ../share/calendar { today }
+import ../share/priced_work { PricedWork, Signature }
 import ./access
-import ./account
 import ./balance { Balance, total_of }
 import ./earnings { Totals }
 import ./people
-import ./present { PricedSheet, Signature, paid_days }
+import ./present { paid_days }
 import ./review { WaitingCount }
 import ./state { Closing, database, State }
 
@@ -92,7 +92,7 @@ fn payroll_of(
 
   assemblers = Set.of(accounts.filter(people.is_assembling).map(it => it.id))
   emails = Map.of(accounts, it => (it.id, it.name))
-  var payslips = List<Payslip>(), all_sheets = List<PricedSheet>()
+  var payslips = List<Payslip>(), all_sheets = List<PricedWork>()
   everyone = db.names.all().to_list()
   for at, (worker_id, worker) in everyone {
     invariant every slip in payslips {
@@ -132,7 +132,7 @@ fn payroll_of(
     balance: total_of(payslips.map(slip => slip.balance)),
     moved_by_closing: moved_by_closing(db, user, month),
     accepted: AcceptedFigures(month, payslips),
-    closed: db.closing_of(month).map(it => Signature { by: account.name_of(db, it.by), at: it.at }),
+    closed: db.closing_of(month).map(it => db.directory().signature(it.by, it.at)),
   }
 }
 

@@ -3,8 +3,8 @@
 import time { Date, YearMonth }
 import ../share/ladder { Built, Ladder, Part, Units, Yuan }
 import ../share/price { Correction, Price }
+import ../share/priced_work { Stage }
 import ./balance { Balance }
-import ./present { Stage }
 import ./review { Tally }
 
 pub type Worker = ann | bo

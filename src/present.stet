@@ -1,46 +1,20 @@
 // Sets out a sheet or an amendment for the page, with its prices and everyone's names.
 import time { Date }
-import ../share/ladder { Yuan }
 import ../share/price { Price }
+import ../share/priced_work { PricedLine, PricedWork, Signature, Stage }
 import ./book { Book }
 import ./ledger { PaidDay, paid_amendments }
 import ./sheet { Amendment, Decided, Line, Recount, Sheet }
 import ./state { Directory }
 
-pub type Stage = waiting | returned | accepted
-
-// A returned line has no price. `was` is the count that an amendment replaces.
-pub data PricedLine { key model_id: Text, model: Text, was: Int = 0, units: Int, price: Price? }
-
-// Who wrote or decided something, and when.
-pub data Signature { by: Text, at: Moment }
-
-// A sheet or an amendment as the page shows it. A waiting one's prices are estimates. An
-// amendment's days, units, pay and extra are the differences that it makes, and its note is its
-// reason.
-pub data PricedSheet {
-  key date: Date,
-  stage: Stage,
-  lines: List<PricedLine>,
-  days: Int = 1,
-  units: Int,
-  pay: Yuan,
-  extra: Yuan,
-  note: Text,
-  returned_for: Text?,
-  decision: Signature?,
-  amended: Signature? = none,  // who wrote the amendment, and when
-}
-
 // That day's sheet, without its amendments.
-pub fn sheet_on(book: Book, directory: Directory, date: Date) -> PricedSheet? {
+pub fn sheet_on(book: Book, directory: Directory, date: Date) -> PricedWork? {
   claim match book.sheets.get(date) {
     some(sheet) => result is some(shown)
       and shown.date == date
       and shown.stage == stage_of(sheet)
       and shown.days == 1
-      and shown.amended is none
-      and shown.shows(sheet, book.sheet_prices(date))
+      and shows_sheet(shown, sheet, book.sheet_prices(date))
     none => result is none
   }
 
@@ -56,23 +30,23 @@ pub fn sheet_on(book: Book, directory: Directory, date: Date) -> PricedSheet? {
     })
   }
 
-  PricedSheet {
+  PricedWork {
     date,
+    kind: :sheet(saved.note),
     stage: stage_of(saved),
     lines,
     units: saved.lines.sum(line => line.units),
     pay: prices.sum(price => price.pay()),
     extra: prices.sum(price => price.extra()),
-    note: saved.note,
     returned_for: saved.last_return?.reason,
     decision: decision_on(directory, saved),
   }
 }
 
 // The sheet or the amendment that's waiting on that day.
-pub fn waiting_on(book: Book, directory: Directory, date: Date) -> PricedSheet? {
+pub fn waiting_on(book: Book, directory: Directory, date: Date) -> PricedWork? {
   claim if result is some(shown) {
-    book.sheets.get(date) is some(it) and shown.shows_waiting(it, book.waiting_prices(date))
+    book.sheets.get(date) is some(it) and shows_waiting(shown, it, book.waiting_prices(date))
   }
 
   saved = try book.sheets.get(date)
@@ -85,8 +59,8 @@ pub fn undecided_amendment(
   date: Date,
   amendment: Amendment,
   prices: [Price],
-) -> PricedSheet {
-  claim result.shows_amendment(amendment, prices) and result.stage is :waiting
+) -> PricedWork {
+  claim shows_amendment(result, amendment, prices) and result.stage is :waiting
 
   var lines = List<PricedLine>()
   for i, Recount { model_id, was, units } in amendment.lines {
@@ -94,36 +68,35 @@ pub fn undecided_amendment(
     lines.push(PricedLine { model_id, model, was, units, price: prices.get(i) })
   }
 
-  PricedSheet {
+  PricedWork {
     date,
+    kind: :amendment(amendment.reason, directory.signature(amendment.by, amendment.at)),
     stage: :waiting,
     lines,
     days: Int(amendment.lines.any(it => it.units > 0)) - Int(amendment.lines.any(it => it.was > 0)),
     units: amendment.lines.sum(line => line.units - line.was),
     pay: prices.sum(price => price.pay()),
     extra: prices.sum(price => price.extra()),
-    note: amendment.reason,
     returned_for: none,
     decision: none,
-    amended: Signature { by: directory.name_of(amendment.by), at: amendment.at },
   }
 }
 
-pub fn decided_amendment(directory: Directory, date: Date, decided: Decided) -> PricedSheet {
-  claim result.is_settled()
+pub fn decided_amendment(directory: Directory, date: Date, decided: Decided) -> PricedWork {
+  claim is_settled(result)
     and paid_days([result]) == paid_amendments(date, [decided], decided.month(date))
 
   match decided.outcome {
-    :accepted(it) => PricedSheet {
+    :accepted(it) => PricedWork {
       ..undecided_amendment(directory, date, decided.amendment, it.prices),
       stage: :accepted,
-      decision: Signature { by: directory.name_of(it.by), at: it.at },
+      decision: directory.signature(it.by, it.at),
     }
-    :returned(it, _) => PricedSheet {
+    :returned(it, _) => PricedWork {
       ..undecided_amendment(directory, date, decided.amendment, []),
       stage: :returned,
       returned_for: it.reason,
-      decision: Signature { by: directory.name_of(it.by), at: it.at },
+      decision: directory.signature(it.by, it.at),
     }
   }
 }
@@ -139,60 +112,63 @@ pub fn stage_of(saved: Sheet) -> Stage {
 fn decision_on(directory: Directory, saved: Sheet) -> Signature? {
   match saved.status {
     :waiting => none
-    :returned => saved.last_return.map(it => Signature { by: directory.name_of(it.by), at: it.at })
-    :accepted(it) => Signature { by: directory.name_of(it.by), at: it.at }
+    :returned => saved.last_return.map(it => directory.signature(it.by, it.at))
+    :accepted(it) => directory.signature(it.by, it.at)
   }
 }
 
 // ## What the claims mean by showing
 
-// Whether this has what the worker wrote.
-pub spec fn PricedSheet.has_entries_of(self, sheet: Sheet) -> Bool {
-  @note == sheet.note
-    and @units == sheet.lines.sum(line => line.units)
-    and @lines.size == sheet.lines.size
+// Whether this is a sheet, and has what its worker wrote.
+pub spec fn has_entries_of(shown: PricedWork, sheet: Sheet) -> Bool {
+  shown.kind is :sheet(note)
+    and note == sheet.note
+    and shown.units == sheet.lines.sum(line => line.units)
+    and shown.lines.size == sheet.lines.size
     and every i, line in sheet.lines {
-      @lines[i].model_id == line.model_id and @lines[i].units == line.units
+      shown.lines[i].model_id == line.model_id and shown.lines[i].units == line.units
     }
 }
 
-pub spec fn PricedSheet.shows(self, sheet: Sheet, prices: [Price]) -> Bool {
-  @has_entries_of(sheet)
-    and (every i, line in @lines { line.price == prices.get(i) })
-    and @pay.units == prices.sum(price => price.fen())
-}
-
-// Whether this has what an amendment's author wrote.
-pub spec fn PricedSheet.has_recounts_of(self, amendment: Amendment) -> Bool {
-  @note == amendment.reason
-    and @lines.size == amendment.lines.size
+// Whether this is an amendment, and has what its author wrote.
+pub spec fn has_recounts_of(shown: PricedWork, amendment: Amendment) -> Bool {
+  shown.kind is :amendment(reason, _)
+    and reason == amendment.reason
+    and shown.lines.size == amendment.lines.size
     and every i, line in amendment.lines {
-      @lines[i].model_id == line.model_id
-        and @lines[i].was == line.was
-        and @lines[i].units == line.units
+      shown.lines[i].model_id == line.model_id
+        and shown.lines[i].was == line.was
+        and shown.lines[i].units == line.units
     }
 }
 
-pub spec fn PricedSheet.shows_amendment(self, amendment: Amendment, prices: [Price]) -> Bool {
-  @has_recounts_of(amendment)
-    and (every i, line in @lines { line.price == prices.get(i) })
-    and @pay.units == prices.sum(price => price.fen())
+spec fn has_prices(shown: PricedWork, prices: [Price]) -> Bool {
+  (every i, line in shown.lines { line.price == prices.get(i) })
+    and shown.pay.units == prices.sum(price => price.fen())
 }
 
-pub spec fn PricedSheet.shows_waiting(self, saved: Sheet, prices: [Price]) -> Bool {
-  if saved.status is :waiting { return @amended is none and @shows(saved, prices) }
-  @amended is not none and saved.waiting_amendment is some(it) and @shows_amendment(it, prices)
+pub spec fn shows_sheet(shown: PricedWork, sheet: Sheet, prices: [Price]) -> Bool {
+  has_entries_of(shown, sheet) and has_prices(shown, prices)
+}
+
+pub spec fn shows_amendment(shown: PricedWork, amendment: Amendment, prices: [Price]) -> Bool {
+  has_recounts_of(shown, amendment) and has_prices(shown, prices)
+}
+
+pub spec fn shows_waiting(shown: PricedWork, saved: Sheet, prices: [Price]) -> Bool {
+  if saved.status is :waiting { return shows_sheet(shown, saved, prices) }
+  saved.waiting_amendment is some(it) and shows_amendment(shown, it, prices)
 }
 
 // A returned sheet may be handed in again, but a returned amendment can't be.
-pub spec fn PricedSheet.is_settled(self) -> Bool {
-  @stage is :accepted or (@stage is :returned and @amended is not none)
+pub spec fn is_settled(shown: PricedWork) -> Bool {
+  shown.stage is :accepted or (shown.stage is :returned and shown.is_amendment())
 }
 
-pub spec fn paid_days(sheets: [PricedSheet]) -> [PaidDay] {
-  sheets.filter(it => it.stage is :accepted).map(it => PaidDay {
+pub spec fn paid_days(work: [PricedWork]) -> [PaidDay] {
+  work.filter(it => it.stage is :accepted).map(it => PaidDay {
     date: it.date,
-    is_amendment: it.amended is not none,
+    is_amendment: it.is_amendment(),
     days: it.days,
     units: it.units,
     fen: it.pay.units,

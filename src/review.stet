@@ -3,13 +3,14 @@ import calls { Seen }
 import time { Date }
 import server/backend { Staff, Tx, User }
 import ../share/ladder { Yuan }
+import ../share/priced_work { PricedWork }
 import ./access
 import ./account
 import ./amendments { no_longer_waiting }
 import ./book { Book }
 import ./ledger { is_waiting }
 import ./months { moved_to, waits_in }
-import ./present { PricedSheet }
+import ./present { has_entries_of, has_recounts_of, shows_amendment, shows_sheet, shows_waiting }
 import ./sheet { Acceptance, Decided, Outcome, Reason, Return, Sheet }
 import ./state { State, amendments_accepted, fen_accepted, filed, sheet_in, sheets_accepted }
 
@@ -17,7 +18,7 @@ import ./state { State, amendments_accepted, fen_accepted, filed, sheet_in, shee
 pub data Pile {
   key worker_id: Text,
   worker: Text,
-  sheets: List<PricedSheet>,
+  sheets: List<PricedWork>,
   may_decide: Bool,
   amended_by_me: List<Date>,  // Another supervisor has to decide on these.
 }
@@ -103,15 +104,15 @@ export mutation accept(
   edit db: State,
   edit tx: Tx,
   worker_id: Text,
-  seen: Seen<PricedSheet>,
+  seen: Seen<PricedWork>,
 ) {
   claim if succeeds {
     db.sheet_on(worker_id, seen.value.date) is some(sheet)
-      and if seen.value.amended is none {
-        sheet.status is :accepted(acceptance) and seen.value.shows(sheet, acceptance.prices)
+      and if not seen.value.is_amendment() {
+        sheet.status is :accepted(acceptance) and shows_sheet(seen.value, sheet, acceptance.prices)
       } else {
         sheet.amendments.last() is some(Decided { amendment, outcome: :accepted(acceptance) })
-          and seen.value.shows_amendment(amendment, acceptance.prices)
+          and shows_amendment(seen.value, amendment, acceptance.prices)
       }
   }
 
@@ -128,7 +129,7 @@ export mutation accept_day(
   edit db: State,
   edit tx: Tx,
   date: Date,
-  seen: Seen<Map<Text, PricedSheet>>,
+  seen: Seen<Map<Text, PricedWork>>,
 ) -> Tally {
   // The tally is what this adds to all of the accepted work.
   claim if succeeds { result.is_added(old db, db) }
@@ -166,7 +167,7 @@ export mutation accept_day(
     }
 
     db.sheets.put((worker_id, date), filed(worker_id, accepted))
-    if shown.amended is none { tally.sheets += 1 } else { tally.amendments += 1 }
+    if shown.is_amendment() { tally.amendments += 1 } else { tally.sheets += 1 }
     tally.pay += shown.pay
   }
 
@@ -174,7 +175,7 @@ export mutation accept_day(
 }
 
 // The worker's sheet, as it will be once what's waiting on it has been accepted.
-fn as_accepted(db: State, staff: Staff, tx: Tx, worker_id: Str, seen: Seen<PricedSheet>) -> Sheet {
+fn as_accepted(db: State, staff: Staff, tx: Tx, worker_id: Str, seen: Seen<PricedWork>) -> Sheet {
   claim if succeeds { is_accepted_as(result, seen.value) }
   claim if succeeds {
     is_acceptance(db, tx.user_id, tx.now, worker_id, seen.value.date, result)
@@ -182,7 +183,7 @@ fn as_accepted(db: State, staff: Staff, tx: Tx, worker_id: Str, seen: Seen<Price
 
   claim if succeeds {
     db.sheet_on(worker_id, seen.value.date) is some(was)
-      and (seen.value.amended is none) == (was.status is :waiting)
+      and seen.value.is_amendment() == (was.status is not :waiting)
   }
 
   (book, saved) = open_to_decide(db, staff, tx, worker_id, seen)
@@ -215,13 +216,13 @@ fn as_accepted(db: State, staff: Staff, tx: Tx, worker_id: Str, seen: Seen<Price
   }
 }
 
-spec fn is_accepted_as(sheet: Sheet, shown: PricedSheet) -> Bool {
-  if shown.amended is none {
-    return sheet.status is :accepted(acceptance) and shown.shows(sheet, acceptance.prices)
+spec fn is_accepted_as(sheet: Sheet, shown: PricedWork) -> Bool {
+  if not shown.is_amendment() {
+    return sheet.status is :accepted(acceptance) and shows_sheet(shown, sheet, acceptance.prices)
   }
 
   sheet.amendments.last() is some(Decided { amendment, outcome: :accepted(acceptance) })
-    and shown.shows_amendment(amendment, acceptance.prices)
+    and shows_amendment(shown, amendment, acceptance.prices)
 }
 
 // What the proofs of rules.stet need to know about a sheet that `by` has accepted.
@@ -269,19 +270,19 @@ export mutation send_back(
   edit db: State,
   edit tx: Tx,
   worker_id: Text,
-  seen: Seen<PricedSheet>,
+  seen: Seen<PricedWork>,
   reason: Reason,
 ) {
   claim if succeeds {
     db.sheet_on(worker_id, seen.value.date) is some(sheet)
-      and if seen.value.amended is none {
+      and if not seen.value.is_amendment() {
         sheet.status is :returned
           and sheet.last_return?.reason == reason
-          and seen.value.has_entries_of(sheet)
+          and has_entries_of(seen.value, sheet)
       } else {
         sheet.amendments.last() is some(Decided { amendment, outcome: :returned(why, _) })
           and why.reason == reason
-          and seen.value.has_recounts_of(amendment)
+          and has_recounts_of(seen.value, amendment)
       }
   }
 
@@ -310,7 +311,7 @@ fn open_to_decide(
   staff: Staff,
   tx: Tx,
   worker_id: Str,
-  seen: Seen<PricedSheet>,
+  seen: Seen<PricedWork>,
 ) -> (Book, Sheet) {
   claim if succeeds { worker_id != tx.user_id and is_waiting(result.1) }
   claim if succeeds { result.1.waiting_amendment?.by != tx.user_id }
@@ -320,12 +321,12 @@ fn open_to_decide(
 
   claim if succeeds { result.0.is_book_of(db, worker_id) }
   claim if succeeds {
-    seen.value.shows_waiting(result.1, result.0.waiting_prices(seen.value.date))
+    shows_waiting(seen.value, result.1, result.0.waiting_prices(seen.value.date))
   }
 
   saved = access.sheet_to_decide(db, staff, tx, worker_id, seen.value.date)
   match saved.status {
-    :accepted(_) if seen.value.amended is not none => if saved.waiting_amendment is none {
+    :accepted(_) if seen.value.is_amendment() => if saved.waiting_amendment is none {
       fail calls.invalid(no_longer_waiting)
     }
     :accepted(_) => fail calls.invalid("That sheet has already been accepted.")

@@ -5,10 +5,11 @@ import server/backend { Now, Tx, User }
 import server/private_rows { Private }
 import ../share/calendar { max_days_late, today }
 import ../share/ladder { Built, Units }
+import ../share/priced_work { PricedWork, Stage }
 import ./access
 import ./amendments { AcceptedDay }
 import ./book { Book }
-import ./present { PricedSheet, Stage, stage_of }
+import ./present { stage_of }
 import ./sheet { Line, Lines, Note, Return, Sheet }
 import ./state { Directory, State, filed }
 
@@ -22,7 +23,7 @@ pub data RecentDay { key date: Date, stage: Stage? }
 pub data Day {
   date: Date,
   today: Date,
-  sheet: PricedSheet?,
+  sheet: PricedWork?,
   accepted: AcceptedDay?,
   entry: Entry,
   model_names: Map<Text, Text>,  // Retired ones too, since one may be retired as a count is typed.
@@ -75,7 +76,7 @@ fn has_return_since(saved: Sheet, date: Date) -> Bool {
 }
 
 // What the day would pay if it were handed in as it's typed. That's none while it's blank.
-export query estimate(user: User, db: State, date: Date, counts: List<Count>) -> PricedSheet? {
+export query estimate(user: User, db: State, date: Date, counts: List<Count>) -> PricedWork? {
   var sheets = access.sheets_of(db, user, user.id)
   sheets[date] = Sheet {
     lines: try lines_of(counts, on_offer(db.directory(), access.own_sheet(db, user, date))),

@@ -12,6 +12,7 @@ import server/saved_state
 import server/store
 import ../share/calendar
 import ../share/ladder { Ladder }
+import ../share/priced_work { Signature }
 import ./book { Book }
 import ./ledger { Ledger, PaidDay }
 import ./roles { Role }
@@ -132,6 +133,10 @@ pub data Directory {
 pub fn State.directory(self) -> Directory { Directory { names: @names, models: @models } }
 
 pub fn Directory.name_of(self, user_id: Str) -> Text { @names.get(user_id) else "" }
+
+pub fn Directory.signature(self, user_id: Str, at: Moment) -> Signature {
+  Signature { by: @name_of(user_id), at }
+}
 
 pub fn Directory.model_names(self) -> Map<Text, Text> {
   Map.of(@models.all().to_list(), ((id, model)) => (id, Text(model.name)))

@@ -4,7 +4,7 @@ import icons { Icon }
 import messages
 import widgets/dialog
 import ../../src/amendments { AcceptedDay }
-import ./amendment_details { AmendmentDetails, Verdict }
+import ./amendment_details { AmendmentDetails, NoteOrReason, Verdict }
 import ./amendment_form { AmendmentForm }
 import ./receipt { Receipt, StageBadge }
 
@@ -50,7 +50,7 @@ pub view DayRecord(day: AcceptedDay) {
   }
   <div><StageBadge stage={day.sheet.stage}/></div>
   <Receipt sheet={day.sheet}/>
-  if not day.sheet.note.is_blank() { <blockquote>{day.sheet.note}</blockquote> }
+  <NoteOrReason work={day.sheet}/>
   <Verdict sheet={day.sheet}/>
   for i, amendment in day.decided key i {
     <div class="entry"><AmendmentDetails amendment={amendment}/></div>

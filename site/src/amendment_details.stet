@@ -1,6 +1,6 @@
 // One amendment: who wrote it and why, what it pays, and what became of it.
 import messages
-import ../../src/present { PricedSheet }
+import ../../share/priced_work { PricedWork }
 import ./format { factory_time }
 import ./receipt { AmendmentBadge, Receipt, StageBadge }
 
@@ -12,19 +12,26 @@ table Say                             | text: Literal? {
 
 Say is translated
 
-pub view AmendmentDetails(amendment: PricedSheet) {
+pub view AmendmentDetails(amendment: PricedWork) {
   <div class="stack amendment">
     <div class="row"><AmendmentBadge/><StageBadge stage={amendment.stage}/></div>
-    <blockquote>{amendment.note}</blockquote>
-    if amendment.amended is some(written) {
-      <small class="muted signed">{say(:written_by(written.by, factory_time(written.at)))}</small>
-    }
+    <NoteOrReason work={amendment}/>
     <Receipt sheet={amendment}/>
     <Verdict sheet={amendment}/>
   </div>
 }
 
-pub view Verdict(sheet: PricedSheet) {
+pub view NoteOrReason(work: PricedWork) {
+  match work.kind {
+    :sheet(note) => if not note.is_blank() { <blockquote>{note}</blockquote> }
+    :amendment(reason, written) => {
+      <blockquote>{reason}</blockquote>
+      <small class="muted signed">{say(:written_by(written.by, factory_time(written.at)))}</small>
+    }
+  }
+}
+
+pub view Verdict(sheet: PricedWork) {
   decision = sheet.decision else return
 
   if sheet.stage is :accepted {

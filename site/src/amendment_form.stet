@@ -4,7 +4,7 @@ import editing { Draft }
 import messages
 import widgets/toasts
 import ../../src/amendments { AcceptedDay }
-import ./format { signed_yuan }
+import ./format { pay_text }
 import ./receipt { Receipt }
 import ./sheet_form { CountFields, why_unpriced }
 
@@ -46,7 +46,7 @@ pub view AmendmentForm(day: AcceptedDay, on.close) {
         <p class="danger narrow-only">{problem}</p>
       } else if @estimate.value is some(some(priced)) {
         <p class="row narrow-only">
-          {say(:difference)} <b class="end">{signed_yuan(priced.pay)}</b>
+          {say(:difference)} <b class="end">{pay_text(priced)}</b>
         </p>
       }
       <label>

@@ -1,6 +1,6 @@
 // Counts sheets and amendments apart, as in "3 sheets and 2 amendments".
 import messages
-import ../../src/present { PricedSheet }
+import ../../share/priced_work { PricedWork }
 
 table Say                              | text: Literal? {
   sheets(count: Int)                   | `{count, plural, one {# sheet} other {# sheets}}`
@@ -16,6 +16,6 @@ pub fn how_many(sheets: Int, amendments: Int) -> Text {
   say(:both(say(:sheets(sheets)), say(:amendments(amendments))))
 }
 
-pub fn how_many_in(work: [PricedSheet]) -> Text {
-  how_many(work.count(it => it.amended is none), work.count(it => it.amended is not none))
+pub fn how_many_in(work: [PricedWork]) -> Text {
+  how_many(work.count(it => not it.is_amendment()), work.count(it => it.is_amendment()))
 }

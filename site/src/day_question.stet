@@ -8,7 +8,7 @@ import extra/data_table
 import widgets/dialog
 import widgets/toasts
 import ../../share/ladder { Yuan }
-import ../../src/present { PricedSheet }
+import ../../share/priced_work { PricedWork }
 import ../../src/review { Tally }
 import ./counting { how_many, how_many_in }
 import ./format { Amount, WithAmount, weekday_and_day, yuan }
@@ -38,7 +38,7 @@ Say is translated
 // Why this supervisor can't accept something now.
 pub type Hold = your_own | you_wrote | earlier_day
 
-pub data Waiting { key worker_id: Text, worker: Text, sheet: PricedSheet, hold: Hold? }
+pub data Waiting { key worker_id: Text, worker: Text, sheet: PricedWork, hold: Hold? }
 
 pub data WaitingDay { key date: Date, work: List<Waiting> }
 
@@ -89,13 +89,13 @@ data Row { id: Text, worker: Text, is_amendment: Bool, units: Int, pay: Yuan }
 Row is fields.Fields
 
 fn Row.new(waiting: Waiting) -> Row {
-  PricedSheet { units, pay, amended, .. } = waiting.sheet
+  Waiting { worker_id, worker, sheet, .. } = waiting
   Row {
-    id: waiting.worker_id,
-    worker: waiting.worker,
-    is_amendment: amended is not none,
-    units,
-    pay,
+    id: worker_id,
+    worker,
+    is_amendment: sheet.is_amendment(),
+    units: sheet.units,
+    pay: sheet.pay,
   }
 }
 

@@ -3,9 +3,9 @@ import calls
 import messages
 import widgets/dialog
 import widgets/toasts
-import ../../src/present { PricedSheet }
+import ../../share/priced_work { PricedWork }
 import ../../src/review
-import ./format { short_day, signed_yuan, yuan }
+import ./format { pay_text, short_day }
 
 table Say                                    | text: Literal? {
   accept                                     | `Accept`
@@ -25,10 +25,10 @@ table Say                                    | text: Literal? {
 
 Say is translated
 
-pub view DecisionButtons(worker_id: Text, worker: Text, sheet: PricedSheet, is_oldest: Bool) {
+pub view DecisionButtons(worker_id: Text, worker: Text, sheet: PricedWork, is_oldest: Bool) {
   live decision = calls.deciding_on(sheet)
   live day = short_day(sheet.date)
-  live is_sheet = sheet.amended is none
+  live is_sheet = not sheet.is_amendment()
   live accept_label = if @is_sheet {
     say(:accept_sheet(worker, @day))
   } else {
@@ -46,7 +46,7 @@ pub view DecisionButtons(worker_id: Text, worker: Text, sheet: PricedSheet, is_o
   // The cards move up as they're decided, so without a question a second click could accept
   // another.
   fn accept() {
-    amount = if @is_sheet { yuan(sheet.pay) } else { signed_yuan(sheet.pay) }
+    amount = pay_text(sheet)
     detail = if @is_sheet { say(:final(amount)) } else { say(:changes_pay(amount)) }
     if await dialog.confirm(@accept_label, detail: detail, accept: say(:accept)) {
       await Server.review.accept(worker_id, @decision.seen)

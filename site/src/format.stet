@@ -2,15 +2,16 @@
 import locale
 import time
 import ../../share/ladder { Yuan }
+import ../../share/priced_work { PricedWork }
 
 // The locale's own format would put "CN" before every amount in English.
 pub fn yuan(amount: Yuan) -> Text {
   "{if amount < 0 { "−" } else { "" }}¥{locale.number(amount.abs(), decimals: 2)}"
 }
 
-// For a difference.
-pub fn signed_yuan(amount: Yuan) -> Text {
-  if amount > 0 { "+{yuan(amount)}" } else { yuan(amount) }
+// An amendment's pay is a difference, so it always has its sign.
+pub fn pay_text(work: PricedWork) -> Text {
+  if work.is_amendment() and work.pay > 0 { "+{yuan(work.pay)}" } else { yuan(work.pay) }
 }
 
 pub fn yuan_or_dash(amount: Yuan) -> Text {

@@ -1,7 +1,7 @@
 // A column for each day of a month, which shows the extra for learning taper off.
 import messages
 import time { YearMonth }
-import ../../src/present { PricedSheet }
+import ../../share/priced_work { PricedWork }
 import ./format { short_day, yuan }
 import ./pay_bar { Legend, PayBar }
 
@@ -12,7 +12,7 @@ table Say                | text: Literal? {
 
 Say is translated
 
-pub view MonthChart(month: YearMonth, sheets: List<PricedSheet>) {
+pub view MonthChart(month: YearMonth, sheets: List<PricedWork>) {
   // Whatever is late from a closed month has no column, so it doesn't set their height.
   live dates = month.first_day().through(month.last_day())
   live most =

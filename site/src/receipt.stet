@@ -4,8 +4,8 @@ import locale
 import messages
 import ../../share/ladder { Ladder, Part, pay_of }
 import ../../share/price { Price }
-import ../../src/present { PricedLine, PricedSheet, Stage }
-import ./format { short_day, signed_yuan, yuan }
+import ../../share/priced_work { PricedLine, PricedWork, Stage }
+import ./format { pay_text, short_day, yuan }
 
 table Say                | text: Literal? {
   units(count: Int)      | `{count, plural, one {# unit} other {# units}}`
@@ -28,30 +28,32 @@ table Say                | text: Literal? {
 
 Say is translated
 
-pub view Receipt(sheet: PricedSheet) {
+pub view Receipt(sheet: PricedWork) {
   <div class="receipt">
     for line in sheet.lines {
-      <ReceiptLine line={line} is_amended={sheet.amended is not none}/>
+      <ReceiptLine line={line} is_amended={sheet.is_amendment()}/>
     }
     if sheet.stage is not :returned {
       <p class="sum total">
-        if sheet.amended is none {
-          <span>
-            {if sheet.stage is :accepted { say(:total) } else { say(:estimate) }}
-          </span>
-          <b>{yuan(sheet.pay)}</b>
-        } else {
-          <span>
-            {if sheet.stage is :accepted { say(:difference) } else { say(:estimated_difference) }}
-          </span>
-          <b>{signed_yuan(sheet.pay)}</b>
-        }
+        <span>{total_label(sheet)}</span>
+        <b>{pay_text(sheet)}</b>
       </p>
       if sheet.extra > 0 {
         <small class="extra-pay">{say(:extra(yuan(sheet.extra)))}</small>
       }
     }
   </div>
+}
+
+fn total_label(sheet: PricedWork) -> Text {
+  match sheet.kind {
+    :sheet(_) => if sheet.stage is :accepted { say(:total) } else { say(:estimate) }
+    :amendment(_, _) => if sheet.stage is :accepted {
+      say(:difference)
+    } else {
+      say(:estimated_difference)
+    }
+  }
 }
 
 view ReceiptLine(line: PricedLine, is_amended: Bool) {

@@ -2,9 +2,9 @@
 import avatar { Avatar }
 import icons { Icon }
 import messages
-import ../../src/present { PricedSheet }
+import ../../share/priced_work { PricedWork }
 import ../../src/review { Pile, Returned }
-import ./amendment_details { AmendmentDetails }
+import ./amendment_details { AmendmentDetails, NoteOrReason }
 import ./counting { how_many_in }
 import ./decision { DecisionButtons }
 import ./format { WithAmount, short_day, weekday_and_day, yuan }
@@ -82,15 +82,15 @@ view PileCard(pile: Pile) {
   </article>
 }
 
-view SheetDetails(sheet: PricedSheet) {
+view SheetDetails(sheet: PricedWork) {
   <h3>{weekday_and_day(sheet.date)}</h3>
-  if sheet.amended is not none {
+  if sheet.is_amendment() {
     <AmendmentDetails amendment={sheet}/>
   } else {
     if sheet.returned_for is some(reason) {
       <p class="alert warning">{say(:second_try(reason))}</p>
     }
-    if not sheet.note.is_blank() { <blockquote>{sheet.note}</blockquote> }
+    <NoteOrReason work={sheet}/>
     <Receipt sheet={sheet}/>
   }
 }

@@ -5,10 +5,11 @@ import time { Date, YearMonth }
 import extra/data_table
 import widgets/dialog
 import ../../share/ladder { Yuan }
+import ../../share/priced_work { PricedWork, Stage }
 import ../../src/amendments
 import ../../src/earnings { Statement }
-import ../../src/present { PricedSheet, Stage }
 import ./accepted_day { DayRecord }
+import ./amendment_details { NoteOrReason }
 import ./format { Amount, factory_time, weekday_and_day, yuan_or_dash }
 import ./receipt { AmendmentBadge, Receipt, StageBadge }
 
@@ -39,9 +40,9 @@ data Row {
 
 Row is fields.Fields
 
-fn Row.new(id: Int, sheet: PricedSheet) -> Row {
-  PricedSheet { date, stage, extra, pay, .. } = sheet
-  is_amendment = sheet.amended is not none
+fn Row.new(id: Int, sheet: PricedWork) -> Row {
+  PricedWork { date, stage, extra, pay, .. } = sheet
+  is_amendment = sheet.is_amendment()
   built = sheet.lines.map(line => {
     was = if is_amendment and line.was != line.units { "{line.was} → " } else { "" }
     "{was}{line.units} × {line.model}"
@@ -89,7 +90,7 @@ pub view SheetTable(statement: Statement, is_payslip: Bool) {
     <dialog.Dialog aria-label={weekday_and_day(sheet.date)} on.close={@opened = none}>
       <div class="stack">
         <h2 tabindex="-1" autofocus>{weekday_and_day(sheet.date)}</h2>
-        if sheet.stage is :accepted or sheet.amended is not none {
+        if sheet.stage is :accepted or sheet.is_amendment() {
           <WholeDay worker_id={statement.worker_id} date={sheet.date} is_payslip={is_payslip}/>
         } else {
           <UnpaidSheet sheet={sheet}/>
@@ -117,7 +118,7 @@ view WholeDay(worker_id: Text, date: Date, is_payslip: Bool) {
   }
 }
 
-view UnpaidSheet(sheet: PricedSheet) {
+view UnpaidSheet(sheet: PricedWork) {
   <div class="row">
     <StageBadge stage={sheet.stage}/>
     if sheet.decision is some(decision) {
@@ -125,6 +126,6 @@ view UnpaidSheet(sheet: PricedSheet) {
     }
   </div>
   if sheet.stage is :returned { <p class="alert danger">{sheet.returned_for else ""}</p> }
-  if not sheet.note.is_blank() { <blockquote>{sheet.note}</blockquote> }
+  <NoteOrReason work={sheet}/>
   <Receipt sheet={sheet}/>
 }

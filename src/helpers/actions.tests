@@ -5,11 +5,11 @@ import test_tabs { BrowserTab }
 import time { Date, YearMonth }
 import server/scenarios { TestClient }
 import ../../share/ladder { Built, Ladder, usual_ladder }
+import ../../share/priced_work { PricedWork }
 import ../account { signed_in }
 import ../amendments { Rewrite }
 import ../models { Details, ModelName }
 import ../payroll { Payroll }
-import ../present { PricedSheet }
 import ../review { Tally }
 import ../sheet { Note }
 import ../sheets { Count, Entry }
@@ -47,7 +47,7 @@ pub fn build(worker: TestClient, date: Date, model_id: Str, units: Int) {
   _ = worker.send(handing_in(worker, date, [(Text(model_id), units)]))
 }
 
-pub fn sheet_on(worker: TestClient, date: Date) -> PricedSheet {
+pub fn sheet_on(worker: TestClient, date: Date) -> PricedWork {
   worker.send(Server.sheets.day(date)).sheet else panic("there's no sheet for that day")
 }
 
@@ -84,7 +84,7 @@ pub fn withdrawing_amendment(
 
 // ## Reviewing
 
-pub fn in_queue(supervisor: TestClient, worker: Str, date: Date) -> (Text, Seen<PricedSheet>) {
+pub fn in_queue(supervisor: TestClient, worker: Str, date: Date) -> (Text, Seen<PricedWork>) {
   piles = supervisor.send(Server.review.queue()).piles
   pile = piles.first_where(it => it.worker == worker) else panic("they have no sheets waiting")
   (
@@ -111,8 +111,8 @@ pub fn accept_all(supervisor: TestClient) {
   }
 }
 
-pub fn waiting_on(supervisor: TestClient, date: Date) -> Map<Text, PricedSheet> {
-  var waiting = Map<Text, PricedSheet>()
+pub fn waiting_on(supervisor: TestClient, date: Date) -> Map<Text, PricedWork> {
+  var waiting = Map<Text, PricedWork>()
   for pile in supervisor.send(Server.review.queue()).piles {
     for sheet in pile.sheets {
       if sheet.date == date { waiting[pile.worker_id] = sheet }
