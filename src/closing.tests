@@ -89,7 +89,7 @@ test "a late sheet is paid in the first open month, and stays there" {
     expect payslip("ann", in_2027(2)) == (1, 14, 400, 0, 400)
     expect payslip("ann", in_2027(3)) == (1, 6, 150, 0, 150)
     statement = ann.send(Server.earnings.statement(none, in_2027(3)))
-    expect statement.sheets.map(it => it.date) == [february(12)] and statement.totals.extra == 30
+    expect statement.work.map(it => it.date) == [february(12)] and statement.totals.extra == 30
 
     pass_30_days()
     close(in_2027(3))
@@ -110,8 +110,8 @@ test "waiting and returned sheets move on with each closing, until they're accep
     for (closed, open) in [(2, 3), (3, 4)] {
       expect payroll_for(in_2027(closed)).moved_by_closing.sheets == 2
       close(in_2027(closed))
-      expect signed_in("ann").send(Server.earnings.statement(none, in_2027(closed))).sheets == []
-      expect signed_in("ann").send(Server.earnings.statement(none, in_2027(open))).sheets.size == 3
+      expect signed_in("ann").send(Server.earnings.statement(none, in_2027(closed))).work == []
+      expect signed_in("ann").send(Server.earnings.statement(none, in_2027(open))).work.size == 3
       pass_30_days()
     }
 

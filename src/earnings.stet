@@ -15,16 +15,16 @@ import ./state { State }
 // All but `waiting` count only accepted sheets and amendments. Any of them can be negative.
 pub data Totals { days: Int, units: Int, pay: Yuan, extra: Yuan, waiting: Yuan }
 
-pub fn Totals.new(sheets: [PricedWork]) -> Totals {
-  claim result.are_for(paid_days(sheets))
+pub fn Totals.new(work: [PricedWork]) -> Totals {
+  claim result.are_for(paid_days(work))
 
-  accepted = sheets.filter(sheet => sheet.stage is :accepted)
+  accepted = work.filter(it => it.stage is :accepted)
   Totals {
-    days: accepted.sum(sheet => sheet.days),
-    units: accepted.sum(sheet => sheet.units),
-    pay: accepted.sum(sheet => sheet.pay),
-    extra: accepted.sum(sheet => sheet.extra),
-    waiting: sheets.filter(sheet => sheet.stage is :waiting).sum(sheet => sheet.pay),
+    days: accepted.sum(it => it.days),
+    units: accepted.sum(it => it.units),
+    pay: accepted.sum(it => it.pay),
+    extra: accepted.sum(it => it.extra),
+    waiting: work.filter(it => it.stage is :waiting).sum(it => it.pay),
   }
 }
 
@@ -46,7 +46,7 @@ pub fn month_of(
 
   // No estimate is left in a closed month, where it could change.
   claim if succeeds and db.is_closed(month) {
-    every sheet in result.0 { is_settled(sheet) }
+    every it in result.0 { is_settled(it) }
   }
 
   book = access.book_of(db, user, worker_id)
@@ -62,7 +62,7 @@ pub data Statement {
   month: YearMonth,
   today: Date,
   is_closed: Bool,
-  sheets: List<PricedWork>,
+  work: List<PricedWork>,
   totals: Totals,
   balance: Balance,
 }
@@ -77,14 +77,14 @@ export query statement(
 ) -> Statement {
   claim if succeeds {
     result.month == (month else today(now).year_month())
-      and paid_days(result.sheets) == db.paid_in(worker_id else user.id, result.month)
+      and paid_days(result.work) == db.paid_in(worker_id else user.id, result.month)
       and result.totals.are_for(db.paid_in(worker_id else user.id, result.month))
       and result.balance.is_for(db.ledger_of(worker_id else user.id), result.month)
   }
 
   id = worker_id else user.id
   chosen = month else today(now).year_month()
-  (sheets, balance) = month_of(db, user, id, chosen)
+  (work, balance) = month_of(db, user, id, chosen)
   worker = db.names.get(id) else fail calls.not_found("There's no such person.")
   Statement {
     worker_id: id,
@@ -92,8 +92,8 @@ export query statement(
     month: chosen,
     today: today(now),
     is_closed: db.closing_of(chosen) is not none,
-    totals: Totals(sheets),
+    totals: Totals(work),
     balance,
-    sheets,
+    work,
   }
 }

@@ -475,7 +475,7 @@ fn counted_apart(work: [PlainSheet]) -> WaitingCount {
 
 fn Factory.compare_earnings(self, worker: Worker, month: YearMonth) {
   statement = @workers[worker].send(Server.earnings.statement(none, month))
-  @compare_sheets(statement.sheets, @sheets_in(month, [worker]))
+  @compare_sheets(statement.work, @sheets_in(month, [worker]))
   expect statement.totals == @totals_of(@sheets_in(month, [worker]))
   expect statement.balance == @plain.balance(worker, month)
   expect statement.is_closed == @plain.closed.has(month)
@@ -537,7 +537,7 @@ fn Factory.compare_model(self, machine: Machine) {
 fn Factory.compare_queue(self) {
   queue = @supervisors[:sue].send(Server.review.queue())
   for worker in Worker.all {
-    shown = queue.piles.filter(it => it.worker == worker.name).flat_map(it => it.sheets)
+    shown = queue.piles.filter(it => it.worker == worker.name).flat_map(it => it.work)
     @compare_sheets(shown, @plain.waiting(worker))
     expect queue.returned.filter(it => it.worker == worker.name).map(it => it.date)
       == @plain.sheets

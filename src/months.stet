@@ -18,7 +18,7 @@ pub fn work_in(
 ) -> List<PricedWork> {
   claim paid_days(result) == paid_among(book, book.dates(), month)
   claim if first_open is some(open) and month < open {
-    every sheet in result { is_settled(sheet) }
+    every it in result { is_settled(it) }
   }
 
   var found = List<PricedWork>()
@@ -41,7 +41,7 @@ fn day_in_month(
 ) -> List<PricedWork> {
   claim paid_days(result) == paid_on(date, book.sheets[date], month)
   claim if first_open is some(open) and month < open {
-    every sheet in result { is_settled(sheet) }
+    every it in result { is_settled(it) }
   }
 
   var found = List<PricedWork>()
@@ -55,7 +55,7 @@ fn day_in_month(
   prove paid_on(date, saved, month) == own + paid_amendments(date, saved.amendments, month)
   for at, decided in saved.amendments {
     invariant paid_days(found) == own + paid_amendments(date, saved.amendments[..at], month)
-    invariant every sheet in found { is_settled(sheet) }
+    invariant every it in found { is_settled(it) }
 
     if decided.month(date) == month {
       found.push(present.decided_amendment(directory, date, decided))

@@ -92,7 +92,7 @@ fn payroll_of(
 
   assemblers = Set.of(accounts.filter(people.is_assembling).map(it => it.id))
   emails = Map.of(accounts, it => (it.id, it.name))
-  var payslips = List<Payslip>(), all_sheets = List<PricedWork>()
+  var payslips = List<Payslip>(), all_work = List<PricedWork>()
   everyone = db.names.all().to_list()
   for at, (worker_id, worker) in everyone {
     invariant every slip in payslips {
@@ -111,24 +111,23 @@ fn payroll_of(
         or payslips.any(slip => slip.worker_id == everyone[i].0)
     }
 
-    invariant paid_days(all_sheets).sum(day => day.fen)
-      == payslips.sum(slip => slip.totals.pay.units)
+    invariant paid_days(all_work).sum(day => day.fen) == payslips.sum(slip => slip.totals.pay.units)
 
-    (sheets, balance) = earnings.month_of(db, user, worker_id, month)
-    if sheets.is_empty() and balance.brought_forward == 0 and not assemblers.has(worker_id) {
+    (work, balance) = earnings.month_of(db, user, worker_id, month)
+    if work.is_empty() and balance.brought_forward == 0 and not assemblers.has(worker_id) {
       continue
     }
 
     email = emails.get(worker_id) else panic("an account that has been used is never removed")
-    payslips.push(Payslip { worker_id, worker, email, totals: Totals(sheets), balance })
-    all_sheets.append(sheets)
+    payslips.push(Payslip { worker_id, worker, email, totals: Totals(work), balance })
+    all_work.append(work)
   }
 
   Payroll {
     month,
     today: current_date,
     payslips,
-    totals: Totals(all_sheets),
+    totals: Totals(all_work),
     balance: total_of(payslips.map(slip => slip.balance)),
     moved_by_closing: moved_by_closing(db, user, month),
     accepted: AcceptedFigures(month, payslips),

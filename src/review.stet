@@ -18,7 +18,7 @@ import ./state { State, amendments_accepted, fen_accepted, filed, sheet_in, shee
 pub data Pile {
   key worker_id: Text,
   worker: Text,
-  sheets: List<PricedWork>,
+  work: List<PricedWork>,
   may_decide: Bool,
   amended_by_me: List<Date>,  // Another supervisor has to decide on these.
 }
@@ -37,7 +37,7 @@ export query queue(staff: Staff, db: State) -> Queue {
     piles.push(Pile {
       worker_id,
       worker: account.name_of(db, worker_id),
-      sheets: dates.filter_map(date => present.waiting_on(book, db.directory(), date)),
+      work: dates.filter_map(date => present.waiting_on(book, db.directory(), date)),
       may_decide: access.may_decide(user.id, worker_id),
       amended_by_me: dates.filter(date => access.is_amending(user.id, book.sheets[date])),
     })

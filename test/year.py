@@ -76,7 +76,7 @@ def hand_in(worker, date, counts):
 
 
 def waiting_sheets(admin):
-    return [(pile["worker_id"], sheet) for pile in admin.call("review/queue")["piles"] for sheet in pile["sheets"]]
+    return [(pile["worker_id"], sheet) for pile in admin.call("review/queue")["piles"] for sheet in pile["work"]]
 
 
 def pay_unit_by_unit(days):

@@ -49,9 +49,9 @@ pub view DayRecord(day: AcceptedDay) {
     </p>
   }
   <div><StageBadge stage={day.sheet.stage}/></div>
-  <Receipt sheet={day.sheet}/>
+  <Receipt work={day.sheet}/>
   <NoteOrReason work={day.sheet}/>
-  <Verdict sheet={day.sheet}/>
+  <Verdict work={day.sheet}/>
   for i, amendment in day.decided key i {
     <div class="entry"><AmendmentDetails amendment={amendment}/></div>
   }

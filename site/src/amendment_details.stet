@@ -16,8 +16,8 @@ pub view AmendmentDetails(amendment: PricedWork) {
   <div class="stack amendment">
     <div class="row"><AmendmentBadge/><StageBadge stage={amendment.stage}/></div>
     <NoteOrReason work={amendment}/>
-    <Receipt sheet={amendment}/>
-    <Verdict sheet={amendment}/>
+    <Receipt work={amendment}/>
+    <Verdict work={amendment}/>
   </div>
 }
 
@@ -31,14 +31,14 @@ pub view NoteOrReason(work: PricedWork) {
   }
 }
 
-pub view Verdict(sheet: PricedWork) {
-  decision = sheet.decision else return
+pub view Verdict(work: PricedWork) {
+  decision = work.decision else return
 
-  if sheet.stage is :accepted {
+  if work.stage is :accepted {
     <small class="muted signed">{say(:accepted_by(decision.by, factory_time(decision.at)))}</small>
   } else {
     <p class="alert danger">
-      {say(:returned_by(decision.by, factory_time(decision.at), sheet.returned_for else ""))}
+      {say(:returned_by(decision.by, factory_time(decision.at), work.returned_for else ""))}
     </p>
   }
 }

@@ -62,7 +62,7 @@ pub view AmendmentForm(day: AcceptedDay, on.close) {
       if why_unpriced(@counts, @latest.failure) is some(problem) {
         <p class="danger">{problem}</p>
       } else if @estimate.value is some(some(priced)) {
-        <Receipt sheet={priced}/>
+        <Receipt work={priced}/>
       } else {
         <p class="muted">{say(:unchanged)}</p>
       }

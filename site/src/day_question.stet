@@ -38,18 +38,18 @@ Say is translated
 // Why this supervisor can't accept something now.
 pub type Hold = your_own | you_wrote | earlier_day
 
-pub data Waiting { key worker_id: Text, worker: Text, sheet: PricedWork, hold: Hold? }
+pub data Waiting { key worker_id: Text, worker: Text, work: PricedWork, hold: Hold? }
 
-pub data WaitingDay { key date: Date, work: List<Waiting> }
+pub data WaitingDay { key date: Date, waiting: List<Waiting> }
 
 pub view DayQuestion(day: WaitingDay, on.close) {
   live question = say(:question(weekday_and_day(day.date)))
-  live ready = day.work.filter(it => it.hold is none)
-  live held = day.work.filter(it => it.hold is not none)
+  live ready = day.waiting.filter(it => it.hold is none)
+  live held = day.waiting.filter(it => it.hold is not none)
 
   fn accept() {
     // allow(unchecked-edit): `day` was copied when the question opened, so no refresh changes it.
-    seen = Seen.of(Map.of(@ready, it => (it.worker_id, it.sheet)))
+    seen = Seen.of(Map.of(@ready, it => (it.worker_id, it.work)))
     tally = await Server.review.accept_day(day.date, seen)
     report(tally, seen.value.size)
     await on.close()
@@ -58,8 +58,8 @@ pub view DayQuestion(day: WaitingDay, on.close) {
   <dialog.Dialog aria-label={@question} on.close={on.close()}>
     <form on.submit={await accept()}>
       <h2 tabindex="-1" autofocus>{@question}</h2>
-      if @ready.is_empty() { <p>{say(:none_ready)}</p> } else { <ToAccept work={@ready}/> }
-      if not @held.is_empty() { <Held work={@held}/> }
+      if @ready.is_empty() { <p>{say(:none_ready)}</p> } else { <ToAccept ready={@ready}/> }
+      if not @held.is_empty() { <Held held={@held}/> }
       <footer>
         <button type="button" on.click={on.close()}>{say(:cancel)}</button>
         <button class="primary" disabled={@ready.is_empty()}>{say(:accept)}</button>
@@ -89,30 +89,24 @@ data Row { id: Text, worker: Text, is_amendment: Bool, units: Int, pay: Yuan }
 Row is fields.Fields
 
 fn Row.new(waiting: Waiting) -> Row {
-  Waiting { worker_id, worker, sheet, .. } = waiting
-  Row {
-    id: worker_id,
-    worker,
-    is_amendment: sheet.is_amendment(),
-    units: sheet.units,
-    pay: sheet.pay,
-  }
+  Waiting { worker_id, worker, work, .. } = waiting
+  Row { id: worker_id, worker, is_amendment: work.is_amendment(), units: work.units, pay: work.pay }
 }
 
-view ToAccept(work: List<Waiting>) {
-  live sheets = work.map(it => it.sheet)
-  live total = yuan(@sheets.sum(it => it.pay))
+view ToAccept(ready: List<Waiting>) {
+  live work = ready.map(it => it.work)
+  live total = yuan(@work.sum(it => it.pay))
   live columns = [
     data_table.column("worker", say(:worker), cell_class: "wrap"),
     data_table.column("units", say(:units)),
     data_table.column("pay", say(:pay)),
   ]
 
-  live rows = work.map(it => Row(it))
+  live rows = ready.map(it => Row(it))
   live table =
     data_table.table(@rows, row => row.id, @columns, default_sort: "worker", is_paged: false)
 
-  <p><WithAmount sentence={say(:to_accept(how_many_in(@sheets), @total))} amount={@total}/></p>
+  <p><WithAmount sentence={say(:to_accept(how_many_in(@work), @total))} amount={@total}/></p>
   <data_table.Table table={@table} label={say(:listed)} cards={false} style.max-height="40vh">
     view cell(row, field) {
       match field {
@@ -127,10 +121,10 @@ view ToAccept(work: List<Waiting>) {
   </data_table.Table>
 }
 
-view Held(work: List<Waiting>) {
-  <p>{say(:held(how_many_in(work.map(it => it.sheet))))}</p>
+view Held(held: List<Waiting>) {
+  <p>{say(:held(how_many_in(held.map(it => it.work))))}</p>
   <ul class="list held">
-    for waiting in work {
+    for waiting in held {
       hold = waiting.hold else continue
       <li><div>{waiting.worker}<small>{reason_for(hold)}</small></div></li>
     }

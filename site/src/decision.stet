@@ -25,10 +25,10 @@ table Say                                    | text: Literal? {
 
 Say is translated
 
-pub view DecisionButtons(worker_id: Text, worker: Text, sheet: PricedWork, is_oldest: Bool) {
-  live decision = calls.deciding_on(sheet)
-  live day = short_day(sheet.date)
-  live is_sheet = not sheet.is_amendment()
+pub view DecisionButtons(worker_id: Text, worker: Text, work: PricedWork, is_oldest: Bool) {
+  live decision = calls.deciding_on(work)
+  live day = short_day(work.date)
+  live is_sheet = not work.is_amendment()
   live accept_label = if @is_sheet {
     say(:accept_sheet(worker, @day))
   } else {
@@ -46,7 +46,7 @@ pub view DecisionButtons(worker_id: Text, worker: Text, sheet: PricedWork, is_ol
   // The cards move up as they're decided, so without a question a second click could accept
   // another.
   fn accept() {
-    amount = pay_text(sheet)
+    amount = pay_text(work)
     detail = if @is_sheet { say(:final(amount)) } else { say(:changes_pay(amount)) }
     if await dialog.confirm(@accept_label, detail: detail, accept: say(:accept)) {
       await Server.review.accept(worker_id, @decision.seen)

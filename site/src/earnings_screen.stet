@@ -41,7 +41,7 @@ pub view MonthOfWork(statement: Statement, is_payslip: Bool = false) {
     <p class="alert closed"><Icon name={icons.lock}/>{say(:closed)}</p>
   }
   <Figures totals={statement.totals} balance={statement.balance}/>
-  <MonthChart month={statement.month} sheets={statement.sheets}/>
+  <MonthChart month={statement.month} work={statement.work}/>
   <SheetTable statement={statement} is_payslip={is_payslip}/>
 }
 

@@ -12,17 +12,16 @@ table Say                | text: Literal? {
 
 Say is translated
 
-pub view MonthChart(month: YearMonth, sheets: List<PricedWork>) {
+pub view MonthChart(month: YearMonth, work: List<PricedWork>) {
   // Whatever is late from a closed month has no column, so it doesn't set their height.
   live dates = month.first_day().through(month.last_day())
-  live most =
-    @dates.map(date => sheets.filter(it => it.date == date).sum(it => it.pay)).max() else 0
+  live most = @dates.map(date => work.filter(it => it.date == date).sum(it => it.pay)).max() else 0
 
   if @most > 0 {
     <figure class="stack">
       <div class="month-chart" role="img" aria-label={say(:chart)}>
         for date in @dates key date {
-          rows = sheets.filter(it => it.date == date)  // its sheet, and any amendments
+          rows = work.filter(it => it.date == date)  // its sheet, and any amendments
           pay = rows.sum(it => it.pay)
           <div
             class="day"

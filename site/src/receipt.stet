@@ -28,27 +28,27 @@ table Say                | text: Literal? {
 
 Say is translated
 
-pub view Receipt(sheet: PricedWork) {
+pub view Receipt(work: PricedWork) {
   <div class="receipt">
-    for line in sheet.lines {
-      <ReceiptLine line={line} is_amended={sheet.is_amendment()}/>
+    for line in work.lines {
+      <ReceiptLine line={line} is_amendment={work.is_amendment()}/>
     }
-    if sheet.stage is not :returned {
+    if work.stage is not :returned {
       <p class="sum total">
-        <span>{total_label(sheet)}</span>
-        <b>{pay_text(sheet)}</b>
+        <span>{total_label(work)}</span>
+        <b>{pay_text(work)}</b>
       </p>
-      if sheet.extra > 0 {
-        <small class="extra-pay">{say(:extra(yuan(sheet.extra)))}</small>
+      if work.extra > 0 {
+        <small class="extra-pay">{say(:extra(yuan(work.extra)))}</small>
       }
     }
   </div>
 }
 
-fn total_label(sheet: PricedWork) -> Text {
-  match sheet.kind {
-    :sheet(_) => if sheet.stage is :accepted { say(:total) } else { say(:estimate) }
-    :amendment(_, _) => if sheet.stage is :accepted {
+fn total_label(work: PricedWork) -> Text {
+  match work.kind {
+    :sheet(_) => if work.stage is :accepted { say(:total) } else { say(:estimate) }
+    :amendment(_, _) => if work.stage is :accepted {
       say(:difference)
     } else {
       say(:estimated_difference)
@@ -56,14 +56,14 @@ fn total_label(sheet: PricedWork) -> Text {
   }
 }
 
-view ReceiptLine(line: PricedLine, is_amended: Bool) {
+view ReceiptLine(line: PricedLine, is_amendment: Bool) {
   live is_changed = line.was != line.units
 
   <div class="line">
     <p class="sum model">
       <b>{line.model}</b>
       <span class="muted">
-        if is_amended and @is_changed { "{locale.number(line.was)} → " }
+        if is_amendment and @is_changed { "{locale.number(line.was)} → " }
         {units(line.units)}
       </span>
     </p>

@@ -27,14 +27,14 @@ Say is translated
 
 view ReviewScreen() at "/review" in Shell {
   live queue = await Server.review.queue()
-  live waiting = @queue.piles.flat_map(pile => pile.sheets)
+  live waiting = @queue.piles.flat_map(pile => pile.work)
 
   <title>{say(:title)}</title>
   <header>
     <hgroup>
       <h1>{say(:title)}</h1>
       if not @waiting.is_empty() {
-        total = yuan(@waiting.sum(sheet => sheet.pay))
+        total = yuan(@waiting.sum(it => it.pay))
         summary = say(:summary(how_many_in(@waiting), @waiting.size, total))
         <p><WithAmount sentence={summary} amount={total}/></p>
       }
@@ -62,16 +62,16 @@ view ReviewScreen() at "/review" in Shell {
 view PileCard(pile: Pile) {
   <article class="card stack pile">
     <h2 class="row"><Avatar name={pile.worker} aria-hidden="true"/><span>{pile.worker}</span></h2>
-    for i, sheet in pile.sheets {
+    for i, work in pile.work {
       <div class="stack sheet">
-        <SheetDetails sheet={sheet}/>
-        if pile.amended_by_me.has(sheet.date) {
+        <WorkDetails work={work}/>
+        if pile.amended_by_me.has(work.date) {
           <p class="muted">{say(:you_wrote)}</p>
         } else if pile.may_decide {
           <DecisionButtons
             worker_id={pile.worker_id}
             worker={pile.worker}
-            sheet={sheet}
+            work={work}
             is_oldest={i == 0}
           />
         } else {
@@ -82,16 +82,16 @@ view PileCard(pile: Pile) {
   </article>
 }
 
-view SheetDetails(sheet: PricedWork) {
-  <h3>{weekday_and_day(sheet.date)}</h3>
-  if sheet.is_amendment() {
-    <AmendmentDetails amendment={sheet}/>
+view WorkDetails(work: PricedWork) {
+  <h3>{weekday_and_day(work.date)}</h3>
+  if work.is_amendment() {
+    <AmendmentDetails amendment={work}/>
   } else {
-    if sheet.returned_for is some(reason) {
+    if work.returned_for is some(reason) {
       <p class="alert warning">{say(:second_try(reason))}</p>
     }
-    <NoteOrReason work={sheet}/>
-    <Receipt sheet={sheet}/>
+    <NoteOrReason work={work}/>
+    <Receipt work={work}/>
   }
 }
 

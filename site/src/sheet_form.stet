@@ -65,7 +65,7 @@ pub view SheetForm(day: Day) {
       if why_unpriced(@counts, @latest.failure) is some(problem) {
         <p class="danger">{problem}</p>
       } else if @estimate.value is some(some(priced)) {
-        <Receipt sheet={priced}/>
+        <Receipt work={priced}/>
       } else {
         <p class="muted">{say(:no_counts)}</p>
       }

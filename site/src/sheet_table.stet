@@ -40,10 +40,10 @@ data Row {
 
 Row is fields.Fields
 
-fn Row.new(id: Int, sheet: PricedWork) -> Row {
-  PricedWork { date, stage, extra, pay, .. } = sheet
-  is_amendment = sheet.is_amendment()
-  built = sheet.lines.map(line => {
+fn Row.new(id: Int, work: PricedWork) -> Row {
+  PricedWork { date, stage, extra, pay, .. } = work
+  is_amendment = work.is_amendment()
+  built = work.lines.map(line => {
     was = if is_amendment and line.was != line.units { "{line.was} → " } else { "" }
     "{was}{line.units} × {line.model}"
   })
@@ -63,7 +63,7 @@ pub view SheetTable(statement: Statement, is_payslip: Bool) {
   ]
 
   // These are reversed so that a day's rows are newest first, as the days are.
-  live rows = List.filled_by(statement.sheets.size, i => Row(i, statement.sheets[i])).reversed()
+  live rows = List.filled_by(statement.work.size, i => Row(i, statement.work[i])).reversed()
   live table =
     data_table.table(@rows, row => "{row.id}", @columns, default_sort: "-date", is_paged: false)
 
@@ -86,14 +86,14 @@ pub view SheetTable(statement: Statement, is_payslip: Bool) {
       }
     }
   </data_table.Table>
-  if statement.sheets.first_where(it => it.date == @opened) is some(sheet) {
-    <dialog.Dialog aria-label={weekday_and_day(sheet.date)} on.close={@opened = none}>
+  if statement.work.first_where(it => it.date == @opened) is some(work) {
+    <dialog.Dialog aria-label={weekday_and_day(work.date)} on.close={@opened = none}>
       <div class="stack">
-        <h2 tabindex="-1" autofocus>{weekday_and_day(sheet.date)}</h2>
-        if sheet.stage is :accepted or sheet.is_amendment() {
-          <WholeDay worker_id={statement.worker_id} date={sheet.date} is_payslip={is_payslip}/>
+        <h2 tabindex="-1" autofocus>{weekday_and_day(work.date)}</h2>
+        if work.stage is :accepted or work.is_amendment() {
+          <WholeDay worker_id={statement.worker_id} date={work.date} is_payslip={is_payslip}/>
         } else {
-          <UnpaidSheet sheet={sheet}/>
+          <UnpaidSheet sheet={work}/>
         }
         <button on.click={@opened = none}>{say(:close)}</button>
       </div>
@@ -127,5 +127,5 @@ view UnpaidSheet(sheet: PricedWork) {
   </div>
   if sheet.stage is :returned { <p class="alert danger">{sheet.returned_for else ""}</p> }
   <NoteOrReason work={sheet}/>
-  <Receipt sheet={sheet}/>
+  <Receipt work={sheet}/>
 }

@@ -17,10 +17,10 @@ Say is translated
 fn days_of(piles: [Pile]) -> List<WaitingDay> {
   var days = Map<Date, WaitingDay>()
   for pile in piles {
-    for sheet in pile.sheets {
-      edit day = days.get_or_insert(sheet.date, WaitingDay { date: sheet.date, work: [] })
-      hold = hold_on(pile, sheet.date)
-      day.work.push(Waiting { worker_id: pile.worker_id, worker: pile.worker, sheet, hold })
+    for work in pile.work {
+      edit day = days.get_or_insert(work.date, WaitingDay { date: work.date, waiting: [] })
+      hold = hold_on(pile, work.date)
+      day.waiting.push(Waiting { worker_id: pile.worker_id, worker: pile.worker, work, hold })
     }
   }
 
@@ -30,7 +30,7 @@ fn days_of(piles: [Pile]) -> List<WaitingDay> {
 fn hold_on(pile: Pile, date: Date) -> Hold? {
   if not pile.may_decide { return :your_own }
   if pile.amended_by_me.has(date) { return :you_wrote }
-  if pile.sheets.any(it => it.date < date) { :earlier_day } else { none }
+  if pile.work.any(it => it.date < date) { :earlier_day } else { none }
 }
 
 pub view WaitingDays(piles: List<Pile>) {
@@ -48,13 +48,13 @@ pub view WaitingDays(piles: List<Pile>) {
 }
 
 view DayRow(day: WaitingDay, on.accept) {
-  live sheets = day.work.map(it => it.sheet)
+  live work = day.waiting.map(it => it.work)
 
   <li>
     <div>
       {weekday_and_day(day.date)}
       <small>
-        "{how_many_in(@sheets)} · " <Amount text={yuan(@sheets.sum(it => it.pay))}/>
+        "{how_many_in(@work)} · " <Amount text={yuan(@work.sum(it => it.pay))}/>
       </small>
     </div>
     <button aria-label={say(:accept_day(weekday_and_day(day.date)))} on.click={on.accept()}>

@@ -89,7 +89,7 @@ pub fn in_queue(supervisor: TestClient, worker: Str, date: Date) -> (Text, Seen<
   pile = piles.first_where(it => it.worker == worker) else panic("they have no sheets waiting")
   (
     pile.worker_id,
-    Seen.of(pile.sheets.first_where(it => it.date == date) else panic("that isn't waiting")),
+    Seen.of(pile.work.first_where(it => it.date == date) else panic("that isn't waiting")),
   )
 }
 
@@ -105,7 +105,7 @@ pub fn returning(supervisor: TestClient, worker: Str, date: Date) -> calls.Expor
 
 pub fn accept_all(supervisor: TestClient) {
   for pile in supervisor.send(Server.review.queue()).piles {
-    for waiting in pile.sheets {
+    for waiting in pile.work {
       supervisor.send(Server.review.accept(pile.worker_id, Seen.of(waiting)))
     }
   }
@@ -114,8 +114,8 @@ pub fn accept_all(supervisor: TestClient) {
 pub fn waiting_on(supervisor: TestClient, date: Date) -> Map<Text, PricedWork> {
   var waiting = Map<Text, PricedWork>()
   for pile in supervisor.send(Server.review.queue()).piles {
-    for sheet in pile.sheets {
-      if sheet.date == date { waiting[pile.worker_id] = sheet }
+    for work in pile.work {
+      if work.date == date { waiting[pile.worker_id] = work }
     }
   }
 
