@@ -1,7 +1,13 @@
 // What the server saves. Rows are held in memory, and each change is synced to a log on disk before
 // the reply is sent.
-part amendment_rules
 part rules
+part rules/amendments
+part rules/closings
+part rules/models
+part rules/names
+part rules/pay
+part rules/returns
+part rules/sheets
 part saved_work
 
 import time { Date, YearMonth }

@@ -1,5 +1,5 @@
-// These tests break each rule in `State.rules` on purpose. The mutations never do, so nothing else
-// would notice if a rule were weakened or removed.
+// These tests break each rule in rules/ on purpose. The mutations never do, so nothing else would
+// notice if a rule were weakened or removed.
 import ../share/ladder { Part, Units, ladder_of, usual_ladder }
 import ../share/price { Price }
 import ./helpers/dates { in_2027, march }

@@ -1,4 +1,4 @@
-// The part of `State.rules` that's about amendments.
+// The rules on writing an amendment, deciding on it and paying it.
 part of state
 
 fn check_amendments(before: State, after: State, edit tx: saved_state.Tx) {
