@@ -2,6 +2,7 @@ import tasks
 import test_tabs { css }
 import server/scenarios { TestClient, kill, move_clock, start, wait }
 import ../share/ladder { Yuan, ladder_of, round_ladder }
+import ../share/tally { WorkCount }
 import ./account { joined, signed_in }
 import ./earnings { Totals }
 import ./helpers/actions {
@@ -13,7 +14,7 @@ import ./helpers/floor { Floor, floor_with_a_slip, open_floor }
 import ./main { play }
 import ./payroll
 import ./people { invited }
-import ./review { WaitingCount }
+import ./review
 import ./orders
 import ./places
 
@@ -185,8 +186,7 @@ test "an amendment to a closed month keeps its rates, and is paid in the first o
     change_model(sue, k1, model => model.ladder = ladder_of([(10, 40), (20, 35)], 30))
     amend(ann, ann_id, february(10), k1, 12)
     expect floor.totals(3).waiting == -2_200
-    expect sue.send(Server.review.waiting_with_model(k1))
-      == WaitingCount { sheets: 0, amendments: 0 }
+    expect sue.send(Server.review.waiting_with_model(k1)) == WorkCount { sheets: 0, amendments: 0 }
     accept_all(sue)
     expect payroll_for(in_2027(2)) == as_closed and as_closed.balance.to_pay == 2_800
     expect as_closed.totals.days == 2 and as_closed.totals.units == 130

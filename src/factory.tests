@@ -4,6 +4,7 @@ import time { Date, YearMonth }
 import server/scenarios { TestClient, kill, move_clock, start }
 import ../share/ladder { Ladder, Yuan, ladder_of }
 import ../share/priced_work { PricedWork }
+import ../share/tally { WorkCount }
 import ./account { signed_in }
 import ./earnings { Totals }
 import ./helpers/actions {
@@ -14,7 +15,7 @@ import ./helpers/dates { in_2027, march }
 import ./main { play }
 import ./people { invited }
 import ./plain_factory { Machine, PlainFactory, PlainLine, PlainSheet, Run, Worker }
-import ./review { WaitingCount }
+import ./review
 import ./sheets { Count }
 import ./payroll
 import ./places
@@ -466,8 +467,8 @@ fn Factory.totals_of(self, sheets: [PlainSheet]) -> Totals {
   totals
 }
 
-fn counted_apart(work: [PlainSheet]) -> WaitingCount {
-  WaitingCount {
+fn counted_apart(work: [PlainSheet]) -> WorkCount {
+  WorkCount {
     sheets: work.count(it => it.author is none),
     amendments: work.count(it => it.author is not none),
   }

@@ -6,12 +6,13 @@ import server/backend { Now, Request, Staff, Tx, User }
 import server/members { Member }
 import ../share/calendar { today }
 import ../share/priced_work { PricedWork, Signature }
+import ../share/tally { WorkCount }
 import ./access
 import ./balance { Balance, total_of }
 import ./earnings { Totals }
 import ./people
 import ./present { paid_days }
-import ./review { WaitingCount }
+import ./sheet { count_waiting }
 import ./state { Closing, database, State }
 
 pub data Payslip {
@@ -30,7 +31,7 @@ pub data Payroll {
   payslips: List<Payslip>,
   totals: Totals,
   balance: Balance,
-  moved_by_closing: WaitingCount,
+  moved_by_closing: WorkCount,
   accepted: AcceptedFigures,
   closed: Signature?,
 }
@@ -140,10 +141,10 @@ spec fn has_nothing_in(db: State, worker_id: Str, month: YearMonth) -> Bool {
 }
 
 // Earlier months close too, so this is everything that's waiting from before the month's end.
-fn moved_by_closing(db: State, user: User, month: YearMonth) -> WaitingCount {
-  if db.closing_of(month) is not none { return WaitingCount([]) }
+fn moved_by_closing(db: State, user: User, month: YearMonth) -> WorkCount {
+  if db.closing_of(month) is not none { return WorkCount {} }
   rows = db.sheets.all_by(it => it.waiting).through(month.last_day()).values()
-  WaitingCount(rows.map(row => access.open(user, row)))
+  count_waiting(rows.map(row => access.open(user, row)))
 }
 
 // This also closes any earlier months that are open, so long as they pay nothing.

@@ -4,8 +4,8 @@ import time { Date, YearMonth }
 import ../share/ladder { Built, Ladder, Part, Units, Yuan }
 import ../share/price { Correction, Price }
 import ../share/priced_work { Stage }
+import ../share/tally { Tally, WorkCount }
 import ./balance { Balance }
-import ./review { Tally }
 
 pub type Worker = ann | bo
 pub type Machine = k1 | k2
@@ -107,8 +107,10 @@ pub fn PlainFactory.accept_day(edit self, date: Date, by: Str) -> Tally {
     .filter_map(worker => copy @waiting(worker).first())
     .filter(it => it.date == date and it.author != by)
   tally = Tally {
-    sheets: due.count(it => it.number == 0),
-    amendments: due.count(it => it.number > 0),
+    count: WorkCount {
+      sheets: due.count(it => it.number == 0),
+      amendments: due.count(it => it.number > 0),
+    },
     pay: due.sum(it => @pay(it)),
   }
 

@@ -2,8 +2,8 @@
 import calls { Seen }
 import time { Date }
 import server/backend { Staff, Tx, User }
-import ../share/ladder { Yuan }
 import ../share/priced_work { PricedWork }
+import ../share/tally { Tally, WorkCount }
 import ./access
 import ./account
 import ./amendments { no_longer_waiting }
@@ -11,7 +11,7 @@ import ./book { Book }
 import ./ledger { is_waiting }
 import ./months { moved_to, waits_in }
 import ./present { has_entries_of, has_recounts_of, shows_amendment, shows_sheet, shows_waiting }
-import ./sheet { Acceptance, Decided, Outcome, Reason, Return, Sheet }
+import ./sheet { Acceptance, Decided, Outcome, Reason, Return, Sheet, count_waiting }
 import ./state { State, amendments_accepted, fen_accepted, filed, sheet_in, sheets_accepted }
 
 // One worker's waiting sheets and amendments, oldest first.
@@ -63,23 +63,13 @@ fn workers_waiting(db: State) -> Set<Text> {
   Set.of(db.sheets.all_by(it => it.waiting).map(row => row.key().0))
 }
 
-pub data WaitingCount { sheets: Int, amendments: Int }
-
-// Counts what's waiting on each of these days, which is its sheet or an amendment to it.
-pub fn WaitingCount.new(days: [Sheet]) -> WaitingCount {
-  WaitingCount {
-    sheets: days.count(it => it.status is :waiting),
-    amendments: days.count(it => it.waiting_amendment is not none),
-  }
-}
-
 export query waiting_count(_: Staff, db: State) -> Int {
   db.sheets.all_by(it => it.waiting).count()
 }
 
 // How many waiting sheets and amendments a change to this model's rates would reach. That leaves
 // out any that comes before accepted work on the model, or whose day already has a ladder for it.
-export query waiting_with_model(staff: Staff, db: State, model_id: Text) -> WaitingCount {
+export query waiting_with_model(staff: Staff, db: State, model_id: Text) -> WorkCount {
   var reached = List<Sheet>()
   for worker_id in workers_waiting(db) {
     var since_accepted = List<Sheet>()
@@ -94,7 +84,7 @@ export query waiting_with_model(staff: Staff, db: State, model_id: Text) -> Wait
     reached.append(since_accepted)
   }
 
-  WaitingCount(reached)
+  count_waiting(reached)
 }
 
 // The supervisor accepts the figures that they saw. If the sheet, the rates or the worker's other
@@ -120,8 +110,6 @@ export mutation accept(
   db.sheets.put((worker_id, seen.value.date), filed(worker_id, accepted))
 }
 
-pub data Tally { sheets: Int, amendments: Int, pay: Yuan }
-
 // `seen` has what the supervisor was asked about, by worker. Whatever would be refused alone is
 // left as it is, so that one sheet that has changed doesn't hold up the rest.
 export mutation accept_day(
@@ -132,7 +120,7 @@ export mutation accept_day(
   seen: Seen<Map<Text, PricedWork>>,
 ) -> Tally {
   // The tally is what this adds to all of the accepted work.
-  claim if succeeds { result.is_added(old db, db) }
+  claim if succeeds { is_added(result, old db, db) }
 
   // Nothing changes but what was seen for that date, and that's accepted as it was seen.
   claim if succeeds {
@@ -147,9 +135,9 @@ export mutation accept_day(
 
   // Each is judged by the data as this request found it, just as if it had been sent alone.
   before = copy db
-  var tally = Tally { sheets: 0, amendments: 0, pay: 0 }
+  var tally = Tally {}
   for worker_id, shown in seen.value {
-    invariant tally.is_added(before, db)
+    invariant is_added(tally, before, db)
     invariant every key: (Text, Date) {
       identical(db.sheets.row(key), before.sheets.row(key))
         or (key.1 == date
@@ -167,8 +155,7 @@ export mutation accept_day(
     }
 
     db.sheets.put((worker_id, date), filed(worker_id, accepted))
-    if shown.is_amendment() { tally.amendments += 1 } else { tally.sheets += 1 }
-    tally.pay += shown.pay
+    tally.add(shown)
   }
 
   tally
@@ -255,14 +242,14 @@ spec fn added_acceptance(was: Sheet, now: Sheet) -> Acceptance? {
 
   last = try now.amendments.last()
   :accepted(acceptance) = last.outcome else return none
-  is_added = now.amendments == was.amendments + [last] and was.waiting_amendment == last.amendment
-  if is_added and now.status == was.status { acceptance } else { none }
+  is_new = now.amendments == was.amendments + [last] and was.waiting_amendment == last.amendment
+  if is_new and now.status == was.status { acceptance } else { none }
 }
 
-spec fn Tally.is_added(self, before: State, after: State) -> Bool {
-  @sheets == after.sheets.sum_change(before.sheets, sheets_accepted)
-    and @amendments == after.sheets.sum_change(before.sheets, amendments_accepted)
-    and @pay.units == after.sheets.sum_change(before.sheets, fen_accepted)
+spec fn is_added(tally: Tally, before: State, after: State) -> Bool {
+  tally.count.sheets == after.sheets.sum_change(before.sheets, sheets_accepted)
+    and tally.count.amendments == after.sheets.sum_change(before.sheets, amendments_accepted)
+    and tally.pay.units == after.sheets.sum_change(before.sheets, fen_accepted)
 }
 
 export mutation send_back(

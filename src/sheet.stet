@@ -2,6 +2,7 @@
 import time { Date, YearMonth }
 import ../share/ladder { Built, Ladder, Units }
 import ../share/price { Price }
+import ../share/tally { WorkCount }
 import ./ledger
 
 pub type Note = Text where it.char_count() <= 300, "Keep the note to 300 characters."
@@ -65,6 +66,13 @@ pub data Sheet {
 // Whether the sheet itself is waiting, or an amendment to it.
 pub fn Sheet.has_waiting(self) -> Bool {
   @status is :waiting or (@status is :accepted(_) and @waiting_amendment is not none)
+}
+
+// Each of these days has something waiting.
+pub fn count_waiting(days: [Sheet]) -> WorkCount {
+  var count = WorkCount {}
+  for day in days { count.add(day.waiting_amendment is not none) }
+  count
 }
 
 pub fn Sheet.waiting_lines(self) -> List<Recount> {

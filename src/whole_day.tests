@@ -5,6 +5,7 @@ import test_tabs { BrowserTab, css }
 import time
 import server/scenarios { TestClient, anonymous, kill, start, wait }
 import ../share/ladder { Yuan, ladder_of, round_ladder }
+import ../share/tally { Tally, WorkCount }
 import ./account { joined, signed_in }
 import ./helpers/actions {
   accept_all, accepting, accepting_day, add_model, amend, build, change_model, closing, handing_in,
@@ -15,12 +16,14 @@ import ./helpers/floor { Floor, floor_with_a_slip, open_floor }
 import ./main { play }
 import ./payroll { Payroll }
 import ./people { invited }
-import ./review { Tally }
+import ./review
 import ./sheets
 
 with scenarios
 
-fn sheets_for(sheets: Int, pay: Yuan) -> Tally { Tally { sheets, amendments: 0, pay } }
+fn sheets_for(sheets: Int, pay: Yuan) -> Tally {
+  Tally { count: WorkCount { sheets, amendments: 0 }, pay }
+}
 
 // Ann's ¥400, Bo's ¥180 and Cy's ¥900 are waiting for 2 March. This also returns Bo and Cy.
 fn three_sheets() -> (Floor, TestClient, TestClient) {
@@ -115,7 +118,8 @@ test "an amendment that's accepted with its day still takes two people" {
     signed_in("admin").send(Server.people.set_role(ann_id, :supervisor))
     expect sue.send(accepting_day(sue, march(2))) == sheets_for(1, 180)
     expect ann.send(accepting_day(ann, march(2))) == sheets_for(0, 0)
-    expect tom.send(accepting_day(tom, march(2))) == Tally { sheets: 0, amendments: 1, pay: -280 }
+    expect tom.send(accepting_day(tom, march(2)))
+      == Tally { count: WorkCount { sheets: 0, amendments: 1 }, pay: -280 }
   })
 }
 
@@ -134,7 +138,7 @@ test "a late day pays the same in the same month, together or one at a time" {
     sue = late_day().sue
     if each(true, false) {
       expect sue.send(accepting_day(sue, february(10)))
-        == Tally { sheets: 1, amendments: 1, pay: -1_800 }
+        == Tally { count: WorkCount { sheets: 1, amendments: 1 }, pay: -1_800 }
     } else {
       accept_all(sue)
     }

@@ -219,7 +219,7 @@ def accept_a_large_day(admin):
     tally = admin.call("review/accept_day", date=str(today), seen=seen)
     print(f"Accepting {len(json.dumps(seen)):,} bytes of sheets took {time.monotonic() - started:.3f} s.")
     each = pay_unit_by_unit([(today, model, 9_999, ladder) for model in models])
-    assert (tally["sheets"], tally["amendments"], Decimal(str(tally["pay"]))) == (200, 0, 200 * each), tally
+    assert (tally["count"], Decimal(str(tally["pay"]))) == ({"sheets": 200, "amendments": 0}, 200 * each), tally
     assert not waiting_sheets(admin)
 
 

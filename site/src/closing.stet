@@ -4,8 +4,8 @@ import icons { Icon }
 import messages
 import time { YearMonth }
 import widgets/dialog
+import ../../share/tally { WorkCount }
 import ../../src/payroll { Payroll }
-import ../../src/review { WaitingCount }
 import ./counting { how_many }
 import ./format { factory_time, month_name, yuan }
 
@@ -40,10 +40,9 @@ pub view Closing(pay: Payroll) {
   }
 }
 
-fn what_will_move(waiting: WaitingCount) -> Text {
-  count = waiting.sheets + waiting.amendments
-  if count == 0 { return say(:none_waiting) }
-  say(:waiting(how_many(waiting.sheets, waiting.amendments), count))
+fn what_will_move(waiting: WorkCount) -> Text {
+  if waiting.total() == 0 { return say(:none_waiting) }
+  say(:waiting(how_many(waiting), waiting.total()))
 }
 
 // The server names a month as 2027-01, since it doesn't know the reader's language.

@@ -1,6 +1,6 @@
-// Counts sheets and amendments apart, as in "3 sheets and 2 amendments".
+// Puts a count of work into words, as in "3 sheets and 2 amendments".
 import messages
-import ../../share/priced_work { PricedWork }
+import ../../share/tally { WorkCount }
 
 table Say                              | text: Literal? {
   sheets(count: Int)                   | `{count, plural, one {# sheet} other {# sheets}}`
@@ -10,12 +10,9 @@ table Say                              | text: Literal? {
 
 Say is translated
 
-pub fn how_many(sheets: Int, amendments: Int) -> Text {
+pub fn how_many(count: WorkCount) -> Text {
+  WorkCount { sheets, amendments } = count
   if amendments == 0 { return say(:sheets(sheets)) }
   if sheets == 0 { return say(:amendments(amendments)) }
   say(:both(say(:sheets(sheets)), say(:amendments(amendments))))
-}
-
-pub fn how_many_in(work: [PricedWork]) -> Text {
-  how_many(work.count(it => not it.is_amendment()), work.count(it => it.is_amendment()))
 }

@@ -9,8 +9,9 @@ import widgets/dialog
 import widgets/toasts
 import ../../share/ladder { Yuan }
 import ../../share/priced_work { PricedWork }
-import ../../src/review { Tally }
-import ./counting { how_many, how_many_in }
+import ../../share/tally { Tally }
+import ../../src/review
+import ./counting { how_many }
 import ./format { Amount, WithAmount, weekday_and_day, yuan }
 import ./receipt { AmendmentBadge }
 
@@ -70,11 +71,11 @@ pub view DayQuestion(day: WaitingDay, on.close) {
 
 // The figures are the server's, since it may have accepted less than was asked.
 fn report(tally: Tally, asked: Int) {
-  count = tally.sheets + tally.amendments
+  count = tally.count.total()
   accepted = if count == 0 {
     say(:none_accepted)
   } else {
-    say(:accepted(how_many(tally.sheets, tally.amendments), yuan(tally.pay)))
+    say(:accepted(how_many(tally.count), yuan(tally.pay)))
   }
 
   if count == asked {
@@ -94,8 +95,8 @@ fn Row.new(waiting: Waiting) -> Row {
 }
 
 view ToAccept(ready: List<Waiting>) {
-  live work = ready.map(it => it.work)
-  live total = yuan(@work.sum(it => it.pay))
+  live tally = Tally(ready.map(it => it.work))
+  live total = yuan(@tally.pay)
   live columns = [
     data_table.column("worker", say(:worker), cell_class: "wrap"),
     data_table.column("units", say(:units)),
@@ -106,7 +107,7 @@ view ToAccept(ready: List<Waiting>) {
   live table =
     data_table.table(@rows, row => row.id, @columns, default_sort: "worker", is_paged: false)
 
-  <p><WithAmount sentence={say(:to_accept(how_many_in(@work), @total))} amount={@total}/></p>
+  <p><WithAmount sentence={say(:to_accept(how_many(@tally.count), @total))} amount={@total}/></p>
   <data_table.Table table={@table} label={say(:listed)} cards={false} style.max-height="40vh">
     view cell(row, field) {
       match field {
@@ -122,7 +123,7 @@ view ToAccept(ready: List<Waiting>) {
 }
 
 view Held(held: List<Waiting>) {
-  <p>{say(:held(how_many_in(held.map(it => it.work))))}</p>
+  <p>{say(:held(how_many(Tally(held.map(it => it.work)).count)))}</p>
   <ul class="list held">
     for waiting in held {
       hold = waiting.hold else continue

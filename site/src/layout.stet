@@ -64,7 +64,7 @@ pub view Shell(children: view()) in Layout {
       <nav>
         if @me.is_supervisor {
           <NavLink section="review">
-            <Icon name={icons.inbox}/>{say(:review)}<WaitingCount/>
+            <Icon name={icons.inbox}/>{say(:review)}<WaitingBadge/>
           </NavLink>
           <NavLink section="orders"><Icon name={icons.calculator}/>{say(:orders)}</NavLink>
           <NavLink section="payroll"><Icon name={icons.wallet}/>{say(:payroll)}</NavLink>
@@ -107,7 +107,7 @@ fn here_in(language: Str) -> Href {
   router.with_current_query("?lang={language}#{router.fragment()}")
 }
 
-view WaitingCount() {
+view WaitingBadge() {
   live count = Server.review.waiting_count()
 
   if @count is some(waiting) and waiting > 0 {

@@ -25,8 +25,7 @@ Say is translated
 view ModelScreen(id: Text) at "/models/{id}" in Shell {
   live model = await Server.models.one(id)
   live changes = await Server.models.rate_changes(id)
-  live waiting = await Server.review.waiting_with_model(id)
-  live reached = @waiting.sheets + @waiting.amendments
+  live reached = await Server.review.waiting_with_model(id)
   var draft = Draft.of(@model.details)
 
   <title>{@model.details.name}</title>
@@ -42,8 +41,8 @@ view ModelScreen(id: Text) at "/models/{id}" in Shell {
   >
     <ModelFields details={edit @draft}/>
     <label><input type="checkbox" checked={edit @draft.is_retired}/> {say(:retired)}</label>
-    if @reached > 0 {
-      <p class="alert">{say(:reaches(how_many(@waiting.sheets, @waiting.amendments), @reached))}</p>
+    if @reached.total() > 0 {
+      <p class="alert">{say(:reaches(how_many(@reached), @reached.total()))}</p>
     }
     <footer><button class="primary">{say(:save)}</button></footer>
   </form>

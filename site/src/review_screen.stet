@@ -3,9 +3,10 @@ import avatar { Avatar }
 import icons { Icon }
 import messages
 import ../../share/priced_work { PricedWork }
+import ../../share/tally { Tally }
 import ../../src/review { Pile, Returned }
 import ./amendment_details { AmendmentDetails, NoteOrReason }
-import ./counting { how_many_in }
+import ./counting { how_many }
 import ./decision { DecisionButtons }
 import ./format { WithAmount, short_day, weekday_and_day, yuan }
 import ./layout { Shell }
@@ -27,20 +28,20 @@ Say is translated
 
 view ReviewScreen() at "/review" in Shell {
   live queue = await Server.review.queue()
-  live waiting = @queue.piles.flat_map(pile => pile.work)
+  live waiting = Tally(@queue.piles.flat_map(pile => pile.work))
 
   <title>{say(:title)}</title>
   <header>
     <hgroup>
       <h1>{say(:title)}</h1>
-      if not @waiting.is_empty() {
-        total = yuan(@waiting.sum(it => it.pay))
-        summary = say(:summary(how_many_in(@waiting), @waiting.size, total))
+      if @waiting.count.total() > 0 {
+        total = yuan(@waiting.pay)
+        summary = say(:summary(how_many(@waiting.count), @waiting.count.total(), total))
         <p><WithAmount sentence={summary} amount={total}/></p>
       }
     </hgroup>
   </header>
-  if @waiting.is_empty() {
+  if @waiting.count.total() == 0 {
     <p class="empty"><Icon name={icons.clipboard_check}/>{say(:all_done)}</p>
   }
   <WaitingDays piles={@queue.piles}/>

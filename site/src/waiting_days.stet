@@ -1,8 +1,9 @@
 // The work dates that have anything waiting, each with a button that accepts the day.
 import messages
 import time { Date }
+import ../../share/tally { Tally }
 import ../../src/review { Pile }
-import ./counting { how_many_in }
+import ./counting { how_many }
 import ./day_question { DayQuestion, Hold, Waiting, WaitingDay }
 import ./format { Amount, weekday_and_day, yuan }
 
@@ -48,13 +49,13 @@ pub view WaitingDays(piles: List<Pile>) {
 }
 
 view DayRow(day: WaitingDay, on.accept) {
-  live work = day.waiting.map(it => it.work)
+  live tally = Tally(day.waiting.map(it => it.work))
 
   <li>
     <div>
       {weekday_and_day(day.date)}
       <small>
-        "{how_many_in(@work)} · " <Amount text={yuan(@work.sum(it => it.pay))}/>
+        "{how_many(@tally.count)} · " <Amount text={yuan(@tally.pay)}/>
       </small>
     </div>
     <button aria-label={say(:accept_day(weekday_and_day(day.date)))} on.click={on.accept()}>

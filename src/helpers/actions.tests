@@ -6,11 +6,12 @@ import time { Date, YearMonth }
 import server/scenarios { TestClient }
 import ../../share/ladder { Built, Ladder, usual_ladder }
 import ../../share/priced_work { PricedWork }
+import ../../share/tally { Tally }
 import ../account { signed_in }
 import ../amendments { Rewrite }
 import ../models { Details, ModelName }
 import ../payroll { Payroll }
-import ../review { Tally }
+import ../review
 import ../sheet { Note }
 import ../sheets { Count, Entry }
 
