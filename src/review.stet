@@ -1,4 +1,6 @@
 // The supervisor's queue, accepting or returning a sheet or an amendment, and accepting a day.
+part proofs/review
+
 import calls { Seen }
 import time { Date }
 import server/backend { Staff, Tx, User }
@@ -97,13 +99,7 @@ export mutation accept(
   seen: Seen<PricedWork>,
 ) {
   claim if succeeds {
-    db.sheet_on(worker_id, seen.value.date) is some(sheet)
-      and if not seen.value.is_amendment() {
-        sheet.status is :accepted(acceptance) and shows_sheet(seen.value, sheet, acceptance.prices)
-      } else {
-        sheet.amendments.last() is some(Decided { amendment, outcome: :accepted(acceptance) })
-          and shows_amendment(seen.value, amendment, acceptance.prices)
-      }
+    db.sheet_on(worker_id, seen.value.date) is some(sheet) and is_accepted_as(sheet, seen.value)
   }
 
   accepted = as_accepted(db, staff, tx, worker_id, seen)
@@ -203,55 +199,6 @@ fn as_accepted(db: State, staff: Staff, tx: Tx, worker_id: Str, seen: Seen<Price
   }
 }
 
-spec fn is_accepted_as(sheet: Sheet, shown: PricedWork) -> Bool {
-  if not shown.is_amendment() {
-    return sheet.status is :accepted(acceptance) and shows_sheet(shown, sheet, acceptance.prices)
-  }
-
-  sheet.amendments.last() is some(Decided { amendment, outcome: :accepted(acceptance) })
-    and shows_amendment(shown, amendment, acceptance.prices)
-}
-
-// What the proofs of rules.stet need to know about a sheet that `by` has accepted.
-spec fn is_acceptance(
-  db: State,
-  by: Str,
-  at: Moment,
-  worker_id: Str,
-  date: Date,
-  now: Sheet,
-) -> Bool {
-  was = db.sheet_on(worker_id, date) else return false
-  acceptance = added_acceptance(was, now) else return false
-  worker_id != by
-    and was.waiting_amendment?.by != by
-    and acceptance.by == by
-    and acceptance.at == at
-    and state.is_first_open(db, acceptance.month(date), date.year_month())
-    and state.is_due(db, worker_id, date, was, acceptance)
-}
-
-// This is none unless the only difference is that what was waiting has been accepted.
-spec fn added_acceptance(was: Sheet, now: Sheet) -> Acceptance? {
-  if now.lines != was.lines or now.note != was.note { return none }
-  if now.last_return != was.last_return or now.waiting_amendment is not none { return none }
-  :accepted(first) = now.status else return none
-  if was.status is :waiting {
-    return if now.amendments.is_empty() { some(first) } else { none }
-  }
-
-  last = try now.amendments.last()
-  :accepted(acceptance) = last.outcome else return none
-  is_new = now.amendments == was.amendments + [last] and was.waiting_amendment == last.amendment
-  if is_new and now.status == was.status { acceptance } else { none }
-}
-
-spec fn is_added(tally: Tally, before: State, after: State) -> Bool {
-  tally.count.sheets == after.sheets.sum_change(before.sheets, sheets_accepted)
-    and tally.count.amendments == after.sheets.sum_change(before.sheets, amendments_accepted)
-    and tally.pay.units == after.sheets.sum_change(before.sheets, fen_accepted)
-}
-
 export mutation send_back(
   staff: Staff,
   edit db: State,
@@ -262,15 +209,7 @@ export mutation send_back(
 ) {
   claim if succeeds {
     db.sheet_on(worker_id, seen.value.date) is some(sheet)
-      and if not seen.value.is_amendment() {
-        sheet.status is :returned
-          and sheet.last_return?.reason == reason
-          and has_entries_of(seen.value, sheet)
-      } else {
-        sheet.amendments.last() is some(Decided { amendment, outcome: :returned(why, _) })
-          and why.reason == reason
-          and has_recounts_of(seen.value, amendment)
-      }
+      and is_returned_as(sheet, seen.value, reason)
   }
 
   (_, saved) = open_to_decide(db, staff, tx, worker_id, seen)
