@@ -3,6 +3,7 @@ import server/scenarios { anonymous }
 import server/two_worlds
 import ../share/ladder { usual_ladder }
 import ./account { joined, signed_in }
+import ./counts { Count }
 import ./helpers/actions {
   accepting, add_model, amend, amending, build, closing, handing_in, withdrawing_amendment,
 }
@@ -10,11 +11,11 @@ import ./helpers/dates { february, in_2027 }
 import ./helpers/floor { Floor, open_floor }
 import ./main { play }
 import ./people { invited }
-import ./sheets { Count }
 import ./places
 import ./earnings
 import ./models
 import ./amendments
+import ./sheets
 
 // This fails if a user can see or change what's another's, or use what's only for staff. It finds
 // each export by itself. What the app is meant to share is listed here.

@@ -6,10 +6,10 @@ import ../share/calendar { today }
 import ../share/priced_work { PricedWork }
 import ./access
 import ./book { Book }
-import ./sheet { Amendment, Line, Reason, Recount, Recounts, Sheet }
-import ./sheets { Count, counts_for, lines_of, on_offer, why_out_of_reach }
-import ./state { Directory, State, filed }
+import ./counts { Count, counts_for, lines_of, on_offer, why_out_of_reach }
 import ./present
+import ./sheet { Amendment, Line, Reason, Recount, Recounts, Sheet }
+import ./state { Directory, State, filed }
 
 // The form begins with no reason, so that isn't a `Reason` yet.
 pub data Rewrite { counts: List<Count>, reason: Text }
@@ -61,6 +61,10 @@ pub fn AcceptedDay.new(
   }
 }
 
+// Every Amendment has a reason, but an estimate is asked for before that's typed. This stands in
+// for it. It makes no difference to the price, and is neither saved nor shown.
+const reason_to_come: Reason = "…"
+
 // What the amendment would pay as it's typed. That's none while it changes nothing.
 export query estimate(
   user: User,
@@ -75,7 +79,7 @@ export query estimate(
   var all_sheets = access.sheets_of(db, user, worker_id)
   all_sheets[date] = Sheet {
     ..saved,
-    waiting_amendment: Amendment { lines, reason: "…", by: user.id, at: now },
+    waiting_amendment: Amendment { lines, reason: reason_to_come, by: user.id, at: now },
   }
 
   present.waiting_on(Book(db.directory(), all_sheets), db.directory(), date)

@@ -6,6 +6,7 @@ import ../share/ladder { Ladder, Yuan, ladder_of }
 import ../share/priced_work { PricedWork }
 import ../share/tally { WorkCount }
 import ./account { signed_in }
+import ./counts { Count }
 import ./earnings { Totals }
 import ./helpers/actions {
   accept_all, accepting, accepting_day, add_model, amend, amending, change_model, closing,
@@ -16,12 +17,12 @@ import ./main { play }
 import ./people { invited }
 import ./plain_factory { Machine, PlainFactory, PlainLine, PlainSheet, Run, Worker }
 import ./review
-import ./sheets { Count }
 import ./payroll
 import ./places
 import ./orders
 import ./amendments
 import ./models
+import ./sheets
 
 with scenarios
 

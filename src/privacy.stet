@@ -6,10 +6,11 @@ import time { Date, YearMonth }
 import server/backend { Now, Tx, User }
 import ./account
 import ./amendments { Rewrite }
+import ./counts { Count }
 import ./earnings
 import ./places
 import ./roles { Role }
-import ./sheets { Count, Entry }
+import ./sheets { Entry }
 import ./state { State }
 
 // The States may differ in any way at all, apart from these. This doesn't call access.stet, or a

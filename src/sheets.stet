@@ -3,18 +3,16 @@ import calls { Edit, Seen }
 import time { Date }
 import server/backend { Now, Tx, User }
 import server/private_rows { Private }
-import ../share/calendar { max_days_late, today }
-import ../share/ladder { Built, Units }
+import ../share/calendar { today }
 import ../share/priced_work { PricedWork, Stage }
 import ./access
 import ./amendments { AcceptedDay }
 import ./book { Book }
+import ./counts { Count, counts_for, lines_of, on_offer, why_out_of_reach }
 import ./present { stage_of }
-import ./sheet { Line, Lines, Note, Return, Sheet }
+import ./sheet { Note, Return, Sheet }
 import ./state { Directory, State, filed }
 
-// The form has a count for each model on offer, which is blank or 0 if none were built.
-pub data Count { key model_id: Text, units: Built? }
 pub data Entry { counts: List<Count>, note: Note }
 
 // One of the last seven days, and what became of its sheet.
@@ -136,54 +134,6 @@ fn why_closed(saved: Sheet?, date: Date, current_date: Date) -> Str? {
   why_out_of_reach(date, current_date)
 }
 
-pub fn why_out_of_reach(date: Date, current_date: Date) -> Str? {
-  if date > current_date { return "That day hasn't come yet." }
-  if time.days_between(date, current_date) > max_days_late { return "That day is over a year ago." }
-  none
-}
-
-// The names of the models that may be on this sheet, by id. A retired one stays if it's there.
-pub fn on_offer(directory: Directory, saved: Sheet?) -> Map<Text, Text> {
-  var names = Map<Text, Text>()
-  for (id, model) in directory.models.all_by(it => it.name).to_list() {
-    if not model.is_retired or units_of(saved, id) is not none { names[id] = model.name }
-  }
-
-  names
-}
-
-// What a form begins with. On an accepted day, that's the waiting amendment's, or else what stands.
-fn units_of(saved: Sheet?, model_id: Str) -> Built? {
-  sheet = try saved
-  if sheet.status is not :accepted(_) {
-    return (try sheet.lines.first_where(line => line.model_id == model_id)).units
-  }
-
-  if sheet.waiting_lines().first_where(it => it.model_id == model_id) is some(line) {
-    return line.units
-  }
-
-  if sheet.standing(model_id) > 0 { sheet.standing(model_id) } else { none }
-}
-
-pub fn counts_for(directory: Directory, saved: Sheet?) -> List<Count> {
-  on_offer(directory, saved)
-    .keys()
-    .map(model_id => Count { model_id, units: units_of(saved, model_id) })
-}
-
 fn entry_for(directory: Directory, saved: Sheet?) -> Entry {
   Entry { counts: counts_for(directory, saved), note: saved?.note else "" }
-}
-
-// Returns none if nothing was built.
-pub fn lines_of(counts: [Count], offered: Map<Text, Text>) -> Lines? {
-  lines = counts.filter_map(count => Units.of(count.units else 0)
-    .map(units => Line { model_id: count.model_id, units }))
-  if lines.is_empty() { return none }
-  if not lines.all(line => offered.has(line.model_id)) {
-    fail calls.invalid("One of those models is no longer on offer.")
-  }
-
-  Lines.of(lines) else fail calls.invalid("A sheet can list each model only once.")
 }

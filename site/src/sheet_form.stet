@@ -4,7 +4,8 @@ import editing { Draft }
 import messages
 import widgets/dialog
 import widgets/toasts
-import ../../src/sheets { Count, Day }
+import ../../src/counts { Count }
+import ../../src/sheets { Day }
 import ./format { yuan }
 import ./receipt { Receipt, StageBadge }
 

@@ -9,11 +9,12 @@ import ../../share/priced_work { PricedWork }
 import ../../share/tally { Tally }
 import ../account { signed_in }
 import ../amendments { Rewrite }
+import ../counts { Count }
 import ../models { Details, ModelName }
 import ../payroll { Payroll }
 import ../review
 import ../sheet { Note }
-import ../sheets { Count, Entry }
+import ../sheets { Entry }
 
 // ## Models
 
