@@ -101,6 +101,7 @@
   "site/src/earnings_screen.Say.to_pay: To pay": "应发工资",
   "site/src/earnings_screen.Say.units: Units accepted": "已通过台数",
   "site/src/earnings_screen.Say.waiting: Waiting (estimate)": "待审核（预估）",
+  "site/src/estimate.Say.bad_count: Enter a whole number from 0 to 9,999.": "请输入 0 到 9,999 的整数。",
   "site/src/ladders_screen.Say.built: {count, number} built, most recently on {day}": "已做 {count, number} 台，最近一次是{day}",
   "site/src/ladders_screen.Say.intro: Your first units of a model pay the most. Sheets that are waiting count here too.": "每个机型最初几台的单价最高。待审核的计件单也计算在内。",
   "site/src/ladders_screen.Say.left_on_step: {count, number} more at this rate, and then {rate}.": "此单价还剩 {count, number} 台，之后为 {rate}。",
@@ -245,7 +246,6 @@
   "site/src/review_screen.Say.title: Sheets to review": "待审核的计件单",
   "site/src/review_screen.Say.you_wrote: Another supervisor has to decide on an amendment that you wrote.": "你填写的更正单须由另一位主管审核。",
   "site/src/review_screen.Say.your_own: Another supervisor has to decide on your own sheets.": "你自己的计件单须由另一位主管审核。",
-  "site/src/sheet_form.Say.bad_count: Enter a whole number from 0 to 9,999.": "请输入 0 到 9,999 的整数。",
   "site/src/sheet_form.Say.confirm_withdrawal: Withdraw this sheet?": "撤回这张计件单？",
   "site/src/sheet_form.Say.hand_in: Hand in": "提交",
   "site/src/sheet_form.Say.hand_in_again: Hand in again": "重新提交",

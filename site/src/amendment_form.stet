@@ -4,9 +4,8 @@ import editing { Draft }
 import messages
 import widgets/toasts
 import ../../src/amendments { AcceptedDay }
-import ./format { pay_text }
-import ./receipt { Receipt }
-import ./sheet_form { CountFields, why_unpriced }
+import ./count_fields { CountFields }
+import ./estimate { EstimateCard, EstimateLine, estimate_of }
 
 table Say    | text: Literal? {
   question   | `What are the right counts?`
@@ -25,7 +24,9 @@ pub view AmendmentForm(day: AcceptedDay, on.close) {
   live counts = @draft.counts.value()
   live latest =
     Server.amendments.estimate(day.worker_id, day.sheet.date, @counts else day.entry.counts)
-  live estimate = calls.keep_previous(@latest)
+  live reply = calls.keep_previous(@latest)
+
+  estimate = estimate_of(@counts, @latest.failure, @reply.value)
 
   <div class="columns">
     <form
@@ -41,14 +42,7 @@ pub view AmendmentForm(day: AcceptedDay, on.close) {
     >
       <h2 tabindex="-1" autofocus>{say(:question)}</h2>
       <CountFields counts={edit @draft.counts} model_names={day.model_names}/>
-      // On a phone the workings are out of sight, below the form.
-      if why_unpriced(@counts, @latest.failure) is some(problem) {
-        <p class="danger narrow-only">{problem}</p>
-      } else if @estimate.value is some(some(priced)) {
-        <p class="row narrow-only">
-          {say(:difference)} <b class="end">{pay_text(priced)}</b>
-        </p>
-      }
+      <EstimateLine estimate={estimate} label={say(:difference)}/>
       <label>
         {say(:reason)} <textarea rows="2" required value={edit @draft.reason}></textarea>
       </label>
@@ -57,15 +51,11 @@ pub view AmendmentForm(day: AcceptedDay, on.close) {
         <button class="primary">{say(:hand_in)}</button>
       </footer>
     </form>
-    <aside class="card stack pay" aria-label={say(:difference)} aria-busy={@estimate.is_stale}>
-      <h2>{say(:difference)}</h2>
-      if why_unpriced(@counts, @latest.failure) is some(problem) {
-        <p class="danger">{problem}</p>
-      } else if @estimate.value is some(some(priced)) {
-        <Receipt work={priced}/>
-      } else {
-        <p class="muted">{say(:unchanged)}</p>
-      }
-    </aside>
+    <EstimateCard
+      estimate={estimate}
+      label={say(:difference)}
+      prompt={say(:unchanged)}
+      is_stale={@reply.is_stale}
+    />
   </div>
 }
