@@ -37,8 +37,13 @@ pub State is saved_state.Stored {
 
   // These are true of every row, so a new release also tests them on the rows that it finds.
   fn invariants(before: State, after: State, edit checks: saved_state.Checks) {
-    check_each_line_is_priced(before, after, edit checks)
-    check_workers_are_named(before, after, edit checks)
+    kept_prices = checks.keeps_rule(
+      "an accepted sheet has a price for each line, for that line's units",
+      each_line_is_priced(before, after),
+    )
+    proved require kept_prices
+
+    checks.guard_rule("everyone who has a sheet has a name", each_worker_is_named(before, after))
   }
 }
 

@@ -21,11 +21,11 @@ fn check_names(before: State, after: State, edit tx: saved_state.Tx) {
 }
 
 // The payroll goes through the names, so it would miss a worker who had none.
-fn check_workers_are_named(before: State, after: State, edit checks: saved_state.Checks) {
+fn each_worker_is_named(before: State, after: State) -> Bool {
   are_named = after.sheets.all_changes(before.sheets, ((id, _), _, _) => after.names.has(id))
   stay_named = after.names.all_changes(before.names, (id, _, name) => {
     name is not none or after.sheets.count_under(id) == 0
   })
 
-  checks.guard_rule("everyone who has a sheet has a name", are_named and stay_named)
+  are_named and stay_named
 }

@@ -24,18 +24,12 @@ fn check_pay(before: State, after: State, edit tx: saved_state.Tx) {
   tx.guard_rule("sheets are accepted oldest first, at what their ladders pay", is_priced_rightly)
 }
 
-fn check_each_line_is_priced(before: State, after: State, edit checks: saved_state.Checks) {
-  prices_match = after.sheets.all_new_values(
+fn each_line_is_priced(before: State, after: State) -> Bool {
+  after.sheets.all_new_values(
     before.sheets,
     row => Sheet { lines: inside(row).lines, status: inside(row).status },
     sheet => has_a_price_for_each_line(sheet),
   )
-
-  kept_prices = checks.keeps_rule(
-    "an accepted sheet has a price for each line, for that line's units",
-    prices_match,
-  )
-  proved require kept_prices
 }
 
 fn has_a_price_for_each_line(sheet: Sheet) -> Bool {
