@@ -161,20 +161,26 @@
   "site/src/orders_screen.Say.units: Units": "台数",
   "site/src/pay_bar.Say.extra: Extra for learning": "学习补贴",
   "site/src/pay_bar.Say.standard: Pay at the standard rate": "按标准单价的工资",
+  "site/src/payroll_file.Say.brought_forward: Brought forward": "上月结转",
+  "site/src/payroll_file.Say.days: Days": "天数",
+  "site/src/payroll_file.Say.email: Email": "邮箱",
+  "site/src/payroll_file.Say.extra: Extra for learning": "学习补贴",
+  "site/src/payroll_file.Say.pay: Accepted pay": "已通过的工资",
+  "site/src/payroll_file.Say.to_pay: To pay": "应发工资",
+  "site/src/payroll_file.Say.units: Units": "台数",
+  "site/src/payroll_file.Say.worker: Assembler": "装配员",
   "site/src/payroll_screen.Say.brought_forward: Brought forward": "上月结转",
   "site/src/payroll_screen.Say.days: Days": "天数",
   "site/src/payroll_screen.Say.download: Download CSV": "下载 CSV",
-  "site/src/payroll_screen.Say.email: Email": "邮箱",
   "site/src/payroll_screen.Say.extra: Extra for learning": "学习补贴",
-  "site/src/payroll_screen.Say.ladders: Ladders today": "当前档位",
   "site/src/payroll_screen.Say.no_assemblers: There are no assemblers yet. An admin can invite them on the People screen.": "还没有装配员。管理员可以在“人员”页面邀请。",
   "site/src/payroll_screen.Say.pay: Accepted pay": "已通过的工资",
-  "site/src/payroll_screen.Say.payslip: That month's payslip": "当月工资单",
   "site/src/payroll_screen.Say.title: Payroll": "工资表",
   "site/src/payroll_screen.Say.to_pay: To pay": "应发工资",
   "site/src/payroll_screen.Say.units: Units": "台数",
   "site/src/payroll_screen.Say.waiting: Waiting (estimate)": "待审核（预估）",
   "site/src/payroll_screen.Say.worker: Assembler": "装配员",
+  "site/src/payslip_screen.Say.ladders: Ladders today": "当前档位",
   "site/src/people_dialogs.Say.admin: Admin": "管理员",
   "site/src/people_dialogs.Say.admin_warning: An admin can demote or disable any other admin, including you.": "管理员可以降级或停用其他任何管理员，包括你。",
   "site/src/people_dialogs.Say.assembler: Assembler": "装配员",
@@ -287,6 +293,7 @@
   "site/src/staircase.Say.onward: {first, number}+": "{first, number}+",
   "site/src/waiting_days.Say.accept: Accept this day": "整天通过",
   "site/src/waiting_days.Say.accept_day: Accept this day: {day}": "整天通过：{day}",
+  "site/src/worker_day_screen.Say.payslip: That month's payslip": "当月工资单",
   "text: (what you haven't saved will be lost)": "（未保存的内容会丢失）",
   "text: A change made by the previous account may or may not have been saved.": "无法确定上一个账号的修改是否已保存。",
   "text: A change wasn't kept, because its item has been closed, replaced or removed.": "相关项目已关闭、替换或删除，有一处修改未能保留。",

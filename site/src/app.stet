@@ -11,11 +11,13 @@ import ./model_screen
 import ./models_screen
 import ./orders_screen
 import ./payroll_screen
+import ./payslip_screen
 import ./people_screen
 import ./reset_screens
 import ./review_screen
 import ./sheet_screen
 import ./sign_in { SignInForm }
+import ./worker_day_screen
 import ../../src/account
 
 const config = site.Config {}

@@ -1,28 +1,21 @@
-// Everyone's pay for a month, and one worker's in detail.
-import browser
-import csv
+// Everyone's pay for a month.
 import icons { Icon }
 import locale
 import messages
-import time { Date, YearMonth }
+import time { YearMonth }
 import extra/data_table
-import ../../src/amendments
-import ../../src/earnings
-import ../../src/payroll { Payroll, Payslip }
-import ../../src/places
-import ./accepted_day { AmendableDay }
+import ../../src/payroll
 import ./closing { Closing }
-import ./earnings_screen { Figures, MonthOfWork, shortfall_note }
+import ./earnings_screen { Figures, shortfall_note }
 import ./format { Amount, yuan, yuan_or_dash }
-import ./ladders_screen { PlaceCards }
 import ./layout { Shell }
 import ./month_picker { MonthPicker }
+import ./payroll_file { download_payroll }
 
 table Say         | text: Literal? {
   title           | `Payroll`
   download        | `Download CSV`
   worker          | `Assembler`
-  email           | `Email`
   days            | `Days`
   units           | `Units`
   waiting         | `Waiting (estimate)`
@@ -31,8 +24,6 @@ table Say         | text: Literal? {
   brought_forward | `Brought forward`
   to_pay          | `To pay`
   no_assemblers   | `There are no assemblers yet. An admin can invite them on the People screen.`
-  payslip         | `That month's payslip`
-  ladders         | `Ladders today`
 }
 
 Say is translated
@@ -61,7 +52,7 @@ view PayrollScreen(edit month: YearMonth? = none) at "/payroll" in Shell {
   <Figures totals={@pay.totals} balance={@pay.balance}/>
   <div class="row toolbar">
     <data_table.Search table={@table}/>
-    <button class="end" on.click={download(@pay)}>
+    <button class="end" on.click={download_payroll(@pay)}>
       <Icon name={icons.download}/>{say(:download)}
     </button>
   </div>
@@ -87,55 +78,4 @@ view PayrollScreen(edit month: YearMonth? = none) at "/payroll" in Shell {
     }
   </data_table.Table>
   if @table.page_count > 1 { <data_table.Footer table={@table}/> }
-}
-
-// The file has only accepted work, since it's what people are paid from.
-fn download(pay: Payroll) {
-  var file = csv.Writer.for_people(',', [:words, :words])
-  file.write_row([
-    say(:worker), say(:email), say(:days), say(:units), say(:extra), say(:pay),
-    say(:brought_forward), say(:to_pay),
-  ])
-  for Payslip { worker, email, totals, balance, .. } in pay.payslips {
-    file.write_row([
-      worker,
-      email,
-      "{totals.days}",
-      "{totals.units}",
-      "{totals.extra}",
-      "{totals.pay}",
-      "{balance.brought_forward}",
-      "{balance.to_pay}",
-    ])
-  }
-
-  // Excel needs the byte-order mark to read Chinese names.
-  Files.download(File(["\u{feff}{file.take_text()}"], "payroll-{pay.month}.csv"))
-}
-
-view WorkerScreen(id: Text, edit month: YearMonth? = none) at "/payroll/{id}" in Shell {
-  live statement = await Server.earnings.statement(id, @month)
-  live their_places = await Server.places.list(id)
-
-  <title>{@statement.worker}</title>
-  <header>
-    <h1>{@statement.worker}</h1>
-    <MonthPicker month={@statement.month} today={@statement.today} on.change={@month = value}/>
-  </header>
-  <MonthOfWork statement={@statement} is_payslip={true}/>
-  <section>
-    <h2>{say(:ladders)}</h2>
-    <PlaceCards all_places={@their_places}/>
-  </section>
-}
-
-view WorkerDayScreen(id: Text, date: Date) at "/payroll/{id}/{date}" in Shell {
-  live day = await Server.amendments.day(id, date)
-
-  <title>"{@day.worker}, {locale.date(date)}"</title>
-  <header>
-    <hgroup><h1>{@day.worker}</h1><p>{locale.date(date, :full)}</p></hgroup>
-    <a class="button" href="/payroll/{id}?month={date.year_month()}">{say(:payslip)}</a>
-  </header>
-  <AmendableDay day={@day}/>
 }
