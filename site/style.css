@@ -28,12 +28,6 @@ form.full { max-width: none }
 .list small { white-space: normal; overflow-wrap: anywhere }
 .alert { max-width: none; overflow-wrap: anywhere }
 .alert a { color: inherit }
-.stats { display: flex; flex-wrap: wrap; margin-block-end: 2rem }
-.stats > div { flex: 1 1 8.5rem; min-width: min-content }
-.stats .to-pay { flex-basis: 100% }
-.stats .to-pay dt { font-size: 1rem; font-weight: 600; color: inherit }
-.stats .to-pay dt + dd { font-size: 2.5rem }
-.stats .to-pay dd + dd { font-size: 1rem }
 .shortfall { display: block; max-width: 10rem; margin-inline-start: auto; white-space: normal }
 blockquote { margin: 0; padding-inline-start: 0.75rem; border-inline-start: 3px solid var(--border); overflow-wrap: anywhere }
 .language { max-width: none; text-align: center }
@@ -44,14 +38,16 @@ blockquote { margin: 0; padding-inline-start: 0.75rem; border-inline-start: 3px 
 main:not(:has([type="date"]:invalid:not(:out-of-range))) .bad-date,
 main:has([type="date"]:invalid:not(:out-of-range)) .bad-date ~ * { display: none }
 
-/* A whole factory's pay for a month fits in half of a phone's width. A larger sum gets more room. */
+/* Figures, in src/earnings_screen.stet. A whole factory's pay for a month fits in half of a phone's width, and a larger sum gets more room. */
+.stats { display: flex; flex-wrap: wrap; margin-block-end: 2rem }
+.stats > div { flex: 1 1 8.5rem; min-width: min-content }
 .stats dd { font-size: 1.4rem }
 .stats dt + dd { white-space: nowrap }
-
-/* "To pay" leads, and the other five figures make one row below it. */
-@media (width >= 64rem) {
-  .stats > div { flex-basis: 0 }
-}
+.stats .to-pay { flex-basis: 100% }
+.stats .to-pay dt { font-size: 1rem; font-weight: 600; color: inherit }
+.stats .to-pay dt + dd { font-size: 2.5rem }
+.stats .to-pay dd + dd { font-size: 1rem }
+@media (width >= 64rem) { .stats > div { flex-basis: 0 } }  /* The other five make one row below "To pay". */
 
 /* The columns share a table by what they hold, and words wrap, so that no figure is cut off. */
 .data-table table { table-layout: auto; min-width: 0 !important }

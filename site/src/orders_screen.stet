@@ -40,6 +40,8 @@ view OrdersScreen(
   if @on_offer.is_empty() {
     <p class="empty">{say(:no_models)}</p>
   } else {
+    // A form that edits needs a key to say which record it's for. There's only one order, so any
+    // constant will do. The draft follows `units` when the address changes.
     <form class="order" edits={edit @typed_units} key={1} on.submit={}>
       <label>
         {say(:model)}
