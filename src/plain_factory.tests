@@ -1,5 +1,6 @@
-// A slow, plain factory, written from NOTES.md, for factory.tests to compare the server with. It
-// shares the server's types and none of its functions, so don't call those here.
+// A slow, plain factory, written from the rules in README.md and NOTES.md, for factory.tests to
+// compare the server with. It shares the server's types and none of its functions, so don't
+// call those here.
 import time { Date, YearMonth }
 import ../share/ladder { Built, Ladder, Part, Units, Yuan }
 import ../share/price { Correction, Price }
