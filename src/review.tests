@@ -2,7 +2,7 @@ import tasks
 import test_tabs { css }
 import server/scenarios { becomes_true, wait }
 import ../share/ladder { ladder_of, round_ladder, usual_ladder }
-import ./account { joined }
+import ./account { joined, signed_in }
 import ./helpers/actions {
   accept_all, accepting, add_model, build, change_model, handing_in, in_queue, returning, sheet_on,
   withdrawing,
@@ -10,7 +10,7 @@ import ./helpers/actions {
 import ./helpers/dates { february, january, march }
 import ./helpers/floor { Floor, open_floor }
 import ./main { play }
-import ./people
+import ./people { invited }
 import ./places
 
 with scenarios
@@ -151,10 +151,11 @@ test "nobody decides on their own sheet, even after a promotion" {
   })
 }
 
+// The two races invite only those who take part, since a shorter scene is tried in more orders.
 test "of two supervisors and a worker who act on one sheet at once, just one succeeds" {
   play(() => {
-    Floor { admin, sue, ann, k1, .. } = open_floor(usual_ladder())
-    build(ann, february(24), k1, 4)
+    (admin, ann, (sue, _)) = (signed_in("admin"), joined("ann"), invited("sue", :supervisor))
+    build(ann, february(24), add_model(admin, "K1"), 4)
     racers = [
       (admin, accepting(admin, "ann", february(24))),
       (sue, accepting(sue, "ann", february(24))),
@@ -170,7 +171,8 @@ test "of two supervisors and a worker who act on one sheet at once, just one suc
 
 test "a return that races a withdrawal is either refused or kept" {
   play(() => {
-    Floor { admin, ann, k1, .. } = open_floor(usual_ladder())
+    (admin, ann) = (signed_in("admin"), joined("ann"))
+    k1 = add_model(admin, "K1")
     build(ann, february(24), k1, 4)
     racers = [
       (copy admin, returning(admin, "ann", february(24))),
